@@ -1,0 +1,20 @@
+# Notes
+
+## Open questions about the spec
+- **May a delayed effect consume something?** Here it only produces. One that consumed could find its
+  inputs gone, and would then have to skip its landing or make a count negative.
+- **What is a "fixed interruption"?** Here it's a change to the counts at a time that's declared
+  beforehand. It changes a rate through a counter that the formula reads, such as `is_open`. It never
+  cancels a delayed effect.
+- **What if an interruption removes more than there is?** It removes what's there, and the change is
+  called `remove_up_to` so that this is no surprise.
+
+## Rules that must always hold
+1. No count is ever negative or fractional, and an event never fires without its inputs.
+2. Time never runs backward.
+3. Every delayed effect lands exactly once, and on time. So does every interruption.
+4. Taking snapshots, or pausing, never changes the history.
+5. A system says that nothing is left to happen exactly when that's so.
+6. What happens next is whatever is due first, and each event fires as often as its formula says for
+   the counts as they are now.
+7. A step only works out the rates that it may have changed.
