@@ -1,0 +1,91 @@
+fn example_counters() -> Map<Text, Size> { Map.of_pairs([("a", 0), ("b_2", 1), ("äpfel", 2)]) }
+
+// Evaluates a formula where a is 3, b_2 is 4 and äpfel is 0.
+fn value_of(text: Str) -> F64 {
+  var stack = List<F64>()
+  value = parse(text, example_counters()).evaluate([3, 4, 0], edit stack)
+  expect stack.is_empty()
+  value
+}
+
+fn error_in(text: Str) -> (Int, Text)? {
+  _ = parse(text, example_counters()) catch e { return (e.column, e.message) }
+  none
+}
+
+test "numbers and operators are read as they are on paper" {
+  expect value_of("2") == 2.0
+  expect value_of(" .5 + 1.25e2 + 25E-2 ") == 125.75
+  expect value_of("1e+3") == 1000.0
+  expect value_of("a + b_2 * 2 + äpfel") == 11.0
+  expect value_of("(a + b_2) * 2") == 14.0
+  expect value_of("10 - a - b_2") == 3.0
+  expect value_of("24 / a / b_2") == 2.0
+  expect value_of("a / 2") == 1.5
+  expect value_of("-2^2") == -4.0
+  expect value_of("2^a^2") == 512.0
+  expect value_of("2^-1 * - -a") == 1.5
+  expect value_of("a + 1 == b_2") == 1.0
+}
+
+test "each function gives its value" {
+  expect value_of("min(a, b_2) + max(a, 10)") == 13.0
+  expect value_of("abs(a - 5) * sqrt(b_2)") == 4.0
+  expect value_of("floor(a / 2)") == 1.0
+  expect value_of("exp(0) + ln(1)") == 1.0
+  expect value_of("if(a > 2, 10, 20)") == 10.0
+  expect value_of("if(äpfel, 0 / äpfel, 20)") == 20.0
+}
+
+test "each comparison gives 1 or 0" (a: u8, b: u8) {
+  expect (value_of("{a} < {b}"), value_of("{a} >= {b}")) == one_and_other(a < b)
+  expect (value_of("{a} > {b}"), value_of("{a} <= {b}")) == one_and_other(a > b)
+  expect (value_of("{a} == {b}"), value_of("{a} != {b}")) == one_and_other(a == b)
+}
+
+fn one_and_other(holds: Bool) -> (F64, F64) {
+  if holds { (1.0, 0.0) } else { (0.0, 1.0) }
+}
+
+test "a float that's put in a formula's text is read back exactly" (x: F64) {
+  if x.is_finite() { expect value_of("{x}") == x }
+}
+
+test "nothing hides a NaN" {
+  text = each("min(0/0, 1)", "max(1, 0/0)", "0/0 < 1", "1 != 0/0", "(0/0)^0", "if(0/0, 1, 2)")
+  expect value_of(text).is_nan()
+}
+
+test error_in {
+  ""         => (1, "expected a number, a counter or \"(\"")
+  "a +"      => (4, "expected a number, a counter or \"(\"")
+  "a * c"    => (5, "no counter is named c")
+  "1 + f(a)" => (5, "no function is named f")
+  "1.2.3"    => (1, "invalid number")
+  "1e999"    => (1, "invalid number")
+}
+
+test "a formula that's cut short or runs on is refused" {
+  expect error_in(each("(a", "a)", "2 a", "min(a)", "ln(a, a)", "1 < a < 5", "a = 3")) is not none
+}
+
+test "deep nesting is refused, but a long formula is fine" {
+  expect value_of("(".repeat(100) + "a" + ")".repeat(100)) == 3.0
+  expect error_in(each("(", "-", "2^", "ln(").repeat(5000)) is some((_, "nested too deeply"))
+  expect value_of("a + ".repeat(20_000) + "1") == 60_001.0
+}
+
+test "a formula knows which counters it reads" {
+  expect parse("äpfel * min(a, 2)", example_counters()).counters() == [2, 0]
+}
+
+test is_name {
+  "a"     => true
+  "_b_2"  => true
+  "äpfel" => true
+  ""      => false
+  "2a"    => false
+  "a b"   => false
+  " a"    => false
+  "a-b"   => false
+}
