@@ -1,0 +1,32 @@
+// The one way that counts change: an exchange, which consumes and produces all at once.
+
+pub type Count = Int where it >= 0
+
+// What an exchange does to the counter at one position.
+pub data Term { counter: Size, consumed: Count, produced: Count }
+
+// Each counter has at most one term, and they're in order.
+pub data Exchange { terms: List<Term> }
+  where every i in 1..terms.size { terms[i - 1].counter < terms[i].counter }
+
+pub fn Exchange.has_inputs(self, counts: [Count]) -> Bool {
+  @terms.all(term => counts[term.counter] >= term.consumed)
+}
+
+// Returns a counter that the exchange would take past the largest Int, if there is one.
+pub fn Exchange.find_overflow(self, counts: [Count]) -> Size? {
+  for term in @terms {
+    if counts[term.counter] - term.consumed > Int.max_value() - term.produced {
+      return term.counter
+    }
+  }
+
+  none
+}
+
+// The caller has to rule out missing inputs and an overflow first.
+pub fn Exchange.apply(self, edit counts: List<Count>) {
+  for term in @terms {
+    counts[term.counter] = counts[term.counter] - term.consumed + term.produced
+  }
+}

@@ -1,0 +1,26 @@
+// Takes two from the first counter, and needs one of the third, which it more than gives back.
+fn example() -> Exchange {
+  Exchange {
+    terms: [
+      Term { counter: 0, consumed: 2, produced: 0 },
+      Term { counter: 2, consumed: 1, produced: 4 },
+    ],
+  }
+}
+
+test "an exchange needs all of its inputs, even those that it gives back" {
+  expect example().has_inputs([2, 0, 1])
+  expect not example().has_inputs([1, 9, 9])
+  expect not example().has_inputs([9, 9, 0])
+}
+
+test "an exchange changes only the counters that it names" {
+  var counts: List<Count> = [5, 7, 1]
+  example().apply(edit counts)
+  expect counts == [3, 7, 4]
+}
+
+test "a count can reach the largest Int, but not pass it" {
+  expect example().find_overflow([2, 0, Int.max_value() - 3]) is none
+  expect example().find_overflow([2, 0, Int.max_value() - 2]) == 2
+}

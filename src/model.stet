@@ -1,0 +1,115 @@
+// What the user declares. It's checked as it comes in, and its names are turned into positions.
+
+import scan
+import ./counts { Count, Exchange, Term }
+import ./formula { Formula }
+
+// Counters by name, each with an amount. If a counter is listed twice, its amounts add up.
+pub type Amounts = List<(Text, Int)>
+
+// Something that happens at random, on average `rate` times for each unit of time, as long as
+// there's enough of all that it consumes.
+pub data Event { name: Text, rate: Text, consumes: Amounts = [], produces: Amounts = [] }
+
+pub type ModelError =
+  | invalid_counter_name(Text)
+  | duplicate_counter(Text)
+  | duplicate_event(Text)
+  | unknown_counter(Text)
+  | negative_amount(Text)
+  | amount_too_large(Text)
+  | invalid_formula(Text, scan.ParseError)
+
+pub ModelError is Shown {
+  fn text(self) -> Text {
+    match self {
+      :invalid_counter_name(name) =>
+        "\"{name}\" can't name a counter: use letters, digits and _, and don't start with a digit"
+      :duplicate_counter(name) => "there's already a counter named {name}"
+      :duplicate_event(name) => "there's already an event named {name}"
+      :unknown_counter(name) => "no counter is named {name}"
+      :negative_amount(counter) => "an amount of {counter} is negative"
+      :amount_too_large(counter) => "the amounts of {counter} add up to more than an Int holds"
+      :invalid_formula(event, error) => "in the rate of {event}: {error}"
+    }
+  }
+}
+
+// An Event, once it has been checked.
+internal data Rule { name: Text, rate: Formula, exchange: Exchange }
+
+// `watchers` has the position of each rule that consumes the counter or reads it in its formula.
+internal data Counter { name: Text, initial: Count, watchers: List<Size> }
+
+// A system's counters and events. A declaration that's refused leaves the model as it was.
+pub type Model {
+  internal readonly counters: List<Counter> = [],
+  internal readonly positions: Map<Text, Size> = Map(),
+  internal readonly rules: List<Rule> = [],
+  event_names: Set<Text> = Set(),
+}
+
+pub fn Model.new() -> Model { Model {} }
+
+// A counter has to be added before anything that mentions it.
+pub fn Model.add_counter(edit self, name: Str, initial: Int) fails ModelError {
+  if not formula.is_name(name) { fail :invalid_counter_name(name) }
+  if @positions.has(name) { fail :duplicate_counter(name) }
+  counter = Counter { name, initial: checked_amount(name, initial), watchers: [] }
+
+  @positions[name] = @counters.size
+  @counters.push(counter)
+}
+
+pub fn Model.add_event(edit self, event: Event) fails ModelError {
+  if @event_names.has(event.name) { fail :duplicate_event(event.name) }
+  rate = formula.parse(event.rate, @positions) catch e { fail :invalid_formula(event.name, e) }
+  exchange = @exchange(event.consumes, event.produces)
+
+  for counter in rate.counters() { watch(edit @counters[counter].watchers, @rules.size) }
+  for term in exchange.terms {
+    if term.consumed > 0 { watch(edit @counters[term.counter].watchers, @rules.size) }
+  }
+
+  @event_names.add(event.name)
+  @rules.push(Rule { name: event.name, rate, exchange })
+}
+
+// Rules are added one at a time, so a repeat can only be at the end of the list.
+fn watch(edit watchers: List<Size>, rule: Size) {
+  if watchers.last() != rule { watchers.push(rule) }
+}
+
+fn Model.exchange(self, consumes: Amounts, produces: Amounts) -> Exchange fails ModelError {
+  consumed = @totals(consumes)
+  produced = @totals(produces)
+  var counters = (consumed.keys() + produced.keys()).sorted()
+  counters.dedup()
+
+  Exchange {
+    terms: counters.map(counter => Term {
+      counter,
+      consumed: consumed.get(counter) else 0,
+      produced: produced.get(counter) else 0,
+    }),
+  }
+}
+
+// Adds up each counter's amounts, under its position.
+fn Model.totals(self, amounts: Amounts) -> Map<Size, Count> fails ModelError {
+  var totals = Map<Size, Count>()
+  for (name, amount) in amounts {
+    edit total = totals.get_or_insert(@position(name), 0)
+    total = total.checked_add(checked_amount(name, amount)) else fail :amount_too_large(name)
+  }
+
+  totals
+}
+
+fn Model.position(self, counter: Str) -> Size fails ModelError {
+  @positions.get(counter) else fail :unknown_counter(counter)
+}
+
+fn checked_amount(counter: Str, amount: Int) -> Count fails ModelError {
+  Count.of(amount) else fail :negative_amount(counter)
+}

@@ -1,0 +1,58 @@
+fn with_counters() -> Model {
+  var model = Model.new()
+  for name in ["a", "b", "c"] { model.add_counter(name, 1) }
+  model
+}
+
+test "a counter needs a new name that a formula can use, and can't start below zero" {
+  var model = with_counters()
+  expect model.add_counter("in stock", 1) fails :invalid_counter_name("in stock")
+  expect model.add_counter("b", 1) fails :duplicate_counter("b")
+  expect model.add_counter("d", -1) fails :negative_amount("d")
+  expect model == with_counters()
+}
+
+test "an event's amounts are added up for each counter" {
+  var model = with_counters()
+  consumes: Amounts = [("c", 1), ("a", 1), ("c", 2)]
+  model.add_event(Event { name: "mix", rate: "1", consumes, produces: [("b", 5), ("a", 4)] })
+  expect model.rules[0].exchange.terms == [
+    Term { counter: 0, consumed: 1, produced: 4 },
+    Term { counter: 1, consumed: 0, produced: 5 },
+    Term { counter: 2, consumed: 3, produced: 0 },
+  ]
+}
+
+test "an event watches what it reads or consumes, once, and not what it only produces" {
+  var model = with_counters()
+  model.add_event(Event { name: "x", rate: "a * a", consumes: [("a", 1)], produces: [("c", 1)] })
+  model.add_event(Event { name: "y", rate: "a", consumes: [("b", 1)] })
+  expect model.counters.map(counter => counter.watchers) == [[0, 1], [1], []]
+}
+
+test "an event that's refused leaves the model as it was" {
+  var model = with_counters()
+  model.add_event(Event { name: "x", rate: "1" })
+  before = copy model
+  event = Event { name: "y", rate: "a" }
+  too_many: Amounts = [("a", Int.max_value()), ("a", 1)]
+
+  expect model.add_event(Event { ..event, name: "x" }) fails :duplicate_event("x")
+  expect model.add_event(Event { ..event, rate: "d" }) fails :invalid_formula("y", _)
+  expect model.add_event(Event { ..event, consumes: [("d", 1)] }) fails :unknown_counter("d")
+  expect model.add_event(Event { ..event, produces: [("b", -1)] }) fails :negative_amount("b")
+  expect model.add_event(Event { ..event, produces: too_many }) fails :amount_too_large("a")
+  expect model == before
+}
+
+test "a formula's error names the event and the place" {
+  var model = with_counters()
+  message = {
+    model.add_event(Event { name: "grow", rate: "2 * d" })
+    ""
+  } catch e {
+    "{e}"
+  }
+
+  expect message == "in the rate of grow: no counter is named d, on line 1, column 5"
+}
