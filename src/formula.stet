@@ -5,6 +5,7 @@
 
 import scan { Scanner }
 import unicode
+import ./counts { Count }
 
 // The instructions are in postfix order, so even a very long formula runs without recursion.
 pub type Formula { instructions: List<Instruction> }
@@ -43,7 +44,7 @@ pub fn Formula.counters(self) -> List<Size> {
 }
 
 // `stack` is scratch space, which the caller keeps so that no call has to allocate.
-pub fn Formula.evaluate(self, counts: [Size], edit stack: List<F64>) -> F64 {
+pub fn Formula.evaluate(self, counts: [Count], edit stack: List<F64>) -> F64 {
   for instruction in @instructions {
     value = match instruction {
       :number(number) => number
