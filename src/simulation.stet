@@ -1,0 +1,76 @@
+// Running a model, in the user's terms.
+
+import ./counts { Count }
+import ./engine { Action, Engine, RunError }
+import ./model { Model }
+import ./random_source { RandomSource }
+
+pub data Happening { time: F64, cause: Cause }
+pub type Cause = fired(Text)
+
+pub type Step =
+  | happened(Happening)
+  // Something will happen, but only after the time that was asked for.
+  | reached_time
+  // Nothing will ever happen again.
+  | nothing_left
+
+// One run of a model, which starts at time 0. A copy carries on independently.
+pub type Simulation<Source: RandomSource> {
+  engine: Engine,
+  pub source: Source,
+
+  // The time that the run has reached.
+  pub readonly now: F64,
+}
+
+// Takes one random number for each event, in the order they were added. After that, each firing
+// takes one more, for that event's next firing.
+pub fn Simulation.new(take model: Model, take source: Source) -> Simulation<Source> fails RunError {
+  var rest = take source
+  engine = Engine.new(model, edit rest)
+  Simulation { engine, source: rest, now: 0.0 }
+}
+
+// Returns none if no counter has that name.
+pub fn Simulation.count(self, counter: Str) -> Count? {
+  @engine.counts[try @engine.model.positions.get(counter)]
+}
+
+// Whether nothing will ever happen again.
+pub fn Simulation.is_finished(self) -> Bool { @engine.is_finished() }
+
+// How many times a rate has been worked out, which is most of what a run costs.
+pub fn Simulation.rate_updates(self) -> Int { @engine.clocks.rate_updates }
+
+// Makes the next thing happen, if it's due by `until`. Otherwise the run moves on to that time, if
+// it's finite. A call that fails leaves the run as it was, though a bad random number is used up.
+pub fn Simulation.step(edit self, until: F64 = F64.infinity()) -> Step fails RunError {
+  if @is_due_by(until) { return :happened(@describe(@advance())) }
+  @pause_at(until)
+  if @is_finished() { :nothing_left } else { :reached_time }
+}
+
+fn Simulation.is_due_by(self, time: F64) -> Bool fails RunError {
+  if time.is_nan() or time < @now { fail :invalid_time(time) }
+  not @is_finished() and @engine.next_due().time <= time
+}
+
+fn Simulation.advance(edit self) -> Action fails RunError {
+  action = @engine.advance(edit @source)
+  @now = @engine.now.time
+  action
+}
+
+fn Simulation.pause_at(edit self, time: F64) {
+  if time.is_finite() { @now = time }
+}
+
+// Puts names to the action that has just been taken.
+fn Simulation.describe(self, action: Action) -> Happening {
+  cause: Cause = match action {
+    :fire(event) => :fired(@engine.model.rules[event].name)
+  }
+
+  Happening { time: @now, cause }
+}

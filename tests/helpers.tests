@@ -1,0 +1,20 @@
+import nextevent { Cause, Event, Model, Numbers, Step }
+
+// Random numbers that give these amounts of work, and so these waits at a rate of 1.
+pub fn waits(lengths: [F64]) -> Numbers { Numbers.new(lengths.map(it => 1.0 - (-it).exp())) }
+
+pub fn has_happened(step: Step, time: F64, cause: Cause) -> Bool {
+  step is :happened(happening) and happening.cause == cause and happening.time.is_near(time, 1e-9)
+}
+
+pub fn model_of(counters: [(Str, Int)], events: [Event]) -> Model {
+  var model = Model.new()
+  for (name, initial) in counters { model.add_counter(name, initial) }
+  for event in events { model.add_event(event) }
+  model
+}
+
+// Each atom decays at a rate of 1.
+pub fn decay(atoms: Int) -> Model {
+  model_of([("atoms", atoms)], [Event { name: "decay", rate: "atoms", consumes: [("atoms", 1)] }])
+}
