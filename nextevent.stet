@@ -15,6 +15,7 @@ import ./src/simulation
 pub type Model = model.Model
 pub type Amounts = model.Amounts
 pub type Event = model.Event
+pub type Delayed = model.Delayed
 pub type ModelError = model.ModelError
 
 // Supplying random numbers. A `random.Rng` is a RandomSource, and so is a list of Numbers.

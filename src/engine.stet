@@ -2,6 +2,7 @@
 //
 // It knows nothing of the times that a caller pauses at, so those can't affect what happens.
 
+import ./agenda { Agenda, Job, Landing }
 import ./clock { Uniform }
 import ./clocks { Clocks }
 import ./counts { Count, Exchange }
@@ -33,7 +34,9 @@ pub RunError is Shown {
 
 // What a step did. It has positions in the model, so that a run needn't copy names that nobody
 // reads.
-pub type Action = fire(Size)
+pub type Action = fire(Size) | perform(Job)
+
+data Move { due: Instant, action: Action }
 
 pub type Engine {
   pub readonly model: Model,
@@ -42,6 +45,7 @@ pub type Engine {
   // When the last thing happened.
   pub readonly now: Instant,
   pub readonly clocks: Clocks,
+  agenda: Agenda,
 }
 
 pub fn Engine.new<Source: RandomSource>(take model: Model, edit source: Source) -> Engine
@@ -51,17 +55,27 @@ pub fn Engine.new<Source: RandomSource>(take model: Model, edit source: Source) 
 
   counts = model.counters.map(counter => counter.initial)
   clocks = Clocks.new(model, counts, random_numbers)
-  engine = Engine { model, counts, now: Instant { time: 0.0 }, clocks }
+  engine = Engine { model, counts, now: Instant { time: 0.0 }, clocks, agenda: Agenda.new() }
   engine.check_rates()
   engine
 }
 
-pub fn Engine.is_finished(self) -> Bool { @clocks.running == 0 and @clocks.invalid_rate is none }
+pub fn Engine.is_finished(self) -> Bool {
+  @clocks.running == 0 and @agenda.size() == 0 and @clocks.invalid_rate is none
+}
 
 // When the next thing will happen. While a rate is invalid, there's no telling.
 pub fn Engine.next_due(self) -> Instant fails RunError {
   @check_rates()
-  @clocks.leader()?.due else end_of_time
+  @next_move()?.due else end_of_time
+}
+
+// If a job and an event are due together, the job goes first.
+fn Engine.next_move(self) -> Move? {
+  firing = @clocks.leader().map(leader => Move { due: leader.due, action: :fire(leader.event) })
+  appointment = @agenda.first() else return firing
+  if firing is some(move) and move.due.is_before(appointment.due) { return move }
+  Move { due: appointment.due, action: :perform(appointment.job) }
 }
 
 fn Engine.check_rates(self) fails RunError {
@@ -73,12 +87,16 @@ fn Engine.check_rates(self) fails RunError {
 // Makes the next thing happen. A call that fails leaves the engine as it was.
 pub fn Engine.advance<Source: RandomSource>(edit self, edit source: Source) -> Action
     fails RunError {
-  due = @next_due()
-  if not due.time.is_finite() { fail :time_overflow }
+  @check_rates()
+  move = @next_move() else panic("only an engine that isn't finished is advanced")
+  if not move.due.time.is_finite() { fail :time_overflow }
 
-  leader = @clocks.leader() else panic("something is due")
-  @fire(leader.event, due, edit source)
-  :fire(leader.event)
+  match move.action {
+    :fire(event) => @fire(event, move.due, edit source)
+    :perform(job) => @perform(job, move.due)
+  }
+
+  move.action
 }
 
 fn Engine.fire<Source: RandomSource>(edit self, event: Size, due: Instant, edit source: Source)
@@ -91,6 +109,26 @@ fn Engine.fire<Source: RandomSource>(edit self, event: Size, due: Instant, edit 
   rule.exchange.apply(edit @counts)
   @clocks.restart(event, random_number, due)
   @clocks.update_after(@model, @counts, rule.exchange, due)
+  for position, effect in rule.effects {
+    @agenda.add(
+      due.after(effect.delay),
+      :land(Landing { event, effect: position, fired_at: due.time }),
+    )
+  }
+}
+
+// Does the agenda's first job.
+fn Engine.perform(edit self, job: Job, due: Instant) fails RunError {
+  exchange = match job {
+    :land(landing) => @model.rules[landing.event].effects[landing.effect].exchange
+  }
+
+  @check_room(exchange)
+
+  @now = due
+  exchange.apply(edit @counts)
+  @agenda.remove_first()
+  @clocks.update_after(@model, @counts, exchange, due)
 }
 
 fn Engine.check_room(self, exchange: Exchange) fails RunError {

@@ -3,13 +3,23 @@
 import scan
 import ./counts { Count, Exchange, Term }
 import ./formula { Formula }
+import ./instant { Time }
 
 // Counters by name, each with an amount. If a counter is listed twice, its amounts add up.
 pub type Amounts = List<(Text, Int)>
 
 // Something that happens at random, on average `rate` times for each unit of time, as long as
 // there's enough of all that it consumes.
-pub data Event { name: Text, rate: Text, consumes: Amounts = [], produces: Amounts = [] }
+pub data Event {
+  name: Text,
+  rate: Text,
+  consumes: Amounts = [],
+  produces: Amounts = [],
+  delayed: List<Delayed> = [],
+}
+
+// What an event produces a fixed time after each firing. It can't consume, so nothing can stop it.
+pub data Delayed { name: Text, after: F64, produces: Amounts = [] }
 
 pub type ModelError =
   | invalid_counter_name(Text)
@@ -19,6 +29,7 @@ pub type ModelError =
   | negative_amount(Text)
   | amount_too_large(Text)
   | invalid_formula(Text, scan.ParseError)
+  | invalid_delay(Text)
 
 pub ModelError is Shown {
   fn text(self) -> Text {
@@ -31,12 +42,16 @@ pub ModelError is Shown {
       :negative_amount(counter) => "an amount of {counter} is negative"
       :amount_too_large(counter) => "the amounts of {counter} add up to more than an Int holds"
       :invalid_formula(event, error) => "in the rate of {event}: {error}"
+      :invalid_delay(name) => "the delay of {name} must be finite and at least 0"
     }
   }
 }
 
 // An Event, once it has been checked.
-internal data Rule { name: Text, rate: Formula, exchange: Exchange }
+internal data Rule { name: Text, rate: Formula, exchange: Exchange, effects: List<Effect> }
+
+// A Delayed, once it has been checked.
+internal data Effect { name: Text, delay: Time, exchange: Exchange }
 
 // `watchers` has the position of each rule that consumes the counter or reads it in its formula.
 internal data Counter { name: Text, initial: Count, watchers: List<Size> }
@@ -65,6 +80,7 @@ pub fn Model.add_event(edit self, event: Event) fails ModelError {
   if @event_names.has(event.name) { fail :duplicate_event(event.name) }
   rate = formula.parse(event.rate, @positions) catch e { fail :invalid_formula(event.name, e) }
   exchange = @exchange(event.consumes, event.produces)
+  effects = event.delayed.map(delayed => @effect(delayed))
 
   for counter in rate.counters() { watch(edit @counters[counter].watchers, @rules.size) }
   for term in exchange.terms {
@@ -72,7 +88,16 @@ pub fn Model.add_event(edit self, event: Event) fails ModelError {
   }
 
   @event_names.add(event.name)
-  @rules.push(Rule { name: event.name, rate, exchange })
+  @rules.push(Rule { name: event.name, rate, exchange, effects })
+}
+
+fn Model.effect(self, delayed: Delayed) -> Effect fails ModelError {
+  delay = finite_time(delayed.after) else fail :invalid_delay(delayed.name)
+  Effect { name: delayed.name, delay, exchange: @exchange([], delayed.produces) }
+}
+
+fn finite_time(time: F64) -> Time? {
+  if time.is_finite() { Time.of(time) } else { none }
 }
 
 // Rules are added one at a time, so a repeat can only be at the end of the list.

@@ -42,6 +42,9 @@ test "an event that's refused leaves the model as it was" {
   expect model.add_event(Event { ..event, consumes: [("d", 1)] }) fails :unknown_counter("d")
   expect model.add_event(Event { ..event, produces: [("b", -1)] }) fails :negative_amount("b")
   expect model.add_event(Event { ..event, produces: too_many }) fails :amount_too_large("a")
+
+  later = Delayed { name: "z", after: each(-1.0, F64.infinity(), F64.nan()) }
+  expect model.add_event(Event { ..event, delayed: [later] }) fails :invalid_delay("z")
   expect model == before
 }
 

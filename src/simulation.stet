@@ -6,7 +6,11 @@ import ./model { Model }
 import ./random_source { RandomSource }
 
 pub data Happening { time: F64, cause: Cause }
-pub type Cause = fired(Text)
+
+pub type Cause =
+  | fired(Text)
+  // A delayed effect's name, and the time of the firing that it came from.
+  | landed(Text, F64)
 
 pub type Step =
   | happened(Happening)
@@ -68,8 +72,11 @@ fn Simulation.pause_at(edit self, time: F64) {
 
 // Puts names to the action that has just been taken.
 fn Simulation.describe(self, action: Action) -> Happening {
+  rules = @engine.model.rules
   cause: Cause = match action {
-    :fire(event) => :fired(@engine.model.rules[event].name)
+    :fire(event) => :fired(rules[event].name)
+    :perform(:land(landing)) =>
+      :landed(rules[landing.event].effects[landing.effect].name, landing.fired_at)
   }
 
   Happening { time: @now, cause }
