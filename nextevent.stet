@@ -16,6 +16,8 @@ pub type Model = model.Model
 pub type Amounts = model.Amounts
 pub type Event = model.Event
 pub type Delayed = model.Delayed
+pub type Interruption = model.Interruption
+pub type Change = model.Change
 pub type ModelError = model.ModelError
 
 // Supplying random numbers. A `random.Rng` is a RandomSource, and so is a list of Numbers.

@@ -5,7 +5,8 @@ import ./instant { Instant }
 // An event's delayed effect: the positions of both, and when the event fired.
 pub data Landing { event: Size, effect: Size, fired_at: F64 }
 
-pub type Job = land(Landing)
+// An interruption is known by its position in the model.
+pub type Job = land(Landing) | interrupt(Size)
 
 // Tickets count up, so that jobs that are due together are done in the order they were added.
 pub data Appointment { due: Instant, ticket: Size, job: Job }

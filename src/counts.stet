@@ -30,3 +30,16 @@ pub fn Exchange.apply(self, edit counts: List<Count>) {
     counts[term.counter] = counts[term.counter] - term.consumed + term.produced
   }
 }
+
+// A change that an interruption makes to the counter at one position, whatever its count is.
+pub data Adjustment { counter: Size, kind: AdjustmentKind, amount: Count }
+pub type AdjustmentKind = add | remove_up_to | set
+
+// The term that makes the change, if the counter has this count. It never lacks its inputs.
+pub fn Adjustment.term(self, count: Count) -> Term {
+  match @kind {
+    :add => Term { counter: @counter, consumed: 0, produced: @amount }
+    :remove_up_to => Term { counter: @counter, consumed: min(count, @amount), produced: 0 }
+    :set => Term { counter: @counter, consumed: count, produced: @amount }
+  }
+}

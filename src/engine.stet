@@ -55,7 +55,12 @@ pub fn Engine.new<Source: RandomSource>(take model: Model, edit source: Source) 
 
   counts = model.counters.map(counter => counter.initial)
   clocks = Clocks.new(model, counts, random_numbers)
-  engine = Engine { model, counts, now: Instant { time: 0.0 }, clocks, agenda: Agenda.new() }
+  var agenda = Agenda.new()
+  for position, fixture in model.fixtures {
+    agenda.add(Instant { time: fixture.time }, :interrupt(position))
+  }
+
+  engine = Engine { model, counts, now: Instant { time: 0.0 }, clocks, agenda }
   engine.check_rates()
   engine
 }
@@ -121,6 +126,7 @@ fn Engine.fire<Source: RandomSource>(edit self, event: Size, due: Instant, edit 
 fn Engine.perform(edit self, job: Job, due: Instant) fails RunError {
   exchange = match job {
     :land(landing) => @model.rules[landing.event].effects[landing.effect].exchange
+    :interrupt(fixture) => @model.fixtures[fixture].exchange(@counts)
   }
 
   @check_room(exchange)

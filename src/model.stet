@@ -1,7 +1,7 @@
 // What the user declares. It's checked as it comes in, and its names are turned into positions.
 
 import scan
-import ./counts { Count, Exchange, Term }
+import ./counts { Adjustment, AdjustmentKind, Count, Exchange, Term }
 import ./formula { Formula }
 import ./instant { Time }
 
@@ -21,6 +21,12 @@ pub data Event {
 // What an event produces a fixed time after each firing. It can't consume, so nothing can stop it.
 pub data Delayed { name: Text, after: F64, produces: Amounts = [] }
 
+// Changes that are made together, at a fixed time. Each counter can have only one of them.
+pub data Interruption { name: Text, at: F64, changes: List<Change> = [] }
+
+// A counter's name and an amount. `remove_up_to` takes all that there is, if that's less.
+pub type Change = add(Text, Int) | remove_up_to(Text, Int) | set(Text, Int)
+
 pub type ModelError =
   | invalid_counter_name(Text)
   | duplicate_counter(Text)
@@ -30,6 +36,8 @@ pub type ModelError =
   | amount_too_large(Text)
   | invalid_formula(Text, scan.ParseError)
   | invalid_delay(Text)
+  | invalid_interruption_time(Text)
+  | changed_twice(Text)
 
 pub ModelError is Shown {
   fn text(self) -> Text {
@@ -43,6 +51,8 @@ pub ModelError is Shown {
       :amount_too_large(counter) => "the amounts of {counter} add up to more than an Int holds"
       :invalid_formula(event, error) => "in the rate of {event}: {error}"
       :invalid_delay(name) => "the delay of {name} must be finite and at least 0"
+      :invalid_interruption_time(name) => "the time of {name} must be finite and at least 0"
+      :changed_twice(counter) => "one interruption changes {counter} twice"
     }
   }
 }
@@ -53,14 +63,19 @@ internal data Rule { name: Text, rate: Formula, exchange: Exchange, effects: Lis
 // A Delayed, once it has been checked.
 internal data Effect { name: Text, delay: Time, exchange: Exchange }
 
+// An Interruption, once it has been checked. Its adjustments are in the order of their counters.
+internal data Fixture { name: Text, time: Time, adjustments: List<Adjustment> }
+
 // `watchers` has the position of each rule that consumes the counter or reads it in its formula.
 internal data Counter { name: Text, initial: Count, watchers: List<Size> }
 
-// A system's counters and events. A declaration that's refused leaves the model as it was.
+// A system's counters, events and interruptions. A declaration that's refused leaves the model as
+// it was.
 pub type Model {
   internal readonly counters: List<Counter> = [],
   internal readonly positions: Map<Text, Size> = Map(),
   internal readonly rules: List<Rule> = [],
+  internal readonly fixtures: List<Fixture> = [],
   event_names: Set<Text> = Set(),
 }
 
@@ -89,6 +104,35 @@ pub fn Model.add_event(edit self, event: Event) fails ModelError {
 
   @event_names.add(event.name)
   @rules.push(Rule { name: event.name, rate, exchange, effects })
+}
+
+// Interruptions can be added in any order. Those at the same time happen in the order they're
+// added.
+pub fn Model.add_interruption(edit self, interruption: Interruption) fails ModelError {
+  name = interruption.name
+  time = finite_time(interruption.at) else fail :invalid_interruption_time(name)
+  adjustments = interruption.changes.map(change => @adjustment(change)).sorted_by(it => it.counter)
+  for i in 1..adjustments.size {
+    counter = adjustments[i].counter
+    if counter == adjustments[i - 1].counter { fail :changed_twice(@counters[counter].name) }
+  }
+
+  @fixtures.push(Fixture { name, time, adjustments })
+}
+
+fn Model.adjustment(self, change: Change) -> Adjustment fails ModelError {
+  (kind, name, amount) = match change {
+    :add(name, amount) => (AdjustmentKind.add, name, amount)
+    :remove_up_to(name, amount) => (AdjustmentKind.remove_up_to, name, amount)
+    :set(name, amount) => (AdjustmentKind.set, name, amount)
+  }
+
+  Adjustment { counter: @position(name), kind, amount: checked_amount(name, amount) }
+}
+
+// The exchange that makes the interruption's changes to these counts.
+internal fn Fixture.exchange(self, counts: [Count]) -> Exchange {
+  Exchange { terms: @adjustments.map(it => it.term(counts[it.counter])) }
 }
 
 fn Model.effect(self, delayed: Delayed) -> Effect fails ModelError {

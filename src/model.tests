@@ -59,3 +59,17 @@ test "a formula's error names the event and the place" {
 
   expect message == "in the rate of grow: no counter is named d, on line 1, column 5"
 }
+
+test "an interruption that's refused leaves the model as it was" {
+  var model = with_counters()
+  mistimed = Interruption { name: "x", at: each(-1.0, F64.infinity(), F64.nan()) }
+  twice: List<Change> = [:set("b", 1), :add("a", 1), :add("b", 1)]
+
+  expect model.add_interruption(mistimed) fails :invalid_interruption_time("x")
+  expect model.add_interruption(making([:add("d", 1)])) fails :unknown_counter("d")
+  expect model.add_interruption(making([:set("a", -1)])) fails :negative_amount("a")
+  expect model.add_interruption(making(twice)) fails :changed_twice("b")
+  expect model == with_counters()
+}
+
+fn making(changes: [Change]) -> Interruption { Interruption { name: "x", at: 1.0, changes } }

@@ -11,6 +11,7 @@ pub type Cause =
   | fired(Text)
   // A delayed effect's name, and the time of the firing that it came from.
   | landed(Text, F64)
+  | interrupted(Text)
 
 pub type Step =
   | happened(Happening)
@@ -77,6 +78,7 @@ fn Simulation.describe(self, action: Action) -> Happening {
     :fire(event) => :fired(rules[event].name)
     :perform(:land(landing)) =>
       :landed(rules[landing.event].effects[landing.effect].name, landing.fired_at)
+    :perform(:interrupt(fixture)) => :interrupted(@engine.model.fixtures[fixture].name)
   }
 
   Happening { time: @now, cause }
