@@ -30,4 +30,8 @@ pub type Count = counts.Count
 pub type Step = simulation.Step
 pub type Happening = simulation.Happening
 pub type Cause = simulation.Cause
+pub type History = simulation.History
+pub type Ending = simulation.Ending
+pub type Limit = simulation.Limit
+pub type Stopped<Item: Owned> = simulation.Stopped<Item>
 pub type RunError = engine.RunError

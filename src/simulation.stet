@@ -20,6 +20,21 @@ pub type Step =
   // Nothing will ever happen again.
   | nothing_left
 
+pub data History { happenings: List<Happening>, ending: Ending }
+
+// The first two are as in a Step. `reached_limit` means that more was due by the time asked for.
+pub type Ending = reached_time | nothing_left | reached_limit
+
+// A run that went wrong can't be rewound, so the failure has what was gathered before that.
+pub data Stopped<Item: Owned> { error: RunError, partial: List<Item> }
+
+pub Stopped<Item: Owned> is Shown {
+  fn text(self) -> Text { "{@error}" }
+}
+
+// How many things one call may make happen. It's a way out of a system that explodes or never ends.
+pub type Limit = Int where it >= 0
+
 // One run of a model, which starts at time 0. A copy carries on independently.
 pub type Simulation<Source: RandomSource> {
   engine: Engine,
@@ -54,6 +69,37 @@ pub fn Simulation.step(edit self, until: F64 = F64.infinity()) -> Step fails Run
   if @is_due_by(until) { return :happened(@describe(@advance())) }
   @pause_at(until)
   if @is_finished() { :nothing_left } else { :reached_time }
+}
+
+// Runs to a time, or else until nothing is left, and returns what happened in this call.
+pub fn Simulation.history(
+  edit self,
+  until: F64 = F64.infinity(),
+  limit: Limit = Int.max_value(),
+) -> History fails Stopped<Happening> {
+  var happenings = List<Happening>()
+  ending = @run_to(until, limit, edit happenings) catch error {
+    fail Stopped { error, partial: happenings }
+  }
+
+  History { happenings, ending }
+}
+
+fn Simulation.run_to(
+  edit self,
+  until: F64,
+  limit: Limit,
+  edit happenings: List<Happening>,
+) -> Ending fails RunError {
+  while happenings.size < limit or not @is_due_by(until) {
+    match @step(until) {
+      :happened(happening) => happenings.push(happening)
+      :reached_time => return :reached_time
+      :nothing_left => return :nothing_left
+    }
+  }
+
+  :reached_limit
 }
 
 fn Simulation.is_due_by(self, time: F64) -> Bool fails RunError {
