@@ -32,6 +32,7 @@ pub type Happening = simulation.Happening
 pub type Cause = simulation.Cause
 pub type History = simulation.History
 pub type Ending = simulation.Ending
+pub type Snapshot = simulation.Snapshot
 pub type Limit = simulation.Limit
 pub type Stopped<Item: Owned> = simulation.Stopped<Item>
 pub type RunError = engine.RunError

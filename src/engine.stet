@@ -17,6 +17,7 @@ pub type RunError =
   | count_overflow(Text)
   | time_overflow
   | invalid_time(F64)
+  | reached_limit(Int)
 
 pub RunError is Shown {
   fn text(self) -> Text {
@@ -27,7 +28,8 @@ pub RunError is Shown {
         "the rate of {event} is {rate}, but must be finite and at least 0"
       :count_overflow(counter) => "the count of {counter} would be more than an Int holds"
       :time_overflow => "the next thing to happen is later than a float can say"
-      :invalid_time(time) => "can't run to time {time}"
+      :invalid_time(time) => "can't run to {time}, which isn't the present or a later time"
+      :reached_limit(limit) => "more is due than the limit of {limit} allows"
     }
   }
 }

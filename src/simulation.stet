@@ -25,6 +25,23 @@ pub data History { happenings: List<Happening>, ending: Ending }
 // The first two are as in a Step. `reached_limit` means that more was due by the time asked for.
 pub type Ending = reached_time | nothing_left | reached_limit
 
+// The state after everything that's due at or before a time.
+pub type Snapshot {
+  pub readonly time: F64,
+
+  // In the order that the counters were added.
+  pub readonly counts: List<Count>,
+
+  // Whether nothing will ever happen again.
+  pub readonly is_finished: Bool,
+  positions: Frozen<Map<Text, Size>>,
+}
+
+pub Snapshot is Equal
+
+// Returns none if no counter has that name.
+pub fn Snapshot.count(self, counter: Str) -> Count? { @counts[try @positions.get(counter)] }
+
 // A run that went wrong can't be rewound, so the failure has what was gathered before that.
 pub data Stopped<Item: Owned> { error: RunError, partial: List<Item> }
 
@@ -40,6 +57,9 @@ pub type Simulation<Source: RandomSource> {
   engine: Engine,
   pub source: Source,
 
+  // The counters' positions by name, which all of the run's snapshots share.
+  positions: Frozen<Map<Text, Size>>,
+
   // The time that the run has reached.
   pub readonly now: F64,
 }
@@ -48,13 +68,14 @@ pub type Simulation<Source: RandomSource> {
 // takes one more, for that event's next firing.
 pub fn Simulation.new(take model: Model, take source: Source) -> Simulation<Source> fails RunError {
   var rest = take source
+  positions = Frozen.of(model.positions)
   engine = Engine.new(model, edit rest)
-  Simulation { engine, source: rest, now: 0.0 }
+  Simulation { engine, source: rest, positions, now: 0.0 }
 }
 
 // Returns none if no counter has that name.
 pub fn Simulation.count(self, counter: Str) -> Count? {
-  @engine.counts[try @engine.model.positions.get(counter)]
+  @engine.counts[try @positions.get(counter)]
 }
 
 // Whether nothing will ever happen again.
@@ -102,8 +123,62 @@ fn Simulation.run_to(
   :reached_limit
 }
 
-fn Simulation.is_due_by(self, time: F64) -> Bool fails RunError {
+// Runs to the latest of the times, and returns a snapshot for each, in the order that they're
+// given. A time of infinity stands for the state once nothing is left. If the call fails, which it
+// does if it would pass its limit, `partial` has the snapshots that were taken, from the earliest
+// on.
+pub fn Simulation.snapshots(
+  edit self,
+  times: [F64],
+  limit: Limit = Int.max_value(),
+) -> List<Snapshot> fails Stopped<Snapshot> {
+  var taken = List<Snapshot>()
+  order = List.filled_by(times.size, i => i).sorted_by(i => times[i])
+  @take_snapshots(order.map(i => times[i]), limit, edit taken) catch error {
+    fail Stopped { error, partial: taken }
+  }
+
+  rearranged(taken, order)
+}
+
+// Moves each snapshot to its place, without copying its counts.
+fn rearranged(take snapshots: List<Snapshot>, places: [Int]) -> List<Snapshot> {
+  var slots = List<Snapshot?>.filled(places.size, none)
+  for i, snapshot in take snapshots { slots[places[i]] = snapshot }
+
+  var arranged = List<Snapshot>()
+  for slot in take slots { arranged.push(slot else panic("each place is given once")) }
+  arranged
+}
+
+fn Simulation.take_snapshots(edit self, times: [F64], limit: Limit, edit taken: List<Snapshot>)
+    fails RunError {
+  for time in times { @check_time(time) }
+
+  var steps = 0
+  for time in times {
+    while @is_due_by(time) {
+      if steps == limit { fail :reached_limit(limit) }
+      _ = @advance()
+      steps += 1
+    }
+
+    @pause_at(time)
+    taken.push(Snapshot {
+      time,
+      counts: @engine.counts,
+      is_finished: @is_finished(),
+      positions: @positions,
+    })
+  }
+}
+
+fn Simulation.check_time(self, time: F64) fails RunError {
   if time.is_nan() or time < @now { fail :invalid_time(time) }
+}
+
+fn Simulation.is_due_by(self, time: F64) -> Bool fails RunError {
+  @check_time(time)
   not @is_finished() and @engine.next_due().time <= time
 }
 
