@@ -34,5 +34,5 @@ pub type History = simulation.History
 pub type Ending = simulation.Ending
 pub type Snapshot = simulation.Snapshot
 pub type Limit = simulation.Limit
-pub type Stopped<Item: Owned> = simulation.Stopped<Item>
+pub type Stopped = simulation.Stopped
 pub type RunError = engine.RunError

@@ -42,10 +42,14 @@ pub Snapshot is Equal
 // Returns none if no counter has that name.
 pub fn Snapshot.count(self, counter: Str) -> Count? { @counts[try @positions.get(counter)] }
 
-// A run that went wrong can't be rewound, so the failure has what was gathered before that.
-pub data Stopped<Item: Owned> { error: RunError, partial: List<Item> }
+// A run that went wrong can't be rewound, so the failure has what the call had gathered.
+pub data Stopped {
+  error: RunError,
+  happenings: List<Happening> = [],
+  snapshots: List<Snapshot> = [],
+}
 
-pub Stopped<Item: Owned> is Shown {
+pub Stopped is Shown {
   fn text(self) -> Text { "{@error}" }
 }
 
@@ -97,11 +101,9 @@ pub fn Simulation.history(
   edit self,
   until: F64 = F64.infinity(),
   limit: Limit = Int.max_value(),
-) -> History fails Stopped<Happening> {
+) -> History fails Stopped {
   var happenings = List<Happening>()
-  ending = @run_to(until, limit, edit happenings) catch error {
-    fail Stopped { error, partial: happenings }
-  }
+  ending = @run_to(until, limit, edit happenings) catch error { fail Stopped { error, happenings } }
 
   History { happenings, ending }
 }
@@ -125,17 +127,17 @@ fn Simulation.run_to(
 
 // Runs to the latest of the times, and returns a snapshot for each, in the order that they're
 // given. A time of infinity stands for the state once nothing is left. If the call fails, which it
-// does if it would pass its limit, `partial` has the snapshots that were taken, from the earliest
+// does if it would pass its limit, the failure has the snapshots that were taken, from the earliest
 // on.
 pub fn Simulation.snapshots(
   edit self,
   times: [F64],
   limit: Limit = Int.max_value(),
-) -> List<Snapshot> fails Stopped<Snapshot> {
+) -> List<Snapshot> fails Stopped {
   var taken = List<Snapshot>()
   order = List.filled_by(times.size, i => i).sorted_by(i => times[i])
   @take_snapshots(order.map(i => times[i]), limit, edit taken) catch error {
-    fail Stopped { error, partial: taken }
+    fail Stopped { error, snapshots: taken }
   }
 
   rearranged(taken, order)

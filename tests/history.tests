@@ -31,7 +31,7 @@ test "a limit is only reported if it cut something off" {
 test "a run that goes wrong hands over what happened before that" {
   var run = Simulation.new(decay(3), waits([3.0, 2.0]))
   _ = run.history() catch stopped {
-    expect stopped.error == :out_of_random_numbers and stopped.partial.size == 1
+    expect stopped.error == :out_of_random_numbers and stopped.happenings.size == 1
     expect "{stopped}" == "the random numbers have run out"
     return
   }

@@ -37,7 +37,7 @@ test "snapshots stop at their limit, and hand over those that were taken" {
   var run = Simulation.new(decay(3), waits([3.0, 2.0, 1.0, 1.0]))
   _ = run.snapshots([9.0, 2.5, 1.5], limit: 2) catch stopped {
     expect stopped.error == :reached_limit(2)
-    expect stopped.partial.map(it => (it.time, it.counts[0])) == [(1.5, 2), (2.5, 1)]
+    expect stopped.snapshots.map(it => (it.time, it.counts[0])) == [(1.5, 2), (2.5, 1)]
     return
   }
 
