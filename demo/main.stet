@@ -1,0 +1,61 @@
+// A machine shop with ten machines and two mechanics. A machine that's been mended takes a fixed
+// two hours to restart, and the mechanics are away from hour 16 to hour 32.
+
+import nextevent { Delayed, Event, Interruption, Model, Simulation }
+import random
+
+fn machine_shop() -> Model {
+  var shop = Model.new()
+  shop.add_counter("working", 10)
+  shop.add_counter("broken", 0)
+  shop.add_counter("mechanics", 2)
+
+  shop.add_event(Event {
+    name: "breakdown",
+    rate: "0.06 * working",
+    consumes: [("working", 1)],
+    produces: [("broken", 1)],
+  })
+
+  shop.add_event(Event {
+    name: "repair",
+    rate: "0.5 * min(broken, mechanics)",
+    consumes: [("broken", 1)],
+    delayed: [Delayed { name: "restart", after: 2.0, produces: [("working", 1)] }],
+  })
+
+  shop.add_interruption(Interruption { name: "night", at: 16.0, changes: [:set("mechanics", 0)] })
+  shop.add_interruption(Interruption { name: "day", at: 32.0, changes: [:set("mechanics", 2)] })
+  shop
+}
+
+fn print_first_hours(shop: Model, seed: Int) {
+  Console.print("The first 8 hours:")
+  var run = Simulation.new(shop, random.new(seed))
+  for happening in run.history(until: 8.0).happenings {
+    what = match happening.cause {
+      :fired(name) | :interrupted(name) => name
+      :landed(name, fired_at) => "{name}, after the repair at {fired_at.to_fixed(2)}"
+    }
+
+    Console.print("{happening.time.to_fixed(2).pad_start(6)}  {what}")
+  }
+}
+
+fn print_chart(shop: Model, seed: Int) {
+  Console.print("The same run over two days (# working, + restarting, . broken):")
+  var run = Simulation.new(shop, random.new(seed))
+  for snapshot in run.snapshots(List.filled_by(13, i => F64(4 * i))) {
+    [working, broken, mechanics] = snapshot.counts else panic("the shop has three counters")
+    bar = "#".repeat(working) + "+".repeat(10 - working - broken) + ".".repeat(broken)
+    note = if mechanics == 0 { "  no mechanics" } else { "" }
+    Console.print("{snapshot.time.to_fixed(0).pad_start(6)}  {bar}{note}")
+  }
+}
+
+fn main() {
+  shop = machine_shop()
+  print_first_hours(shop, seed: 1)
+  Console.print("")
+  print_chart(shop, seed: 1)
+}
