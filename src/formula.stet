@@ -146,7 +146,7 @@ fn Parser.eat_operator(edit self, a: Str, for_a: Binary, b: Str, for_b: Binary) 
 
 // As on paper, -2^2 is -4, and 2^3^2 is 2^9.
 fn Parser.signed_power(edit self) {
-  max_depth 1000
+  max_depth 500  // Far more than a real formula needs, and little enough to fit on the stack.
 
   if @input.eat_token("-") {
     @signed_power()
