@@ -11,7 +11,7 @@ pub type Rate = F64 where it >= 0.0 and it.is_finite()
 pub type Uniform = F64 where 0.0 <= it < 1.0
 
 // `work` is what was left to do at `since`.
-pub type Clock { pub readonly rate: Rate, work: F64, since: Instant }
+pub type Clock { pub readonly rate: Rate, work: F64, pub readonly since: Instant }
 
 // The work is exponentially distributed, with a mean of 1.
 pub fn Clock.new(random_number: Uniform, rate: Rate, now: Instant) -> Clock {
@@ -26,6 +26,9 @@ pub fn Clock.set_rate(edit self, rate: Rate, now: Instant) {
 
 // When the event will fire, if its rate stays as it is.
 pub fn Clock.due(self) -> Instant {
+  claim not result.is_before(@since)
+  claim if @rate == 0.0 { result == end_of_time }
+
   if @rate == 0.0 { return end_of_time }
 
   // If the rate changed just as the event was due, rounding may have left the work below zero.

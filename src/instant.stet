@@ -8,7 +8,8 @@
 pub type Time = F64 where it >= 0.0
 
 // `time` is the nearest float, which is what users see. `rest` is what that rounded away.
-pub data Instant { time: Time, rest: F64 = 0.0 } where rest.is_finite()
+pub data Instant { time: Time, rest: F64 = 0.0 }
+  where rest.is_finite() and if time.is_finite() { time + rest == time } else { rest == 0.0 }
 
 pub const end_of_time = Instant { time: F64.infinity() }
 
@@ -18,8 +19,12 @@ pub fn Instant.is_before(self, other: Instant) -> Bool {
 
 // Returns end_of_time if the sum is too large for a float.
 pub fn Instant.after(self, wait: Time) -> Instant {
+  claim not result.is_before(self)
+
   step = @rest + wait
   time = @time + step
+  if not time.is_finite() { return end_of_time }
+  if time == @time { return Instant { time, rest: step } }
 
   // This is Knuth's two-sum, which finds the addition's rounding error exactly.
   step_taken = time - @time
