@@ -1,9 +1,9 @@
 // The clocks of all the events, kept in step with the counts.
 
 import ./clock { Clock, Rate, Uniform }
-import ./counts { Count, Exchange }
-import ./instant { Instant }
-import ./model { Model }
+import ./counts { Count, Exchange, Term }
+import ./instant { Instant, end_of_time }
+import ./model { Model, is_watched }
 import ./race { Entry, Race }
 
 // An event whose formula gave something other than a finite number of at least zero.
@@ -27,10 +27,33 @@ pub type Clocks {
 
   stack: List<F64> = [],
 }
+  claim @race.size() == @clocks.size and @updated_at.size == @clocks.size
+  claim @running == @clocks.count(clock => clock.rate > 0.0)
+  claim every event, clock in @clocks { clock.rate > 0.0 or @race.due(event) == end_of_time }
+  claim every stamp in @updated_at { stamp <= @rate_updates }
+
+pub spec fn Clocks.size(self) -> Int { @clocks.size }
+
+pub spec fn Clocks.is_running(self, event: Int) -> Bool {
+  0 <= event < @clocks.size and @clocks[event].rate > 0.0
+}
+
+pub spec fn Clocks.has_nothing_before(self, instant: Instant) -> Bool {
+  every event in 0..@clocks.size { not @race.due(event).is_before(instant) }
+}
+
+// The event's clock isn't running, or else the event has its inputs.
+pub spec fn Clocks.is_safe(self, model: Model, counts: [Count], event: Int) -> Bool {
+  not @is_running(event)
+    or (event < model.rules.size and model.rules[event].exchange.is_covered_by(counts))
+}
 
 // Starts the clocks at time 0, with one random number for each of the model's events.
 pub fn Clocks.new(model: Model, counts: [Count], random_numbers: [Uniform]) -> Clocks {
   require random_numbers.size == model.rules.size
+
+  claim result.size() == model.rules.size and result.has_nothing_before(Instant { time: 0.0 })
+  claim every event in 0..result.size() { result.is_safe(model, counts, event) }
 
   start = Instant { time: 0.0 }
   var all = Clocks {
@@ -39,15 +62,36 @@ pub fn Clocks.new(model: Model, counts: [Count], random_numbers: [Uniform]) -> C
     updated_at: List.filled(model.rules.size, 0),
   }
 
-  for event in 0..model.rules.size { all.update_rate(model, counts, event, start) }
+  for event in 0..model.rules.size {
+    invariant all.size() == model.rules.size and all.has_nothing_before(start)
+    invariant every any_event in 0..all.size() { all.is_safe(model, counts, any_event) }
+
+    all.update_rate(model, counts, event, start)
+  }
+
   all
 }
 
 // Returns the event that's due first, or none if there are no events.
-pub fn Clocks.leader(self) -> Entry? { @race.leader() }
+pub fn Clocks.leader(self) -> Entry? {
+  claim (result is none) == (@size() == 0)
+  claim if result is some(first) { @has_nothing_before(first.due) }
+  claim if result is some(first) { first.due == end_of_time or @is_running(first.event) }
+  claim if result is some(first) {
+    every now: Instant {
+      if @has_nothing_before(now) { not first.due.is_before(now) }
+    }
+  }
+
+  @race.leader()
+}
 
 // Gives an event that has just fired a new clock, at the same rate.
 pub fn Clocks.restart(edit self, event: Size, random_number: Uniform, now: Instant) {
+  claim @size() == (old self).size()
+  claim if (old self).has_nothing_before(now) { @has_nothing_before(now) }
+  claim every other in 0..@size() { @is_running(other) == (old self).is_running(other) }
+
   @clocks[event] = Clock.new(random_number, @clocks[event].rate, now)
   @race.set(event, @clocks[event].due())
 }
@@ -60,16 +104,78 @@ pub fn Clocks.update_after(
   exchange: Exchange,
   now: Instant,
 ) {
+  claim @size() == (old self).size()
+  claim if (old self).has_nothing_before(now) { @has_nothing_before(now) }
+  claim every event in 0..@size() {
+    if (old self).is_safe(model, counts, event) or is_affected(model, exchange.terms, event) {
+      @is_safe(model, counts, event)
+    }
+  }
+
   updates_before = @rate_updates
-  for term in exchange.terms {
+  for at, term in exchange.terms {
+    invariant @has_updated(old self, model, counts, now)
+    invariant every event in 0..@size() {
+      if is_affected(model, exchange.terms[..at], event) { @updated_at[event] > updates_before }
+    }
+
     if term.consumed == term.produced { continue }
-    for event in model.counters[term.counter].watchers {
+    watchers = model.counters[term.counter].watchers
+    for next, event in watchers {
+      invariant @has_updated(old self, model, counts, now)
+      invariant every other in 0..@size() {
+        if is_affected(model, exchange.terms[..at], other) { @updated_at[other] > updates_before }
+      }
+
+      invariant every done in watchers[..next] {
+        done < @size() and @updated_at[done] > updates_before
+      }
+
       if @updated_at[event] <= updates_before { @update_rate(model, counts, event, now) }
     }
   }
 }
 
+// One of the terms changes a counter that the event watches.
+pub spec fn is_affected(model: Model, terms: [Term], event: Int) -> Bool {
+  any term in terms {
+    term.consumed != term.produced and is_watched(model.counters, term.counter, event)
+  }
+}
+
+// What holds partway through update_after, which began with the clocks as in `before`.
+spec fn Clocks.has_updated(
+  self,
+  before: Clocks,
+  model: Model,
+  counts: [Count],
+  now: Instant,
+) -> Bool {
+  @size() == before.size()
+    and @updated_at.size == @size()
+    and @rate_updates >= before.rate_updates
+    and (not before.has_nothing_before(now) or @has_nothing_before(now))
+    and every event in 0..@size() {
+      if before.is_safe(model, counts, event) or @updated_at[event] > before.rate_updates {
+        @is_safe(model, counts, event)
+      }
+    }
+}
+
 fn Clocks.update_rate(edit self, model: Model, counts: [Count], event: Size, now: Instant) {
+  claim @size() == (old self).size()
+  claim if (old self).has_nothing_before(now) { @has_nothing_before(now) }
+  claim @is_safe(model, counts, event)
+  claim every other in 0..@size() {
+    other == event or @is_running(other) == (old self).is_running(other)
+  }
+
+  claim @rate_updates == old @rate_updates + 1
+  claim event < @size() and @updated_at[event] == @rate_updates
+  claim every other in 0..@size() {
+    other == event or @updated_at[other] == (old @updated_at)[other]
+  }
+
   @rate_updates += 1
   @updated_at[event] = @rate_updates
 

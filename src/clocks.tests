@@ -1,4 +1,3 @@
-import ./counts { Term }
 import ./model { Event }
 
 // A ring of stations, each of which passes its items on to the next.

@@ -9,7 +9,32 @@ pub data Term { counter: Size, consumed: Count, produced: Count }
 pub data Exchange { terms: List<Term> }
   where every i in 1..terms.size { terms[i - 1].counter < terms[i].counter }
 
+// The counts have all that the exchange consumes.
+pub spec fn Exchange.is_covered_by(self, counts: [Count]) -> Bool {
+  every term in @terms {
+    term.consumed == 0 or (term.counter < counts.size and counts[term.counter] >= term.consumed)
+  }
+}
+
+pub spec fn Exchange.consumes_nothing(self) -> Bool {
+  every term in @terms { term.consumed == 0 }
+}
+
+// The counts have changed by just what the exchange consumes and produces.
+pub spec fn Exchange.turns(self, before: [Count], after: [Count]) -> Bool {
+  after.size == before.size
+    and (every term in @terms {
+      term.counter < after.size
+        and after[term.counter] == before[term.counter] - term.consumed + term.produced
+    })
+    and every counter in 0..after.size {
+      after[counter] == before[counter] or any term in @terms { term.counter == counter }
+    }
+}
+
 pub fn Exchange.has_inputs(self, counts: [Count]) -> Bool {
+  claim result == @is_covered_by(counts)
+
   @terms.all(term => counts[term.counter] >= term.consumed)
 }
 
@@ -26,7 +51,21 @@ pub fn Exchange.find_overflow(self, counts: [Count]) -> Size? {
 
 // The caller has to rule out missing inputs and an overflow first.
 pub fn Exchange.apply(self, edit counts: List<Count>) {
-  for term in @terms {
+  claim @turns(old counts, counts)
+
+  for at, term in @terms {
+    invariant counts.size == (old counts).size
+    invariant every done in @terms[..at] {
+      done.counter < counts.size
+        and counts[done.counter] == (old counts)[done.counter] - done.consumed + done.produced
+    }
+
+    invariant every counter in 0..counts.size {
+      counts[counter] == (old counts)[counter]
+        or any done in @terms[..at] { done.counter == counter }
+    }
+
+    prove every i in 0..at { @terms[i].counter < term.counter }
     counts[term.counter] = counts[term.counter] - term.consumed + term.produced
   }
 }

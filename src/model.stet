@@ -78,6 +78,21 @@ pub type Model {
   internal readonly fixtures: List<Fixture> = [],
   event_names: Set<Text> = Set(),
 }
+  // An event hears of every change to its inputs, and a delayed effect needs none.
+  claim every event, rule in @rules { watches_inputs(@counters, event, rule.exchange.terms) }
+  claim every rule in @rules {
+    every effect in rule.effects { effect.exchange.consumes_nothing() }
+  }
+
+internal spec fn watches_inputs(counters: [Counter], event: Int, terms: [Term]) -> Bool {
+  every term in terms {
+    term.consumed == 0 or is_watched(counters, term.counter, event)
+  }
+}
+
+internal spec fn is_watched(counters: [Counter], counter: Int, event: Int) -> Bool {
+  0 <= counter < counters.size and any watcher in counters[counter].watchers { watcher == event }
+}
 
 pub fn Model.new() -> Model { Model {} }
 
@@ -97,11 +112,9 @@ pub fn Model.add_event(edit self, event: Event) fails ModelError {
   exchange = @exchange(event.consumes, event.produces)
   effects = event.delayed.map(delayed => @effect(delayed))
 
-  for counter in rate.counters() { watch(edit @counters[counter].watchers, @rules.size) }
-  for term in exchange.terms {
-    if term.consumed > 0 { watch(edit @counters[term.counter].watchers, @rules.size) }
-  }
-
+  inputs = exchange.terms.filter(term => term.consumed > 0).map(term => term.counter)
+  watch(edit @counters, rate.counters(), @rules.size)
+  watch(edit @counters, inputs, @rules.size)
   @event_names.add(event.name)
   @rules.push(Rule { name: event.name, rate, exchange, effects })
 }
@@ -132,10 +145,14 @@ fn Model.adjustment(self, change: Change) -> Adjustment fails ModelError {
 
 // The exchange that makes the interruption's changes to these counts.
 internal fn Fixture.exchange(self, counts: [Count]) -> Exchange {
+  claim result.is_covered_by(counts)
+
   Exchange { terms: @adjustments.map(it => it.term(counts[it.counter])) }
 }
 
 fn Model.effect(self, delayed: Delayed) -> Effect fails ModelError {
+  claim if succeeds { result.exchange.consumes_nothing() }
+
   delay = finite_time(delayed.after) else fail :invalid_delay(delayed.name)
   Effect { name: delayed.name, delay, exchange: @exchange([], delayed.produces) }
 }
@@ -144,9 +161,24 @@ fn finite_time(time: F64) -> Time? {
   if time.is_finite() { Time.of(time) } else { none }
 }
 
-// Rules are added one at a time, so a repeat can only be at the end of the list.
-fn watch(edit watchers: List<Size>, rule: Size) {
-  if watchers.last() != rule { watchers.push(rule) }
+fn watch(edit counters: List<Counter>, watched: [Size], event: Size) {
+  claim keeps_watchers(old counters, counters)
+  claim every counter in watched { is_watched(counters, counter, event) }
+
+  for at, counter in watched {
+    invariant keeps_watchers(old counters, counters)
+    invariant every done in watched[..at] { is_watched(counters, done, event) }
+
+    // Events are added one at a time, so a repeat can only be at the end of the list.
+    edit watchers = counters[counter].watchers
+    if watchers.last() != event { watchers.push(event) }
+  }
+}
+
+spec fn keeps_watchers(before: [Counter], after: [Counter]) -> Bool {
+  every position, counter in before {
+    every event in counter.watchers { is_watched(after, position, event) }
+  }
 }
 
 fn Model.exchange(self, consumes: Amounts, produces: Amounts) -> Exchange fails ModelError {
