@@ -29,6 +29,7 @@ pub spec fn Agenda.has_nothing_before(self, instant: Instant) -> Bool {
 
 pub fn Agenda.new() -> Agenda {
   claim result.size() == 0
+  claim every due: Instant, job: Job { result.bookings(due, job) == 0 }
 
   Agenda {}
 }

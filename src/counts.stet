@@ -51,6 +51,8 @@ pub fn Exchange.find_overflow(self, counts: [Count]) -> Size? {
 
 // The caller has to rule out missing inputs and an overflow first.
 pub fn Exchange.apply(self, edit counts: List<Count>) {
+  proved require @is_covered_by(counts)
+
   claim @turns(old counts, counts)
 
   for at, term in @terms {

@@ -7,7 +7,7 @@ import ./clock { Uniform }
 import ./clocks { Clocks }
 import ./counts { Count, Exchange }
 import ./instant { Instant, end_of_time }
-import ./model { Model }
+import ./model { Effect, Fixture, Model }
 import ./random_source { RandomSource }
 
 pub type RunError =
@@ -47,11 +47,30 @@ pub type Engine {
   // When the last thing happened.
   pub readonly now: Instant,
   pub readonly clocks: Clocks,
-  agenda: Agenda,
+  pub readonly agenda: Agenda,
+}
+  // No clock runs for an event that lacks its inputs, and nothing is overdue.
+  claim @clocks.size() == @model.rules.size
+  claim every event in 0..@clocks.size() { @clocks.is_safe(@model, @counts, event) }
+  claim @has_nothing_before(@now)
+
+pub spec fn Engine.has_nothing_before(self, instant: Instant) -> Bool {
+  @clocks.has_nothing_before(instant) and @agenda.has_nothing_before(instant)
 }
 
 pub fn Engine.new<Source: RandomSource>(take model: Model, edit source: Source) -> Engine
     fails RunError {
+  claim if succeeds {
+    result.now.time == 0.0 and identical(result.model, old model)
+  }
+
+  // Each interruption is booked once, for its own time, and nothing else is.
+  claim if succeeds {
+    every due: Instant, job: Job {
+      result.agenda.bookings(due, job) == Int(is_interruption(result.model.fixtures, due, job))
+    }
+  }
+
   var random_numbers = List<Uniform>()
   for _ in model.rules { random_numbers.push(draw(edit source)) }
 
@@ -59,6 +78,11 @@ pub fn Engine.new<Source: RandomSource>(take model: Model, edit source: Source) 
   clocks = Clocks.new(model, counts, random_numbers)
   var agenda = Agenda.new()
   for position, fixture in model.fixtures {
+    invariant agenda.has_nothing_before(Instant { time: 0.0 })
+    invariant every due: Instant, job: Job {
+      agenda.bookings(due, job) == Int(is_interruption(model.fixtures[..position], due, job))
+    }
+
     agenda.add(Instant { time: fixture.time }, :interrupt(position))
   }
 
@@ -68,12 +92,19 @@ pub fn Engine.new<Source: RandomSource>(take model: Model, edit source: Source) 
 }
 
 pub fn Engine.is_finished(self) -> Bool {
+  claim result
+    == (@agenda.size() == 0
+      and @clocks.invalid_rate is none
+      and every event in 0..@clocks.size() { not @clocks.is_running(event) })
+
   @clocks.running == 0 and @agenda.size() == 0 and @clocks.invalid_rate is none
 }
 
-// When the next thing will happen. While a rate is invalid, there's no telling.
-pub fn Engine.next_due(self) -> Instant fails RunError {
-  @check_rates()
+// When the next thing will happen, provided that the rates are valid.
+pub fn Engine.next_due(self) -> Instant {
+  claim @has_nothing_before(result) and not result.is_before(@now)
+  claim if @is_finished() { result == end_of_time }
+
   @next_move()?.due else end_of_time
 }
 
@@ -85,7 +116,7 @@ fn Engine.next_move(self) -> Move? {
   Move { due: appointment.due, action: :perform(appointment.job) }
 }
 
-fn Engine.check_rates(self) fails RunError {
+pub fn Engine.check_rates(self) fails RunError {
   if @clocks.invalid_rate is some(invalid) {
     fail :invalid_rate(@model.rules[invalid.event].name, invalid.value)
   }
@@ -94,6 +125,15 @@ fn Engine.check_rates(self) fails RunError {
 // Makes the next thing happen. A call that fails leaves the engine as it was.
 pub fn Engine.advance<Source: RandomSource>(edit self, edit source: Source) -> Action
     fails RunError {
+  claim if fails { identical(self, old self) } else { identical(@now, (old self).next_due()) }
+  claim identical(@model, old @model)
+  claim if succeeds {
+    match result {
+      :fire(event) => @follows_firing(old self, event)
+      :perform(job) => @follows_job(old self, job)
+    }
+  }
+
   @check_rates()
   move = @next_move() else panic("only an engine that isn't finished is advanced")
   if not move.due.time.is_finite() { fail :time_overflow }
@@ -108,6 +148,16 @@ pub fn Engine.advance<Source: RandomSource>(edit self, edit source: Source) -> A
 
 fn Engine.fire<Source: RandomSource>(edit self, event: Size, due: Instant, edit source: Source)
     fails RunError {
+  proved require @clocks.is_running(event) and @has_nothing_before(due)
+
+  claim if fails {
+    identical(self, old self)
+  } else {
+    identical(@now, due) and @follows_firing(old self, event)
+  }
+
+  claim identical(@model, old @model)
+
   rule = @model.rules[event]
   @check_room(rule.exchange)
   random_number = draw(edit source)
@@ -117,6 +167,13 @@ fn Engine.fire<Source: RandomSource>(edit self, event: Size, due: Instant, edit 
   @clocks.restart(event, random_number, due)
   @clocks.update_after(@model, @counts, rule.exchange, due)
   for position, effect in rule.effects {
+    invariant @agenda.has_nothing_before(due)
+    invariant every when: Instant, job: Job {
+      @agenda.bookings(when, job)
+        == (old @agenda).bookings(when, job)
+          + Int(is_landing(event, rule.effects[..position], due, when, job))
+    }
+
     @agenda.add(
       due.after(effect.delay),
       :land(Landing { event, effect: position, fired_at: due.time }),
@@ -126,6 +183,17 @@ fn Engine.fire<Source: RandomSource>(edit self, event: Size, due: Instant, edit 
 
 // Does the agenda's first job.
 fn Engine.perform(edit self, job: Job, due: Instant) fails RunError {
+  proved require @agenda.first() is some(first) and first.is_for(due, job)
+  proved require @has_nothing_before(due)
+
+  claim if fails {
+    identical(self, old self)
+  } else {
+    identical(@now, due) and @follows_job(old self, job)
+  }
+
+  claim identical(@model, old @model)
+
   exchange = match job {
     :land(landing) => @model.rules[landing.event].effects[landing.effect].exchange
     :interrupt(fixture) => @model.fixtures[fixture].exchange(@counts)
@@ -148,4 +216,47 @@ fn Engine.check_room(self, exchange: Exchange) fails RunError {
 fn draw<Source: RandomSource>(edit source: Source) -> Uniform fails RunError {
   number = source.next_number() else fail :out_of_random_numbers
   Uniform.of(number) else fail :invalid_random_number(number)
+}
+
+// The event had its inputs, and its exchange is all that changed the counts. Each of its delayed
+// effects was booked once, and the agenda is otherwise as it was.
+pub spec fn Engine.follows_firing(self, before: Engine, event: Size) -> Bool {
+  rule = @model.rules.get(event) else return false
+  rule.exchange.is_covered_by(before.counts)
+    and rule.exchange.turns(before.counts, @counts)
+    and every due: Instant, job: Job {
+      @agenda.bookings(due, job)
+        == before.agenda.bookings(due, job) + Int(is_landing(event, rule.effects, @now, due, job))
+    }
+}
+
+// The job was booked for this very instant, and that one booking is all that's gone. If it's a
+// landing, the counts have gained just what its effect produces.
+pub spec fn Engine.follows_job(self, before: Engine, job: Job) -> Bool {
+  (every due: Instant, other: Job {
+    @agenda.bookings(due, other)
+      == before.agenda.bookings(due, other) - Int(identical(due, @now) and identical(other, job))
+  })
+    and match job {
+      :land(landing) => @model.rules.get(landing.event) is some(rule)
+        and rule.effects.get(landing.effect) is some(effect)
+        and effect.exchange.turns(before.counts, @counts)
+      :interrupt(_) => true
+    }
+}
+
+// The job is the landing of one of the effects of an event that has fired, and is due after its
+// delay.
+spec fn is_landing(event: Size, effects: [Effect], fired: Instant, due: Instant, job: Job) -> Bool {
+  job is :land(landing)
+    and landing.event == event
+    and identical(landing.fired_at, fired.time)
+    and landing.effect < effects.size
+    and identical(due, fired.after(effects[landing.effect].delay))
+}
+
+spec fn is_interruption(fixtures: [Fixture], due: Instant, job: Job) -> Bool {
+  job is :interrupt(position)
+    and position < fixtures.size
+    and identical(due, Instant { time: fixtures[position].time })
 }

@@ -181,6 +181,7 @@ fn Simulation.check_time(self, time: F64) fails RunError {
 
 fn Simulation.is_due_by(self, time: F64) -> Bool fails RunError {
   @check_time(time)
+  @engine.check_rates()
   not @is_finished() and @engine.next_due().time <= time
 }
 
