@@ -67,6 +67,9 @@ pub type Simulation<Source: RandomSource> {
   // The time that the run has reached.
   pub readonly now: F64,
 }
+  // The run never passes over something that's due, and never goes back.
+  claim @engine.now.time <= @now <= @engine.next_due().time
+  claim every pub method { @now >= old @now }
 
 // Takes one random number for each event, in the order they were added. After that, each firing
 // takes one more, for that event's next firing.
@@ -91,6 +94,22 @@ pub fn Simulation.rate_updates(self) -> Int { @engine.clocks.rate_updates }
 // Makes the next thing happen, if it's due by `until`. Otherwise the run moves on to that time, if
 // it's finite. A call that fails leaves the run as it was, though a bad random number is used up.
 pub fn Simulation.step(edit self, until: F64 = F64.infinity()) -> Step fails RunError {
+  spec was_due = not (old self).is_finished() and (old @engine).next_due().time <= until
+  spec is_valid = until >= old @now and (old @engine).clocks.invalid_rate is none
+
+  claim if not is_valid { fails } else { succeeds or was_due }
+  claim if fails { identical(@engine, old @engine) and @now == old @now }
+  claim if succeeds { (result is :nothing_left) == (old self).is_finished() }
+  claim if succeeds { (result is :happened(_)) == was_due }
+  claim if succeeds and result is :happened(happening) {
+    happening.time == @now and @now == (old @engine).next_due().time
+  }
+
+  // A pause changes nothing that the rest of the run depends on.
+  claim if not was_due {
+    identical(@engine, old @engine) and identical(@source, old @source)
+  }
+
   if @is_due_by(until) { return :happened(@describe(@advance())) }
   @pause_at(until)
   if @is_finished() { :nothing_left } else { :reached_time }
@@ -102,6 +121,14 @@ pub fn Simulation.history(
   until: F64 = F64.infinity(),
   limit: Limit = Int.max_value(),
 ) -> History fails Stopped {
+  claim if succeeds {
+    is_in_order(old @now, result.happenings, @now) and @now <= until
+  }
+
+  claim if succeeds and result.ending != :reached_limit {
+    (result.ending == :nothing_left) == @is_finished()
+  }
+
   var happenings = List<Happening>()
   ending = @run_to(until, limit, edit happenings) catch error { fail Stopped { error, happenings } }
 
@@ -114,7 +141,11 @@ fn Simulation.run_to(
   limit: Limit,
   edit happenings: List<Happening>,
 ) -> Ending fails RunError {
+  proved require happenings.is_empty()
+
   while happenings.size < limit or not @is_due_by(until) {
+    invariant is_in_order(old @now, happenings, @now)
+
     match @step(until) {
       :happened(happening) => happenings.push(happening)
       :reached_time => return :reached_time
@@ -123,6 +154,12 @@ fn Simulation.run_to(
   }
 
   :reached_limit
+}
+
+spec fn is_in_order(start: F64, happenings: [Happening], end: F64) -> Bool {
+  start <= end
+    and (every happening in happenings { start <= happening.time <= end })
+    and every i in 1..happenings.size { happenings[i - 1].time <= happenings[i].time }
 }
 
 // Runs to the latest of the times, and returns a snapshot for each, in the order that they're
@@ -192,6 +229,8 @@ fn Simulation.advance(edit self) -> Action fails RunError {
 }
 
 fn Simulation.pause_at(edit self, time: F64) {
+  proved require @now <= time <= @engine.next_due().time
+
   if time.is_finite() { @now = time }
 }
 
