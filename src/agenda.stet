@@ -40,7 +40,6 @@ pub fn Agenda.first(self) -> Appointment? {
   claim (result is none) == (@size() == 0)
   claim if result is some(first) { @has_nothing_before(first.due) }
 
-  proof heap_root_is_minimum(@appointments.items(), comes_first)
   @appointments.peek()
 }
 

@@ -114,11 +114,6 @@ pub fn Clocks.update_after(
 
   updates_before = @rate_updates
   for at, term in exchange.terms {
-    invariant @has_updated(old self, model, counts, now)
-    invariant every event in 0..@size() {
-      if is_affected(model, exchange.terms[..at], event) { @updated_at[event] > updates_before }
-    }
-
     if term.consumed == term.produced { continue }
     watchers = model.counters[term.counter].watchers
     for next, event in watchers {

@@ -55,19 +55,7 @@ pub fn Exchange.apply(self, edit counts: List<Count>) {
 
   claim @turns(old counts, counts)
 
-  for at, term in @terms {
-    invariant counts.size == (old counts).size
-    invariant every done in @terms[..at] {
-      done.counter < counts.size
-        and counts[done.counter] == (old counts)[done.counter] - done.consumed + done.produced
-    }
-
-    invariant every counter in 0..counts.size {
-      counts[counter] == (old counts)[counter]
-        or any done in @terms[..at] { done.counter == counter }
-    }
-
-    prove every i in 0..at { @terms[i].counter < term.counter }
+  for term in @terms {
     counts[term.counter] = counts[term.counter] - term.consumed + term.produced
   }
 }

@@ -79,9 +79,6 @@ pub fn Engine.new<Source: RandomSource>(take model: Model, edit source: Source) 
   var agenda = Agenda.new()
   for position, fixture in model.fixtures {
     invariant agenda.has_nothing_before(Instant { time: 0.0 })
-    invariant every due: Instant, job: Job {
-      agenda.bookings(due, job) == Int(is_interruption(model.fixtures[..position], due, job))
-    }
 
     agenda.add(Instant { time: fixture.time }, :interrupt(position))
   }

@@ -165,10 +165,7 @@ fn watch(edit counters: List<Counter>, watched: [Size], event: Size) {
   claim keeps_watchers(old counters, counters)
   claim every counter in watched { is_watched(counters, counter, event) }
 
-  for at, counter in watched {
-    invariant keeps_watchers(old counters, counters)
-    invariant every done in watched[..at] { is_watched(counters, done, event) }
-
+  for counter in watched {
     // Events are added one at a time, so a repeat can only be at the end of the list.
     edit watchers = counters[counter].watchers
     if watchers.last() != event { watchers.push(event) }

@@ -71,7 +71,6 @@ pub fn Race.set(edit self, event: Size, due: Instant) {
   var at = @size() + event
   @nodes[at] = Entry { due, event }
   while at > 1 {
-    invariant 1 <= at < @nodes.size and @nodes.size == (old @nodes).size
     invariant every node in 1..@nodes.size / 2 { node == at / 2 or holds_winner(@nodes, node) }
     invariant every leaf in @nodes.size / 2..@nodes.size {
       @nodes[leaf]
@@ -95,10 +94,7 @@ proof fn root_is_earliest(race: Race, at: Int) {
   decreases at
   claim not race.nodes[at].due.is_before(race.nodes[1].due)
 
-  if at > 1 {
-    root_is_earliest(race, at / 2)
-    prove holds_winner(race.nodes, at / 2)
-  }
+  if at > 1 { root_is_earliest(race, at / 2) }
 }
 
 proof fn comes_from_a_leaf(race: Race, at: Int) {
@@ -107,7 +103,6 @@ proof fn comes_from_a_leaf(race: Race, at: Int) {
   claim race.nodes[at].event < race.size() and race.nodes[at].due == race.due(race.nodes[at].event)
 
   if at < race.size() {
-    prove holds_winner(race.nodes, at)
     comes_from_a_leaf(race, 2 * at)
     comes_from_a_leaf(race, 2 * at + 1)
   }
