@@ -14,6 +14,9 @@ pub data Instant { time: Time, rest: F64 = 0.0 }
 pub const end_of_time = Instant { time: F64.infinity() }
 
 pub fn Instant.is_before(self, other: Instant) -> Bool {
+  // The order never disagrees with the times that users see.
+  claim if result { @time <= other.time } else { @time >= other.time }
+
   @time < other.time or (@time == other.time and @rest < other.rest)
 }
 

@@ -94,12 +94,12 @@ pub fn Simulation.rate_updates(self) -> Int { @engine.clocks.rate_updates }
 // Makes the next thing happen, if it's due by `until`. Otherwise the run moves on to that time, if
 // it's finite. A call that fails leaves the run as it was, though a bad random number is used up.
 pub fn Simulation.step(edit self, until: F64 = F64.infinity()) -> Step fails RunError {
-  spec was_due = not (old self).is_finished() and (old @engine).next_due().time <= until
+  spec was_due = not (old @engine).is_finished() and (old @engine).next_due().time <= until
   spec is_valid = until >= old @now and (old @engine).clocks.invalid_rate is none
 
   claim if not is_valid { fails } else { succeeds or was_due }
   claim if fails { identical(@engine, old @engine) and @now == old @now }
-  claim if succeeds { (result is :nothing_left) == (old self).is_finished() }
+  claim if succeeds { (result is :nothing_left) == (old @engine).is_finished() }
   claim if succeeds { (result is :happened(_)) == was_due }
   claim if succeeds and result is :happened(happening) {
     happening.time == @now and @now == (old @engine).next_due().time
@@ -126,7 +126,7 @@ pub fn Simulation.history(
   }
 
   claim if succeeds and result.ending != :reached_limit {
-    (result.ending == :nothing_left) == @is_finished()
+    (result.ending == :nothing_left) == @engine.is_finished()
   }
 
   var happenings = List<Happening>()

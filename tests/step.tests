@@ -101,3 +101,16 @@ test "an event that's too slow for a float isn't mistaken for nothing" {
   expect run.step(until: 1e300) == :reached_time
   expect run.step() fails :time_overflow
 }
+
+test "a step doesn't work out the rates of events that it can't affect" {
+  var model = decay(2)
+  model.add_counter("bystanders", 1)
+  for i in 0..50 {
+    model.add_event(Event { name: "wait {i}", rate: "1e-9 * bystanders" })
+  }
+
+  var run = Simulation.new(model, random.new(1))
+  expect run.rate_updates() == 51
+  expect run.step() is :happened(happening) and happening.cause == :fired("decay")
+  expect run.rate_updates() == 52
+}
