@@ -18,3 +18,18 @@
 6. What happens next is whatever is due first, and each event fires as often as its formula says for
    the counts as they are now.
 7. A step only works out the rates that it may have changed.
+
+## Other rules that a user would notice
+- Events need different names. Delayed effects and interruptions can share one.
+- A counter that's listed twice in one list of amounts gets their sum, but one interruption can't
+  change a counter twice.
+- A delay or an interruption's time can be 0. It can't be negative or infinite.
+- A formula can't chain comparisons, or nest more than 500 deep. A NaN anywhere in it makes the rate
+  invalid, except in the branch that an `if` doesn't choose.
+- Rates are checked at the start and after every happening, even between two at the same time. The
+  happening that makes one invalid is still reported, and every step after it fails.
+- A run that has no random numbers left can carry on once it's given more.
+- Snapshot times can be in any order and can repeat. Infinity means the state once nothing is left.
+- A run that's asked to reach a finite time moves `now` there, even if nothing is left to happen.
+- Reaching the `limit` is an ending for `history`, but a failure for `snapshots`, which would
+  otherwise come back short.
