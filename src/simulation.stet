@@ -192,6 +192,8 @@ fn rearranged(take snapshots: List<Snapshot>, places: [Int]) -> List<Snapshot> {
 
 fn Simulation.take_snapshots(edit self, times: [F64], limit: Limit, edit taken: List<Snapshot>)
     fails RunError {
+  claim @now >= old @now
+
   for time in times { @check_time(time) }
 
   var steps = 0
