@@ -144,8 +144,10 @@ fn main() -> u8 {
   outcomes = match Env.args() {
     ["region"] => region_study(herds: 10_000)
     ["shop"] => shop_study(runs: 100_000)
+    ["region", size] if size.to_int() is some(herds) and herds >= 5 => region_study(herds)
+    ["shop", size] if size.to_int() is some(runs) and runs >= 0 => shop_study(runs)
     else => {
-      Log.line("usage: studies region|shop")
+      Log.line("usage: studies region [HERDS] | shop [RUNS]")
       return 2
     }
   }

@@ -1,9 +1,9 @@
 // The clocks of all the events, kept in step with the counts.
 
+import ./blueprint { Blueprint, is_watched }
 import ./clock { Clock, Rate, Uniform }
 import ./counts { Count, Exchange, Term }
 import ./instant { Instant, end_of_time }
-import ./model { Model, is_watched }
 import ./race { Entry, Race }
 
 // An event whose formula gave something other than a finite number of at least zero.
@@ -43,13 +43,13 @@ pub spec fn Clocks.has_nothing_before(self, instant: Instant) -> Bool {
 }
 
 // The event's clock isn't running, or else the event has its inputs.
-pub spec fn Clocks.is_safe(self, model: Model, counts: [Count], event: Int) -> Bool {
+pub spec fn Clocks.is_safe(self, model: Blueprint, counts: [Count], event: Int) -> Bool {
   not @is_running(event)
     or (event < model.rules.size and model.rules[event].exchange.is_covered_by(counts))
 }
 
 // Starts the clocks at time 0, with one random number for each of the model's events.
-pub fn Clocks.new(model: Model, counts: [Count], random_numbers: [Uniform]) -> Clocks {
+pub fn Clocks.new(model: Blueprint, counts: [Count], random_numbers: [Uniform]) -> Clocks {
   require random_numbers.size == model.rules.size
 
   claim result.size() == model.rules.size and result.has_nothing_before(Instant { time: 0.0 })
@@ -99,7 +99,7 @@ pub fn Clocks.restart(edit self, event: Size, random_number: Uniform, now: Insta
 // Updates each event that watches a counter that the exchange has changed, once.
 pub fn Clocks.update_after(
   edit self,
-  model: Model,
+  model: Blueprint,
   counts: [Count],
   exchange: Exchange,
   now: Instant,
@@ -132,7 +132,7 @@ pub fn Clocks.update_after(
 }
 
 // One of the terms changes a counter that the event watches.
-pub spec fn is_affected(model: Model, terms: [Term], event: Int) -> Bool {
+pub spec fn is_affected(model: Blueprint, terms: [Term], event: Int) -> Bool {
   any term in terms {
     term.consumed != term.produced and is_watched(model.counters, term.counter, event)
   }
@@ -142,7 +142,7 @@ pub spec fn is_affected(model: Model, terms: [Term], event: Int) -> Bool {
 spec fn Clocks.has_updated(
   self,
   before: Clocks,
-  model: Model,
+  model: Blueprint,
   counts: [Count],
   now: Instant,
 ) -> Bool {
@@ -157,7 +157,7 @@ spec fn Clocks.has_updated(
     }
 }
 
-fn Clocks.update_rate(edit self, model: Model, counts: [Count], event: Size, now: Instant) {
+fn Clocks.update_rate(edit self, model: Blueprint, counts: [Count], event: Size, now: Instant) {
   claim @size() == (old self).size()
   claim if (old self).has_nothing_before(now) { @has_nothing_before(now) }
   claim @is_safe(model, counts, event)

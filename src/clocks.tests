@@ -1,4 +1,4 @@
-import ./model { Event }
+import ./model { Event, Model }
 
 // A ring of stations, each of which passes its items on to the next.
 fn ring(stations: Size) -> Model {
@@ -17,7 +17,7 @@ fn ring(stations: Size) -> Model {
 }
 
 fn started(model: Model, counts: [Count]) -> Clocks {
-  Clocks.new(model, counts, List.filled(model.rules.size, Uniform(0.5)))
+  Clocks.new(model.blueprint.value, counts, List.filled(model.blueprint.rules.size, Uniform(0.5)))
 }
 
 const now = Instant { time: 0.0 }
@@ -33,8 +33,8 @@ test "an exchange updates only the events that watch what it changed" {
   counts[7] = 1
   var clocks = started(stations, counts)
 
-  stations.rules[7].exchange.apply(edit counts)
-  clocks.update_after(stations, counts, stations.rules[7].exchange, now)
+  stations.blueprint.rules[7].exchange.apply(edit counts)
+  clocks.update_after(stations.blueprint.value, counts, stations.blueprint.rules[7].exchange, now)
   expect clocks.rate_updates == 100 + 2
   expect clocks.running == 1 and clocks.leader()?.event == 8
 }
@@ -44,11 +44,11 @@ test "an event is updated once for two changes, and not at all for what's given 
   pair.add_event(Event { name: "meet", rate: "s0 * s1" })
   var clocks = started(pair, [1, 1])
 
-  clocks.update_after(pair, [0, 2], pair.rules[0].exchange, now)
+  clocks.update_after(pair.blueprint.value, [0, 2], pair.blueprint.rules[0].exchange, now)
   expect clocks.rate_updates == 3 + 3
 
   given_back = Exchange { terms: [Term { counter: 1, consumed: 1, produced: 1 }] }
-  clocks.update_after(pair, [0, 2], given_back, now)
+  clocks.update_after(pair.blueprint.value, [0, 2], given_back, now)
   expect clocks.rate_updates == 3 + 3
 }
 

@@ -3,11 +3,11 @@
 // It knows nothing of the times that a caller pauses at, so those can't affect what happens.
 
 import ./agenda { Agenda, Job, Landing }
+import ./blueprint { Blueprint, Effect, Fixture }
 import ./clock { Uniform }
 import ./clocks { Clocks }
 import ./counts { Count, Exchange }
 import ./instant { Instant, end_of_time }
-import ./model { Effect, Fixture, Model }
 import ./random_source { RandomSource }
 
 pub type RunError =
@@ -41,7 +41,7 @@ pub type Action = fire(Size) | perform(Job)
 data Move { due: Instant, action: Action }
 
 pub type Engine {
-  pub readonly model: Model,
+  pub readonly model: Frozen<Blueprint>,
   pub readonly counts: List<Count>,
 
   // When the last thing happened.
@@ -51,15 +51,17 @@ pub type Engine {
 }
   // No clock runs for an event that lacks its inputs, and nothing is overdue.
   claim @clocks.size() == @model.rules.size
-  claim every event in 0..@clocks.size() { @clocks.is_safe(@model, @counts, event) }
+  claim every event in 0..@clocks.size() { @clocks.is_safe(@model.value, @counts, event) }
   claim @has_nothing_before(@now)
 
 pub spec fn Engine.has_nothing_before(self, instant: Instant) -> Bool {
   @clocks.has_nothing_before(instant) and @agenda.has_nothing_before(instant)
 }
 
-pub fn Engine.new<Source: RandomSource>(take model: Model, edit source: Source) -> Engine
-    fails RunError {
+pub fn Engine.new<Source: RandomSource>(
+  take model: Frozen<Blueprint>,
+  edit source: Source,
+) -> Engine fails RunError {
   claim if succeeds {
     result.now.time == 0.0 and identical(result.model, old model)
   }
@@ -75,7 +77,7 @@ pub fn Engine.new<Source: RandomSource>(take model: Model, edit source: Source) 
   for _ in model.rules { random_numbers.push(draw(edit source)) }
 
   counts = model.counters.map(counter => counter.initial)
-  clocks = Clocks.new(model, counts, random_numbers)
+  clocks = Clocks.new(model.value, counts, random_numbers)
   var agenda = Agenda.new()
   for position, fixture in model.fixtures {
     invariant agenda.has_nothing_before(Instant { time: 0.0 })
@@ -162,7 +164,7 @@ fn Engine.fire<Source: RandomSource>(edit self, event: Size, due: Instant, edit 
   @now = due
   rule.exchange.apply(edit @counts)
   @clocks.restart(event, random_number, due)
-  @clocks.update_after(@model, @counts, rule.exchange, due)
+  @clocks.update_after(@model.value, @counts, rule.exchange, due)
   for position, effect in rule.effects {
     invariant @agenda.has_nothing_before(due)
     invariant every when: Instant, job: Job {
@@ -201,7 +203,7 @@ fn Engine.perform(edit self, job: Job, due: Instant) fails RunError {
   @now = due
   exchange.apply(edit @counts)
   @agenda.remove_first()
-  @clocks.update_after(@model, @counts, exchange, due)
+  @clocks.update_after(@model.value, @counts, exchange, due)
 }
 
 fn Engine.check_room(self, exchange: Exchange) fails RunError {

@@ -1,8 +1,9 @@
 // What the user declares. It's checked as it comes in, and its names are turned into positions.
 
 import scan
+import ./blueprint { Blueprint, Effect, Fixture, Rule }
 import ./counts { Adjustment, AdjustmentKind, Count, Exchange, Term }
-import ./formula { Formula }
+import ./formula
 import ./instant { Time }
 
 // Counters by name, each with an amount. If a counter is listed twice, its amounts add up.
@@ -57,66 +58,32 @@ pub ModelError is Shown {
   }
 }
 
-// An Event, once it has been checked.
-internal data Rule { name: Text, rate: Formula, exchange: Exchange, effects: List<Effect> }
-
-// A Delayed, once it has been checked.
-internal data Effect { name: Text, delay: Time, exchange: Exchange }
-
-// An Interruption, once it has been checked. Its adjustments are in the order of their counters.
-internal data Fixture { name: Text, time: Time, adjustments: List<Adjustment> }
-
-// `watchers` has the position of each rule that consumes the counter or reads it in its formula.
-internal data Counter { name: Text, initial: Count, watchers: List<Size> }
-
 // A system's counters, events and interruptions. A declaration that's refused leaves the model as
 // it was.
 pub type Model {
-  internal readonly counters: List<Counter> = [],
-  internal readonly positions: Map<Text, Size> = Map(),
-  internal readonly rules: List<Rule> = [],
-  internal readonly fixtures: List<Fixture> = [],
-  event_names: Set<Text> = Set(),
-}
-  // An event hears of every change to its inputs, and a delayed effect needs none.
-  claim every event, rule in @rules { watches_inputs(@counters, event, rule.exchange.terms) }
-  claim every rule in @rules {
-    every effect in rule.effects { effect.exchange.consumes_nothing() }
-  }
-
-internal spec fn watches_inputs(counters: [Counter], event: Int, terms: [Term]) -> Bool {
-  every term in terms {
-    term.consumed == 0 or is_watched(counters, term.counter, event)
-  }
+  // Runs share this. It's only copied if the model is added to while one of them is still alive.
+  internal readonly blueprint: Frozen<Blueprint>,
 }
 
-internal spec fn is_watched(counters: [Counter], counter: Int, event: Int) -> Bool {
-  0 <= counter < counters.size and any watcher in counters[counter].watchers { watcher == event }
-}
-
-pub fn Model.new() -> Model { Model {} }
+pub fn Model.new() -> Model { Model { blueprint: Frozen.of(Blueprint.new()) } }
 
 // A counter has to be added before anything that mentions it.
 pub fn Model.add_counter(edit self, name: Str, initial: Int) fails ModelError {
   if not formula.is_name(name) { fail :invalid_counter_name(name) }
-  if @positions.has(name) { fail :duplicate_counter(name) }
-  counter = Counter { name, initial: checked_amount(name, initial), watchers: [] }
-
-  @positions[name] = @counters.size
-  @counters.push(counter)
+  if @blueprint.positions.has(name) { fail :duplicate_counter(name) }
+  count = checked_amount(name, initial)
+  @blueprint.edit_value(it => it.add_counter(name, count))
 }
 
 pub fn Model.add_event(edit self, event: Event) fails ModelError {
-  if @event_names.has(event.name) { fail :duplicate_event(event.name) }
-  rate = formula.parse(event.rate, @positions) catch e { fail :invalid_formula(event.name, e) }
+  if @blueprint.event_names.has(event.name) { fail :duplicate_event(event.name) }
+  rate = formula.parse(event.rate, @blueprint.positions.value) catch e {
+    fail :invalid_formula(event.name, e)
+  }
+
   exchange = @exchange(event.consumes, event.produces)
   effects = event.delayed.map(delayed => @effect(delayed))
-
-  inputs = exchange.terms.filter(term => term.consumed > 0).map(term => term.counter)
-  watch(edit @counters, rate.counters(), @rules.size)
-  watch(edit @counters, inputs, @rules.size)
-  @event_names.add(event.name)
-  @rules.push(Rule { name: event.name, rate, exchange, effects })
+  @blueprint.edit_value(it => it.add_rule(Rule { name: event.name, rate, exchange, effects }))
 }
 
 // Interruptions can be added in any order. Those at the same time happen in the order they're
@@ -127,10 +94,12 @@ pub fn Model.add_interruption(edit self, interruption: Interruption) fails Model
   adjustments = interruption.changes.map(change => @adjustment(change)).sorted_by(it => it.counter)
   for i in 1..adjustments.size {
     counter = adjustments[i].counter
-    if counter == adjustments[i - 1].counter { fail :changed_twice(@counters[counter].name) }
+    if counter == adjustments[i - 1].counter {
+      fail :changed_twice(@blueprint.counters[counter].name)
+    }
   }
 
-  @fixtures.push(Fixture { name, time, adjustments })
+  @blueprint.edit_value(it => it.add_fixture(Fixture { name, time, adjustments }))
 }
 
 fn Model.adjustment(self, change: Change) -> Adjustment fails ModelError {
@@ -143,13 +112,6 @@ fn Model.adjustment(self, change: Change) -> Adjustment fails ModelError {
   Adjustment { counter: @position(name), kind, amount: checked_amount(name, amount) }
 }
 
-// The exchange that makes the interruption's changes to these counts.
-internal fn Fixture.exchange(self, counts: [Count]) -> Exchange {
-  claim result.is_covered_by(counts)
-
-  Exchange { terms: @adjustments.map(it => it.term(counts[it.counter])) }
-}
-
 fn Model.effect(self, delayed: Delayed) -> Effect fails ModelError {
   claim if succeeds { result.exchange.consumes_nothing() }
 
@@ -159,23 +121,6 @@ fn Model.effect(self, delayed: Delayed) -> Effect fails ModelError {
 
 fn finite_time(time: F64) -> Time? {
   if time.is_finite() { Time.of(time) } else { none }
-}
-
-fn watch(edit counters: List<Counter>, watched: [Size], event: Size) {
-  claim keeps_watchers(old counters, counters)
-  claim every counter in watched { is_watched(counters, counter, event) }
-
-  for counter in watched {
-    // Events are added one at a time, so a repeat can only be at the end of the list.
-    edit watchers = counters[counter].watchers
-    if watchers.last() != event { watchers.push(event) }
-  }
-}
-
-spec fn keeps_watchers(before: [Counter], after: [Counter]) -> Bool {
-  every position, counter in before {
-    every event in counter.watchers { is_watched(after, position, event) }
-  }
 }
 
 fn Model.exchange(self, consumes: Amounts, produces: Amounts) -> Exchange fails ModelError {
@@ -205,7 +150,7 @@ fn Model.totals(self, amounts: Amounts) -> Map<Size, Count> fails ModelError {
 }
 
 fn Model.position(self, counter: Str) -> Size fails ModelError {
-  @positions.get(counter) else fail :unknown_counter(counter)
+  @blueprint.positions.get(counter) else fail :unknown_counter(counter)
 }
 
 fn checked_amount(counter: Str, amount: Int) -> Count fails ModelError {

@@ -16,7 +16,7 @@ test "an event's amounts are added up for each counter" {
   var model = with_counters()
   consumes: Amounts = [("c", 1), ("a", 1), ("c", 2)]
   model.add_event(Event { name: "mix", rate: "1", consumes, produces: [("b", 5), ("a", 4)] })
-  expect model.rules[0].exchange.terms == [
+  expect model.blueprint.rules[0].exchange.terms == [
     Term { counter: 0, consumed: 1, produced: 4 },
     Term { counter: 1, consumed: 0, produced: 5 },
     Term { counter: 2, consumed: 3, produced: 0 },
@@ -27,7 +27,7 @@ test "an event watches what it reads or consumes, once, and not what it only pro
   var model = with_counters()
   model.add_event(Event { name: "x", rate: "a * a", consumes: [("a", 1)], produces: [("c", 1)] })
   model.add_event(Event { name: "y", rate: "a", consumes: [("b", 1)] })
-  expect model.counters.map(counter => counter.watchers) == [[0, 1], [1], []]
+  expect model.blueprint.counters.map(counter => counter.watchers) == [[0, 1], [1], []]
 }
 
 test "an event that's refused leaves the model as it was" {

@@ -61,9 +61,6 @@ pub type Simulation<Source: RandomSource> {
   engine: Engine,
   pub source: Source,
 
-  // The counters' positions by name, which all of the run's snapshots share.
-  positions: Frozen<Map<Text, Size>>,
-
   // The time that the run has reached.
   pub readonly now: F64,
 }
@@ -75,14 +72,13 @@ pub type Simulation<Source: RandomSource> {
 // takes one more, for that event's next firing.
 pub fn Simulation.new(take model: Model, take source: Source) -> Simulation<Source> fails RunError {
   var rest = take source
-  positions = Frozen.of(model.positions)
-  engine = Engine.new(model, edit rest)
-  Simulation { engine, source: rest, positions, now: 0.0 }
+  engine = Engine.new(model.blueprint, edit rest)
+  Simulation { engine, source: rest, now: 0.0 }
 }
 
 // Returns none if no counter has that name.
 pub fn Simulation.count(self, counter: Str) -> Count? {
-  @engine.counts[try @positions.get(counter)]
+  @engine.counts[try @engine.model.positions.get(counter)]
 }
 
 // Whether nothing will ever happen again.
@@ -209,7 +205,7 @@ fn Simulation.take_snapshots(edit self, times: [F64], limit: Limit, edit taken: 
       time,
       counts: @engine.counts,
       is_finished: @is_finished(),
-      positions: @positions,
+      positions: @engine.model.positions,
     })
   }
 }

@@ -114,3 +114,12 @@ test "a step doesn't work out the rates of events that it can't affect" {
   expect run.step() is :happened(happening) and happening.cause == :fired("decay")
   expect run.rate_updates() == 52
 }
+
+test "a run doesn't see what's added to its model later" {
+  var model = decay(1)
+  var run = Simulation.new(model, random.new(1))
+  model.add_counter("ions", 3)
+  model.add_event(Event { name: "glow", rate: "ions" })
+  expect run.history().happenings.size == 1 and run.count("ions") is none
+  expect Simulation.new(model, random.new(1)).count("ions") == 3
+}

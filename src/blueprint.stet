@@ -1,0 +1,83 @@
+// A model once it has been checked, with positions in place of names.
+
+import ./counts { Adjustment, Count, Exchange, Term }
+import ./formula { Formula }
+import ./instant { Time }
+
+// An Event, once it has been checked.
+pub data Rule { name: Text, rate: Formula, exchange: Exchange, effects: List<Effect> }
+
+// A Delayed, once it has been checked.
+pub data Effect { name: Text, delay: Time, exchange: Exchange }
+
+// An Interruption, once it has been checked. Its adjustments are in the order of their counters.
+pub data Fixture { name: Text, time: Time, adjustments: List<Adjustment> }
+
+// `watchers` has the position of each rule that consumes the counter or reads it in its formula.
+pub data Counter { name: Text, initial: Count, watchers: List<Size> }
+
+pub type Blueprint {
+  pub readonly counters: List<Counter> = [],
+
+  // Snapshots share this, without keeping the rest alive.
+  pub readonly positions: Frozen<Map<Text, Size>> = Frozen.of(Map()),
+  pub readonly rules: List<Rule> = [],
+  pub readonly fixtures: List<Fixture> = [],
+  pub readonly event_names: Set<Text> = Set(),
+}
+  // An event hears of every change to its inputs, and a delayed effect needs none.
+  claim every event, rule in @rules { watches_inputs(@counters, event, rule.exchange.terms) }
+  claim every rule in @rules {
+    every effect in rule.effects { effect.exchange.consumes_nothing() }
+  }
+
+pub spec fn watches_inputs(counters: [Counter], event: Int, terms: [Term]) -> Bool {
+  every term in terms {
+    term.consumed == 0 or is_watched(counters, term.counter, event)
+  }
+}
+
+pub spec fn is_watched(counters: [Counter], counter: Int, event: Int) -> Bool {
+  0 <= counter < counters.size and any watcher in counters[counter].watchers { watcher == event }
+}
+
+pub fn Blueprint.new() -> Blueprint { Blueprint {} }
+
+pub fn Blueprint.add_counter(edit self, name: Str, initial: Count) {
+  @positions.edit_value(positions => positions.set(name, @counters.size))
+  @counters.push(Counter { name, initial, watchers: [] })
+}
+
+pub fn Blueprint.add_rule(edit self, take rule: Rule) {
+  inputs = rule.exchange.terms.filter(term => term.consumed > 0).map(term => term.counter)
+  watch(edit @counters, rule.rate.counters(), @rules.size)
+  watch(edit @counters, inputs, @rules.size)
+  @event_names.add(rule.name)
+  @rules.push(rule)
+}
+
+pub fn Blueprint.add_fixture(edit self, take fixture: Fixture) { @fixtures.push(fixture) }
+
+// The exchange that makes the interruption's changes to these counts.
+pub fn Fixture.exchange(self, counts: [Count]) -> Exchange {
+  claim result.is_covered_by(counts)
+
+  Exchange { terms: @adjustments.map(it => it.term(counts[it.counter])) }
+}
+
+fn watch(edit counters: List<Counter>, watched: [Size], event: Size) {
+  claim keeps_watchers(old counters, counters)
+  claim every counter in watched { is_watched(counters, counter, event) }
+
+  for counter in watched {
+    // Events are added one at a time, so a repeat can only be at the end of the list.
+    edit watchers = counters[counter].watchers
+    if watchers.last() != event { watchers.push(event) }
+  }
+}
+
+spec fn keeps_watchers(before: [Counter], after: [Counter]) -> Bool {
+  every position, counter in before {
+    every event in counter.watchers { is_watched(after, position, event) }
+  }
+}
