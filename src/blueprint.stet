@@ -24,6 +24,9 @@ pub type Blueprint {
   pub readonly rules: List<Rule> = [],
   pub readonly fixtures: List<Fixture> = [],
   pub readonly event_names: Set<Text> = Set(),
+
+  // This is enough scratch space for any of the formulas.
+  pub readonly stack_size: Size = 0,
 }
   // An event hears of every change to its inputs, and a delayed effect needs none.
   claim every event, rule in @rules { watches_inputs(@counters, event, rule.exchange.terms) }
@@ -48,10 +51,12 @@ pub fn Blueprint.add_counter(edit self, name: Str, initial: Count) {
   @counters.push(Counter { name, initial, watchers: [] })
 }
 
-pub fn Blueprint.add_rule(edit self, take rule: Rule) {
+// `reads` has the counters that its formula reads.
+pub fn Blueprint.add_rule(edit self, take rule: Rule, reads: [Size]) {
   inputs = rule.exchange.terms.filter(term => term.consumed > 0).map(term => term.counter)
-  watch(edit @counters, rule.rate.counters(), @rules.size)
+  watch(edit @counters, reads, @rules.size)
   watch(edit @counters, inputs, @rules.size)
+  @stack_size = max(@stack_size, rule.rate.stack_size())
   @event_names.add(rule.name)
   @rules.push(rule)
 }

@@ -25,7 +25,7 @@ pub type Clocks {
   // For each event, what rate_updates was just after its rate was last worked out.
   updated_at: List<Int>,
 
-  stack: List<F64> = [],
+  stack: List<F64>,
 }
   claim @race.size() == @clocks.size and @updated_at.size == @clocks.size
   claim @running == @clocks.count(clock => clock.rate > 0.0)
@@ -60,6 +60,7 @@ pub fn Clocks.new(model: Blueprint, counts: [Count], random_numbers: [Uniform]) 
     clocks: random_numbers.map(number => Clock.new(number, 0.0, start)),
     race: Race.new(model.rules.size),
     updated_at: List.filled(model.rules.size, 0),
+    stack: List.filled(model.stack_size, 0.0),
   }
 
   for event in 0..model.rules.size {

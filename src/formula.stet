@@ -1,78 +1,172 @@
-// Rate formulas, such as "0.3 * healthy * sick / (healthy + sick)".
+// Rate formulas, such as "0.3 * healthy * sick / (healthy + sick)", in the form that runs.
 //
-// A formula is text and not a function so that the package can see which counters it reads. Nobody
-// has to list those by hand, where a forgotten one would silently leave a rate out of date.
+// Nothing here regroups a sum or a product, so each value is rounded just as its text says.
 
-import scan { Scanner }
-import unicode
+import hint
 import ./counts { Count }
 
-// The instructions are in postfix order, so even a very long formula runs without recursion.
-pub type Formula { instructions: List<Instruction> }
+// The usual laws have cases of their own, which are quicker than any program. Each is a number and
+// the positions of counters.
+pub type Formula =
+  | constant(F64)
+  // k * a
+  | proportional(F64, Size)
+  // k * a * b
+  | mass_action(F64, Size, Size)
+  // k * min(a, b)
+  | servers(F64, Size, Size)
+  | program(List<Instruction>)
 
-type Instruction = number(F64) | count(Size) | unary(Unary) | binary(Binary) | choose
-type Unary = negate | abs | floor | sqrt | exp | ln
-type Binary = add | subtract | multiply | divide | power | min | max | compare(Comparison)
+// An instruction works on one value, which is the last operand in postfix order. The operands
+// before it wait on a stack, so even a very long formula runs without recursion.
+pub type Instruction =
+  // These put the value on the stack, and start a new one.
+  | number(F64)
+  | count(Size)
+  // These take their other operands from the stack.
+  | add
+  | multiply
+  | divide
+  | binary(Binary)
+  | choose
+  | unary(Unary)
+  // These hold their right operand, and so do the work of two instructions.
+  | add_number(F64)
+  | add_count(Size)
+  | subtract_count(Size)
+  | multiply_number(F64)
+  | multiply_count(Size)
+  | divide_number(F64)
+  | divide_count(Size)
+  | min_number(F64)
+  | min_count(Size)
+  | max_number(F64)
 
-// A symbol comes before any other that it starts with, since the parser tries them in order.
-table Comparison | symbol: Str {
-  at_most        | "<="
-  at_least       | ">="
-  less           | "<"
-  greater        | ">"
-  equal          | "=="
-  unequal        | "!="
+pub type Unary = negate | abs | floor | sqrt | exp | ln
+pub type Binary = add | subtract | multiply | divide | power | min | max | compare(Comparison)
+pub type Comparison = at_most | at_least | less | greater | equal | unequal
+
+pub fn of(program: [Instruction]) -> Formula {
+  match program {
+    [:number(k)] => :constant(k)
+    [:count(a)] => :proportional(1.0, a)
+    [:count(a), :multiply_number(k)] => :proportional(k, a)
+    [:count(a), :multiply_count(b)] => :mass_action(1.0, a, b)
+    [:count(a), :multiply_number(k), :multiply_count(b)] => :mass_action(k, a, b)
+    [:count(a), :min_count(b)] => :servers(1.0, a, b)
+    [:count(a), :min_count(b), :multiply_number(k)] => :servers(k, a, b)
+    else => :program(copy program)
+  }
 }
 
-// `counters` gives the position of each counter that the formula may name.
-pub fn parse(text: Str, counters: Map<Text, Size>) -> Formula fails scan.ParseError {
-  var parser = Parser { input: scan.new(text), counters, output: [] }
-  parser.comparison() catch TooDeep(_) { fail parser.input.error("nested too deeply") }
-  parser.input.expect_end()
-  Formula { instructions: take parser.output }
+// Applies an operator to the program's last two operands, which start at `left` and `right`.
+pub fn push_binary(edit program: List<Instruction>, operator: Binary, left: Size, right: Size) {
+  can_swap = right == left + 1 and operator is :add | :multiply | :min | :max
+  from_left = if can_swap { operator.holding(program[left]) } else { none }
+  from_right = if program.size == right + 1 { operator.holding(program[right]) } else { none }
+
+  if from_left is some(instruction) and (from_right is none or program[left] is :number(_)) {
+    program.remove(left)
+    program.push(instruction)
+  } else if from_right is some(instruction) {
+    program[right] = instruction
+  } else {
+    program.push(match operator {
+      :add => :add
+      :multiply => :multiply
+      :divide => :divide
+      else => :binary(operator)
+    })
+  }
 }
 
-// Whether a formula could refer to a counter with this name.
-pub fn is_name(text: Str) -> Bool {
-  var input = scan.new(text)
-  not eat_name(edit input).is_empty() and input.is_at_end()
+// The one instruction that applies the operator with this right operand, if there is one.
+fn Binary.holding(self, operand: Instruction) -> Instruction? {
+  match (self, operand) {
+    (:add, :number(k)) => :add_number(k)
+    (:add, :count(a)) => :add_count(a)
+    (:subtract, :number(k)) => :add_number(-k)
+    (:subtract, :count(a)) => :subtract_count(a)
+    (:multiply, :number(k)) => :multiply_number(k)
+    (:multiply, :count(a)) => :multiply_count(a)
+    (:divide, :number(k)) => :divide_number(k)
+    (:divide, :count(a)) => :divide_count(a)
+    (:min, :number(k)) => :min_number(k)
+    (:min, :count(a)) => :min_count(a)
+    (:max, :number(k)) => :max_number(k)
+    else => none
+  }
 }
 
-// The positions of the counters that the formula reads, with one for each mention.
-pub fn Formula.counters(self) -> List<Size> {
-  @instructions.filter_map(it => if it is :count(counter) { some(counter) } else { none })
+// How much scratch space is enough for `evaluate`.
+pub fn Formula.stack_size(self) -> Size {
+  if self is :program(program) { program.count(it => it is :number(_) | :count(_)) } else { 0 }
 }
 
 // `stack` is scratch space, which the caller keeps so that no call has to allocate.
-pub fn Formula.evaluate(self, counts: [Count], edit stack: List<F64>) -> F64 {
-  for instruction in @instructions {
-    value = match instruction {
-      :number(number) => number
-      :count(counter) => F64(counts[counter])
-      :unary(operator) => operator.apply(pop(edit stack))
-      :binary(operator) => {
-        right = pop(edit stack)
-        operator.apply(pop(edit stack), right)
-      }
-      :choose => {
-        if_false = pop(edit stack)
-        if_true = pop(edit stack)
-        condition = pop(edit stack)
-        if condition.is_nan() { condition } else if condition != 0.0 { if_true } else { if_false }
-      }
-    }
-
-    stack.push(value)
+pub inline fn Formula.evaluate(self, counts: [Count], edit stack: [F64]) -> F64 {
+  match self {
+    :constant(k) => k
+    :proportional(k, a) => k * F64(counts[a])
+    :mass_action(k, a, b) => k * F64(counts[a]) * F64(counts[b])
+    :servers(k, a, b) => k * F64(min(counts[a], counts[b]))
+    :program(program) => run(program, counts, edit stack)
   }
-
-  pop(edit stack)
 }
 
-fn pop(edit stack: List<F64>) -> F64 {
-  stack.pop() else panic("the parser puts operands before their operator")
+fn run(program: [Instruction], counts: [Count], edit stack: [F64]) -> F64 {
+  hint.no_inline()
+
+  var value = 0.0, depth = 0
+  for instruction in program {
+    value = match instruction {
+      :number(k) => {
+        push(edit stack, edit depth, value)
+        k
+      }
+      :count(a) => {
+        push(edit stack, edit depth, value)
+        F64(counts[a])
+      }
+      :add => pop(stack, edit depth) + value
+      :multiply => pop(stack, edit depth) * value
+      :divide => pop(stack, edit depth) / value
+      :binary(operator) => operator.apply(pop(stack, edit depth), value)
+      :choose => {
+        if_true = pop(stack, edit depth)
+        condition = pop(stack, edit depth)
+        if condition.is_nan() { condition } else if condition != 0.0 { if_true } else { value }
+      }
+      :unary(operator) => operator.apply(value)
+      :add_number(k) => value + k
+      :add_count(a) => value + F64(counts[a])
+      :subtract_count(a) => value - F64(counts[a])
+      :multiply_number(k) => value * k
+      :multiply_count(a) => value * F64(counts[a])
+      :divide_number(k) => value / k
+      :divide_count(a) => value / F64(counts[a])
+      :min_number(k) => min(value, k)
+      :min_count(a) => min(value, F64(counts[a]))
+      :max_number(k) => max(value, k)
+    }
+  }
+
+  value
+}
+
+inline fn push(edit stack: [F64], edit depth: Int, value: F64) {
+  stack[depth] = value
+  depth += 1
+}
+
+inline fn pop(stack: [F64], edit depth: Int) -> F64 {
+  depth -= 1
+  stack[depth]
 }
 
 fn Unary.apply(self, x: F64) -> F64 {
+  hint.no_inline()  // Inlined, the constants of exp and ln would slow every other instruction.
+
   match self {
     :negate => -x
     :abs => x.abs()
@@ -85,6 +179,8 @@ fn Unary.apply(self, x: F64) -> F64 {
 
 // A NaN always gets through, so that a mistake such as 0 / 0 can't turn into a plausible rate.
 fn Binary.apply(self, a: F64, b: F64) -> F64 {
+  hint.no_inline()
+
   match self {
     :add => a + b
     :subtract => a - b
@@ -107,120 +203,4 @@ fn Comparison.holds(self, a: F64, b: F64) -> Bool {
     :equal => a == b
     :unequal => a != b
   }
-}
-
-// Each of its methods reads one level of precedence, from the loosest to the tightest.
-type Parser { input: Scanner, counters: read Map<Text, Size>, output: List<Instruction> }
-
-// Comparisons don't chain, since "1 < n < 5" would always be true if it were read from the left.
-fn Parser.comparison(edit self) {
-  @sum()
-  for comparison in Comparison.all {
-    if @input.eat_token(comparison.symbol) {
-      @sum()
-      @output.push(:binary(:compare(comparison)))
-      return
-    }
-  }
-}
-
-fn Parser.sum(edit self) {
-  @product()
-  while @eat_operator("+", :add, "-", :subtract) is some(operator) {
-    @product()
-    @output.push(:binary(operator))
-  }
-}
-
-fn Parser.product(edit self) {
-  @signed_power()
-  while @eat_operator("*", :multiply, "/", :divide) is some(operator) {
-    @signed_power()
-    @output.push(:binary(operator))
-  }
-}
-
-fn Parser.eat_operator(edit self, a: Str, for_a: Binary, b: Str, for_b: Binary) -> Binary? {
-  if @input.eat_token(a) { for_a } else if @input.eat_token(b) { for_b } else { none }
-}
-
-// As on paper, -2^2 is -4, and 2^3^2 is 2^9.
-fn Parser.signed_power(edit self) {
-  max_depth 500  // Far more than a real formula needs, and little enough to fit on the stack.
-
-  if @input.eat_token("-") {
-    @signed_power()
-    @output.push(:unary(:negate))
-    return
-  }
-
-  @operand()
-  if @input.eat_token("^") {
-    @signed_power()
-    @output.push(:binary(:power))
-  }
-}
-
-fn Parser.operand(edit self) {
-  if @input.eat_token("(") {
-    @comparison()
-    @input.expect_token(")")
-    return
-  }
-
-  if @input.skip_to_token() is some(byte) and decimal.has(byte) { return @number() }
-
-  start = @input.offset()
-  name = eat_name(edit @input)
-  if name.is_empty() { fail @input.error("expected a number, a counter or \"(\"") }
-  if @input.eat_token("(") { return @call(name, start) }
-  counter = @counters.get(name) else fail @input.error_at(start, "no counter is named {name}")
-  @output.push(:count(counter))
-}
-
-const digits = ascii_set("0123456789")
-const decimal = ascii_set("0123456789.")
-
-fn Parser.number(edit self) {
-  start = @input.offset()
-  @input.skip_while(decimal)
-  if @input.eat("e") or @input.eat("E") {
-    _ = @input.eat("-") or @input.eat("+")
-    @input.skip_while(digits)
-  }
-
-  number = @input.text_since(start).to_float() else fail @input.error_at(start, "invalid number")
-  @output.push(:number(number))
-}
-
-// Reads a function's arguments and its closing parenthesis.
-fn Parser.call(edit self, name: Str, start: Size) {
-  (instruction, arguments) =
-    function(name) else fail @input.error_at(start, "no function is named {name}")
-
-  for argument in 0..arguments {
-    if argument > 0 { @input.expect_token(",") }
-    @comparison()
-  }
-
-  @input.expect_token(")")
-  @output.push(instruction)
-}
-
-// A function's instruction, and how many arguments it takes.
-table function(name: Str) -> (Instruction, Int)? {
-  "abs"   => (:unary(:abs), 1)
-  "floor" => (:unary(:floor), 1)
-  "sqrt"  => (:unary(:sqrt), 1)
-  "exp"   => (:unary(:exp), 1)
-  "ln"    => (:unary(:ln), 1)
-  "min"   => (:binary(:min), 2)
-  "max"   => (:binary(:max), 2)
-  "if"    => (:choose, 3)
-  else    => none
-}
-
-fn eat_name(edit input: Scanner) -> Str {
-  if input.peek() is some(first) and first.is_digit() { return "" }
-  input.eat_chars_while(c => unicode.is_letter(c) or c.is_digit() or c == '_')
 }

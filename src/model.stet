@@ -3,8 +3,8 @@
 import scan
 import ./blueprint { Blueprint, Effect, Fixture, Rule }
 import ./counts { Adjustment, AdjustmentKind, Count, Exchange, Term }
-import ./formula
 import ./instant { Time }
+import ./parser
 
 // Counters by name, each with an amount. If a counter is listed twice, its amounts add up.
 pub type Amounts = List<(Text, Int)>
@@ -69,7 +69,7 @@ pub fn Model.new() -> Model { Model { blueprint: Frozen.of(Blueprint.new()) } }
 
 // A counter has to be added before anything that mentions it.
 pub fn Model.add_counter(edit self, name: Str, initial: Int) fails ModelError {
-  if not formula.is_name(name) { fail :invalid_counter_name(name) }
+  if not parser.is_name(name) { fail :invalid_counter_name(name) }
   if @blueprint.positions.has(name) { fail :duplicate_counter(name) }
   count = checked_amount(name, initial)
   @blueprint.edit_value(it => it.add_counter(name, count))
@@ -77,13 +77,14 @@ pub fn Model.add_counter(edit self, name: Str, initial: Int) fails ModelError {
 
 pub fn Model.add_event(edit self, event: Event) fails ModelError {
   if @blueprint.event_names.has(event.name) { fail :duplicate_event(event.name) }
-  rate = formula.parse(event.rate, @blueprint.positions.value) catch e {
+  parsed = parser.parse(event.rate, @blueprint.positions.value) catch e {
     fail :invalid_formula(event.name, e)
   }
 
   exchange = @exchange(event.consumes, event.produces)
   effects = event.delayed.map(delayed => @effect(delayed))
-  @blueprint.edit_value(it => it.add_rule(Rule { name: event.name, rate, exchange, effects }))
+  rule = Rule { name: event.name, rate: take parsed.formula, exchange, effects }
+  @blueprint.edit_value(it => it.add_rule(rule, parsed.reads))
 }
 
 // Interruptions can be added in any order. Those at the same time happen in the order they're

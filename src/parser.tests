@@ -1,11 +1,12 @@
+import sim
+
 fn example_counters() -> Map<Text, Size> { Map.of_pairs([("a", 0), ("b_2", 1), ("äpfel", 2)]) }
 
 // Evaluates a formula where a is 3, b_2 is 4 and äpfel is 0.
 fn value_of(text: Str) -> F64 {
-  var stack = List<F64>()
-  value = parse(text, example_counters()).evaluate([3, 4, 0], edit stack)
-  expect stack.is_empty()
-  value
+  rate = parse(text, example_counters()).formula
+  var stack = List.filled(rate.stack_size(), 0.0)
+  rate.evaluate([3, 4, 0], edit stack)
 }
 
 fn error_in(text: Str) -> (Int, Text)? {
@@ -76,7 +77,7 @@ test "deep nesting is refused, but a long formula is fine" {
 }
 
 test "a formula knows which counters it reads" {
-  expect parse("äpfel * min(a, 2)", example_counters()).counters() == [2, 0]
+  expect parse("äpfel * min(a, 2)", example_counters()).reads == [2, 0]
 }
 
 test is_name {
@@ -88,4 +89,53 @@ test is_name {
   "a b"   => false
   " a"    => false
   "a-b"   => false
+}
+
+// Returns a formula's text, and its value as it's plainly worked out.
+fn any_formula(depth: Int) -> (Text, F64) {
+  if depth == 0 {
+    leaves: List<(Text, F64)> = [
+      ("a", 3.0),
+      ("b_2", 4.0),
+      ("äpfel", 0.0),
+      ("0", 0.0),
+      ("0.1", 0.1),
+      ("7e15", 7e15),
+    ]
+    return sim.one_of(leaves)
+  }
+
+  (a, x) = any_formula(Sim.below(depth))
+  (b, y) = any_formula(Sim.below(depth))
+  (c, z) = any_formula(Sim.below(depth))
+  has_nan = x.is_nan() or y.is_nan()
+  choices: List<(Text, F64)> = [
+    ("({a} + {b})", x + y),
+    ("({a} - {b} + {c})", x - y + z),
+    ("({a} * {b})", x * y),
+    ("({a} * {b} * {c})", x * y * z),
+    ("({a} / {b} * {c})", x / y * z),
+    ("({a} + {b} * {c})", x + y * z),
+    ("({a} ^ {b})", if has_nan { F64.nan() } else { x.pow(y) }),
+    ("({a} >= {b})", if has_nan { F64.nan() } else { F64(Int(x >= y)) }),
+    ("min({a}, {b})", min(x, y)),
+    ("({a} * min({b}, {c}))", x * min(y, z)),
+    ("max({a}, {b})", max(x, y)),
+    ("(-{a})", -x),
+    ("ln({a})", x.ln()),
+    ("if({a}, {b}, {c})", if x.is_nan() { x } else if x != 0.0 { y } else { z }),
+  ]
+
+  sim.one_of(choices)
+}
+
+test "any formula has its plain value, down to the last bit" (depth: u8) {
+  (text, value) = any_formula(depth % 6)
+  trace(text)
+  expect value_of(text).bits() == value.bits()
+}
+
+test "the usual laws need no program" {
+  text = each("2", "a", "2 * a", "a * 2", "a * b_2", "2 * a * b_2", "2 * min(a, b_2)")
+  expect parse(text, example_counters()).formula is not :program(_)
 }
