@@ -5,32 +5,44 @@
 // keeps its progress. This is the next-reaction method of Gibson and Bruck, in the form Anderson
 // gave it.
 
-import ./instant { Instant, Time, end_of_time }
+import ./instant { Instant, end_of_time }
 
 pub type Rate = F64 where it >= 0.0 and it.is_finite()
 pub type Uniform = F64 where 0.0 <= it < 1.0
 
-// `work` is what was left to do at `since`.
-pub type Clock { pub readonly rate: Rate, work: F64, pub readonly since: Instant }
+pub type Clock {
+  pub readonly rate: Rate,
 
-// The work is exponentially distributed, with a mean of 1.
-pub fn Clock.new(random_number: Uniform, rate: Rate, now: Instant) -> Clock {
-  Clock { rate, work: -(-random_number).log1p(), since: now }
+  // What was left to do at `since`.
+  work: F64,
+  since: Instant,
+
+  // When the event will fire, if its rate stays as it is.
+  pub readonly due: Instant,
 }
 
-pub fn Clock.set_rate(edit self, rate: Rate, now: Instant) {
-  @work -= @rate * now.since(@since)
-  @rate = rate
+// The work is exponentially distributed, with a mean of 1.
+pub inline fn work_for(random_number: Uniform) -> F64 { -(-random_number).log1p() }
+
+// A clock starts at time 0, and is stopped until it's given a rate.
+pub fn Clock.new(work: F64) -> Clock {
+  Clock { rate: 0.0, work, since: Instant { time: 0.0 }, due: end_of_time }
+}
+
+// Gives the clock new work. `due` is out of date until the next `set_rate`.
+pub inline fn Clock.restart(edit self, work: F64, now: Instant) {
+  @work = work
   @since = now
 }
 
-// When the event will fire, if its rate stays as it is.
-pub fn Clock.due(self) -> Instant {
-  claim not result.is_before(@since)
-  claim if @rate == 0.0 { result == end_of_time }
+pub inline fn Clock.set_rate(edit self, rate: Rate, now: Instant) {
+  tested claim not @due.is_before(now)
+  tested claim if rate == 0.0 { @due == end_of_time }
 
-  if @rate == 0.0 { return end_of_time }
+  @work -= @rate * now.since(@since)
+  @rate = rate
+  @since = now
 
   // If the rate changed just as the event was due, rounding may have left the work below zero.
-  if @work > 0.0 { @since.after(@work / @rate) } else { @since }
+  @due = if rate == 0.0 { end_of_time } else if @work > 0.0 { now.after(@work / rate) } else { now }
 }

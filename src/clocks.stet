@@ -4,17 +4,16 @@ import ./blueprint { Blueprint, is_watched }
 import ./clock { Clock, Rate, Uniform }
 import ./counts { Count, Exchange, Term }
 import ./instant { Instant, end_of_time }
-import ./race { Entry, Race }
+import ./race { Race }
 
 // An event whose formula gave something other than a finite number of at least zero.
 pub data InvalidRate { event: Size, value: F64 }
 
+pub data Entry { due: Instant, event: Size }
+
 pub type Clocks {
   clocks: List<Clock>,
   race: Race,
-
-  // How many clocks have a rate above zero.
-  pub readonly running: Size = 0,
 
   // The first invalid rate. Its clock is stopped, and it's up to the caller not to go on.
   pub readonly invalid_rate: InvalidRate? = none,
@@ -27,10 +26,9 @@ pub type Clocks {
 
   stack: List<F64>,
 }
-  claim @race.size() == @clocks.size and @updated_at.size == @clocks.size
-  claim @running == @clocks.count(clock => clock.rate > 0.0)
-  claim every event, clock in @clocks { clock.rate > 0.0 or @race.due(event) == end_of_time }
-  claim every stamp in @updated_at { stamp <= @rate_updates }
+  tested claim @race.follows(@clocks) and @updated_at.size == @clocks.size
+  tested claim every clock in @clocks { clock.rate > 0.0 or clock.due == end_of_time }
+  tested claim every stamp in @updated_at { stamp <= @rate_updates }
 
 pub spec fn Clocks.size(self) -> Int { @clocks.size }
 
@@ -39,7 +37,7 @@ pub spec fn Clocks.is_running(self, event: Int) -> Bool {
 }
 
 pub spec fn Clocks.has_nothing_before(self, instant: Instant) -> Bool {
-  every event in 0..@clocks.size { not @race.due(event).is_before(instant) }
+  every event in 0..@clocks.size { not @clocks[event].due.is_before(instant) }
 }
 
 // The event's clock isn't running, or else the event has its inputs.
@@ -52,12 +50,13 @@ pub spec fn Clocks.is_safe(self, model: Blueprint, counts: [Count], event: Int) 
 pub fn Clocks.new(model: Blueprint, counts: [Count], random_numbers: [Uniform]) -> Clocks {
   require random_numbers.size == model.rules.size
 
-  claim result.size() == model.rules.size and result.has_nothing_before(Instant { time: 0.0 })
-  claim every event in 0..result.size() { result.is_safe(model, counts, event) }
+  tested claim result.size() == model.rules.size
+    and result.has_nothing_before(Instant { time: 0.0 })
+  tested claim every event in 0..result.size() { result.is_safe(model, counts, event) }
 
   start = Instant { time: 0.0 }
   var all = Clocks {
-    clocks: random_numbers.map(number => Clock.new(number, 0.0, start)),
+    clocks: random_numbers.map(number => Clock.new(clock.work_for(number))),
     race: Race.new(model.rules.size),
     updated_at: List.filled(model.rules.size, 0),
     stack: List.filled(model.stack_size, 0.0),
@@ -67,52 +66,48 @@ pub fn Clocks.new(model: Blueprint, counts: [Count], random_numbers: [Uniform]) 
     invariant all.size() == model.rules.size and all.has_nothing_before(start)
     invariant every any_event in 0..all.size() { all.is_safe(model, counts, any_event) }
 
-    all.update_rate(model, counts, event, start)
+    all.update_rate(model, counts, event, start, none)
   }
 
   all
 }
 
-// Returns the event that's due first, or none if there are no events.
+// Returns the event that's due first, or none if no clock is running.
 pub fn Clocks.leader(self) -> Entry? {
-  claim (result is none) == (@size() == 0)
-  claim if result is some(first) { @has_nothing_before(first.due) }
-  claim if result is some(first) { first.due == end_of_time or @is_running(first.event) }
-  claim if result is some(first) {
+  tested claim (result is none) == every event in 0..@size() { not @is_running(event) }
+  tested claim if result is some(first) { @has_nothing_before(first.due) }
+  tested claim if result is some(first) { @is_running(first.event) }
+  tested claim if result is some(first) {
     every now: Instant {
       if @has_nothing_before(now) { not first.due.is_before(now) }
     }
   }
 
-  @race.leader()
+  event = try @race.leader()
+  Entry { due: @clocks[event].due, event }
 }
 
-// Gives an event that has just fired a new clock, at the same rate.
-pub fn Clocks.restart(edit self, event: Size, random_number: Uniform, now: Instant) {
-  claim @size() == (old self).size()
-  claim if (old self).has_nothing_before(now) { @has_nothing_before(now) }
-  claim every other in 0..@size() { @is_running(other) == (old self).is_running(other) }
+pub data Firing { event: Size, work: F64 }
 
-  @clocks[event] = Clock.new(random_number, @clocks[event].rate, now)
-  @race.set(event, @clocks[event].due())
-}
-
-// Updates each event that watches a counter that the exchange has changed, once.
+// Updates each event that watches a counter that the exchange has changed, once. If the
+// exchange was a firing, that event is also given its new work.
 pub fn Clocks.update_after(
   edit self,
   model: Blueprint,
   counts: [Count],
   exchange: Exchange,
   now: Instant,
+  fired: Firing? = none,
 ) {
-  claim @size() == (old self).size()
-  claim if (old self).has_nothing_before(now) { @has_nothing_before(now) }
-  claim every event in 0..@size() {
+  tested claim @size() == (old self).size()
+  tested claim if (old self).has_nothing_before(now) { @has_nothing_before(now) }
+  tested claim every event in 0..@size() {
     if (old self).is_safe(model, counts, event) or is_affected(model, exchange.terms, event) {
       @is_safe(model, counts, event)
     }
   }
 
+  if fired is some(firing) { @clocks[firing.event].restart(firing.work, now) }
   updates_before = @rate_updates
   for at, term in exchange.terms {
     if term.consumed == term.produced { continue }
@@ -127,8 +122,14 @@ pub fn Clocks.update_after(
         done < @size() and @updated_at[done] > updates_before
       }
 
-      if @updated_at[event] <= updates_before { @update_rate(model, counts, event, now) }
+      if @updated_at[event] <= updates_before {
+        @update_rate(model, counts, event, now, fired?.event)
+      }
     }
+  }
+
+  if fired is some(firing) and @updated_at[firing.event] <= updates_before {
+    @set_rate(firing.event, @clocks[firing.event].rate, now)
   }
 }
 
@@ -158,17 +159,24 @@ spec fn Clocks.has_updated(
     }
 }
 
-fn Clocks.update_rate(edit self, model: Blueprint, counts: [Count], event: Size, now: Instant) {
-  claim @size() == (old self).size()
-  claim if (old self).has_nothing_before(now) { @has_nothing_before(now) }
-  claim @is_safe(model, counts, event)
-  claim every other in 0..@size() {
+inline fn Clocks.update_rate(
+  edit self,
+  model: Blueprint,
+  counts: [Count],
+  event: Size,
+  now: Instant,
+  restarted: Size?,
+) {
+  tested claim @size() == (old self).size()
+  tested claim if (old self).has_nothing_before(now) { @has_nothing_before(now) }
+  tested claim @is_safe(model, counts, event)
+  tested claim every other in 0..@size() {
     other == event or @is_running(other) == (old self).is_running(other)
   }
 
-  claim @rate_updates == old @rate_updates + 1
-  claim event < @size() and @updated_at[event] == @rate_updates
-  claim every other in 0..@size() {
+  tested claim @rate_updates == old @rate_updates + 1
+  tested claim event < @size() and @updated_at[event] == @rate_updates
+  tested claim every other in 0..@size() {
     other == event or @updated_at[other] == (old @updated_at)[other]
   }
 
@@ -183,16 +191,15 @@ fn Clocks.update_rate(edit self, model: Blueprint, counts: [Count], event: Size,
     0.0
   }
 
-  rate = Rate.of(value)
-  if rate is none and @invalid_rate is none { @invalid_rate = InvalidRate { event, value } }
-  @set_rate(event, rate else 0.0, now)
+  rate = Rate.of(value) else {
+    if @invalid_rate is none { @invalid_rate = InvalidRate { event, value } }
+    return @set_rate(event, 0.0, now)
+  }
+
+  if rate != @clocks[event].rate or event == restarted { @set_rate(event, rate, now) }
 }
 
-fn Clocks.set_rate(edit self, event: Size, rate: Rate, now: Instant) {
-  edit clock = @clocks[event]
-  if rate == clock.rate { return }
-
-  @running += Int(rate > 0.0) - Int(clock.rate > 0.0)
-  clock.set_rate(rate, now)
-  @race.set(event, clock.due())
+inline fn Clocks.set_rate(edit self, event: Size, rate: Rate, now: Instant) {
+  @clocks[event].set_rate(rate, now)
+  @race.update(event, @clocks)
 }

@@ -20,11 +20,13 @@ fn started(model: Model, counts: [Count]) -> Clocks {
   Clocks.new(model.blueprint.value, counts, List.filled(model.blueprint.rules.size, Uniform(0.5)))
 }
 
+fn Clocks.running(self) -> Int { @clocks.count(it => it.rate > 0.0) }
+
 const now = Instant { time: 0.0 }
 
 test "only the events that have their inputs run, and the fastest leads" {
   clocks = started(ring(4), [0, 2, 5, 0])
-  expect clocks.running == 2 and clocks.leader()?.event == 2
+  expect clocks.running() == 2 and clocks.leader()?.event == 2
 }
 
 test "an exchange updates only the events that watch what it changed" {
@@ -36,7 +38,7 @@ test "an exchange updates only the events that watch what it changed" {
   stations.blueprint.rules[7].exchange.apply(edit counts)
   clocks.update_after(stations.blueprint.value, counts, stations.blueprint.rules[7].exchange, now)
   expect clocks.rate_updates == 100 + 2
-  expect clocks.running == 1 and clocks.leader()?.event == 8
+  expect clocks.running() == 1 and clocks.leader()?.event == 8
 }
 
 test "an event is updated once for two changes, and not at all for what's given back" {

@@ -5,7 +5,7 @@
 import ./agenda { Agenda, Job, Landing }
 import ./blueprint { Blueprint, Effect, Fixture }
 import ./clock { Uniform }
-import ./clocks { Clocks }
+import ./clocks { Clocks, Firing }
 import ./counts { Count, Exchange }
 import ./instant { Instant, end_of_time }
 import ./random_source { RandomSource }
@@ -50,9 +50,9 @@ pub type Engine {
   pub readonly agenda: Agenda,
 }
   // No clock runs for an event that lacks its inputs, and nothing is overdue.
-  claim @clocks.size() == @model.rules.size
-  claim every event in 0..@clocks.size() { @clocks.is_safe(@model.value, @counts, event) }
-  claim @has_nothing_before(@now)
+  tested claim @clocks.size() == @model.rules.size
+  tested claim every event in 0..@clocks.size() { @clocks.is_safe(@model.value, @counts, event) }
+  tested claim @has_nothing_before(@now)
 
 pub spec fn Engine.has_nothing_before(self, instant: Instant) -> Bool {
   @clocks.has_nothing_before(instant) and @agenda.has_nothing_before(instant)
@@ -62,12 +62,12 @@ pub fn Engine.new<Source: RandomSource>(
   take model: Frozen<Blueprint>,
   edit source: Source,
 ) -> Engine fails RunError {
-  claim if succeeds {
+  tested claim if succeeds {
     result.now.time == 0.0 and identical(result.model, old model)
   }
 
   // Each interruption is booked once, for its own time, and nothing else is.
-  claim if succeeds {
+  tested claim if succeeds {
     every due: Instant, job: Job {
       result.agenda.bookings(due, job) == Int(is_interruption(result.model.fixtures, due, job))
     }
@@ -91,18 +91,18 @@ pub fn Engine.new<Source: RandomSource>(
 }
 
 pub fn Engine.is_finished(self) -> Bool {
-  claim result
+  tested claim result
     == (@agenda.size() == 0
       and @clocks.invalid_rate is none
       and every event in 0..@clocks.size() { not @clocks.is_running(event) })
 
-  @clocks.running == 0 and @agenda.size() == 0 and @clocks.invalid_rate is none
+  @clocks.leader() is none and @agenda.size() == 0 and @clocks.invalid_rate is none
 }
 
 // When the next thing will happen, provided that the rates are valid.
 pub fn Engine.next_due(self) -> Instant {
-  claim @has_nothing_before(result) and not result.is_before(@now)
-  claim if @is_finished() { result == end_of_time }
+  tested claim @has_nothing_before(result) and not result.is_before(@now)
+  tested claim if @is_finished() { result == end_of_time }
 
   @next_move()?.due else end_of_time
 }
@@ -124,9 +124,14 @@ pub fn Engine.check_rates(self) fails RunError {
 // Makes the next thing happen. A call that fails leaves the engine as it was.
 pub fn Engine.advance<Source: RandomSource>(edit self, edit source: Source) -> Action
     fails RunError {
-  claim if fails { identical(self, old self) } else { identical(@now, (old self).next_due()) }
-  claim identical(@model, old @model)
-  claim if succeeds {
+  tested claim if fails {
+    identical(self, old self)
+  } else {
+    identical(@now, (old self).next_due())
+  }
+
+  tested claim identical(@model, old @model)
+  tested claim if succeeds {
     match result {
       :fire(event) => @follows_firing(old self, event)
       :perform(job) => @follows_job(old self, job)
@@ -149,22 +154,21 @@ fn Engine.fire<Source: RandomSource>(edit self, event: Size, due: Instant, edit 
     fails RunError {
   proved require @clocks.is_running(event) and @has_nothing_before(due)
 
-  claim if fails {
+  tested claim if fails {
     identical(self, old self)
   } else {
     identical(@now, due) and @follows_firing(old self, event)
   }
 
-  claim identical(@model, old @model)
+  tested claim identical(@model, old @model)
 
   rule = @model.rules[event]
   @check_room(rule.exchange)
-  random_number = draw(edit source)
+  work = clock.work_for(draw(edit source))
 
   @now = due
   rule.exchange.apply(edit @counts)
-  @clocks.restart(event, random_number, due)
-  @clocks.update_after(@model.value, @counts, rule.exchange, due)
+  @clocks.update_after(@model.value, @counts, rule.exchange, due, Firing { event, work })
   for position, effect in rule.effects {
     invariant @agenda.has_nothing_before(due)
     invariant every when: Instant, job: Job {
@@ -185,13 +189,13 @@ fn Engine.perform(edit self, job: Job, due: Instant) fails RunError {
   proved require @agenda.first() is some(first) and first.is_for(due, job)
   proved require @has_nothing_before(due)
 
-  claim if fails {
+  tested claim if fails {
     identical(self, old self)
   } else {
     identical(@now, due) and @follows_job(old self, job)
   }
 
-  claim identical(@model, old @model)
+  tested claim identical(@model, old @model)
 
   exchange = match job {
     :land(landing) => @model.rules[landing.event].effects[landing.effect].exchange

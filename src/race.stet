@@ -1,109 +1,73 @@
-// Finds which of many events is due first, while their due times change.
+// Finds which of many clocks is due first, while their due times change.
 //
-// It's a tournament tree, so a change replays at most log2(n) matches. Unlike a heap it never moves
-// an event, and so needs no index of where each one is.
+// It's a tournament tree, so a change replays at most log2(n) matches. Each node is one integer:
+// the bits of a time, with the lowest few replaced by the event's position. Times that aren't
+// negative are in the same order as their bits, so a match is just `min`, unless the two are so
+// close that the bits they kept are equal. Only then are the clocks looked at.
 
-import ./instant { Instant, end_of_time }
+import hint
+import ./clock { Clock }
 
-pub data Entry { due: Instant, event: Size }
+type Key = u64
+
+// The key of every clock that's stopped. It's after any time's, even infinity's.
+const stopped: Key = u64.max_value()
 
 // For n events, event e is at n + e. Each node from 1 to n - 1 holds the winner of the nodes at
 // twice its position and the one after that. Node 0 isn't used.
-pub type Race { nodes: List<Entry> }
-  claim @nodes.size % 2 == 0
-  claim every at in @size()..@nodes.size { @nodes[at].event == at - @size() }
-  claim every at in 1..@size() { holds_winner(@nodes, at) }
+pub type Race { nodes: List<Key>, event_mask: Key }
 
-spec fn holds_winner(nodes: [Entry], at: Int) -> Bool {
-  0 <= at and 2 * at + 1 < nodes.size and nodes[at] == winner(nodes[2 * at], nodes[2 * at + 1])
+// The race has been told of every change to these clocks.
+pub spec fn Race.follows(self, clocks: [Clock]) -> Bool {
+  @nodes.size == 2 * clocks.size
+    and @event_mask == mask_for(clocks.size)
+    and (every event, clock in clocks {
+      @nodes[clocks.size + event] == key_of(event, clock, @event_mask)
+    })
+    and every at in 1..clocks.size {
+      @nodes[at] == winner(@nodes[2 * at], @nodes[2 * at + 1], @event_mask, clocks)
+    }
 }
 
-// The number of events.
-pub fn Race.size(self) -> Size { @nodes.size / 2 }
-
-pub spec fn Race.due(self, event: Int) -> Instant {
-  if 0 <= event < @size() { @nodes[@size() + event].due } else { end_of_time }
-}
-
-// At first, no event is ever due.
+// At first, all of the clocks are stopped.
 pub fn Race.new(events: Size) -> Race {
-  claim result.size() == events
-  claim every event in 0..events { result.due(event) == end_of_time }
-
-  var nodes = List.filled(events, Entry { due: end_of_time, event: 0 })
-  for event in 0..events { nodes.push(Entry { due: end_of_time, event }) }
-  for at in reverse 1..events {
-    invariant nodes.size == 2 * events
-    invariant every leaf in events..2 * events {
-      nodes[leaf].event == leaf - events and nodes[leaf].due == end_of_time
-    }
-
-    invariant every done in max(at, 1)..events { holds_winner(nodes, done) }
-
-    nodes[at] = winner(nodes[2 * at], nodes[2 * at + 1])
-  }
-
-  Race { nodes }
+  Race { nodes: List.filled(2 * events, stopped), event_mask: mask_for(events) }
 }
 
-// Returns the event that's due first, or none if there are no events.
-pub fn Race.leader(self) -> Entry? {
-  claim (result is none) == (@size() == 0)
-  claim if result is some(first) { first.event < @size() and first.due == @due(first.event) }
-  claim if result is some(first) {
-    every event in 0..@size() { not @due(event).is_before(first.due) }
-  }
+fn mask_for(events: Size) -> Key { (Key(1) << max(events - 1, 0).bit_width()) - 1 }
 
-  prove every at in 1..@nodes.size { not @nodes[at].due.is_before(@nodes[1].due) } by {
-    root_is_earliest(self, at)
-  }
-
-  proof if @size() > 0 { comes_from_a_leaf(self, 1) }
-  @nodes.get(1)
+inline fn key_of(event: Size, clock: Clock, mask: Key) -> Key {
+  if clock.rate > 0.0 { (clock.due.time.abs().bits() & ~mask) | Key(event) } else { stopped }
 }
 
-pub fn Race.set(edit self, event: Size, due: Instant) {
-  require event < @size()
+// Returns the event that's due first, or none if no clock is running. A tie goes to the event that
+// was declared first.
+pub inline fn Race.leader(self) -> Size? {
+  key = try @nodes.get(1)
+  if key == stopped { none } else { Size(key & @event_mask) }
+}
 
-  claim @size() == (old self).size() and @due(event) == due
-  claim every other in 0..@size() { other == event or @due(other) == (old self).due(other) }
-
-  var at = @size() + event
-  @nodes[at] = Entry { due, event }
+// Catches up with a change to one event's clock.
+pub inline fn Race.update(edit self, event: Size, clocks: [Clock]) {
+  key = key_of(event, clocks[event], @event_mask)
+  var at = clocks.size + event, best = key
+  @nodes[at] = best
   while at > 1 {
-    invariant every node in 1..@nodes.size / 2 { node == at / 2 or holds_winner(@nodes, node) }
-    invariant every leaf in @nodes.size / 2..@nodes.size {
-      @nodes[leaf]
-        == if leaf == @nodes.size / 2 + event { Entry { due, event } } else { (old @nodes)[leaf] }
-    }
+    best = winner(best, @nodes[at ^ 1], @event_mask, clocks)
+    at >>= 1
 
-    at /= 2
-    best = winner(@nodes[2 * at], @nodes[2 * at + 1])
-    if best == @nodes[at] { return }  // Then no later match can turn out differently.
+    // No later match can change if another event still wins this one. The same key for this event
+    // shows nothing, since its time may have changed in the bits that were left out.
+    if @nodes[at] == best and best != key { return }
     @nodes[at] = best
   }
 }
 
-// A tie goes to the event that was declared first.
-fn winner(a: Entry, b: Entry) -> Entry {
-  if a.due.is_before(b.due) or (a.due == b.due and a.event < b.event) { a } else { b }
-}
+inline fn winner(a: Key, b: Key, mask: Key, clocks: [Clock]) -> Key {
+  // Two keys are only equal if both are stopped, and then this wraps to the largest key.
+  if (a ^ b) -% 1 >= mask { return min(a, b) }
 
-proof fn root_is_earliest(race: Race, at: Int) {
-  require 1 <= at < race.nodes.size
-  decreases at
-  claim not race.nodes[at].due.is_before(race.nodes[1].due)
-
-  if at > 1 { root_is_earliest(race, at / 2) }
-}
-
-proof fn comes_from_a_leaf(race: Race, at: Int) {
-  require 1 <= at < race.nodes.size
-  decreases race.nodes.size - at
-  claim race.nodes[at].event < race.size() and race.nodes[at].due == race.due(race.nodes[at].event)
-
-  if at < race.size() {
-    comes_from_a_leaf(race, 2 * at)
-    comes_from_a_leaf(race, 2 * at + 1)
-  }
+  hint.cold_path()
+  (first, second) = (min(a, b), max(a, b))
+  if clocks[second & mask].due.is_before(clocks[first & mask].due) { second } else { first }
 }

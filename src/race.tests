@@ -1,25 +1,47 @@
+import ./instant { Instant }
+
+// A clock with no work left is due at once, unless it's stopped.
+fn due_at(due: Instant?) -> Clock {
+  var clock = Clock.new(0.0)
+  if due is some(now) { clock.set_rate(1.0, now) }
+  clock
+}
+
 test "a race with no events has no leader" { expect Race.new(0).leader() is none }
 
-// There are only a few times, so that ties are common.
-type Hour = Int where 0 <= it <= 3
+// There are only a few times, so that ties are common. Some differ only in the bits that a key
+// leaves out, and some only in the part that a float rounds away.
+type Pick = Int where 0 <= it <= 2
 
-test "the leader is the first of the events that are due earliest" (changes: List<(u8, Hour?)>) {
+fn instant(hour: Pick, ulps: Pick, rest: Pick) -> Instant {
+  if hour == 0 { return Instant { time: [0.0, -0.0, F64.infinity()][ulps] } }
+  Instant { time: (F64(hour) + F64(ulps) * F64(hour) * F64.epsilon()), rest: F64(rest) * 1e-20 }
+}
+
+test "the leader is the first of the events that are due earliest" (
+  changes: List<(u8, (Pick, Pick, Pick)?)>,
+) {
   size = each(1, 2, 3, 7, 8, 13)
-  var race = Race.new(size), hours = List.filled(size, F64.infinity())
-  for (pick, hour) in changes {
+  var race = Race.new(size), clocks = List.filled(size, due_at(none))
+  for (pick, change) in changes {
     event = Int(pick) % size
-    hours[event] = hour.map(it => F64(it)) else F64.infinity()
-    race.set(event, Instant { time: hours[event] })
+    clocks[event] = due_at(change.map(it => instant(it.0, it.1, it.2)))
+    race.update(event, clocks)
 
-    first = hours.find_min_by(it => it) else panic("there's at least one event")
-    expect race.leader() == Entry { due: Instant { time: hours[first] }, event: first }
+    var entries = List<(F64, F64, Int)>()
+    for other, clock in clocks {
+      if clock.rate > 0.0 { entries.push((clock.due.time.abs(), clock.due.rest, other)) }
+    }
+
+    expect race.leader() == entries.min().map(it => it.2)
   }
 }
 
 test "the part of a time that a float rounds away can decide the race" {
   late = Instant { time: 1e9 }
-  var race = Race.new(2)
-  race.set(0, late.after(2e-12))
-  race.set(1, late.after(1e-12))
-  expect race.leader()?.event == 1
+  var race = Race.new(2), clocks = [due_at(late.after(2e-12)), due_at(none)]
+  race.update(0, clocks)
+  clocks[1] = due_at(late.after(1e-12))
+  race.update(1, clocks)
+  expect race.leader() == 1
 }
