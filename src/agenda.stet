@@ -1,22 +1,54 @@
 // The things that will happen at a time that's already known.
+//
+// Interruptions are sorted once. Landings are usually booked in the order that they're due, as they
+// are if all delays are equal, so those wait in a plain queue. Only one that overtakes an earlier
+// booking needs a heap.
 
-import ./instant { Instant }
+import hint
+import ./blueprint { Fixture }
+import ./instant { Instant, Time, end_of_time }
 
-// An event's delayed effect: the positions of both, and when the event fired.
-pub data Landing { event: Size, effect: Size, fired_at: F64 }
+// A delayed effect's position in the model, and when its event fired.
+pub data Landing { effect: Size, fired_at: F64 }
 
 // An interruption is known by its position in the model.
 pub type Job = land(Landing) | interrupt(Size)
 
-// Tickets count up, so that jobs that are due together are done in the order they were added.
-pub data Appointment { due: Instant, ticket: Size, job: Job }
+pub data Appointment { due: Instant, job: Job }
+pub data Booking { due: Instant, landing: Landing }
 
-pub type Agenda { appointments: Heap<Appointment> = Heap(), next_ticket: Size = 0 }
-  claim is_heap(@appointments.items(), comes_first)
+// Tickets count up, so that landings that are due together keep the order they were booked in.
+data Overtaker { booking: Booking, ticket: Size }
+
+// The queue always ends with this, so that nothing has to ask whether it's empty. In a small system
+// that's a toss-up, and a processor loses half a step each time that it guesses wrong.
+const end_marker = Booking { due: end_of_time, landing: Landing { effect: 0, fired_at: 0.0 } }
+
+pub type Agenda {
+  // The interruptions that are still to come, with the next one last.
+  timetable: List<(Time, Size)>,
+  queue: Deque<Booking>,
+
+  // When the last landing that joined the queue is or was due.
+  queue_end: Instant = Instant { time: 0.0 },
+  overtakers: Heap<Overtaker> = Heap(),
+  next_ticket: Size = 0,
+}
+  tested claim is_heap(@overtakers.items(), comes_first)
+  tested claim every i in 1..@timetable.size { @timetable[i - 1].0 >= @timetable[i].0 }
+  tested claim @queue.size >= 1 and @queue[@queue.size - 1] == end_marker
+  tested claim every i in 1..@queue.size { not @queue[i].due.is_before(@queue[i - 1].due) }
+  tested claim every i in 0..@queue.size - 1 { not @queue_end.is_before(@queue[i].due) }
 
 // How many times the job is booked for that instant.
 pub spec fn Agenda.bookings(self, due: Instant, job: Job) -> Int {
-  @appointments.items().count(it => it.is_for(due, job))
+  @appointments().count(it => it.is_for(due, job))
+}
+
+spec fn Agenda.appointments(self) -> [Appointment] {
+  @timetable.map(it => Appointment { due: Instant { time: it.0 }, job: :interrupt(it.1) })
+    + @queue.items()[..max(@queue.size - 1, 0)].map(it => it.appointment())
+    + @overtakers.items().map(it => it.booking.appointment())
 }
 
 pub spec fn Appointment.is_for(self, due: Instant, job: Job) -> Bool {
@@ -24,53 +56,88 @@ pub spec fn Appointment.is_for(self, due: Instant, job: Job) -> Bool {
 }
 
 pub spec fn Agenda.has_nothing_before(self, instant: Instant) -> Bool {
-  every it in @appointments.items() { not it.due.is_before(instant) }
+  every it in @appointments() { not it.due.is_before(instant) }
 }
 
-pub fn Agenda.new() -> Agenda {
-  claim result.size() == 0
-  claim every due: Instant, job: Job { result.bookings(due, job) == 0 }
+fn Booking.appointment(self) -> Appointment { Appointment { due: @due, job: :land(@landing) } }
 
-  Agenda {}
+// Books each of the interruptions.
+pub fn Agenda.new(fixtures: [Fixture]) -> Agenda {
+  last = fixtures.size - 1
+  var timetable = List.filled_by(fixtures.size, i => (fixtures[last - i].time, Size(last - i)))
+  timetable.sort_with((a, b) => a.0 > b.0)
+  Agenda { timetable, queue: Deque.of([end_marker]) }
 }
 
-pub fn Agenda.size(self) -> Size { @appointments.size }
+pub fn Agenda.size(self) -> Size { @timetable.size + @queue.size - 1 + @overtakers.size }
 
-pub fn Agenda.first(self) -> Appointment? {
-  claim (result is none) == (@size() == 0)
-  claim if result is some(first) { @has_nothing_before(first.due) }
+// Of jobs that are due together, interruptions come first, and then landings as they were booked.
+// One in the queue was booked before any overtaker that it ties with.
+pub inline fn Agenda.first(self) -> Appointment? {
+  tested claim (result is none) == (@size() == 0)
+  tested claim if result is some(first) { @has_nothing_before(first.due) }
 
-  @appointments.peek()
-}
-
-pub fn Agenda.add(edit self, due: Instant, job: Job) {
-  claim every when: Instant, what: Job {
-    @bookings(when, what)
-      == (old self).bookings(when, what) + Int(identical(when, due) and identical(what, job))
+  landing = if @is_overtaken() {
+    @overtakers.peek().map(it => it.booking.appointment())
+  } else if @queue.size > 1 {
+    @queue[0].appointment()
+  } else {
+    none
   }
 
-  claim every now: Instant {
+  (time, fixture) = @timetable.last() else return landing
+  due = Instant { time }
+  if landing is some(it) and it.due.is_before(due) { return it }
+  Appointment { due, job: :interrupt(fixture) }
+}
+
+inline fn Agenda.is_overtaken(self) -> Bool {
+  @overtakers.peek() is some(overtaker) and overtaker.booking.due.is_before(@queue[0].due)
+}
+
+pub inline fn Agenda.add(edit self, due: Instant, landing: Landing) {
+  tested claim every when: Instant, what: Job {
+    @bookings(when, what)
+      == (old self).bookings(when, what)
+        + Int(identical(when, due) and identical(what, Job.land(landing)))
+  }
+
+  tested claim every now: Instant {
     if (old self).has_nothing_before(now) and not due.is_before(now) { @has_nothing_before(now) }
   }
 
-  @appointments.push(Appointment { due, ticket: @next_ticket, job }, comes_first)
+  if due.is_before(@queue_end) { return @overtake(Booking { due, landing }) }
+  @queue[@queue.size - 1] = Booking { due, landing }
+  @queue.push_back(end_marker)
+  @queue_end = due
+}
+
+fn Agenda.overtake(edit self, booking: Booking) {
+  hint.no_inline()
+
+  @overtakers.push(Overtaker { booking, ticket: @next_ticket }, comes_first)
   @next_ticket += 1
 }
 
-pub fn Agenda.remove_first(edit self) {
-  claim if (old self).first() is some(first) {
+pub inline fn Agenda.remove_first(edit self) {
+  tested claim if (old self).first() is some(first) {
     every when: Instant, what: Job {
       @bookings(when, what) == (old self).bookings(when, what) - Int(first.is_for(when, what))
     }
   }
 
-  claim every now: Instant {
+  tested claim every now: Instant {
     if (old self).has_nothing_before(now) { @has_nothing_before(now) }
   }
 
-  _ = @appointments.pop(comes_first)
+  first = @first() else return
+  match first.job {
+    :interrupt(_) => @timetable.pop()
+    :land(_) if @is_overtaken() => @overtakers.pop(comes_first)
+    :land(_) => @queue.pop_front()
+  }
 }
 
-fn comes_first(a: Appointment, b: Appointment) -> Bool {
-  a.due.is_before(b.due) or (a.due == b.due and a.ticket < b.ticket)
+fn comes_first(a: Overtaker, b: Overtaker) -> Bool {
+  a.booking.due.is_before(b.booking.due) or (a.booking.due == b.booking.due and a.ticket < b.ticket)
 }

@@ -5,7 +5,10 @@ import ./formula { Formula }
 import ./instant { Time }
 
 // An Event, once it has been checked.
-pub data Rule { name: Text, rate: Formula, exchange: Exchange, effects: List<Effect> }
+pub data Rule { name: Text, rate: Formula, exchange: Exchange, effects: Span }
+
+// The positions in a list from `start` up to `end`.
+pub data Span { start: Size, end: Size }
 
 // A Delayed, once it has been checked.
 pub data Effect { name: Text, delay: Time, exchange: Exchange }
@@ -22,6 +25,7 @@ pub type Blueprint {
   // Snapshots share this, without keeping the rest alive.
   pub readonly positions: Frozen<Map<Text, Size>> = Frozen.of(Map()),
   pub readonly rules: List<Rule> = [],
+  pub readonly effects: List<Effect> = [],
   pub readonly fixtures: List<Fixture> = [],
   pub readonly event_names: Set<Text> = Set(),
 
@@ -30,9 +34,7 @@ pub type Blueprint {
 }
   // An event hears of every change to its inputs, and a delayed effect needs none.
   claim every event, rule in @rules { watches_inputs(@counters, event, rule.exchange.terms) }
-  claim every rule in @rules {
-    every effect in rule.effects { effect.exchange.consumes_nothing() }
-  }
+  claim every effect in @effects { effect.exchange.consumes_nothing() }
 
 pub spec fn watches_inputs(counters: [Counter], event: Int, terms: [Term]) -> Bool {
   every term in terms {
@@ -52,13 +54,22 @@ pub fn Blueprint.add_counter(edit self, name: Str, initial: Count) {
 }
 
 // `reads` has the counters that its formula reads.
-pub fn Blueprint.add_rule(edit self, take rule: Rule, reads: [Size]) {
-  inputs = rule.exchange.terms.filter(term => term.consumed > 0).map(term => term.counter)
+pub fn Blueprint.add_rule(
+  edit self,
+  name: Str,
+  take rate: Formula,
+  reads: [Size],
+  take exchange: Exchange,
+  take effects: List<Effect>,
+) {
+  inputs = exchange.terms.filter(term => term.consumed > 0).map(term => term.counter)
   watch(edit @counters, reads, @rules.size)
   watch(edit @counters, inputs, @rules.size)
-  @stack_size = max(@stack_size, rule.rate.stack_size())
-  @event_names.add(rule.name)
-  @rules.push(rule)
+  @stack_size = max(@stack_size, rate.stack_size())
+  @event_names.add(name)
+  span = Span { start: @effects.size, end: @effects.size + effects.size }
+  @effects.append(effects)
+  @rules.push(Rule { name, rate, exchange, effects: span })
 }
 
 pub fn Blueprint.add_fixture(edit self, take fixture: Fixture) { @fixtures.push(fixture) }

@@ -3,7 +3,7 @@
 // It knows nothing of the times that a caller pauses at, so those can't affect what happens.
 
 import ./agenda { Agenda, Job, Landing }
-import ./blueprint { Blueprint, Effect, Fixture }
+import ./blueprint { Blueprint, Effect, Fixture, Span }
 import ./clock { Uniform }
 import ./clocks { Clocks, Firing }
 import ./counts { Count, Exchange }
@@ -78,13 +78,7 @@ pub fn Engine.new<Source: RandomSource>(
 
   counts = model.counters.map(counter => counter.initial)
   clocks = Clocks.new(model.value, counts, random_numbers)
-  var agenda = Agenda.new()
-  for position, fixture in model.fixtures {
-    invariant agenda.has_nothing_before(Instant { time: 0.0 })
-
-    agenda.add(Instant { time: fixture.time }, :interrupt(position))
-  }
-
+  agenda = Agenda.new(model.fixtures)
   engine = Engine { model, counts, now: Instant { time: 0.0 }, clocks, agenda }
   engine.check_rates()
   engine
@@ -169,18 +163,8 @@ fn Engine.fire<Source: RandomSource>(edit self, event: Size, due: Instant, edit 
   @now = due
   rule.exchange.apply(edit @counts)
   @clocks.update_after(@model.value, @counts, rule.exchange, due, Firing { event, work })
-  for position, effect in rule.effects {
-    invariant @agenda.has_nothing_before(due)
-    invariant every when: Instant, job: Job {
-      @agenda.bookings(when, job)
-        == (old @agenda).bookings(when, job)
-          + Int(is_landing(event, rule.effects[..position], due, when, job))
-    }
-
-    @agenda.add(
-      due.after(effect.delay),
-      :land(Landing { event, effect: position, fired_at: due.time }),
-    )
+  for effect in rule.effects.start..rule.effects.end {
+    @agenda.add(due.after(@model.effects[effect].delay), Landing { effect, fired_at: due.time })
   }
 }
 
@@ -198,7 +182,7 @@ fn Engine.perform(edit self, job: Job, due: Instant) fails RunError {
   tested claim identical(@model, old @model)
 
   exchange = match job {
-    :land(landing) => @model.rules[landing.event].effects[landing.effect].exchange
+    :land(landing) => @model.effects[landing.effect].exchange
     :interrupt(fixture) => @model.fixtures[fixture].exchange(@counts)
   }
 
@@ -229,7 +213,8 @@ pub spec fn Engine.follows_firing(self, before: Engine, event: Size) -> Bool {
     and rule.exchange.turns(before.counts, @counts)
     and every due: Instant, job: Job {
       @agenda.bookings(due, job)
-        == before.agenda.bookings(due, job) + Int(is_landing(event, rule.effects, @now, due, job))
+        == before.agenda.bookings(due, job)
+          + Int(is_landing(@model.effects, rule.effects, @now, due, job))
     }
 }
 
@@ -241,8 +226,7 @@ pub spec fn Engine.follows_job(self, before: Engine, job: Job) -> Bool {
       == before.agenda.bookings(due, other) - Int(identical(due, @now) and identical(other, job))
   })
     and match job {
-      :land(landing) => @model.rules.get(landing.event) is some(rule)
-        and rule.effects.get(landing.effect) is some(effect)
+      :land(landing) => @model.effects.get(landing.effect) is some(effect)
         and effect.exchange.turns(before.counts, @counts)
       :interrupt(_) => true
     }
@@ -250,9 +234,9 @@ pub spec fn Engine.follows_job(self, before: Engine, job: Job) -> Bool {
 
 // The job is the landing of one of the effects of an event that has fired, and is due after its
 // delay.
-spec fn is_landing(event: Size, effects: [Effect], fired: Instant, due: Instant, job: Job) -> Bool {
+spec fn is_landing(effects: [Effect], own: Span, fired: Instant, due: Instant, job: Job) -> Bool {
   job is :land(landing)
-    and landing.event == event
+    and own.start <= landing.effect < own.end
     and identical(landing.fired_at, fired.time)
     and landing.effect < effects.size
     and identical(due, fired.after(effects[landing.effect].delay))

@@ -1,7 +1,7 @@
 // What the user declares. It's checked as it comes in, and its names are turned into positions.
 
 import scan
-import ./blueprint { Blueprint, Effect, Fixture, Rule }
+import ./blueprint { Blueprint, Effect, Fixture }
 import ./counts { Adjustment, AdjustmentKind, Count, Exchange, Term }
 import ./instant { Time }
 import ./parser
@@ -83,8 +83,9 @@ pub fn Model.add_event(edit self, event: Event) fails ModelError {
 
   exchange = @exchange(event.consumes, event.produces)
   effects = event.delayed.map(delayed => @effect(delayed))
-  rule = Rule { name: event.name, rate: take parsed.formula, exchange, effects }
-  @blueprint.edit_value(it => it.add_rule(rule, parsed.reads))
+  @blueprint.edit_value(
+    it => it.add_rule(event.name, parsed.formula, parsed.reads, exchange, effects)
+  )
 }
 
 // Interruptions can be added in any order. Those at the same time happen in the order they're

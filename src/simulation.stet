@@ -234,11 +234,10 @@ fn Simulation.pause_at(edit self, time: F64) {
 
 // Puts names to the action that has just been taken.
 fn Simulation.describe(self, action: Action) -> Happening {
-  rules = @engine.model.rules
   cause: Cause = match action {
-    :fire(event) => :fired(rules[event].name)
+    :fire(event) => :fired(@engine.model.rules[event].name)
     :perform(:land(landing)) =>
-      :landed(rules[landing.event].effects[landing.effect].name, landing.fired_at)
+      :landed(@engine.model.effects[landing.effect].name, landing.fired_at)
     :perform(:interrupt(fixture)) => :interrupted(@engine.model.fixtures[fixture].name)
   }
 
