@@ -8,7 +8,6 @@
 import ./instant { Instant, end_of_time }
 
 pub type Rate = F64 where it >= 0.0 and it.is_finite()
-pub type Uniform = F64 where 0.0 <= it < 1.0
 
 pub type Clock {
   pub readonly rate: Rate,
@@ -20,9 +19,6 @@ pub type Clock {
   // When the event will fire, if its rate stays as it is.
   pub readonly due: Instant,
 }
-
-// The work is exponentially distributed, with a mean of 1.
-pub inline fn work_for(random_number: Uniform) -> F64 { -(-random_number).log1p() }
 
 // A clock starts at time 0, and is stopped until it's given a rate.
 pub fn Clock.new(work: F64) -> Clock {

@@ -1,4 +1,5 @@
 import ./instant { Time }
+import ./work { Uniform, work_for }
 
 fn started(random_number: Uniform, rate: Rate, now: Instant) -> Clock {
   var clock = Clock.new(9.0)

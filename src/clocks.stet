@@ -1,7 +1,7 @@
 // The clocks of all the events, kept in step with the counts.
 
 import ./blueprint { Blueprint, is_watched }
-import ./clock { Clock, Rate, Uniform }
+import ./clock { Clock, Rate }
 import ./counts { Count, Exchange, Term }
 import ./instant { Instant, end_of_time }
 import ./race { Race }
@@ -46,9 +46,9 @@ pub spec fn Clocks.is_safe(self, model: Blueprint, counts: [Count], event: Int) 
     or (event < model.rules.size and model.rules[event].exchange.is_covered_by(counts))
 }
 
-// Starts the clocks at time 0, with one random number for each of the model's events.
-pub fn Clocks.new(model: Blueprint, counts: [Count], random_numbers: [Uniform]) -> Clocks {
-  require random_numbers.size == model.rules.size
+// Starts the clocks at time 0, with an amount of work for each of the model's events.
+pub fn Clocks.new(model: Blueprint, counts: [Count], works: [F64]) -> Clocks {
+  require works.size == model.rules.size
 
   tested claim result.size() == model.rules.size
     and result.has_nothing_before(Instant { time: 0.0 })
@@ -56,7 +56,7 @@ pub fn Clocks.new(model: Blueprint, counts: [Count], random_numbers: [Uniform]) 
 
   start = Instant { time: 0.0 }
   var all = Clocks {
-    clocks: random_numbers.map(number => Clock.new(clock.work_for(number))),
+    clocks: works.map(work => Clock.new(work)),
     race: Race.new(model.rules.size),
     updated_at: List.filled(model.rules.size, 0),
     stack: List.filled(model.stack_size, 0.0),

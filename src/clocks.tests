@@ -17,7 +17,7 @@ fn ring(stations: Size) -> Model {
 }
 
 fn started(model: Model, counts: [Count]) -> Clocks {
-  Clocks.new(model.blueprint.value, counts, List.filled(model.blueprint.rules.size, Uniform(0.5)))
+  Clocks.new(model.blueprint.value, counts, List.filled(model.blueprint.rules.size, 1.0))
 }
 
 fn Clocks.running(self) -> Int { @clocks.count(it => it.rate > 0.0) }

@@ -4,11 +4,11 @@
 
 import ./agenda { Agenda, Job, Landing }
 import ./blueprint { Blueprint, Effect, Fixture, Span }
-import ./clock { Uniform }
 import ./clocks { Clocks, Firing }
 import ./counts { Count, Exchange }
 import ./instant { Instant, end_of_time }
 import ./random_source { RandomSource }
+import ./work { Lookahead, Uniform }
 
 pub type RunError =
   | out_of_random_numbers
@@ -48,6 +48,7 @@ pub type Engine {
   pub readonly now: Instant,
   pub readonly clocks: Clocks,
   pub readonly agenda: Agenda,
+  lookahead: Lookahead,
 }
   // No clock runs for an event that lacks its inputs, and nothing is overdue.
   tested claim @clocks.size() == @model.rules.size
@@ -73,13 +74,13 @@ pub fn Engine.new<Source: RandomSource>(
     }
   }
 
-  var random_numbers = List<Uniform>()
-  for _ in model.rules { random_numbers.push(draw(edit source)) }
+  var lookahead = Lookahead.new()
+  works = List.filled_by(model.rules.size, _ => lookahead.work(draw(edit source), source))
 
   counts = model.counters.map(counter => counter.initial)
-  clocks = Clocks.new(model.value, counts, random_numbers)
+  clocks = Clocks.new(model.value, counts, works)
   agenda = Agenda.new(model.fixtures)
-  engine = Engine { model, counts, now: Instant { time: 0.0 }, clocks, agenda }
+  engine = Engine { model, counts, now: Instant { time: 0.0 }, clocks, agenda, lookahead }
   engine.check_rates()
   engine
 }
@@ -158,7 +159,7 @@ fn Engine.fire<Source: RandomSource>(edit self, event: Size, due: Instant, edit 
 
   rule = @model.rules[event]
   @check_room(rule.exchange)
-  work = clock.work_for(draw(edit source))
+  work = @lookahead.work(draw(edit source), source)
 
   @now = due
   rule.exchange.apply(edit @counts)
@@ -200,7 +201,7 @@ fn Engine.check_room(self, exchange: Exchange) fails RunError {
   }
 }
 
-fn draw<Source: RandomSource>(edit source: Source) -> Uniform fails RunError {
+inline fn draw<Source: RandomSource>(edit source: Source) -> Uniform fails RunError {
   number = source.next_number() else fail :out_of_random_numbers
   Uniform.of(number) else fail :invalid_random_number(number)
 }

@@ -5,10 +5,20 @@ import random
 pub trait RandomSource: Owned {
   // Returns a number that's at least 0 and less than 1, or none if there are no more.
   next_number(edit self) -> F64?
+
+  // A source that knows which numbers come next can write them here and return true, which makes a
+  // run faster. A preview never changes what happens, even if it's wrong.
+  preview_numbers(self, edit _numbers: [F64]) -> Bool { false }
 }
 
 pub random.Rng is RandomSource {
   fn next_number(edit self) -> F64? { @float() }
+
+  fn preview_numbers(self, edit numbers: [F64]) -> Bool {
+    var ahead = copy self
+    for edit number in numbers { number = ahead.float() }
+    true
+  }
 }
 
 // Numbers that were chosen beforehand, as for a test or to replay a run.
@@ -27,4 +37,10 @@ pub fn Numbers.extend(edit self, numbers: [F64]) {
 
 pub Numbers is RandomSource {
   fn next_number(edit self) -> F64? { @unused.pop_front() }
+
+  fn preview_numbers(self, edit numbers: [F64]) -> Bool {
+    if @unused.size < numbers.size { return false }
+    for i, edit number in numbers { number = @unused[i] }
+    true
+  }
 }
