@@ -5,7 +5,15 @@ import ./formula { Formula }
 import ./instant { Time }
 
 // An Event, once it has been checked.
-pub data Rule { name: Text, rate: Formula, exchange: Exchange, effects: Span }
+pub data Rule { name: Text, exchange: Exchange, effects: Span }
+
+// All that it usually takes to work out an event's rate. It's apart from the Rule, so that an
+// update reads as little memory as it can.
+data Law { formula: Formula, gate: Gate }
+
+// The inputs that have to be checked. A formula such as "2 * sick" is 0 by itself if nobody is
+// sick.
+type Gate = open | one_input(Size, Count) | all_inputs
 
 // The positions in a list from `start` up to `end`.
 pub data Span { start: Size, end: Size }
@@ -25,6 +33,7 @@ pub type Blueprint {
   // Snapshots share this, without keeping the rest alive.
   pub readonly positions: Frozen<Map<Text, Size>> = Frozen.of(Map()),
   pub readonly rules: List<Rule> = [],
+  laws: List<Law> = [],
   pub readonly effects: List<Effect> = [],
   pub readonly fixtures: List<Fixture> = [],
   pub readonly event_names: Set<Text> = Set(),
@@ -69,7 +78,35 @@ pub fn Blueprint.add_rule(
   @event_names.add(name)
   span = Span { start: @effects.size, end: @effects.size + effects.size }
   @effects.append(effects)
-  @rules.push(Rule { name, rate, exchange, effects: span })
+  @laws.push(Law { gate: gate_for(rate, exchange), formula: rate })
+  @rules.push(Rule { name, exchange, effects: span })
+}
+
+fn gate_for(formula: Formula, exchange: Exchange) -> Gate {
+  var gate = Gate.open
+  for term in exchange.terms {
+    if term.consumed == 0 or (term.consumed == 1 and formula.is_zero_without(term.counter)) {
+      continue
+    }
+
+    if gate is not :open { return :all_inputs }
+    gate = :one_input(term.counter, term.consumed)
+  }
+
+  gate
+}
+
+// The formula is skipped if inputs are missing, so it's free to divide by one of them.
+pub inline fn Blueprint.rate(self, event: Size, counts: [Count], edit stack: [F64]) -> F64 {
+  law = @laws[event]
+  is_open = law.gate is :open
+    or if law.gate is :one_input(counter, amount) {
+      counts[counter] >= amount
+    } else {
+      @rules[event].exchange.has_inputs(counts)
+    }
+
+  if is_open { law.formula.evaluate(counts, edit stack) } else { 0.0 }
 }
 
 pub fn Blueprint.add_fixture(edit self, take fixture: Fixture) { @fixtures.push(fixture) }

@@ -25,20 +25,15 @@ pub fn Clock.new(work: F64) -> Clock {
   Clock { rate: 0.0, work, since: Instant { time: 0.0 }, due: end_of_time }
 }
 
-// Gives the clock new work. `due` is out of date until the next `set_rate`.
-pub inline fn Clock.restart(edit self, work: F64, now: Instant) {
-  @work = work
-  @since = now
+pub inline fn Clock.set_rate(edit self, rate: Rate, now: Instant) {
+  @restart(@work - @rate * now.since(@since), rate, now)
 }
 
-pub inline fn Clock.set_rate(edit self, rate: Rate, now: Instant) {
+pub inline fn Clock.restart(edit self, work: F64, rate: Rate, now: Instant) {
   tested claim not @due.is_before(now)
   tested claim if rate == 0.0 { @due == end_of_time }
 
-  @work -= @rate * now.since(@since)
-  @rate = rate
-  @since = now
-
   // If the rate changed just as the event was due, rounding may have left the work below zero.
-  @due = if rate == 0.0 { end_of_time } else if @work > 0.0 { now.after(@work / rate) } else { now }
+  due = if rate == 0.0 { end_of_time } else if work > 0.0 { now.after(work / rate) } else { now }
+  self = Clock { rate, work, since: now, due }
 }

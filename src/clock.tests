@@ -3,8 +3,7 @@ import ./work { Uniform, work_for }
 
 fn started(random_number: Uniform, rate: Rate, now: Instant) -> Clock {
   var clock = Clock.new(9.0)
-  clock.restart(work_for(random_number), now)
-  clock.set_rate(rate, now)
+  clock.restart(work_for(random_number), rate, now)
   clock
 }
 

@@ -29,29 +29,24 @@ test "only the events that have their inputs run, and the fastest leads" {
   expect clocks.running() == 2 and clocks.leader()?.event == 2
 }
 
-test "an exchange updates only the events that watch what it changed" {
+test "only the events that are listed are updated" {
   stations = ring(100)
   var counts = List.filled(100, Count(0))
   counts[7] = 1
   var clocks = started(stations, counts)
 
-  stations.blueprint.rules[7].exchange.apply(edit counts)
-  clocks.update_after(stations.blueprint.value, counts, stations.blueprint.rules[7].exchange, now)
+  (counts[7], counts[8], counts[9]) = (0, 1, 5)
+  clocks.update(stations.blueprint.value, counts, [7, 8], now)
   expect clocks.rate_updates == 100 + 2
   expect clocks.running() == 1 and clocks.leader()?.event == 8
 }
 
-test "an event is updated once for two changes, and not at all for what's given back" {
-  var pair = ring(2)
-  pair.add_event(Event { name: "meet", rate: "s0 * s1" })
-  var clocks = started(pair, [1, 1])
-
-  clocks.update_after(pair.blueprint.value, [0, 2], pair.blueprint.rules[0].exchange, now)
-  expect clocks.rate_updates == 3 + 3
-
-  given_back = Exchange { terms: [Term { counter: 1, consumed: 1, produced: 1 }] }
-  clocks.update_after(pair.blueprint.value, [0, 2], given_back, now)
-  expect clocks.rate_updates == 3 + 3
+test "an event that has fired gets its new work, whether or not its rate is updated" {
+  pair = ring(2)
+  var clocks = started(pair, [2, 1])
+  events = List.filled(each(0, 1), Size(0))
+  clocks.update(pair.blueprint.value, [2, 1], events, now, Firing { event: 0, work: 0.5 })
+  expect clocks.leader() == Entry { due: Instant { time: 0.25 }, event: 0 }
 }
 
 test "an invalid rate is recorded, unless the event lacks its inputs" {

@@ -1,5 +1,7 @@
 // The one way that counts change: an exchange, which consumes and produces all at once.
 
+import hint
+
 pub type Count = Int where it >= 0
 
 // What an exchange does to the counter at one position.
@@ -38,10 +40,15 @@ pub fn Exchange.has_inputs(self, counts: [Count]) -> Bool {
   @terms.all(term => counts[term.counter] >= term.consumed)
 }
 
-// Returns a counter that the exchange would take past the largest Int, if there is one.
-pub fn Exchange.find_overflow(self, counts: [Count]) -> Size? {
-  for term in @terms {
-    if counts[term.counter] - term.consumed > Int.max_value() - term.produced {
+// The caller has to rule out missing inputs first. If a count would pass the largest Int, this
+// changes nothing, and returns that counter.
+pub inline fn Exchange.apply(self, edit counts: [Count]) -> Size? {
+  tested claim if result is none { @turns(old counts, counts) } else { counts == old counts }
+
+  for at, term in @terms {
+    edit count = counts[term.counter]
+    count = (count - term.consumed).checked_add(term.produced) else {
+      undo(@terms[..at], edit counts)
       return term.counter
     }
   }
@@ -49,14 +56,12 @@ pub fn Exchange.find_overflow(self, counts: [Count]) -> Size? {
   none
 }
 
-// The caller has to rule out missing inputs and an overflow first.
-pub fn Exchange.apply(self, edit counts: List<Count>) {
-  proved require @is_covered_by(counts)
+// Takes back terms that have just been applied.
+pub fn undo(terms: [Term], edit counts: [Count]) {
+  hint.no_inline()
 
-  claim @turns(old counts, counts)
-
-  for term in @terms {
-    counts[term.counter] = counts[term.counter] - term.consumed + term.produced
+  for term in terms {
+    counts[term.counter] = counts[term.counter] - term.produced + term.consumed
   }
 }
 

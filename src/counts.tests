@@ -16,11 +16,13 @@ test "an exchange needs all of its inputs, even those that it gives back" {
 
 test "an exchange changes only the counters that it names" {
   var counts: List<Count> = [5, 7, 1]
-  example().apply(edit counts)
-  expect counts == [3, 7, 4]
+  expect example().apply(edit counts) is none and counts == [3, 7, 4]
 }
 
 test "a count can reach the largest Int, but not pass it" {
-  expect example().find_overflow([2, 0, Int.max_value() - 3]) is none
-  expect example().find_overflow([2, 0, Int.max_value() - 2]) == 2
+  var counts: List<Count> = [2, 0, Int.max_value() - 3]
+  expect example().apply(edit counts) is none and counts == [0, 0, Int.max_value()]
+
+  counts = [2, 0, Int.max_value() - 2]
+  expect example().apply(edit counts) == 2 and counts == [2, 0, Int.max_value() - 2]
 }

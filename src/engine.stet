@@ -5,7 +5,8 @@
 import ./agenda { Agenda, Job, Landing }
 import ./blueprint { Blueprint, Effect, Fixture, Span }
 import ./clocks { Clocks, Firing }
-import ./counts { Count, Exchange }
+import ./counts { Count, Exchange, undo }
+import ./dependencies { Dependencies }
 import ./instant { Instant, end_of_time }
 import ./random_source { RandomSource }
 import ./work { Lookahead, Uniform }
@@ -48,6 +49,7 @@ pub type Engine {
   pub readonly now: Instant,
   pub readonly clocks: Clocks,
   pub readonly agenda: Agenda,
+  dependencies: Dependencies,
   lookahead: Lookahead,
 }
   // No clock runs for an event that lacks its inputs, and nothing is overdue.
@@ -80,7 +82,17 @@ pub fn Engine.new<Source: RandomSource>(
   counts = model.counters.map(counter => counter.initial)
   clocks = Clocks.new(model.value, counts, works)
   agenda = Agenda.new(model.fixtures)
-  engine = Engine { model, counts, now: Instant { time: 0.0 }, clocks, agenda, lookahead }
+  dependencies = Dependencies.new(model.value)
+  engine = Engine {
+    model,
+    counts,
+    now: Instant { time: 0.0 },
+    clocks,
+    agenda,
+    dependencies,
+    lookahead,
+  }
+
   engine.check_rates()
   engine
 }
@@ -158,12 +170,22 @@ fn Engine.fire<Source: RandomSource>(edit self, event: Size, due: Instant, edit 
   tested claim identical(@model, old @model)
 
   rule = @model.rules[event]
-  @check_room(rule.exchange)
-  work = @lookahead.work(draw(edit source), source)
+  apply(rule.exchange, edit @counts, @model.value)
+  number = draw(edit source) catch error {
+    undo(rule.exchange.terms, edit @counts)
+    fail error
+  }
 
+  firing = Firing { event, work: @lookahead.work(number, source) }
+  affected = @dependencies.of_firing(@model.value, event)
   @now = due
-  rule.exchange.apply(edit @counts)
-  @clocks.update_after(@model.value, @counts, rule.exchange, due, Firing { event, work })
+  @clocks.update(
+    @model.value,
+    @counts,
+    @dependencies.events[affected.start..affected.end],
+    due,
+    firing,
+  )
   for effect in rule.effects.start..rule.effects.end {
     @agenda.add(due.after(@model.effects[effect].delay), Landing { effect, fired_at: due.time })
   }
@@ -182,22 +204,26 @@ fn Engine.perform(edit self, job: Job, due: Instant) fails RunError {
 
   tested claim identical(@model, old @model)
 
-  exchange = match job {
-    :land(landing) => @model.effects[landing.effect].exchange
-    :interrupt(fixture) => @model.fixtures[fixture].exchange(@counts)
+  affected = match job {
+    :land(landing) => {
+      apply(@model.effects[landing.effect].exchange, edit @counts, @model.value)
+      @dependencies.of_landing(@model.value, landing.effect)
+    }
+    :interrupt(fixture) => {
+      exchange = @model.fixtures[fixture].exchange(@counts)
+      apply(exchange, edit @counts, @model.value)
+      @dependencies.search(@model.value, exchange.terms)
+    }
   }
 
-  @check_room(exchange)
-
   @now = due
-  exchange.apply(edit @counts)
   @agenda.remove_first()
-  @clocks.update_after(@model.value, @counts, exchange, due)
+  @clocks.update(@model.value, @counts, @dependencies.events[affected.start..affected.end], due)
 }
 
-fn Engine.check_room(self, exchange: Exchange) fails RunError {
-  if exchange.find_overflow(@counts) is some(counter) {
-    fail :count_overflow(@model.counters[counter].name)
+inline fn apply(exchange: Exchange, edit counts: [Count], model: Blueprint) fails RunError {
+  if exchange.apply(edit counts) is some(counter) {
+    fail :count_overflow(model.counters[counter].name)
   }
 }
 

@@ -98,6 +98,17 @@ fn Binary.holding(self, operand: Instruction) -> Instruction? {
   }
 }
 
+// Whether the value is sure to be 0 when this counter is.
+pub fn Formula.is_zero_without(self, counter: Size) -> Bool {
+  match self {
+    :proportional(k, a) => counter == a and k.is_finite()
+    :servers(k, a, b) => (counter == a or counter == b) and k.is_finite()
+    // If k * a overflowed, multiplying it by 0 would give NaN.
+    :mass_action(k, a, b) => (counter == a or counter == b) and k.abs() < 1e280
+    :constant(_) | :program(_) => false
+  }
+}
+
 // How much scratch space is enough for `evaluate`.
 pub fn Formula.stack_size(self) -> Size {
   if self is :program(program) { program.count(it => it is :number(_) | :count(_)) } else { 0 }

@@ -123,3 +123,8 @@ test "a run doesn't see what's added to its model later" {
   expect run.history().happenings.size == 1 and run.count("ions") is none
   expect Simulation.new(model, random.new(1)).count("ions") == 3
 }
+
+test "a formula that would overflow isn't worked out without its inputs" {
+  meet = Event { name: "meet", rate: "1e300 * a * b", consumes: [("b", 1)] }
+  expect Simulation.new(model_of([("a", 1 << 60), ("b", 0)], [meet]), random.new(1)).is_finished()
+}
