@@ -6,7 +6,7 @@
 
 import hint
 import ./blueprint { Fixture }
-import ./instant { Instant, Time, end_of_time }
+import ./instant { Instant, Time, earlier, end_of_time }
 
 // A delayed effect's position in the model, and when its event fired.
 pub data Landing { effect: Size, fired_at: F64 }
@@ -33,7 +33,11 @@ pub type Agenda {
   queue_end: Instant = Instant { time: 0.0 },
   overtakers: Heap<Overtaker> = Heap(),
   next_ticket: Size = 0,
+
+  // When the first job that isn't in the queue is due.
+  pub readonly other_time: Time,
 }
+  tested claim @other_time == first_time(@timetable, @overtakers)
   tested claim is_heap(@overtakers.items(), comes_first)
   tested claim every i in 1..@timetable.size { @timetable[i - 1].0 >= @timetable[i].0 }
   tested claim @queue.size >= 1 and @queue[@queue.size - 1] == end_marker
@@ -66,7 +70,26 @@ pub fn Agenda.new(fixtures: [Fixture]) -> Agenda {
   last = fixtures.size - 1
   var timetable = List.filled_by(fixtures.size, i => (fixtures[last - i].time, Size(last - i)))
   timetable.sort_with((a, b) => a.0 > b.0)
-  Agenda { timetable, queue: Deque.of([end_marker]) }
+  Agenda { other_time: first_time(timetable, Heap()), timetable, queue: Deque.of([end_marker]) }
+}
+
+fn first_time(timetable: [(Time, Size)], overtakers: Heap<Overtaker>) -> Time {
+  earlier(
+    timetable.last()?.0 else F64.infinity(),
+    overtakers.peek()?.booking.due.time else F64.infinity(),
+  )
+}
+
+// When the queue's first landing is due.
+pub inline fn Agenda.queued_time(self) -> Time { @queue[0].due.time }
+
+// This is a quicker `first` and `remove_first`, for when `queued_time` is before `other_time`.
+pub inline fn Agenda.first_queued(self) -> Booking { @queue[0] }
+
+pub inline fn Agenda.remove_queued(edit self) {
+  require @queue.size > 1
+
+  @queue.pop_front()
 }
 
 pub fn Agenda.size(self) -> Size { @timetable.size + @queue.size - 1 + @overtakers.size }
@@ -117,6 +140,7 @@ fn Agenda.overtake(edit self, booking: Booking) {
 
   @overtakers.push(Overtaker { booking, ticket: @next_ticket }, comes_first)
   @next_ticket += 1
+  @other_time = earlier(@other_time, booking.due.time)
 }
 
 pub inline fn Agenda.remove_first(edit self) {
@@ -136,6 +160,8 @@ pub inline fn Agenda.remove_first(edit self) {
     :land(_) if @is_overtaken() => @overtakers.pop(comes_first)
     :land(_) => @queue.pop_front()
   }
+
+  @other_time = first_time(@timetable, @overtakers)
 }
 
 fn comes_first(a: Overtaker, b: Overtaker) -> Bool {

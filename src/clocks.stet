@@ -5,7 +5,7 @@ import ./blueprint { Blueprint }
 import ./clock { Clock, Rate }
 import ./counts { Count }
 import ./instant { Instant, end_of_time }
-import ./race { Race }
+import ./race { Lead, Race }
 
 // An event whose formula gave something other than a finite number of at least zero.
 pub data InvalidRate { event: Size, value: F64 }
@@ -74,7 +74,15 @@ pub inline fn Clocks.leader(self) -> Entry? {
     }
   }
 
-  event = try @race.leader()
+  event = try @race.leader(@clocks)
+  Entry { due: @clocks[event].due, event }
+}
+
+// These two are a quicker way to the leader, for when there's no tie.
+pub inline fn Clocks.lead(self) -> Lead { @race.lead(@clocks) }
+
+pub inline fn Clocks.sole_leader(self, lead: Lead) -> Entry {
+  event = @race.sole_leader(@clocks, lead)
   Entry { due: @clocks[event].due, event }
 }
 

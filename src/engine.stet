@@ -2,12 +2,13 @@
 //
 // It knows nothing of the times that a caller pauses at, so those can't affect what happens.
 
+import hint
 import ./agenda { Agenda, Job, Landing }
 import ./blueprint { Blueprint, Effect, Fixture, Span }
 import ./clocks { Clocks, Firing }
 import ./counts { Count, Exchange, undo }
 import ./dependencies { Dependencies }
-import ./instant { Instant, end_of_time }
+import ./instant { Instant, Time, earlier, end_of_time }
 import ./random_source { RandomSource }
 import ./work { Lookahead, Uniform }
 
@@ -147,18 +148,64 @@ pub fn Engine.advance<Source: RandomSource>(edit self, edit source: Source) -> A
 
   @check_rates()
   move = @next_move() else panic("only an engine that isn't finished is advanced")
+  @make(move, edit source)
+  move.action
+}
+
+// Advances for as long as something is due by `until`, the rates are valid and the limit allows,
+// and returns how many times that was. `report` is told each action and its time.
+pub simd fn Engine.run<Source: RandomSource>(
+  edit self,
+  edit source: Source,
+  until: Time,
+  limit: Int,
+  report: fn(Action, F64),
+) -> Int fails RunError {
+  var steps = 0
+  while steps < limit and @clocks.invalid_rate is none {
+    // Nearly always, one firing or one landing is plainly first. Anything else takes a closer look.
+    lead = @clocks.lead()
+    queued_time = @agenda.queued_time()
+    horizon = earlier(@agenda.other_time, until)
+    if lead.time < earlier(earlier(queued_time, horizon), lead.rival) {
+      leader = @clocks.sole_leader(lead)
+      @fire(leader.event, leader.due, edit source)
+      report(:fire(leader.event), leader.due.time)
+    } else if queued_time < earlier(lead.time, horizon) {
+      booking = @agenda.first_queued()
+      @land(booking.landing.effect, booking.due)
+      @agenda.remove_queued()
+      report(:perform(:land(booking.landing)), booking.due.time)
+    } else {
+      move = @next_move() else break
+      if move.due.time > until { break }
+      @make(move, edit source)
+      report(move.action, move.due.time)
+    }
+
+    steps += 1
+  }
+
+  steps
+}
+
+fn Engine.make<Source: RandomSource>(edit self, move: Move, edit source: Source) fails RunError {
+  hint.no_inline()
+
   if not move.due.time.is_finite() { fail :time_overflow }
 
   match move.action {
     :fire(event) => @fire(event, move.due, edit source)
     :perform(job) => @perform(job, move.due)
   }
-
-  move.action
 }
 
-fn Engine.fire<Source: RandomSource>(edit self, event: Size, due: Instant, edit source: Source)
-    fails RunError {
+inline fn Engine.fire<Source: RandomSource>(
+  edit self,
+  event: Size,
+  due: Instant,
+  edit source: Source,
+) fails RunError {
   proved require @clocks.is_running(event) and @has_nothing_before(due)
 
   tested claim if fails {
@@ -204,20 +251,26 @@ fn Engine.perform(edit self, job: Job, due: Instant) fails RunError {
 
   tested claim identical(@model, old @model)
 
-  affected = match job {
-    :land(landing) => {
-      apply(@model.effects[landing.effect].exchange, edit @counts, @model.value)
-      @dependencies.of_landing(@model.value, landing.effect)
-    }
-    :interrupt(fixture) => {
-      exchange = @model.fixtures[fixture].exchange(@counts)
-      apply(exchange, edit @counts, @model.value)
-      @dependencies.search(@model.value, exchange.terms)
-    }
+  match job {
+    :land(landing) => @land(landing.effect, due)
+    :interrupt(fixture) => @interrupt(fixture, due)
   }
 
-  @now = due
   @agenda.remove_first()
+}
+
+inline fn Engine.land(edit self, effect: Size, due: Instant) fails RunError {
+  apply(@model.effects[effect].exchange, edit @counts, @model.value)
+  affected = @dependencies.of_landing(@model.value, effect)
+  @now = due
+  @clocks.update(@model.value, @counts, @dependencies.events[affected.start..affected.end], due)
+}
+
+fn Engine.interrupt(edit self, fixture: Size, due: Instant) fails RunError {
+  exchange = @model.fixtures[fixture].exchange(@counts)
+  apply(exchange, edit @counts, @model.value)
+  affected = @dependencies.search(@model.value, exchange.terms)
+  @now = due
   @clocks.update(@model.value, @counts, @dependencies.events[affected.start..affected.end], due)
 }
 

@@ -38,3 +38,12 @@ pub fn Instant.after(self, wait: Time) -> Instant {
 pub fn Instant.since(self, earlier: Instant) -> F64 {
   (@time - earlier.time) + (@rest - earlier.rest)
 }
+
+// These are quicker than min and max, which have to allow for NaN.
+pub inline fn earlier(a: Time, b: Time) -> Time {
+  if a < b { a } else { b }
+}
+
+pub inline fn later(a: Time, b: Time) -> Time {
+  if a > b { a } else { b }
+}

@@ -1,5 +1,6 @@
 // Running a model, in the user's terms.
 
+import ./blueprint { Blueprint }
 import ./counts { Count }
 import ./engine { Action, Engine, RunError }
 import ./model { Model }
@@ -65,7 +66,7 @@ pub type Simulation<Source: RandomSource> {
   pub readonly now: F64,
 }
   // The run never passes over something that's due, and never goes back.
-  claim @engine.now.time <= @now <= @engine.next_due().time
+  tested claim @engine.now.time <= @now <= @engine.next_due().time
   claim every pub method { @now >= old @now }
 
 // Takes one random number for each event, in the order they were added. After that, each firing
@@ -93,20 +94,24 @@ pub fn Simulation.step(edit self, until: F64 = F64.infinity()) -> Step fails Run
   spec was_due = not (old @engine).is_finished() and (old @engine).next_due().time <= until
   spec is_valid = until >= old @now and (old @engine).clocks.invalid_rate is none
 
-  claim if not is_valid { fails } else { succeeds or was_due }
-  claim if fails { identical(@engine, old @engine) and @now == old @now }
-  claim if succeeds { (result is :nothing_left) == (old @engine).is_finished() }
-  claim if succeeds { (result is :happened(_)) == was_due }
-  claim if succeeds and result is :happened(happening) {
+  tested claim if not is_valid { fails } else { succeeds or was_due }
+  tested claim if fails { identical(@engine, old @engine) and @now == old @now }
+  tested claim if succeeds { (result is :nothing_left) == (old @engine).is_finished() }
+  tested claim if succeeds { (result is :happened(_)) == was_due }
+  tested claim if succeeds and result is :happened(happening) {
     happening.time == @now and @now == (old @engine).next_due().time
   }
 
   // A pause changes nothing that the rest of the run depends on.
-  claim if not was_due {
+  tested claim if not was_due {
     identical(@engine, old @engine) and identical(@source, old @source)
   }
 
-  if @is_due_by(until) { return :happened(@describe(@advance())) }
+  if @is_due_by(until) {
+    action = @advance()
+    return :happened(describe(@engine.model.value, action, @now))
+  }
+
   @pause_at(until)
   if @is_finished() { :nothing_left } else { :reached_time }
 }
@@ -117,11 +122,11 @@ pub fn Simulation.history(
   until: F64 = F64.infinity(),
   limit: Limit = Int.max_value(),
 ) -> History fails Stopped {
-  claim if succeeds {
+  tested claim if succeeds {
     is_in_order(old @now, result.happenings, @now) and @now <= until
   }
 
-  claim if succeeds and result.ending != :reached_limit {
+  tested claim if succeeds and result.ending != :reached_limit {
     (result.ending == :nothing_left) == @engine.is_finished()
   }
 
@@ -139,17 +144,11 @@ fn Simulation.run_to(
 ) -> Ending fails RunError {
   proved require happenings.is_empty()
 
-  while happenings.size < limit or not @is_due_by(until) {
-    invariant is_in_order(old @now, happenings, @now)
-
-    match @step(until) {
-      :happened(happening) => happenings.push(happening)
-      :reached_time => return :reached_time
-      :nothing_left => return :nothing_left
-    }
-  }
-
-  :reached_limit
+  model = copy @engine.model
+  _ = @run(until, limit, (action, time) => happenings.push(describe(model.value, action, time)))
+  if @is_due_by(until) { return :reached_limit }
+  @pause_at(until)
+  if @is_finished() { :nothing_left } else { :reached_time }
 }
 
 spec fn is_in_order(start: F64, happenings: [Happening], end: F64) -> Bool {
@@ -188,18 +187,14 @@ fn rearranged(take snapshots: List<Snapshot>, places: [Int]) -> List<Snapshot> {
 
 fn Simulation.take_snapshots(edit self, times: [F64], limit: Limit, edit taken: List<Snapshot>)
     fails RunError {
-  claim @now >= old @now
+  tested claim @now >= old @now
 
   for time in times { @check_time(time) }
 
   var steps = 0
   for time in times {
-    while @is_due_by(time) {
-      if steps == limit { fail :reached_limit(limit) }
-      _ = @advance()
-      steps += 1
-    }
-
+    steps += @run(time, limit - steps, (_, _) => {})
+    if @is_due_by(time) { fail :reached_limit(limit) }
     @pause_at(time)
     taken.push(Snapshot {
       time,
@@ -226,20 +221,32 @@ fn Simulation.advance(edit self) -> Action fails RunError {
   action
 }
 
+// Makes things happen until one isn't due, a rate is invalid or the limit is reached.
+fn Simulation.run(edit self, until: F64, limit: Int, report: fn(Action, F64)) -> Int
+    fails RunError {
+  @check_time(until)
+  steps = @engine.run(edit @source, until, limit, report) catch error {
+    @now = max(@now, @engine.now.time)
+    fail error
+  }
+
+  if steps > 0 { @now = @engine.now.time }
+  steps
+}
+
 fn Simulation.pause_at(edit self, time: F64) {
   proved require @now <= time <= @engine.next_due().time
 
   if time.is_finite() { @now = time }
 }
 
-// Puts names to the action that has just been taken.
-fn Simulation.describe(self, action: Action) -> Happening {
+// Puts names to an action.
+inline fn describe(model: Blueprint, action: Action, time: F64) -> Happening {
   cause: Cause = match action {
-    :fire(event) => :fired(@engine.model.rules[event].name)
-    :perform(:land(landing)) =>
-      :landed(@engine.model.effects[landing.effect].name, landing.fired_at)
-    :perform(:interrupt(fixture)) => :interrupted(@engine.model.fixtures[fixture].name)
+    :fire(event) => :fired(model.rules[event].name)
+    :perform(:land(landing)) => :landed(model.effects[landing.effect].name, landing.fired_at)
+    :perform(:interrupt(fixture)) => :interrupted(model.fixtures[fixture].name)
   }
 
-  Happening { time: @now, cause }
+  Happening { time, cause }
 }

@@ -229,6 +229,39 @@ fn PlainRun.perform(edit self, task: Task) -> Cause {
 
 // Failures are compared as text, since they can hold a NaN.
 fn compare<Source: RandomSource + Copy>(system: System, source: Source, steps: Int) {
+  compare_steps(system, source, steps)
+  compare_history(system, source, steps)
+}
+
+// Histories and snapshots take a quicker path than single steps do.
+fn compare_history<Source: RandomSource + Copy>(system: System, source: Source, limit: Int) {
+  var plain = PlainRun<Source>.new(system, source)
+  var expected = List<Happening>()
+  var states = [copy plain.counts].list()
+  if plain.failure is not none { return }
+  while expected.size < limit and plain.failure is none and plain.step() is some(happening) {
+    expected.push(happening)
+    states.push(plain.counts)
+  }
+
+  var run = Simulation.new(system.model(), source), watched = copy run
+  happenings = run.history(limit: limit).happenings catch stopped {
+    expect plain.failure is some(failure) and "{stopped.error}" == "{failure}"
+    stopped.happenings
+  }
+
+  expect happenings == expected and run.rate_updates() == plain.rate_updates
+  expect run.now == (expected.last()?.time else 0.0)
+
+  // More may be due at the last time, so that one is left out.
+  times = expected.map(it => it.time).filter(time => time < run.now and Sim.below(8) == 0)
+  for snapshot in watched.snapshots(times) {
+    expect snapshot.counts.map(it => Int(it))
+      == states[expected.count(it => it.time <= snapshot.time)]
+  }
+}
+
+fn compare_steps<Source: RandomSource + Copy>(system: System, source: Source, steps: Int) {
   var plain = PlainRun<Source>.new(system, source)
   var run = Simulation.new(system.model(), source) catch error {
     expect plain.failure is some(failure) and "{error}" == "{failure}"
