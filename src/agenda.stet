@@ -35,9 +35,10 @@ pub type Agenda {
   next_ticket: Size = 0,
 
   // When the first job that isn't in the queue is due.
-  pub readonly other_time: Time,
+  pub readonly other_time: F64,
 }
   tested claim @other_time == first_time(@timetable, @overtakers)
+  tested claim every it in @appointments() { it.due.is_rounded() }
   tested claim is_heap(@overtakers.items(), comes_first)
   tested claim every i in 1..@timetable.size { @timetable[i - 1].0 >= @timetable[i].0 }
   tested claim @queue.size >= 1 and @queue[@queue.size - 1] == end_marker
@@ -73,7 +74,7 @@ pub fn Agenda.new(fixtures: [Fixture]) -> Agenda {
   Agenda { other_time: first_time(timetable, Heap()), timetable, queue: Deque.of([end_marker]) }
 }
 
-fn first_time(timetable: [(Time, Size)], overtakers: Heap<Overtaker>) -> Time {
+fn first_time(timetable: [(Time, Size)], overtakers: Heap<Overtaker>) -> F64 {
   earlier(
     timetable.last()?.0 else F64.infinity(),
     overtakers.peek()?.booking.due.time else F64.infinity(),
@@ -81,7 +82,7 @@ fn first_time(timetable: [(Time, Size)], overtakers: Heap<Overtaker>) -> Time {
 }
 
 // When the queue's first landing is due.
-pub inline fn Agenda.queued_time(self) -> Time { @queue[0].due.time }
+pub inline fn Agenda.queued_time(self) -> F64 { @queue[0].due.time }
 
 // This is a quicker `first` and `remove_first`, for when `queued_time` is before `other_time`.
 pub inline fn Agenda.first_queued(self) -> Booking { @queue[0] }
@@ -119,6 +120,8 @@ inline fn Agenda.is_overtaken(self) -> Bool {
 }
 
 pub inline fn Agenda.add(edit self, due: Instant, landing: Landing) {
+  proved require due.is_rounded()
+
   tested claim every when: Instant, what: Job {
     @bookings(when, what)
       == (old self).bookings(when, what)
@@ -165,5 +168,9 @@ pub inline fn Agenda.remove_first(edit self) {
 }
 
 fn comes_first(a: Overtaker, b: Overtaker) -> Bool {
-  a.booking.due.is_before(b.booking.due) or (a.booking.due == b.booking.due and a.ticket < b.ticket)
+  if a.ticket < b.ticket {
+    not b.booking.due.is_before(a.booking.due)
+  } else {
+    a.booking.due.is_before(b.booking.due)
+  }
 }

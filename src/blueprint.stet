@@ -7,14 +7,6 @@ import ./instant { Time }
 // An Event, once it has been checked.
 pub data Rule { name: Text, exchange: Exchange, effects: Span }
 
-// All that it usually takes to work out an event's rate. It's apart from the Rule, so that an
-// update reads as little memory as it can.
-data Law { formula: Formula, gate: Gate }
-
-// The inputs that have to be checked. A formula such as "2 * sick" is 0 by itself if nobody is
-// sick.
-type Gate = open | one_input(Size, Count) | all_inputs
-
 // The positions in a list from `start` up to `end`.
 pub data Span { start: Size, end: Size }
 
@@ -33,7 +25,9 @@ pub type Blueprint {
   // Snapshots share this, without keeping the rest alive.
   pub readonly positions: Frozen<Map<Text, Size>> = Frozen.of(Map()),
   pub readonly rules: List<Rule> = [],
-  laws: List<Law> = [],
+
+  // Each rule has one. They're kept apart, so that an update reads as little memory as it can.
+  pub readonly formulas: List<Formula> = [],
   pub readonly effects: List<Effect> = [],
   pub readonly fixtures: List<Fixture> = [],
   pub readonly event_names: Set<Text> = Set(),
@@ -43,6 +37,10 @@ pub type Blueprint {
 }
   // An event hears of every change to its inputs, and a delayed effect needs none.
   claim every event, rule in @rules { watches_inputs(@counters, event, rule.exchange.terms) }
+  tested claim @formulas.size == @rules.size
+  tested claim every event, rule in @rules {
+    every term in rule.exchange.terms { @formulas[event].waits_for(term) }
+  }
   claim every effect in @effects { effect.exchange.consumes_nothing() }
 
 pub spec fn watches_inputs(counters: [Counter], event: Int, terms: [Term]) -> Bool {
@@ -71,6 +69,9 @@ pub fn Blueprint.add_rule(
   take exchange: Exchange,
   take effects: List<Effect>,
 ) {
+  proved require every term in exchange.terms { rate.waits_for(term) }
+  proved require every effect in effects { effect.exchange.consumes_nothing() }
+
   inputs = exchange.terms.filter(term => term.consumed > 0).map(term => term.counter)
   watch(edit @counters, reads, @rules.size)
   watch(edit @counters, inputs, @rules.size)
@@ -78,35 +79,8 @@ pub fn Blueprint.add_rule(
   @event_names.add(name)
   span = Span { start: @effects.size, end: @effects.size + effects.size }
   @effects.append(effects)
-  @laws.push(Law { gate: gate_for(rate, exchange), formula: rate })
+  @formulas.push(rate)
   @rules.push(Rule { name, exchange, effects: span })
-}
-
-fn gate_for(formula: Formula, exchange: Exchange) -> Gate {
-  var gate = Gate.open
-  for term in exchange.terms {
-    if term.consumed == 0 or (term.consumed == 1 and formula.is_zero_without(term.counter)) {
-      continue
-    }
-
-    if gate is not :open { return :all_inputs }
-    gate = :one_input(term.counter, term.consumed)
-  }
-
-  gate
-}
-
-// The formula is skipped if inputs are missing, so it's free to divide by one of them.
-pub inline fn Blueprint.rate(self, event: Size, counts: [Count], edit stack: [F64]) -> F64 {
-  law = @laws[event]
-  is_open = law.gate is :open
-    or if law.gate is :one_input(counter, amount) {
-      counts[counter] >= amount
-    } else {
-      @rules[event].exchange.has_inputs(counts)
-    }
-
-  if is_open { law.formula.evaluate(counts, edit stack) } else { 0.0 }
 }
 
 pub fn Blueprint.add_fixture(edit self, take fixture: Fixture) { @fixtures.push(fixture) }

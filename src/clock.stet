@@ -30,10 +30,17 @@ pub inline fn Clock.set_rate(edit self, rate: Rate, now: Instant) {
 }
 
 pub inline fn Clock.restart(edit self, work: F64, rate: Rate, now: Instant) {
-  tested claim not @due.is_before(now)
-  tested claim if rate == 0.0 { @due == end_of_time }
+  tested claim if now.is_reachable() { not @due.is_before(now) and @due.is_rounded() }
+  tested claim if now.is_reachable() and rate == 0.0 { @due.time == F64.infinity() }
 
   // If the rate changed just as the event was due, rounding may have left the work below zero.
-  due = if rate == 0.0 { end_of_time } else if work > 0.0 { now.after(work / rate) } else { now }
+  due = if work > 0.0 {
+    now.after(work / rate.abs())
+  } else if rate > 0.0 {
+    now
+  } else {
+    end_of_time
+  }
+
   self = Clock { rate, work, since: now, due }
 }

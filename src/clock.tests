@@ -26,7 +26,7 @@ test "a new rate applies to the work that's left" {
 test "a stopped clock is never due, and carries on where it left off" {
   var clock = example(1.0)
   clock.set_rate(0.0, at(1.5))
-  expect clock.due == end_of_time
+  expect clock.due.time == F64.infinity()
   clock.set_rate(1.0, at(100.0))
   expect clock.due.time.is_near(100.5, 1e-12)
 }

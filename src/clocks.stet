@@ -4,7 +4,7 @@ import hint
 import ./blueprint { Blueprint }
 import ./clock { Clock, Rate }
 import ./counts { Count }
-import ./instant { Instant, end_of_time }
+import ./instant { Instant }
 import ./race { Lead, Race }
 
 // An event whose formula gave something other than a finite number of at least zero.
@@ -27,7 +27,8 @@ pub type Clocks {
   stack: List<F64>,
 }
   tested claim @race.follows(@clocks)
-  tested claim every clock in @clocks { clock.rate > 0.0 or clock.due == end_of_time }
+  tested claim every clock in @clocks { clock.rate > 0.0 or clock.due.time == F64.infinity() }
+  tested claim every clock in @clocks { clock.due.is_rounded() }
 
 pub spec fn Clocks.size(self) -> Int { @clocks.size }
 
@@ -96,6 +97,8 @@ pub inline fn Clocks.update(
   now: Instant,
   fired: Firing? = none,
 ) {
+  proved require now.is_reachable()
+
   tested claim @size() == (old self).size() and @rate_updates == old @rate_updates + events.size
   tested claim if (old self).has_nothing_before(now) { @has_nothing_before(now) }
   tested claim every event in 0..@size() {
@@ -107,8 +110,14 @@ pub inline fn Clocks.update(
   @rate_updates += events.size
   var is_restarted = false
   for event in events {
-    value = model.rate(event, counts, edit @stack)
-    rate = Rate.of(value) else @refuse(event, value)
+    formula = model.formulas[event]
+    rate: Rate = if formula is :servers(k, a, b) {
+      k * F64(min(counts[a], counts[b]))
+    } else {
+      value = formula.evaluate(counts, edit @stack)
+      Rate.of(value) else @refuse(event, value)
+    }
+
     if fired is some(firing) and firing.event == event {
       @clocks[event].restart(firing.work, rate, now)
       is_restarted = true

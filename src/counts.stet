@@ -34,12 +34,6 @@ pub spec fn Exchange.turns(self, before: [Count], after: [Count]) -> Bool {
     }
 }
 
-pub fn Exchange.has_inputs(self, counts: [Count]) -> Bool {
-  claim result == @is_covered_by(counts)
-
-  @terms.all(term => counts[term.counter] >= term.consumed)
-}
-
 // The caller has to rule out missing inputs first. If a count would pass the largest Int, this
 // changes nothing, and returns that counter.
 pub inline fn Exchange.apply(self, edit counts: [Count]) -> Size? {

@@ -8,12 +8,6 @@ fn example() -> Exchange {
   }
 }
 
-test "an exchange needs all of its inputs, even those that it gives back" {
-  expect example().has_inputs([2, 0, 1])
-  expect not example().has_inputs([1, 9, 9])
-  expect not example().has_inputs([9, 9, 0])
-}
-
 test "an exchange changes only the counters that it names" {
   var counts: List<Count> = [5, 7, 1]
   expect example().apply(edit counts) is none and counts == [3, 7, 4]

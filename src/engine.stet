@@ -8,7 +8,7 @@ import ./blueprint { Blueprint, Effect, Fixture, Span }
 import ./clocks { Clocks, Firing }
 import ./counts { Count, Exchange, undo }
 import ./dependencies { Dependencies }
-import ./instant { Instant, Time, earlier, end_of_time }
+import ./instant { Instant, earlier, end_of_time }
 import ./random_source { RandomSource }
 import ./work { Lookahead, Uniform }
 
@@ -56,7 +56,7 @@ pub type Engine {
   // No clock runs for an event that lacks its inputs, and nothing is overdue.
   tested claim @clocks.size() == @model.rules.size
   tested claim every event in 0..@clocks.size() { @clocks.is_safe(@model.value, @counts, event) }
-  tested claim @has_nothing_before(@now)
+  tested claim @now.is_reachable() and @has_nothing_before(@now)
 
 pub spec fn Engine.has_nothing_before(self, instant: Instant) -> Bool {
   @clocks.has_nothing_before(instant) and @agenda.has_nothing_before(instant)
@@ -157,7 +157,7 @@ pub fn Engine.advance<Source: RandomSource>(edit self, edit source: Source) -> A
 pub simd fn Engine.run<Source: RandomSource>(
   edit self,
   edit source: Source,
-  until: Time,
+  until: F64,
   limit: Int,
   report: fn(Action, F64),
 ) -> Int fails RunError {

@@ -3,23 +3,28 @@
 // Nothing here regroups a sum or a product, so each value is rounded just as its text says.
 
 import hint
-import ./counts { Count }
+import ./counts { Count, Term }
 
-// The usual laws have cases of their own, which are quicker than any program. Each is a number and
-// the positions of counters.
+// Multiplying this by two counts can't overflow.
+type Factor = F64 where 0.0 <= it <= 1e250
+
+// A formula's value is 0 while its event lacks its inputs. The usual laws have cases of their own,
+// which are quicker than any program. Each is a number and the positions of counters.
 pub type Formula =
   | constant(F64)
-  // k * a
-  | proportional(F64, Size)
+  // k * min(a, b), which is k * a if they're the same counter.
+  | servers(Factor, Size, Size)
   // k * a * b
-  | mass_action(F64, Size, Size)
-  // k * min(a, b)
-  | servers(F64, Size, Size)
+  | mass_action(Factor, Size, Size)
   | program(List<Instruction>)
 
 // An instruction works on one value, which is the last operand in postfix order. The operands
 // before it wait on a stack, so even a very long formula runs without recursion.
 pub type Instruction =
+  // These end the program with 0 if an input is missing. `needs` is about the last `input`.
+  | needs_one(Size)
+  | input(Size)
+  | needs(Count)
   // These put the value on the stack, and start a new one.
   | number(F64)
   | count(Size)
@@ -46,16 +51,55 @@ pub type Unary = negate | abs | floor | sqrt | exp | ln
 pub type Binary = add | subtract | multiply | divide | power | min | max | compare(Comparison)
 pub type Comparison = at_most | at_least | less | greater | equal | unequal
 
-pub fn of(program: [Instruction]) -> Formula {
+// The formula that runs a program, for an event with these terms.
+pub fn of(program: [Instruction], terms: [Term]) -> Formula {
+  tested claim every term in terms { result.waits_for(term) }
+
+  if usual_law(program) is some(law) and terms.all(term => law.allows_for(term)) { return law }
+
+  var whole = List<Instruction>()
+  whole.reserve_exact(terms.sum(term => min(term.consumed, 2)) + program.size)
+  for term in terms {
+    if term.consumed == 1 { whole.push(:needs_one(term.counter)) }
+    if term.consumed > 1 { whole.extend([:input(term.counter), :needs(term.consumed)]) }
+  }
+
+  whole.extend(program)
+  :program(whole)
+}
+
+// The value is sure to be 0 while the term's input is missing.
+pub spec fn Formula.waits_for(self, term: Term) -> Bool {
+  :program(program) = self else return @allows_for(term)
+  term.consumed == 0 or any at, instruction in program {
+    (term.consumed == 1 and instruction is :needs_one(a) and a == term.counter)
+      or (instruction is :input(b)
+        and b == term.counter
+        and program.get(at + 1) is some(:needs(amount))
+        and amount == term.consumed)
+  }
+}
+
+fn usual_law(program: [Instruction]) -> Formula? {
   match program {
     [:number(k)] => :constant(k)
-    [:count(a)] => :proportional(1.0, a)
-    [:count(a), :multiply_number(k)] => :proportional(k, a)
-    [:count(a), :multiply_count(b)] => :mass_action(1.0, a, b)
-    [:count(a), :multiply_number(k), :multiply_count(b)] => :mass_action(k, a, b)
+    [:count(a)] => :servers(1.0, a, a)
+    [:count(a), :multiply_number(k)] => :servers(try Factor.of(k), a, a)
     [:count(a), :min_count(b)] => :servers(1.0, a, b)
-    [:count(a), :min_count(b), :multiply_number(k)] => :servers(k, a, b)
-    else => :program(copy program)
+    [:count(a), :min_count(b), :multiply_number(k)] => :servers(try Factor.of(k), a, b)
+    [:count(a), :multiply_count(b)] => :mass_action(1.0, a, b)
+    [:count(a), :multiply_number(k), :multiply_count(b)] => :mass_action(try Factor.of(k), a, b)
+    else => none
+  }
+}
+
+// Whether the law is 0 by itself if the term's input is missing, as "2 * sick" is if nobody is
+// sick.
+fn Formula.allows_for(self, term: Term) -> Bool {
+  match self {
+    :servers(_, a, b) | :mass_action(_, a, b) if term.consumed == 1 =>
+      term.counter == a or term.counter == b
+    else => term.consumed == 0
   }
 }
 
@@ -98,17 +142,6 @@ fn Binary.holding(self, operand: Instruction) -> Instruction? {
   }
 }
 
-// Whether the value is sure to be 0 when this counter is.
-pub fn Formula.is_zero_without(self, counter: Size) -> Bool {
-  match self {
-    :proportional(k, a) => counter == a and k.is_finite()
-    :servers(k, a, b) => (counter == a or counter == b) and k.is_finite()
-    // If k * a overflowed, multiplying it by 0 would give NaN.
-    :mass_action(k, a, b) => (counter == a or counter == b) and k.abs() < 1e280
-    :constant(_) | :program(_) => false
-  }
-}
-
 // How much scratch space is enough for `evaluate`.
 pub fn Formula.stack_size(self) -> Size {
   if self is :program(program) { program.count(it => it is :number(_) | :count(_)) } else { 0 }
@@ -118,7 +151,6 @@ pub fn Formula.stack_size(self) -> Size {
 pub inline fn Formula.evaluate(self, counts: [Count], edit stack: [F64]) -> F64 {
   match self {
     :constant(k) => k
-    :proportional(k, a) => k * F64(counts[a])
     :mass_action(k, a, b) => k * F64(counts[a]) * F64(counts[b])
     :servers(k, a, b) => k * F64(min(counts[a], counts[b]))
     :program(program) => run(program, counts, edit stack)
@@ -128,9 +160,15 @@ pub inline fn Formula.evaluate(self, counts: [Count], edit stack: [F64]) -> F64 
 fn run(program: [Instruction], counts: [Count], edit stack: [F64]) -> F64 {
   hint.no_inline()
 
-  var value = 0.0, depth = 0
+  var value = 0.0, depth = 0, held = 0
   for instruction in program {
     value = match instruction {
+      :needs_one(a) => if counts[a] == 0 { return 0.0 } else { value }
+      :input(a) => {
+        held = counts[a]
+        value
+      }
+      :needs(amount) => if held < amount { return 0.0 } else { value }
       :number(k) => {
         push(edit stack, edit depth, value)
         k

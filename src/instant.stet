@@ -7,32 +7,40 @@
 // A time or a length of time, in the model's own unit. It's never NaN.
 pub type Time = F64 where it >= 0.0
 
-// `time` is the nearest float, which is what users see. `rest` is what that rounded away.
-pub data Instant { time: Time, rest: F64 = 0.0 }
-  where rest.is_finite() and if time.is_finite() { time + rest == time } else { rest == 0.0 }
+// `time` is the nearest float, which is what users see. `rest` is what that rounded away, and means
+// nothing if the time is infinite.
+pub data Instant { time: F64, rest: F64 = 0.0 }
+
+// The time is the float that's nearest to the whole.
+pub spec fn Instant.is_rounded(self) -> Bool {
+  @time >= 0.0 and (@time == F64.infinity() or @time + @rest == @time)
+}
+
+// A run can be at this instant, and so can ask for one after it.
+pub spec fn Instant.is_reachable(self) -> Bool { @time.is_finite() and @is_rounded() }
 
 pub const end_of_time = Instant { time: F64.infinity() }
 
 pub fn Instant.is_before(self, other: Instant) -> Bool {
   // The order never disagrees with the times that users see.
-  claim if result { @time <= other.time } else { @time >= other.time }
+  claim if result { @time <= other.time } else { not @time < other.time }
 
   @time < other.time or (@time == other.time and @rest < other.rest)
 }
 
-// Returns end_of_time if the sum is too large for a float.
-pub fn Instant.after(self, wait: Time) -> Instant {
-  claim not result.is_before(self)
+// The time is infinite if the sum is too large for a float. That takes no branch, since a clock's
+// wait is infinite whenever it's stopped, which is hard to predict.
+pub inline fn Instant.after(self, wait: F64) -> Instant {
+  tested claim if @is_reachable() and wait >= 0.0 {
+    result.is_rounded() and not result.is_before(self)
+  }
 
   step = @rest + wait
   time = @time + step
-  if not time.is_finite() { return end_of_time }
-  if time == @time { return Instant { time, rest: step } }
 
   // This is Knuth's two-sum, which finds the addition's rounding error exactly.
   step_taken = time - @time
-  rest = (@time - (time - step_taken)) + (step - step_taken)
-  if rest.is_finite() { Instant { time, rest } } else { end_of_time }
+  Instant { time, rest: (@time - (time - step_taken)) + (step - step_taken) }
 }
 
 pub fn Instant.since(self, earlier: Instant) -> F64 {
@@ -40,10 +48,10 @@ pub fn Instant.since(self, earlier: Instant) -> F64 {
 }
 
 // These are quicker than min and max, which have to allow for NaN.
-pub inline fn earlier(a: Time, b: Time) -> Time {
+pub inline fn earlier(a: F64, b: F64) -> F64 {
   if a < b { a } else { b }
 }
 
-pub inline fn later(a: Time, b: Time) -> Time {
+pub inline fn later(a: F64, b: F64) -> F64 {
   if a > b { a } else { b }
 }

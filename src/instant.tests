@@ -16,9 +16,10 @@ test "no wait leads back in time, and a wait of zero leads nowhere" (waits: List
   for wait in waits {
     expect now.after(0.0) == now and not now.after(wait).is_before(now)
     now = now.after(wait)
+    if not now.time.is_finite() { return }
   }
 }
 
 test "a time that's too large for a float is the end of time" {
-  expect Instant { time: 1e308 }.after(each(1e308, F64.infinity())) == end_of_time
+  expect Instant { time: 1e308 }.after(each(1e308, F64.infinity())).time == end_of_time.time
 }

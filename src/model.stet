@@ -3,6 +3,7 @@
 import scan
 import ./blueprint { Blueprint, Effect, Fixture }
 import ./counts { Adjustment, AdjustmentKind, Count, Exchange, Term }
+import ./formula
 import ./instant { Time }
 import ./parser
 
@@ -84,7 +85,13 @@ pub fn Model.add_event(edit self, event: Event) fails ModelError {
   exchange = @exchange(event.consumes, event.produces)
   effects = event.delayed.map(delayed => @effect(delayed))
   @blueprint.edit_value(
-    it => it.add_rule(event.name, parsed.formula, parsed.reads, exchange, effects)
+    it => it.add_rule(
+      event.name,
+      formula.of(parsed.program, exchange.terms),
+      parsed.reads,
+      exchange,
+      effects,
+    )
   )
 }
 

@@ -5,17 +5,17 @@
 
 import scan { Scanner }
 import unicode
-import ./formula { Binary, Comparison, Formula, Instruction }
+import ./formula { Binary, Comparison, Instruction }
 
 // `reads` has the position of each counter that the text names, once for each mention.
-pub data Parsed { formula: Formula, reads: List<Size> }
+pub data Parsed { program: List<Instruction>, reads: List<Size> }
 
 // `counters` gives the position of each counter that the formula may name.
 pub fn parse(text: Str, counters: Map<Text, Size>) -> Parsed fails scan.ParseError {
   var parser = Parser { input: scan.new(text), counters, output: [], reads: [] }
   parser.comparison() catch TooDeep(_) { fail parser.input.error("nested too deeply") }
   parser.input.expect_end()
-  Parsed { formula: formula.of(parser.output), reads: take parser.reads }
+  Parsed { program: take parser.output, reads: take parser.reads }
 }
 
 // Whether a formula could refer to a counter with this name.

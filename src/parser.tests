@@ -4,7 +4,7 @@ fn example_counters() -> Map<Text, Size> { Map.of_pairs([("a", 0), ("b_2", 1), (
 
 // Evaluates a formula where a is 3, b_2 is 4 and äpfel is 0.
 fn value_of(text: Str) -> F64 {
-  rate = parse(text, example_counters()).formula
+  rate = formula.of(parse(text, example_counters()).program, [])
   var stack = List.filled(rate.stack_size(), 0.0)
   rate.evaluate([3, 4, 0], edit stack)
 }
@@ -137,5 +137,5 @@ test "any formula has its plain value, down to the last bit" (depth: u8) {
 
 test "the usual laws need no program" {
   text = each("2", "a", "2 * a", "a * 2", "a * b_2", "2 * a * b_2", "2 * min(a, b_2)")
-  expect parse(text, example_counters()).formula is not :program(_)
+  expect formula.of(parse(text, example_counters()).program, []) is not :program(_)
 }

@@ -8,7 +8,7 @@
 
 import hint
 import ./clock { Clock }
-import ./instant { Time, earlier, later }
+import ./instant { earlier, later }
 
 // Up to this many events, the tree costs more to keep up than it saves.
 const few = 8
@@ -72,11 +72,11 @@ inline fn Race.tree_leader(self) -> Size? {
 
 // The earliest time that a clock is due. If that's before `rival`, `sole_leader` can say whose it
 // is.
-pub data Lead { time: Time, rival: Time }
+pub data Lead { time: F64, rival: F64 }
 
 // For few events this takes no branch on the times, which would be hard to predict.
 pub inline fn Race.lead(self, clocks: [Clock]) -> Lead {
-  var time: Time = F64.infinity(), rival: Time = F64.infinity()
+  var time: F64 = F64.infinity(), rival: F64 = F64.infinity()
   if clocks.size <= few {
     for clock in clocks {
       rival = earlier(rival, later(time, clock.due.time))
