@@ -7,6 +7,7 @@
 import hint
 import ./blueprint { Fixture }
 import ./instant { Instant, Time, earlier, end_of_time }
+import ./queue { Queue }
 
 // A delayed effect's position in the model, and when its event fired.
 pub data Landing { effect: Size, fired_at: F64 }
@@ -20,14 +21,13 @@ pub data Booking { due: Instant, landing: Landing }
 // Tickets count up, so that landings that are due together keep the order they were booked in.
 data Overtaker { booking: Booking, ticket: Size }
 
-// The queue always ends with this, so that nothing has to ask whether it's empty. In a small system
-// that's a toss-up, and a processor loses half a step each time that it guesses wrong.
+// This is first in the queue while it's empty.
 const end_marker = Booking { due: end_of_time, landing: Landing { effect: 0, fired_at: 0.0 } }
 
 pub type Agenda {
   // The interruptions that are still to come, with the next one last.
   timetable: List<(Time, Size)>,
-  queue: Deque<Booking>,
+  queue: Queue<Booking>,
 
   // When the last landing that joined the queue is or was due.
   queue_end: Instant = Instant { time: 0.0 },
@@ -41,9 +41,11 @@ pub type Agenda {
   tested claim every it in @appointments() { it.due.is_rounded() }
   tested claim is_heap(@overtakers.items(), comes_first)
   tested claim every i in 1..@timetable.size { @timetable[i - 1].0 >= @timetable[i].0 }
-  tested claim @queue.size >= 1 and @queue[@queue.size - 1] == end_marker
-  tested claim every i in 1..@queue.size { not @queue[i].due.is_before(@queue[i - 1].due) }
-  tested claim every i in 0..@queue.size - 1 { not @queue_end.is_before(@queue[i].due) }
+  tested claim @queue.get(@queue.size()) == end_marker
+  tested claim every i in 1..@queue.size() {
+    not @queue.get(i).due.is_before(@queue.get(i - 1).due)
+  }
+  tested claim every i in 0..@queue.size() { not @queue_end.is_before(@queue.get(i).due) }
 
 // How many times the job is booked for that instant.
 pub spec fn Agenda.bookings(self, due: Instant, job: Job) -> Int {
@@ -52,7 +54,7 @@ pub spec fn Agenda.bookings(self, due: Instant, job: Job) -> Int {
 
 spec fn Agenda.appointments(self) -> [Appointment] {
   @timetable.map(it => Appointment { due: Instant { time: it.0 }, job: :interrupt(it.1) })
-    + @queue.items()[..max(@queue.size - 1, 0)].map(it => it.appointment())
+    + range_list(0, @queue.size()).map(i => @queue.get(i).appointment())
     + @overtakers.items().map(it => it.booking.appointment())
 }
 
@@ -71,7 +73,7 @@ pub fn Agenda.new(fixtures: [Fixture]) -> Agenda {
   last = fixtures.size - 1
   var timetable = List.filled_by(fixtures.size, i => (fixtures[last - i].time, Size(last - i)))
   timetable.sort_with((a, b) => a.0 > b.0)
-  Agenda { other_time: first_time(timetable, Heap()), timetable, queue: Deque.of([end_marker]) }
+  Agenda { other_time: first_time(timetable, Heap()), timetable, queue: Queue.new(end_marker) }
 }
 
 fn first_time(timetable: [(Time, Size)], overtakers: Heap<Overtaker>) -> F64 {
@@ -82,18 +84,14 @@ fn first_time(timetable: [(Time, Size)], overtakers: Heap<Overtaker>) -> F64 {
 }
 
 // When the queue's first landing is due.
-pub inline fn Agenda.queued_time(self) -> F64 { @queue[0].due.time }
+pub inline fn Agenda.queued_time(self) -> F64 { @queue.first().due.time }
 
 // This is a quicker `first` and `remove_first`, for when `queued_time` is before `other_time`.
-pub inline fn Agenda.first_queued(self) -> Booking { @queue[0] }
+pub inline fn Agenda.first_queued(self) -> Booking { @queue.first() }
 
-pub inline fn Agenda.remove_queued(edit self) {
-  require @queue.size > 1
+pub inline fn Agenda.remove_queued(edit self) { @queue.remove_first() }
 
-  @queue.pop_front()
-}
-
-pub fn Agenda.size(self) -> Size { @timetable.size + @queue.size - 1 + @overtakers.size }
+pub fn Agenda.size(self) -> Size { @timetable.size + @queue.size() + @overtakers.size }
 
 // Of jobs that are due together, interruptions come first, and then landings as they were booked.
 // One in the queue was booked before any overtaker that it ties with.
@@ -103,8 +101,8 @@ pub inline fn Agenda.first(self) -> Appointment? {
 
   landing = if @is_overtaken() {
     @overtakers.peek().map(it => it.booking.appointment())
-  } else if @queue.size > 1 {
-    @queue[0].appointment()
+  } else if @queue.size() > 0 {
+    @queue.first().appointment()
   } else {
     none
   }
@@ -116,7 +114,7 @@ pub inline fn Agenda.first(self) -> Appointment? {
 }
 
 inline fn Agenda.is_overtaken(self) -> Bool {
-  @overtakers.peek() is some(overtaker) and overtaker.booking.due.is_before(@queue[0].due)
+  @overtakers.peek() is some(overtaker) and overtaker.booking.due.is_before(@queue.first().due)
 }
 
 pub inline fn Agenda.add(edit self, due: Instant, landing: Landing) {
@@ -133,8 +131,7 @@ pub inline fn Agenda.add(edit self, due: Instant, landing: Landing) {
   }
 
   if due.is_before(@queue_end) { return @overtake(Booking { due, landing }) }
-  @queue[@queue.size - 1] = Booking { due, landing }
-  @queue.push_back(end_marker)
+  @queue.add(Booking { due, landing })
   @queue_end = due
 }
 
@@ -161,7 +158,7 @@ pub inline fn Agenda.remove_first(edit self) {
   match first.job {
     :interrupt(_) => @timetable.pop()
     :land(_) if @is_overtaken() => @overtakers.pop(comes_first)
-    :land(_) => @queue.pop_front()
+    :land(_) => @queue.remove_first()
   }
 
   @other_time = first_time(@timetable, @overtakers)

@@ -3,6 +3,7 @@
 import ./counts { Adjustment, Count, Exchange, Term }
 import ./formula { Formula }
 import ./instant { Time }
+import ./miniature { Miniature }
 
 // An Event, once it has been checked.
 pub data Rule { name: Text, exchange: Exchange, effects: Span }
@@ -34,6 +35,9 @@ pub type Blueprint {
 
   // This is enough scratch space for any of the formulas.
   pub readonly stack_size: Size = 0,
+
+  // The model in a quicker form, if it's small enough.
+  pub readonly miniature: Miniature? = none,
 }
   // An event hears of every change to its inputs, and a delayed effect needs none.
   claim every event, rule in @rules { watches_inputs(@counters, event, rule.exchange.terms) }
@@ -58,6 +62,7 @@ pub fn Blueprint.new() -> Blueprint { Blueprint {} }
 pub fn Blueprint.add_counter(edit self, name: Str, initial: Count) {
   @positions.edit_value(positions => positions.set(name, @counters.size))
   @counters.push(Counter { name, initial, watchers: [] })
+  @miniature = miniature.of(self)
 }
 
 // `reads` has the counters that its formula reads.
@@ -81,6 +86,7 @@ pub fn Blueprint.add_rule(
   @effects.append(effects)
   @formulas.push(rate)
   @rules.push(Rule { name, exchange, effects: span })
+  @miniature = miniature.of(self)
 }
 
 pub fn Blueprint.add_fixture(edit self, take fixture: Fixture) { @fixtures.push(fixture) }

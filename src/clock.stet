@@ -10,7 +10,7 @@ import ./instant { Instant, end_of_time }
 pub type Rate = F64 where it >= 0.0 and it.is_finite()
 
 pub type Clock {
-  pub readonly rate: Rate,
+  pub readonly rate: F64,
 
   // What was left to do at `since`.
   work: F64,
@@ -25,11 +25,11 @@ pub fn Clock.new(work: F64) -> Clock {
   Clock { rate: 0.0, work, since: Instant { time: 0.0 }, due: end_of_time }
 }
 
-pub inline fn Clock.set_rate(edit self, rate: Rate, now: Instant) {
+pub inline fn Clock.set_rate(edit self, rate: F64, now: Instant) {
   @restart(@work - @rate * now.since(@since), rate, now)
 }
 
-pub inline fn Clock.restart(edit self, work: F64, rate: Rate, now: Instant) {
+pub inline fn Clock.restart(edit self, work: F64, rate: F64, now: Instant) {
   tested claim if now.is_reachable() { not @due.is_before(now) and @due.is_rounded() }
   tested claim if now.is_reachable() and rate == 0.0 { @due.time == F64.infinity() }
 

@@ -5,7 +5,7 @@ import ./blueprint { Blueprint }
 import ./clock { Clock, Rate }
 import ./counts { Count }
 import ./instant { Instant }
-import ./race { Lead, Race }
+import ./race { Race }
 
 // An event whose formula gave something other than a finite number of at least zero.
 pub data InvalidRate { event: Size, value: F64 }
@@ -75,15 +75,7 @@ pub inline fn Clocks.leader(self) -> Entry? {
     }
   }
 
-  event = try @race.leader(@clocks)
-  Entry { due: @clocks[event].due, event }
-}
-
-// These two are a quicker way to the leader, for when there's no tie.
-pub inline fn Clocks.lead(self) -> Lead { @race.lead(@clocks) }
-
-pub inline fn Clocks.sole_leader(self, lead: Lead) -> Entry {
-  event = @race.sole_leader(@clocks, lead)
+  event = try @race.leader()
   Entry { due: @clocks[event].due, event }
 }
 
@@ -110,14 +102,7 @@ pub inline fn Clocks.update(
   @rate_updates += events.size
   var is_restarted = false
   for event in events {
-    formula = model.formulas[event]
-    rate: Rate = if formula is :servers(k, a, b) {
-      k * F64(min(counts[a], counts[b]))
-    } else {
-      value = formula.evaluate(counts, edit @stack)
-      Rate.of(value) else @refuse(event, value)
-    }
-
+    rate = @rate(model, counts, event)
     if fired is some(firing) and firing.event == event {
       @clocks[event].restart(firing.work, rate, now)
       is_restarted = true
@@ -136,10 +121,28 @@ pub inline fn Clocks.update(
   }
 }
 
-// Notes an invalid rate, and returns the one to use in its place.
-inline fn Clocks.refuse(edit self, event: Size, value: F64) -> Rate {
-  hint.cold_path()
+pub inline fn Clocks.clock(self, event: Size) -> Clock { @clocks[event] }
 
+// Takes back clocks that were run elsewhere, where this many rates were worked out.
+pub fn Clocks.replace_all(edit self, clocks: [Clock], rate_updates: Int) {
+  @rate_updates += rate_updates
+  for event, clock in clocks {
+    @clocks[event] = clock
+    @race.update(event, @clocks)
+  }
+}
+
+// Works out an event's rate. One that's invalid is noted, and counts as 0.
+pub inline fn Clocks.rate(edit self, model: Blueprint, counts: [Count], event: Size) -> F64 {
+  value = model.formulas[event].evaluate(counts, edit @stack)
+  if Rate.of(value) is not none { return value }
+
+  hint.cold_path()
   if @invalid_rate is none { @invalid_rate = InvalidRate { event, value } }
   0.0
+}
+
+// This notes nothing, and returns none if the rate is invalid.
+pub inline fn Clocks.try_rate(edit self, model: Blueprint, counts: [Count], event: Size) -> Rate? {
+  Rate.of(model.formulas[event].evaluate(counts, edit @stack))
 }

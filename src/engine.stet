@@ -2,10 +2,12 @@
 //
 // It knows nothing of the times that a caller pauses at, so those can't affect what happens.
 
+part sprint
+
 import hint
-import ./agenda { Agenda, Job, Landing }
+import ./agenda { Agenda, Appointment, Booking, Job, Landing }
 import ./blueprint { Blueprint, Effect, Fixture, Span }
-import ./clocks { Clocks, Firing }
+import ./clocks { Clocks, Entry, Firing }
 import ./counts { Count, Exchange, undo }
 import ./dependencies { Dependencies }
 import ./instant { Instant, earlier, end_of_time }
@@ -154,7 +156,46 @@ pub fn Engine.advance<Source: RandomSource>(edit self, edit source: Source) -> A
 
 // Advances for as long as something is due by `until`, the rates are valid and the limit allows,
 // and returns how many times that was. `report` is told each action and its time.
-pub simd fn Engine.run<Source: RandomSource>(
+pub fn Engine.run<Source: RandomSource>(
+  edit self,
+  edit source: Source,
+  until: F64,
+  limit: Int,
+  report: fn(Action, F64),
+) -> Int fails RunError {
+  var steps = 0
+  loop {
+    // Nearly always, one thing is plainly first. Anything else takes a closer look.
+    steps += @hurry(edit source, until, limit - steps, report)
+    if steps == limit or @clocks.invalid_rate is not none { return steps }
+    move = @next_move() else return steps
+    if move.due.time > until { return steps }
+    @make(move, edit source)
+    report(move.action, move.due.time)
+    steps += 1
+  }
+}
+
+inline fn Engine.hurry<Source: RandomSource>(
+  edit self,
+  edit source: Source,
+  until: F64,
+  limit: Int,
+  report: fn(Action, F64),
+) -> Int fails RunError {
+  if @model.miniature is none { return @stride(edit source, until, limit, report) }
+
+  idle = Clock.new(0.0)
+  match @model.rules.size {
+    0..=2 => @sprint([idle; 2], edit source, until, limit, report)
+    3..=4 => @sprint([idle; 4], edit source, until, limit, report)
+    else => @sprint([idle; miniature.max_events], edit source, until, limit, report)
+  }
+}
+
+// It's like `run`, but stops at anything other than a firing or a queued landing that's plainly
+// first.
+simd fn Engine.stride<Source: RandomSource>(
   edit self,
   edit source: Source,
   until: F64,
@@ -163,24 +204,19 @@ pub simd fn Engine.run<Source: RandomSource>(
 ) -> Int fails RunError {
   var steps = 0
   while steps < limit and @clocks.invalid_rate is none {
-    // Nearly always, one firing or one landing is plainly first. Anything else takes a closer look.
-    lead = @clocks.lead()
+    leader = @clocks.leader() else Entry { due: end_of_time, event: 0 }
     queued_time = @agenda.queued_time()
     horizon = earlier(@agenda.other_time, until)
-    if lead.time < earlier(earlier(queued_time, horizon), lead.rival) {
-      leader = @clocks.sole_leader(lead)
+    if leader.due.time < earlier(queued_time, horizon) {
       @fire(leader.event, leader.due, edit source)
       report(:fire(leader.event), leader.due.time)
-    } else if queued_time < earlier(lead.time, horizon) {
-      booking = @agenda.first_queued()
-      @land(booking.landing.effect, booking.due)
+    } else if queued_time < earlier(leader.due.time, horizon) {
+      Booking { due, landing } = @agenda.first_queued()
+      @land(landing.effect, due)
       @agenda.remove_queued()
-      report(:perform(:land(booking.landing)), booking.due.time)
+      report(:perform(:land(landing)), due.time)
     } else {
-      move = @next_move() else break
-      if move.due.time > until { break }
-      @make(move, edit source)
-      report(move.action, move.due.time)
+      break
     }
 
     steps += 1

@@ -6,7 +6,7 @@ import hint
 import ./counts { Count, Term }
 
 // Multiplying this by two counts can't overflow.
-type Factor = F64 where 0.0 <= it <= 1e250
+pub type Factor = F64 where 0.0 <= it <= 1e250
 
 // A formula's value is 0 while its event lacks its inputs. The usual laws have cases of their own,
 // which are quicker than any program. Each is a number and the positions of counters.

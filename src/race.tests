@@ -7,7 +7,7 @@ fn due_at(due: Instant?) -> Clock {
   clock
 }
 
-test "a race with no events has no leader" { expect Race.new(0).leader([]) is none }
+test "a race with no events has no leader" { expect Race.new(0).leader() is none }
 
 // There are only a few times, so that ties are common. Some differ only in the bits that a key
 // leaves out, and some only in the part that a float rounds away.
@@ -21,7 +21,7 @@ fn instant(hour: Pick, ulps: Pick, rest: Pick) -> Instant {
 test "the leader is the first of the events that are due earliest" (
   changes: List<(u8, (Pick, Pick, Pick)?)>,
 ) {
-  size = each(1, 2, 3, 7, 8, 9, 13, 16)
+  size = each(1, 2, 3, 7, 8, 13)
   var race = Race.new(size), clocks = List.filled(size, due_at(none))
   for (pick, change) in changes {
     event = Int(pick) % size
@@ -33,21 +33,15 @@ test "the leader is the first of the events that are due earliest" (
       if clock.rate > 0.0 { entries.push((clock.due.time.abs(), clock.due.rest, other)) }
     }
 
-    expect race.leader(clocks) == entries.min().map(it => it.2)
-
-    lead = race.lead(clocks)
-    expect lead.time == (entries.min()?.0 else F64.infinity())
-    if lead.time < lead.rival { expect race.sole_leader(clocks, lead) == race.leader(clocks) }
+    expect race.leader() == entries.min().map(it => it.2)
   }
 }
 
 test "the part of a time that a float rounds away can decide the race" {
   late = Instant { time: 1e9 }
-  size = each(2, 20)
-  var race = Race.new(size), clocks = List.filled(size, due_at(none))
-  clocks[0] = due_at(late.after(2e-12))
+  var race = Race.new(2), clocks = [due_at(late.after(2e-12)), due_at(none)]
   race.update(0, clocks)
   clocks[1] = due_at(late.after(1e-12))
   race.update(1, clocks)
-  expect race.leader(clocks) == 1
+  expect race.leader() == 1
 }

@@ -194,7 +194,8 @@ fn Simulation.take_snapshots(edit self, times: [F64], limit: Limit, edit taken: 
   var steps = 0
   for time in times {
     steps += @run(time, limit - steps, (_, _) => {})
-    if @is_due_by(time) { fail :reached_limit(limit) }
+    @engine.check_rates()
+    if steps == limit and @is_due_by(time) { fail :reached_limit(limit) }
     @pause_at(time)
     taken.push(Snapshot {
       time,

@@ -1,4 +1,4 @@
-import nextevent { Event, Simulation }
+import nextevent { Amounts, Change, Delayed, Event, Interruption, Model, Simulation, Stopped }
 import random
 import ./helpers { decay, model_of, waits }
 
@@ -44,4 +44,54 @@ test "a copy of a run carries on by itself, in the same way" (seed: Int) {
   _ = run.history(limit: 5)
   var fork = copy run
   expect fork.history() == run.history()
+}
+
+// Small models take a path of their own, so each of these is also tried with many counters.
+fn padded(take model: Model) -> Model {
+  var wide = take model
+  for i in 0..each(0, 20) { wide.add_counter("spare_{i}", 0) }
+  wide
+}
+
+test "a history stops short of any step that would overflow a count" {
+  gifts: Amounts = [("a", 1), ("b", 1), ("c", 1), ("d", 1)]
+  full = each(0..4)
+  counters =
+    List.filled_by(4, i => (gifts[i].0[..], if i == full { Int.max_value() - 2 } else { 0 }))
+  var model = model_of(counters, [])
+  match each(0..3) {
+    0 => model.add_event(Event { name: "give", rate: "1", produces: gifts })
+    1 => model.add_event(Event {
+      name: "send",
+      rate: "1",
+      delayed: [Delayed { name: "give", after: 1.0, produces: gifts }],
+    })
+    else => for day in 0..3 {
+      model.add_interruption(Interruption {
+        name: "give",
+        at: F64(day),
+        changes: gifts.map(it => Change.add(it.0, it.1)),
+      })
+    }
+  }
+
+  var run = Simulation.new(padded(model), random.new(1))
+  expect run.history() fails Stopped { error: :count_overflow(_), .. }
+  for (name, initial) in counters { expect run.count(name) == initial + 2 }
+}
+
+test "a history that runs out of random numbers carries on when it's given more" {
+  var run = Simulation.new(padded(decay(3)), waits([3.0, 2.0]))
+  expect run.history() fails Stopped { error: :out_of_random_numbers, .. }
+  expect run.count("atoms") == 2 and run.now.round_to(9) == 1.0
+
+  run.source = waits([1.0, 1.0])
+  expect run.history().happenings.map(it => it.time.round_to(9)) == [2.0, 3.0]
+}
+
+test "of two rates that turn invalid together, the one on the earlier counter is reported" {
+  step = Event { name: "step", rate: "1 - 2 * b", produces: [("a", 1), ("b", 1)] }
+  model = model_of([("a", 0), ("b", 0)], [step, Event { name: "other", rate: "-a" }])
+  var run = Simulation.new(padded(model), random.new(1))
+  expect run.history() fails Stopped { error: :invalid_rate("other", _), .. }
 }
