@@ -1,73 +1,121 @@
 // Finds which of many clocks is due first, while their due times change.
 //
-// It's a tournament tree, so a change replays at most log2(n) matches. Each node is one integer:
-// the bits of a time, with the lowest few replaced by the event's position. Times that aren't
-// negative are in the same order as their bits, so a match is just `min`, unless the two are so
-// close that the bits they kept are equal. Only then are the clocks looked at.
+// It's a tournament tree in which each match is a heat of 16, so most changes end at the first one.
+// Each node is one integer: the bits of a time, with the lowest few replaced by the event's
+// position. Times that aren't negative are in the same order as their bits, so the smallest key
+// wins, unless another is so close that the bits they kept are equal. Only then are the clocks
+// looked at.
 
 import hint
 import ./clock { Clock }
 
-type Key = u64
+type Key = Int
 
 // The key of every clock that's stopped. It's after any time's, even infinity's.
-const stopped: Key = u64.max_value()
+const stopped: Key = Int.max_value()
 
-// For n events, event e is at n + e. Each node from 1 to n - 1 holds the winner of the nodes at
-// twice its position and the one after that. Node 0 isn't used.
-pub type Race { nodes: List<Key>, event_mask: Key }
+const width_bits = 4
+const width = 1 << width_bits
+
+// Nodes are numbered through the heats. The root is the last node of heat 0, and the nodes after it
+// hold the winners of heats 2, 3 and so on, as it holds that of heat 1. Then come the events.
+const root = width - 1
+
+inline fn winner_of(heat: Size) -> Size { heat + root - 1 }
+
+pub type Race { nodes: List<Key>, first_leaf: Size, event_mask: Key }
 
 // The race has been told of every change to these clocks.
 pub spec fn Race.follows(self, clocks: [Clock]) -> Bool {
-  @nodes.size == 2 * clocks.size
+  @nodes.size == width * heats_for(clocks.size)
+    and @first_leaf == winner_of(@nodes.size / width)
     and @event_mask == mask_for(clocks.size)
-    and (every event, clock in clocks {
-      @nodes[clocks.size + event] == key_of(event, clock, @event_mask)
+    and (every node in @first_leaf..@nodes.size {
+      event = node - @first_leaf
+      @nodes[node]
+        == if event < clocks.size { key_of(event, clocks[event], @event_mask) } else { stopped }
     })
-    and every at in 1..clocks.size {
-      @nodes[at] == winner(@nodes[2 * at], @nodes[2 * at + 1], @event_mask, clocks)
+    and every heat in 1..@nodes.size / width {
+      @nodes[winner_of(heat)] == exact_winner(@heat(heat), clocks, @event_mask)
     }
 }
 
 // At first, all of the clocks are stopped.
 pub fn Race.new(events: Size) -> Race {
-  Race { nodes: List.filled(2 * events, stopped), event_mask: mask_for(events) }
+  heats = heats_for(events)
+  Race {
+    nodes: List.filled(width * heats, stopped),
+    first_leaf: winner_of(heats),
+    event_mask: mask_for(events),
+  }
 }
 
-fn mask_for(events: Size) -> Key { (Key(1) << max(events - 1, 0).bit_width()) - 1 }
+// Each heat after heat 0 knocks out all but one of its nodes.
+fn heats_for(events: Size) -> Size { 1 + max(events - 1, 0).ceil_div(width - 1) }
+
+fn mask_for(events: Size) -> Key { (1 << max(events - 1, 0).bit_width()) - 1 }
+
+inline fn Race.heat(self, heat: Size) -> [Key] { @nodes[width * heat..][..width] }
 
 inline fn key_of(event: Size, clock: Clock, mask: Key) -> Key {
-  if clock.rate > 0.0 { (clock.due.time.abs().bits() & ~mask) | Key(event) } else { stopped }
+  if clock.rate > 0.0 {
+    (Int(clock.due.time.bits() & (u64.max_value() >> 1)) & ~mask) | event
+  } else {
+    stopped
+  }
 }
 
 // Returns the event that's due first, or none if no clock is running. A tie goes to the event that
 // was declared first.
 pub inline fn Race.leader(self) -> Size? {
-  key = try @nodes.get(1)
+  key = @nodes[root]
   if key == stopped { none } else { Size(key & @event_mask) }
 }
 
 // Catches up with a change to one event's clock.
 pub inline fn Race.update(edit self, event: Size, clocks: [Clock]) {
-  key = key_of(event, clocks[event], @event_mask)
-  var at = clocks.size + event, best = key
-  @nodes[at] = best
-  while at > 1 {
-    best = winner(best, @nodes[at ^ 1], @event_mask, clocks)
-    at >>= 1
+  mask = @event_mask
+  var node = @first_leaf + event, key = key_of(event, clocks[event], mask)
+  var was = replace(edit @nodes[node], key)
+  while node > root {
+    heat = node >> width_bits
+    node = winner_of(heat)
+    holder = @nodes[node]
+    if (key | mask) >= holder {
+      // If another event clearly still wins this heat, no later one can change either.
+      if holder != was and (holder | mask) < key { return }
+      key = winner(@heat(heat), clocks, mask)
+    }
 
-    // No later match can change if another event still wins this one. The same key for this event
-    // shows nothing, since its time may have changed in the bits that were left out.
-    if @nodes[at] == best and best != key { return }
-    @nodes[at] = best
+    was = holder
+    @nodes[node] = key
   }
 }
 
-inline fn winner(a: Key, b: Key, mask: Key, clocks: [Clock]) -> Key {
-  // Two keys are only equal if both are stopped, and then this wraps to the largest key.
-  if (a ^ b) -% 1 >= mask { return min(a, b) }
+inline fn winner(heat: [Key], clocks: [Clock], mask: Key) -> Key {
+  var smallest = stopped, contenders = 0
+  for k in 0..width { smallest = min(smallest, heat[k]) }
+  for k in 0..width { contenders += Int(heat[k] <= (smallest | mask)) }
+  if contenders == 1 or smallest == stopped { smallest } else { exact_winner(heat, clocks, mask) }
+}
 
-  hint.cold_path()
-  (first, second) = (min(a, b), max(a, b))
-  if clocks[second & mask].due.is_before(clocks[first & mask].due) { second } else { first }
+fn exact_winner(heat: [Key], clocks: [Clock], mask: Key) -> Key {
+  hint.no_inline()
+
+  var best = stopped
+  for key in heat {
+    if key != stopped and (best == stopped or is_ahead(key & mask, best & mask, clocks)) {
+      best = key
+    }
+  }
+
+  best
+}
+
+fn is_ahead(a: Int, b: Int, clocks: [Clock]) -> Bool {
+  if a < b {
+    not clocks[b].due.is_before(clocks[a].due)
+  } else {
+    clocks[a].due.is_before(clocks[b].due)
+  }
 }

@@ -1,3 +1,4 @@
+import random
 import ./instant { Instant }
 
 // A clock with no work left is due at once, unless it's stopped.
@@ -21,7 +22,7 @@ fn instant(hour: Pick, ulps: Pick, rest: Pick) -> Instant {
 test "the leader is the first of the events that are due earliest" (
   changes: List<(u8, (Pick, Pick, Pick)?)>,
 ) {
-  size = each(1, 2, 3, 7, 8, 13)
+  size = each(1, 2, 3, 7, 8, 13, 16, 17, 40)
   var race = Race.new(size), clocks = List.filled(size, due_at(none))
   for (pick, change) in changes {
     event = Int(pick) % size
@@ -44,4 +45,22 @@ test "the part of a time that a float rounds away can decide the race" {
   clocks[1] = due_at(late.after(1e-12))
   race.update(1, clocks)
   expect race.leader() == 1
+}
+
+test "a race with several rounds follows its clocks" (seed: Int) {
+  size = each(256, 257, 300)
+  var rng = random.new(seed), race = Race.new(size), clocks = List.filled(size, due_at(none))
+  for _ in 0..200 {
+    event = if rng.chance(0.3) { race.leader() else 0 } else { rng.below(size) }
+    due = instant(rng.below(3), rng.below(3), rng.below(3)).after(F64(rng.below(4)))
+    clocks[event] = due_at(if due.time.is_finite() and rng.chance(0.8) { some(due) } else { none })
+    race.update(event, clocks)
+    first = clocks.find_min_by(it => if it.rate > 0.0 {
+      (it.due.time, it.due.rest)
+    } else {
+      (F64.infinity(), 0.0)
+    })
+
+    expect race.leader() == if clocks.any(it => it.rate > 0.0) { first } else { none }
+  }
 }
