@@ -28,6 +28,11 @@ pub type Instruction =
   // These put the value on the stack, and start a new one.
   | number(F64)
   | count(Size)
+  // So do these, which stand for a + b + … and k * a. A position that doesn't fit isn't fused.
+  | sum_of_two(u32, u32)
+  | sum_of_three(u32, u32, u32)
+  | sum_of_four(u32, u32, u32, u32)
+  | scaled(F64, u32)
   // These take their other operands from the stack.
   | add
   | multiply
@@ -38,6 +43,7 @@ pub type Instruction =
   // These hold their right operand, and so do the work of two instructions.
   | add_number(F64)
   | add_count(Size)
+  | add_scaled(F64, u32)
   | subtract_count(Size)
   | multiply_number(F64)
   | multiply_count(Size)
@@ -84,11 +90,11 @@ fn usual_law(program: [Instruction]) -> Formula? {
   match program {
     [:number(k)] => :constant(k)
     [:count(a)] => :servers(1.0, a, a)
-    [:count(a), :multiply_number(k)] => :servers(try Factor.of(k), a, a)
+    [:scaled(k, a)] => :servers(try Factor.of(k), a, a)
     [:count(a), :min_count(b)] => :servers(1.0, a, b)
     [:count(a), :min_count(b), :multiply_number(k)] => :servers(try Factor.of(k), a, b)
     [:count(a), :multiply_count(b)] => :mass_action(1.0, a, b)
-    [:count(a), :multiply_number(k), :multiply_count(b)] => :mass_action(try Factor.of(k), a, b)
+    [:scaled(k, a), :multiply_count(b)] => :mass_action(try Factor.of(k), a, b)
     else => none
   }
 }
@@ -122,6 +128,22 @@ pub fn push_binary(edit program: List<Instruction>, operator: Binary, left: Size
       else => :binary(operator)
     })
   }
+
+  if program.size == left + 2 and fused(program[left], program[left + 1]) is some(instruction) {
+    program.pop()
+    program[left] = instruction
+  }
+}
+
+// The one instruction that does what these two do, if there is one.
+fn fused(first: Instruction, second: Instruction) -> Instruction? {
+  match (first, second) {
+    (:count(a), :multiply_number(k)) => :scaled(k, try u32.of(a))
+    (:count(a), :add_count(b)) => :sum_of_two(try u32.of(a), try u32.of(b))
+    (:sum_of_two(a, b), :add_count(c)) => :sum_of_three(a, b, try u32.of(c))
+    (:sum_of_three(a, b, c), :add_count(d)) => :sum_of_four(a, b, c, try u32.of(d))
+    else => none
+  }
 }
 
 // The one instruction that applies the operator with this right operand, if there is one.
@@ -129,6 +151,7 @@ fn Binary.holding(self, operand: Instruction) -> Instruction? {
   match (self, operand) {
     (:add, :number(k)) => :add_number(k)
     (:add, :count(a)) => :add_count(a)
+    (:add, :scaled(k, a)) => :add_scaled(k, a)
     (:subtract, :number(k)) => :add_number(-k)
     (:subtract, :count(a)) => :subtract_count(a)
     (:multiply, :number(k)) => :multiply_number(k)
@@ -144,7 +167,16 @@ fn Binary.holding(self, operand: Instruction) -> Instruction? {
 
 // How much scratch space is enough for `evaluate`.
 pub fn Formula.stack_size(self) -> Size {
-  if self is :program(program) { program.count(it => it is :number(_) | :count(_)) } else { 0 }
+  if self is :program(program) { program.count(it => it.pushes()) } else { 0 }
+}
+
+fn Instruction.pushes(self) -> Bool {
+  self is :number(_)
+    | :count(_)
+    | :sum_of_two(..)
+    | :sum_of_three(..)
+    | :sum_of_four(..)
+    | :scaled(..)
 }
 
 // `stack` is scratch space, which the caller keeps so that no call has to allocate.
@@ -169,14 +201,18 @@ fn run(program: [Instruction], counts: [Count], edit stack: [F64]) -> F64 {
         value
       }
       :needs(amount) => if held < amount { return 0.0 } else { value }
-      :number(k) => {
-        push(edit stack, edit depth, value)
-        k
+      :number(k) => start(edit stack, edit depth, value, k)
+      :count(a) => start(edit stack, edit depth, value, F64(counts[a]))
+      :sum_of_two(a, b) => start(edit stack, edit depth, value, F64(counts[a]) + F64(counts[b]))
+      :sum_of_three(a, b, c) => {
+        sum = F64(counts[a]) + F64(counts[b]) + F64(counts[c])
+        start(edit stack, edit depth, value, sum)
       }
-      :count(a) => {
-        push(edit stack, edit depth, value)
-        F64(counts[a])
+      :sum_of_four(a, b, c, d) => {
+        sum = F64(counts[a]) + F64(counts[b]) + F64(counts[c]) + F64(counts[d])
+        start(edit stack, edit depth, value, sum)
       }
+      :scaled(k, a) => start(edit stack, edit depth, value, k * F64(counts[a]))
       :add => pop(stack, edit depth) + value
       :multiply => pop(stack, edit depth) * value
       :divide => pop(stack, edit depth) / value
@@ -188,6 +224,7 @@ fn run(program: [Instruction], counts: [Count], edit stack: [F64]) -> F64 {
       }
       :unary(operator) => operator.apply(value)
       :add_number(k) => value + k
+      :add_scaled(k, a) => value + k * F64(counts[a])
       :add_count(a) => value + F64(counts[a])
       :subtract_count(a) => value - F64(counts[a])
       :multiply_number(k) => value * k
@@ -203,9 +240,11 @@ fn run(program: [Instruction], counts: [Count], edit stack: [F64]) -> F64 {
   value
 }
 
-inline fn push(edit stack: [F64], edit depth: Int, value: F64) {
+// Puts the value on the stack, and returns the next one.
+inline fn start(edit stack: [F64], edit depth: Int, value: F64, next: F64) -> F64 {
   stack[depth] = value
   depth += 1
+  next
 }
 
 inline fn pop(stack: [F64], edit depth: Int) -> F64 {

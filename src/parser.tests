@@ -112,6 +112,8 @@ fn any_formula(depth: Int) -> (Text, F64) {
   choices: List<(Text, F64)> = [
     ("({a} + {b})", x + y),
     ("({a} - {b} + {c})", x - y + z),
+    ("({a} + {b} + {c} + {a} + {b})", x + y + z + x + y),
+    ("({a} * {b} + {c})", x * y + z),
     ("({a} * {b})", x * y),
     ("({a} * {b} * {c})", x * y * z),
     ("({a} / {b} * {c})", x / y * z),
