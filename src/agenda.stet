@@ -91,6 +91,12 @@ pub inline fn Agenda.first_queued(self) -> Booking { @queue.first() }
 
 pub inline fn Agenda.remove_queued(edit self) { @queue.remove_first() }
 
+// Guesses at the effect of a landing that's a few places down the queue, for prefetching.
+pub inline fn Agenda.coming_effect(self) -> Size {
+  @queue.prefetch(16)
+  @queue.get(6).landing.effect
+}
+
 pub fn Agenda.size(self) -> Size { @timetable.size + @queue.size() + @overtakers.size }
 
 // Of jobs that are due together, interruptions come first, and then landings as they were booked.

@@ -81,7 +81,7 @@ pub inline fn Clocks.leader(self) -> Entry? {
 
 // Works out the rates of these events again. An event that has just fired is also given its new
 // work, whether or not it's one of them.
-pub inline fn Clocks.update(
+pub simd fn Clocks.update(
   edit self,
   model: Blueprint,
   counts: [Count],
@@ -98,6 +98,8 @@ pub inline fn Clocks.update(
       @is_safe(model, counts, event)
     }
   }
+
+  hint.no_inline()
 
   @rate_updates += events.size
   var is_restarted = false
@@ -120,6 +122,13 @@ pub inline fn Clocks.update(
     @race.update(firing.event, @clocks)
   }
 }
+
+pub inline fn Clocks.prefetch(self, event: Size) {
+  @clocks.prefetch(event)
+  @race.prefetch(event)
+}
+
+pub inline fn Clocks.successor(self, event: Size) -> Size { @race.successor(event) }
 
 pub inline fn Clocks.clock(self, event: Size) -> Clock { @clocks[event] }
 

@@ -17,7 +17,7 @@ pub type Dependencies {
 
   // Where the list is for each rule's exchange and then each effect's. It ends at 0 until it's
   // known, which is why `events` starts with a spare item.
-  spans: List<Span>,
+  pub readonly spans: List<Span>,
 
   // This is scratch space, which is all false between searches.
   is_listed: List<Bool>,
@@ -47,6 +47,11 @@ pub inline fn Dependencies.of_landing(edit self, model: Blueprint, effect: Size)
   at = model.rules.size + effect
   span = @spans[at]
   if span.end > 0 { span } else { @learn(model, at, model.effects[effect].exchange.terms) }
+}
+
+// Returns nothing if the list isn't known yet.
+pub inline fn Dependencies.known(self, at: Size) -> [Size] {
+  @events[@spans[at].start..@spans[at].end]
 }
 
 fn Dependencies.learn(edit self, model: Blueprint, at: Size, terms: [Term]) -> Span {

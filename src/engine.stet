@@ -11,6 +11,7 @@ import ./clocks { Clocks, Entry, Firing }
 import ./counts { Count, Exchange, undo }
 import ./dependencies { Dependencies }
 import ./instant { Instant, earlier, end_of_time }
+import ./prefetch { Prefetcher }
 import ./random_source { RandomSource }
 import ./work { Lookahead, Uniform }
 
@@ -202,21 +203,28 @@ simd fn Engine.stride<Source: RandomSource>(
   limit: Int,
   report: fn(Action, F64),
 ) -> Int fails RunError {
-  var steps = 0
+  var steps = 0, prefetcher = Prefetcher.new()
   while steps < limit and @clocks.invalid_rate is none {
+    var coming: Size = 0
     leader = @clocks.leader() else Entry { due: end_of_time, event: 0 }
     queued_time = @agenda.queued_time()
     horizon = earlier(@agenda.other_time, until)
     if leader.due.time < earlier(queued_time, horizon) {
       @fire(leader.event, leader.due, edit source)
       report(:fire(leader.event), leader.due.time)
+      coming = @clocks.successor(leader.event)
     } else if queued_time < earlier(leader.due.time, horizon) {
       Booking { due, landing } = @agenda.first_queued()
       @land(landing.effect, due)
       @agenda.remove_queued()
       report(:perform(:land(landing)), due.time)
+      coming = @model.rules.size + @agenda.coming_effect()
     } else {
       break
+    }
+
+    if @model.rules.size >= prefetch.min_events {
+      prefetcher.advance(coming, @model.value, @dependencies, @clocks)
     }
 
     steps += 1

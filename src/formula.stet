@@ -189,9 +189,7 @@ pub inline fn Formula.evaluate(self, counts: [Count], edit stack: [F64]) -> F64 
   }
 }
 
-fn run(program: [Instruction], counts: [Count], edit stack: [F64]) -> F64 {
-  hint.no_inline()
-
+inline fn run(program: [Instruction], counts: [Count], edit stack: [F64]) -> F64 {
   var value = 0.0, depth = 0, held = 0
   for instruction in program {
     value = match instruction {

@@ -18,6 +18,8 @@ pub inline fn Queue.get(self, position: Size) -> T {
   @slots[(@head + position) & (@slots.size - 1)]
 }
 
+pub inline fn Queue.prefetch(self, position: Size) { @slots.prefetch(@head + position) }
+
 pub inline fn Queue.remove_first(edit self) {
   require @head != @tail
 

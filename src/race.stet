@@ -72,6 +72,20 @@ pub inline fn Race.leader(self) -> Size? {
   if key == stopped { none } else { Size(key & @event_mask) }
 }
 
+// Once this event has fired, returns one that will probably be due soon: the one that has taken
+// its place among the 256 in the last two rounds.
+pub inline fn Race.successor(self, event: Size) -> Size {
+  var node = @first_leaf + event
+  while node >= width * (2 + width) { node = winner_of(node >> width_bits) }
+  if @nodes[node] == stopped { event } else { Size(@nodes[node] & @event_mask) }
+}
+
+pub inline fn Race.prefetch(self, event: Size) {
+  first = (@first_leaf + event) & ~(width - 1)
+  @nodes.prefetch(first)
+  @nodes.prefetch(first + width / 2)
+}
+
 // Catches up with a change to one event's clock.
 pub inline fn Race.update(edit self, event: Size, clocks: [Clock]) {
   mask = @event_mask

@@ -95,3 +95,27 @@ test "of two rates that turn invalid together, the one on the earlier counter is
   var run = Simulation.new(padded(model), random.new(1))
   expect run.history() fails Stopped { error: :invalid_rate("other", _), .. }
 }
+
+// It's large enough that a history prefetches, which single steps never do.
+test "a large model's history is the same as its single steps" {
+  stations = 2100
+  var ring = Model.new()
+  for i in 0..stations { ring.add_counter("q{i}", i % 3) }
+  for i in 0..stations {
+    next: Amounts = [("q{(i + 1) % stations}", 1)]
+    walk = Delayed { name: "walk", after: 0.002, produces: next }
+    serve = Event { name: "{i}", rate: "sqrt(q{i})", consumes: [("q{i}", 1)] }
+    ring.add_event(
+      if i % 2 == 0 {
+        Event { ..serve, produces: next }
+      } else {
+        Event { ..serve, delayed: [walk] }
+      }
+    )
+  }
+
+  var run = Simulation.new(ring, random.new(1)), stepped = copy run
+  for happening in run.history(limit: 300).happenings {
+    expect stepped.step() == :happened(happening)
+  }
+}
