@@ -6,7 +6,7 @@ import ./instant { Time }
 import ./miniature { Miniature }
 
 // An Event, once it has been checked.
-pub data Rule { name: Text, exchange: Exchange, effects: Span }
+pub data Rule { exchange: Exchange, effects: Span }
 
 // The positions in a list from `start` up to `end`.
 pub data Span { start: Size, end: Size }
@@ -18,20 +18,21 @@ pub data Effect { name: Text, delay: Time, exchange: Exchange }
 pub data Fixture { name: Text, time: Time, adjustments: List<Adjustment> }
 
 // `watchers` has the position of each rule that consumes the counter or reads it in its formula.
-pub data Counter { name: Text, initial: Count, watchers: List<Size> }
+pub data Counter { initial: Count, watchers: List<Size> }
 
 pub type Blueprint {
   pub readonly counters: List<Counter> = [],
 
-  // Snapshots share this, without keeping the rest alive.
-  pub readonly positions: Frozen<Map<Text, Size>> = Frozen.of(Map()),
+  // Each name has the same position as its counter or rule. Snapshots share the counters' names,
+  // without keeping the rest alive.
+  pub readonly counter_names: Frozen<Set<Text>> = Frozen.of(Set()),
+  pub readonly event_names: Set<Text> = Set(),
   pub readonly rules: List<Rule> = [],
 
   // Each rule has one. They're kept apart, so that an update reads as little memory as it can.
   pub readonly formulas: List<Formula> = [],
   pub readonly effects: List<Effect> = [],
   pub readonly fixtures: List<Fixture> = [],
-  pub readonly event_names: Set<Text> = Set(),
 
   // This is enough scratch space for any of the formulas.
   pub readonly stack_size: Size = 0,
@@ -60,8 +61,8 @@ pub spec fn is_watched(counters: [Counter], counter: Int, event: Int) -> Bool {
 pub fn Blueprint.new() -> Blueprint { Blueprint {} }
 
 pub fn Blueprint.add_counter(edit self, name: Str, initial: Count) {
-  @positions.edit_value(positions => positions.set(name, @counters.size))
-  @counters.push(Counter { name, initial, watchers: [] })
+  _ = @counter_names.edit_value(names => names.add(name))
+  @counters.push(Counter { initial, watchers: [] })
   @miniature = miniature.of(self)
 }
 
@@ -77,15 +78,17 @@ pub fn Blueprint.add_rule(
   proved require every term in exchange.terms { rate.waits_for(term) }
   proved require every effect in effects { effect.exchange.consumes_nothing() }
 
-  inputs = exchange.terms.filter(term => term.consumed > 0).map(term => term.counter)
   watch(edit @counters, reads, @rules.size)
-  watch(edit @counters, inputs, @rules.size)
+  for term in exchange.terms {
+    if term.consumed > 0 { watch(edit @counters, [term.counter], @rules.size) }
+  }
+
   @stack_size = max(@stack_size, rate.stack_size())
   @event_names.add(name)
   span = Span { start: @effects.size, end: @effects.size + effects.size }
   @effects.append(effects)
   @formulas.push(rate)
-  @rules.push(Rule { name, exchange, effects: span })
+  @rules.push(Rule { exchange, effects: span })
   @miniature = miniature.of(self)
 }
 

@@ -128,7 +128,7 @@ fn Engine.next_move(self) -> Move? {
 
 pub fn Engine.check_rates(self) fails RunError {
   if @clocks.invalid_rate is some(invalid) {
-    fail :invalid_rate(@model.rules[invalid.event].name, invalid.value)
+    fail :invalid_rate(@model.event_names.key_at(invalid.event), invalid.value)
   }
 }
 
@@ -320,7 +320,7 @@ fn Engine.interrupt(edit self, fixture: Size, due: Instant) fails RunError {
 
 inline fn apply(exchange: Exchange, edit counts: [Count], model: Blueprint) fails RunError {
   if exchange.apply(edit counts) is some(counter) {
-    fail :count_overflow(model.counters[counter].name)
+    fail :count_overflow(model.counter_names.key_at(counter))
   }
 }
 

@@ -71,14 +71,14 @@ pub fn Model.new() -> Model { Model { blueprint: Frozen.of(Blueprint.new()) } }
 // A counter has to be added before anything that mentions it.
 pub fn Model.add_counter(edit self, name: Str, initial: Int) fails ModelError {
   if not parser.is_name(name) { fail :invalid_counter_name(name) }
-  if @blueprint.positions.has(name) { fail :duplicate_counter(name) }
+  if @blueprint.counter_names.has(name) { fail :duplicate_counter(name) }
   count = checked_amount(name, initial)
   @blueprint.edit_value(it => it.add_counter(name, count))
 }
 
 pub fn Model.add_event(edit self, event: Event) fails ModelError {
   if @blueprint.event_names.has(event.name) { fail :duplicate_event(event.name) }
-  parsed = parser.parse(event.rate, @blueprint.positions.value) catch e {
+  parsed = parser.parse(event.rate, @blueprint.counter_names.value) catch e {
     fail :invalid_formula(event.name, e)
   }
 
@@ -104,7 +104,7 @@ pub fn Model.add_interruption(edit self, interruption: Interruption) fails Model
   for i in 1..adjustments.size {
     counter = adjustments[i].counter
     if counter == adjustments[i - 1].counter {
-      fail :changed_twice(@blueprint.counters[counter].name)
+      fail :changed_twice(@blueprint.counter_names.key_at(counter))
     }
   }
 
@@ -133,33 +133,47 @@ fn finite_time(time: F64) -> Time? {
 }
 
 fn Model.exchange(self, consumes: Amounts, produces: Amounts) -> Exchange fails ModelError {
-  consumed = @totals(consumes)
-  produced = @totals(produces)
-  var counters = (consumed.keys() + produced.keys()).sorted()
-  counters.dedup()
-
-  Exchange {
-    terms: counters.map(counter => Term {
-      counter,
-      consumed: consumed.get(counter) else 0,
-      produced: produced.get(counter) else 0,
-    }),
+  var terms = List<Term>(), places = Map<Size, Size>()
+  terms.reserve_exact(consumes.size + produces.size)
+  for (name, amount) in consumes {
+    at = place_of(@position(name), edit terms, edit places)
+    terms[at].consumed = increased(terms[at].consumed, name, amount)
   }
+
+  for (name, amount) in produces {
+    at = place_of(@position(name), edit terms, edit places)
+    terms[at].produced = increased(terms[at].produced, name, amount)
+  }
+
+  terms.sort_by(term => term.counter)
+  Exchange { terms }
 }
 
-// Adds up each counter's amounts, under its position.
-fn Model.totals(self, amounts: Amounts) -> Map<Size, Count> fails ModelError {
-  var totals = Map<Size, Count>()
-  for (name, amount) in amounts {
-    edit total = totals.get_or_insert(@position(name), 0)
-    total = total.checked_add(checked_amount(name, amount)) else fail :amount_too_large(name)
+// An exchange seldom has more terms than this, and these are quicker to search than to index.
+const searched_terms = 8
+
+// Finds a counter's term, or adds one. `places` has the positions of all but the first few.
+fn place_of(counter: Size, edit terms: List<Term>, edit places: Map<Size, Size>) -> Size {
+  if terms.first_items(searched_terms).find_where(term => term.counter == counter) is some(at) {
+    return at
   }
 
-  totals
+  at = if terms.size < searched_terms {
+    terms.size
+  } else {
+    places.get_or_insert(counter, terms.size)
+  }
+
+  if at == terms.size { terms.push(Term { counter, consumed: 0, produced: 0 }) }
+  at
+}
+
+fn increased(total: Count, counter: Str, amount: Int) -> Count fails ModelError {
+  total.checked_add(checked_amount(counter, amount)) else fail :amount_too_large(counter)
 }
 
 fn Model.position(self, counter: Str) -> Size fails ModelError {
-  @blueprint.positions.get(counter) else fail :unknown_counter(counter)
+  @blueprint.counter_names.position(counter) else fail :unknown_counter(counter)
 }
 
 fn checked_amount(counter: Str, amount: Int) -> Count fails ModelError {

@@ -73,3 +73,30 @@ test "an interruption that's refused leaves the model as it was" {
 }
 
 fn making(changes: [Change]) -> Interruption { Interruption { name: "x", at: 1.0, changes } }
+
+type Pick = Int where 0 <= it < 20
+
+test "any amounts are added up for each counter, however many there are" (
+  consumes: List<(Pick, u8)>,
+  produces: List<(Pick, u8)>,
+) {
+  var model = Model.new()
+  for counter in 0..20 { model.add_counter("c{counter}", 0) }
+  exchange = model.exchange(
+    consumes.map(it => ("c{it.0}", Int(it.1))),
+    produces.map(it => ("c{it.0}", Int(it.1))),
+  )
+
+  var expected = List<Term>()
+  for counter in 0..20 {
+    (taken, made) = (consumes.filter(it => it.0 == counter), produces.filter(it => it.0 == counter))
+    if taken.is_empty() and made.is_empty() { continue }
+    expected.push(Term {
+      counter,
+      consumed: taken.sum(it => Int(it.1)),
+      produced: made.sum(it => Int(it.1)),
+    })
+  }
+
+  expect exchange.terms == expected
+}

@@ -10,9 +10,11 @@ import ./formula { Binary, Comparison, Instruction }
 // `reads` has the position of each counter that the text names, once for each mention.
 pub data Parsed { program: List<Instruction>, reads: List<Size> }
 
-// `counters` gives the position of each counter that the formula may name.
-pub fn parse(text: Str, counters: Map<Text, Size>) -> Parsed fails scan.ParseError {
+// `counters` has the names that the formula may use, in the order of their positions.
+pub fn parse(text: Str, counters: Set<Text>) -> Parsed fails scan.ParseError {
   var parser = Parser { input: scan.new(text), counters, output: [], reads: [] }
+  parser.output.reserve(16)
+  parser.reads.reserve(16)
   parser.comparison() catch TooDeep(_) { fail parser.input.error("nested too deeply") }
   parser.input.expect_end()
   Parsed { program: take parser.output, reads: take parser.reads }
@@ -27,7 +29,7 @@ pub fn is_name(text: Str) -> Bool {
 // Each of its methods reads one level of precedence, from the loosest to the tightest.
 type Parser {
   input: Scanner,
-  counters: read Map<Text, Size>,
+  counters: read Set<Text>,
   output: List<Instruction>,
   reads: List<Size>,
 }
@@ -43,7 +45,7 @@ fn Parser.comparison(edit self) {
   }
 }
 
-fn Parser.eat_comparison(edit self) -> Comparison? {
+inline fn Parser.eat_comparison(edit self) -> Comparison? {
   if try @input.skip_to_token() is not '<' | '>' | '=' | '!' { return none }
   if @input.eat("<=") { return :at_most }
   if @input.eat(">=") { return :at_least }
@@ -73,8 +75,8 @@ fn Parser.product(edit self) {
   }
 }
 
-fn Parser.eat_operator(edit self, a: Str, for_a: Binary, b: Str, for_b: Binary) -> Binary? {
-  if @input.eat_token(a) { for_a } else if @input.eat_token(b) { for_b } else { none }
+inline fn Parser.eat_operator(edit self, a: Str, for_a: Binary, b: Str, for_b: Binary) -> Binary? {
+  if @input.eat_token(a) { for_a } else if @input.eat(b) { for_b } else { none }
 }
 
 // As on paper, -2^2 is -4, and 2^3^2 is 2^9.
@@ -107,7 +109,7 @@ fn Parser.operand(edit self) {
   name = eat_name(edit @input)
   if name.is_empty() { fail @input.error("expected a number, a counter or \"(\"") }
   if @input.eat_token("(") { return @call(name, start) }
-  counter = @counters.get(name) else fail @input.error_at(start, "no counter is named {name}")
+  counter = @counters.position(name) else fail @input.error_at(start, "no counter is named {name}")
   @output.push(:count(counter))
   @reads.push(counter)
 }
@@ -161,7 +163,15 @@ table function(name: Str) -> (Instruction, Int)? {
   else    => none
 }
 
+const ascii_in_names = ascii_set_where(c => c.is_letter() or c.is_digit() or c == '_')
+
 fn eat_name(edit input: Scanner) -> Str {
-  if input.peek() is some(first) and first.is_digit() { return "" }
-  input.eat_chars_while(c => unicode.is_letter(c) or c.is_digit() or c == '_')
+  if input.peek_byte() is some(first) and first.is_digit() { return "" }
+  start = input.offset()
+  input.skip_while(ascii_in_names)
+  if input.peek_byte() is some(0x80..=0xff) {
+    _ = input.eat_chars_while(c => unicode.is_letter(c) or c.is_digit() or c == '_')
+  }
+
+  input.text_since(start)
 }

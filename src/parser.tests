@@ -1,6 +1,6 @@
 import sim
 
-fn example_counters() -> Map<Text, Size> { Map.of_pairs([("a", 0), ("b_2", 1), ("äpfel", 2)]) }
+fn example_counters() -> Set<Text> { Set.of(["a", "b_2", "äpfel"].map(it => Text(it))) }
 
 // Evaluates a formula where a is 3, b_2 is 4 and äpfel is 0.
 fn value_of(text: Str) -> F64 {
@@ -84,6 +84,8 @@ test is_name {
   "a"     => true
   "_b_2"  => true
   "äpfel" => true
+  "bär_2" => true
+  "a€"    => false
   ""      => false
   "2a"    => false
   "a b"   => false

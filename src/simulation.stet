@@ -35,13 +35,13 @@ pub type Snapshot {
 
   // Whether nothing will ever happen again.
   pub readonly is_finished: Bool,
-  positions: Frozen<Map<Text, Size>>,
+  names: Frozen<Set<Text>>,
 }
 
 pub Snapshot is Equal
 
 // Returns none if no counter has that name.
-pub fn Snapshot.count(self, counter: Str) -> Count? { @counts[try @positions.get(counter)] }
+pub fn Snapshot.count(self, counter: Str) -> Count? { @counts[try @names.position(counter)] }
 
 // A run that went wrong can't be rewound, so the failure has what the call had gathered.
 pub data Stopped {
@@ -79,7 +79,7 @@ pub fn Simulation.new(take model: Model, take source: Source) -> Simulation<Sour
 
 // Returns none if no counter has that name.
 pub fn Simulation.count(self, counter: Str) -> Count? {
-  @engine.counts[try @engine.model.positions.get(counter)]
+  @engine.counts[try @engine.model.counter_names.position(counter)]
 }
 
 // Whether nothing will ever happen again.
@@ -201,7 +201,7 @@ fn Simulation.take_snapshots(edit self, times: [F64], limit: Limit, edit taken: 
       time,
       counts: @engine.counts,
       is_finished: @is_finished(),
-      positions: @engine.model.positions,
+      names: @engine.model.counter_names,
     })
   }
 }
@@ -244,7 +244,7 @@ fn Simulation.pause_at(edit self, time: F64) {
 // Puts names to an action.
 inline fn describe(model: Blueprint, action: Action, time: F64) -> Happening {
   cause: Cause = match action {
-    :fire(event) => :fired(model.rules[event].name)
+    :fire(event) => :fired(model.event_names.key_at(event))
     :perform(:land(landing)) => :landed(model.effects[landing.effect].name, landing.fired_at)
     :perform(:interrupt(fixture)) => :interrupted(model.fixtures[fixture].name)
   }
