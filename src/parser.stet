@@ -12,23 +12,26 @@ pub data Parsed { program: List<Instruction>, reads: List<Size> }
 
 // `counters` has the names that the formula may use, in the order of their positions.
 pub fn parse(text: Str, counters: Set<Text>) -> Parsed fails scan.ParseError {
-  var parser = Parser { input: scan.new(text), counters, output: [], reads: [] }
+  var parser = Parser { text, counters, output: [], reads: [] }
   parser.output.reserve(16)
   parser.reads.reserve(16)
-  parser.comparison() catch TooDeep(_) { fail parser.input.error("nested too deeply") }
-  parser.input.expect_end()
+  parser.comparison() catch TooDeep(_) { fail parser.error(parser.at, "nested too deeply") }
+  _ = parser.next_byte()
+  if parser.at < text.size {
+    var rest = parser.scanner()
+    rest.expect_end()
+  }
+
   Parsed { program: take parser.output, reads: take parser.reads }
 }
 
 // Whether a formula could refer to a counter with this name.
-pub fn is_name(text: Str) -> Bool {
-  var input = scan.new(text)
-  not eat_name(edit input).is_empty() and input.is_at_end()
-}
+pub fn is_name(text: Str) -> Bool { not text.is_empty() and end_of_name(text, 0) == text.size }
 
 // Each of its methods reads one level of precedence, from the loosest to the tightest.
 type Parser {
-  input: Scanner,
+  text: Str,
+  at: Size = 0,
   counters: read Set<Text>,
   output: List<Instruction>,
   reads: List<Size>,
@@ -46,19 +49,26 @@ fn Parser.comparison(edit self) {
 }
 
 inline fn Parser.eat_comparison(edit self) -> Comparison? {
-  if try @input.skip_to_token() is not '<' | '>' | '=' | '!' { return none }
-  if @input.eat("<=") { return :at_most }
-  if @input.eat(">=") { return :at_least }
-  if @input.eat("<") { return :less }
-  if @input.eat(">") { return :greater }
-  if @input.eat("==") { return :equal }
-  if @input.eat("!=") { :unequal } else { none }
+  first = @next_byte()
+  if first is not '<' | '>' | '=' | '!' { return none }
+  (comparison, size) = match (first, @text.get(@at + 1) == '=') {
+    ('<', true) => (Comparison.at_most, 2)
+    ('>', true) => (Comparison.at_least, 2)
+    ('<', false) => (Comparison.less, 1)
+    ('>', false) => (Comparison.greater, 1)
+    ('=', true) => (Comparison.equal, 2)
+    ('!', true) => (Comparison.unequal, 2)
+    else => return none
+  }
+
+  @at += size
+  comparison
 }
 
 fn Parser.sum(edit self) {
   left = @output.size
   @product()
-  while @eat_operator("+", :add, "-", :subtract) is some(operator) {
+  while @eat_operator('+', :add, '-', :subtract) is some(operator) {
     right = @output.size
     @product()
     formula.push_binary(edit @output, operator, left, right)
@@ -68,48 +78,49 @@ fn Parser.sum(edit self) {
 fn Parser.product(edit self) {
   left = @output.size
   @signed_power()
-  while @eat_operator("*", :multiply, "/", :divide) is some(operator) {
+  while @eat_operator('*', :multiply, '/', :divide) is some(operator) {
     right = @output.size
     @signed_power()
     formula.push_binary(edit @output, operator, left, right)
   }
 }
 
-inline fn Parser.eat_operator(edit self, a: Str, for_a: Binary, b: Str, for_b: Binary) -> Binary? {
-  if @input.eat_token(a) { for_a } else if @input.eat(b) { for_b } else { none }
+inline fn Parser.eat_operator(edit self, a: u8, for_a: Binary, b: u8, for_b: Binary) -> Binary? {
+  if @eat(a) { for_a } else if @eat(b) { for_b } else { none }
 }
 
 // As on paper, -2^2 is -4, and 2^3^2 is 2^9.
 fn Parser.signed_power(edit self) {
   max_depth 500  // Far more than a real formula needs, and little enough to fit on the stack.
 
-  if @input.eat_token("-") {
+  if @eat('-') {
     @signed_power()
     @output.push(:unary(:negate))
     return
   }
 
   @operand()
-  if @input.eat_token("^") {
+  if @eat('^') {
     @signed_power()
     @output.push(:binary(:power))
   }
 }
 
 fn Parser.operand(edit self) {
-  if @input.eat_token("(") {
+  if @eat('(') {
     @comparison()
-    @input.expect_token(")")
+    @require_token(")")
     return
   }
 
-  if @input.skip_to_token() is some(byte) and decimal.has(byte) { return @number() }
+  if @next_byte() is '0'..='9' | '.' { return @number() }
 
-  start = @input.offset()
-  name = eat_name(edit @input)
-  if name.is_empty() { fail @input.error("expected a number, a counter or \"(\"") }
-  if @input.eat_token("(") { return @call(name, start) }
-  counter = @counters.position(name) else fail @input.error_at(start, "no counter is named {name}")
+  start = @at
+  @at = end_of_name(@text, start)
+  name = @text[start..@at]
+  if name.is_empty() { fail @error(start, "expected a number, a counter or \"(\"") }
+  if @eat('(') { return @call(name, start) }
+  counter = @counters.position(name) else fail @error(start, "no counter is named {name}")
   @output.push(:count(counter))
   @reads.push(counter)
 }
@@ -118,31 +129,30 @@ const digits = ascii_set("0123456789")
 const decimal = ascii_set("0123456789.")
 
 fn Parser.number(edit self) {
-  start = @input.offset()
-  @input.skip_while(decimal)
-  if @input.eat("e") or @input.eat("E") {
-    _ = @input.eat("-") or @input.eat("+")
-    @input.skip_while(digits)
+  start = @at
+  @skip(decimal)
+  if @text.get(@at) is some('e' | 'E') {
+    @at += if @text.get(@at + 1) is some('-' | '+') { 2 } else { 1 }
+    @skip(digits)
   }
 
-  number = @input.text_since(start).to_float() else fail @input.error_at(start, "invalid number")
+  number = @text[start..@at].to_float() else fail @error(start, "invalid number")
   @output.push(:number(number))
 }
 
 // Reads a function's arguments and its closing parenthesis.
 fn Parser.call(edit self, name: Str, start: Size) {
-  (instruction, arguments) =
-    function(name) else fail @input.error_at(start, "no function is named {name}")
+  (instruction, arguments) = function(name) else fail @error(start, "no function is named {name}")
 
   first = @output.size
   var last = first
   for argument in 0..arguments {
-    if argument > 0 { @input.expect_token(",") }
+    if argument > 0 { @require_token(",") }
     last = @output.size
     @comparison()
   }
 
-  @input.expect_token(")")
+  @require_token(")")
   if instruction is :binary(operator) {
     formula.push_binary(edit @output, operator, first, last)
   } else {
@@ -163,15 +173,57 @@ table function(name: Str) -> (Instruction, Int)? {
   else    => none
 }
 
-const ascii_in_names = ascii_set_where(c => c.is_letter() or c.is_digit() or c == '_')
+// Over a few bytes, a table is quicker than an AsciiSet.
+const is_ascii_in_name =
+  List.filled_by(256, byte => u8(byte) is 'a'..='z' | 'A'..='Z' | '0'..='9' | '_')
 
-fn eat_name(edit input: Scanner) -> Str {
-  if input.peek_byte() is some(first) and first.is_digit() { return "" }
-  start = input.offset()
-  input.skip_while(ascii_in_names)
-  if input.peek_byte() is some(0x80..=0xff) {
-    _ = input.eat_chars_while(c => unicode.is_letter(c) or c.is_digit() or c == '_')
+// Returns `start` if no name starts there.
+fn end_of_name(text: Str, start: Size) -> Size {
+  if text.get(start) is some(first) and first.is_digit() { return start }
+  var at = start
+  while at < text.size and is_ascii_in_name[text[at]] { at += 1 }
+  if text.get(at) is not some(0x80..=0xff) { return at }
+
+  var rest = scan.new(text[at..])
+  at + rest.eat_chars_while(c => unicode.is_letter(c) or c.is_digit() or c == '_').size
+}
+
+// No token starts with this.
+const end_of_text: u8 = 0
+
+// Skips any spaces, and returns the byte after them.
+inline fn Parser.next_byte(edit self) -> u8 {
+  while @text.get(@at) is some(byte) {
+    if not byte.is_space() { return byte }
+    @at += 1
   }
 
-  input.text_since(start)
+  end_of_text
+}
+
+inline fn Parser.skip(edit self, set: AsciiSet) {
+  while @at < @text.size and set.has(@text[@at]) { @at += 1 }
+}
+
+inline fn Parser.eat(edit self, token: u8) -> Bool {
+  if @next_byte() != token { return false }
+  @at += 1
+  true
+}
+
+fn Parser.require_token(edit self, token: Str) {
+  if @eat(token[0]) { return }
+  var rest = @scanner()
+  rest.expect_token(token)
+}
+
+// A Scanner takes several times as long over each token, so it's only used to word the errors.
+fn Parser.scanner(self) -> Scanner {
+  var rest = scan.new(@text)
+  _ = rest.eat(@text[..@at])
+  rest
+}
+
+fn Parser.error(self, at: Size, message: Str) -> scan.ParseError {
+  scan.new(@text).error_at(at, message)
 }

@@ -143,3 +143,9 @@ test "the usual laws need no program" {
   text = each("2", "a", "2 * a", "a * 2", "a * b_2", "2 * a * b_2", "2 * min(a, b_2)")
   expect formula.of(parse(text, example_counters()).program, []) is not :program(_)
 }
+
+test "an error says what was expected, and where" {
+  expect error_in("(a + 1 ") == (8, "expected ')'")
+  expect error_in("min(a 2)") == (7, "expected ','")
+  expect error_in("a \u{0}") is some((3, _))
+}
