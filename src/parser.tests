@@ -145,7 +145,7 @@ test "the usual laws need no program" {
 }
 
 test "an error says what was expected, and where" {
-  expect error_in("(a + 1 ") == (8, "expected ')'")
-  expect error_in("min(a 2)") == (7, "expected ','")
+  expect error_in("(a + 1 ") == (8, "expected `)`")
+  expect error_in("min(a 2)") == (7, "expected `,`")
   expect error_in("a \u{0}") is some((3, _))
 }
