@@ -133,12 +133,10 @@ pub inline fn Clocks.successor(self, event: Size) -> Size { @race.successor(even
 pub inline fn Clocks.clock(self, event: Size) -> Clock { @clocks[event] }
 
 // Takes back clocks that were run elsewhere, where this many rates were worked out.
-pub fn Clocks.replace_all(edit self, clocks: [Clock], rate_updates: Int) {
+pub inline fn Clocks.replace_all(edit self, clocks: [Clock], rate_updates: Int) {
   @rate_updates += rate_updates
-  for event, clock in clocks {
-    @clocks[event] = clock
-    @race.update(event, @clocks)
-  }
+  @clocks.copy_from(clocks)
+  @race.update_all(@clocks)
 }
 
 // Works out an event's rate. One that's invalid is noted, and counts as 0.

@@ -86,6 +86,17 @@ pub inline fn Race.prefetch(self, event: Size) {
   @nodes.prefetch(first + width / 2)
 }
 
+// Catches up with changes to any of the clocks.
+pub inline fn Race.update_all(edit self, clocks: [Clock]) {
+  for event, clock in clocks {
+    @nodes[@first_leaf + event] = key_of(event, clock, @event_mask)
+  }
+
+  for heat in reverse 1..@nodes.size / width {
+    @nodes[winner_of(heat)] = winner(@heat(heat), clocks, @event_mask)
+  }
+}
+
 // Catches up with a change to one event's clock.
 pub inline fn Race.update(edit self, event: Size, clocks: [Clock]) {
   mask = @event_mask

@@ -54,7 +54,7 @@ test "a race with several rounds follows its clocks" (seed: Int) {
     event = if rng.chance(0.3) { race.leader() else 0 } else { rng.below(size) }
     due = instant(rng.below(3), rng.below(3), rng.below(3)).after(F64(rng.below(4)))
     clocks[event] = due_at(if due.time.is_finite() and rng.chance(0.8) { some(due) } else { none })
-    race.update(event, clocks)
+    if rng.chance(0.1) { race.update_all(clocks) } else { race.update(event, clocks) }
     first = clocks.find_min_by(it => if it.rate > 0.0 {
       (it.due.time, it.due.rest)
     } else {

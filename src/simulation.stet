@@ -133,6 +133,8 @@ pub fn Simulation.history(
   var happenings = List<Happening>()
   ending = @run_to(until, limit, edit happenings) catch error { fail Stopped { error, happenings } }
 
+  // A study may keep thousands of these.
+  happenings.shrink_to_fit()
   History { happenings, ending }
 }
 
@@ -166,13 +168,25 @@ pub fn Simulation.snapshots(
   times: [F64],
   limit: Limit = Int.max_value(),
 ) -> List<Snapshot> fails Stopped {
-  var taken = List<Snapshot>()
+  if is_rising(times) { return @snapshots_in_order(times, limit) }
   order = List.filled_by(times.size, i => i).sorted_by(i => times[i])
-  @take_snapshots(order.map(i => times[i]), limit, edit taken) catch error {
-    fail Stopped { error, snapshots: taken }
+  rearranged(@snapshots_in_order(order.map(i => times[i]), limit), order)
+}
+
+fn is_rising(times: [F64]) -> Bool {
+  for i in 1..times.size {
+    if not times[i - 1] <= times[i] { return false }
   }
 
-  rearranged(taken, order)
+  true
+}
+
+fn Simulation.snapshots_in_order(edit self, times: [F64], limit: Limit) -> List<Snapshot>
+    fails Stopped {
+  var taken = List<Snapshot>()
+  taken.reserve_exact(times.size)
+  @take_snapshots(times, limit, edit taken) catch error { fail Stopped { error, snapshots: taken } }
+  taken
 }
 
 // Moves each snapshot to its place, without copying its counts.
