@@ -63,7 +63,7 @@ pub fn Blueprint.new() -> Blueprint { Blueprint {} }
 pub fn Blueprint.add_counter(edit self, name: Str, initial: Count) {
   _ = @counter_names.edit_value(names => names.add(name))
   @counters.push(Counter { initial, watchers: [] })
-  @miniature = miniature.of(self)
+  if @counters.size > miniature.max_counters { @miniature = none }
 }
 
 // `reads` has the counters that its formula reads.

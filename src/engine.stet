@@ -164,18 +164,28 @@ pub fn Engine.run<Source: RandomSource>(
   limit: Int,
   report: fn(Action, F64),
 ) -> Int fails RunError {
-  var steps = 0
-  loop {
+  var steps = 0, hurry_from = 0
+  while steps < limit and @clocks.invalid_rate is none {
     // Nearly always, one thing is plainly first. Anything else takes a closer look.
-    steps += @hurry(edit source, until, limit - steps, report)
-    if steps == limit or @clocks.invalid_rate is not none { return steps }
-    move = @next_move() else return steps
-    if move.due.time > until { return steps }
-    @make(move, edit source)
-    report(move.action, move.due.time)
-    steps += 1
+    move = @next_move() else break
+    if move.due.time > until { break }
+    if steps >= hurry_from and limit - steps >= short_stretch {
+      stretch = @hurry(edit source, until, limit - steps, report)
+      steps += stretch
+      hurry_from = steps + if stretch < short_stretch { 4 * short_stretch } else { 1 }
+    } else {
+      @make(move, edit source)
+      report(move.action, move.due.time)
+      steps += 1
+    }
   }
+
+  steps
 }
+
+// Hurrying for fewer steps than this doesn't pay for getting ready. If that happens, as it does
+// among many ties, the run takes single steps for a while.
+const short_stretch = 4
 
 inline fn Engine.hurry<Source: RandomSource>(
   edit self,

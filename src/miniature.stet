@@ -10,6 +10,7 @@ pub const max_events = 8
 
 // There's a slot for each counter, and a spare one at the end.
 pub const slots = 16
+pub const max_counters = slots - 1
 type Slot = u8 where it < slots
 
 // k * min(a, b), for a formula that has that form.
@@ -40,7 +41,7 @@ pub data Miniature {
 
 // Returns none if the model doesn't fit.
 pub fn of(model: Blueprint) -> Miniature? {
-  if model.counters.size >= slots or max(model.rules.size, model.effects.size) > max_events {
+  if model.counters.size > max_counters or max(model.rules.size, model.effects.size) > max_events {
     return none
   }
 

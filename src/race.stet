@@ -107,9 +107,10 @@ pub inline fn Race.update(edit self, event: Size, clocks: [Clock]) {
     node = winner_of(heat)
     holder = @nodes[node]
     if (key | mask) >= holder {
-      // If another event clearly still wins this heat, no later one can change either.
-      if holder != was and (holder | mask) < key { return }
+      // If another event still wins this heat, no later one can change either.
+      if holder != was and ((holder | mask) < key or is_ahead(holder, key, clocks, mask)) { return }
       key = winner(@heat(heat), clocks, mask)
+      if key == holder and (key & mask) != event { return }
     }
 
     was = holder
@@ -129,18 +130,14 @@ fn exact_winner(heat: [Key], clocks: [Clock], mask: Key) -> Key {
 
   var best = stopped
   for key in heat {
-    if key != stopped and (best == stopped or is_ahead(key & mask, best & mask, clocks)) {
-      best = key
-    }
+    if is_ahead(key, best, clocks, mask) { best = key }
   }
 
   best
 }
 
-fn is_ahead(a: Int, b: Int, clocks: [Clock]) -> Bool {
-  if a < b {
-    not clocks[b].due.is_before(clocks[a].due)
-  } else {
-    clocks[a].due.is_before(clocks[b].due)
-  }
+inline fn is_ahead(key: Key, other: Key, clocks: [Clock], mask: Key) -> Bool {
+  if key == stopped or other == stopped { return key != stopped }
+  (a, b) = (clocks[key & mask].due, clocks[other & mask].due)
+  a.is_before(b) or ((key & mask) < (other & mask) and not b.is_before(a))
 }

@@ -19,6 +19,9 @@ pub type Lookahead {
   numbers: [F64; batch] = [0.0; batch],
   works: [F64; batch] = [0.0; batch],
   next: Int where 0 <= it <= batch = batch,
+
+  // A run that only takes a few numbers would waste most of a batch, so its first are done singly.
+  singles_left: Size = 8,
 }
   tested claim every i in @next..batch { identical(@works[i], work_for(@numbers[i])) }
 
@@ -42,6 +45,11 @@ fn Lookahead.look_ahead<Source: RandomSource>(edit self, number: Uniform, source
   hint.no_inline()
 
   @next = batch
+  if @singles_left > 0 {
+    @singles_left -= 1
+    return work_for(number)
+  }
+
   if not source.preview_numbers(edit @numbers[1..]) { return work_for(number) }
   @numbers[0] = number
   fill_works(@numbers, edit @works)

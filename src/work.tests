@@ -34,11 +34,11 @@ Liar is RandomSource {
 
 test "a wrong preview changes nothing" {
   var ahead = Lookahead.new(), liar = Liar { rng: random.new(1), shown: each(0.5, 7.0, F64.nan()) }
-  expect_plain_work(edit ahead, edit liar, 5)
+  expect_plain_work(edit ahead, edit liar, 20)
 }
 
 test "one preview of a generator serves a whole batch" {
   var ahead = Lookahead.new(), rng = random.new(1)
-  expect_plain_work(edit ahead, edit rng, 20)
+  expect_plain_work(edit ahead, edit rng, 8 + 20)
   expect ahead.next == 20
 }
