@@ -39,6 +39,7 @@ pub type Agenda {
 }
   tested claim @other_time == first_time(@timetable, @overtakers)
   tested claim every it in @appointments() { it.due.is_rounded() }
+  tested claim every it in @overtakers.items() { it.booking.due.is_reachable() }
   tested claim is_heap(@overtakers.items(), comes_first)
   tested claim every i in 1..@timetable.size { @timetable[i - 1].0 >= @timetable[i].0 }
   tested claim @queue.get(@queue.size()) == end_marker
@@ -124,7 +125,7 @@ inline fn Agenda.is_overtaken(self) -> Bool {
 }
 
 pub inline fn Agenda.add(edit self, due: Instant, landing: Landing) {
-  proved require due.is_rounded()
+  require due.is_rounded()
 
   tested claim every when: Instant, what: Job {
     @bookings(when, what)

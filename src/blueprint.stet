@@ -42,8 +42,8 @@ pub type Blueprint {
 }
   // An event hears of every change to its inputs, and a delayed effect needs none.
   claim every event, rule in @rules { watches_inputs(@counters, event, rule.exchange.terms) }
-  tested claim @formulas.size == @rules.size
-  tested claim every event, rule in @rules {
+  claim @formulas.size == @rules.size
+  claim every event, rule in @rules {
     every term in rule.exchange.terms { @formulas[event].waits_for(term) }
   }
   claim every effect in @effects { effect.exchange.consumes_nothing() }
@@ -79,10 +79,7 @@ pub fn Blueprint.add_rule(
   proved require every effect in effects { effect.exchange.consumes_nothing() }
 
   watch(edit @counters, reads, @rules.size)
-  for term in exchange.terms {
-    if term.consumed > 0 { watch(edit @counters, [term.counter], @rules.size) }
-  }
-
+  watch_inputs(edit @counters, exchange.terms, @rules.size)
   @stack_size = max(@stack_size, rate.stack_size())
   @event_names.add(name)
   span = Span { start: @effects.size, end: @effects.size + effects.size }
@@ -99,6 +96,17 @@ pub fn Fixture.exchange(self, counts: [Count]) -> Exchange {
   claim result.is_covered_by(counts)
 
   Exchange { terms: @adjustments.map(it => it.term(counts[it.counter])) }
+}
+
+fn watch_inputs(edit counters: List<Counter>, terms: [Term], event: Size) {
+  claim keeps_watchers(old counters, counters) and watches_inputs(counters, event, terms)
+
+  for at, term in terms {
+    invariant keeps_watchers(old counters, counters)
+      and watches_inputs(counters, event, terms[..at])
+
+    if term.consumed > 0 { watch(edit counters, [term.counter], event) }
+  }
 }
 
 fn watch(edit counters: List<Counter>, watched: [Size], event: Size) {

@@ -30,8 +30,11 @@ pub inline fn Clock.set_rate(edit self, rate: F64, now: Instant) {
 }
 
 pub inline fn Clock.restart(edit self, work: F64, rate: F64, now: Instant) {
-  tested claim if now.is_reachable() { not @due.is_before(now) and @due.is_rounded() }
-  tested claim if now.is_reachable() and rate == 0.0 { @due.time == F64.infinity() }
+  tested claim if now.is_reachable() and rate >= 0.0 {
+    not @due.is_before(now) and @due.is_rounded()
+  }
+
+  claim if now.is_reachable() and rate == 0.0 { @due.time == F64.infinity() }
 
   // If the rate changed just as the event was due, rounding may have left the work below zero.
   due = if work > 0.0 {

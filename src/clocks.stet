@@ -69,7 +69,7 @@ pub inline fn Clocks.leader(self) -> Entry? {
   tested claim (result is none) == every event in 0..@size() { not @is_running(event) }
   tested claim if result is some(first) { @has_nothing_before(first.due) }
   tested claim if result is some(first) { @is_running(first.event) }
-  tested claim if result is some(first) {
+  claim if result is some(first) {
     every now: Instant {
       if @has_nothing_before(now) { not first.due.is_before(now) }
     }
@@ -89,9 +89,9 @@ pub simd fn Clocks.update(
   now: Instant,
   fired: Firing? = none,
 ) {
-  proved require now.is_reachable()
+  require now.is_reachable()
 
-  tested claim @size() == (old self).size() and @rate_updates == old @rate_updates + events.size
+  claim @size() == (old self).size() and @rate_updates == old @rate_updates + events.size
   tested claim if (old self).has_nothing_before(now) { @has_nothing_before(now) }
   tested claim every event in 0..@size() {
     if (old self).is_safe(model, counts, event) or any other in events { other == event } {

@@ -23,23 +23,25 @@ pub spec fn Exchange.consumes_nothing(self) -> Bool {
 }
 
 // The counts have changed by just what the exchange consumes and produces.
-pub spec fn Exchange.turns(self, before: [Count], after: [Count]) -> Bool {
+pub spec fn turns(terms: [Term], before: [Count], after: [Count]) -> Bool {
   after.size == before.size
-    and (every term in @terms {
+    and (every term in terms {
       term.counter < after.size
         and after[term.counter] == before[term.counter] - term.consumed + term.produced
     })
     and every counter in 0..after.size {
-      after[counter] == before[counter] or any term in @terms { term.counter == counter }
+      after[counter] == before[counter] or any term in terms { term.counter == counter }
     }
 }
 
 // The caller has to rule out missing inputs first. If a count would pass the largest Int, this
 // changes nothing, and returns that counter.
 pub inline fn Exchange.apply(self, edit counts: [Count]) -> Size? {
-  tested claim if result is none { @turns(old counts, counts) } else { counts == old counts }
+  claim if result is none { turns(@terms, old counts, counts) } else { counts == old counts }
 
   for at, term in @terms {
+    invariant turns(@terms[..at], old counts, counts)
+
     edit count = counts[term.counter]
     count = (count - term.consumed).checked_add(term.produced) else {
       undo(@terms[..at], edit counts)
@@ -50,11 +52,19 @@ pub inline fn Exchange.apply(self, edit counts: [Count]) -> Size? {
   none
 }
 
+spec fn is_sorted(terms: [Term]) -> Bool {
+  every i in 1..terms.size { terms[i - 1].counter < terms[i].counter }
+}
+
 // Takes back terms that have just been applied.
 pub fn undo(terms: [Term], edit counts: [Count]) {
+  claim if is_sorted(terms) { turns(terms, counts, old counts) }
+
   hint.no_inline()
 
-  for term in terms {
+  for at, term in terms {
+    invariant if is_sorted(terms) { turns(terms[..at], counts, old counts) }
+
     counts[term.counter] = counts[term.counter] - term.produced + term.consumed
   }
 }

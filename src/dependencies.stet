@@ -3,7 +3,7 @@
 // A run only works that out for the exchanges that it meets, and then remembers it.
 
 import hint
-import ./blueprint { Blueprint, Span, is_watched }
+import ./blueprint { Blueprint, Span }
 import ./counts { Term }
 
 // Long lists aren't kept. If every event changed a counter that every event reads, they would take
@@ -27,13 +27,6 @@ pub fn Dependencies.new(model: Blueprint) -> Dependencies {
   Dependencies {
     spans: List.filled(model.rules.size + model.effects.size, Span { start: 0, end: 0 }),
     is_listed: List.filled(model.rules.size, false),
-  }
-}
-
-// One of the terms changes a counter that the event watches.
-pub spec fn is_affected(model: Blueprint, terms: [Term], event: Int) -> Bool {
-  any term in terms {
-    term.consumed != term.produced and is_watched(model.counters, term.counter, event)
   }
 }
 

@@ -8,7 +8,7 @@ import hint
 import ./agenda { Agenda, Appointment, Booking, Job, Landing }
 import ./blueprint { Blueprint, Effect, Fixture, Span }
 import ./clocks { Clocks, Entry, Firing }
-import ./counts { Count, Exchange, undo }
+import ./counts { Count, Exchange, turns, undo }
 import ./dependencies { Dependencies }
 import ./instant { Instant, earlier, end_of_time }
 import ./prefetch { Prefetcher }
@@ -69,7 +69,7 @@ pub fn Engine.new<Source: RandomSource>(
   take model: Frozen<Blueprint>,
   edit source: Source,
 ) -> Engine fails RunError {
-  tested claim if succeeds {
+  claim if succeeds {
     result.now.time == 0.0 and identical(result.model, old model)
   }
 
@@ -113,7 +113,7 @@ pub fn Engine.is_finished(self) -> Bool {
 // When the next thing will happen, provided that the rates are valid.
 pub fn Engine.next_due(self) -> Instant {
   tested claim @has_nothing_before(result) and not result.is_before(@now)
-  tested claim if @is_finished() { result == end_of_time }
+  claim if @is_finished() { result == end_of_time }
 
   @next_move()?.due else end_of_time
 }
@@ -135,13 +135,10 @@ pub fn Engine.check_rates(self) fails RunError {
 // Makes the next thing happen. A call that fails leaves the engine as it was.
 pub fn Engine.advance<Source: RandomSource>(edit self, edit source: Source) -> Action
     fails RunError {
-  tested claim if fails {
-    identical(self, old self)
-  } else {
-    identical(@now, (old self).next_due())
-  }
+  claim if fails { identical(self, old self) } else { identical(@now, (old self).next_due()) }
 
-  tested claim identical(@model, old @model)
+  claim identical(@model, old @model)
+  claim if succeeds { @has_counts_after(result, old @counts) }
   tested claim if succeeds {
     match result {
       :fire(event) => @follows_firing(old self, event)
@@ -260,16 +257,6 @@ inline fn Engine.fire<Source: RandomSource>(
   due: Instant,
   edit source: Source,
 ) fails RunError {
-  proved require @clocks.is_running(event) and @has_nothing_before(due)
-
-  tested claim if fails {
-    identical(self, old self)
-  } else {
-    identical(@now, due) and @follows_firing(old self, event)
-  }
-
-  tested claim identical(@model, old @model)
-
   rule = @model.rules[event]
   apply(rule.exchange, edit @counts, @model.value)
   number = draw(edit source) catch error {
@@ -294,17 +281,6 @@ inline fn Engine.fire<Source: RandomSource>(
 
 // Does the agenda's first job.
 fn Engine.perform(edit self, job: Job, due: Instant) fails RunError {
-  proved require @agenda.first() is some(first) and first.is_for(due, job)
-  proved require @has_nothing_before(due)
-
-  tested claim if fails {
-    identical(self, old self)
-  } else {
-    identical(@now, due) and @follows_job(old self, job)
-  }
-
-  tested claim identical(@model, old @model)
-
   match job {
     :land(landing) => @land(landing.effect, due)
     :interrupt(fixture) => @interrupt(fixture, due)
@@ -339,31 +315,34 @@ inline fn draw<Source: RandomSource>(edit source: Source) -> Uniform fails RunEr
   Uniform.of(number) else fail :invalid_random_number(number)
 }
 
-// The event had its inputs, and its exchange is all that changed the counts. Each of its delayed
-// effects was booked once, and the agenda is otherwise as it was.
-pub spec fn Engine.follows_firing(self, before: Engine, event: Size) -> Bool {
-  rule = @model.rules.get(event) else return false
-  rule.exchange.is_covered_by(before.counts)
-    and rule.exchange.turns(before.counts, @counts)
-    and every due: Instant, job: Job {
-      @agenda.bookings(due, job)
-        == before.agenda.bookings(due, job)
-          + Int(is_landing(@model.effects, rule.effects, @now, due, job))
-    }
+// A firing or a landing has changed the counts by just what its exchange consumes and produces.
+pub spec fn Engine.has_counts_after(self, action: Action, before: [Count]) -> Bool {
+  match action {
+    :fire(event) =>
+      @model.rules.get(event) is some(rule) and turns(rule.exchange.terms, before, @counts)
+    :perform(:land(landing)) => @model.effects.get(landing.effect) is some(effect)
+      and turns(effect.exchange.terms, before, @counts)
+    :perform(:interrupt(_)) => true
+  }
 }
 
-// The job was booked for this very instant, and that one booking is all that's gone. If it's a
-// landing, the counts have gained just what its effect produces.
+// The event had its inputs. Each of its delayed effects was booked once, and the agenda is
+// otherwise as it was.
+pub spec fn Engine.follows_firing(self, before: Engine, event: Size) -> Bool {
+  rule = @model.rules.get(event) else return false
+  rule.exchange.is_covered_by(before.counts) and every due: Instant, job: Job {
+    @agenda.bookings(due, job)
+      == before.agenda.bookings(due, job)
+        + Int(is_landing(@model.effects, rule.effects, @now, due, job))
+  }
+}
+
+// The job was booked for this very instant, and that one booking is all that's gone.
 pub spec fn Engine.follows_job(self, before: Engine, job: Job) -> Bool {
-  (every due: Instant, other: Job {
+  every due: Instant, other: Job {
     @agenda.bookings(due, other)
       == before.agenda.bookings(due, other) - Int(identical(due, @now) and identical(other, job))
-  })
-    and match job {
-      :land(landing) => @model.effects.get(landing.effect) is some(effect)
-        and effect.exchange.turns(before.counts, @counts)
-      :interrupt(_) => true
-    }
+  }
 }
 
 // The job is the landing of one of the effects of an event that has fired, and is due after its

@@ -59,13 +59,15 @@ pub type Comparison = at_most | at_least | less | greater | equal | unequal
 
 // The formula that runs a program, for an event with these terms.
 pub fn of(program: [Instruction], terms: [Term]) -> Formula {
-  tested claim every term in terms { result.waits_for(term) }
+  claim every term in terms { result.waits_for(term) }
 
   if usual_law(program) is some(law) and terms.all(term => law.allows_for(term)) { return law }
 
   var whole = List<Instruction>()
   whole.reserve_exact(terms.sum(term => min(term.consumed, 2)) + program.size)
-  for term in terms {
+  for at, term in terms {
+    invariant every done in terms[..at] { checks_input(whole, done) }
+
     if term.consumed == 1 { whole.push(:needs_one(term.counter)) }
     if term.consumed > 1 { whole.extend([:input(term.counter), :needs(term.consumed)]) }
   }
@@ -76,7 +78,10 @@ pub fn of(program: [Instruction], terms: [Term]) -> Formula {
 
 // The value is sure to be 0 while the term's input is missing.
 pub spec fn Formula.waits_for(self, term: Term) -> Bool {
-  :program(program) = self else return @allows_for(term)
+  if self is :program(program) { checks_input(program, term) } else { @allows_for(term) }
+}
+
+spec fn checks_input(program: [Instruction], term: Term) -> Bool {
   term.consumed == 0 or any at, instruction in program {
     (term.consumed == 1 and instruction is :needs_one(a) and a == term.counter)
       or (instruction is :input(b)

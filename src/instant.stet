@@ -7,17 +7,18 @@
 // A time or a length of time, in the model's own unit. It's never NaN.
 pub type Time = F64 where it >= 0.0
 
-// `time` is the nearest float, which is what users see. `rest` is what that rounded away, and means
-// nothing if the time is infinite.
+// `time` is the nearest float, which is what users see. `rest` is what that rounded away.
 pub data Instant { time: F64, rest: F64 = 0.0 }
 
-// The time is the float that's nearest to the whole.
-pub spec fn Instant.is_rounded(self) -> Bool {
-  @time >= 0.0 and (@time == F64.infinity() or @time + @rest == @time)
+// A run can be at this instant, and so can ask for one after it.
+pub inline fn Instant.is_reachable(self) -> Bool {
+  0.0 <= @time < F64.infinity() and @time + @rest == @time
 }
 
-// A run can be at this instant, and so can ask for one after it.
-pub spec fn Instant.is_reachable(self) -> Bool { @time.is_finite() and @is_rounded() }
+// Something can be due at this instant. Infinite times all tie, since their rest is 0 or NaN.
+pub inline fn Instant.is_rounded(self) -> Bool {
+  @is_reachable() or (@time == F64.infinity() and not @rest.abs() > 0.0)
+}
 
 pub const end_of_time = Instant { time: F64.infinity() }
 

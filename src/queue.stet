@@ -7,7 +7,7 @@ import hint
 
 // It's a ring whose size is a power of two. The slot at `tail` always holds the marker.
 pub type Queue<T: Plain> { slots: List<T>, head: Size = 0, tail: Size = 0 }
-  tested claim @slots.size.is_power_of_two() and @head < @slots.size and @tail < @slots.size
+  claim @slots.size.is_power_of_two() and @head < @slots.size and @tail < @slots.size
 
 pub fn Queue.new(marker: T) -> Queue<T> { Queue { slots: List.filled(16, marker) } }
 

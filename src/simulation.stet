@@ -67,6 +67,7 @@ pub type Simulation<Source: RandomSource> {
 }
   // The run never passes over something that's due, and never goes back.
   tested claim @engine.now.time <= @now <= @engine.next_due().time
+  claim @now >= 0.0
   claim every pub method { @now >= old @now }
 
 // Takes one random number for each event, in the order they were added. After that, each firing
@@ -94,16 +95,16 @@ pub fn Simulation.step(edit self, until: F64 = F64.infinity()) -> Step fails Run
   spec was_due = not (old @engine).is_finished() and (old @engine).next_due().time <= until
   spec is_valid = until >= old @now and (old @engine).clocks.invalid_rate is none
 
-  tested claim if not is_valid { fails } else { succeeds or was_due }
-  tested claim if fails { identical(@engine, old @engine) and @now == old @now }
-  tested claim if succeeds { (result is :nothing_left) == (old @engine).is_finished() }
-  tested claim if succeeds { (result is :happened(_)) == was_due }
-  tested claim if succeeds and result is :happened(happening) {
+  claim if not is_valid { fails } else { succeeds or was_due }
+  claim if fails { identical(@engine, old @engine) and @now == old @now }
+  claim if succeeds { (result is :nothing_left) == (old @engine).is_finished() }
+  claim if succeeds { (result is :happened(_)) == was_due }
+  claim if succeeds and result is :happened(happening) {
     happening.time == @now and @now == (old @engine).next_due().time
   }
 
   // A pause changes nothing that the rest of the run depends on.
-  tested claim if not was_due {
+  claim if not was_due {
     identical(@engine, old @engine) and identical(@source, old @source)
   }
 
@@ -126,7 +127,7 @@ pub fn Simulation.history(
     is_in_order(old @now, result.happenings, @now) and @now <= until
   }
 
-  tested claim if succeeds and result.ending != :reached_limit {
+  claim if succeeds and result.ending != :reached_limit {
     (result.ending == :nothing_left) == @engine.is_finished()
   }
 
@@ -144,8 +145,6 @@ fn Simulation.run_to(
   limit: Limit,
   edit happenings: List<Happening>,
 ) -> Ending fails RunError {
-  proved require happenings.is_empty()
-
   model = copy @engine.model
   _ = @run(until, limit, (action, time) => happenings.push(describe(model.value, action, time)))
   if @is_due_by(until) { return :reached_limit }
@@ -201,12 +200,14 @@ fn rearranged(take snapshots: List<Snapshot>, places: [Int]) -> List<Snapshot> {
 
 fn Simulation.take_snapshots(edit self, times: [F64], limit: Limit, edit taken: List<Snapshot>)
     fails RunError {
-  tested claim @now >= old @now
+  claim @now >= old @now
 
   for time in times { @check_time(time) }
 
   var steps = 0
   for time in times {
+    invariant @now >= old @now
+
     steps += @run(time, limit - steps, (_, _) => {})
     @engine.check_rates()
     if steps == limit and @is_due_by(time) { fail :reached_limit(limit) }
@@ -232,27 +233,34 @@ fn Simulation.is_due_by(self, time: F64) -> Bool fails RunError {
 
 fn Simulation.advance(edit self) -> Action fails RunError {
   action = @engine.advance(edit @source)
-  @now = @engine.now.time
+  @now = not_before(@now, @engine.now.time)
   action
 }
 
 // Makes things happen until one isn't due, a rate is invalid or the limit is reached.
 fn Simulation.run(edit self, until: F64, limit: Int, report: fn(Action, F64)) -> Int
     fails RunError {
+  claim @now >= old @now
+
   @check_time(until)
   steps = @engine.run(edit @source, until, limit, report) catch error {
-    @now = max(@now, @engine.now.time)
+    if @engine.now.time > @now { @now = @engine.now.time }
     fail error
   }
 
-  if steps > 0 { @now = @engine.now.time }
+  if steps > 0 { @now = not_before(@now, @engine.now.time) }
   steps
 }
 
 fn Simulation.pause_at(edit self, time: F64) {
-  proved require @now <= time <= @engine.next_due().time
+  if time.is_finite() { @now = not_before(@now, time) }
+}
 
-  if time.is_finite() { @now = time }
+// Returns the time that a run has moved to. Only a bug in the engine could make that earlier.
+inline fn not_before(was: F64, time: F64) -> F64 {
+  require time >= was
+
+  time
 }
 
 // Puts names to an action.

@@ -23,7 +23,7 @@ pub type Lookahead {
   // A run that only takes a few numbers would waste most of a batch, so its first are done singly.
   singles_left: Size = 8,
 }
-  tested claim every i in @next..batch { identical(@works[i], work_for(@numbers[i])) }
+  claim every i in @next..batch { identical(@works[i], work_for(@numbers[i])) }
 
 pub fn Lookahead.new() -> Lookahead { Lookahead {} }
 
