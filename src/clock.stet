@@ -30,7 +30,7 @@ pub inline fn Clock.set_rate(edit self, rate: F64, now: Instant) {
 }
 
 pub inline fn Clock.restart(edit self, work: F64, rate: F64, now: Instant) {
-  tested claim if now.is_reachable() and rate >= 0.0 {
+  tested claim if now.is_reachable() and Rate.of(rate) is not none {
     not @due.is_before(now) and @due.is_rounded()
   }
 
