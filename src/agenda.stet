@@ -4,7 +4,6 @@
 // are if all delays are equal, so those wait in a plain queue. Only one that overtakes an earlier
 // booking needs a heap.
 
-import hint
 import ./blueprint { Fixture }
 import ./instant { Instant, Time, earlier, end_of_time }
 import ./queue { Queue }
@@ -143,8 +142,6 @@ pub inline fn Agenda.add(edit self, due: Instant, landing: Landing) {
 }
 
 fn Agenda.overtake(edit self, booking: Booking) {
-  hint.no_inline()
-
   @overtakers.push(Overtaker { booking, ticket: @next_ticket }, comes_first)
   @next_ticket += 1
   @other_time = earlier(@other_time, booking.due.time)

@@ -1,6 +1,5 @@
 // The clocks of all the events, kept in step with the counts.
 
-import hint
 import ./blueprint { Blueprint }
 import ./clock { Clock, Rate }
 import ./counts { Count }
@@ -99,8 +98,6 @@ pub simd fn Clocks.update(
     }
   }
 
-  hint.no_inline()
-
   @rate_updates += events.size
   var is_restarted = false
   for event in events {
@@ -144,7 +141,6 @@ pub inline fn Clocks.rate(edit self, model: Blueprint, counts: [Count], event: S
   value = model.formulas[event].evaluate(counts, edit @stack)
   if Rate.of(value) is not none { return value }
 
-  hint.cold_path()
   if @invalid_rate is none { @invalid_rate = InvalidRate { event, value } }
   0.0
 }

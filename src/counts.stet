@@ -1,7 +1,5 @@
 // The one way that counts change: an exchange, which consumes and produces all at once.
 
-import hint
-
 pub type Count = Int where it >= 0
 
 // What an exchange does to the counter at one position.
@@ -59,8 +57,6 @@ spec fn is_sorted(terms: [Term]) -> Bool {
 // Takes back terms that have just been applied.
 pub fn undo(terms: [Term], edit counts: [Count]) {
   claim if is_sorted(terms) { turns(terms, counts, old counts) }
-
-  hint.no_inline()
 
   for at, term in terms {
     invariant if is_sorted(terms) { turns(terms[..at], counts, old counts) }

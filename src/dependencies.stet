@@ -2,7 +2,6 @@
 //
 // A run only works that out for the exchanges that it meets, and then remembers it.
 
-import hint
 import ./blueprint { Blueprint, Span }
 import ./counts { Term }
 
@@ -48,8 +47,6 @@ pub inline fn Dependencies.known(self, at: Size) -> [Size] {
 }
 
 fn Dependencies.learn(edit self, model: Blueprint, at: Size, terms: [Term]) -> Span {
-  hint.no_inline()
-
   span = @search(model, terms)
   if span.end - span.start <= longest_kept {
     @spans[at] = span

@@ -4,7 +4,6 @@
 
 part sprint
 
-import hint
 import ./agenda { Agenda, Appointment, Booking, Job, Landing }
 import ./blueprint { Blueprint, Effect, Fixture, Span }
 import ./clocks { Clocks, Entry, Firing }
@@ -241,8 +240,6 @@ simd fn Engine.stride<Source: RandomSource>(
 }
 
 fn Engine.make<Source: RandomSource>(edit self, move: Move, edit source: Source) fails RunError {
-  hint.no_inline()
-
   if not move.due.time.is_finite() { fail :time_overflow }
 
   match move.action {

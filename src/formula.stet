@@ -2,7 +2,6 @@
 //
 // Nothing here regroups a sum or a product, so each value is rounded just as its text says.
 
-import hint
 import ./counts { Count, Term }
 
 // Multiplying this by two counts can't overflow.
@@ -256,8 +255,6 @@ inline fn pop(stack: [F64], edit depth: Int) -> F64 {
 }
 
 fn Unary.apply(self, x: F64) -> F64 {
-  hint.no_inline()  // Inlined, the constants of exp and ln would slow every other instruction.
-
   match self {
     :negate => -x
     :abs => x.abs()
@@ -270,8 +267,6 @@ fn Unary.apply(self, x: F64) -> F64 {
 
 // A NaN always gets through, so that a mistake such as 0 / 0 can't turn into a plausible rate.
 fn Binary.apply(self, a: F64, b: F64) -> F64 {
-  hint.no_inline()
-
   match self {
     :add => a + b
     :subtract => a - b

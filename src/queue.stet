@@ -3,8 +3,6 @@
 // So nothing has to ask whether it's empty. In a small system that's a toss-up, and a processor
 // loses a third of a step each time that it guesses wrong.
 
-import hint
-
 // It's a ring whose size is a power of two. The slot at `tail` always holds the marker.
 pub type Queue<T: Plain> { slots: List<T>, head: Size = 0, tail: Size = 0 }
   claim @slots.size.is_power_of_two() and @head < @slots.size and @tail < @slots.size
@@ -35,8 +33,6 @@ pub inline fn Queue.add(edit self, item: T) {
 
 // Doubles a full ring, and moves the part that had wrapped to the new half.
 fn Queue.grow(edit self) {
-  hint.no_inline()
-
   size = @slots.size
   @slots.grow_by(size, @slots[@tail])
   if @tail < @head {

@@ -6,7 +6,6 @@
 // wins, unless another is so close that the bits they kept are equal. Only then are the clocks
 // looked at.
 
-import hint
 import ./clock { Clock }
 
 type Key = Int
@@ -126,8 +125,6 @@ inline fn winner(heat: [Key], clocks: [Clock], mask: Key) -> Key {
 }
 
 fn exact_winner(heat: [Key], clocks: [Clock], mask: Key) -> Key {
-  hint.no_inline()
-
   var best = stopped
   for key in heat {
     if is_ahead(key, best, clocks, mask) { best = key }

@@ -171,8 +171,6 @@ inline fn Engine.sprint_rate<n>(edit self, state: Sprint<n>, event: Size, reach:
 }
 
 fn Engine.checked_rate(edit self, counts: [Count], event: Size, reach: Reach) -> F64 {
-  hint.no_inline()
-
   if @clocks.try_rate(@model.value, counts, event) is some(rate) { return rate }
 
   // Several rates may be invalid. The one to report is the first that `advance` would come to.

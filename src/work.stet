@@ -4,7 +4,6 @@
 // number before it needs it. So it works from a preview of the source's numbers, and only uses an
 // answer if the number that it then takes is the one that it was shown.
 
-import hint
 import ./random_source { RandomSource }
 
 pub type Uniform = F64 where 0.0 <= it < 1.0
@@ -42,8 +41,6 @@ pub inline fn Lookahead.work<Source: RandomSource>(
 }
 
 fn Lookahead.look_ahead<Source: RandomSource>(edit self, number: Uniform, source: Source) -> F64 {
-  hint.no_inline()
-
   @next = batch
   if @singles_left > 0 {
     @singles_left -= 1
