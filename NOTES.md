@@ -28,6 +28,7 @@
   invalid, except in the branch that an `if` doesn't choose.
 - Rates are checked at the start and after every happening, even between two at the same time. The
   happening that makes one invalid is still reported, and every step after it fails.
+- A run doesn't see what's added to its model after it has started.
 - A run that has no random numbers left can carry on once it's given more.
 - Snapshot times can be in any order and can repeat. Infinity means the state once nothing is left.
 - A run that's asked to reach a finite time moves `now` there, even if nothing is left to happen.

@@ -97,33 +97,51 @@ were booked, and then to events in the order they were added.
 run out, a count or the time overflows, or it's asked for a time that has passed. `history` and
 `snapshots` wrap that in a `Stopped`, with what they had gathered.
 
-**Speed.** A step costs about log(events) for each event that reads or consumes a counter that it
-changed. On rings of queues (test/scale.stet), a step took about 0.13 µs with 10 events, 0.24 µs with
-1,000, and 1.2 µs with a million, which needed 750 MB.
+**Speed.** A step costs at most about log(events) for each event that reads or consumes a counter that
+it changed. Runs share their model, so declare it once for a whole study. `history` and `snapshots` are
+quicker than a loop of `step`, and most of all for a model with up to 8 events, 8 delayed effects and 15
+counters. Your own `RandomSource` can speed a run up by providing `preview_numbers`.
+
+| Load | Time | Memory |
+|-|-|-|
+| 10,000 herds with 30,000 events, for 100 daily snapshots (bench/studies.stet) | 0.25 s | 40 MB |
+| 100,000 runs of a machine shop for 720 hours, with all results kept (the same file) | 4.2 s | 850 MB |
+| A step in a ring of queues, with 10, 1,000 and 100,000 events (test/scale.stet) | 0.12, 0.17, 0.75 µs | |
+
+Most of that memory holds the results.
 
 ## What's proved
 
 These hold for any model and any random numbers, in calls that don't panic.
 
-- An event only fires when it has its inputs, and no count is ever negative. A firing or a landing
-  changes the counts by just the amounts that the model holds for it. Turning your declarations into
-  those amounts is only tested, and so is what an interruption does to the counts.
-- Time never runs backward, and a history is in order of time.
-- Each firing books each of its delayed effects once, and each interruption is booked once at the
-  start. A booking is only removed by being carried out, at the time it was booked for, and the run
-  never passes over one. Adding the delay to the time is only tested.
+- When a `step` fires an event or lands an effect, it changes the counts by just the amounts that the
+  model holds for it. Turning your declarations into those amounts is only tested, and so is what an
+  interruption does to the counts.
 - A `step` that pauses changes nothing but `now`, and takes no random number. A `step` that fails
   leaves the counts, the clocks and the bookings as they were.
-- A `step` says that nothing is left exactly when no clock is running, nothing is booked and no rate
-  is invalid.
+- A `step` that succeeds makes something happen exactly when the next thing is due by `until`, and
+  then moves `now` to that time. Finding which thing is next is only tested.
+- A `step` or a `history` says that nothing is left exactly when `is_finished()` does, unless the
+  history was cut off by its limit. That `is_finished()` is right is only tested.
+
+Two rules are checked as the program runs, where a bug would panic: no count is ever negative, and no
+call moves `now` backward. So are internal indexes, the arithmetic on counts, and the rounding of the
+times that delayed effects are booked for.
 
 ## What's only tested
 
-- That formulas give the right values, and that each clock runs at its formula's present rate. Generated
-  systems are compared with a plain simulator, and long runs with results from probability theory.
-- That `snapshots` gives the right counts, and leaves the history the same down to the last bit.
-- That a step updates only the rates that it affects, the order of ties, the names in a history, and
-  that something which is due fails to happen only for the reasons above.
+Generated systems are compared with two plain simulators, one of which has to agree down to the last
+bit, and long runs with results from probability theory. The first four of these are also stated in the
+code, as `tested claim`s.
 
-Internal indexes, the arithmetic on counts and the rounding of times are also checked at run time,
-where a bug would panic.
+- That an event only fires when it has its inputs.
+- That the run never passes over something that's due, and that a history is in order of time.
+- That each firing books each of its delayed effects once, that each interruption is booked once, and
+  that a booking is only removed by being carried out, at its time.
+- That a run is finished exactly when no clock is running, nothing is booked and no rate is invalid.
+- That `history` and `snapshots`, which have loops of their own, do just what single steps would. That
+  `snapshots` gives the right counts, and leaves the history the same down to the last bit.
+- That formulas give the right values, and that each clock runs at its formula's present rate.
+- That a step updates only the rates that it affects, the order of ties, the names in a history, that a
+  preview of the random numbers changes nothing, and that something which is due fails to happen only
+  for the reasons above.
