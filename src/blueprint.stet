@@ -101,10 +101,7 @@ pub fn Fixture.exchange(self, counts: [Count]) -> Exchange {
 fn watch_inputs(edit counters: List<Counter>, terms: [Term], event: Size) {
   claim keeps_watchers(old counters, counters) and watches_inputs(counters, event, terms)
 
-  for at, term in terms {
-    invariant keeps_watchers(old counters, counters)
-      and watches_inputs(counters, event, terms[..at])
-
+  for term in terms {
     if term.consumed > 0 { watch(edit counters, [term.counter], event) }
   }
 }

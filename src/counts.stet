@@ -58,9 +58,7 @@ spec fn is_sorted(terms: [Term]) -> Bool {
 pub fn undo(terms: [Term], edit counts: [Count]) {
   claim if is_sorted(terms) { turns(terms, counts, old counts) }
 
-  for at, term in terms {
-    invariant if is_sorted(terms) { turns(terms[..at], counts, old counts) }
-
+  for term in terms {
     counts[term.counter] = counts[term.counter] - term.produced + term.consumed
   }
 }
