@@ -9,6 +9,8 @@ import ./instant { Instant, end_of_time }
 
 pub type Rate = F64 where it >= 0.0 and it.is_finite()
 
+pub spec fn is_rate(value: F64) -> Bool { value >= 0.0 and value.is_finite() }
+
 pub type Clock {
   pub readonly rate: F64,
 
@@ -19,6 +21,9 @@ pub type Clock {
   // When the event will fire, if its rate stays as it is.
   pub readonly due: Instant,
 }
+  claim is_rate(@rate) and @due.is_comparable()
+  // A stopped clock is never due.
+  claim @rate > 0.0 or @due.time == F64.infinity()
 
 // A clock starts at time 0, and is stopped until it's given a rate.
 pub fn Clock.new(work: F64) -> Clock {
@@ -26,15 +31,16 @@ pub fn Clock.new(work: F64) -> Clock {
 }
 
 pub inline fn Clock.set_rate(edit self, rate: F64, now: Instant) {
+  proved require now.is_rounded() and is_rate(rate)
+
   @restart(@work - @rate * now.since(@since), rate, now)
 }
 
 pub inline fn Clock.restart(edit self, work: F64, rate: F64, now: Instant) {
-  tested claim if now.is_reachable() and Rate.of(rate) is not none {
-    not @due.is_before(now) and @due.is_rounded()
-  }
+  proved require (now.is_reachable() or (now.is_rounded() and not work > 0.0)) and is_rate(rate)
 
-  claim if now.is_reachable() and rate == 0.0 { @due.time == F64.infinity() }
+  claim not @due.is_before(now)
+  tested claim @due.is_rounded()
 
   // If the rate changed just as the event was due, rounding may have left the work below zero.
   due = if work > 0.0 {

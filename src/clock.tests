@@ -2,6 +2,8 @@ import ./instant { Time }
 import ./work { Uniform, work_for }
 
 fn started(random_number: Uniform, rate: Rate, now: Instant) -> Clock {
+  require now.is_reachable()
+
   var clock = Clock.new(9.0)
   clock.restart(work_for(random_number), rate, now)
   clock

@@ -20,6 +20,11 @@ pub inline fn Instant.is_rounded(self) -> Bool {
   @is_reachable() or (@time == F64.infinity() and not @rest.abs() > 0.0)
 }
 
+// `is_before` puts such instants in a proper order. All rounded ones are among them.
+pub spec fn Instant.is_comparable(self) -> Bool {
+  @time >= 0.0 and if @time == F64.infinity() { not @rest.abs() > 0.0 } else { not @rest.is_nan() }
+}
+
 pub const end_of_time = Instant { time: F64.infinity() }
 
 pub fn Instant.is_before(self, other: Instant) -> Bool {
@@ -32,9 +37,10 @@ pub fn Instant.is_before(self, other: Instant) -> Bool {
 // The time is infinite if the sum is too large for a float. That takes no branch, since a clock's
 // wait is infinite whenever it's stopped, which is hard to predict.
 pub inline fn Instant.after(self, wait: F64) -> Instant {
-  tested claim if @is_reachable() and wait >= 0.0 {
-    result.is_rounded() and not result.is_before(self)
-  }
+  claim if @is_reachable() and wait >= 0.0 { result.is_comparable() and not result.is_before(self) }
+
+  // The prover can't follow an exact rounding, so a run checks this of each instant it moves to.
+  tested claim if @is_reachable() and wait >= 0.0 { result.is_rounded() }
 
   step = @rest + wait
   time = @time + step

@@ -3,6 +3,8 @@ import ./instant { Instant }
 
 // A clock with no work left is due at once, unless it's stopped.
 fn due_at(due: Instant?) -> Clock {
+  require due is not some(now) or now.is_rounded()
+
   var clock = Clock.new(0.0)
   if due is some(now) { clock.set_rate(1.0, now) }
   clock
