@@ -25,8 +25,7 @@ pub type Clocks {
   pub readonly rate_updates: Int = 0,
   stack: List<F64>,
 }
-  tested claim @race.follows(@clocks)
-  tested claim every clock in @clocks { clock.rate > 0.0 or clock.due.time == F64.infinity() }
+  claim identical(@race.seen, @clocks)
   tested claim every clock in @clocks { clock.due.is_rounded() }
 
 pub spec fn Clocks.size(self) -> Int { @clocks.size }
@@ -53,11 +52,8 @@ pub fn Clocks.new(model: Blueprint, counts: [Count], works: [F64]) -> Clocks {
     and result.has_nothing_before(Instant { time: 0.0 })
   tested claim every event in 0..result.size() { result.is_safe(model, counts, event) }
 
-  var all = Clocks {
-    clocks: works.map(work => Clock.new(work)),
-    race: Race.new(works.size),
-    stack: List.filled(model.stack_size, 0.0),
-  }
+  clocks = works.map(work => Clock.new(work))
+  var all = Clocks { race: Race.new(clocks), clocks, stack: List.filled(model.stack_size, 0.0) }
 
   all.update(model, counts, List.filled_by(works.size, event => Size(event)), Instant { time: 0.0 })
   all

@@ -6,6 +6,8 @@
 // wins, unless another is so close that the bits they kept are equal. Only then are the clocks
 // looked at.
 
+part proofs/race
+
 import ./clock { Clock }
 
 type Key = Int
@@ -22,52 +24,107 @@ const root = width - 1
 
 inline fn winner_of(heat: Size) -> Size { heat + root - 1 }
 
-pub type Race { nodes: List<Key>, first_leaf: Size, event_mask: Key }
+pub type Race {
+  nodes: List<Key>,
+  first_leaf: Size,
+  event_mask: Key,
 
-// The race has been told of every change to these clocks.
-pub spec fn Race.follows(self, clocks: [Clock]) -> Bool {
-  @nodes.size == width * heats_for(clocks.size)
-    and @first_leaf == winner_of(@nodes.size / width)
-    and @event_mask == mask_for(clocks.size)
-    and (every node in @first_leaf..@nodes.size {
-      event = node - @first_leaf
-      @nodes[node]
-        == if event < clocks.size { key_of(event, clocks[event], @event_mask) } else { stopped }
-    })
-    and every heat in 1..@nodes.size / width {
-      @nodes[winner_of(heat)] == exact_winner(@heat(heat), clocks, @event_mask)
-    }
+  // The clocks as they were when it last caught up with them.
+  pub readonly seen: ProofOnly<List<Clock>>,
+}
+  claim @first_leaf >= root and @nodes.size == width * (@first_leaf - root + 1)
+  claim @first_leaf + @seen.size <= @nodes.size and is_mask(@event_mask, @seen.size)
+  claim every node in root..@nodes.size {
+    belongs_at(@nodes[node], node, @seen, @first_leaf, @event_mask)
+  }
+
+// One event is due before the other, or they tie and it was declared first.
+pub spec fn goes_before(clocks: [Clock], event: Int, other: Int) -> Bool {
+  0 <= event < clocks.size
+    and 0 <= other < clocks.size
+    and (clocks[event].due.is_before(clocks[other].due)
+      or (event < other and not clocks[other].due.is_before(clocks[event].due)))
+}
+
+// The event's clock is running, and none that's running goes before it.
+pub spec fn is_leader(clocks: [Clock], event: Int) -> Bool {
+  0 <= event < clocks.size and clocks[event].rate > 0.0 and every other in 0..clocks.size {
+    not (clocks[other].rate > 0.0 and goes_before(clocks, other, event))
+  }
+}
+
+pub spec fn differ_only_at(before: [Clock], after: [Clock], event: Int) -> Bool {
+  before.size == after.size
+    and every other in 0..after.size { other == event or identical(before[other], after[other]) }
 }
 
 // At first, all of the clocks are stopped.
-pub fn Race.new(events: Size) -> Race {
-  heats = heats_for(events)
+pub fn Race.new(clocks: [Clock]) -> Race {
+  proved require every clock in clocks { clock.rate == 0.0 }
+
+  claim identical(result.seen, clocks)
+
+  heats = heats_for(clocks.size)
+  (first_leaf, event_mask) = (winner_of(heats), mask_for(clocks.size))
+  prove every node in root..width * heats {
+    belongs_at(stopped, node, clocks, first_leaf, event_mask)
+  } by {
+    unfold belongs_at(stopped, node, clocks, first_leaf, event_mask)
+  }
+
   Race {
     nodes: List.filled(width * heats, stopped),
-    first_leaf: winner_of(heats),
-    event_mask: mask_for(events),
+    first_leaf,
+    event_mask,
+    seen: proof_only(clocks),
   }
 }
 
 // Each heat after heat 0 knocks out all but one of its nodes.
 fn heats_for(events: Size) -> Size { 1 + max(events - 1, 0).ceil_div(width - 1) }
 
-fn mask_for(events: Size) -> Key { (1 << max(events - 1, 0).bit_width()) - 1 }
+fn mask_for(events: Size) -> Key {
+  claim if events <= 1 << 48 { is_mask(result, events) }
 
-inline fn Race.heat(self, heat: Size) -> [Key] { @nodes[width * heat..][..width] }
+  (1 << max(events - 1, 0).bit_width()) - 1
+}
+
+inline fn entrants(nodes: [Key], heat: Size) -> [Key] { nodes[width * heat..][..width] }
 
 inline fn key_of(event: Size, clock: Clock, mask: Key) -> Key {
-  if clock.rate > 0.0 {
-    (Int(clock.due.time.bits() & (u64.max_value() >> 1)) & ~mask) | event
+  proved require is_mask(mask, event + 1)
+
+  claim if clock.rate > 0.0 {
+    0 <= result < stopped and result & mask == event and has_time(result, clock, mask)
   } else {
-    stopped
+    result == stopped
   }
+
+  proof key_has_both(time_bits(clock), event, mask)
+  if clock.rate > 0.0 { (time_bits(clock) & ~mask) | event } else { stopped }
+}
+
+inline fn time_bits(clock: Clock) -> Key {
+  claim 0 <= result <= 0x7ff0_0000_0000_0000
+
+  Int(clock.due.time.bits() & (u64.max_value() >> 1))
 }
 
 // Returns the event that's due first, or none if no clock is running. A tie goes to the event that
 // was declared first.
 pub inline fn Race.leader(self) -> Size? {
+  claim if result is some(event) {
+    is_leader(@seen, event)
+  } else {
+    every clock in @seen { not clock.rate > 0.0 }
+  }
+
   key = @nodes[root]
+  proof unfold belongs_at(key, root, @seen, @first_leaf, @event_mask)
+  prove every event in 0..@seen.size { leads_to(@first_leaf + event, root) } by {
+    leads_to_root(@first_leaf + event)
+  }
+
   if key == stopped { none } else { Size(key & @event_mask) }
 }
 
@@ -87,29 +144,91 @@ pub inline fn Race.prefetch(self, event: Size) {
 
 // Catches up with changes to any of the clocks.
 pub inline fn Race.update_all(edit self, clocks: [Clock]) {
+  proved require clocks.size == @seen.size
+
+  claim identical(@seen, clocks)
+
+  mask = @event_mask
+  prove every node in @first_leaf + clocks.size..@nodes.size {
+    belongs_at(@nodes[node], node, clocks, @first_leaf, mask)
+  } by {
+    unfold belongs_at(@nodes[node], node, @seen, @first_leaf, mask)
+    leaf_belongs(@nodes[node], node, clocks, @first_leaf, mask)
+  }
+
+  @seen = proof_only(clocks)
   for event, clock in clocks {
-    @nodes[@first_leaf + event] = key_of(event, clock, @event_mask)
+    invariant every node in @first_leaf..@nodes.size {
+      event <= node - @first_leaf < clocks.size
+        or belongs_at(@nodes[node], node, clocks, @first_leaf, mask)
+    }
+
+    key = key_of(event, clock, mask)
+    proof leaf_belongs(key, @first_leaf + event, clocks, @first_leaf, mask)
+    @nodes[@first_leaf + event] = key
   }
 
   for heat in reverse 1..@nodes.size / width {
-    @nodes[winner_of(heat)] = winner(@heat(heat), clocks, @event_mask)
+    invariant every node in heat + root - 1..@nodes.size {
+      belongs_at(@nodes[node], node, clocks, @first_leaf, mask)
+    }
+
+    key = winner(entrants(@nodes, heat), clocks, mask)
+    proof winner_belongs(key, heat, @nodes, clocks, @first_leaf, mask)
+    @nodes[winner_of(heat)] = key
   }
 }
 
 // Catches up with a change to one event's clock.
 pub inline fn Race.update(edit self, event: Size, clocks: [Clock]) {
+  proved require event < clocks.size and differ_only_at(@seen, clocks, event)
+
+  claim identical(@seen, clocks)
+
   mask = @event_mask
+  spec change = Change { before: @seen, after: clocks, event, first_leaf: @first_leaf, mask }
+  @seen = proof_only(clocks)
   var node = @first_leaf + event, key = key_of(event, clocks[event], mask)
+  proof leaf_belongs(key, node, clocks, @first_leaf, mask)
+  prove every other in root..@nodes.size {
+    if not leads_to(node, other) { change.belongs(@nodes[other], other) }
+  } by {
+    elsewhere_stays(@nodes[other], other, change)
+  }
+
   var was = replace(edit @nodes[node], key)
   while node > root {
+    invariant root <= node < @nodes.size and leads_to(change.leaf(), node)
+    invariant @nodes[node] == key and change.belongs(key, node) and change.belonged(was, node)
+    invariant every later in root..node { change.belonged(@nodes[later], later) }
+    invariant every other in root..@nodes.size {
+      leads_to(node, other) or change.belongs(@nodes[other], other)
+    }
+
+    spec below = node
     heat = node >> width_bits
     node = winner_of(heat)
     holder = @nodes[node]
+    prove node == above(below)
+    proof leads_up(change.leaf(), below)
+    prove every other in node + 1..@nodes.size { change.belongs(@nodes[other], other) }
     if (key | mask) >= holder {
       // If another event still wins this heat, no later one can change either.
-      if holder != was and ((holder | mask) < key or is_ahead(holder, key, clocks, mask)) { return }
-      key = winner(@heat(heat), clocks, mask)
-      if key == holder and (key & mask) != event { return }
+      if holder != was and ((holder | mask) < key or is_ahead(holder, key, clocks, mask)) {
+        proof won_below(was, holder, below, change)
+        proof holder_wins(key, holder, below, change)
+        proof rest_stays(holder, node, @nodes, change)
+        return
+      }
+
+      key = winner(entrants(@nodes, heat), clocks, mask)
+      proof winner_belongs(key, heat, @nodes, clocks, @first_leaf, mask)
+      if key == holder and (key & mask) != event {
+        proof rest_stays(holder, node, @nodes, change)
+        return
+      }
+    } else {
+      proof newcomer_wins(key, holder, below, change)
     }
 
     was = holder
@@ -118,15 +237,56 @@ pub inline fn Race.update(edit self, event: Size, clocks: [Clock]) {
 }
 
 inline fn winner(heat: [Key], clocks: [Clock], mask: Key) -> Key {
+  proved require heat.size == width and is_mask(mask, clocks.size)
+  proved require every key in heat { is_key(key, clocks, mask) }
+
+  claim is_winner(result, heat, clocks, mask)
+
   var smallest = stopped, contenders = 0
-  for k in 0..width { smallest = min(smallest, heat[k]) }
-  for k in 0..width { contenders += Int(heat[k] <= (smallest | mask)) }
-  if contenders == 1 or smallest == stopped { smallest } else { exact_winner(heat, clocks, mask) }
+  for k in 0..width {
+    invariant every j in 0..k { smallest <= heat[j] }
+    invariant if k == 0 {
+      smallest == stopped
+    } else {
+      any j in 0..k { smallest == heat[j] }
+    }
+
+    smallest = min(smallest, heat[k])
+  }
+
+  prove smallest <= smallest | mask
+  for k in 0..width {
+    invariant contenders >= 0
+    invariant every j in 0..k { contenders > 0 or heat[j] > (smallest | mask) }
+    invariant every j in 0..k {
+      every i in 0..j { contenders > 1 or max(heat[i], heat[j]) > (smallest | mask) }
+    }
+
+    contenders += Int(heat[k] <= (smallest | mask))
+  }
+
+  if contenders != 1 and smallest != stopped { return exact_winner(heat, clocks, mask) }
+  prove every key in heat { not beats(key, smallest, clocks, mask) } by {
+    plainly_beats(smallest, key, clocks, mask)
+  }
+
+  smallest
 }
 
 fn exact_winner(heat: [Key], clocks: [Clock], mask: Key) -> Key {
+  proved require heat.size > 0 and every key in heat { is_key(key, clocks, mask) }
+
+  claim is_winner(result, heat, clocks, mask)
+
   var best = stopped
-  for key in heat {
+  for k, key in heat {
+    invariant every j in 0..k { not beats(heat[j], best, clocks, mask) }
+    invariant if k == 0 {
+      best == stopped
+    } else {
+      any j in 0..k { best == heat[j] }
+    }
+
     if is_ahead(key, best, clocks, mask) { best = key }
   }
 
@@ -134,6 +294,8 @@ fn exact_winner(heat: [Key], clocks: [Clock], mask: Key) -> Key {
 }
 
 inline fn is_ahead(key: Key, other: Key, clocks: [Clock], mask: Key) -> Bool {
+  claim result == beats(key, other, clocks, mask)
+
   if key == stopped or other == stopped { return key != stopped }
   (a, b) = (clocks[key & mask].due, clocks[other & mask].due)
   a.is_before(b) or ((key & mask) < (other & mask) and not b.is_before(a))

@@ -10,7 +10,7 @@ fn due_at(due: Instant?) -> Clock {
   clock
 }
 
-test "a race with no events has no leader" { expect Race.new(0).leader() is none }
+test "a race with no events has no leader" { expect Race.new([]).leader() is none }
 
 // There are only a few times, so that ties are common. Some differ only in the bits that a key
 // leaves out, and some only in the part that a float rounds away.
@@ -25,7 +25,7 @@ test "the leader is the first of the events that are due earliest" (
   changes: List<(u8, (Pick, Pick, Pick)?)>,
 ) {
   size = each(1, 2, 3, 7, 8, 13, 16, 17, 40)
-  var race = Race.new(size), clocks = List.filled(size, due_at(none))
+  var clocks = List.filled(size, due_at(none)), race = Race.new(clocks)
   for (pick, change) in changes {
     event = Int(pick) % size
     clocks[event] = due_at(change.map(it => instant(it.0, it.1, it.2)))
@@ -42,7 +42,8 @@ test "the leader is the first of the events that are due earliest" (
 
 test "the part of a time that a float rounds away can decide the race" {
   late = Instant { time: 1e9 }
-  var race = Race.new(2), clocks = [due_at(late.after(2e-12)), due_at(none)]
+  var clocks = [due_at(none); 2], race = Race.new(clocks)
+  clocks[0] = due_at(late.after(2e-12))
   race.update(0, clocks)
   clocks[1] = due_at(late.after(1e-12))
   race.update(1, clocks)
@@ -51,7 +52,7 @@ test "the part of a time that a float rounds away can decide the race" {
 
 test "a race with several rounds follows its clocks" (seed: Int) {
   size = each(256, 257, 300)
-  var rng = random.new(seed), race = Race.new(size), clocks = List.filled(size, due_at(none))
+  var rng = random.new(seed), clocks = List.filled(size, due_at(none)), race = Race.new(clocks)
   for _ in 0..200 {
     event = if rng.chance(0.3) { race.leader() else 0 } else { rng.below(size) }
     due = instant(rng.below(3), rng.below(3), rng.below(3)).after(F64(rng.below(4)))
