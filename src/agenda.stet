@@ -6,18 +6,12 @@
 
 import ./blueprint { Fixture }
 import ./instant { Instant, Time, earlier, end_of_time }
+import ./ledger { Appointment, Job, Landing, Ledger, holds, is_clear, is_first }
 import ./queue { Queue }
 
-// A delayed effect's position in the model, and when its event fired.
-pub data Landing { effect: Size, fired_at: F64 }
-
-// An interruption is known by its position in the model.
-pub type Job = land(Landing) | interrupt(Size)
-
-pub data Appointment { due: Instant, job: Job }
 pub data Booking { due: Instant, landing: Landing }
 
-// Tickets count up, so that landings that are due together keep the order they were booked in.
+// Its ticket keeps landings that are due together in the order they were booked in.
 data Overtaker { booking: Booking, ticket: Size }
 
 // This is first in the queue while it's empty.
@@ -31,50 +25,100 @@ pub type Agenda {
   // When the last landing that joined the queue is or was due.
   queue_end: Instant = Instant { time: 0.0 },
   overtakers: Heap<Overtaker> = Heap(),
-  next_ticket: Size = 0,
+  next_ticket: Size,
 
   // When the first job that isn't in the queue is due.
   pub readonly other_time: F64,
+
+  // What all of that amounts to, and the ticket of each landing in the queue.
+  pub readonly ledger: ProofOnly<Ledger>,
+  queued_tickets: ProofOnly<List<Size>> = proof_only([]),
 }
-  tested claim @other_time == first_time(@timetable, @overtakers)
-  tested claim every it in @appointments() { it.due.is_rounded() }
-  tested claim every it in @overtakers.items() { it.booking.due.is_reachable() }
-  tested claim is_heap(@overtakers.items(), comes_first)
-  tested claim every i in 1..@timetable.size { @timetable[i - 1].0 >= @timetable[i].0 }
-  tested claim @queue.get(@queue.size()) == end_marker
-  tested claim every i in 1..@queue.size() {
-    not @queue.get(i).due.is_before(@queue.get(i - 1).due)
+  claim @next_ticket == @ledger.size and @queue_end.is_comparable()
+  claim identical(@queue.marker, end_marker)
+  claim @other_time == first_time(@timetable, @overtakers)
+  claim ledger.is_well_formed(@ledger)
+  // Each job that's still to do is kept in just one place, and nothing else is kept.
+  claim every ticket, entry in @ledger {
+    @timetable.count(it => it.1 == ticket)
+        + @queued_tickets.count(it => it == ticket)
+        + @overtakers.items().count(it => it.ticket == ticket)
+      == Int(entry is not none)
   }
-  tested claim every i in 0..@queue.size() { not @queue_end.is_before(@queue.get(i).due) }
+  claim is_timetable(@timetable, @ledger)
+  claim is_queue(@queue.items, @queued_tickets, @queue_end, @ledger)
+  claim is_heap(@overtakers.items(), comes_first)
+  claim every it in @overtakers.items() {
+    it.booking.is_in(@ledger, it.ticket) and it.booking.due.is_before(@queue_end)
+  }
+  claim every it in @overtakers.items() { it.overtakes_later(@queue.items, @queued_tickets) }
 
-// How many times the job is booked for that instant.
-pub spec fn Agenda.bookings(self, due: Instant, job: Job) -> Int {
-  @appointments().count(it => it.is_for(due, job))
+spec fn is_timetable(timetable: [(Time, Size)], entries: Ledger) -> Bool {
+  (every it in timetable {
+    holds(entries, it.1, Instant { time: it.0 }, :interrupt(it.1))
+  })
+    and every j in 0..timetable.size {
+      every i in 0..j { comes_later(timetable[i], timetable[j]) }
+    }
 }
 
-spec fn Agenda.appointments(self) -> [Appointment] {
-  @timetable.map(it => Appointment { due: Instant { time: it.0 }, job: :interrupt(it.1) })
-    + range_list(0, @queue.size()).map(i => @queue.get(i).appointment())
-    + @overtakers.items().map(it => it.booking.appointment())
+spec fn is_queue(queue: [Booking], tickets: [Size], end: Instant, entries: Ledger) -> Bool {
+  queue.size == tickets.size
+    and (every i, it in queue { it.is_in(entries, tickets[i]) and not end.is_before(it.due) })
+    and every j in 0..queue.size {
+      every i in 0..j {
+        tickets[i] < tickets[j] and not queue[j].due.is_before(queue[i].due)
+      }
+    }
 }
 
-pub spec fn Appointment.is_for(self, due: Instant, job: Job) -> Bool {
-  identical(@due, due) and identical(@job, job)
+spec fn Booking.is_in(self, entries: Ledger, ticket: Int) -> Bool {
+  @due.is_comparable() and holds(entries, ticket, @due, :land(@landing))
 }
 
-pub spec fn Agenda.has_nothing_before(self, instant: Instant) -> Bool {
-  every it in @appointments() { not it.due.is_before(instant) }
+// It's due before each landing that joined the queue after it was booked.
+spec fn Overtaker.overtakes_later(self, queue: [Booking], tickets: [Size]) -> Bool {
+  queue.size == tickets.size
+    and every i, it in queue { tickets[i] < @ticket or @booking.due.is_before(it.due) }
+}
+
+// The ticket of the job that `first` returns.
+pub spec fn Agenda.first_ticket(self) -> Int {
+  opaque
+
+  (due, ticket) = if @overtakers.items().first() is some(top) and @is_overtaken() {
+    (top.booking.due, top.ticket)
+  } else {
+    (@queue.first().due, @queued_tickets.first() else 0)
+  }
+
+  (time, fixture) = @timetable.last() else return ticket
+  if due.is_before(Instant { time }) { ticket } else { fixture }
 }
 
 fn Booking.appointment(self) -> Appointment { Appointment { due: @due, job: :land(@landing) } }
 
 // Books each of the interruptions.
 pub fn Agenda.new(fixtures: [Fixture]) -> Agenda {
+  claim ledger.is_opening(result.ledger, fixtures)
+
   last = fixtures.size - 1
   var timetable = List.filled_by(fixtures.size, i => (fixtures[last - i].time, Size(last - i)))
-  timetable.sort_with((a, b) => a.0 > b.0)
-  Agenda { other_time: first_time(timetable, Heap()), timetable, queue: Queue.new(end_marker) }
+  prove every ticket in 0..fixtures.size { timetable.count(it => it.1 == ticket) == 1 } by {
+    prove timetable[last - ticket].1 == ticket
+  }
+
+  timetable.sort_with(comes_later)
+  Agenda {
+    other_time: first_time(timetable, Heap()),
+    timetable,
+    queue: Queue.new(end_marker),
+    next_ticket: fixtures.size,
+    ledger: proof_only(ledger.opening(fixtures)),
+  }
 }
+
+fn comes_later(a: (Time, Size), b: (Time, Size)) -> Bool { a.0 > b.0 or (a.0 == b.0 and a.1 > b.1) }
 
 fn first_time(timetable: [(Time, Size)], overtakers: Heap<Overtaker>) -> F64 {
   earlier(
@@ -86,10 +130,62 @@ fn first_time(timetable: [(Time, Size)], overtakers: Heap<Overtaker>) -> F64 {
 // When the queue's first landing is due.
 pub inline fn Agenda.queued_time(self) -> F64 { @queue.first().due.time }
 
-// This is a quicker `first` and `remove_first`, for when `queued_time` is before `other_time`.
-pub inline fn Agenda.first_queued(self) -> Booking { @queue.first() }
+pub proof fn nothing_is_earlier(agenda: Agenda) {
+  claim agenda.queued_time() >= 0.0 and agenda.other_time >= 0.0
+  claim every entry in agenda.ledger {
+    entry is not some(it) or it.due.time >= agenda.queued_time() or it.due.time >= agenda.other_time
+  }
 
-pub inline fn Agenda.remove_queued(edit self) { @queue.remove_first() }
+  each_is_behind_a_head(agenda)
+}
+
+proof fn each_is_behind_a_head(agenda: Agenda) {
+  claim every ticket, entry in agenda.ledger {
+    entry is not some(it) or agenda.has_head_by(it.due, ticket)
+  } by {
+    heap_root_is_minimum(agenda.overtakers.items(), comes_first)
+    if agenda.timetable.find_where(x => x.1 == ticket) is some(i) {
+      prove agenda.has_head_by(Instant { time: agenda.timetable[i].0 }, ticket)
+    } else if agenda.queued_tickets.find_where(x => x == ticket) is some(i) {
+      prove agenda.has_head_by(agenda.queue.items[i].due, ticket)
+    } else if agenda.overtakers.items().find_where(x => x.ticket == ticket) is some(i) {
+      prove agenda.has_head_by(agenda.overtakers.items()[i].booking.due, ticket)
+    }
+  }
+}
+
+// The first job in one of the three places goes no later than one with this time and ticket.
+spec fn Agenda.has_head_by(self, due: Instant, ticket: Int) -> Bool {
+  (@timetable.last() is some(it) and ledger.goes_by(Instant { time: it.0 }, it.1, due, ticket))
+    or (@queue.items.size > 0
+      and @queued_tickets.size > 0
+      and ledger.goes_by(@queue.items[0].due, @queued_tickets[0], due, ticket))
+    or (@overtakers.items().first() is some(top)
+      and ledger.goes_by(top.booking.due, top.ticket, due, ticket))
+}
+
+// These are a quicker `first` and `remove_first`, for when `queued_time` is before `other_time`.
+pub inline fn Agenda.first_queued(self) -> Booking {
+  proved require @queued_time() < @other_time
+
+  claim is_first(@ledger, @first_ticket(), result.due, :land(result.landing))
+  claim result.due.time == @queued_time()
+
+  proof each_is_behind_a_head(self)
+  proof unfold @first_ticket()
+  @queue.first()
+}
+
+pub inline fn Agenda.remove_queued(edit self) {
+  proved require @queued_time() < @other_time
+
+  claim ledger.strikes_off(old @ledger, (old self).first_ticket(), @ledger)
+
+  proof unfold @first_ticket()
+  @queue.remove_first()
+  @ledger = proof_only(@ledger.with_item_at(@queued_tickets[0], none))
+  @queued_tickets = proof_only(@queued_tickets[1..])
+}
 
 // Guesses at the effect of a landing that's a few places down the queue, for prefetching.
 pub inline fn Agenda.coming_effect(self) -> Size {
@@ -97,14 +193,20 @@ pub inline fn Agenda.coming_effect(self) -> Size {
   @queue.get(6).landing.effect
 }
 
-pub fn Agenda.size(self) -> Size { @timetable.size + @queue.size() + @overtakers.size }
+pub fn Agenda.size(self) -> Size {
+  claim (result == 0) == is_clear(@ledger)
+
+  @timetable.size + @queue.size() + @overtakers.size
+}
 
 // Of jobs that are due together, interruptions come first, and then landings as they were booked.
 // One in the queue was booked before any overtaker that it ties with.
 pub inline fn Agenda.first(self) -> Appointment? {
-  tested claim (result is none) == (@size() == 0)
-  tested claim if result is some(first) { @has_nothing_before(first.due) }
+  claim (result is none) == is_clear(@ledger)
+  claim if result is some(first) { is_first(@ledger, @first_ticket(), first.due, first.job) }
 
+  proof each_is_behind_a_head(self)
+  proof unfold @first_ticket()
   landing = if @is_overtaken() {
     @overtakers.peek().map(it => it.booking.appointment())
   } else if @queue.size() > 0 {
@@ -126,45 +228,56 @@ inline fn Agenda.is_overtaken(self) -> Bool {
 pub inline fn Agenda.add(edit self, due: Instant, landing: Landing) {
   require due.is_rounded()
 
-  tested claim every when: Instant, what: Job {
-    @bookings(when, what)
-      == (old self).bookings(when, what)
-        + Int(identical(when, due) and identical(what, Job.land(landing)))
-  }
-
-  tested claim every now: Instant {
-    if (old self).has_nothing_before(now) and not due.is_before(now) { @has_nothing_before(now) }
-  }
+  claim identical(@ledger, old @ledger + [some(Appointment { due, job: :land(landing) })])
 
   if due.is_before(@queue_end) { return @overtake(Booking { due, landing }) }
   @queue.add(Booking { due, landing })
   @queue_end = due
+  @queued_tickets = proof_only(@queued_tickets + [@next_ticket])
+  @ledger = proof_only(@ledger + [some(Appointment { due, job: :land(landing) })])
+  @next_ticket += 1
 }
 
 fn Agenda.overtake(edit self, booking: Booking) {
+  proved require booking.due.is_rounded() and booking.due.is_before(@queue_end)
+
+  claim identical(@ledger, old @ledger + [some(booking.appointment())])
+
+  prove every it in @timetable { it.1 < @next_ticket }
+  prove every i in 0..@queued_tickets.size {
+    @queue.items[i].is_in(@ledger, @queued_tickets[i]) and @queued_tickets[i] < @next_ticket
+  }
+
+  prove @timetable.count(it => it.1 == @next_ticket) == 0
+  prove @queued_tickets.count(it => it == @next_ticket) == 0
+  prove @overtakers.items().count(it => it.ticket == @next_ticket) == 0
   @overtakers.push(Overtaker { booking, ticket: @next_ticket }, comes_first)
+  @ledger = proof_only(@ledger + [some(booking.appointment())])
   @next_ticket += 1
   @other_time = earlier(@other_time, booking.due.time)
 }
 
 pub inline fn Agenda.remove_first(edit self) {
-  tested claim if (old self).first() is some(first) {
-    every when: Instant, what: Job {
-      @bookings(when, what) == (old self).bookings(when, what) - Int(first.is_for(when, what))
+  claim is_clear(old @ledger) or ledger.strikes_off(old @ledger, (old self).first_ticket(), @ledger)
+
+  first = @first() else return
+  spec ticket = @first_ticket()
+  proof unfold @first_ticket()
+  match first.job {
+    :interrupt(_) => @timetable.pop()
+    :land(_) if @is_overtaken() => {
+      prove @overtakers.items().count(it => it.ticket == ticket) <= 1
+      @overtakers.pop(comes_first)
+      prove @overtakers.items().count(it => it.ticket == ticket) == 0
+      prove every it in @overtakers.items() { it.ticket != ticket }
+    }
+    :land(_) => {
+      @queue.remove_first()
+      @queued_tickets = proof_only(@queued_tickets[1..])
     }
   }
 
-  tested claim every now: Instant {
-    if (old self).has_nothing_before(now) { @has_nothing_before(now) }
-  }
-
-  first = @first() else return
-  match first.job {
-    :interrupt(_) => @timetable.pop()
-    :land(_) if @is_overtaken() => @overtakers.pop(comes_first)
-    :land(_) => @queue.remove_first()
-  }
-
+  @ledger = proof_only(@ledger.with_item_at(ticket, none))
   @other_time = first_time(@timetable, @overtakers)
 }
 

@@ -4,12 +4,13 @@
 
 part sprint
 
-import ./agenda { Agenda, Appointment, Booking, Job, Landing }
+import ./agenda { Agenda, Booking }
 import ./blueprint { Blueprint, Effect, Fixture, Span }
 import ./clocks { Clocks, Entry, Firing }
 import ./counts { Count, Exchange, turns, undo }
 import ./dependencies { Dependencies }
 import ./instant { Instant, earlier, end_of_time }
+import ./ledger { Appointment, Job, Landing }
 import ./prefetch { Prefetcher }
 import ./random_source { RandomSource }
 import ./work { Lookahead, Uniform }
@@ -61,7 +62,8 @@ pub type Engine {
   tested claim @now.is_reachable() and @has_nothing_before(@now)
 
 pub spec fn Engine.has_nothing_before(self, instant: Instant) -> Bool {
-  @clocks.has_nothing_before(instant) and @agenda.has_nothing_before(instant)
+  @clocks.has_nothing_before(instant)
+    and every entry in @agenda.ledger { entry is not some(it) or not it.due.is_before(instant) }
 }
 
 pub fn Engine.new<Source: RandomSource>(
@@ -73,10 +75,8 @@ pub fn Engine.new<Source: RandomSource>(
   }
 
   // Each interruption is booked once, for its own time, and nothing else is.
-  tested claim if succeeds {
-    every due: Instant, job: Job {
-      result.agenda.bookings(due, job) == Int(is_interruption(result.model.fixtures, due, job))
-    }
+  claim if succeeds {
+    ledger.is_opening(result.agenda.ledger, result.model.fixtures)
   }
 
   var lookahead = Lookahead.new()
@@ -327,33 +327,13 @@ pub spec fn Engine.has_counts_after(self, action: Action, before: [Count]) -> Bo
 // otherwise as it was.
 pub spec fn Engine.follows_firing(self, before: Engine, event: Size) -> Bool {
   rule = @model.rules.get(event) else return false
-  rule.exchange.is_covered_by(before.counts) and every due: Instant, job: Job {
-    @agenda.bookings(due, job)
-      == before.agenda.bookings(due, job)
-        + Int(is_landing(@model.effects, rule.effects, @now, due, job))
-  }
+  rule.exchange.is_covered_by(before.counts)
+    and ledger.books(before.agenda.ledger, @model.effects, rule.effects, @now, @agenda.ledger)
 }
 
 // The job was booked for this very instant, and that one booking is all that's gone.
 pub spec fn Engine.follows_job(self, before: Engine, job: Job) -> Bool {
-  every due: Instant, other: Job {
-    @agenda.bookings(due, other)
-      == before.agenda.bookings(due, other) - Int(identical(due, @now) and identical(other, job))
-  }
-}
-
-// The job is the landing of one of the effects of an event that has fired, and is due after its
-// delay.
-spec fn is_landing(effects: [Effect], own: Span, fired: Instant, due: Instant, job: Job) -> Bool {
-  job is :land(landing)
-    and own.start <= landing.effect < own.end
-    and identical(landing.fired_at, fired.time)
-    and landing.effect < effects.size
-    and identical(due, fired.after(effects[landing.effect].delay))
-}
-
-spec fn is_interruption(fixtures: [Fixture], due: Instant, job: Job) -> Bool {
-  job is :interrupt(position)
-    and position < fixtures.size
-    and identical(due, Instant { time: fixtures[position].time })
+  ticket = before.agenda.first_ticket()
+  ledger.is_first(before.agenda.ledger, ticket, @now, job)
+    and ledger.strikes_off(before.agenda.ledger, ticket, @agenda.ledger)
 }
