@@ -1,6 +1,7 @@
 // A model once it has been checked, with positions in place of names.
 
-import ./counts { Adjustment, Count, Exchange, Term }
+import ./clock { is_rate }
+import ./counts { Adjustment, Count, Exchange }
 import ./formula { Formula }
 import ./instant { Time }
 import ./miniature { Miniature }
@@ -40,17 +41,55 @@ pub type Blueprint {
   // The model in a quicker form, if it's small enough.
   pub readonly miniature: Miniature? = none,
 }
-  // An event hears of every change to its inputs, and a delayed effect needs none.
-  claim every event, rule in @rules { watches_inputs(@counters, event, rule.exchange.terms) }
   claim @formulas.size == @rules.size
+  // An event hears of every change to a counter that its formula reads.
+  claim every event, rate in @formulas {
+    every counter: Size {
+      not rate.reads(counter) or is_watched(@counters, counter, event)
+    }
+  }
+  // Its formula checks its inputs, and a delayed effect needs none.
   claim every event, rule in @rules {
     every term in rule.exchange.terms { @formulas[event].waits_for(term) }
   }
   claim every effect in @effects { effect.exchange.consumes_nothing() }
+  claim every rule in @rules { rule.effects.start <= rule.effects.end <= @effects.size }
 
-pub spec fn watches_inputs(counters: [Counter], event: Int, terms: [Term]) -> Bool {
-  every term in terms {
-    term.consumed == 0 or is_watched(counters, term.counter, event)
+// What the event's formula gives for these counts, whether or not that's a valid rate.
+pub spec fn Blueprint.value(self, event: Int, counts: [Count]) -> F64 {
+  if 0 <= event < @formulas.size { @formulas[event].value(counts) } else { 0.0 }
+}
+
+// An invalid rate counts as 0.
+pub spec fn Blueprint.rate(self, event: Int, counts: [Count]) -> F64 {
+  if is_rate(@value(event, counts)) { @value(event, counts) } else { 0.0 }
+}
+
+// The event watches a counter whose count has changed.
+pub spec fn Blueprint.is_affected(self, event: Int, before: [Count], after: [Count]) -> Bool {
+  any at in 0..min(before.size, after.size) {
+    before[at] != after[at] and is_watched(@counters, at, event)
+  }
+}
+
+pub proof fn unaffected_rates_stay(model: Blueprint, before: [Count], after: [Count]) {
+  require before.size == after.size, after.size <= 1 << 48
+
+  claim every event in 0..model.rules.size {
+    model.is_affected(event, before, after)
+      or identical(model.value(event, before), model.value(event, after))
+  } by {
+    formula.value_stays(model.formulas[event], before, after)
+  }
+}
+
+pub proof fn a_rate_needs_inputs(model: Blueprint, event: Int, counts: [Count]) {
+  require 0 <= event < model.rules.size, model.rate(event, counts) > 0.0
+
+  claim model.rules[event].exchange.is_covered_by(counts)
+
+  prove every term in model.rules[event].exchange.terms { term.is_covered_by(counts) } by {
+    formula.value_waits(model.formulas[event], term, counts)
   }
 }
 
@@ -66,20 +105,17 @@ pub fn Blueprint.add_counter(edit self, name: Str, initial: Count) {
   if @counters.size > miniature.max_counters { @miniature = none }
 }
 
-// `reads` has the counters that its formula reads.
 pub fn Blueprint.add_rule(
   edit self,
   name: Str,
   take rate: Formula,
-  reads: [Size],
   take exchange: Exchange,
   take effects: List<Effect>,
 ) {
   proved require every term in exchange.terms { rate.waits_for(term) }
   proved require every effect in effects { effect.exchange.consumes_nothing() }
 
-  watch(edit @counters, reads, @rules.size)
-  watch_inputs(edit @counters, exchange.terms, @rules.size)
+  watch(edit @counters, rate.counters(), @rules.size)
   @stack_size = max(@stack_size, rate.stack_size())
   @event_names.add(name)
   span = Span { start: @effects.size, end: @effects.size + effects.size }
@@ -96,14 +132,6 @@ pub fn Fixture.exchange(self, counts: [Count]) -> Exchange {
   claim result.is_covered_by(counts)
 
   Exchange { terms: @adjustments.map(it => it.term(counts[it.counter])) }
-}
-
-fn watch_inputs(edit counters: List<Counter>, terms: [Term], event: Size) {
-  claim keeps_watchers(old counters, counters) and watches_inputs(counters, event, terms)
-
-  for term in terms {
-    if term.consumed > 0 { watch(edit counters, [term.counter], event) }
-  }
 }
 
 fn watch(edit counters: List<Counter>, watched: [Size], event: Size) {

@@ -11,9 +11,11 @@ pub data Exchange { terms: List<Term> }
 
 // The counts have all that the exchange consumes.
 pub spec fn Exchange.is_covered_by(self, counts: [Count]) -> Bool {
-  every term in @terms {
-    term.consumed == 0 or (term.counter < counts.size and counts[term.counter] >= term.consumed)
-  }
+  every term in @terms { term.is_covered_by(counts) }
+}
+
+pub spec fn Term.is_covered_by(self, counts: [Count]) -> Bool {
+  @consumed == 0 or (@counter < counts.size and counts[@counter] >= @consumed)
 }
 
 pub spec fn Exchange.consumes_nothing(self) -> Bool {

@@ -2,10 +2,12 @@
 //
 // Nothing here regroups a sum or a product, so each value is rounded just as its text says.
 
+part proofs/formula
+
 import ./counts { Count, Term }
 
-// Multiplying this by two counts can't overflow.
-pub type Factor = F64 where 0.0 <= it <= 1e250
+// Multiplying this by two counts can't overflow. A law with a larger factor runs as a program.
+pub type Factor = F64 where 0.0 <= it <= 1e20
 
 // A formula's value is 0 while its event lacks its inputs. The usual laws have cases of their own,
 // which are quicker than any program. Each is a number and the positions of counters.
@@ -81,12 +83,15 @@ pub spec fn Formula.waits_for(self, term: Term) -> Bool {
 }
 
 spec fn checks_input(program: [Instruction], term: Term) -> Bool {
-  term.consumed == 0 or any at, instruction in program {
-    (term.consumed == 1 and instruction is :needs_one(a) and a == term.counter)
-      or (instruction is :input(b)
-        and b == term.counter
-        and program.get(at + 1) is some(:needs(amount))
-        and amount == term.consumed)
+  term.consumed == 0 or any at in 0..program.size { checks_at(program, at, term) }
+}
+
+spec fn checks_at(program: [Instruction], at: Int, term: Term) -> Bool {
+  match program.get(at) {
+    some(:needs_one(a)) => a == term.counter and term.consumed == 1
+    some(:input(a)) =>
+      a == term.counter and program.get(at + 1) is some(:needs(amount)) and amount == term.consumed
+    else => false
   }
 }
 
@@ -169,6 +174,89 @@ fn Binary.holding(self, operand: Instruction) -> Instruction? {
   }
 }
 
+// The counters that its value depends on, including the inputs that it checks. Some may repeat.
+pub fn Formula.counters(self) -> List<Size> {
+  claim every counter: Size { result.has(counter) == @reads(counter) }
+
+  match self {
+    :constant(_) => []
+    :servers(_, a, b) | :mass_action(_, a, b) => [a, b]
+    :program(program) => {
+      var all = List<Size>()
+      all.reserve(4 * program.size)
+      for at, instruction in program {
+        invariant every counter: Size {
+          all.has(counter) == any done in program[..at] { done.reads(counter) }
+        }
+
+        instruction.list_counters(edit all)
+      }
+
+      all
+    }
+  }
+}
+
+inline fn Instruction.list_counters(self, edit all: List<Size>) {
+  claim every counter: Size {
+    all.has(counter) == ((old all).has(counter) or @reads(counter))
+  }
+
+  match self {
+    :needs_one(a) | :input(a) | :count(a) | :add_count(a) | :subtract_count(a) => all.push(a)
+    :multiply_count(a) | :divide_count(a) | :min_count(a) => all.push(a)
+    :scaled(_, a) | :add_scaled(_, a) => all.push(a)
+    :sum_of_two(a, b) => all.extend([a, b])
+    :sum_of_three(a, b, c) => all.extend([a, b, c])
+    :sum_of_four(a, b, c, d) => all.extend([a, b, c, d])
+    else => {}
+  }
+}
+
+pub spec fn Formula.reads(self, counter: Int) -> Bool {
+  opaque
+
+  match self {
+    :constant(_) => false
+    :servers(_, a, b) | :mass_action(_, a, b) => counter == a or counter == b
+    :program(program) => any instruction in program { instruction.reads(counter) }
+  }
+}
+
+// What the formula gives for these counts.
+pub spec fn Formula.value(self, counts: [Count]) -> F64 {
+  opaque
+
+  match self {
+    :constant(k) => k
+    :mass_action(k, a, b) => k * float_at(counts, a) * float_at(counts, b)
+    :servers(k, a, b) => k * F64(min(count_at(counts, a), count_at(counts, b)))
+    :program(program) => machine_after(program, counts).value
+  }
+}
+
+// The value only changes if a counter that it reads does.
+pub proof fn value_stays(formula: Formula, before: [Count], after: [Count]) {
+  require before.size == after.size
+  require every at in 0..after.size { before[at] == after[at] or not formula.reads(at) }
+
+  claim identical(formula.value(before), formula.value(after))
+
+  unfold formula.value(before)
+  unfold formula.value(after)
+  if formula is :program(program) { machine_stays(program, before, after) }
+}
+
+// The value is 0 while an input that it waits for is missing.
+pub proof fn value_waits(formula: Formula, term: Term, counts: [Count]) {
+  require formula.waits_for(term)
+
+  claim formula.value(counts) == 0.0 or term.is_covered_by(counts)
+
+  unfold formula.value(counts)
+  if formula is :program(program) { machine_waits(program, term, counts) }
+}
+
 // How much scratch space is enough for `evaluate`.
 pub fn Formula.stack_size(self) -> Size {
   if self is :program(program) { program.count(it => it.pushes()) } else { 0 }
@@ -185,6 +273,8 @@ fn Instruction.pushes(self) -> Bool {
 
 // `stack` is scratch space, which the caller keeps so that no call has to allocate.
 pub inline fn Formula.evaluate(self, counts: [Count], edit stack: [F64]) -> F64 {
+  claim identical(result, @value(counts))
+
   match self {
     :constant(k) => k
     :mass_action(k, a, b) => k * F64(counts[a]) * F64(counts[b])
@@ -194,8 +284,17 @@ pub inline fn Formula.evaluate(self, counts: [Count], edit stack: [F64]) -> F64 
 }
 
 inline fn run(program: [Instruction], counts: [Count], edit stack: [F64]) -> F64 {
+  claim identical(result, machine_after(program, counts).value)
+
   var value = 0.0, depth = 0, held = 0
-  for instruction in program {
+  for at, instruction in program {
+    spec machine = machine_after(program[..at], counts)
+
+    invariant not machine.has_ended and identical(machine.value, value) and machine.held == held
+    invariant depth == machine.stack.size and depth <= stack.size
+    invariant every i in 0..depth { identical(stack[i], machine.stack[i]) }
+
+    proof machine_goes_on(program, at, counts)
     value = match instruction {
       :needs_one(a) => if counts[a] == 0 { return 0.0 } else { value }
       :input(a) => {

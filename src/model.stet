@@ -78,21 +78,14 @@ pub fn Model.add_counter(edit self, name: Str, initial: Int) fails ModelError {
 
 pub fn Model.add_event(edit self, event: Event) fails ModelError {
   if @blueprint.event_names.has(event.name) { fail :duplicate_event(event.name) }
-  parsed = parser.parse(event.rate, @blueprint.counter_names.value) catch e {
+  program = parser.parse(event.rate, @blueprint.counter_names.value) catch e {
     fail :invalid_formula(event.name, e)
   }
 
   exchange = @exchange(event.consumes, event.produces)
   effects = event.delayed.map(delayed => @effect(delayed))
-  @blueprint.edit_value(
-    it => it.add_rule(
-      event.name,
-      formula.of(parsed.program, exchange.terms),
-      parsed.reads,
-      exchange,
-      effects,
-    )
-  )
+  rate = formula.of(program, exchange.terms)
+  @blueprint.edit_value(it => it.add_rule(event.name, rate, exchange, effects))
 }
 
 // Interruptions can be added in any order. Those at the same time happen in the order they're

@@ -7,14 +7,10 @@ import scan { Scanner }
 import unicode
 import ./formula { Binary, Comparison, Instruction }
 
-// `reads` has the position of each counter that the text names, once for each mention.
-pub data Parsed { program: List<Instruction>, reads: List<Size> }
-
 // `counters` has the names that the formula may use, in the order of their positions.
-pub fn parse(text: Str, counters: Set<Text>) -> Parsed fails scan.ParseError {
-  var parser = Parser { text, counters, output: [], reads: [] }
+pub fn parse(text: Str, counters: Set<Text>) -> List<Instruction> fails scan.ParseError {
+  var parser = Parser { text, counters, output: [] }
   parser.output.reserve(16)
-  parser.reads.reserve(16)
   parser.comparison() catch TooDeep(_) { fail parser.error(parser.at, "nested too deeply") }
   _ = parser.next_byte()
   if parser.at < text.size {
@@ -22,20 +18,14 @@ pub fn parse(text: Str, counters: Set<Text>) -> Parsed fails scan.ParseError {
     rest.expect_end()
   }
 
-  Parsed { program: take parser.output, reads: take parser.reads }
+  take parser.output
 }
 
 // Whether a formula could refer to a counter with this name.
 pub fn is_name(text: Str) -> Bool { not text.is_empty() and end_of_name(text, 0) == text.size }
 
 // Each of its methods reads one level of precedence, from the loosest to the tightest.
-type Parser {
-  text: Str,
-  at: Size = 0,
-  counters: read Set<Text>,
-  output: List<Instruction>,
-  reads: List<Size>,
-}
+type Parser { text: Str, at: Size = 0, counters: read Set<Text>, output: List<Instruction> }
 
 // Comparisons don't chain, since "1 < n < 5" would always be true if it were read from the left.
 fn Parser.comparison(edit self) {
@@ -122,7 +112,6 @@ fn Parser.operand(edit self) {
   if @eat('(') { return @call(name, start) }
   counter = @counters.position(name) else fail @error(start, "no counter is named {name}")
   @output.push(:count(counter))
-  @reads.push(counter)
 }
 
 const digits = ascii_set("0123456789")

@@ -4,7 +4,7 @@ fn example_counters() -> Set<Text> { Set.of(["a", "b_2", "äpfel"].map(it => Tex
 
 // Evaluates a formula where a is 3, b_2 is 4 and äpfel is 0.
 fn value_of(text: Str) -> F64 {
-  rate = formula.of(parse(text, example_counters()).program, [])
+  rate = formula.of(parse(text, example_counters()), [])
   var stack = List.filled(rate.stack_size(), 0.0)
   rate.evaluate([3, 4, 0], edit stack)
 }
@@ -77,7 +77,8 @@ test "deep nesting is refused, but a long formula is fine" {
 }
 
 test "a formula knows which counters it reads" {
-  expect parse("äpfel * min(a, 2)", example_counters()).reads == [2, 0]
+  expect formula.of(parse("äpfel * min(a, 2)", example_counters()), []).counters().sorted()
+    == [0, 2]
 }
 
 test is_name {
@@ -141,7 +142,7 @@ test "any formula has its plain value, down to the last bit" (depth: u8) {
 
 test "the usual laws need no program" {
   text = each("2", "a", "2 * a", "a * 2", "a * b_2", "2 * a * b_2", "2 * min(a, b_2)")
-  expect formula.of(parse(text, example_counters()).program, []) is not :program(_)
+  expect formula.of(parse(text, example_counters()), []) is not :program(_)
 }
 
 test "an error says what was expected, and where" {
