@@ -65,6 +65,10 @@ pub spec fn Blueprint.rate(self, event: Int, counts: [Count]) -> F64 {
   if is_rate(@value(event, counts)) { @value(event, counts) } else { 0.0 }
 }
 
+pub spec fn Blueprint.has_valid_rates(self, counts: [Count]) -> Bool {
+  every event in 0..@rules.size { is_rate(@value(event, counts)) }
+}
+
 // The event watches a counter whose count has changed.
 pub spec fn Blueprint.is_affected(self, event: Int, before: [Count], after: [Count]) -> Bool {
   any at in 0..min(before.size, after.size) {

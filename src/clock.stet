@@ -25,6 +25,26 @@ pub type Clock {
   // A stopped clock is never due.
   claim @rate > 0.0 or @due.time == F64.infinity()
 
+// The clock was set going at `now`, with this much work to do at this rate.
+pub spec fn Clock.was_started(self, work: F64, rate: F64, now: Instant) -> Bool {
+  opaque
+
+  claim if result {
+    identical(@rate, rate) and (not now.is_reachable() or not @due.is_before(now))
+  }
+
+  identical(@work, work)
+    and identical(@rate, rate)
+    and identical(@since, now)
+    and identical(@due, finish(work, rate, now))
+}
+
+// This is what `before` becomes if it's given this rate at `now`. It keeps its progress.
+pub spec fn Clock.follows(self, before: Clock, rate: F64, now: Instant) -> Bool {
+  if rate == before.rate { return identical(self, before) }
+  @was_started(before.work - before.rate * now.since(before.since), rate, now)
+}
+
 // A clock starts at time 0, and is stopped until it's given a rate.
 pub fn Clock.new(work: F64) -> Clock {
   Clock { rate: 0.0, work, since: Instant { time: 0.0 }, due: end_of_time }
@@ -33,23 +53,22 @@ pub fn Clock.new(work: F64) -> Clock {
 pub inline fn Clock.set_rate(edit self, rate: F64, now: Instant) {
   proved require now.is_rounded() and is_rate(rate)
 
+  claim rate == old @rate or @follows(old self, rate, now)
+
   @restart(@work - @rate * now.since(@since), rate, now)
 }
 
 pub inline fn Clock.restart(edit self, work: F64, rate: F64, now: Instant) {
   proved require (now.is_reachable() or (now.is_rounded() and not work > 0.0)) and is_rate(rate)
 
-  claim not @due.is_before(now)
+  claim @was_started(work, rate, now) and not @due.is_before(now)
   tested claim @due.is_rounded()
 
-  // If the rate changed just as the event was due, rounding may have left the work below zero.
-  due = if work > 0.0 {
-    now.after(work / rate.abs())
-  } else if rate > 0.0 {
-    now
-  } else {
-    end_of_time
-  }
+  self = Clock { rate, work, since: now, due: finish(work, rate, now) }
+}
 
-  self = Clock { rate, work, since: now, due }
+// When the work will be done.
+inline fn finish(work: F64, rate: F64, now: Instant) -> Instant {
+  // If the rate changed just as the event was due, rounding may have left the work below zero.
+  if work > 0.0 { now.after(work / rate.abs()) } else if rate > 0.0 { now } else { end_of_time }
 }

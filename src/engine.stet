@@ -56,13 +56,13 @@ pub type Engine {
   dependencies: Dependencies,
   lookahead: Lookahead,
 }
-  // No clock runs for an event that lacks its inputs, and nothing is overdue.
-  tested claim @clocks.size() == @model.rules.size
-  tested claim every event in 0..@clocks.size() { @clocks.is_safe(@model.value, @counts, event) }
+  // Each clock runs at its formula's rate, and nothing is overdue.
+  tested claim @clocks.clocks.size == @model.rules.size
+  tested claim every event, clock in @clocks.clocks { clock.rate == @model.rate(event, @counts) }
   tested claim @now.is_reachable() and @has_nothing_before(@now)
 
 pub spec fn Engine.has_nothing_before(self, instant: Instant) -> Bool {
-  @clocks.has_nothing_before(instant)
+  (every clock in @clocks.clocks { not clock.due.is_before(instant) })
     and every entry in @agenda.ledger { entry is not some(it) or not it.due.is_before(instant) }
 }
 
@@ -104,7 +104,7 @@ pub fn Engine.is_finished(self) -> Bool {
   tested claim result
     == (@agenda.size() == 0
       and @clocks.invalid_rate is none
-      and every event in 0..@clocks.size() { not @clocks.is_running(event) })
+      and every clock in @clocks.clocks { clock.rate == 0.0 })
 
   @clocks.leader() is none and @agenda.size() == 0 and @clocks.invalid_rate is none
 }
