@@ -69,6 +69,26 @@ pub fn undo(terms: [Term], edit counts: [Count]) {
 pub data Adjustment { counter: Size, kind: AdjustmentKind, amount: Count }
 pub type AdjustmentKind = add | remove_up_to | set
 
+// What the count becomes, even if that's more than an Int holds.
+pub spec fn Adjustment.outcome(self, count: Int) -> Int {
+  match @kind {
+    :add => count + @amount
+    :remove_up_to => max(count - @amount, 0)
+    :set => @amount
+  }
+}
+
+// The counts have changed by just these adjustments.
+pub spec fn adjusts(adjustments: [Adjustment], before: [Count], after: [Count]) -> Bool {
+  after.size == before.size
+    and (every it in adjustments {
+      it.counter < after.size and after[it.counter] == it.outcome(before[it.counter])
+    })
+    and every counter in 0..after.size {
+      after[counter] == before[counter] or any it in adjustments { it.counter == counter }
+    }
+}
+
 // The term that makes the change, if the counter has this count. It never lacks its inputs.
 pub fn Adjustment.term(self, count: Count) -> Term {
   match @kind {

@@ -11,6 +11,7 @@ import ./counts { Count, Exchange, turns, undo }
 import ./dependencies { Dependencies }
 import ./instant { Instant, earlier, end_of_time }
 import ./ledger { Appointment, Job, Landing }
+import ./method { Action, Move }
 import ./prefetch { Prefetcher }
 import ./random_source { RandomSource }
 import ./work { Lookahead, Uniform }
@@ -38,12 +39,6 @@ pub RunError is Shown {
     }
   }
 }
-
-// What a step did. It has positions in the model, so that a run needn't copy names that nobody
-// reads.
-pub type Action = fire(Size) | perform(Job)
-
-data Move { due: Instant, action: Action }
 
 pub type Engine {
   pub readonly model: Frozen<Blueprint>,

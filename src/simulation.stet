@@ -2,7 +2,8 @@
 
 import ./blueprint { Blueprint }
 import ./counts { Count }
-import ./engine { Action, Engine, RunError }
+import ./engine { Engine, RunError }
+import ./method { Action }
 import ./model { Model }
 import ./random_source { RandomSource }
 

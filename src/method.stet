@@ -1,0 +1,190 @@
+// The next-reaction method, stated plainly: how a run starts, and what one step of it is.
+//
+// None of the definitions runs. Each way that the engine has of taking a step is proved to meet
+// `is_step`, and journal.stet proves the package's rules from that.
+
+import ./blueprint { Blueprint }
+import ./clock { Clock }
+import ./clocks { Firing, have_moved_on }
+import ./counts { Count, adjusts, turns }
+import ./instant { Instant }
+import ./ledger { Job, Ledger, books, is_clear, is_first, is_opening, strikes_off }
+import ./race { is_leader }
+import ./work { work_for }
+
+// What a step does. It has positions in the model, so that a run needn't copy names that nobody
+// reads.
+pub type Action = fire(Size) | perform(Job)
+
+pub data Move { due: Instant, action: Action }
+
+// All that the rest of a run depends on, besides its model and its random numbers. `now` is when
+// the last thing happened.
+pub spec data State { counts: List<Count>, now: Instant, clocks: List<Clock>, ledger: Ledger }
+
+// A run starts at time 0, with a random number for each event.
+pub spec fn is_start(model: Blueprint, numbers: [F64], state: State) -> Bool {
+  opaque
+
+  identical(state.now, Instant { time: 0.0 })
+    and state.counts == model.counters.map(counter => counter.initial)
+    and is_opening(state.ledger, model.fixtures)
+    and numbers.size == model.rules.size
+    and state.clocks.size == numbers.size
+    and every event, clock in state.clocks {
+      clock.follows(Clock.new(work_for(numbers[event])), model.rate(event, state.counts), state.now)
+    }
+}
+
+// Whatever is next happens, at its time. Only a firing uses the random number.
+pub spec fn is_step(
+  model: Blueprint,
+  before: State,
+  action: Action,
+  number: F64,
+  after: State,
+) -> Bool {
+  opaque
+
+  model.has_valid_rates(before.counts)
+    and before.is_next(action, after.now)
+    and after.now.is_reachable()
+    and changes_counts(model, action, before.counts, after.counts)
+    and changes_ledger(model, action, after.now, before.ledger, after.ledger)
+    and have_moved_on(
+      before.clocks,
+      after.clocks,
+      model,
+      after.counts,
+      after.now,
+      firing(action, number),
+    )
+}
+
+pub spec fn firing(action: Action, number: F64) -> Firing? {
+  if action is :fire(event) { Firing { event, work: work_for(number) } } else { none }
+}
+
+// The action is due then, and nothing is due earlier. If a job and an event tie, the job is next.
+pub spec fn State.is_next(self, action: Action, due: Instant) -> Bool {
+  match action {
+    :fire(event) => is_leader(@clocks, event)
+      and identical(due, @clocks[event].due)
+      and every entry in @ledger { entry is not some(it) or due.is_before(it.due) }
+    :perform(job) => (any ticket in 0..@ledger.size { is_first(@ledger, ticket, due, job) })
+      and every clock in @clocks { not (clock.rate > 0.0 and clock.due.is_before(due)) }
+  }
+}
+
+pub spec fn changes_counts(
+  model: Blueprint,
+  action: Action,
+  before: [Count],
+  after: [Count],
+) -> Bool {
+  match action {
+    :fire(event) =>
+      model.rules.get(event) is some(rule) and turns(rule.exchange.terms, before, after)
+    :perform(:land(landing)) => model.effects.get(landing.effect) is some(effect)
+      and turns(effect.exchange.terms, before, after)
+    :perform(:interrupt(at)) =>
+      model.fixtures.get(at) is some(fixture) and adjusts(fixture.adjustments, before, after)
+  }
+}
+
+// A firing books each of its delayed effects, and a job that's done is struck off.
+pub spec fn changes_ledger(
+  model: Blueprint,
+  action: Action,
+  now: Instant,
+  before: Ledger,
+  after: Ledger,
+) -> Bool {
+  match action {
+    :fire(event) => model.rules.get(event) is some(rule)
+      and books(before, model.effects, rule.effects, now, after)
+    :perform(job) => any ticket in 0..before.size {
+      is_first(before, ticket, now, job) and strikes_off(before, ticket, after)
+    }
+  }
+}
+
+// What's true of a run between any two steps.
+pub spec fn State.is_sound(self, model: Blueprint) -> Bool {
+  @counts.size == model.counters.size
+    and @has_present_rates(model)
+    and @now.is_reachable()
+    and @has_nothing_before(@now)
+    and every entry in @ledger {
+      entry?.job is not some(:land(landing)) or landing.effect < model.effects.size
+    }
+}
+
+// Each event has a clock, which runs at what its formula gives for the counts as they are.
+pub spec fn State.has_present_rates(self, model: Blueprint) -> Bool {
+  @clocks.size == model.rules.size
+    and every event, clock in @clocks { clock.rate == model.rate(event, @counts) }
+}
+
+pub spec fn State.has_nothing_before(self, instant: Instant) -> Bool {
+  (every clock in @clocks { not clock.due.is_before(instant) })
+    and every entry in @ledger { entry is not some(it) or not it.due.is_before(instant) }
+}
+
+// Something is due at or before this time.
+pub spec fn State.has_due_by(self, time: F64) -> Bool {
+  (any clock in @clocks { clock.rate > 0.0 and clock.due.time <= time })
+    or any entry in @ledger { entry is some(it) and it.due.time <= time }
+}
+
+// Nothing is booked, and each event's formula gives 0.
+pub spec fn State.is_finished(self, model: Blueprint) -> Bool {
+  is_clear(@ledger) and every event in 0..model.rules.size { model.value(event, @counts) == 0.0 }
+}
+
+pub proof fn starts_sound(model: Blueprint, numbers: [F64], state: State) {
+  require is_start(model, numbers, state)
+
+  claim state.is_sound(model)
+
+  unfold is_start(model, numbers, state)
+}
+
+pub proof fn stays_sound(
+  model: Blueprint,
+  before: State,
+  action: Action,
+  number: F64,
+  after: State,
+) {
+  require before.is_sound(model), is_step(model, before, action, number, after)
+
+  claim after.is_sound(model) and not after.now.is_before(before.now)
+
+  unfold is_step(model, before, action, number, after)
+  prove before.has_nothing_before(after.now)
+}
+
+// Only one thing is next, and a step leaves nothing open.
+pub proof fn steps_agree(
+  model: Blueprint,
+  before: State,
+  action: Action,
+  other_action: Action,
+  number: F64,
+  other_number: F64,
+  after: State,
+  other: State,
+) {
+  require is_step(model, before, action, number, after)
+  require is_step(model, before, other_action, other_number, other)
+
+  claim identical(action, other_action)
+  claim if action is :perform(_) or identical(number, other_number) { identical(after, other) }
+
+  unfold is_step(model, before, action, number, after)
+  unfold is_step(model, before, other_action, other_number, other)
+  prove identical(action, other_action) and identical(after.now, other.now)
+  prove after.counts == other.counts
+  prove identical(after.ledger, other.ledger)
+}
