@@ -22,6 +22,9 @@ pub data Move { due: Instant, action: Action }
 // the last thing happened.
 pub spec data State { counts: List<Count>, now: Instant, clocks: List<Clock>, ledger: Ledger }
 
+// A step, with the random number that it took if it's a firing, and the state that it led to.
+pub spec data Turn { action: Action, number: F64, after: State }
+
 // A run starts at time 0, with a random number for each event.
 pub spec fn is_start(model: Blueprint, numbers: [F64], state: State) -> Bool {
   opaque
@@ -37,15 +40,10 @@ pub spec fn is_start(model: Blueprint, numbers: [F64], state: State) -> Bool {
 }
 
 // Whatever is next happens, at its time. Only a firing uses the random number.
-pub spec fn is_step(
-  model: Blueprint,
-  before: State,
-  action: Action,
-  number: F64,
-  after: State,
-) -> Bool {
+pub spec fn is_step(model: Blueprint, before: State, turn: Turn) -> Bool {
   opaque
 
+  Turn { action, number, after } = turn
   model.has_valid_rates(before.counts)
     and before.is_next(action, after.now)
     and after.now.is_reachable()
@@ -150,41 +148,27 @@ pub proof fn starts_sound(model: Blueprint, numbers: [F64], state: State) {
   unfold is_start(model, numbers, state)
 }
 
-pub proof fn stays_sound(
-  model: Blueprint,
-  before: State,
-  action: Action,
-  number: F64,
-  after: State,
-) {
-  require before.is_sound(model), is_step(model, before, action, number, after)
+pub proof fn stays_sound(model: Blueprint, before: State, turn: Turn) {
+  require before.is_sound(model), is_step(model, before, turn)
 
-  claim after.is_sound(model) and not after.now.is_before(before.now)
+  claim turn.after.is_sound(model) and not turn.after.now.is_before(before.now)
 
-  unfold is_step(model, before, action, number, after)
-  prove before.has_nothing_before(after.now)
+  unfold is_step(model, before, turn)
+  prove before.has_nothing_before(turn.after.now)
 }
 
 // Only one thing is next, and a step leaves nothing open.
-pub proof fn steps_agree(
-  model: Blueprint,
-  before: State,
-  action: Action,
-  other_action: Action,
-  number: F64,
-  other_number: F64,
-  after: State,
-  other: State,
-) {
-  require is_step(model, before, action, number, after)
-  require is_step(model, before, other_action, other_number, other)
+pub proof fn steps_agree(model: Blueprint, before: State, one: Turn, other: Turn) {
+  require is_step(model, before, one), is_step(model, before, other)
 
-  claim identical(action, other_action)
-  claim if action is :perform(_) or identical(number, other_number) { identical(after, other) }
+  claim identical(one.action, other.action)
+  claim if one.action is :perform(_) or identical(one.number, other.number) {
+    identical(one.after, other.after)
+  }
 
-  unfold is_step(model, before, action, number, after)
-  unfold is_step(model, before, other_action, other_number, other)
-  prove identical(action, other_action) and identical(after.now, other.now)
-  prove after.counts == other.counts
-  prove identical(after.ledger, other.ledger)
+  unfold is_step(model, before, one)
+  unfold is_step(model, before, other)
+  prove identical(one.action, other.action) and identical(one.after.now, other.after.now)
+  prove one.after.counts == other.after.counts
+  prove identical(one.after.ledger, other.after.ledger)
 }

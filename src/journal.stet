@@ -1,0 +1,178 @@
+// All that a run has done so far, and the package's rules as theorems about that.
+//
+// Only proofs keep a journal, so it costs a run nothing. An Engine is proved to be in the last
+// state of its own, whichever calls and loops brought it there.
+
+import ./blueprint { Blueprint, a_rate_needs_inputs }
+import ./ledger { Appointment, holds }
+import ./method { Action, State, Turn, is_start, is_step }
+
+pub spec type Journal {
+  pub readonly model: Blueprint,
+  pub readonly first_numbers: List<F64>,
+  pub readonly start: State,
+  pub readonly turns: List<Turn>,
+}
+  // It starts as the method says, and each turn is one of the method's steps.
+  claim is_start(@model, @first_numbers, @start)
+  claim are_steps(@model, @start, @turns)
+
+spec fn are_steps(model: Blueprint, start: State, turns: [Turn]) -> Bool {
+  opaque
+
+  every n, turn in turns {
+    is_step(model, if n == 0 { start } else { turns[n - 1].after }, turn)
+  }
+}
+
+pub spec fn Journal.new(model: Blueprint, first_numbers: [F64], start: State) -> Journal {
+  require is_start(model, first_numbers, start)
+
+  Journal { model, first_numbers, start, turns: [] }
+}
+
+pub spec fn Journal.after(self, turn: Turn) -> Journal {
+  require is_step(@model, @last(), turn)
+
+  Journal { ..self, turns: @turns + [turn] }
+}
+
+// The state after this many turns.
+pub spec fn Journal.state(self, n: Int) -> State {
+  if 0 < n <= @turns.size { @turns[n - 1].after } else { @start }
+}
+
+pub spec fn Journal.last(self) -> State { @state(@turns.size) }
+
+// It's the earlier journal, with any further turns at its end.
+pub spec fn Journal.extends(self, earlier: Journal) -> Bool {
+  identical(@model, earlier.model)
+    and identical(@first_numbers, earlier.first_numbers)
+    and identical(@start, earlier.start)
+    and earlier.turns.size <= @turns.size
+    and every n, turn in earlier.turns { identical(@turns[n], turn) }
+}
+
+proof fn turn_is_a_step(journal: Journal, n: Int) {
+  require 0 <= n < journal.turns.size
+
+  claim is_step(journal.model, journal.state(n), journal.turns[n])
+
+  unfold are_steps(journal.model, journal.start, journal.turns)
+}
+
+// Each clock always runs at its formula's present rate, and nothing that's due is passed over.
+pub proof fn is_always_sound(journal: Journal, n: Int) {
+  require 0 <= n <= journal.turns.size
+  decreases n
+
+  claim journal.state(n).is_sound(journal.model)
+
+  if n == 0 {
+    method.starts_sound(journal.model, journal.first_numbers, journal.start)
+  } else {
+    is_always_sound(journal, n - 1)
+    turn_is_a_step(journal, n - 1)
+    method.stays_sound(journal.model, journal.state(n - 1), journal.turns[n - 1])
+  }
+}
+
+// An event only fires when it has its inputs, and its formula gives a rate above 0.
+pub proof fn firings_have_their_inputs(journal: Journal, n: Int) {
+  require 0 <= n < journal.turns.size
+
+  spec counts = journal.state(n).counts
+
+  claim if journal.turns[n].action is :fire(event) {
+    journal.model.rules.get(event) is some(rule)
+      and rule.exchange.is_covered_by(counts)
+      and journal.model.value(event, counts) > 0.0
+  }
+
+  is_always_sound(journal, n)
+  turn_is_a_step(journal, n)
+  if journal.turns[n].action is :fire(event) { a_rate_needs_inputs(journal.model, event, counts) }
+}
+
+pub proof fn time_never_runs_backward(journal: Journal, n: Int, later: Int) {
+  require 0 <= n <= later <= journal.turns.size
+  decreases later
+
+  claim journal.state(n).now.time <= journal.state(later).now.time
+
+  is_always_sound(journal, later)
+  if later > n {
+    time_never_runs_backward(journal, n, later - 1)
+    is_always_sound(journal, later - 1)
+    turn_is_a_step(journal, later - 1)
+    method.stays_sound(journal.model, journal.state(later - 1), journal.turns[later - 1])
+  }
+}
+
+// The turn does the job, at the very instant that it was booked for, and strikes off its ticket and
+// no other.
+pub spec fn Journal.carries_out(self, n: Int, ticket: Int, it: Appointment) -> Bool {
+  0 <= n < @turns.size
+    and identical(@turns[n].action, Action.perform(it.job))
+    and identical(@state(n + 1).now, it.due)
+    and holds(@state(n).ledger, ticket, it.due, it.job)
+    and ledger.strikes_off(@state(n).ledger, ticket, @state(n + 1).ledger)
+}
+
+// A job that's booked stays as it is until it's carried out, on time.
+pub proof fn no_job_is_lost(journal: Journal, ticket: Int, it: Appointment, n: Int, later: Int) {
+  require 0 <= n <= later <= journal.turns.size
+  require holds(journal.state(n).ledger, ticket, it.due, it.job)
+  decreases later
+
+  claim holds(journal.state(later).ledger, ticket, it.due, it.job)
+    or any turn in n..later { journal.carries_out(turn, ticket, it) }
+
+  if later > n {
+    no_job_is_lost(journal, ticket, it, n, later - 1)
+    turn_is_a_step(journal, later - 1)
+    prove if holds(journal.state(later - 1).ledger, ticket, it.due, it.job) {
+      holds(journal.state(later).ledger, ticket, it.due, it.job)
+        or journal.carries_out(later - 1, ticket, it)
+    }
+  }
+}
+
+// A ticket that has been struck off never comes back.
+pub proof fn no_job_is_done_twice(journal: Journal, ticket: Int, n: Int, later: Int) {
+  require 0 <= n <= later <= journal.turns.size
+  require journal.state(n).ledger.get(ticket) is some(none)
+  decreases later
+
+  claim journal.state(later).ledger.get(ticket) is some(none)
+
+  if later > n {
+    no_job_is_done_twice(journal, ticket, n, later - 1)
+    turn_is_a_step(journal, later - 1)
+  }
+}
+
+// Two runs of a model that have taken the same random numbers have the same history, down to the
+// last bit. So it makes no difference where either has paused or taken snapshots.
+pub proof fn runs_agree(one: Journal, other: Journal, n: Int) {
+  require identical(one.model, other.model), identical(one.first_numbers, other.first_numbers)
+  require 0 <= n <= min(one.turns.size, other.turns.size)
+  require every k in 0..n {
+    one.turns[k].action is :perform(_) or identical(one.turns[k].number, other.turns[k].number)
+  }
+
+  decreases n
+
+  claim identical(one.state(n), other.state(n))
+  claim every k in 0..n { identical(one.turns[k].action, other.turns[k].action) }
+
+  if n == 0 {
+    unfold is_start(one.model, one.first_numbers, one.start)
+    unfold is_start(other.model, other.first_numbers, other.start)
+  } else {
+    runs_agree(one, other, n - 1)
+    turn_is_a_step(one, n - 1)
+    turn_is_a_step(other, n - 1)
+    method.steps_agree(one.model, one.state(n - 1), one.turns[n - 1], other.turns[n - 1])
+  }
+}
