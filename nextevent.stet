@@ -9,6 +9,7 @@ import ./src/counts
 import ./src/engine
 import ./src/model
 import ./src/random_source
+import ./src/recorder
 import ./src/simulation
 
 // Declaring a system.
@@ -28,8 +29,8 @@ pub type Numbers = random_source.Numbers
 pub type Simulation<Source: RandomSource> = simulation.Simulation<Source>
 pub type Count = counts.Count
 pub type Step = simulation.Step
-pub type Happening = simulation.Happening
-pub type Cause = simulation.Cause
+pub type Happening = recorder.Happening
+pub type Cause = recorder.Cause
 pub type History = simulation.History
 pub type Ending = simulation.Ending
 pub type Snapshot = simulation.Snapshot

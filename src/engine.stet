@@ -14,6 +14,7 @@ import ./ledger { Appointment, Job, Landing }
 import ./method { Action, Move }
 import ./prefetch { Prefetcher }
 import ./random_source { RandomSource }
+import ./recorder { Recorder }
 import ./work { Lookahead, Uniform }
 
 pub type RunError =
@@ -147,13 +148,13 @@ pub fn Engine.advance<Source: RandomSource>(edit self, edit source: Source) -> A
 }
 
 // Advances for as long as something is due by `until`, the rates are valid and the limit allows,
-// and returns how many times that was. `report` is told each action and its time.
+// and returns how many times that was. `log` is told each action and its time.
 pub fn Engine.run<Source: RandomSource>(
   edit self,
   edit source: Source,
   until: F64,
   limit: Int,
-  report: fn(Action, F64),
+  edit log: Recorder,
 ) -> Int fails RunError {
   var steps = 0, hurry_from = 0
   while steps < limit and @clocks.invalid_rate is none {
@@ -161,12 +162,12 @@ pub fn Engine.run<Source: RandomSource>(
     move = @next_move() else break
     if move.due.time > until { break }
     if steps >= hurry_from and limit - steps >= short_stretch {
-      stretch = @hurry(edit source, until, limit - steps, report)
+      stretch = @hurry(edit source, until, limit - steps, edit log)
       steps += stretch
       hurry_from = steps + if stretch < short_stretch { 4 * short_stretch } else { 1 }
     } else {
       @make(move, edit source)
-      report(move.action, move.due.time)
+      log.note(@model.value, move.action, move.due.time)
       steps += 1
     }
   }
@@ -183,15 +184,15 @@ inline fn Engine.hurry<Source: RandomSource>(
   edit source: Source,
   until: F64,
   limit: Int,
-  report: fn(Action, F64),
+  edit log: Recorder,
 ) -> Int fails RunError {
-  if @model.miniature is none { return @stride(edit source, until, limit, report) }
+  if @model.miniature is none { return @stride(edit source, until, limit, edit log) }
 
   idle = Clock.new(0.0)
   match @model.rules.size {
-    0..=2 => @sprint([idle; 2], edit source, until, limit, report)
-    3..=4 => @sprint([idle; 4], edit source, until, limit, report)
-    else => @sprint([idle; miniature.max_events], edit source, until, limit, report)
+    0..=2 => @sprint([idle; 2], edit source, until, limit, edit log)
+    3..=4 => @sprint([idle; 4], edit source, until, limit, edit log)
+    else => @sprint([idle; miniature.max_events], edit source, until, limit, edit log)
   }
 }
 
@@ -202,7 +203,7 @@ simd fn Engine.stride<Source: RandomSource>(
   edit source: Source,
   until: F64,
   limit: Int,
-  report: fn(Action, F64),
+  edit log: Recorder,
 ) -> Int fails RunError {
   var steps = 0, prefetcher = Prefetcher.new()
   while steps < limit and @clocks.invalid_rate is none {
@@ -212,13 +213,13 @@ simd fn Engine.stride<Source: RandomSource>(
     horizon = earlier(@agenda.other_time, until)
     if leader.due.time < earlier(queued_time, horizon) {
       @fire(leader.event, leader.due, edit source)
-      report(:fire(leader.event), leader.due.time)
+      log.note(@model.value, :fire(leader.event), leader.due.time)
       coming = @clocks.successor(leader.event)
     } else if queued_time < earlier(leader.due.time, horizon) {
       Booking { due, landing } = @agenda.first_queued()
       @land(landing.effect, due)
       @agenda.remove_queued()
-      report(:perform(:land(landing)), due.time)
+      log.note(@model.value, :perform(:land(landing)), due.time)
       coming = @model.rules.size + @agenda.coming_effect()
     } else {
       break

@@ -1,19 +1,11 @@
 // Running a model, in the user's terms.
 
-import ./blueprint { Blueprint }
 import ./counts { Count }
 import ./engine { Engine, RunError }
 import ./method { Action }
 import ./model { Model }
 import ./random_source { RandomSource }
-
-pub data Happening { time: F64, cause: Cause }
-
-pub type Cause =
-  | fired(Text)
-  // A delayed effect's name, and the time of the firing that it came from.
-  | landed(Text, F64)
-  | interrupted(Text)
+import ./recorder { Happening, Recorder, describe }
 
 pub type Step =
   | happened(Happening)
@@ -132,22 +124,20 @@ pub fn Simulation.history(
     (result.ending == :nothing_left) == @engine.is_finished()
   }
 
-  var happenings = List<Happening>()
-  ending = @run_to(until, limit, edit happenings) catch error { fail Stopped { error, happenings } }
+  var log = Recorder { is_on: true }
+  ending = @run_to(until, limit, edit log) catch error {
+    fail Stopped { error, happenings: log.happenings }
+  }
 
   // A study may keep thousands of these.
+  var happenings = take log.happenings
   happenings.shrink_to_fit()
   History { happenings, ending }
 }
 
-fn Simulation.run_to(
-  edit self,
-  until: F64,
-  limit: Limit,
-  edit happenings: List<Happening>,
-) -> Ending fails RunError {
-  model = copy @engine.model
-  _ = @run(until, limit, (action, time) => happenings.push(describe(model.value, action, time)))
+fn Simulation.run_to(edit self, until: F64, limit: Limit, edit log: Recorder) -> Ending
+    fails RunError {
+  _ = @run(until, limit, edit log)
   if @is_due_by(until) { return :reached_limit }
   @pause_at(until)
   if @is_finished() { :nothing_left } else { :reached_time }
@@ -205,11 +195,11 @@ fn Simulation.take_snapshots(edit self, times: [F64], limit: Limit, edit taken: 
 
   for time in times { @check_time(time) }
 
-  var steps = 0
+  var steps = 0, log = Recorder { is_on: false }
   for time in times {
     invariant @now >= old @now
 
-    steps += @run(time, limit - steps, (_, _) => {})
+    steps += @run(time, limit - steps, edit log)
     @engine.check_rates()
     if steps == limit and @is_due_by(time) { fail :reached_limit(limit) }
     @pause_at(time)
@@ -239,12 +229,11 @@ fn Simulation.advance(edit self) -> Action fails RunError {
 }
 
 // Makes things happen until one isn't due, a rate is invalid or the limit is reached.
-fn Simulation.run(edit self, until: F64, limit: Int, report: fn(Action, F64)) -> Int
-    fails RunError {
+fn Simulation.run(edit self, until: F64, limit: Int, edit log: Recorder) -> Int fails RunError {
   claim @now >= old @now
 
   @check_time(until)
-  steps = @engine.run(edit @source, until, limit, report) catch error {
+  steps = @engine.run(edit @source, until, limit, edit log) catch error {
     if @engine.now.time > @now { @now = @engine.now.time }
     fail error
   }
@@ -262,15 +251,4 @@ inline fn not_before(was: F64, time: F64) -> F64 {
   require time >= was
 
   time
-}
-
-// Puts names to an action.
-inline fn describe(model: Blueprint, action: Action, time: F64) -> Happening {
-  cause: Cause = match action {
-    :fire(event) => :fired(model.event_names.key_at(event))
-    :perform(:land(landing)) => :landed(model.effects[landing.effect].name, landing.fired_at)
-    :perform(:interrupt(fixture)) => :interrupted(model.fixtures[fixture].name)
-  }
-
-  Happening { time, cause }
 }

@@ -25,7 +25,7 @@ simd fn Engine.sprint<n, Source: RandomSource>(
   edit source: Source,
   until: F64,
   limit: Int,
-  report: fn(Action, F64),
+  edit log: Recorder,
 ) -> Int fails RunError {
   small = @model.miniature else panic("only a small model can sprint")
   var state = Sprint { small, clocks: idle, now: @now }
@@ -41,21 +41,21 @@ simd fn Engine.sprint<n, Source: RandomSource>(
       // Once the processor has guessed one of these branches, it knows where the event's data is,
       // and needn't wait for the times to be compared.
       if state.clocks[0].due.time <= time {
-        @sprint_firing(edit state, 0, edit source, report)
+        @sprint_firing(edit state, 0, edit source, edit log)
       } else if n == 2 or state.clocks[1].due.time <= time {
-        @sprint_firing(edit state, 1, edit source, report)
+        @sprint_firing(edit state, 1, edit source, edit log)
       } else {
         var event = 2
         while state.clocks[event].due.time > time { event += 1 }
-        @sprint_firing(edit state, event, edit source, report)
+        @sprint_firing(edit state, event, edit source, edit log)
       }
     } else if queued_time < earlier(time, horizon) {
-      @sprint_queued(edit state, report)
+      @sprint_queued(edit state, edit log)
     } else {
       @agenda.first() is some(first)
         and first.due.time <= until
         and first.due.time < time
-        and @sprint_job(edit state, first, report)
+        and @sprint_job(edit state, first, edit log)
     }
 
     if not has_moved { break }
@@ -87,7 +87,7 @@ inline fn Engine.sprint_firing<n, Source: RandomSource>(
   edit state: Sprint<n>,
   event: Size,
   edit source: Source,
-  report: fn(Action, F64),
+  edit log: Recorder,
 ) -> Bool {
   if not state.small.firings[event].apply(edit state.counts) { return false }
   number = draw(edit source) catch error {
@@ -115,21 +115,17 @@ inline fn Engine.sprint_firing<n, Source: RandomSource>(
     @agenda.add(now.after(state.small.delays[effect]), Landing { effect, fired_at: now.time })
   }
 
-  report(:fire(event), now.time)
+  log.note(@model.value, :fire(event), now.time)
   true
 }
 
-inline fn Engine.sprint_queued<n>(
-  edit self,
-  edit state: Sprint<n>,
-  report: fn(Action, F64),
-) -> Bool {
+inline fn Engine.sprint_queued<n>(edit self, edit state: Sprint<n>, edit log: Recorder) -> Bool {
   Booking { due, landing } = @agenda.first_queued()
   if not state.small.landings[landing.effect].apply(edit state.counts) { return false }
   state.now = due
   @sprint_update(edit state, state.small.landings[landing.effect].reach)
   @agenda.remove_queued()
-  report(:perform(:land(landing)), due.time)
+  log.note(@model.value, :perform(:land(landing)), due.time)
   true
 }
 
@@ -137,7 +133,7 @@ inline fn Engine.sprint_job<n>(
   edit self,
   edit state: Sprint<n>,
   first: Appointment,
-  report: fn(Action, F64),
+  edit log: Recorder,
 ) -> Bool {
   reach = match first.job {
     :land(landing) => {
@@ -151,7 +147,7 @@ inline fn Engine.sprint_job<n>(
   state.now = first.due
   @sprint_update(edit state, reach)
   @agenda.remove_first()
-  report(:perform(first.job), first.due.time)
+  log.note(@model.value, :perform(first.job), first.due.time)
   true
 }
 
