@@ -1,7 +1,7 @@
 // A model once it has been checked, with positions in place of names.
 
 import ./clock { is_rate }
-import ./counts { Adjustment, Count, Exchange }
+import ./counts { Adjustment, Count, Exchange, adjusts, turns }
 import ./formula { Formula }
 import ./instant { Time }
 import ./miniature { Miniature }
@@ -134,8 +134,22 @@ pub fn Blueprint.add_fixture(edit self, take fixture: Fixture) { @fixtures.push(
 // The exchange that makes the interruption's changes to these counts.
 pub fn Fixture.exchange(self, counts: [Count]) -> Exchange {
   claim result.is_covered_by(counts)
+  claim every after: List<Count> {
+    if turns(result.terms, counts, after) { adjusts(@adjustments, counts, after) }
+  }
+
+  claim every counter: Size {
+    if result.overflows(counts, counter) { @overflows(counts, counter) }
+  }
 
   Exchange { terms: @adjustments.map(it => it.term(counts[it.counter])) }
+}
+
+// It would take this counter past the largest Int.
+pub spec fn Fixture.overflows(self, counts: [Count], counter: Int) -> Bool {
+  0 <= counter < counts.size and any it in @adjustments {
+    it.counter == counter and it.outcome(counts[counter]) > Int.max_value()
+  }
 }
 
 fn watch(edit counters: List<Counter>, watched: [Size], event: Size) {

@@ -34,10 +34,18 @@ pub spec fn turns(terms: [Term], before: [Count], after: [Count]) -> Bool {
     }
 }
 
+// It would take this counter past the largest Int.
+pub spec fn Exchange.overflows(self, counts: [Count], counter: Int) -> Bool {
+  0 <= counter < counts.size and any term in @terms {
+    term.counter == counter and counts[counter] - term.consumed + term.produced > Int.max_value()
+  }
+}
+
 // The caller has to rule out missing inputs first. If a count would pass the largest Int, this
 // changes nothing, and returns that counter.
 pub inline fn Exchange.apply(self, edit counts: [Count]) -> Size? {
   claim if result is none { turns(@terms, old counts, counts) } else { counts == old counts }
+  claim if result is some(counter) { @overflows(old counts, counter) }
 
   for at, term in @terms {
     invariant turns(@terms[..at], old counts, counts)

@@ -5,17 +5,18 @@
 part sprint
 
 import ./agenda { Agenda, Booking }
-import ./blueprint { Blueprint, Effect, Fixture, Span }
-import ./clocks { Clocks, Entry, Firing }
-import ./counts { Count, Exchange, turns, undo }
-import ./dependencies { Dependencies }
+import ./blueprint { Blueprint, Span, unaffected_rates_stay }
+import ./clocks { Clocks, Entry, Firing, is_verdict }
+import ./counts { Count, Exchange, Term, turns, undo }
+import ./dependencies { Dependencies, lists }
 import ./instant { Instant, earlier, end_of_time }
-import ./ledger { Appointment, Job, Landing }
-import ./method { Action, Move }
+import ./journal { Journal, is_always_sound }
+import ./ledger { Appointment, Job, Landing, books, is_clear, is_first }
+import ./method { Action, Move, State, Turn, is_start, is_step }
 import ./prefetch { Prefetcher }
 import ./random_source { RandomSource }
 import ./recorder { Recorder }
-import ./work { Lookahead, Uniform }
+import ./work { Lookahead, Uniform, work_for }
 
 pub type RunError =
   | out_of_random_numbers
@@ -51,15 +52,26 @@ pub type Engine {
   pub readonly agenda: Agenda,
   dependencies: Dependencies,
   lookahead: Lookahead,
+  pub readonly journal: ProofOnly<Journal>,
 }
-  // Each clock runs at its formula's rate, and nothing is overdue.
-  tested claim @clocks.clocks.size == @model.rules.size
-  tested claim every event, clock in @clocks.clocks { clock.rate == @model.rate(event, @counts) }
-  tested claim @now.is_reachable() and @has_nothing_before(@now)
+  claim every method { identical(@model, old @model) }
 
-pub spec fn Engine.has_nothing_before(self, instant: Instant) -> Bool {
-  (every clock in @clocks.clocks { not clock.due.is_before(instant) })
-    and every entry in @agenda.ledger { entry is not some(it) or not it.due.is_before(instant) }
+pub spec fn Engine.state(self) -> State {
+  State { counts: @counts, now: @now, clocks: @clocks.clocks, ledger: @agenda.ledger }
+}
+
+// It's in the state that its journal has reached, and what it has noted is right. This doesn't hold
+// partway through a step or a sprint, so it's Simulation that has it as a claim.
+pub spec fn Engine.is_in_order(self) -> Bool {
+  identical(@journal.model, @model.value)
+    and identical(@journal.last(), @state())
+    and is_verdict(@clocks.invalid_rate, @model.value, @counts)
+    and @dependencies.is_for(@model.value)
+}
+
+// The rates are valid, and the action is what's next.
+spec fn Engine.is_ready_for(self, action: Action, due: Instant) -> Bool {
+  @is_in_order() and @clocks.invalid_rate is none and @state().is_next(action, due)
 }
 
 pub fn Engine.new<Source: RandomSource>(
@@ -67,7 +79,10 @@ pub fn Engine.new<Source: RandomSource>(
   edit source: Source,
 ) -> Engine fails RunError {
   claim if succeeds {
-    result.now.time == 0.0 and identical(result.model, old model)
+    result.is_in_order()
+      and result.now.time == 0.0
+      and identical(result.model, old model)
+      and result.journal.turns.size == 0
   }
 
   // Each interruption is booked once, for its own time, and nothing else is.
@@ -75,17 +90,30 @@ pub fn Engine.new<Source: RandomSource>(
     ledger.is_opening(result.agenda.ledger, result.model.fixtures)
   }
 
-  var lookahead = Lookahead.new()
-  works = List.filled_by(model.rules.size, _ => lookahead.work(draw(edit source), source))
+  var lookahead = Lookahead.new(), works = List<F64>()
+  works.reserve_exact(model.rules.size)
+  spec var numbers: List<F64> = []
+  for event in 0..model.rules.size {
+    invariant works.size == event and numbers.size == event
+    invariant every i in 0..event { identical(works[i], work_for(numbers[i])) }
+
+    number = draw(edit source)
+    works.push(lookahead.work(number, source))
+    spec numbers = numbers + [number]
+  }
 
   counts = model.counters.map(counter => counter.initial)
   clocks = Clocks.new(model.value, counts, works)
   agenda = Agenda.new(model.fixtures)
   dependencies = Dependencies.new(model.value)
+  now = Instant { time: 0.0 }
+  spec start = State { counts, now, clocks: clocks.clocks, ledger: agenda.ledger }
+  proof unfold is_start(model.value, numbers, start)
   engine = Engine {
+    journal: proof_only(Journal.new(model.value, numbers, start)),
     model,
     counts,
-    now: Instant { time: 0.0 },
+    now,
     clocks,
     agenda,
     dependencies,
@@ -97,24 +125,42 @@ pub fn Engine.new<Source: RandomSource>(
 }
 
 pub fn Engine.is_finished(self) -> Bool {
-  tested claim result
-    == (@agenda.size() == 0
+  proved require @is_in_order()
+
+  claim result
+    == (is_clear(@agenda.ledger)
       and @clocks.invalid_rate is none
       and every clock in @clocks.clocks { clock.rate == 0.0 })
+  claim result == @state().is_finished(@model.value)
 
+  proof is_always_sound(@journal, @journal.turns.size)
   @clocks.leader() is none and @agenda.size() == 0 and @clocks.invalid_rate is none
 }
 
 // When the next thing will happen, provided that the rates are valid.
 pub fn Engine.next_due(self) -> Instant {
-  tested claim @has_nothing_before(result) and not result.is_before(@now)
-  claim if @is_finished() { result == end_of_time }
+  proved require @is_in_order()
 
+  claim @state().has_nothing_before(result) and not result.is_before(@now)
+  claim if @is_finished() { result == end_of_time }
+  claim every time: F64 {
+    if @clocks.invalid_rate is none {
+      @state().has_due_by(time) == (not @is_finished() and result.time <= time)
+    }
+  }
+
+  proof is_always_sound(@journal, @journal.turns.size)
   @next_move()?.due else end_of_time
 }
 
 // If a job and an event are due together, the job goes first.
 fn Engine.next_move(self) -> Move? {
+  claim if result is some(move) {
+    @state().is_next(move.action, move.due) and move.due.is_comparable()
+  } else {
+    not @state().has_due_by(F64.infinity())
+  }
+
   firing = @clocks.leader().map(leader => Move { due: leader.due, action: :fire(leader.event) })
   appointment = @agenda.first() else return firing
   if firing is some(move) and move.due.is_before(appointment.due) { return move }
@@ -130,16 +176,12 @@ pub fn Engine.check_rates(self) fails RunError {
 // Makes the next thing happen. A call that fails leaves the engine as it was.
 pub fn Engine.advance<Source: RandomSource>(edit self, edit source: Source) -> Action
     fails RunError {
-  claim if fails { identical(self, old self) } else { identical(@now, (old self).next_due()) }
+  proved require @is_in_order()
 
-  claim identical(@model, old @model)
-  claim if succeeds { @has_counts_after(result, old @counts) }
-  tested claim if succeeds {
-    match result {
-      :fire(event) => @follows_firing(old self, event)
-      :perform(job) => @follows_job(old self, job)
-    }
-  }
+  claim @is_in_order()
+  claim if fails { identical(self, old self) } else { identical(@now, (old self).next_due()) }
+  claim if succeeds { @journal.adds(old @journal, result, @now) }
+  claim if fails error { is_stuck(@model.value, @state(), error) }
 
   @check_rates()
   move = @next_move() else panic("only an engine that isn't finished is advanced")
@@ -217,7 +259,7 @@ simd fn Engine.stride<Source: RandomSource>(
       coming = @clocks.successor(leader.event)
     } else if queued_time < earlier(leader.due.time, horizon) {
       Booking { due, landing } = @agenda.first_queued()
-      @land(landing.effect, due)
+      @land(landing, due)
       @agenda.remove_queued()
       log.note(@model.value, :perform(:land(landing)), due.time)
       coming = @model.rules.size + @agenda.coming_effect()
@@ -236,6 +278,14 @@ simd fn Engine.stride<Source: RandomSource>(
 }
 
 fn Engine.make<Source: RandomSource>(edit self, move: Move, edit source: Source) fails RunError {
+  proved require @is_ready_for(move.action, move.due) and move.due.is_comparable()
+
+  claim @is_in_order()
+  claim if succeeds { @journal.adds(old @journal, move.action, move.due) }
+  claim if fails error {
+    identical(self, old self) and prevents(error, @model.value, @counts, move)
+  }
+
   if not move.due.time.is_finite() { fail :time_overflow }
 
   match move.action {
@@ -250,15 +300,35 @@ inline fn Engine.fire<Source: RandomSource>(
   due: Instant,
   edit source: Source,
 ) fails RunError {
+  spec move = Move { due, action: :fire(event) }
+
+  proved require @is_ready_for(move.action, due)
+
+  claim @is_in_order()
+  claim if succeeds { @journal.adds(old @journal, move.action, due) }
+  claim if fails error {
+    identical(self, old self) and prevents(error, @model.value, @counts, move)
+  }
+
+  proof is_always_sound(@journal, @journal.turns.size)
   rule = @model.rules[event]
   apply(rule.exchange, edit @counts, @model.value)
   number = draw(edit source) catch error {
     undo(rule.exchange.terms, edit @counts)
+    prove @counts == old @counts
     fail error
   }
 
   firing = Firing { event, work: @lookahead.work(number, source) }
   affected = @dependencies.of_firing(@model.value, event)
+  proof others_stay(
+    @model.value,
+    (old self).state(),
+    rule.exchange.terms,
+    @counts,
+    @dependencies.events,
+    affected,
+  )
   @now = due
   @clocks.update(
     @model.value,
@@ -267,34 +337,134 @@ inline fn Engine.fire<Source: RandomSource>(
     due,
     firing,
   )
-  for effect in rule.effects.start..rule.effects.end {
-    @agenda.add(due.after(@model.effects[effect].delay), Landing { effect, fired_at: due.time })
+
+  book(edit @agenda, @model.value, rule.effects, due)
+  spec turn = Turn { action: move.action, number, after: @state() }
+  proof unfold is_step(@model.value, (old self).state(), turn)
+  @journal = proof_only(@journal.after(turn))
+}
+
+inline fn book(edit agenda: Agenda, model: Blueprint, effects: Span, now: Instant) {
+  proved require effects.start <= effects.end <= model.effects.size
+
+  claim books(old agenda.ledger, model.effects, effects, now, agenda.ledger)
+
+  for effect in effects.start..effects.end {
+    invariant books(
+      old agenda.ledger,
+      model.effects,
+      Span { ..effects, end: effect },
+      now,
+      agenda.ledger,
+    )
+
+    agenda.add(now.after(model.effects[effect].delay), Landing { effect, fired_at: now.time })
   }
 }
 
 // Does the agenda's first job.
 fn Engine.perform(edit self, job: Job, due: Instant) fails RunError {
+  spec move = Move { due, action: :perform(job) }
+
+  proved require @is_ready_for(move.action, due)
+
+  claim @is_in_order()
+  claim if succeeds { @journal.adds(old @journal, move.action, due) }
+  claim if fails error {
+    identical(self, old self) and prevents(error, @model.value, @counts, move)
+  }
+
+  prove @agenda.first() is not none and is_first(@agenda.ledger, @agenda.first_ticket(), due, job)
   match job {
-    :land(landing) => @land(landing.effect, due)
+    :land(landing) => @land(landing, due)
     :interrupt(fixture) => @interrupt(fixture, due)
   }
 
   @agenda.remove_first()
+  spec turn = Turn { action: move.action, after: @state() }
+  proof unfold is_step(@model.value, (old self).state(), turn)
+  @journal = proof_only(@journal.after(turn))
 }
 
-inline fn Engine.land(edit self, effect: Size, due: Instant) fails RunError {
-  apply(@model.effects[effect].exchange, edit @counts, @model.value)
-  affected = @dependencies.of_landing(@model.value, effect)
+// All of a job has been done, except for striking it off.
+spec fn Engine.has_done(self, before: Engine, job: Job, due: Instant) -> Bool {
+  identical(@now, due)
+    and due.is_reachable()
+    and method.changes_counts(@model.value, :perform(job), before.counts, @counts)
+    and clocks.have_moved_on(before.clocks.clocks, @clocks.clocks, @model.value, @counts, due, none)
+    and is_verdict(@clocks.invalid_rate, @model.value, @counts)
+    and @dependencies.is_for(@model.value)
+}
+
+inline fn Engine.land(edit self, landing: Landing, due: Instant) fails RunError {
+  spec move = Move { due, action: :perform(:land(landing)) }
+
+  proved require @is_ready_for(move.action, due)
+
+  claim if succeeds { @has_done(old self, :land(landing), due) }
+  claim if fails error {
+    identical(self, old self) and prevents(error, @model.value, @counts, move)
+  }
+
+  proof is_always_sound(@journal, @journal.turns.size)
+  exchange = @model.effects[landing.effect].exchange
+  apply(exchange, edit @counts, @model.value)
+  affected = @dependencies.of_landing(@model.value, landing.effect)
+  proof others_stay(
+    @model.value,
+    (old self).state(),
+    exchange.terms,
+    @counts,
+    @dependencies.events,
+    affected,
+  )
   @now = due
   @clocks.update(@model.value, @counts, @dependencies.events[affected.start..affected.end], due)
 }
 
 fn Engine.interrupt(edit self, fixture: Size, due: Instant) fails RunError {
+  spec move = Move { due, action: :perform(:interrupt(fixture)) }
+
+  proved require @is_ready_for(move.action, due)
+
+  claim if succeeds { @has_done(old self, :interrupt(fixture), due) }
+  claim if fails error {
+    identical(self, old self) and prevents(error, @model.value, @counts, move)
+  }
+
+  proof is_always_sound(@journal, @journal.turns.size)
   exchange = @model.fixtures[fixture].exchange(@counts)
   apply(exchange, edit @counts, @model.value)
   affected = @dependencies.search(@model.value, exchange.terms)
+  proof others_stay(
+    @model.value,
+    (old self).state(),
+    exchange.terms,
+    @counts,
+    @dependencies.events,
+    affected,
+  )
   @now = due
   @clocks.update(@model.value, @counts, @dependencies.events[affected.start..affected.end], due)
+}
+
+// After an exchange, each clock that isn't listed is still at its formula's rate.
+proof fn others_stay(
+  model: Blueprint,
+  before: State,
+  terms: [Term],
+  counts: [Count],
+  events: [Size],
+  listed: Span,
+) {
+  require before.is_sound(model), model.has_valid_rates(before.counts)
+  require turns(terms, before.counts, counts), lists(events, listed, model, terms)
+
+  claim every event, clock in before.clocks {
+    events[listed.start..listed.end].has(Size(event)) or clock.rate == model.value(event, counts)
+  }
+
+  unaffected_rates_stay(model, before.counts, counts)
 }
 
 inline fn apply(exchange: Exchange, edit counts: [Count], model: Blueprint) fails RunError {
@@ -308,28 +478,22 @@ inline fn draw<Source: RandomSource>(edit source: Source) -> Uniform fails RunEr
   Uniform.of(number) else fail :invalid_random_number(number)
 }
 
-// A firing or a landing has changed the counts by just what its exchange consumes and produces.
-pub spec fn Engine.has_counts_after(self, action: Action, before: [Count]) -> Bool {
-  match action {
-    :fire(event) =>
-      @model.rules.get(event) is some(rule) and turns(rule.exchange.terms, before, @counts)
-    :perform(:land(landing)) => @model.effects.get(landing.effect) is some(effect)
-      and turns(effect.exchange.terms, before, @counts)
-    :perform(:interrupt(_)) => true
+// The error is a true reason why a run can't go on from this state.
+pub spec fn is_stuck(model: Blueprint, state: State, error: RunError) -> Bool {
+  if error is :invalid_rate(_, _) { return not model.has_valid_rates(state.counts) }
+  any move: Move {
+    state.is_next(move.action, move.due) and prevents(error, model, state.counts, move)
   }
 }
 
-// The event had its inputs. Each of its delayed effects was booked once, and the agenda is
-// otherwise as it was.
-pub spec fn Engine.follows_firing(self, before: Engine, event: Size) -> Bool {
-  rule = @model.rules.get(event) else return false
-  rule.exchange.is_covered_by(before.counts)
-    and ledger.books(before.agenda.ledger, @model.effects, rule.effects, @now, @agenda.ledger)
-}
-
-// The job was booked for this very instant, and that one booking is all that's gone.
-pub spec fn Engine.follows_job(self, before: Engine, job: Job) -> Bool {
-  ticket = before.agenda.first_ticket()
-  ledger.is_first(before.agenda.ledger, ticket, @now, job)
-    and ledger.strikes_off(before.agenda.ledger, ticket, @agenda.ledger)
+spec fn prevents(error: RunError, model: Blueprint, counts: [Count], move: Move) -> Bool {
+  match error {
+    :time_overflow => move.due.time == F64.infinity()
+    :count_overflow(_) => any counter in 0..counts.size {
+      method.overflows(model, move.action, counts, counter)
+    }
+    :out_of_random_numbers => move.action is :fire(_)
+    :invalid_random_number(number) => move.action is :fire(_) and not 0.0 <= number < 1.0
+    else => false
+  }
 }

@@ -4,6 +4,7 @@
 // state of its own, whichever calls and loops brought it there.
 
 import ./blueprint { Blueprint, a_rate_needs_inputs }
+import ./instant { Instant }
 import ./ledger { Appointment, holds }
 import ./method { Action, State, Turn, is_start, is_step }
 
@@ -34,6 +35,8 @@ pub spec fn Journal.new(model: Blueprint, first_numbers: [F64], start: State) ->
 pub spec fn Journal.after(self, turn: Turn) -> Journal {
   require is_step(@model, @last(), turn)
 
+  claim result.adds(self, turn.action, turn.after.now) and identical(result.last(), turn.after)
+
   Journal { ..self, turns: @turns + [turn] }
 }
 
@@ -51,6 +54,14 @@ pub spec fn Journal.extends(self, earlier: Journal) -> Bool {
     and identical(@start, earlier.start)
     and earlier.turns.size <= @turns.size
     and every n, turn in earlier.turns { identical(@turns[n], turn) }
+}
+
+// It's the earlier journal, with one more turn that took this action at that instant.
+pub spec fn Journal.adds(self, earlier: Journal, action: Action, due: Instant) -> Bool {
+  @extends(earlier)
+    and @turns.size == earlier.turns.size + 1
+    and identical(@turns[earlier.turns.size].action, action)
+    and identical(@last().now, due)
 }
 
 proof fn turn_is_a_step(journal: Journal, n: Int) {

@@ -23,7 +23,7 @@ pub data Move { due: Instant, action: Action }
 pub spec data State { counts: List<Count>, now: Instant, clocks: List<Clock>, ledger: Ledger }
 
 // A step, with the random number that it took if it's a firing, and the state that it led to.
-pub spec data Turn { action: Action, number: F64, after: State }
+pub spec data Turn { action: Action, number: F64 = 0.0, after: State }
 
 // A run starts at time 0, with a random number for each event.
 pub spec fn is_start(model: Blueprint, numbers: [F64], state: State) -> Bool {
@@ -87,6 +87,16 @@ pub spec fn changes_counts(
       and turns(effect.exchange.terms, before, after)
     :perform(:interrupt(at)) =>
       model.fixtures.get(at) is some(fixture) and adjusts(fixture.adjustments, before, after)
+  }
+}
+
+// The action would take this counter past the largest Int.
+pub spec fn overflows(model: Blueprint, action: Action, counts: [Count], counter: Int) -> Bool {
+  match action {
+    :fire(event) => model.rules.get(event) is some(it) and it.exchange.overflows(counts, counter)
+    :perform(:land(landing)) =>
+      model.effects.get(landing.effect) is some(it) and it.exchange.overflows(counts, counter)
+    :perform(:interrupt(at)) => model.fixtures.get(at) is some(it) and it.overflows(counts, counter)
   }
 }
 

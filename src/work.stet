@@ -32,15 +32,17 @@ pub inline fn Lookahead.work<Source: RandomSource>(
   number: Uniform,
   source: Source,
 ) -> F64 {
-  tested claim result == work_for(number)
+  claim identical(result, work_for(number))
 
   at = @next
-  if at == batch or @numbers[at] != number { return @look_ahead(number, source) }
+  if at == batch or @numbers[at].bits() != number.bits() { return @look_ahead(number, source) }
   @next = at + 1
   @works[at]
 }
 
 fn Lookahead.look_ahead<Source: RandomSource>(edit self, number: Uniform, source: Source) -> F64 {
+  claim identical(result, work_for(number))
+
   @next = batch
   if @singles_left > 0 {
     @singles_left -= 1
