@@ -208,8 +208,9 @@ pub fn Engine.run<Source: RandomSource>(
       steps += stretch
       hurry_from = steps + if stretch < short_stretch { 4 * short_stretch } else { 1 }
     } else {
+      before = @journal
       @make(move, edit source)
-      log.note(@model.value, move.action, move.due.time)
+      log.note(@model.value, move, before, @journal)
       steps += 1
     }
   }
@@ -247,21 +248,38 @@ simd fn Engine.stride<Source: RandomSource>(
   limit: Int,
   edit log: Recorder,
 ) -> Int fails RunError {
+  proved require @is_in_order() and log.follows(@journal) and @now.time <= until
+
+  claim @is_in_order() and log.follows(@journal) and @now.time <= until
+  claim if succeeds {
+    @journal.turns.size == old @journal.turns.size + result and result <= max(limit, 0)
+  }
+
+  claim if fails error { is_stuck(@model.value, @state(), error) }
+
   var steps = 0, prefetcher = Prefetcher.new()
   while steps < limit and @clocks.invalid_rate is none {
+    invariant @is_in_order() and log.follows(@journal) and @now.time <= until
+    invariant @journal.turns.size == old @journal.turns.size + steps
+
+    before = @journal
+    proof agenda.nothing_is_earlier(@agenda)
     var coming: Size = 0
     leader = @clocks.leader() else Entry { due: end_of_time, event: 0 }
     queued_time = @agenda.queued_time()
     horizon = earlier(@agenda.other_time, until)
     if leader.due.time < earlier(queued_time, horizon) {
       @fire(leader.event, leader.due, edit source)
-      log.note(@model.value, :fire(leader.event), leader.due.time)
+      log.note(
+        @model.value,
+        Move { due: leader.due, action: :fire(leader.event) },
+        before,
+        @journal,
+      )
       coming = @clocks.successor(leader.event)
     } else if queued_time < earlier(leader.due.time, horizon) {
-      Booking { due, landing } = @agenda.first_queued()
-      @land(landing, due)
-      @agenda.remove_queued()
-      log.note(@model.value, :perform(:land(landing)), due.time)
+      move = @land_queued()
+      log.note(@model.value, move, before, @journal)
       coming = @model.rules.size + @agenda.coming_effect()
     } else {
       break
@@ -384,6 +402,30 @@ fn Engine.perform(edit self, job: Job, due: Instant) fails RunError {
   spec turn = Turn { action: move.action, after: @state() }
   proof unfold is_step(@model.value, (old self).state(), turn)
   @journal = proof_only(@journal.after(turn))
+}
+
+// This is a quicker `perform`, for when the queue's first landing is plainly next.
+inline fn Engine.land_queued(edit self) -> Move fails RunError {
+  proved require @is_in_order() and @clocks.invalid_rate is none
+  proved require @agenda.queued_time() < @agenda.other_time
+  proved require every clock in @clocks.clocks { @agenda.queued_time() < clock.due.time }
+
+  claim @is_in_order()
+  claim if succeeds { @journal.adds(old @journal, result.action, result.due) }
+  claim if succeeds { result.due.time == (old @agenda).queued_time() }
+  claim if fails error {
+    identical(self, old self) and is_stuck(@model.value, @state(), error)
+  }
+
+  Booking { due, landing } = @agenda.first_queued()
+  move = Move { due, action: :perform(:land(landing)) }
+  prove @state().is_next(move.action, move.due)
+  @land(landing, due)
+  @agenda.remove_queued()
+  spec turn = Turn { action: move.action, after: @state() }
+  proof unfold is_step(@model.value, (old self).state(), turn)
+  @journal = proof_only(@journal.after(turn))
+  move
 }
 
 // All of a job has been done, except for striking it off.

@@ -124,15 +124,12 @@ pub fn Simulation.history(
     (result.ending == :nothing_left) == @engine.is_finished()
   }
 
-  var log = Recorder { is_on: true }
+  var log = Recorder.new(is_on: true, opening: @engine.journal)
   ending = @run_to(until, limit, edit log) catch error {
-    fail Stopped { error, happenings: log.happenings }
+    fail Stopped { error, happenings: log.finish() }
   }
 
-  // A study may keep thousands of these.
-  var happenings = take log.happenings
-  happenings.shrink_to_fit()
-  History { happenings, ending }
+  History { happenings: log.finish(), ending }
 }
 
 fn Simulation.run_to(edit self, until: F64, limit: Limit, edit log: Recorder) -> Ending
@@ -195,7 +192,7 @@ fn Simulation.take_snapshots(edit self, times: [F64], limit: Limit, edit taken: 
 
   for time in times { @check_time(time) }
 
-  var steps = 0, log = Recorder { is_on: false }
+  var steps = 0, log = Recorder.new(is_on: false, opening: @engine.journal)
   for time in times {
     invariant @now >= old @now
 

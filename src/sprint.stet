@@ -115,7 +115,7 @@ inline fn Engine.sprint_firing<n, Source: RandomSource>(
     @agenda.add(now.after(state.small.delays[effect]), Landing { effect, fired_at: now.time })
   }
 
-  log.note(@model.value, :fire(event), now.time)
+  log.note(@model.value, Move { due: now, action: :fire(event) }, @journal, @journal)
   true
 }
 
@@ -125,7 +125,7 @@ inline fn Engine.sprint_queued<n>(edit self, edit state: Sprint<n>, edit log: Re
   state.now = due
   @sprint_update(edit state, state.small.landings[landing.effect].reach)
   @agenda.remove_queued()
-  log.note(@model.value, :perform(:land(landing)), due.time)
+  log.note(@model.value, Move { due, action: :perform(:land(landing)) }, @journal, @journal)
   true
 }
 
@@ -147,7 +147,7 @@ inline fn Engine.sprint_job<n>(
   state.now = first.due
   @sprint_update(edit state, reach)
   @agenda.remove_first()
-  log.note(@model.value, :perform(first.job), first.due.time)
+  log.note(@model.value, Move { due: first.due, action: :perform(first.job) }, @journal, @journal)
   true
 }
 
