@@ -17,6 +17,7 @@ pub data Effect { name: Text, delay: Time, exchange: Exchange }
 
 // An Interruption, once it has been checked. Its adjustments are in the order of their counters.
 pub data Fixture { name: Text, time: Time, adjustments: List<Adjustment> }
+  where every i in 1..adjustments.size { adjustments[i - 1].counter < adjustments[i].counter }
 
 // `watchers` has the position of each rule that consumes the counter or reads it in its formula.
 pub data Counter { initial: Count, watchers: List<Size> }
@@ -54,6 +55,11 @@ pub type Blueprint {
   }
   claim every effect in @effects { effect.exchange.consumes_nothing() }
   claim every rule in @rules { rule.effects.start <= rule.effects.end <= @effects.size }
+  claim every rule in @rules { rule.exchange.is_within(@counters.size) }
+  claim every effect in @effects { effect.exchange.is_within(@counters.size) }
+  claim every fixture in @fixtures { fixture.is_within(@counters.size) }
+  // A miniature is the same model.
+  claim if @miniature is some(small) { small.stands_for(@counters, @rules, @formulas, @effects) }
 
 // What the event's formula gives for these counts, whether or not that's a valid rate.
 pub spec fn Blueprint.value(self, event: Int, counts: [Count]) -> F64 {
@@ -116,9 +122,12 @@ pub fn Blueprint.add_rule(
   take exchange: Exchange,
   take effects: List<Effect>,
 ) {
+  require exchange.is_within(@counters.size)
+  require every effect in effects { effect.exchange.is_within(@counters.size) }
   proved require every term in exchange.terms { rate.waits_for(term) }
   proved require every effect in effects { effect.exchange.consumes_nothing() }
 
+  @miniature = none
   watch(edit @counters, rate.counters(), @rules.size)
   @stack_size = max(@stack_size, rate.stack_size())
   @event_names.add(name)
@@ -129,7 +138,15 @@ pub fn Blueprint.add_rule(
   @miniature = miniature.of(self)
 }
 
-pub fn Blueprint.add_fixture(edit self, take fixture: Fixture) { @fixtures.push(fixture) }
+pub fn Blueprint.add_fixture(edit self, take fixture: Fixture) {
+  require fixture.is_within(@counters.size)
+
+  @fixtures.push(fixture)
+}
+
+pub fn Fixture.is_within(self, counters: Size) -> Bool {
+  @adjustments.all(it => it.counter < counters)
+}
 
 // The exchange that makes the interruption's changes to these counts.
 pub fn Fixture.exchange(self, counts: [Count]) -> Exchange {

@@ -9,6 +9,8 @@ pub data Term { counter: Size, consumed: Count, produced: Count }
 pub data Exchange { terms: List<Term> }
   where every i in 1..terms.size { terms[i - 1].counter < terms[i].counter }
 
+pub fn Exchange.is_within(self, counters: Size) -> Bool { @terms.all(it => it.counter < counters) }
+
 // The counts have all that the exchange consumes.
 pub spec fn Exchange.is_covered_by(self, counts: [Count]) -> Bool {
   every term in @terms { term.is_covered_by(counts) }

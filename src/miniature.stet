@@ -1,9 +1,9 @@
 // A small model, laid out in arrays of a fixed size, so that a step follows no pointers and runs
 // hardly any loops.
 
-import ./blueprint { Blueprint, Fixture }
-import ./counts { Count, Exchange, Term }
-import ./formula { Factor }
+import ./blueprint { Blueprint, Counter, Effect, Fixture, Rule, Span }
+import ./counts { Count, Exchange, Term, adjusts }
+import ./formula { Factor, Formula }
 
 // The most events that fit, and the most delayed effects.
 pub const max_events = 8
@@ -25,6 +25,25 @@ pub type Shift {
   changes: [Int; 4] = [0; 4],
   pub readonly reach: Reach = Reach {},
 }
+  claim is_packed(@counters, @changes)
+
+// The changes that are needed come first, and are to different counters.
+spec fn is_packed(counters: [Slot; 4], changes: [Int; 4]) -> Bool {
+  every k in 0..4 {
+    (changes[k] == 0) == (counters[k] == max_counters)
+      and every j in 0..k { counters[j] < counters[k] or changes[k] == 0 }
+  }
+}
+
+// What it adds to the count in a slot.
+pub spec fn Shift.change(self, slot: Int) -> Int { change_at(@counters, @changes, slot) }
+
+spec fn change_at(counters: [Slot; 4], changes: [Int; 4], slot: Int) -> Int {
+  if counters[0] == slot { return changes[0] }
+  if counters[1] == slot { return changes[1] }
+  if counters[2] == slot { return changes[2] }
+  if counters[3] == slot { changes[3] } else { 0 }
+}
 
 pub data Miniature {
   laws: [Servers?; max_events] = [none; max_events],
@@ -39,27 +58,96 @@ pub data Miniature {
   watchers: [u32; slots] = [0; slots],
 }
 
+pub spec fn Miniature.stands_for(
+  self,
+  counters: [Counter],
+  rules: [Rule],
+  formulas: [Formula],
+  effects: [Effect],
+) -> Bool {
+  counters.size <= max_counters
+    and max(rules.size, effects.size) <= max_events
+    and has_watchers(@watchers, counters)
+    and (every event, law in @laws { law is not some(it) or it.stands_for(formulas, event) })
+    and (every event, rule in rules {
+      @firings[event].stands_for(rule.exchange, @watchers)
+        and are_bits_of(@effects[event], rule.effects)
+    })
+    and every at, effect in effects {
+      @landings[at].stands_for(effect.exchange, @watchers) and identical(@delays[at], effect.delay)
+    }
+}
+
+spec fn has_watchers(bits: [u32; slots], counters: [Counter]) -> Bool {
+  every at in 0..min(counters.size, slots) {
+    every event in counters[at].watchers { has_bit32(bits[at], event) }
+  }
+}
+
+spec fn Servers.stands_for(self, formulas: [Formula], event: Int) -> Bool {
+  formulas.get(event) is some(:servers(k, a, b)) and identical(k, @k) and a == @a and b == @b
+}
+
+pub spec fn are_bits_of(bits: u32, span: Span) -> Bool {
+  opaque
+
+  every k in 0..32 { has_bit32(bits, k) == (span.start <= k < span.end) }
+}
+
+// It makes the exchange's changes and no others, and reaches each event that watches one.
+pub spec fn Shift.stands_for(self, exchange: Exchange, watchers: [u32; slots]) -> Bool {
+  opaque
+
+  (every term in exchange.terms { @change(term.counter) == term.produced - term.consumed })
+    and every slot in 0..slots {
+      @change(slot) == 0
+        or (@reach.covers(watchers[slot]) and any term in exchange.terms { term.counter == slot })
+    }
+}
+
+pub spec fn Reach.covers(self, events: u32) -> Bool { @events & events == events }
+
 // Returns none if the model doesn't fit.
 pub fn of(model: Blueprint) -> Miniature? {
+  claim if result is some(small) {
+    small.stands_for(model.counters, model.rules, model.formulas, model.effects)
+  }
+
   if model.counters.size > max_counters or max(model.rules.size, model.effects.size) > max_events {
     return none
   }
 
   var small = Miniature {}
   for at, counter in model.counters {
-    for event in counter.watchers { small.watchers[at] |= u32(1) << event }
+    invariant has_watchers(small.watchers, model.counters[..at])
+
+    small.watchers[at] = bits_of_events(counter.watchers)
   }
 
   for event, rule in model.rules {
+    invariant every at, law in small.laws {
+      law is not some(it) or it.stands_for(model.formulas, at)
+    }
+
+    invariant every at in 0..event {
+      small.firings[at].stands_for(model.rules[at].exchange, small.watchers)
+        and are_bits_of(small.effects[at], model.rules[at].effects)
+    }
+
     if model.formulas[event] is :servers(k, a, b) {
       small.laws[event] = Servers { k, a: Slot(a), b: Slot(b) }
     }
 
     small.firings[event] = try small.shift(rule.exchange)
-    for effect in rule.effects.start..rule.effects.end { small.effects[event] |= u32(1) << effect }
+    small.effects[event] = bits_of_span(rule.effects)
   }
 
   for at, effect in model.effects {
+    invariant every done in 0..at {
+      small.landings[done].stands_for(model.effects[done].exchange, small.watchers)
+        and identical(small.delays[done], model.effects[done].delay)
+    }
+
     small.landings[at] = try small.shift(effect.exchange)
     small.delays[at] = effect.delay
   }
@@ -67,27 +155,93 @@ pub fn of(model: Blueprint) -> Miniature? {
   small
 }
 
+fn bits_of_events(events: [Size]) -> u32 {
+  claim every event in events { has_bit32(result, event) }
+
+  var bits: u32 = 0
+  for at, event in events {
+    invariant every done in events[..at] { has_bit32(bits, done) }
+
+    bits = with_bit(bits, event)
+  }
+
+  bits
+}
+
+fn bits_of_span(span: Span) -> u32 {
+  claim are_bits_of(result, span)
+
+  var bits: u32 = 0
+  for at in span.start..span.end {
+    invariant every k in 0..32 { has_bit32(bits, k) == (span.start <= k < at) }
+
+    bits = with_bit(bits, at)
+  }
+
+  bits
+}
+
+fn with_bit(bits: u32, position: Size) -> u32 {
+  require position < 32
+
+  claim every k in 0..32 {
+    has_bit32(result, k) == (has_bit32(bits, k) or k == position)
+  }
+
+  bits | (u32(1) << position)
+}
+
 fn Miniature.shift(self, exchange: Exchange) -> Shift? {
-  var shift = Shift {}, size = 0
-  for term in exchange.terms {
+  proved require exchange.is_within(max_counters)
+
+  claim if result is some(shift) { shift.stands_for(exchange, @watchers) }
+
+  var counters: [Slot; 4] = [max_counters; 4], changes = [0; 4], reach = Reach {}, size = 0
+  for at, term in exchange.terms {
+    invariant 0 <= size <= 4 and is_packed(counters, changes)
+    invariant every k in 0..4 { (changes[k] != 0) == (k < size) }
+    invariant every k in 0..size {
+      reach.covers(@watchers[counters[k]])
+        and at > 0
+        and counters[k] <= exchange.terms[at - 1].counter
+        and any done in exchange.terms { done.counter == counters[k] }
+    }
+
+    invariant every done in exchange.terms[..at] {
+      change_at(counters, changes, done.counter) == done.produced - done.consumed
+    }
+
     if term.produced == term.consumed { continue }
-    if size == shift.changes.size { return none }
-    shift.counters[size] = Slot(term.counter)
-    shift.changes[size] = term.produced - term.consumed
-    @extend(edit shift.reach, term.counter)
+    if size == changes.size { return none }
+    counters[size] = Slot(term.counter)
+    changes[size] = term.produced - term.consumed
+    @extend(edit reach, term.counter)
     size += 1
   }
 
-  shift
+  Shift { counters, changes, reach }
 }
 
 inline fn Miniature.extend(self, edit reach: Reach, changed: Size) {
+  require changed < slots
+
+  claim reach.covers(@watchers[changed])
+  claim every events: u32 {
+    if (old reach).covers(events) { reach.covers(events) }
+  }
+
   reach.counters |= u32(1) << changed
   reach.events |= @watchers[changed]
 }
 
+pub spec fn Shift.leads(self, before: [Count; slots], after: [Count; slots]) -> Bool {
+  every slot in 0..slots { after[slot] == before[slot] + @change(slot) }
+}
+
 // Returns false, and changes nothing, if a count would overflow.
 pub inline fn Shift.apply(self, edit counts: [Count; slots]) -> Bool {
+  claim if result { @leads(old counts, counts) } else { counts == old counts }
+
   first = counts[@counters[0]].checked_add(@changes[0]) else return false
   second = counts[@counters[1]].checked_add(@changes[1]) else return false
   if @changes[2] != 0 {
@@ -102,17 +256,38 @@ pub inline fn Shift.apply(self, edit counts: [Count; slots]) -> Bool {
 }
 
 pub fn Shift.undo(self, edit counts: [Count; slots]) {
+  claim @leads(counts, old counts)
+
   for k in 0..@changes.size { counts[@counters[k]] -= @changes[k] }
+}
+
+// The reach has each event that watches a count which has changed.
+pub spec fn Miniature.reaches(
+  self,
+  reach: Reach,
+  before: [Count; slots],
+  after: [Count; slots],
+) -> Bool {
+  every slot in 0..slots { before[slot] == after[slot] or reach.covers(@watchers[slot]) }
 }
 
 // Returns none, and changes nothing, if a count would overflow.
 pub inline fn Miniature.interrupt(self, fixture: Fixture, edit counts: [Count; slots]) -> Reach? {
+  claim if result is some(reach) {
+    adjusts(fixture.adjustments, old counts, counts) and @reaches(reach, old counts, counts)
+  } else {
+    counts == old counts
+  }
+
   for it in fixture.adjustments {
     if it.kind is :add and counts[it.counter].checked_add(it.amount) is none { return none }
   }
 
   var reach = Reach {}
-  for it in fixture.adjustments {
+  for at, it in fixture.adjustments {
+    invariant adjusts(fixture.adjustments[..at], old counts, counts)
+    invariant @reaches(reach, old counts, counts)
+
     Term { counter, consumed, produced } = it.term(counts[it.counter])
     counts[counter] += produced - consumed
     if produced != consumed { @extend(edit reach, counter) }
