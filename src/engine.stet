@@ -2,11 +2,11 @@
 //
 // It knows nothing of the times that a caller pauses at, so those can't affect what happens.
 
-part sprint
+part sprint, proofs/engine
 
 import ./agenda { Agenda, Booking }
 import ./blueprint { Blueprint, Span, unaffected_rates_stay }
-import ./clocks { Clocks, Entry, Firing, is_verdict }
+import ./clocks { Clocks, Entry, Firing, InvalidRate, is_verdict }
 import ./counts { Count, Exchange, Term, turns, undo }
 import ./dependencies { Dependencies, lists }
 import ./instant { Instant, earlier, end_of_time }
@@ -198,8 +198,23 @@ pub fn Engine.run<Source: RandomSource>(
   limit: Int,
   edit log: Recorder,
 ) -> Int fails RunError {
+  proved require @is_in_order() and log.follows(@journal) and @now.time <= until
+
+  claim @is_in_order() and log.follows(@journal) and @now.time <= until
+  claim if succeeds {
+    @journal.turns.size == old @journal.turns.size + result and result <= max(limit, 0)
+  }
+
+  claim if fails error { is_stuck(@model.value, @state(), error) }
+  claim if succeeds {
+    result >= limit or @clocks.invalid_rate is not none or not @state().has_due_by(until)
+  }
+
   var steps = 0, hurry_from = 0
   while steps < limit and @clocks.invalid_rate is none {
+    invariant @is_in_order() and log.follows(@journal) and @now.time <= until
+    invariant @journal.turns.size == old @journal.turns.size + steps and steps <= max(limit, 0)
+
     // Nearly always, one thing is plainly first. Anything else takes a closer look.
     move = @next_move() else break
     if move.due.time > until { break }
@@ -229,6 +244,15 @@ inline fn Engine.hurry<Source: RandomSource>(
   limit: Int,
   edit log: Recorder,
 ) -> Int fails RunError {
+  proved require @is_in_order() and log.follows(@journal) and @now.time <= until
+
+  claim @is_in_order() and log.follows(@journal) and @now.time <= until
+  claim if succeeds {
+    @journal.turns.size == old @journal.turns.size + result and result <= max(limit, 0)
+  }
+
+  claim if fails error { is_stuck(@model.value, @state(), error) }
+
   if @model.miniature is none { return @stride(edit source, until, limit, edit log) }
 
   idle = Clock.new(0.0)
@@ -488,25 +512,6 @@ fn Engine.interrupt(edit self, fixture: Size, due: Instant) fails RunError {
   )
   @now = due
   @clocks.update(@model.value, @counts, @dependencies.events[affected.start..affected.end], due)
-}
-
-// After an exchange, each clock that isn't listed is still at its formula's rate.
-proof fn others_stay(
-  model: Blueprint,
-  before: State,
-  terms: [Term],
-  counts: [Count],
-  events: [Size],
-  listed: Span,
-) {
-  require before.is_sound(model), model.has_valid_rates(before.counts)
-  require turns(terms, before.counts, counts), lists(events, listed, model, terms)
-
-  claim every event, clock in before.clocks {
-    events[listed.start..listed.end].has(Size(event)) or clock.rate == model.value(event, counts)
-  }
-
-  unaffected_rates_stay(model, before.counts, counts)
 }
 
 inline fn apply(exchange: Exchange, edit counts: [Count], model: Blueprint) fails RunError {
