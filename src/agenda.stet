@@ -139,6 +139,16 @@ pub proof fn nothing_is_earlier(agenda: Agenda) {
   each_is_behind_a_head(agenda)
 }
 
+pub proof fn knows_its_first(agenda: Agenda, due: Instant, job: Job) {
+  require any ticket in 0..agenda.ledger.size { is_first(agenda.ledger, ticket, due, job) }
+
+  claim is_first(agenda.ledger, agenda.first_ticket(), due, job)
+
+  if agenda.first() is some(first) {
+    ledger.only_one_is_first(agenda.ledger, agenda.first_ticket(), first, due, job)
+  }
+}
+
 proof fn each_is_behind_a_head(agenda: Agenda) {
   claim every ticket, entry in agenda.ledger {
     entry is not some(it) or agenda.has_head_by(it.due, ticket)

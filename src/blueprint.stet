@@ -42,7 +42,7 @@ pub type Blueprint {
   // The model in a quicker form, if it's small enough.
   pub readonly miniature: Miniature? = none,
 }
-  claim @formulas.size == @rules.size
+  claim @formulas.size == @rules.size and @counter_names.size <= @counters.size
   // An event hears of every change to a counter that its formula reads.
   claim every event, rate in @formulas {
     every counter: Size {
@@ -122,8 +122,8 @@ pub fn Blueprint.add_rule(
   take exchange: Exchange,
   take effects: List<Effect>,
 ) {
-  require exchange.is_within(@counters.size)
-  require every effect in effects { effect.exchange.is_within(@counters.size) }
+  proved require exchange.is_within(@counters.size)
+  proved require every effect in effects { effect.exchange.is_within(@counters.size) }
   proved require every term in exchange.terms { rate.waits_for(term) }
   proved require every effect in effects { effect.exchange.consumes_nothing() }
 
@@ -139,7 +139,7 @@ pub fn Blueprint.add_rule(
 }
 
 pub fn Blueprint.add_fixture(edit self, take fixture: Fixture) {
-  require fixture.is_within(@counters.size)
+  proved require fixture.is_within(@counters.size)
 
   @fixtures.push(fixture)
 }

@@ -54,7 +54,9 @@ pub type Engine {
   lookahead: Lookahead,
   pub readonly journal: ProofOnly<Journal>,
 }
-  claim every method { identical(@model, old @model) }
+  claim every method {
+    identical(@model, old @model) and @journal.extends(old @journal)
+  }
 
 pub spec fn Engine.state(self) -> State {
   State { counts: @counts, now: @now, clocks: @clocks.clocks, ledger: @agenda.ledger }
@@ -213,6 +215,7 @@ pub fn Engine.run<Source: RandomSource>(
   var steps = 0, hurry_from = 0
   while steps < limit and @clocks.invalid_rate is none {
     invariant @is_in_order() and log.follows(@journal) and @now.time <= until
+    invariant @journal.extends(old @journal)
     invariant @journal.turns.size == old @journal.turns.size + steps and steps <= max(limit, 0)
 
     // Nearly always, one thing is plainly first. Anything else takes a closer look.
@@ -284,6 +287,7 @@ simd fn Engine.stride<Source: RandomSource>(
   var steps = 0, prefetcher = Prefetcher.new()
   while steps < limit and @clocks.invalid_rate is none {
     invariant @is_in_order() and log.follows(@journal) and @now.time <= until
+    invariant @journal.extends(old @journal)
     invariant @journal.turns.size == old @journal.turns.size + steps
 
     before = @journal
@@ -416,7 +420,7 @@ fn Engine.perform(edit self, job: Job, due: Instant) fails RunError {
     identical(self, old self) and prevents(error, @model.value, @counts, move)
   }
 
-  prove @agenda.first() is not none and is_first(@agenda.ledger, @agenda.first_ticket(), due, job)
+  proof agenda.knows_its_first(@agenda, due, job)
   match job {
     :land(landing) => @land(landing, due)
     :interrupt(fixture) => @interrupt(fixture, due)

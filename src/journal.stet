@@ -120,6 +120,16 @@ pub proof fn time_never_runs_backward(journal: Journal, n: Int, later: Int) {
   }
 }
 
+// What happens after a state is no sooner than what was due in it.
+pub proof fn nothing_happens_sooner(journal: Journal, n: Int, later: Int, time: F64) {
+  require 0 <= n < later <= journal.turns.size, journal.state(n).has_nothing_sooner(time)
+
+  claim time <= journal.state(later).now.time
+
+  turn_is_a_step(journal, n)
+  time_never_runs_backward(journal, n + 1, later)
+}
+
 // The turn does the job, at the very instant that it was booked for, and strikes off its ticket and
 // no other.
 pub spec fn Journal.carries_out(self, n: Int, ticket: Int, it: Appointment) -> Bool {

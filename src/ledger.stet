@@ -31,6 +31,19 @@ pub spec fn is_first(ledger: Ledger, ticket: Int, due: Instant, job: Job) -> Boo
   }
 }
 
+pub proof fn only_one_is_first(
+  ledger: Ledger,
+  ticket: Int,
+  first: Appointment,
+  due: Instant,
+  job: Job,
+) {
+  require is_first(ledger, ticket, first.due, first.job)
+  require any other in 0..ledger.size { is_first(ledger, other, due, job) }
+
+  claim is_first(ledger, ticket, due, job)
+}
+
 // A job goes no later than the other one.
 pub spec fn goes_by(due: Instant, ticket: Int, other_due: Instant, other_ticket: Int) -> Bool {
   if ticket <= other_ticket { not other_due.is_before(due) } else { due.is_before(other_due) }

@@ -123,6 +123,7 @@ pub spec fn State.is_sound(self, model: Blueprint) -> Bool {
     and @has_present_rates(model)
     and @now.is_reachable()
     and @has_nothing_before(@now)
+    and (every entry in @ledger { entry is not some(it) or it.due.is_comparable() })
     and every entry in @ledger {
       entry?.job is not some(:land(landing)) or landing.effect < model.effects.size
     }
@@ -137,6 +138,11 @@ pub spec fn State.has_present_rates(self, model: Blueprint) -> Bool {
 pub spec fn State.has_nothing_before(self, instant: Instant) -> Bool {
   (every clock in @clocks { not clock.due.is_before(instant) })
     and every entry in @ledger { entry is not some(it) or not it.due.is_before(instant) }
+}
+
+pub spec fn State.has_nothing_sooner(self, time: F64) -> Bool {
+  (every clock in @clocks { clock.due.time >= time })
+    and every entry in @ledger { entry is not some(it) or it.due.time >= time }
 }
 
 // Something is due at or before this time.

@@ -105,6 +105,8 @@ pub fn Model.add_interruption(edit self, interruption: Interruption) fails Model
 }
 
 fn Model.adjustment(self, change: Change) -> Adjustment fails ModelError {
+  claim if succeeds { result.counter < @blueprint.counters.size }
+
   (kind, name, amount) = match change {
     :add(name, amount) => (AdjustmentKind.add, name, amount)
     :remove_up_to(name, amount) => (AdjustmentKind.remove_up_to, name, amount)
@@ -116,6 +118,7 @@ fn Model.adjustment(self, change: Change) -> Adjustment fails ModelError {
 
 fn Model.effect(self, delayed: Delayed) -> Effect fails ModelError {
   claim if succeeds { result.exchange.consumes_nothing() }
+  claim if succeeds { result.exchange.is_within(@blueprint.counters.size) }
 
   delay = finite_time(delayed.after) else fail :invalid_delay(delayed.name)
   Effect { name: delayed.name, delay, exchange: @exchange([], delayed.produces) }
@@ -126,6 +129,9 @@ fn finite_time(time: F64) -> Time? {
 }
 
 fn Model.exchange(self, consumes: Amounts, produces: Amounts) -> Exchange fails ModelError {
+  claim if succeeds { result.is_within(@blueprint.counters.size) }
+  claim if succeeds and consumes.is_empty() { result.consumes_nothing() }
+
   var terms = List<Term>(), places = Map<Size, Size>()
   terms.reserve_exact(consumes.size + produces.size)
   for (name, amount) in consumes {

@@ -1,11 +1,12 @@
 // Running a model, in the user's terms.
 
 import ./counts { Count }
-import ./engine { Engine, RunError }
+import ./engine { Engine, RunError, is_stuck }
+import ./journal { Journal, is_always_sound, nothing_happens_sooner, time_never_runs_backward }
 import ./method { Action }
 import ./model { Model }
 import ./random_source { RandomSource }
-import ./recorder { Happening, Recorder, describe }
+import ./recorder { Happening, Recorder, describe, tells }
 
 pub type Step =
   | happened(Happening)
@@ -58,16 +59,21 @@ pub type Simulation<Source: RandomSource> {
   // The time that the run has reached.
   pub readonly now: F64,
 }
+  // All that it has done is a run of the plain method, so the theorems in journal.stet apply.
+  claim @engine.is_in_order()
   // The run never passes over something that's due, and never goes back.
-  tested claim @engine.now.time <= @now <= @engine.next_due().time
+  claim @engine.now.time <= @now and @engine.state().has_nothing_sooner(@now)
   claim @now >= 0.0
-  claim every pub method { @now >= old @now }
+  claim every method {
+    @now >= old @now and @engine.journal.extends(old @engine.journal)
+  }
 
 // Takes one random number for each event, in the order they were added. After that, each firing
 // takes one more, for that event's next firing.
 pub fn Simulation.new(take model: Model, take source: Source) -> Simulation<Source> fails RunError {
   var rest = take source
   engine = Engine.new(model.blueprint, edit rest)
+  proof is_always_sound(engine.journal, 0)
   Simulation { engine, source: rest, now: 0.0 }
 }
 
@@ -77,7 +83,11 @@ pub fn Simulation.count(self, counter: Str) -> Count? {
 }
 
 // Whether nothing will ever happen again.
-pub fn Simulation.is_finished(self) -> Bool { @engine.is_finished() }
+pub fn Simulation.is_finished(self) -> Bool {
+  claim result == @engine.state().is_finished(@engine.model.value)
+
+  @engine.is_finished()
+}
 
 // How many times a rate has been worked out, which is most of what a run costs.
 pub fn Simulation.rate_updates(self) -> Int { @engine.clocks.rate_updates }
@@ -85,15 +95,18 @@ pub fn Simulation.rate_updates(self) -> Int { @engine.clocks.rate_updates }
 // Makes the next thing happen, if it's due by `until`. Otherwise the run moves on to that time, if
 // it's finite. A call that fails leaves the run as it was, though a bad random number is used up.
 pub fn Simulation.step(edit self, until: F64 = F64.infinity()) -> Step fails RunError {
-  spec was_due = not (old @engine).is_finished() and (old @engine).next_due().time <= until
+  spec was_due = (old @engine).state().has_due_by(until)
   spec is_valid = until >= old @now and (old @engine).clocks.invalid_rate is none
 
   claim if not is_valid { fails } else { succeeds or was_due }
+  claim if fails error { is_reason(error, @engine, old @now, [until]) }
   claim if fails { identical(@engine, old @engine) and @now == old @now }
   claim if succeeds { (result is :nothing_left) == (old @engine).is_finished() }
   claim if succeeds { (result is :happened(_)) == was_due }
   claim if succeeds and result is :happened(happening) {
-    happening.time == @now and @now == (old @engine).next_due().time
+    happening.time == @now
+      and @now == (old @engine).next_due().time
+      and tells([happening], old @engine.journal, @engine.journal)
   }
 
   // A pause changes nothing that the rest of the run depends on.
@@ -110,13 +123,46 @@ pub fn Simulation.step(edit self, until: F64 = F64.infinity()) -> Step fails Run
   if @is_finished() { :nothing_left } else { :reached_time }
 }
 
+// The error is a true reason why a run that was at `now` can't reach all of these times.
+spec fn is_reason(error: RunError, engine: Engine, now: F64, times: [F64]) -> Bool {
+  match error {
+    :invalid_time(_) => any time in times { not time >= now }
+    else => is_stuck(engine.model.value, engine.state(), error)
+  }
+}
+
+// The call has made just `limit` things happen, and more is due by one of the times.
+spec fn is_at_limit(before: Journal, after: Journal, limit: Int, times: [F64]) -> Bool {
+  after.turns.size == before.turns.size + limit
+    and any time in times { after.last().has_due_by(time) }
+}
+
 // Runs to a time, or else until nothing is left, and returns what happened in this call.
 pub fn Simulation.history(
   edit self,
   until: F64 = F64.infinity(),
   limit: Limit = Int.max_value(),
 ) -> History fails Stopped {
-  tested claim if succeeds {
+  // It tells of all that happened and nothing else, even if it fails.
+  claim if succeeds {
+    tells(result.happenings, old @engine.journal, @engine.journal)
+  }
+
+  claim if fails stopped {
+    tells(stopped.happenings, old @engine.journal, @engine.journal)
+      and is_reason(stopped.error, @engine, old @now, [until])
+  }
+
+  claim if succeeds {
+    result.happenings.size <= limit
+      and if result.ending == :reached_limit {
+        is_at_limit(old @engine.journal, @engine.journal, limit, [until])
+      } else {
+        not @engine.state().has_due_by(until)
+      }
+  }
+
+  claim if succeeds {
     is_in_order(old @now, result.happenings, @now) and @now <= until
   }
 
@@ -129,11 +175,27 @@ pub fn Simulation.history(
     fail Stopped { error, happenings: log.finish() }
   }
 
+  proof unfold log.follows(@engine.journal)
+  proof told_in_order(log.happenings, old @engine.journal, @engine.journal, old @now, @now)
   History { happenings: log.finish(), ending }
 }
 
 fn Simulation.run_to(edit self, until: F64, limit: Limit, edit log: Recorder) -> Ending
     fails RunError {
+  proved require log.follows(@engine.journal)
+
+  claim log.follows(@engine.journal)
+  claim if fails error { is_reason(error, @engine, old @now, [until]) }
+  claim if succeeds {
+    @now <= until
+      and @engine.journal.turns.size <= old @engine.journal.turns.size + limit
+      and if result == :reached_limit {
+        is_at_limit(old @engine.journal, @engine.journal, limit, [until])
+      } else {
+        not @engine.state().has_due_by(until) and (result == :nothing_left) == @engine.is_finished()
+      }
+  }
+
   _ = @run(until, limit, edit log)
   if @is_due_by(until) { return :reached_limit }
   @pause_at(until)
@@ -144,6 +206,28 @@ spec fn is_in_order(start: F64, happenings: [Happening], end: F64) -> Bool {
   start <= end
     and (every happening in happenings { start <= happening.time <= end })
     and every i in 1..happenings.size { happenings[i - 1].time <= happenings[i].time }
+}
+
+proof fn told_in_order(
+  happenings: [Happening],
+  before: Journal,
+  after: Journal,
+  start: F64,
+  end: F64,
+) {
+  require after.extends(before), tells(happenings, before, after)
+  require before.last().has_nothing_sooner(start), after.last().now.time <= end, start <= end
+
+  claim is_in_order(start, happenings, end)
+
+  first = before.turns.size
+  prove every i in 0..happenings.size {
+    start <= happenings[i].time <= end and (i == 0 or happenings[i - 1].time <= happenings[i].time)
+  } by {
+    nothing_happens_sooner(after, first, first + i + 1, start)
+    time_never_runs_backward(after, first + i, first + i + 1)
+    time_never_runs_backward(after, first + i + 1, after.turns.size)
+  }
 }
 
 // Runs to the latest of the times, and returns a snapshot for each, in the order that they're
@@ -188,13 +272,12 @@ fn rearranged(take snapshots: List<Snapshot>, places: [Int]) -> List<Snapshot> {
 
 fn Simulation.take_snapshots(edit self, times: [F64], limit: Limit, edit taken: List<Snapshot>)
     fails RunError {
-  claim @now >= old @now
-
   for time in times { @check_time(time) }
 
   var steps = 0, log = Recorder.new(is_on: false, opening: @engine.journal)
   for time in times {
-    invariant @now >= old @now
+    invariant @now >= old @now and @engine.journal.extends(old @engine.journal)
+    invariant log.follows(@engine.journal) and steps <= limit
 
     steps += @run(time, limit - steps, edit log)
     @engine.check_rates()
@@ -214,6 +297,10 @@ fn Simulation.check_time(self, time: F64) fails RunError {
 }
 
 fn Simulation.is_due_by(self, time: F64) -> Bool fails RunError {
+  claim succeeds == (time >= @now and @engine.clocks.invalid_rate is none)
+  claim if succeeds { result == @engine.state().has_due_by(time) }
+  claim if fails error { is_reason(error, @engine, @now, [time]) }
+
   @check_time(time)
   @engine.check_rates()
   not @is_finished() and @engine.next_due().time <= time
@@ -221,31 +308,58 @@ fn Simulation.is_due_by(self, time: F64) -> Bool fails RunError {
 
 fn Simulation.advance(edit self) -> Action fails RunError {
   action = @engine.advance(edit @source)
-  @now = not_before(@now, @engine.now.time)
+  proof is_always_sound(@engine.journal, @engine.journal.turns.size)
+  @now = @engine.now.time
   action
 }
 
 // Makes things happen until one isn't due, a rate is invalid or the limit is reached.
 fn Simulation.run(edit self, until: F64, limit: Int, edit log: Recorder) -> Int fails RunError {
-  claim @now >= old @now
+  proved require log.follows(@engine.journal)
+
+  claim log.follows(@engine.journal)
+  claim if fails error { is_reason(error, @engine, old @now, [until]) }
+  claim if succeeds {
+    @now <= until
+      and @engine.journal.turns.size == old @engine.journal.turns.size + result
+      and result <= max(limit, 0)
+      and (result >= limit
+        or @engine.clocks.invalid_rate is not none
+        or not @engine.state().has_due_by(until))
+  }
 
   @check_time(until)
   steps = @engine.run(edit @source, until, limit, edit log) catch error {
+    proof keeps_up(old @engine.journal, @engine.journal, @now)
     if @engine.now.time > @now { @now = @engine.now.time }
     fail error
   }
 
-  if steps > 0 { @now = not_before(@now, @engine.now.time) }
+  proof keeps_up(old @engine.journal, @engine.journal, @now)
+  if steps > 0 { @now = @engine.now.time }
   steps
 }
 
-fn Simulation.pause_at(edit self, time: F64) {
-  if time.is_finite() { @now = not_before(@now, time) }
+// If anything has happened since a run was at `now`, it was no sooner than that.
+proof fn keeps_up(before: Journal, after: Journal, now: F64) {
+  require after.extends(before), before.last().has_nothing_sooner(now)
+
+  spec last = after.last()
+
+  claim if after.turns.size == before.turns.size {
+    identical(last, before.last())
+  } else {
+    now <= last.now.time and last.has_nothing_sooner(last.now.time)
+  }
+
+  is_always_sound(after, after.turns.size)
+  if after.turns.size > before.turns.size {
+    nothing_happens_sooner(after, before.turns.size, after.turns.size, now)
+  }
 }
 
-// Returns the time that a run has moved to. Only a bug in the engine could make that earlier.
-inline fn not_before(was: F64, time: F64) -> F64 {
-  require time >= was
+fn Simulation.pause_at(edit self, time: F64) {
+  proved require @now <= time and not @engine.state().has_due_by(time)
 
-  time
+  if time.is_finite() { @now = time }
 }

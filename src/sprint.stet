@@ -72,6 +72,7 @@ simd fn Engine.sprint<n, Source: RandomSource>(
   var state = @start_sprint(idle), left = limit
   while left > 0 and @clocks.invalid_rate is none {
     invariant @is_sprinting(state) and log.follows(@journal) and state.now.time <= until
+    invariant @journal.extends(old @journal)
     invariant @journal.turns.size == old @journal.turns.size + limit - left
       and state.failure is none
 
