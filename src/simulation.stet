@@ -1,9 +1,10 @@
 // Running a model, in the user's terms.
 
+import ./blueprint { Blueprint }
 import ./counts { Count }
 import ./engine { Engine, RunError, is_stuck }
 import ./journal { Journal, is_always_sound, nothing_happens_sooner, time_never_runs_backward }
-import ./method { Action }
+import ./method { Action, State }
 import ./model { Model }
 import ./random_source { RandomSource }
 import ./recorder { Happening, Recorder, describe, tells }
@@ -239,12 +240,84 @@ pub fn Simulation.snapshots(
   times: [F64],
   limit: Limit = Int.max_value(),
 ) -> List<Snapshot> fails Stopped {
+  claim if succeeds { are_at(result, times) and are_from(result, @engine.journal) }
+  claim if succeeds { stays_within(old self, self, times, limit) }
+  claim if fails stopped {
+    are_from(stopped.snapshots, @engine.journal)
+      and stops_snapshots(stopped.error, old @engine.journal, @engine, old @now, times, limit)
+  }
+
   if is_rising(times) { return @snapshots_in_order(times, limit) }
   order = List.filled_by(times.size, i => i).sorted_by(i => times[i])
   rearranged(@snapshots_in_order(order.map(i => times[i]), limit), order)
 }
 
+spec fn are_at(snapshots: [Snapshot], times: [F64]) -> Bool {
+  snapshots.size == times.size and every i, it in snapshots { identical(it.time, times[i]) }
+}
+
+spec fn are_from(snapshots: [Snapshot], journal: Journal) -> Bool {
+  every it in snapshots { is_from(it, journal) }
+}
+
+// It shows a state of the run that was reached by its time, and in which nothing more was due by
+// then.
+spec fn is_from(snapshot: Snapshot, journal: Journal) -> Bool {
+  opaque
+
+  any n in 0..=journal.turns.size { shows(snapshot, journal.model, journal.state(n)) }
+}
+
+spec fn shows(snapshot: Snapshot, model: Blueprint, state: State) -> Bool {
+  state.now.time <= snapshot.time
+    and not state.has_due_by(snapshot.time)
+    and snapshot.counts == state.counts
+    and snapshot.is_finished == state.is_finished(model)
+    and identical(snapshot.names, model.counter_names)
+}
+
+proof fn stay_true(snapshots: [Snapshot], before: Journal, after: Journal) {
+  about are_from(snapshots, before), are_from(snapshots, after)
+
+  require are_from(snapshots, before), after.extends(before)
+
+  claim are_from(snapshots, after)
+
+  prove every n in 0..=before.turns.size { identical(after.state(n), before.state(n)) }
+  prove every it in snapshots { is_from(it, after) } by {
+    unfold is_from(it, before)
+    unfold is_from(it, after)
+  }
+}
+
+// The run has gone no further than the latest of the times, or than its limit.
+spec fn stays_within<Source: RandomSource>(
+  before: Simulation<Source>,
+  after: Simulation<Source>,
+  times: [F64],
+  limit: Int,
+) -> Bool {
+  if times.is_empty() { return identical(after, before) }
+  after.engine.journal.turns.size <= before.engine.journal.turns.size + limit
+    and any time in times { after.now <= time }
+}
+
+// Unlike a history, snapshots fail if they reach their limit.
+spec fn stops_snapshots(
+  error: RunError,
+  before: Journal,
+  engine: Engine,
+  now: F64,
+  times: [F64],
+  limit: Int,
+) -> Bool {
+  if error is :reached_limit(_) { return is_at_limit(before, engine.journal, limit, times) }
+  is_reason(error, engine, now, times)
+}
+
 fn is_rising(times: [F64]) -> Bool {
+  claim result == every i in 1..times.size { times[i - 1] <= times[i] }
+
   for i in 1..times.size {
     if not times[i - 1] <= times[i] { return false }
   }
@@ -254,6 +327,15 @@ fn is_rising(times: [F64]) -> Bool {
 
 fn Simulation.snapshots_in_order(edit self, times: [F64], limit: Limit) -> List<Snapshot>
     fails Stopped {
+  proved require is_rising(times) or any time in times { time.is_nan() }
+
+  claim if succeeds { are_at(result, times) and are_from(result, @engine.journal) }
+  claim if succeeds { stays_within(old self, self, times, limit) }
+  claim if fails stopped {
+    are_from(stopped.snapshots, @engine.journal)
+      and stops_snapshots(stopped.error, old @engine.journal, @engine, old @now, times, limit)
+  }
+
   var taken = List<Snapshot>()
   taken.reserve_exact(times.size)
   @take_snapshots(times, limit, edit taken) catch error { fail Stopped { error, snapshots: taken } }
@@ -262,20 +344,54 @@ fn Simulation.snapshots_in_order(edit self, times: [F64], limit: Limit) -> List<
 
 // Moves each snapshot to its place, without copying its counts.
 fn rearranged(take snapshots: List<Snapshot>, places: [Int]) -> List<Snapshot> {
+  claim result.size == places.size
+  claim every place, it in result { has_moved(it, place, snapshots, places) }
+
   var slots = List<Snapshot?>.filled(places.size, none)
-  for i, snapshot in take snapshots { slots[places[i]] = snapshot }
+  for i, snapshot in take snapshots {
+    invariant slots.size == places.size
+    invariant every place, slot in slots {
+      slot is not some(it) or has_moved(it, place, old snapshots, places)
+    }
+
+    slots[places[i]] = snapshot
+  }
 
   var arranged = List<Snapshot>()
-  for slot in take slots { arranged.push(slot else panic("each place is given once")) }
+  for at, slot in take slots {
+    invariant arranged.size == at
+    invariant every place, it in arranged { has_moved(it, place, old snapshots, places) }
+
+    arranged.push(slot else panic("each place is given once"))
+  }
+
   arranged
+}
+
+spec fn has_moved(it: Snapshot, place: Int, snapshots: [Snapshot], places: [Int]) -> Bool {
+  any i, snapshot in snapshots {
+    i < places.size and places[i] == place and identical(it, snapshot)
+  }
 }
 
 fn Simulation.take_snapshots(edit self, times: [F64], limit: Limit, edit taken: List<Snapshot>)
     fails RunError {
+  proved require taken.is_empty() and (is_rising(times) or any time in times { time.is_nan() })
+
+  claim are_from(taken, @engine.journal)
+  claim if succeeds { are_at(taken, times) }
+  claim if succeeds { stays_within(old self, self, times, limit) }
+  claim if fails error {
+    stops_snapshots(error, old @engine.journal, @engine, old @now, times, limit)
+  }
+
   for time in times { @check_time(time) }
 
   var steps = 0, log = Recorder.new(is_on: false, opening: @engine.journal)
-  for time in times {
+  for at, time in times {
+    invariant are_at(taken, times[..at]) and are_from(taken, @engine.journal)
+    invariant @engine.journal.turns.size == old @engine.journal.turns.size + steps
+    invariant if at == 0 { identical(self, old self) } else { @now <= times[at - 1] }
     invariant @now >= old @now and @engine.journal.extends(old @engine.journal)
     invariant log.follows(@engine.journal) and steps <= limit
 
@@ -283,12 +399,16 @@ fn Simulation.take_snapshots(edit self, times: [F64], limit: Limit, edit taken: 
     @engine.check_rates()
     if steps == limit and @is_due_by(time) { fail :reached_limit(limit) }
     @pause_at(time)
-    taken.push(Snapshot {
+    snapshot = Snapshot {
       time,
       counts: @engine.counts,
       is_finished: @is_finished(),
       names: @engine.model.counter_names,
-    })
+    }
+
+    prove shows(snapshot, @engine.journal.model, @engine.journal.state(@engine.journal.turns.size))
+    proof unfold is_from(snapshot, @engine.journal)
+    taken.push(snapshot)
   }
 }
 
