@@ -181,7 +181,7 @@ inline fn Engine.sprint_firing<n, Source: RandomSource>(
 ) -> Bool {
   proved require @is_sprinting(state) and log.follows(@journal) and @clocks.invalid_rate is none
   proved require event < n and @journal.last().is_next(:fire(event), state.clocks[event].due)
-  proved require state.failure is none
+  proved require state.failure is none and state.clocks[event].due.time.is_finite()
 
   claim @is_sprinting(state) and log.follows(@journal)
   claim if result {
@@ -240,7 +240,7 @@ inline fn Engine.sprint_firing<n, Source: RandomSource>(
 
 // That a sum of times is exactly rounded is only tested, so it's checked here.
 inline fn checked(now: Instant) -> Instant {
-  require now.is_reachable()
+  require now.time + now.rest == now.time
 
   now
 }

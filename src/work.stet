@@ -8,8 +8,9 @@ import ./random_source { RandomSource }
 
 pub type Uniform = F64 where 0.0 <= it < 1.0
 
-// The work is exponentially distributed, with a mean of 1.
-pub inline fn work_for(random_number: F64) -> F64 { -(-random_number).log1p() }
+// The work is exponentially distributed, with a mean of 1. Subtracting gives 0 and -0 the same
+// work, as negating wouldn't, so `==` is enough to match a preview.
+pub inline fn work_for(random_number: F64) -> F64 { -(0.0 - random_number).log1p() }
 
 const batch = 32
 
@@ -35,7 +36,8 @@ pub inline fn Lookahead.work<Source: RandomSource>(
   claim identical(result, work_for(number))
 
   at = @next
-  if at == batch or @numbers[at].bits() != number.bits() { return @look_ahead(number, source) }
+  if at == batch or @numbers[at] != number { return @look_ahead(number, source) }
+  prove identical(0.0 - @numbers[at], 0.0 - number)
   @next = at + 1
   @works[at]
 }
