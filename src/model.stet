@@ -1,7 +1,7 @@
 // What the user declares. It's checked as it comes in, and its names are turned into positions.
 
 import scan
-import ./blueprint { Blueprint, Effect, Fixture }
+import ./blueprint { Blueprint, Effect, Fixture, Rule }
 import ./counts { Adjustment, AdjustmentKind, Count, Exchange, Term }
 import ./formula
 import ./instant { Time }
@@ -77,6 +77,12 @@ pub fn Model.add_counter(edit self, name: Str, initial: Int) fails ModelError {
 }
 
 pub fn Model.add_event(edit self, event: Event) fails ModelError {
+  claim if fails { identical(self, old self) }
+  claim if succeeds {
+    @blueprint.rules.size == old @blueprint.rules.size + 1
+      and is_rule_for(@blueprint.rules[old @blueprint.rules.size], event, @blueprint.value)
+  }
+
   if @blueprint.event_names.has(event.name) { fail :duplicate_event(event.name) }
   program = parser.parse(event.rate, @blueprint.counter_names.value) catch e {
     fail :invalid_formula(event.name, e)
@@ -91,6 +97,16 @@ pub fn Model.add_event(edit self, event: Event) fails ModelError {
 // Interruptions can be added in any order. Those at the same time happen in the order they're
 // added.
 pub fn Model.add_interruption(edit self, interruption: Interruption) fails ModelError {
+  claim if fails { identical(self, old self) }
+  claim if succeeds {
+    @blueprint.fixtures.size == old @blueprint.fixtures.size + 1
+      and is_fixture_for(
+        @blueprint.fixtures[old @blueprint.fixtures.size],
+        interruption,
+        @blueprint.counter_names.value,
+      )
+  }
+
   name = interruption.name
   time = finite_time(interruption.at) else fail :invalid_interruption_time(name)
   adjustments = interruption.changes.map(change => @adjustment(change)).sorted_by(it => it.counter)
@@ -104,8 +120,71 @@ pub fn Model.add_interruption(edit self, interruption: Interruption) fails Model
   @blueprint.edit_value(it => it.add_fixture(Fixture { name, time, adjustments }))
 }
 
+// The rule consumes, produces and books just what was declared.
+spec fn is_rule_for(rule: Rule, event: Event, model: Blueprint) -> Bool {
+  names = model.counter_names.value
+  adds_up(rule.exchange.terms, event.consumes, event.produces, names)
+    and rule.effects.end == rule.effects.start + event.delayed.size
+    and every i, delayed in event.delayed {
+      model.effects.get(rule.effects.start + i) is some(effect)
+        and is_effect_for(effect, delayed, names)
+    }
+}
+
+spec fn is_effect_for(effect: Effect, delayed: Delayed, names: Set<Text>) -> Bool {
+  effect.name == delayed.name
+    and effect.delay == delayed.after
+    and adds_up(effect.exchange.terms, [], delayed.produces, names)
+}
+
+// For each counter, the terms come to the same as the amounts that name it.
+spec fn adds_up(
+  terms: [Term],
+  consumes: [(Text, Int)],
+  produces: [(Text, Int)],
+  names: Set<Text>,
+) -> Bool {
+  every counter: Size {
+    terms.sum(it => if it.counter == counter { it.consumed } else { 0 })
+        == sum_for(consumes, counter, names)
+      and terms.sum(it => if it.counter == counter { it.produced } else { 0 })
+        == sum_for(produces, counter, names)
+  }
+}
+
+spec fn sum_for(amounts: [(Text, Int)], counter: Size, names: Set<Text>) -> Int {
+  amounts.sum(it => if is_named(counter, it.0, names) { it.1 } else { 0 })
+}
+
+spec fn is_named(counter: Int, name: Str, names: Set<Text>) -> Bool {
+  0 <= counter < names.size and names.key_at(counter) == name
+}
+
+// The fixture makes just the changes that were declared, at the time that was.
+spec fn is_fixture_for(fixture: Fixture, declared: Interruption, names: Set<Text>) -> Bool {
+  fixture.name == declared.name
+    and fixture.time == declared.at
+    and (every change in declared.changes {
+      any it in fixture.adjustments { is_adjustment_for(it, change, names) }
+    })
+    and every it in fixture.adjustments {
+      any change in declared.changes { is_adjustment_for(it, change, names) }
+    }
+}
+
+spec fn is_adjustment_for(it: Adjustment, change: Change, names: Set<Text>) -> Bool {
+  match (it.kind, change) {
+    (:add, :add(name, amount))
+      | (:remove_up_to, :remove_up_to(name, amount))
+      | (:set, :set(name, amount)) => is_named(it.counter, name, names) and it.amount == amount
+    else => false
+  }
+}
+
 fn Model.adjustment(self, change: Change) -> Adjustment fails ModelError {
-  claim if succeeds { result.counter < @blueprint.counters.size }
+  claim if succeeds {
+    is_adjustment_for(result, change, @blueprint.counter_names.value)
+  }
 
   (kind, name, amount) = match change {
     :add(name, amount) => (AdjustmentKind.add, name, amount)
@@ -119,6 +198,9 @@ fn Model.adjustment(self, change: Change) -> Adjustment fails ModelError {
 fn Model.effect(self, delayed: Delayed) -> Effect fails ModelError {
   claim if succeeds { result.exchange.consumes_nothing() }
   claim if succeeds { result.exchange.is_within(@blueprint.counters.size) }
+  claim if succeeds {
+    is_effect_for(result, delayed, @blueprint.counter_names.value)
+  }
 
   delay = finite_time(delayed.after) else fail :invalid_delay(delayed.name)
   Effect { name: delayed.name, delay, exchange: @exchange([], delayed.produces) }
@@ -131,15 +213,24 @@ fn finite_time(time: F64) -> Time? {
 fn Model.exchange(self, consumes: Amounts, produces: Amounts) -> Exchange fails ModelError {
   claim if succeeds { result.is_within(@blueprint.counters.size) }
   claim if succeeds and consumes.is_empty() { result.consumes_nothing() }
+  claim if succeeds {
+    adds_up(result.terms, consumes, produces, @blueprint.counter_names.value)
+  }
 
   var terms = List<Term>(), places = Map<Size, Size>()
   terms.reserve_exact(consumes.size + produces.size)
-  for (name, amount) in consumes {
+  for i, (name, amount) in consumes {
+    invariant adds_up(terms, consumes[..i], [], @blueprint.counter_names.value)
+    invariant are_places(places, terms)
+
     at = place_of(@position(name), edit terms, edit places)
     terms[at].consumed = increased(terms[at].consumed, name, amount)
   }
 
-  for (name, amount) in produces {
+  for i, (name, amount) in produces {
+    invariant adds_up(terms, consumes, produces[..i], @blueprint.counter_names.value)
+    invariant are_places(places, terms)
+
     at = place_of(@position(name), edit terms, edit places)
     terms[at].produced = increased(terms[at].produced, name, amount)
   }
@@ -153,6 +244,11 @@ const searched_terms = 8
 
 // Finds a counter's term, or adds one. `places` has the positions of all but the first few.
 fn place_of(counter: Size, edit terms: List<Term>, edit places: Map<Size, Size>) -> Size {
+  proved require are_places(places, terms)
+
+  claim are_places(places, terms) and result < terms.size and terms[result].counter == counter
+  claim terms == old terms or terms == old terms + [Term { counter, consumed: 0, produced: 0 }]
+
   if terms.first_items(searched_terms).find_where(term => term.counter == counter) is some(at) {
     return at
   }
@@ -165,6 +261,10 @@ fn place_of(counter: Size, edit terms: List<Term>, edit places: Map<Size, Size>)
 
   if at == terms.size { terms.push(Term { counter, consumed: 0, produced: 0 }) }
   at
+}
+
+spec fn are_places(places: Map<Size, Size>, terms: [Term]) -> Bool {
+  every counter, at in places { at < terms.size and terms[at].counter == counter }
 }
 
 fn increased(total: Count, counter: Str, amount: Int) -> Count fails ModelError {

@@ -72,6 +72,12 @@ pub type Simulation<Source: RandomSource> {
 // Takes one random number for each event, in the order they were added. After that, each firing
 // takes one more, for that event's next firing.
 pub fn Simulation.new(take model: Model, take source: Source) -> Simulation<Source> fails RunError {
+  claim if succeeds {
+    identical(result.engine.model, model.blueprint)
+      and result.engine.journal.turns.size == 0
+      and result.now == 0.0
+  }
+
   var rest = take source
   engine = Engine.new(model.blueprint, edit rest)
   proof is_always_sound(engine.journal, 0)
@@ -427,6 +433,18 @@ fn Simulation.is_due_by(self, time: F64) -> Bool fails RunError {
 }
 
 fn Simulation.advance(edit self) -> Action fails RunError {
+  claim if fails error {
+    identical(@engine, old @engine)
+      and @now == old @now
+      and is_stuck(@engine.model.value, @engine.state(), error)
+  }
+
+  claim if succeeds {
+    @engine.journal.adds(old @engine.journal, result, @engine.now)
+      and identical(@now, @engine.now.time)
+      and identical(@engine.now, (old @engine).next_due())
+  }
+
   action = @engine.advance(edit @source)
   proof is_always_sound(@engine.journal, @engine.journal.turns.size)
   @now = @engine.now.time
@@ -480,6 +498,8 @@ proof fn keeps_up(before: Journal, after: Journal, now: F64) {
 
 fn Simulation.pause_at(edit self, time: F64) {
   proved require @now <= time and not @engine.state().has_due_by(time)
+
+  claim @now == if time.is_finite() { time } else { old @now }
 
   if time.is_finite() { @now = time }
 }
