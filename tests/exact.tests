@@ -4,7 +4,7 @@
 
 import nextevent {
   Amounts, Cause, Change, Delayed, Event, Happening, Interruption, Model, Numbers, RandomSource,
-  RunError, Simulation,
+  RunError, Simulation, Step,
 }
 import random
 import sim
@@ -231,6 +231,66 @@ fn PlainRun.perform(edit self, task: Task) -> Cause {
 fn compare<Source: RandomSource + Copy>(system: System, source: Source, steps: Int) {
   compare_steps(system, source, steps)
   compare_history(system, source, steps)
+  compare_mixed_calls(system, source, steps)
+}
+
+// However a run is cut up by snapshots, pauses and limits, it takes the same random numbers, and
+// has the same history.
+fn compare_mixed_calls<Source: RandomSource + Copy>(system: System, source: Source, limit: Int) {
+  var plain = PlainRun<Source>.new(system, source)
+  var expected = List<Happening>()
+  var states = [copy plain.counts].list(), sources = [copy plain.source].list()
+  if plain.failure is not none { return }
+  while expected.size < limit and plain.failure is none and plain.step() is some(happening) {
+    expected.push(happening)
+    states.push(plain.counts)
+    sources.push(plain.source)
+  }
+
+  // More may be due at the last time, or the run may fail there, so the calls stop short of it.
+  end = expected.last()?.time else return
+  var run = Simulation.new(system.model(), source), done = 0
+  for _ in 0..12 {
+    next = expected[min(done + Sim.below(12), expected.size - 1)].time
+    time = sim.one_of([next, max(run.now, next.nextafter(0.0)), run.now + (next - run.now) / 2.0])
+    if time >= end { break }
+    due = expected.count(it => it.time <= time)
+    match Sim.below(3) {
+      0 => {
+        for snapshot in run.snapshots([time, run.now]) {
+          expect snapshot.counts.map(it => Int(it))
+            == states[expected.count(it => it.time <= snapshot.time)]
+        }
+
+        done = due
+      }
+      1 => {
+        most = Sim.below(12)
+        stop = min(due, done + most)
+        expect run.history(until: time, limit: most).happenings == expected[done..stop]
+        done = stop
+      }
+      else => {
+        expect run.step(until: time)
+          == if due > done { Step.happened(expected[done]) } else { Step.reached_time }
+        done = min(due, done + 1)
+      }
+    }
+
+    expect coming_number(run.source) == coming_number(sources[done])
+  }
+
+  rest = run.history(limit: expected.size - done).happenings catch stopped {
+    expect plain.failure is some(failure) and "{stopped.error}" == "{failure}"
+    stopped.happenings
+  }
+
+  expect rest == expected[done..] and run.rate_updates() == plain.rate_updates
+}
+
+fn coming_number<Source: RandomSource + Copy>(source: Source) -> F64? {
+  var ahead = copy source
+  ahead.next_number()
 }
 
 // Histories and snapshots take a quicker path than single steps do.
@@ -345,7 +405,7 @@ test "a region of herds runs just as it does in the plain simulator" {
 
 // Some rates are too fast to move a late time, and some too slow for their wait to fit in a float.
 fn any_number() -> Law {
-  :number(sim.one_of([0.0, 0.1, 0.5, 1.0, 1.0, 2.0, 3.7, 1e12, 1e-320]))
+  :number(sim.one_of([0.0, 0.1, 0.5, 1.0, 1.0, 2.0, 3.7, 1e12, 1e30, 1e-320]))
 }
 
 // A risky law can be negative or NaN, which ends the run.

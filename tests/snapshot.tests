@@ -44,7 +44,8 @@ test "snapshots stop at their limit, and hand over those that were taken" {
   panic("three atoms take three steps")
 }
 
-fn herd() -> Model {
+// Each visitor is an event of its own. Runs have a loop for up to 2 events, 4, 8 and more.
+fn herd(visitors: Int) -> Model {
   wean = Delayed { name: "wean", after: 1.5, produces: [("cows", 1)] }
   var model = model_of(
     [("cows", 10)],
@@ -53,6 +54,10 @@ fn herd() -> Model {
       Event { name: "die", rate: "0.01 * cows ^ 2", consumes: [("cows", 1)] },
     ],
   )
+
+  for i in 0..visitors {
+    model.add_event(Event { name: "visit {i}", rate: "0.01 * cows" })
+  }
 
   model.add_interruption(Interruption {
     name: "sale",
@@ -67,13 +72,14 @@ test "taking snapshots never alters the history, down to the last bit" (
   seed: Int,
   ticks: List<u8>,
 ) {
-  var plain = Simulation.new(herd(), random.new(seed))
+  model = herd(visitors: each(0, 2, 6, 20))
+  var plain = Simulation.new(model, random.new(seed))
   whole = plain.history(until: 16.0).happenings
 
-  var watched = Simulation.new(herd(), random.new(seed))
+  var watched = Simulation.new(model, random.new(seed))
   times = ticks.map(tick => F64(tick) / 32.0)
   for snapshot in watched.snapshots(times) {
-    var replay = Simulation.new(herd(), random.new(seed))
+    var replay = Simulation.new(model, random.new(seed))
     _ = replay.history(limit: whole.count(it => it.time <= snapshot.time))
     expect snapshot.count("cows") == replay.count("cows")
   }
