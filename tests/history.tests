@@ -1,6 +1,9 @@
-import nextevent { Amounts, Change, Delayed, Event, Interruption, Model, Simulation, Stopped }
+import nextevent {
+  Amounts, Change, Delayed, Event, Interruption, Model, Numbers, Simulation, Stopped,
+}
 import random
 import ./helpers { decay, model_of, waits }
+import ../src/random_source { RandomSource }
 
 test "a history has everything up to its time, and the next one carries on from there" {
   var run = Simulation.new(decay(3), waits([3.0, 2.0, 1.0, 1.0]))
@@ -118,4 +121,53 @@ test "a large model's history is the same as its single steps" {
   for happening in run.history(limit: 300).happenings {
     expect stepped.step() == :happened(happening)
   }
+}
+
+test "a history stops short of an overflow that comes after many firings" {
+  var model = model_of([("n", Int.max_value())], [])
+  late = Delayed { name: "late", after: 90.0 }
+  if each(false, true) {
+    model.add_event(Event { name: "tick", rate: "1" })
+    model.add_interruption(Interruption { name: "gift", at: 50.0, changes: [:add("n", 1)] })
+  } else {
+    // The gift overtakes the landing that's booked just before it.
+    gift = Delayed { name: "gift", after: 50.0, produces: [("n", 1)] }
+    model.add_event(Event { name: "tick", rate: "1", delayed: [late, gift] })
+  }
+
+  var run = Simulation.new(padded(model), random.new(1)), stepped = copy run
+  _ = run.history() catch stopped {
+    for happening in stopped.happenings { expect stepped.step() == :happened(happening) }
+    expect stepped.step() fails :count_overflow("n")
+    expect stopped.error == :count_overflow("n") and run.count("n") == Int.max_value()
+    return
+  }
+
+  panic("the gift doesn't fit")
+}
+
+test "a small model's event can change more counts than the quick path holds" {
+  counters = [("a", 0), ("b", 0), ("c", 0), ("d", 0), ("source", 30)]
+  split = Event {
+    name: "split",
+    rate: "source",
+    consumes: [("source", 1)],
+    produces: [("a", 1), ("b", 2), ("c", 3), ("d", 4)],
+  }
+
+  var run = Simulation.new(model_of(counters, [split]), random.new(1))
+  expect run.snapshots([F64.infinity()])[0].counts == [30, 60, 90, 120, 0]
+}
+
+test "a history reports the bad number that its source gave, and only that one is used up" {
+  var numbers = List.filled(60, 0.5)
+  numbers[40] = each(1.0, -0.5)
+  var run = Simulation.new(padded(decay(58)), Numbers.new(numbers))
+  _ = run.history() catch stopped {
+    expect stopped.error == :invalid_random_number(numbers[40]) and stopped.happenings.size == 39
+    expect run.history().happenings.size == 19 and run.source.next_number() is none
+    return
+  }
+
+  panic("the run has to come to the bad number")
 }
