@@ -240,6 +240,8 @@ pub inline fn Agenda.add(edit self, due: Instant, landing: Landing) {
 
   claim identical(@ledger, old @ledger + [some(Appointment { due, job: :land(landing) })])
 
+  // Without this, the search is long enough to fail in some programs that import the package.
+  proof instant.rounded_is_comparable(due)
   if due.is_before(@queue_end) { return @overtake(Booking { due, landing }) }
   @queue.add(Booking { due, landing })
   @queue_end = due
@@ -249,7 +251,8 @@ pub inline fn Agenda.add(edit self, due: Instant, landing: Landing) {
 }
 
 fn Agenda.overtake(edit self, booking: Booking) {
-  proved require booking.due.is_rounded() and booking.due.is_before(@queue_end)
+  proved require booking.due.is_rounded() and booking.due.is_comparable()
+  proved require booking.due.is_before(@queue_end)
 
   claim identical(@ledger, old @ledger + [some(booking.appointment())])
 

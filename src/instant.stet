@@ -25,6 +25,12 @@ pub spec fn Instant.is_comparable(self) -> Bool {
   @time >= 0.0 and if @time == F64.infinity() { not @rest.abs() > 0.0 } else { not @rest.is_nan() }
 }
 
+pub proof fn rounded_is_comparable(instant: Instant) {
+  require instant.is_rounded()
+
+  claim instant.is_comparable()
+}
+
 pub const end_of_time = Instant { time: F64.infinity() }
 
 pub fn Instant.is_before(self, other: Instant) -> Bool {
@@ -38,6 +44,7 @@ pub fn Instant.is_before(self, other: Instant) -> Bool {
 // wait is infinite whenever it's stopped, which is hard to predict.
 pub inline fn Instant.after(self, wait: F64) -> Instant {
   claim if @is_reachable() and wait >= 0.0 { result.is_comparable() and not result.is_before(self) }
+  claim if @rest == 0.0 and @time >= 0.0 and wait >= 0.0 { result.time == @time + wait }
 
   // The prover can't follow an exact rounding, so a run checks this of each instant it moves to.
   tested claim if @is_reachable() and wait >= 0.0 { result.is_rounded() }
