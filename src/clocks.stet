@@ -132,7 +132,6 @@ pub simd fn Clocks.update(
   @rate_updates += events.size
   var is_restarted = false
   for at, event in events {
-    invariant @clocks.size == old @clocks.size
     invariant is_restarted == (fired is some(it) and events[..at].has(it.event))
     invariant every other, clock in @clocks {
       if events[..at].has(Size(other)) {

@@ -104,23 +104,12 @@ pub fn Dependencies.search(edit self, model: Blueprint, terms: [Term]) -> Span {
   claim if (old self).is_for(model) { @is_for(model) }
 
   @events.truncate(@kept)
-  for at, term in terms {
+  for term in terms {
     invariant @kept <= @events.size and @events[..@kept] == (old @events)[..@kept]
     invariant marks(@is_listed, @events[@kept..])
-    invariant every other: Size {
-      @events[@kept..].has(other) == is_told(model, terms[..at], other)
-    }
 
     if term.consumed == term.produced { continue }
-    watchers = model.counters[term.counter].watchers
-    for next, event in watchers {
-      invariant @kept <= @events.size and @events[..@kept] == (old @events)[..@kept]
-      invariant marks(@is_listed, @events[@kept..])
-      invariant every other: Size {
-        @events[@kept..].has(other)
-          == (is_told(model, terms[..at], other) or watchers[..next].has(other))
-      }
-
+    for event in model.counters[term.counter].watchers {
       if not replace(edit @is_listed[event], true) { @events.push(event) }
     }
   }

@@ -287,8 +287,6 @@ simd fn Engine.stride<Source: RandomSource>(
   var steps = 0, prefetcher = Prefetcher.new()
   while steps < limit and @clocks.invalid_rate is none {
     invariant @is_in_order() and log.follows(@journal) and @now.time <= until
-    invariant @journal.extends(old @journal)
-    invariant @journal.turns.size == old @journal.turns.size + steps
 
     before = @journal
     proof agenda.nothing_is_earlier(@agenda)
@@ -396,14 +394,6 @@ inline fn book(edit agenda: Agenda, model: Blueprint, effects: Span, now: Instan
   claim books(old agenda.ledger, model.effects, effects, now, agenda.ledger)
 
   for effect in effects.start..effects.end {
-    invariant books(
-      old agenda.ledger,
-      model.effects,
-      Span { ..effects, end: effect },
-      now,
-      agenda.ledger,
-    )
-
     agenda.add(now.after(model.effects[effect].delay), Landing { effect, fired_at: now.time })
   }
 }
@@ -428,7 +418,6 @@ fn Engine.perform(edit self, job: Job, due: Instant) fails RunError {
 
   @agenda.remove_first()
   spec turn = Turn { action: move.action, after: @state() }
-  proof unfold is_step(@model.value, (old self).state(), turn)
   @journal = proof_only(@journal.after(turn))
 }
 
@@ -447,11 +436,9 @@ inline fn Engine.land_queued(edit self) -> Move fails RunError {
 
   Booking { due, landing } = @agenda.first_queued()
   move = Move { due, action: :perform(:land(landing)) }
-  prove @state().is_next(move.action, move.due)
   @land(landing, due)
   @agenda.remove_queued()
   spec turn = Turn { action: move.action, after: @state() }
-  proof unfold is_step(@model.value, (old self).state(), turn)
   @journal = proof_only(@journal.after(turn))
   move
 }

@@ -184,13 +184,7 @@ pub fn Formula.counters(self) -> List<Size> {
     :program(program) => {
       var all = List<Size>()
       all.reserve(4 * program.size)
-      for at, instruction in program {
-        invariant every counter: Size {
-          all.has(counter) == any done in program[..at] { done.reads(counter) }
-        }
-
-        instruction.list_counters(edit all)
-      }
+      for instruction in program { instruction.list_counters(edit all) }
 
       all
     }
@@ -242,8 +236,6 @@ pub proof fn value_stays(formula: Formula, before: [Count], after: [Count]) {
 
   claim identical(formula.value(before), formula.value(after))
 
-  unfold formula.value(before)
-  unfold formula.value(after)
   if formula is :program(program) { machine_stays(program, before, after) }
 }
 
@@ -253,7 +245,6 @@ pub proof fn value_waits(formula: Formula, term: Term, counts: [Count]) {
 
   claim formula.value(counts) == 0.0 or term.is_covered_by(counts)
 
-  unfold formula.value(counts)
   if formula is :program(program) { machine_waits(program, term, counts) }
 }
 

@@ -68,8 +68,6 @@ proof fn turn_is_a_step(journal: Journal, n: Int) {
   require 0 <= n < journal.turns.size
 
   claim is_step(journal.model, journal.state(n), journal.turns[n])
-
-  unfold are_steps(journal.model, journal.start, journal.turns)
 }
 
 // Each clock always runs at its formula's present rate, and nothing that's due is passed over.
@@ -79,11 +77,11 @@ pub proof fn is_always_sound(journal: Journal, n: Int) {
 
   claim journal.state(n).is_sound(journal.model)
 
+  // It starts sound, and each step keeps it so.
   if n == 0 {
     method.starts_sound(journal.model, journal.first_numbers, journal.start)
   } else {
     is_always_sound(journal, n - 1)
-    turn_is_a_step(journal, n - 1)
     method.stays_sound(journal.model, journal.state(n - 1), journal.turns[n - 1])
   }
 }
@@ -111,12 +109,9 @@ pub proof fn time_never_runs_backward(journal: Journal, n: Int, later: Int) {
 
   claim journal.state(n).now.time <= journal.state(later).now.time
 
-  is_always_sound(journal, later)
   if later > n {
     time_never_runs_backward(journal, n, later - 1)
     is_always_sound(journal, later - 1)
-    turn_is_a_step(journal, later - 1)
-    method.stays_sound(journal.model, journal.state(later - 1), journal.turns[later - 1])
   }
 }
 
@@ -126,7 +121,6 @@ pub proof fn nothing_happens_sooner(journal: Journal, n: Int, later: Int, time: 
 
   claim time <= journal.state(later).now.time
 
-  turn_is_a_step(journal, n)
   time_never_runs_backward(journal, n + 1, later)
 }
 
@@ -149,14 +143,7 @@ pub proof fn no_job_is_lost(journal: Journal, ticket: Int, it: Appointment, n: I
   claim holds(journal.state(later).ledger, ticket, it.due, it.job)
     or any turn in n..later { journal.carries_out(turn, ticket, it) }
 
-  if later > n {
-    no_job_is_lost(journal, ticket, it, n, later - 1)
-    turn_is_a_step(journal, later - 1)
-    prove if holds(journal.state(later - 1).ledger, ticket, it.due, it.job) {
-      holds(journal.state(later).ledger, ticket, it.due, it.job)
-        or journal.carries_out(later - 1, ticket, it)
-    }
-  }
+  if later > n { no_job_is_lost(journal, ticket, it, n, later - 1) }
 }
 
 // A ticket that has been struck off never comes back.
@@ -167,10 +154,7 @@ pub proof fn no_job_is_done_twice(journal: Journal, ticket: Int, n: Int, later: 
 
   claim journal.state(later).ledger.get(ticket) is some(none)
 
-  if later > n {
-    no_job_is_done_twice(journal, ticket, n, later - 1)
-    turn_is_a_step(journal, later - 1)
-  }
+  if later > n { no_job_is_done_twice(journal, ticket, n, later - 1) }
 }
 
 // Two runs of a model that have taken the same random numbers have the same history, down to the
@@ -187,13 +171,8 @@ pub proof fn runs_agree(one: Journal, other: Journal, n: Int) {
   claim identical(one.state(n), other.state(n))
   claim every k in 0..n { identical(one.turns[k].action, other.turns[k].action) }
 
-  if n == 0 {
-    unfold is_start(one.model, one.first_numbers, one.start)
-    unfold is_start(other.model, other.first_numbers, other.start)
-  } else {
+  if n > 0 {
     runs_agree(one, other, n - 1)
-    turn_is_a_step(one, n - 1)
-    turn_is_a_step(other, n - 1)
     method.steps_agree(one.model, one.state(n - 1), one.turns[n - 1], other.turns[n - 1])
   }
 }

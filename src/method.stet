@@ -160,8 +160,6 @@ pub proof fn starts_sound(model: Blueprint, numbers: [F64], state: State) {
   require is_start(model, numbers, state)
 
   claim state.is_sound(model)
-
-  unfold is_start(model, numbers, state)
 }
 
 pub proof fn stays_sound(model: Blueprint, before: State, turn: Turn) {
@@ -170,7 +168,6 @@ pub proof fn stays_sound(model: Blueprint, before: State, turn: Turn) {
   claim turn.after.is_sound(model) and not turn.after.now.is_before(before.now)
 
   unfold is_step(model, before, turn)
-  prove before.has_nothing_before(turn.after.now)
 }
 
 // Only one thing is next, and a step leaves nothing open.
@@ -182,8 +179,6 @@ pub proof fn steps_agree(model: Blueprint, before: State, one: Turn, other: Turn
     identical(one.after, other.after)
   }
 
-  unfold is_step(model, before, one)
-  unfold is_step(model, before, other)
   prove identical(one.action, other.action) and identical(one.after.now, other.after.now)
   prove one.after.counts == other.after.counts
   prove identical(one.after.ledger, other.after.ledger)

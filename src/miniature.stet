@@ -125,10 +125,6 @@ pub fn of(model: Blueprint) -> Miniature? {
   }
 
   for event, rule in model.rules {
-    invariant every at, law in small.laws {
-      law is not some(it) or it.stands_for(model.formulas, at)
-    }
-
     invariant every at in 0..event {
       small.firings[at].stands_for(model.rules[at].exchange, small.watchers)
         and are_bits_of(small.effects[at], model.rules[at].effects)
@@ -159,11 +155,7 @@ fn bits_of_events(events: [Size]) -> u32 {
   claim every event in events { has_bit32(result, event) }
 
   var bits: u32 = 0
-  for at, event in events {
-    invariant every done in events[..at] { has_bit32(bits, done) }
-
-    bits = with_bit(bits, event)
-  }
+  for event in events { bits = with_bit(bits, event) }
 
   bits
 }
@@ -172,11 +164,7 @@ fn bits_of_span(span: Span) -> u32 {
   claim are_bits_of(result, span)
 
   var bits: u32 = 0
-  for at in span.start..span.end {
-    invariant every k in 0..32 { has_bit32(bits, k) == (span.start <= k < at) }
-
-    bits = with_bit(bits, at)
-  }
+  for at in span.start..span.end { bits = with_bit(bits, at) }
 
   bits
 }
@@ -198,7 +186,6 @@ fn Miniature.shift(self, exchange: Exchange) -> Shift? {
 
   var counters: [Slot; 4] = [max_counters; 4], changes = [0; 4], reach = Reach {}, size = 0
   for at, term in exchange.terms {
-    invariant 0 <= size <= 4 and is_packed(counters, changes)
     invariant every k in 0..4 { (changes[k] != 0) == (k < size) }
     invariant every k in 0..size {
       reach.covers(@watchers[counters[k]])
@@ -286,7 +273,6 @@ pub inline fn Miniature.interrupt(self, fixture: Fixture, edit counts: [Count; s
   var reach = Reach {}
   for at, it in fixture.adjustments {
     invariant adjusts(fixture.adjustments[..at], old counts, counts)
-    invariant @reaches(reach, old counts, counts)
 
     Term { counter, consumed, produced } = it.term(counts[it.counter])
     counts[counter] += produced - consumed

@@ -66,11 +66,6 @@ pub fn Race.new(clocks: [Clock]) -> Race {
 
   heats = heats_for(clocks.size)
   (first_leaf, event_mask) = (winner_of(heats), mask_for(clocks.size))
-  prove every node in root..width * heats {
-    belongs_at(stopped, node, clocks, first_leaf, event_mask)
-  } by {
-    unfold belongs_at(stopped, node, clocks, first_leaf, event_mask)
-  }
 
   Race {
     nodes: List.filled(width * heats, stopped),
@@ -100,7 +95,6 @@ inline fn key_of(event: Size, clock: Clock, mask: Key) -> Key {
     result == stopped
   }
 
-  proof key_has_both(time_bits(clock), event, mask)
   if clock.rate > 0.0 { (time_bits(clock) & ~mask) | event } else { stopped }
 }
 
@@ -120,7 +114,6 @@ pub inline fn Race.leader(self) -> Size? {
   }
 
   key = @nodes[root]
-  proof unfold belongs_at(key, root, @seen, @first_leaf, @event_mask)
   prove every event in 0..@seen.size { leads_to(@first_leaf + event, root) } by {
     leads_to_root(@first_leaf + event)
   }
@@ -151,22 +144,10 @@ pub inline fn Race.update_all(edit self, clocks: [Clock]) {
   mask = @event_mask
   prove every node in @first_leaf + clocks.size..@nodes.size {
     belongs_at(@nodes[node], node, clocks, @first_leaf, mask)
-  } by {
-    unfold belongs_at(@nodes[node], node, @seen, @first_leaf, mask)
-    leaf_belongs(@nodes[node], node, clocks, @first_leaf, mask)
   }
 
   @seen = proof_only(clocks)
-  for event, clock in clocks {
-    invariant every node in @first_leaf..@nodes.size {
-      event <= node - @first_leaf < clocks.size
-        or belongs_at(@nodes[node], node, clocks, @first_leaf, mask)
-    }
-
-    key = key_of(event, clock, mask)
-    proof leaf_belongs(key, @first_leaf + event, clocks, @first_leaf, mask)
-    @nodes[@first_leaf + event] = key
-  }
+  for event, clock in clocks { @nodes[@first_leaf + event] = key_of(event, clock, mask) }
 
   for heat in reverse 1..@nodes.size / width {
     invariant every node in heat + root - 1..@nodes.size {
@@ -189,16 +170,12 @@ pub inline fn Race.update(edit self, event: Size, clocks: [Clock]) {
   spec change = Change { before: @seen, after: clocks, event, first_leaf: @first_leaf, mask }
   @seen = proof_only(clocks)
   var node = @first_leaf + event, key = key_of(event, clocks[event], mask)
-  proof leaf_belongs(key, node, clocks, @first_leaf, mask)
   prove every other in root..@nodes.size {
     if not leads_to(node, other) { change.belongs(@nodes[other], other) }
-  } by {
-    elsewhere_stays(@nodes[other], other, change)
   }
 
   var was = replace(edit @nodes[node], key)
   while node > root {
-    invariant root <= node < @nodes.size and leads_to(change.leaf(), node)
     invariant @nodes[node] == key and change.belongs(key, node) and change.belonged(was, node)
     invariant every later in root..node { change.belonged(@nodes[later], later) }
     invariant every other in root..@nodes.size {
@@ -254,9 +231,7 @@ inline fn winner(heat: [Key], clocks: [Clock], mask: Key) -> Key {
     smallest = min(smallest, heat[k])
   }
 
-  prove smallest <= smallest | mask
   for k in 0..width {
-    invariant contenders >= 0
     invariant every j in 0..k { contenders > 0 or heat[j] > (smallest | mask) }
     invariant every j in 0..k {
       every i in 0..j { contenders > 1 or max(heat[i], heat[j]) > (smallest | mask) }

@@ -182,7 +182,6 @@ pub fn Simulation.history(
     fail Stopped { error, happenings: log.finish() }
   }
 
-  proof unfold log.follows(@engine.journal)
   proof told_in_order(log.happenings, old @engine.journal, @engine.journal, old @now, @now)
   History { happenings: log.finish(), ending }
 }
@@ -288,12 +287,6 @@ proof fn stay_true(snapshots: [Snapshot], before: Journal, after: Journal) {
   require are_from(snapshots, before), after.extends(before)
 
   claim are_from(snapshots, after)
-
-  prove every n in 0..=before.turns.size { identical(after.state(n), before.state(n)) }
-  prove every it in snapshots { is_from(it, after) } by {
-    unfold is_from(it, before)
-    unfold is_from(it, after)
-  }
 }
 
 // The run has gone no further than the latest of the times, or than its limit.
@@ -355,7 +348,6 @@ fn rearranged(take snapshots: List<Snapshot>, places: [Int]) -> List<Snapshot> {
 
   var slots = List<Snapshot?>.filled(places.size, none)
   for i, snapshot in take snapshots {
-    invariant slots.size == places.size
     invariant every place, slot in slots {
       slot is not some(it) or has_moved(it, place, old snapshots, places)
     }
@@ -366,7 +358,6 @@ fn rearranged(take snapshots: List<Snapshot>, places: [Int]) -> List<Snapshot> {
   var arranged = List<Snapshot>()
   for at, slot in take slots {
     invariant arranged.size == at
-    invariant every place, it in arranged { has_moved(it, place, old snapshots, places) }
 
     arranged.push(slot else panic("each place is given once"))
   }
@@ -397,9 +388,9 @@ fn Simulation.take_snapshots(edit self, times: [F64], limit: Limit, edit taken: 
   for at, time in times {
     invariant are_at(taken, times[..at]) and are_from(taken, @engine.journal)
     invariant @engine.journal.turns.size == old @engine.journal.turns.size + steps
+
+    // The times are in order, so the run hasn't yet passed this one.
     invariant if at == 0 { identical(self, old self) } else { @now <= times[at - 1] }
-    invariant @now >= old @now and @engine.journal.extends(old @engine.journal)
-    invariant log.follows(@engine.journal) and steps <= limit
 
     steps += @run(time, limit - steps, edit log)
     @engine.check_rates()
@@ -413,7 +404,6 @@ fn Simulation.take_snapshots(edit self, times: [F64], limit: Limit, edit taken: 
     }
 
     prove shows(snapshot, @engine.journal.model, @engine.journal.state(@engine.journal.turns.size))
-    proof unfold is_from(snapshot, @engine.journal)
     taken.push(snapshot)
   }
 }

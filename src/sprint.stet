@@ -72,7 +72,6 @@ simd fn Engine.sprint<n, Source: RandomSource>(
   var state = @start_sprint(idle), left = limit
   while left > 0 and @clocks.invalid_rate is none {
     invariant @is_sprinting(state) and log.follows(@journal) and state.now.time <= until
-    invariant @journal.extends(old @journal)
     invariant @journal.turns.size == old @journal.turns.size + limit - left
       and state.failure is none
 
@@ -81,6 +80,7 @@ simd fn Engine.sprint<n, Source: RandomSource>(
     queued_time = @agenda.queued_time()
     horizon = earlier(@agenda.other_time, until)
     has_moved = if (time < earlier(queued_time, horizon)) & (time < runner_up) {
+      // Only one clock is due this early, so whichever branch finds it has the next event.
       prove every event in 0..n {
         if state.clocks[event].due.time <= time {
           @journal.last().is_next(:fire(Size(event)), state.clocks[event].due)
@@ -111,7 +111,6 @@ simd fn Engine.sprint<n, Source: RandomSource>(
     left -= 1
   }
 
-  proof is_always_sound(old @journal, old @journal.turns.size)
   @end_sprint(state)
   if state.failure is some(error) { fail error }
   limit - left
@@ -128,8 +127,6 @@ inline fn Engine.start_sprint<n>(self, idle: [Clock; n]) -> Sprint<n> {
   var state = Sprint { small, clocks: idle, now: @now }
   for counter, count in @counts { state.counts[counter] = count }
   for event in 0..@model.rules.size { state.clocks[event] = @clocks.clock(event) }
-  prove used(state.counts, @model.value) == @counts
-  prove identical(state.clocks[..@model.rules.size], @clocks.clocks)
   state
 }
 
@@ -141,7 +138,6 @@ inline fn Engine.end_sprint<n>(edit self, state: Sprint<n>) {
 
   @now = state.now
   for counter, edit count in @counts { count = state.counts[counter] }
-  prove used(state.counts, @model.value) == @counts
   @clocks.replace_all(state.clocks[..@model.rules.size], state.rate_updates)
 }
 
@@ -153,7 +149,6 @@ inline fn Sprint.earliest_times(self) -> (F64, F64) {
   var first = earlier(@clocks[0].due.time, @clocks[1].due.time)
   var second = later(@clocks[0].due.time, @clocks[1].due.time)
   for event in 2..n {
-    invariant any done in 0..event { @clocks[done].due.time == first }
     invariant first <= second and are_bounds(first, second, @clocks[..event])
 
     second = earlier(second, later(first, @clocks[event].due.time))
@@ -269,14 +264,12 @@ inline fn book_small(
       agenda.ledger,
     )
 
-    proof unfold are_bits_of(effects, Span { ..own, start: next })
     effect = take_lowest(edit effects)
     prove effect == next
     agenda.add(now.after(small.delays[effect]), Landing { effect, fired_at: now.time })
     spec next += 1
   }
 
-  proof unfold are_bits_of(effects, Span { ..own, start: next })
   prove not has_bit32(effects, next)
 }
 
@@ -392,8 +385,6 @@ inline fn Engine.sprint_update<n>(edit self, edit state: Sprint<n>, reach: Reach
   state.rate_updates += reach.events.count_ones()
   var left = events
   while left != 0 {
-    invariant state.fits(@model.value) and is_fair(@clocks.invalid_rate, @model.value, counts)
-    invariant @clocks.invalid_rate is not none or old @clocks.invalid_rate is none
     invariant every other in 0..n { has_bit32(events, other) or not has_bit32(left, other) }
     invariant every other in 0..n {
       if has_bit32(events, other) and not has_bit32(left, other) {
@@ -471,12 +462,6 @@ fn Engine.checked_rate(edit self, all: [Count; slots], event: Size, reach: Reach
     }
 
     for watcher in @model.counters[take_lowest(edit changed)].watchers {
-      invariant if old @clocks.invalid_rate is none {
-        is_fair(@clocks.invalid_rate, @model.value, counts)
-      } else {
-        identical(@clocks.invalid_rate, old @clocks.invalid_rate)
-      }
-
       _ = @clocks.rate(@model.value, counts, watcher)
     }
   }

@@ -37,7 +37,6 @@ pub inline fn Lookahead.work<Source: RandomSource>(
 
   at = @next
   if at == batch or @numbers[at] != number { return @look_ahead(number, source) }
-  prove identical(0.0 - @numbers[at], 0.0 - number)
   @next = at + 1
   @works[at]
 }

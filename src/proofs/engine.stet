@@ -35,8 +35,6 @@ proof fn shift_is_exchange(
   claim turns(exchange.terms, used(before, model), used(after, model))
   claim every slot in model.counters.size..slots { after[slot] == before[slot] }
   claim small.reaches(shift.reach, before, after)
-
-  unfold shift.stands_for(exchange, small.watchers)
 }
 
 proof fn unreached_rates_stay(
@@ -54,21 +52,6 @@ proof fn unreached_rates_stay(
   }
 
   unaffected_rates_stay(model, used(before, model), used(after, model))
-  prove every slot in 0..slots {
-    every k in 0..32 {
-      if reach.covers(small.watchers[slot]) and has_bit32(small.watchers[slot], k) {
-        has_bit32(reach.events, k)
-      }
-    }
-  } by {
-    covered_bits(reach.events, small.watchers[slot])
-  }
-}
-
-proof fn covered_bits(all: u32, part: u32) {
-  claim every k in 0..32 {
-    if all & part == part and has_bit32(part, k) { has_bit32(all, k) }
-  }
 }
 
 proof fn one_bit(bits: u32, position: Size) {

@@ -110,7 +110,7 @@ proof fn instruction_stays(machine: Machine, last: Instruction, before: [Count],
   require before.size == after.size
   require every at in 0..after.size { before[at] == after[at] or not last.reads(at) }
 
-  claim identical(machine.after(last, before), machine.after(last, after)) by { cases last }
+  claim identical(machine.after(last, before), machine.after(last, after))
 }
 
 proof fn machine_waits(program: [Instruction], term: Term, counts: [Count]) {
@@ -123,14 +123,6 @@ proof fn machine_waits(program: [Instruction], term: Term, counts: [Count]) {
       machine_after(program, counts).has_ended
     }
   } by {
-    machine_goes_on(program, at, counts)
-    if at > 0 { machine_goes_on(program, at - 1, counts) }
     if at + 1 < program.size { machine_goes_on(program, at + 1, counts) }
   }
-
-  ends_with_zero(program, counts)
-}
-
-proof fn ends_with_zero(program: [Instruction], counts: [Count]) {
-  claim if machine_after(program, counts).has_ended { machine_after(program, counts).value == 0.0 }
 }

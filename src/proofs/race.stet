@@ -34,8 +34,6 @@ proof fn leads_on(from: Int, middle: Int, node: Int) {
 
 proof fn leads_up(from: Int, node: Int) {
   claim if node > root and leads_to(from, node) { leads_to(from, above(node)) }
-
-  leads_on(from, node, above(node))
 }
 
 proof fn leads_to_root(from: Int) {
@@ -86,26 +84,12 @@ spec fn belongs_at(key: Int, node: Int, clocks: [Clock], first_leaf: Int, mask: 
     }
 }
 
-proof fn key_has_both(bits: Key, event: Key, mask: Key) {
-  require 0 <= bits <= 0x7ff0_0000_0000_0000, 0 <= event <= mask < 1 << 50, mask & (mask + 1) == 0
-
-  spec key = (bits & ~mask) | event
-
-  claim key & mask == event and key | mask == bits | mask and 0 <= key < stopped by bits
-}
-
 proof fn kept_bits_decide(key: Key, other: Key, bits: Key, other_bits: Key, mask: Key) {
   require 0 <= key <= stopped, 0 <= other <= stopped, 0 <= mask < 1 << 50, mask & (mask + 1) == 0
   require 0 <= bits <= stopped, 0 <= other_bits <= stopped
   require key | mask == bits | mask, other | mask == other_bits | mask, (key | mask) < other
 
   claim bits < other_bits by bits
-}
-
-proof fn bits_are_in_order(clock: Clock, other: Clock) {
-  require time_bits(clock) < time_bits(other)
-
-  claim clock.due.time < other.due.time
 }
 
 // A key that's plainly the smaller is that of the earlier time.
@@ -116,7 +100,6 @@ proof fn plainly_earlier(key: Key, other: Key, clock: Clock, other_clock: Clock,
   claim clock.due.time < other_clock.due.time
 
   kept_bits_decide(key, other, time_bits(clock), time_bits(other_clock), mask)
-  bits_are_in_order(clock, other_clock)
 }
 
 proof fn plainly_beats(key: Key, other: Key, clocks: [Clock], mask: Key) {
@@ -125,8 +108,6 @@ proof fn plainly_beats(key: Key, other: Key, clocks: [Clock], mask: Key) {
   claim if (key | mask) < other {
     beats(key, other, clocks, mask) and not beats(other, key, clocks, mask)
   }
-
-  prove key <= key | mask
 
   if (key | mask) < other and other != stopped {
     plainly_earlier(key, other, clocks[key & mask], clocks[other & mask], mask)
@@ -137,20 +118,6 @@ proof fn one_key_each(key: Key, other: Key, mask: Key) {
   require 0 <= key <= stopped, 0 <= other <= stopped, 0 <= mask <= stopped
 
   claim if key & mask == other & mask and key | mask == other | mask { key == other } by bits
-}
-
-proof fn leaf_belongs(key: Key, node: Int, clocks: [Clock], first_leaf: Int, mask: Key) {
-  require node >= first_leaf, above(first_leaf + clocks.size - 1) < first_leaf
-  require is_key(key, clocks, mask)
-  require if key == stopped {
-    node - first_leaf >= clocks.size or not clocks[node - first_leaf].rate > 0.0
-  } else {
-    key & mask == node - first_leaf
-  }
-
-  claim belongs_at(key, node, clocks, first_leaf, mask)
-
-  unfold belongs_at(key, node, clocks, first_leaf, mask)
 }
 
 proof fn winner_belongs(
@@ -175,7 +142,6 @@ proof fn winner_belongs(
       is_key(key, clocks, mask) and (key == stopped or leads_to(first_leaf + (key & mask), top))
     }
   } by {
-    unfold belongs_at(nodes[node], node, clocks, first_leaf, mask)
     leads_up(first_leaf + (key & mask), node)
   }
 
@@ -189,18 +155,6 @@ proof fn winner_belongs(
     prove not beats(nodes[node], key, clocks, mask)
     unfold belongs_at(nodes[node], node, clocks, first_leaf, mask)
   }
-
-  unfold belongs_at(key, top, clocks, first_leaf, mask)
-}
-
-// A change to one clock doesn't matter to a node that it doesn't lead to.
-proof fn elsewhere_stays(key: Key, node: Int, change: Change) {
-  require not leads_to(change.leaf(), node), change.belonged(key, node)
-
-  claim change.belongs(key, node)
-
-  unfold belongs_at(key, node, change.before, change.first_leaf, change.mask)
-  unfold belongs_at(key, node, change.after, change.first_leaf, change.mask)
 }
 
 // A key that's plainly ahead of a heat's last winner is its new winner.
@@ -211,15 +165,11 @@ proof fn newcomer_wins(key: Key, holder: Key, node: Int, change: Change) {
   claim change.belongs(key, above(node))
 
   Change { before, after, first_leaf, mask, .. } = change
-  unfold belongs_at(key, node, after, first_leaf, mask)
-  unfold belongs_at(holder, above(node), before, first_leaf, mask)
   prove key <= key | mask
   leads_up(first_leaf + (key & mask), node)
   if holder != stopped {
     plainly_earlier(key, holder, after[key & mask], before[holder & mask], mask)
   }
-
-  unfold belongs_at(key, above(node), after, first_leaf, mask)
 }
 
 // The event can only have won a heat if it had won the one before.
@@ -230,8 +180,6 @@ proof fn won_below(was: Key, holder: Key, node: Int, change: Change) {
   claim if holder != stopped and holder & change.mask == change.event { holder == was }
 
   Change { before, first_leaf, mask, .. } = change
-  unfold belongs_at(was, node, before, first_leaf, mask)
-  unfold belongs_at(holder, above(node), before, first_leaf, mask)
   leads_up(first_leaf + (was & mask), node)
   one_key_each(was, holder, mask)
 }
@@ -263,8 +211,6 @@ proof fn rest_stays(holder: Key, node: Int, nodes: [Key], change: Change) {
     if leads_to(change.leaf(), later) {
       leads_on(change.leaf(), node, later)
       later_stays(holder, node, nodes[later], later, change)
-    } else {
-      elsewhere_stays(nodes[later], later, change)
     }
   }
 }
