@@ -1,5 +1,7 @@
 // Running a model, in the user's terms.
 
+part proofs/simulation
+
 import ./blueprint { Blueprint }
 import ./counts { Count }
 import ./engine { Engine, RunError, is_stuck }
@@ -121,6 +123,10 @@ pub fn Simulation.step(edit self, until: F64 = F64.infinity()) -> Step fails Run
     identical(@engine, old @engine) and identical(@source, old @source)
   }
 
+  claim if succeeds and not was_due {
+    @now == if until.is_finite() { until } else { old @now }
+  }
+
   if @is_due_by(until) {
     action = @advance()
     return :happened(describe(@engine.model.value, action, @now))
@@ -214,28 +220,6 @@ spec fn is_in_order(start: F64, happenings: [Happening], end: F64) -> Bool {
     and every i in 1..happenings.size { happenings[i - 1].time <= happenings[i].time }
 }
 
-proof fn told_in_order(
-  happenings: [Happening],
-  before: Journal,
-  after: Journal,
-  start: F64,
-  end: F64,
-) {
-  require after.extends(before), tells(happenings, before, after)
-  require before.last().has_nothing_sooner(start), after.last().now.time <= end, start <= end
-
-  claim is_in_order(start, happenings, end)
-
-  first = before.turns.size
-  prove every i in 0..happenings.size {
-    start <= happenings[i].time <= end and (i == 0 or happenings[i - 1].time <= happenings[i].time)
-  } by {
-    nothing_happens_sooner(after, first, first + i + 1, start)
-    time_never_runs_backward(after, first + i, first + i + 1)
-    time_never_runs_backward(after, first + i + 1, after.turns.size)
-  }
-}
-
 // Runs to the latest of the times, and returns a snapshot for each, in the order that they're
 // given. A time of infinity stands for the state once nothing is left. If the call fails, which it
 // does if it would pass its limit, the failure has the snapshots that were taken, from the earliest
@@ -279,14 +263,6 @@ spec fn shows(snapshot: Snapshot, model: Blueprint, state: State) -> Bool {
     and snapshot.counts == state.counts
     and snapshot.is_finished == state.is_finished(model)
     and identical(snapshot.names, model.counter_names)
-}
-
-proof fn stay_true(snapshots: [Snapshot], before: Journal, after: Journal) {
-  about are_from(snapshots, before), are_from(snapshots, after)
-
-  require are_from(snapshots, before), after.extends(before)
-
-  claim are_from(snapshots, after)
 }
 
 // The run has gone no further than the latest of the times, or than its limit.
@@ -466,24 +442,6 @@ fn Simulation.run(edit self, until: F64, limit: Int, edit log: Recorder) -> Int 
   proof keeps_up(old @engine.journal, @engine.journal, @now)
   if steps > 0 { @now = @engine.now.time }
   steps
-}
-
-// If anything has happened since a run was at `now`, it was no sooner than that.
-proof fn keeps_up(before: Journal, after: Journal, now: F64) {
-  require after.extends(before), before.last().has_nothing_sooner(now)
-
-  spec last = after.last()
-
-  claim if after.turns.size == before.turns.size {
-    identical(last, before.last())
-  } else {
-    now <= last.now.time and last.has_nothing_sooner(last.now.time)
-  }
-
-  is_always_sound(after, after.turns.size)
-  if after.turns.size > before.turns.size {
-    nothing_happens_sooner(after, before.turns.size, after.turns.size, now)
-  }
 }
 
 fn Simulation.pause_at(edit self, time: F64) {
