@@ -112,36 +112,56 @@ Most of that memory holds the results.
 
 ## What's proved
 
-These hold for any model and any random numbers, in calls that don't panic.
+src/method.stet states the next-reaction method plainly. Everything that `step`, `history` and
+`snapshots` make happen is proved to be a step of that method, in the loops for small and large models
+too, and src/journal.stet proves the rules from it. These hold for any model, any random numbers and
+any mix of calls, as long as the calls return.
 
-- When a `step` fires an event or lands an effect, it changes the counts by just the amounts that the
-  model holds for it. Turning your declarations into those amounts is only tested, and so is what an
-  interruption does to the counts.
-- A `step` that pauses changes nothing but `now`, and takes no random number. A `step` that fails
-  leaves the counts, the clocks and the bookings as they were.
-- A `step` that succeeds makes something happen exactly when the next thing is due by `until`, and
-  then moves `now` to that time. Finding which thing is next is only tested.
-- A `step` or a `history` says that nothing is left exactly when `is_finished()` does, unless the
-  history was cut off by its limit. That `is_finished()` is right is only tested.
+- **Counts.** An event only fires when it has its inputs and its rate is above 0. A firing or a landing
+  changes the counts by just its amounts, and an interruption by just its `:add`, `:remove_up_to` and
+  `:set`. `add_event` and `add_interruption` store the amounts, delays, times and changes that you
+  declare, and change nothing if they fail.
+- **Rates.** An event hears of each change to a counter that its formula depends on, so its clock always
+  runs at the formula's value for the present counts. If that's invalid, nothing more happens.
+- **Order.** What happens next is whatever is due first, with ties as described above. Nothing that's
+  due is passed over, and time never runs backward.
+- **Bookings.** Each interruption is booked once, and so is each delayed effect of each firing. A
+  booking is only removed by being carried out, at its time, and never comes back.
+- **The end.** `is_finished()` is true exactly when nothing is booked and every event's rate is 0, which
+  is when no clock is running and no rate is invalid. A step, a snapshot and a history say that nothing
+  is left exactly then, unless the history was cut off by its limit.
+- **Histories** list all that happened in the call and nothing else, even if it fails. One that succeeds
+  is in order of time, and stops only at its limit or when nothing more is due by `until`.
+- **Snapshots** come back for just the times you gave. Each has the run's counts after all that's due by
+  its time, and before anything later. The run goes no further than the latest of them.
+- **Snapshots and pauses can't alter the history,** since two runs of a model that take the same random
+  numbers go through the same states, down to the last bit. That a run takes its source's numbers in
+  order, and skips none, is only tested, though a `step` that pauses is proved to take none.
+- **Failures** have a true reason: a time that has passed or is NaN, an invalid rate, a count or a time
+  that the next thing would overflow, the limit of `snapshots`, or no good random number for a firing
+  that's next. That the source really had none is only tested. A `step` that fails changes nothing but
+  its source.
 
-Two rules are checked as the program runs, where a bug would panic: no count is ever negative, and no
-call moves `now` backward. So are internal indexes, the arithmetic on counts, and the rounding of the
-times that delayed effects are booked for.
+The proofs share a few short functions with the code, so these are only tested: the float arithmetic
+that turns a random number, a rate or a delay into a time (`work_for`, `finish`, `Instant.after` and
+`Instant.since`), and a formula's operators. They also start from a formula's instructions, and not from
+its text.
+
+## What's checked as it runs
+
+A bug in one of these would panic: that no count is negative, that each time the run moves to or books
+is exactly rounded, and internal indexes and arithmetic. It isn't proved that no call panics, or that
+each one ends.
 
 ## What's only tested
 
 Generated systems are compared with two plain simulators, one of which has to agree down to the last
-bit, and long runs with results from probability theory. The first four of these are also stated in the
-code, as `tested claim`s.
+bit, and long runs with results from probability theory. Besides what's named above, they cover:
 
-- That an event only fires when it has its inputs.
-- That the run never passes over something that's due, and that a history is in order of time.
-- That each firing books each of its delayed effects once, that each interruption is booked once, and
-  that a booking is only removed by being carried out, at its time.
-- That a run is finished exactly when no clock is running, nothing is booked and no rate is invalid.
-- That `history` and `snapshots`, which have loops of their own, do just what single steps would. That
-  `snapshots` gives the right counts, and leaves the history the same down to the last bit.
-- That formulas give the right values, and that each clock runs at its formula's present rate.
-- That a step updates only the rates that it affects, the order of ties, the names in a history, that a
-  preview of the random numbers changes nothing, and that something which is due fails to happen only
-  for the reasons above.
+- That a formula's text turns into the right instructions.
+- That each event fires as often as its rate says.
+- That a step works out no more rates than it affects, and that `rate_updates()` counts them.
+- That `add_counter` stores its name and count, that an event keeps its name, that a later declaration
+  leaves earlier ones alone, and that `count(name)` finds the right counter.
+- The names and values inside a `RunError`, and which declarations are refused.
+- That a history or snapshots move `now` all the way to a finite time that they reach.
