@@ -88,3 +88,12 @@ test "taking snapshots never alters the history, down to the last bit" (
   expect watched.history(until: 16.0).happenings == later
   expect watched.source.next() == plain.source.next()
 }
+
+fn first_snapshot(counters: [(Str, Int)]) -> Snapshot {
+  var run = Simulation.new(model_of(counters, []), random.new(1))
+  run.snapshots([0.0])[0]
+}
+
+test "a snapshot with 1 sick and 99 well isn't equal to one with 1 well and 99 sick" {
+  expect first_snapshot([("sick", 1), ("well", 99)]) != first_snapshot([("well", 1), ("sick", 99)])
+}
