@@ -1,4 +1,4 @@
-import nextevent { Delayed, Event, Interruption, Model, Simulation, Snapshot, Stopped }
+import nextevent { Count, Delayed, Event, Interruption, Model, Simulation, Snapshot, Stopped }
 import random
 import ./helpers { decay, model_of, waits }
 
@@ -96,4 +96,32 @@ fn first_snapshot(counters: [(Str, Int)]) -> Snapshot {
 
 test "a snapshot with 1 sick and 99 well isn't equal to one with 1 well and 99 sick" {
   expect first_snapshot([("sick", 1), ("well", 99)]) != first_snapshot([("well", 1), ("sick", 99)])
+}
+
+fn every_small_snapshot() -> List<Snapshot> {
+  var all = List<Snapshot>()
+  for (x, y) in [("a", "b"), ("b", "a"), ("a", "c")] {
+    for bits in 0..8 {
+      var model = model_of([(x, bits & 1), (y, (bits >> 1) & 1)], [])
+      if bits >= 4 {
+        model.add_interruption(Interruption { name: "bell", at: 9.0 })
+      }
+
+      var run = Simulation.new(model, random.new(1))
+      all.append(run.snapshots([0.0, 1.0]))
+    }
+  }
+
+  all
+}
+
+fn readings(it: Snapshot) -> (F64, Bool, List<Count>, List<Count?>) {
+  (it.time, it.is_finished, it.counts, ["a", "b", "c"].map(name => it.count(name)))
+}
+
+test "two snapshots are equal just when nothing that can be read from them differs" {
+  all = every_small_snapshot()
+  for one in every_small_snapshot() {
+    for other in all { expect (one == other) == (readings(one) == readings(other)) }
+  }
 }
