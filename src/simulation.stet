@@ -35,7 +35,15 @@ pub type Snapshot {
   names: Frozen<Set<Text>>,
 }
 
-pub Snapshot is Equal
+pub Snapshot is Equal {
+  // The order of the names says which count is whose, and a Set's own == ignores it.
+  fn equals(self, other: Self) -> Bool {
+    @time == other.time
+      and @counts == other.counts
+      and @is_finished == other.is_finished
+      and @names.all(name => @count(name) == other.count(name))
+  }
+}
 
 // Returns none if no counter has that name.
 pub fn Snapshot.count(self, counter: Str) -> Count? { @counts[try @names.position(counter)] }
