@@ -94,8 +94,11 @@ different one, such as `random.stream(seed, i)`.
 were booked, and then to events in the order they were added.
 
 **A run fails** with a `RunError` if a rate is negative or isn't finite, the random numbers are bad or
-run out, a count or the time overflows, or it's asked for a time that has passed. `history` and
-`snapshots` wrap that in a `Stopped`, with what they had gathered.
+run out, a count or the time overflows, two events are too fast to tell apart, or it's asked for a time
+that has passed. `history` and `snapshots` wrap that in a `Stopped`, with what they had gathered.
+
+**For "at once",** use a rate such as `1e12`. A run keeps its times to about 32 digits, so it may fail
+with `:too_fast` if two events race, and each one's rate times the time is over 1e26.
 
 **Speed.** A step costs at most about log(events) for each event that reads or consumes a counter that
 it changed. Runs share their model, so declare it once for a whole study. `history` and `snapshots` are

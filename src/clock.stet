@@ -67,6 +67,10 @@ pub inline fn Clock.restart(edit self, work: F64, rate: F64, now: Instant) {
   self = Clock { rate, work, since: now, due: finish(work, rate, now) }
 }
 
+// It's so fast that rounding may have moved `due` by over a millionth of its usual wait. That can't
+// be so until its rate times the time is over 1e26.
+pub inline fn Clock.is_blurred(self) -> Bool { @rate * @due.rest.abs() > 2e10 }
+
 // When the work will be done.
 inline fn finish(work: F64, rate: F64, now: Instant) -> Instant {
   // If the rate changed just as the event was due, rounding may have left the work below zero.

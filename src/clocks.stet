@@ -4,7 +4,7 @@ import ./blueprint { Blueprint }
 import ./clock { Clock, Rate, is_rate }
 import ./counts { Count }
 import ./instant { Instant }
-import ./race { Race, is_leader }
+import ./race { Race, is_leader, is_runner_up }
 
 // An event whose formula gave something other than a finite number of at least zero.
 pub data InvalidRate { event: Size, value: F64 }
@@ -100,6 +100,22 @@ pub inline fn Clocks.leader(self) -> Entry? {
 
   event = try @race.leader()
   Entry { due: @clocks[event].due, event }
+}
+
+// The first two events are both so fast that rounding may be what put them in that order.
+pub spec fn is_toss_up(clocks: [Clock], leader: Int) -> Bool {
+  0 <= leader < clocks.size
+    and clocks[leader].is_blurred()
+    and any other, clock in clocks { is_runner_up(clocks, leader, other) and clock.is_blurred() }
+}
+
+// Returns the other event, if it's a toss-up.
+pub inline fn Clocks.rival(self, leader: Size) -> Size? {
+  claim if is_leader(@clocks, leader) { (result is not none) == is_toss_up(@clocks, leader) }
+
+  if not @clocks[leader].is_blurred() { return none }
+  other = try @race.runner_up(leader, @clocks)
+  if @clocks[other].is_blurred() { other } else { none }
 }
 
 // Works out the rates of these events again. An event that has just fired is also given its new

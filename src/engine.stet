@@ -22,6 +22,7 @@ pub type RunError =
   | out_of_random_numbers
   | invalid_random_number(F64)
   | invalid_rate(Text, F64)
+  | too_fast(Text, Text)
   | count_overflow(Text)
   | time_overflow
   | invalid_time(F64)
@@ -34,6 +35,8 @@ pub RunError is Shown {
       :invalid_random_number(number) => "the random number {number} isn't at least 0 and below 1"
       :invalid_rate(event, rate) =>
         "the rate of {event} is {rate}, but must be finite and at least 0"
+      :too_fast(one, other) =>
+        "{one} and {other} are both too fast to tell which comes first, so lower their rates"
       :count_overflow(counter) => "the count of {counter} would be more than an Int holds"
       :time_overflow => "the next thing to happen is later than a float can say"
       :invalid_time(time) => "can't run to {time}, which isn't the present or a later time"
@@ -327,7 +330,7 @@ fn Engine.make<Source: RandomSource>(edit self, move: Move, edit source: Source)
   claim @is_in_order()
   claim if succeeds { @journal.adds(old @journal, move.action, move.due) }
   claim if fails error {
-    identical(self, old self) and prevents(error, @model.value, @counts, move)
+    identical(self, old self) and prevents(error, @model.value, @state(), move)
   }
 
   if not move.due.time.is_finite() { fail :time_overflow }
@@ -351,10 +354,14 @@ inline fn Engine.fire<Source: RandomSource>(
   claim @is_in_order()
   claim if succeeds { @journal.adds(old @journal, move.action, due) }
   claim if fails error {
-    identical(self, old self) and prevents(error, @model.value, @counts, move)
+    identical(self, old self) and prevents(error, @model.value, @state(), move)
   }
 
   proof is_always_sound(@journal, @journal.turns.size)
+  if @clocks.rival(event) is some(other) {
+    fail :too_fast(@model.event_names.key_at(event), @model.event_names.key_at(other))
+  }
+
   rule = @model.rules[event]
   apply(rule.exchange, edit @counts, @model.value)
   number = draw(edit source) catch error {
@@ -407,7 +414,7 @@ fn Engine.perform(edit self, job: Job, due: Instant) fails RunError {
   claim @is_in_order()
   claim if succeeds { @journal.adds(old @journal, move.action, due) }
   claim if fails error {
-    identical(self, old self) and prevents(error, @model.value, @counts, move)
+    identical(self, old self) and prevents(error, @model.value, @state(), move)
   }
 
   proof agenda.knows_its_first(@agenda, due, job)
@@ -460,7 +467,7 @@ inline fn Engine.land(edit self, landing: Landing, due: Instant) fails RunError 
 
   claim if succeeds { @has_done(old self, :land(landing), due) }
   claim if fails error {
-    identical(self, old self) and prevents(error, @model.value, @counts, move)
+    identical(self, old self) and prevents(error, @model.value, @state(), move)
   }
 
   proof is_always_sound(@journal, @journal.turns.size)
@@ -486,7 +493,7 @@ fn Engine.interrupt(edit self, fixture: Size, due: Instant) fails RunError {
 
   claim if succeeds { @has_done(old self, :interrupt(fixture), due) }
   claim if fails error {
-    identical(self, old self) and prevents(error, @model.value, @counts, move)
+    identical(self, old self) and prevents(error, @model.value, @state(), move)
   }
 
   proof is_always_sound(@journal, @journal.turns.size)
@@ -520,15 +527,16 @@ inline fn draw<Source: RandomSource>(edit source: Source) -> Uniform fails RunEr
 pub spec fn is_stuck(model: Blueprint, state: State, error: RunError) -> Bool {
   if error is :invalid_rate(_, _) { return not model.has_valid_rates(state.counts) }
   any move: Move {
-    state.is_next(move.action, move.due) and prevents(error, model, state.counts, move)
+    state.is_next(move.action, move.due) and prevents(error, model, state, move)
   }
 }
 
-spec fn prevents(error: RunError, model: Blueprint, counts: [Count], move: Move) -> Bool {
+spec fn prevents(error: RunError, model: Blueprint, state: State, move: Move) -> Bool {
   match error {
     :time_overflow => move.due.time == F64.infinity()
-    :count_overflow(_) => any counter in 0..counts.size {
-      method.overflows(model, move.action, counts, counter)
+    :too_fast(_, _) => state.is_unsure_of(move.action)
+    :count_overflow(_) => any counter in 0..state.counts.size {
+      method.overflows(model, move.action, state.counts, counter)
     }
     :out_of_random_numbers => move.action is :fire(_)
     :invalid_random_number(number) => move.action is :fire(_) and not 0.0 <= number < 1.0

@@ -2,7 +2,7 @@
 //
 // Models often mix slow events with very fast ones that stand for "at once". Late in a run, a plain
 // float would round all of the fast ones' waits to nothing, and whichever was declared first would
-// always win.
+// always win. If two are too fast even for this, the run fails.
 
 // A time or a length of time, in the model's own unit. It's never NaN.
 pub type Time = F64 where it >= 0.0

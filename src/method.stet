@@ -5,7 +5,7 @@
 
 import ./blueprint { Blueprint }
 import ./clock { Clock }
-import ./clocks { Firing, have_moved_on }
+import ./clocks { Firing, have_moved_on, is_toss_up }
 import ./counts { Count, adjusts, turns }
 import ./instant { Instant }
 import ./ledger { Job, Ledger, books, is_clear, is_first, is_opening, strikes_off }
@@ -46,6 +46,7 @@ pub spec fn is_step(model: Blueprint, before: State, turn: Turn) -> Bool {
   Turn { action, number, after } = turn
   model.has_valid_rates(before.counts)
     and before.is_next(action, after.now)
+    and not before.is_unsure_of(action)
     and after.now.is_reachable()
     and changes_counts(model, action, before.counts, after.counts)
     and changes_ledger(model, action, after.now, before.ledger, after.ledger)
@@ -72,6 +73,11 @@ pub spec fn State.is_next(self, action: Action, due: Instant) -> Bool {
     :perform(job) => (any ticket in 0..@ledger.size { is_first(@ledger, ticket, due, job) })
       and every clock in @clocks { not (clock.rate > 0.0 and clock.due.is_before(due)) }
   }
+}
+
+// Times are too coarse to say whether the action or another event is really next.
+pub spec fn State.is_unsure_of(self, action: Action) -> Bool {
+  action is :fire(event) and is_toss_up(@clocks, event)
 }
 
 pub spec fn changes_counts(

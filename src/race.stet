@@ -53,6 +53,16 @@ pub spec fn is_leader(clocks: [Clock], event: Int) -> Bool {
   }
 }
 
+// It's the first of the running events besides `leader`.
+pub spec fn is_runner_up(clocks: [Clock], leader: Int, event: Int) -> Bool {
+  0 <= event < clocks.size
+    and event != leader
+    and clocks[event].rate > 0.0
+    and every other in 0..clocks.size {
+      other == leader or not (clocks[other].rate > 0.0 and goes_before(clocks, other, event))
+    }
+}
+
 pub spec fn differ_only_at(before: [Clock], after: [Clock], event: Int) -> Bool {
   before.size == after.size
     and every other in 0..after.size { other == event or identical(before[other], after[other]) }
@@ -119,6 +129,48 @@ pub inline fn Race.leader(self) -> Size? {
   }
 
   if key == stopped { none } else { Size(key & @event_mask) }
+}
+
+// Returns the event that would lead if the leader didn't. It lost one of the leader's heats.
+pub fn Race.runner_up(self, leader: Size, clocks: [Clock]) -> Size? {
+  proved require identical(@seen, clocks) and leader < clocks.size
+
+  claim if result is some(event) {
+    is_runner_up(clocks, leader, event)
+  } else {
+    every event, clock in clocks { event == leader or not clock.rate > 0.0 }
+  }
+
+  mask = @event_mask
+  var node = @first_leaf + leader, best = stopped
+  while node > root {
+    invariant root <= node < @nodes.size and leads_to(@first_leaf + leader, node)
+    invariant is_second_at(best, leader, node, clocks, @first_leaf, mask)
+
+    spec so_far = best
+    heat = node >> width_bits
+    for other in width * heat..width * heat + width {
+      invariant is_key(best, clocks, mask) and not beats(so_far, best, clocks, mask)
+      invariant best == stopped or best & mask != leader
+      invariant every done in width * heat..other {
+        done == node or not beats(@nodes[done], best, clocks, mask)
+      }
+
+      proof one_way_up(@first_leaf + leader, node, other)
+      proof unfold belongs_at(@nodes[other], other, clocks, @first_leaf, mask)
+      if other != node and is_ahead(@nodes[other], best, clocks, mask) { best = @nodes[other] }
+    }
+
+    proof second_goes_up(best, so_far, leader, node, @nodes, clocks, @first_leaf, mask)
+    proof leads_up(@first_leaf + leader, node)
+    node = winner_of(heat)
+  }
+
+  prove every event in 0..clocks.size { leads_to(@first_leaf + event, root) } by {
+    leads_to_root(@first_leaf + event)
+  }
+
+  if best == stopped { none } else { Size(best & mask) }
 }
 
 // Once this event has fired, returns one that will probably be due soon: the one that has taken

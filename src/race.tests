@@ -37,6 +37,9 @@ test "the leader is the first of the events that are due earliest" (
     }
 
     expect race.leader() == entries.min().map(it => it.2)
+    if race.leader() is some(leader) {
+      expect race.runner_up(leader, clocks) == entries.sorted().get(1).map(it => it.2)
+    }
   }
 }
 

@@ -189,13 +189,14 @@ inline fn Engine.sprint_firing<n, Source: RandomSource>(
     not result and is_stuck(@model.value, @journal.last(), error)
   }
 
+  if state.clocks[event].is_blurred() { return false }
   before = @journal
   if not state.small.firings[event].apply(edit state.counts) { return false }
   move = Move { due: state.clocks[event].due, action: :fire(event) }
   number = draw(edit source) catch error {
     state.small.firings[event].undo(edit state.counts)
     prove state.counts == old state.counts
-    prove prevents(error, @model.value, before.last().counts, move)
+    prove prevents(error, @model.value, before.last(), move)
     state.failure = error
     return false
   }

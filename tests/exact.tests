@@ -174,6 +174,15 @@ fn PlainRun.step(edit self) -> Happening? {
     return none
   }
 
+  // Rounding mustn't be what decides between two events.
+  second = candidates.filter(it => it.1 is :fire(_) and it.1 != task).min_by(it => it.0)
+  if task is :fire(i) and second is some((next, :fire(j))) {
+    if min(@timers[i].rate * when.1.abs(), @timers[j].rate * next.1.abs()) > 2e10 {
+      @failure = RunError.too_fast("e{i}", "e{j}")
+      return none
+    }
+  }
+
   if first < @pending.size { @pending.remove(first) }
   @now = when
   before = copy @counts

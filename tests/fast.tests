@@ -1,6 +1,6 @@
 // Events with very high rates, which users write to mean "at once".
 
-import nextevent { Amounts, Cause, Event, Interruption, Model, Simulation }
+import nextevent { Amounts, Cause, Event, Interruption, Model, Simulation, Stopped }
 import random
 import sim
 import ./helpers { model_of }
@@ -16,8 +16,8 @@ test "a run doesn't quietly favor the first of two very fast events" {
   )
 
   var run = Simulation.new(model, random.new(1))
-  _ = run.history() catch _ { return }
-  expect run.count("left") is some(went_left) and 195 <= went_left <= 305
+  expect run.history() fails Stopped { error: :too_fast("left", "right"), .. }
+  expect run.count("n") == 1
 }
 
 // From `start` on, customers arrive one at a time, and each goes left or right. The idle events
@@ -77,5 +77,5 @@ test "at any speed the shorter wait wins, or else the run stops" (seed: Int) {
 
   expect happenings.map(it => it.cause) == expected[..happenings.size]
   for happening in happenings { expect stepped.step() == :happened(happening) }
-  if happenings.size < expected.size { expect stepped.step() fails _ }
+  if happenings.size < expected.size { expect stepped.step() fails :too_fast(_, _) }
 }

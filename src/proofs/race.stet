@@ -157,6 +157,68 @@ proof fn winner_belongs(
   }
 }
 
+// Of the running events that lead to the node, only `leader` may go before the key's.
+spec fn is_second_at(
+  key: Int,
+  leader: Int,
+  node: Int,
+  clocks: [Clock],
+  first_leaf: Int,
+  mask: Int,
+) -> Bool {
+  is_key(key, clocks, mask)
+    and (key == stopped or key & mask != leader)
+    and every event in 0..clocks.size {
+      if event != leader and clocks[event].rate > 0.0 and leads_to(first_leaf + event, node) {
+        key != stopped and not goes_before(clocks, event, key & mask)
+      }
+    }
+}
+
+proof fn one_way_up(from: Int, node: Int, other: Int) {
+  require node > root, other > root, above(node) == above(other), leads_to(from, node)
+
+  claim other == node or not leads_to(from, other)
+
+  leads_on(from, node, other)
+  leads_on(from, other, node)
+}
+
+proof fn second_goes_up(
+  key: Key,
+  so_far: Key,
+  leader: Int,
+  node: Int,
+  nodes: [Key],
+  clocks: [Clock],
+  first_leaf: Int,
+  mask: Key,
+) {
+  spec first = node / width * width
+
+  require node > root, first + width <= nodes.size, above(node) < first_leaf
+  require is_second_at(so_far, leader, node, clocks, first_leaf, mask)
+  require is_key(key, clocks, mask),
+    key == stopped or key & mask != leader,
+    not beats(so_far, key, clocks, mask)
+  require every other in first..first + width {
+    belongs_at(nodes[other], other, clocks, first_leaf, mask)
+      and (other == node or not beats(nodes[other], key, clocks, mask))
+  }
+
+  claim is_second_at(key, leader, above(node), clocks, first_leaf, mask)
+
+  prove every event in 0..clocks.size {
+    if event != leader and clocks[event].rate > 0.0 and leads_to(first_leaf + event, above(node)) {
+      key != stopped and not goes_before(clocks, event, key & mask)
+    }
+  } by {
+    other = entrance(first_leaf + event, above(node))
+    prove first <= other < first + width
+    unfold belongs_at(nodes[other], other, clocks, first_leaf, mask)
+  }
+}
+
 // A key that's plainly ahead of a heat's last winner is its new winner.
 proof fn newcomer_wins(key: Key, holder: Key, node: Int, change: Change) {
   require node > root, leads_to(change.leaf(), node), (key | change.mask) < holder
