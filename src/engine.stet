@@ -95,6 +95,8 @@ pub fn Engine.new<Source: RandomSource>(
     ledger.is_opening(result.agenda.ledger, result.model.fixtures)
   }
 
+  claim if fails error { stops_a_start(error, (old model).value) }
+
   var lookahead = Lookahead.new(), works = List<F64>()
   works.reserve_exact(model.rules.size)
   spec var numbers: List<F64> = []
@@ -523,9 +525,30 @@ inline fn draw<Source: RandomSource>(edit source: Source) -> Uniform fails RunEr
   Uniform.of(number) else fail :invalid_random_number(number)
 }
 
+// The error is a true reason why a run of this model can't start.
+pub spec fn stops_a_start(error: RunError, model: Blueprint) -> Bool {
+  match error {
+    :invalid_rate(name, value) =>
+      is_invalid_rate(name, value, model, model.counters.map(counter => counter.initial))
+    :out_of_random_numbers => model.rules.size > 0
+    :invalid_random_number(number) => model.rules.size > 0 and not 0.0 <= number < 1.0
+    else => false
+  }
+}
+
+// The formula of the event with that name gives that value, which can't be a rate.
+spec fn is_invalid_rate(name: Str, value: F64, model: Blueprint, counts: [Count]) -> Bool {
+  not is_rate(value) and any event in 0..model.event_names.size {
+    name == model.event_names.key_at(event) and identical(value, model.value(event, counts))
+  }
+}
+
 // The error is a true reason why a run can't go on from this state.
 pub spec fn is_stuck(model: Blueprint, state: State, error: RunError) -> Bool {
-  if error is :invalid_rate(_, _) { return not model.has_valid_rates(state.counts) }
+  if error is :invalid_rate(name, value) {
+    return is_invalid_rate(name, value, model, state.counts)
+  }
+
   any move: Move {
     state.is_next(move.action, move.due) and prevents(error, model, state, move)
   }
@@ -535,8 +558,9 @@ spec fn prevents(error: RunError, model: Blueprint, state: State, move: Move) ->
   match error {
     :time_overflow => move.due.time == F64.infinity()
     :too_fast(_, _) => state.is_unsure_of(move.action)
-    :count_overflow(_) => any counter in 0..state.counts.size {
-      method.overflows(model, move.action, state.counts, counter)
+    :count_overflow(name) => any counter in 0..model.counter_names.size {
+      name == model.counter_names.key_at(counter)
+        and method.overflows(model, move.action, state.counts, counter)
     }
     :out_of_random_numbers => move.action is :fire(_)
     :invalid_random_number(number) => move.action is :fire(_) and not 0.0 <= number < 1.0

@@ -4,7 +4,7 @@ part proofs/simulation
 
 import ./blueprint { Blueprint }
 import ./counts { Count }
-import ./engine { Engine, RunError, is_stuck }
+import ./engine { Engine, RunError, is_stuck, stops_a_start }
 import ./journal { Journal, is_always_sound, nothing_happens_sooner, time_never_runs_backward }
 import ./method { Action, State }
 import ./model { Model }
@@ -87,6 +87,8 @@ pub fn Simulation.new(take model: Model, take source: Source) -> Simulation<Sour
       and result.engine.journal.turns.size == 0
       and result.now == 0.0
   }
+
+  claim if fails error { stops_a_start(error, model.blueprint.value) }
 
   var rest = take source
   engine = Engine.new(model.blueprint, edit rest)
