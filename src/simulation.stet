@@ -190,7 +190,7 @@ pub fn Simulation.history(
   }
 
   claim if succeeds and result.ending != :reached_limit {
-    (result.ending == :nothing_left) == @engine.is_finished()
+    (result.ending == :nothing_left) == @engine.is_finished() and @has_reached(until)
   }
 
   var log = Recorder.new(is_on: true, opening: @engine.journal)
@@ -214,7 +214,9 @@ fn Simulation.run_to(edit self, until: F64, limit: Limit, edit log: Recorder) ->
       and if result == :reached_limit {
         is_at_limit(old @engine.journal, @engine.journal, limit, [until])
       } else {
-        not @engine.state().has_due_by(until) and (result == :nothing_left) == @engine.is_finished()
+        not @engine.state().has_due_by(until)
+          and (result == :nothing_left) == @engine.is_finished()
+          and @has_reached(until)
       }
   }
 
@@ -223,6 +225,8 @@ fn Simulation.run_to(edit self, until: F64, limit: Limit, edit log: Recorder) ->
   @pause_at(until)
   if @is_finished() { :nothing_left } else { :reached_time }
 }
+
+spec fn Simulation.has_reached(self, time: F64) -> Bool { time <= @now or time == F64.infinity() }
 
 spec fn is_in_order(start: F64, happenings: [Happening], end: F64) -> Bool {
   start <= end
@@ -240,7 +244,7 @@ pub fn Simulation.snapshots(
   limit: Limit = Int.max_value(),
 ) -> List<Snapshot> fails Stopped {
   claim if succeeds { are_at(result, times) and are_from(result, @engine.journal) }
-  claim if succeeds { stays_within(old self, self, times, limit) }
+  claim if succeeds { ends_at_latest(old self, self, times, limit) }
   claim if fails stopped {
     are_from(stopped.snapshots, @engine.journal)
       and stops_snapshots(stopped.error, old @engine.journal, @engine, old @now, times, limit)
@@ -275,8 +279,8 @@ spec fn shows(snapshot: Snapshot, model: Blueprint, state: State) -> Bool {
     and identical(snapshot.names, model.counter_names)
 }
 
-// The run has gone no further than the latest of the times, or than its limit.
-spec fn stays_within<Source: RandomSource>(
+// The run has gone to the latest of the times and no further, within its limit.
+spec fn ends_at_latest<Source: RandomSource>(
   before: Simulation<Source>,
   after: Simulation<Source>,
   times: [F64],
@@ -284,6 +288,7 @@ spec fn stays_within<Source: RandomSource>(
 ) -> Bool {
   if times.is_empty() { return identical(after, before) }
   after.engine.journal.turns.size <= before.engine.journal.turns.size + limit
+    and (every time in times { after.has_reached(time) })
     and any time in times { after.now <= time }
 }
 
@@ -315,7 +320,7 @@ fn Simulation.snapshots_in_order(edit self, times: [F64], limit: Limit) -> List<
   proved require is_rising(times) or any time in times { time.is_nan() }
 
   claim if succeeds { are_at(result, times) and are_from(result, @engine.journal) }
-  claim if succeeds { stays_within(old self, self, times, limit) }
+  claim if succeeds { ends_at_latest(old self, self, times, limit) }
   claim if fails stopped {
     are_from(stopped.snapshots, @engine.journal)
       and stops_snapshots(stopped.error, old @engine.journal, @engine, old @now, times, limit)
@@ -363,7 +368,7 @@ fn Simulation.take_snapshots(edit self, times: [F64], limit: Limit, edit taken: 
 
   claim are_from(taken, @engine.journal)
   claim if succeeds { are_at(taken, times) }
-  claim if succeeds { stays_within(old self, self, times, limit) }
+  claim if succeeds { ends_at_latest(old self, self, times, limit) }
   claim if fails error {
     stops_snapshots(error, old @engine.journal, @engine, old @now, times, limit)
   }
@@ -374,6 +379,7 @@ fn Simulation.take_snapshots(edit self, times: [F64], limit: Limit, edit taken: 
   for at, time in times {
     invariant are_at(taken, times[..at]) and are_from(taken, @engine.journal)
     invariant @engine.journal.turns.size == old @engine.journal.turns.size + steps
+    invariant every done in times[..at] { @has_reached(done) }
 
     // The times are in order, so the run hasn't yet passed this one.
     invariant if at == 0 { identical(self, old self) } else { @now <= times[at - 1] }
