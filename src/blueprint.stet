@@ -42,7 +42,8 @@ pub type Blueprint {
   // The model in a quicker form, if it's small enough.
   pub readonly miniature: Miniature? = none,
 }
-  claim @formulas.size == @rules.size and @counter_names.size <= @counters.size
+  claim @formulas.size == @rules.size and @event_names.size == @rules.size
+  claim @counter_names.size == @counters.size
   // An event hears of every change to a counter that its formula reads.
   claim every event, rate in @formulas {
     every counter: Size {
@@ -60,6 +61,31 @@ pub type Blueprint {
   claim every fixture in @fixtures { fixture.is_within(@counters.size) }
   // A miniature is the same model.
   claim if @miniature is some(small) { small.stands_for(@counters, @rules, @formulas, @effects) }
+
+// It's the earlier model, unchanged, with just this many more things of each kind.
+pub spec fn Blueprint.adds_to(
+  self,
+  earlier: Blueprint,
+  counters: Int,
+  rules: Int,
+  fixtures: Int,
+) -> Bool {
+  @counters.size == earlier.counters.size + counters
+    and @rules.size == earlier.rules.size + rules
+    and @fixtures.size == earlier.fixtures.size + fixtures
+    and @effects.size >= earlier.effects.size
+    and (every at, counter in earlier.counters {
+      @counters[at].initial == counter.initial
+        and @counter_names.key_at(at) == earlier.counter_names.key_at(at)
+    })
+    and (every at, rule in earlier.rules {
+      identical(@rules[at], rule)
+        and identical(@formulas[at], earlier.formulas[at])
+        and @event_names.key_at(at) == earlier.event_names.key_at(at)
+    })
+    and (every at, effect in earlier.effects { identical(@effects[at], effect) })
+    and every at, fixture in earlier.fixtures { identical(@fixtures[at], fixture) }
+}
 
 // What the event's formula gives for these counts, whether or not that's a valid rate.
 pub spec fn Blueprint.value(self, event: Int, counts: [Count]) -> F64 {
@@ -110,6 +136,8 @@ pub spec fn is_watched(counters: [Counter], counter: Int, event: Int) -> Bool {
 pub fn Blueprint.new() -> Blueprint { Blueprint {} }
 
 pub fn Blueprint.add_counter(edit self, name: Str, initial: Count) {
+  proved require not @counter_names.has(name)
+
   _ = @counter_names.edit_value(names => names.add(name))
   @counters.push(Counter { initial, watchers: [] })
   if @counters.size > miniature.max_counters { @miniature = none }
@@ -122,7 +150,7 @@ pub fn Blueprint.add_rule(
   take exchange: Exchange,
   take effects: List<Effect>,
 ) {
-  proved require exchange.is_within(@counters.size)
+  proved require not @event_names.has(name) and exchange.is_within(@counters.size)
   proved require every effect in effects { effect.exchange.is_within(@counters.size) }
   proved require every term in exchange.terms { rate.waits_for(term) }
   proved require every effect in effects { effect.exchange.consumes_nothing() }

@@ -70,6 +70,15 @@ pub fn Model.new() -> Model { Model { blueprint: Frozen.of(Blueprint.new()) } }
 
 // A counter has to be added before anything that mentions it.
 pub fn Model.add_counter(edit self, name: Str, initial: Int) fails ModelError {
+  spec at = old @blueprint.counters.size
+
+  claim if fails { identical(self, old self) }
+  claim if succeeds {
+    @blueprint.adds_to(old @blueprint.value, counters: 1, rules: 0, fixtures: 0)
+      and is_named(at, name, @blueprint.counter_names.value)
+      and @blueprint.counters[at].initial == initial
+  }
+
   if not parser.is_name(name) { fail :invalid_counter_name(name) }
   if @blueprint.counter_names.has(name) { fail :duplicate_counter(name) }
   count = checked_amount(name, initial)
@@ -79,7 +88,8 @@ pub fn Model.add_counter(edit self, name: Str, initial: Int) fails ModelError {
 pub fn Model.add_event(edit self, event: Event) fails ModelError {
   claim if fails { identical(self, old self) }
   claim if succeeds {
-    @blueprint.rules.size == old @blueprint.rules.size + 1
+    @blueprint.adds_to(old @blueprint.value, counters: 0, rules: 1, fixtures: 0)
+      and is_named(old @blueprint.rules.size, event.name, @blueprint.event_names)
       and is_rule_for(@blueprint.rules[old @blueprint.rules.size], event, @blueprint.value)
   }
 
@@ -99,7 +109,7 @@ pub fn Model.add_event(edit self, event: Event) fails ModelError {
 pub fn Model.add_interruption(edit self, interruption: Interruption) fails ModelError {
   claim if fails { identical(self, old self) }
   claim if succeeds {
-    @blueprint.fixtures.size == old @blueprint.fixtures.size + 1
+    @blueprint.adds_to(old @blueprint.value, counters: 0, rules: 0, fixtures: 1)
       and is_fixture_for(
         @blueprint.fixtures[old @blueprint.fixtures.size],
         interruption,
@@ -156,8 +166,8 @@ spec fn sum_for(amounts: [(Text, Int)], counter: Size, names: Set<Text>) -> Int 
   amounts.sum(it => if is_named(counter, it.0, names) { it.1 } else { 0 })
 }
 
-spec fn is_named(counter: Int, name: Str, names: Set<Text>) -> Bool {
-  0 <= counter < names.size and names.key_at(counter) == name
+spec fn is_named(at: Int, name: Str, names: Set<Text>) -> Bool {
+  0 <= at < names.size and names.key_at(at) == name
 }
 
 // The fixture makes just the changes that were declared, at the time that was.

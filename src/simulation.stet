@@ -46,7 +46,16 @@ pub Snapshot is Equal {
 }
 
 // Returns none if no counter has that name.
-pub fn Snapshot.count(self, counter: Str) -> Count? { @counts[try @names.position(counter)] }
+pub fn Snapshot.count(self, counter: Str) -> Count? {
+  claim is_count_of(counter, result, @names.value, @counts)
+
+  @counts[try @names.position(counter)]
+}
+
+spec fn is_count_of(name: Str, count: Count?, names: Set<Text>, counts: [Count]) -> Bool {
+  (count is not none) == names.has(name)
+    and every at in 0..names.size { names.key_at(at) != name or count == counts.get(at) }
+}
 
 // A run that went wrong can't be rewound, so the failure has what the call had gathered.
 pub data Stopped {
@@ -98,6 +107,8 @@ pub fn Simulation.new(take model: Model, take source: Source) -> Simulation<Sour
 
 // Returns none if no counter has that name.
 pub fn Simulation.count(self, counter: Str) -> Count? {
+  claim is_count_of(counter, result, @engine.model.counter_names.value, @engine.state().counts)
+
   @engine.counts[try @engine.model.counter_names.position(counter)]
 }
 
