@@ -62,19 +62,46 @@ pub type Comparison = at_most | at_least | less | greater | equal | unequal
 pub fn of(program: [Instruction], terms: [Term]) -> Formula {
   claim every term in terms { result.waits_for(term) }
 
+  // Nothing else holds the event back, or alters its rate.
+  claim every counts: List<Count> {
+    if has_inputs(terms, counts) { result.agrees_with(program, counts) }
+  }
+
   if usual_law(program) is some(law) and terms.all(term => law.allows_for(term)) { return law }
 
   var whole = List<Instruction>()
   whole.reserve_exact(terms.sum(term => min(term.consumed, 2)) + program.size)
   for at, term in terms {
     invariant every done in terms[..at] { checks_input(whole, done) }
+    invariant every counts: List<Count> { not has_inputs(terms, counts) or all_pass(whole, counts) }
 
     if term.consumed == 1 { whole.push(:needs_one(term.counter)) }
     if term.consumed > 1 { whole.extend([:input(term.counter), :needs(term.consumed)]) }
   }
 
+  prove every counts: List<Count> {
+    if all_pass(whole, counts) and has_no_needs(program) {
+      identical(machine_after(whole + program, counts).value, machine_after(program, counts).value)
+    }
+  } by {
+    checks_leave_no_trace(whole, program, counts)
+  }
+
   whole.extend(program)
   :program(whole)
+}
+
+spec fn has_inputs(terms: [Term], counts: [Count]) -> Bool {
+  every term in terms { term.is_covered_by(counts) }
+}
+
+spec fn Formula.agrees_with(self, program: [Instruction], counts: [Count]) -> Bool {
+  not has_no_needs(program) or identical(@value(counts), machine_after(program, counts).value)
+}
+
+// The parser writes none. One could pick up an `input` that's put before it.
+spec fn has_no_needs(program: [Instruction]) -> Bool {
+  every it in program { it is not :needs(_) }
 }
 
 // The value is sure to be 0 while the term's input is missing.
@@ -96,6 +123,20 @@ spec fn checks_at(program: [Instruction], at: Int, term: Term) -> Bool {
 }
 
 fn usual_law(program: [Instruction]) -> Formula? {
+  claim every counts: List<Count> {
+    result is not some(law) or law.agrees_with(program, counts)
+  } by {
+    if program.size > 0 { machine_goes_on(program, 0, counts) }
+    if program.size > 1 { machine_goes_on(program, 1, counts) }
+    if program.size > 2 { machine_goes_on(program, 2, counts) }
+    if result is some(law) { unfold law.value(counts) }
+    if result is some(:servers(k, a, _) | :mass_action(k, a, _)) {
+      one_changes_nothing(k, count_at(counts, a))
+    }
+
+    if result is some(:servers(_, a, b)) { min_converts(count_at(counts, a), count_at(counts, b)) }
+  }
+
   match program {
     [:number(k)] => :constant(k)
     [:count(a)] => :servers(1.0, a, a)

@@ -126,3 +126,45 @@ proof fn machine_waits(program: [Instruction], term: Term, counts: [Count]) {
     if at + 1 < program.size { machine_goes_on(program, at + 1, counts) }
   }
 }
+
+// The checks let a program go on, just as if it were starting.
+spec fn all_pass(checks: [Instruction], counts: [Count]) -> Bool {
+  identical(Machine { ..machine_after(checks, counts), held: 0 }, Machine {})
+}
+
+proof fn checks_leave_no_trace(checks: [Instruction], program: [Instruction], counts: [Count]) {
+  decreases program.size
+
+  claim if all_pass(checks, counts) and has_no_needs(program) {
+    identical(
+      Machine { ..machine_after(checks + program, counts), held: 0 },
+      Machine { ..machine_after(program, counts), held: 0 },
+    )
+  }
+
+  if program.size > 0 {
+    checks_leave_no_trace(checks, program[..program.size - 1], counts)
+  }
+}
+
+proof fn min_converts(a: Count, b: Count) {
+  claim identical(min(F64(a), F64(b)), F64(min(a, b)))
+
+  prove min(F64(a), F64(b)) == F64(min(a, b))
+
+  if a == 0 and b == 0 {
+    prove identical(min(0.0, 0.0), 0.0)
+  } else if a == 0 {
+    prove F64(a) < F64(b)
+  } else if b == 0 {
+    prove F64(b) < F64(a)
+  } else {
+    prove F64(min(a, b)) > 0.0
+  }
+}
+
+proof fn one_changes_nothing(k: F64, count: Count) {
+  claim if identical(k, 1.0) { identical(k * F64(count), F64(count)) }
+
+  prove identical(1.0 * F64(count), F64(count))
+}
