@@ -24,7 +24,7 @@
 - A counter that's listed twice in one list of amounts gets their sum, but one interruption can't
   change a counter twice.
 - A delay or an interruption's time can be 0. It can't be negative or infinite.
-- A formula can't chain comparisons, or nest more than 500 deep. A NaN anywhere in it makes the rate
+- A formula can't chain comparisons, or nest 500 deep or more. A NaN anywhere in it makes the rate
   invalid, except in the branch that an `if` doesn't choose.
 - Rates are checked at the start and after every happening, even between two at the same time. The
   happening that makes one invalid is still reported, and every step after it fails.

@@ -72,6 +72,16 @@ test "an interruption that's refused leaves the model as it was" {
   expect model == with_counters()
 }
 
+test "a delay or a time is accepted just when it's finite and at least 0" (time: F64) {
+  var model = Model.new()
+  model.add_interruption(Interruption { name: "x", at: time }) catch _ {}
+  later = Delayed { name: "z", after: time }
+  model.add_event(Event { name: "y", rate: "1", delayed: [later] }) catch _ {}
+
+  accepted = Int(time.is_finite() and time >= 0.0)
+  expect model.blueprint.fixtures.size == accepted and model.blueprint.effects.size == accepted
+}
+
 fn making(changes: [Change]) -> Interruption { Interruption { name: "x", at: 1.0, changes } }
 
 type Pick = Int where 0 <= it < 20

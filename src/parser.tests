@@ -27,6 +27,7 @@ test "numbers and operators are read as they are on paper" {
   expect value_of("2^a^2") == 512.0
   expect value_of("2^-1 * - -a") == 1.5
   expect value_of("a + 1 == b_2") == 1.0
+  expect value_of("b_2 == a + 1") == 1.0
 }
 
 test "each function gives its value" {
@@ -71,7 +72,8 @@ test "a formula that's cut short or runs on is refused" {
 }
 
 test "deep nesting is refused, but a long formula is fine" {
-  expect value_of("(".repeat(100) + "a" + ")".repeat(100)) == 3.0
+  expect value_of("(".repeat(499) + "a" + ")".repeat(499)) == 3.0
+  expect error_in("(".repeat(500) + "a" + ")".repeat(500)) == (501, "nested too deeply")
   expect error_in(each("(", "-", "2^", "ln(").repeat(5000)) is some((_, "nested too deeply"))
   expect value_of("a + ".repeat(20_000) + "1") == 60_001.0
 }
@@ -127,6 +129,10 @@ fn any_formula(depth: Int) -> (Text, F64) {
     ("({a} * min({b}, {c}))", x * min(y, z)),
     ("max({a}, {b})", max(x, y)),
     ("(-{a})", -x),
+    ("abs({a})", x.abs()),
+    ("floor({a} - 0.5)", (x - 0.5).floor()),
+    ("sqrt({a})", x.sqrt()),
+    ("exp({a})", x.exp()),
     ("ln({a})", x.ln()),
     ("if({a}, {b}, {c})", if x.is_nan() { x } else if x != 0.0 { y } else { z }),
   ]

@@ -343,6 +343,7 @@ fn compare_steps<Source: RandomSource + Copy>(system: System, source: Source, st
     expected = if plain.failure is none { plain.step() } else { none }
     step = run.step() catch error {
       expect expected is none and plain.failure is some(failure) and "{error}" == "{failure}"
+      expect coming_number(run.source) == coming_number(plain.source)
       return
     }
 

@@ -39,6 +39,7 @@ test "a run pauses at the time that's asked for, and can't go back" {
   var run = Simulation.new(decay(1), waits([2.0, 1.0]))
   expect run.step(until: 1.5) == :reached_time and run.now == 1.5 and not run.is_finished()
   expect run.step(until: each(1.4, -1.0, F64.nan())) fails :invalid_time(_)
+  _ = run.step(until: 1.4) catch error { expect error == :invalid_time(1.4) }
   expect has_happened(run.step(until: 9.0), 2.0, :fired("decay"))
 }
 
