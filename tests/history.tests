@@ -1,7 +1,8 @@
 import nextevent {
-  Amounts, Change, Delayed, Event, Interruption, Model, Numbers, Simulation, Stopped,
+  Amounts, Change, Delayed, Event, History, Interruption, Model, Numbers, Simulation, Stopped,
 }
 import random
+import tasks
 import ./helpers { decay, model_of, waits }
 import ../src/random_source { RandomSource }
 
@@ -170,4 +171,20 @@ test "a history reports the bad number that its source gave, and only that one i
   }
 
   panic("the run has to come to the bad number")
+}
+
+fn history_with_glow(model: Model, seed: Int) -> History {
+  var own = copy model
+  if seed % 2 == 0 { own.add_event(Event { name: "glow", rate: "atoms" }) }
+  var run = Simulation.new(own, random.new(seed))
+  _ = run.history(limit: 5)
+  _ = tasks.sleep(1ms)
+  run.history()
+}
+
+test "runs that share a model at the same time don't affect each other" {
+  model = padded(decay(20))
+  seeds = [1, 2, 3, 4, 5]
+  expect tasks.map(seeds, seed => history_with_glow(model, seed))
+    == seeds.map(seed => history_with_glow(decay(20), seed))
 }
