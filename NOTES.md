@@ -1,6 +1,10 @@
 # Notes
 
 ## Open questions about the spec
+- **Should a delayed effect land at exactly `fired_at + after`, as a user would add them?** Here the
+  delay is added to the firing's finer time, so the landing can be one float either side of that sum.
+  A snapshot at the sum may miss it, and it may come before an interruption that shows the same time.
+  Using the sum would change the last bits of existing results, and distort very short delays.
 - **May a delayed effect consume something?** Here it only produces. One that consumed could find its
   inputs gone, and would then have to skip its landing or make a count negative.
 - **What is a "fixed interruption"?** Here it's a change to the counts at a time that's declared

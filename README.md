@@ -91,7 +91,9 @@ wait is −ln(1 − u) / r. The run keeps its own copy of the source, so give ea
 different one, such as `random.stream(seed, i)`.
 
 **Ties** go to interruptions in the order they were added, then to delayed effects in the order they
-were booked, and then to events in the order they were added.
+were booked, and then to events in the order they were added. A run keeps more digits than it shows, so
+two things that show the same time may not have tied, and a landing's time can differ from
+`fired_at + after` in its last bit.
 
 **A run fails** with a `RunError` if a rate is negative or isn't finite, the random numbers are bad or
 run out, a count or the time overflows, two events are too fast to tell apart, or it's asked for a time

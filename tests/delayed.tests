@@ -66,3 +66,15 @@ test "an effect that would overflow a count stops the run, and isn't dropped" {
   expect has_happened(run.step(), 0.0, :fired("rain"))
   for _ in 0..2 { expect run.step() fails :count_overflow("n") }
 }
+
+// NOTES.md asks whether it should be that very sum.
+test "a landing is within one float of its firing's time plus its delay" (seed: Int) {
+  after = each(1e-12, 0.7, 7.0)
+  ring = Event { name: "ring", rate: "1", delayed: [Delayed { name: "echo", after }] }
+  var run = Simulation.new(model_of([], [ring]), random.new(seed))
+  for happening in run.history(limit: 60).happenings {
+    :landed(_, fired_at) = happening.cause else continue
+    sum = fired_at + after
+    expect sum.nextafter(0.0) <= happening.time <= sum.nextafter(F64.infinity())
+  }
+}
