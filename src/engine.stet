@@ -393,7 +393,6 @@ inline fn Engine.fire<Source: RandomSource>(
 
   book(edit @agenda, @model.value, rule.effects, due)
   spec turn = Turn { action: move.action, number, after: @state() }
-  proof unfold is_step(@model.value, (old self).state(), turn)
   @journal = proof_only(@journal.after(turn))
 }
 

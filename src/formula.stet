@@ -126,10 +126,7 @@ fn usual_law(program: [Instruction]) -> Formula? {
   claim every counts: List<Count> {
     result is not some(law) or law.agrees_with(program, counts)
   } by {
-    if program.size > 0 { machine_goes_on(program, 0, counts) }
-    if program.size > 1 { machine_goes_on(program, 1, counts) }
     if program.size > 2 { machine_goes_on(program, 2, counts) }
-    if result is some(law) { unfold law.value(counts) }
     if result is some(:servers(k, a, _) | :mass_action(k, a, _)) {
       one_changes_nothing(k, count_at(counts, a))
     }

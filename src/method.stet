@@ -185,6 +185,7 @@ pub proof fn steps_agree(model: Blueprint, before: State, one: Turn, other: Turn
     identical(one.after, other.after)
   }
 
+  // The same thing is next, so it has the same effects.
   prove identical(one.action, other.action) and identical(one.after.now, other.after.now)
   prove one.after.counts == other.after.counts
   prove identical(one.after.ledger, other.after.ledger)

@@ -157,7 +157,6 @@ pub fn Race.runner_up(self, leader: Size, clocks: [Clock]) -> Size? {
       }
 
       proof one_way_up(@first_leaf + leader, node, other)
-      proof unfold belongs_at(@nodes[other], other, clocks, @first_leaf, mask)
       if other != node and is_ahead(@nodes[other], best, clocks, mask) { best = @nodes[other] }
     }
 
@@ -194,6 +193,8 @@ pub inline fn Race.update_all(edit self, clocks: [Clock]) {
   claim identical(@seen, clocks)
 
   mask = @event_mask
+
+  // The spare leaves stay stopped.
   prove every node in @first_leaf + clocks.size..@nodes.size {
     belongs_at(@nodes[node], node, clocks, @first_leaf, mask)
   }
@@ -222,6 +223,8 @@ pub inline fn Race.update(edit self, event: Size, clocks: [Clock]) {
   spec change = Change { before: @seen, after: clocks, event, first_leaf: @first_leaf, mask }
   @seen = proof_only(clocks)
   var node = @first_leaf + event, key = key_of(event, clocks[event], mask)
+
+  // Only the nodes on the way up from this leaf can be out of date.
   prove every other in root..@nodes.size {
     if not leads_to(node, other) { change.belongs(@nodes[other], other) }
   }

@@ -390,7 +390,6 @@ fn Simulation.take_snapshots(edit self, times: [F64], limit: Limit, edit taken: 
   for at, time in times {
     invariant are_at(taken, times[..at]) and are_from(taken, @engine.journal)
     invariant @engine.journal.turns.size == old @engine.journal.turns.size + steps
-    invariant every done in times[..at] { @has_reached(done) }
 
     // The times are in order, so the run hasn't yet passed this one.
     invariant if at == 0 { identical(self, old self) } else { @now <= times[at - 1] }

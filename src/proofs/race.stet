@@ -179,9 +179,6 @@ proof fn one_way_up(from: Int, node: Int, other: Int) {
   require node > root, other > root, above(node) == above(other), leads_to(from, node)
 
   claim other == node or not leads_to(from, other)
-
-  leads_on(from, node, other)
-  leads_on(from, other, node)
 }
 
 proof fn second_goes_up(
@@ -214,7 +211,6 @@ proof fn second_goes_up(
     }
   } by {
     other = entrance(first_leaf + event, above(node))
-    prove first <= other < first + width
     unfold belongs_at(nodes[other], other, clocks, first_leaf, mask)
   }
 }
