@@ -124,33 +124,39 @@ any mix of calls, as long as the calls return.
 
 - **Counts.** An event only fires when it has its inputs and its rate is above 0. A firing or a landing
   changes the counts by just its amounts, and an interruption by just its `:add`, `:remove_up_to` and
-  `:set`. `add_event` and `add_interruption` store the amounts, delays, times and changes that you
-  declare, and change nothing if they fail.
+  `:set`. `count(name)` gives the count of the counter with that name.
+- **Declarations** store the names, counts, amounts, delays, times and changes that you give. They leave
+  earlier ones alone, and change nothing if they fail.
 - **Rates.** An event hears of each change to a counter that its formula depends on, so its clock always
-  runs at the formula's value for the present counts. If that's invalid, nothing more happens.
+  runs at the formula's value for the present counts, or at 0 while it lacks an input. If that value is
+  invalid, nothing more happens.
 - **Order.** What happens next is whatever is due first, with ties as described above. Nothing that's
-  due is passed over, and time never runs backward.
+  due is passed over, and time never runs backward. No event fires while the first two are both too fast
+  to time.
 - **Bookings.** Each interruption is booked once, and so is each delayed effect of each firing. A
   booking is only removed by being carried out, at its time, and never comes back.
 - **The end.** `is_finished()` is true exactly when nothing is booked and every event's rate is 0, which
   is when no clock is running and no rate is invalid. A step, a snapshot and a history say that nothing
   is left exactly then, unless the history was cut off by its limit.
 - **Histories** list all that happened in the call and nothing else, even if it fails. One that succeeds
-  is in order of time, and stops only at its limit or when nothing more is due by `until`.
+  is in order of time, and stops only at its limit or when nothing more is due by `until`. In the second
+  case `now` moves to `until`, if that's finite.
 - **Snapshots** come back for just the times you gave. Each has the run's counts after all that's due by
-  its time, and before anything later. The run goes no further than the latest of them.
+  its time, and before anything later. The run reaches each finite time, and goes no further than the
+  latest.
 - **Snapshots and pauses can't alter the history,** since two runs of a model that take the same random
   numbers go through the same states, down to the last bit. That a run takes its source's numbers in
   order, and skips none, is only tested, though a `step` that pauses is proved to take none.
-- **Failures** have a true reason: a time that has passed or is NaN, an invalid rate, a count or a time
-  that the next thing would overflow, the limit of `snapshots`, or no good random number for a firing
-  that's next. That the source really had none is only tested. A `step` that fails changes nothing but
-  its source.
+- **Failures** of a run have a true reason: a time that has passed or is NaN, the named event's invalid
+  rate, the named count or a time that the next thing would overflow, two events that are too fast, the
+  limit of `snapshots`, or no good random number when one is needed. That the source really had none is
+  only tested, so the proofs alone would allow a run that always said so. A `step` that fails changes
+  nothing but its source.
 
 The proofs share a few short functions with the code, so these are only tested: the float arithmetic
 that turns a random number, a rate or a delay into a time (`work_for`, `finish`, `Instant.after` and
-`Instant.since`), and a formula's operators. They also start from a formula's instructions, and not from
-its text.
+`Instant.since`), how fast is too fast (`Clock.is_blurred`), and a formula's operators. They also start
+from a formula's instructions, and not from its text.
 
 ## What's checked as it runs
 
@@ -163,10 +169,8 @@ each one ends.
 Generated systems are compared with two plain simulators, one of which has to agree down to the last
 bit, and long runs with results from probability theory. Besides what's named above, they cover:
 
-- That a formula's text turns into the right instructions.
+- That an event is given the right instructions for its formula's text.
 - That each event fires as often as its rate says.
 - That a step works out no more rates than it affects, and that `rate_updates()` counts them.
-- That `add_counter` stores its name and count, that an event keeps its name, that a later declaration
-  leaves earlier ones alone, and that `count(name)` finds the right counter.
-- The names and values inside a `RunError`, and which declarations are refused.
-- That a history or snapshots move `now` all the way to a finite time that they reach.
+- The other names and values inside a `RunError`, and which declarations are refused.
+- That two snapshots are equal just when all that they show is.
