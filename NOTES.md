@@ -1,31 +1,33 @@
 # Notes
 
 ## Open questions about the spec
-- **Should a run stop when two events are too fast to tell apart?** Here it fails with `:too_fast`, even
-  if their order wouldn't change any count. Carrying on would quietly favor the one declared first.
-- **Should a delayed effect land at exactly `fired_at + after`, as a user would add them?** Here the
-  delay is added to the firing's finer time, so the landing can be one float either side of that sum.
-  A snapshot at the sum may miss it, and it may come before an interruption that shows the same time.
-  Using the sum would change the last bits of existing results, and distort very short delays.
-- **May a delayed effect consume something?** Here it only produces. One that consumed could find its
-  inputs gone, and would then have to skip its landing or make a count negative.
-- **What is a "fixed interruption"?** Here it's a change to the counts at a time that's declared
-  beforehand. It changes a rate through a counter that the formula reads, such as `is_open`. It never
-  cancels a delayed effect.
-- **What if an interruption removes more than there is?** It removes what's there, and the change is
-  called `remove_up_to` so that this is no surprise.
+None.
 
 ## Rules that must always hold
 1. No count is ever negative or fractional, and an event never fires without its inputs.
 2. Time never runs backward.
 3. Every delayed effect lands exactly once, and on time. So does every interruption.
-4. Taking snapshots, or pausing, never changes the history.
+4. Snapshots, summaries, measures and pauses never change the history.
 5. A system says that nothing is left to happen exactly when that's so.
 6. What happens next is whatever is due first, and each event fires as often as its formula says for
    the counts as they are now. A run stops rather than let rounding choose between two fast events.
 7. A step only works out the rates that it may have changed.
+8. Each happening that's summed up is counted in exactly one period, so cutting a period in two changes
+   neither the totals nor the overall lowest and highest.
+9. A mean is never below its period's lowest or above its highest, each taken as the nearest float.
+10. A summary's memory doesn't grow with the number of happenings, nor a happening's cost with the
+    counters and measures that it leaves alone.
 
 ## Other rules that a user would notice
+- A run fails with `:too_fast` when two events are too fast to tell apart, even if their order wouldn't
+  change any count.
+- A delay is added to its firing's finer time, so a landing can be one float either side of
+  `fired_at + after`. A snapshot or a period that ends at that sum may miss it, and it may come before
+  an interruption that shows the same time.
+- A delayed effect only produces.
+- An interruption is a change to the counts at a time that's declared beforehand. It changes a rate only
+  through a counter, and never cancels a delayed effect.
+- An interruption that removes more than there is removes what's there.
 - Events need different names. Delayed effects and interruptions can share one.
 - A counter's name can use any alphabet's letters, but no combining marks, which most Hindi and Thai
   words have.
@@ -42,5 +44,15 @@
 - Snapshot times can be in any order and can repeat. Infinity means the state once nothing is left.
 - Two snapshots are equal if their `time`, `counts`, `is_finished` and each `count(name)` are.
 - A run that's asked to reach a finite time moves `now` there, even if nothing is left to happen.
-- Reaching the `limit` is an ending for `history`, but a failure for `snapshots`, which would
-  otherwise come back short.
+- Reaching the `limit` is an ending for `history`, but a failure for `snapshots` and `summaries`, which
+  would otherwise come back short.
+- A measure can have any name but another measure's, even a counter's. In a formula, that name still
+  means the counter.
+- If several measures stop being finite at once, the failure names the one declared first. If the same
+  happening makes a rate invalid too, the call still names the measure.
+- An empty list of ends opens no period, so it succeeds even if a measure or a rate is invalid.
+- A period isn't completed if one of its happenings makes a measure or a rate invalid, even its last.
+  What it had gathered is lost, and a later call starts from the run's present time.
+- A mean is weighted by the times that a history shows, so a value between two happenings that show the
+  same time has no weight.
+- Two summaries are equal if all that can be read from them is, whatever order things were declared in.
