@@ -7,10 +7,12 @@ pub module
 
 import ./src/counts
 import ./src/engine
+import ./src/gauge
 import ./src/model
 import ./src/random_source
 import ./src/recorder
 import ./src/simulation
+import ./src/summary
 
 // Declaring a system.
 pub type Model = model.Model
@@ -34,6 +36,8 @@ pub type Cause = recorder.Cause
 pub type History = simulation.History
 pub type Ending = simulation.Ending
 pub type Snapshot = simulation.Snapshot
+pub type Summary = summary.Summary
+pub type Figures<Value: gauge.Level> = gauge.Figures<Value>
 pub type Limit = simulation.Limit
 pub type Stopped = simulation.Stopped
 pub type RunError = engine.RunError

@@ -26,6 +26,7 @@ pub type RunError =
   | count_overflow(Text)
   | time_overflow
   | invalid_time(F64)
+  | ends_out_of_order(F64, F64)
   | reached_limit(Int)
 
 pub RunError is Shown {
@@ -40,6 +41,8 @@ pub RunError is Shown {
       :count_overflow(counter) => "the count of {counter} would be more than an Int holds"
       :time_overflow => "the next thing to happen is later than a float can say"
       :invalid_time(time) => "can't run to {time}, which isn't the present or a later time"
+      :ends_out_of_order(first, next) =>
+        "a period can't end at {next}, after one that ends at {first}"
       :reached_limit(limit) => "more is due than the limit of {limit} allows"
     }
   }

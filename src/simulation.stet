@@ -10,6 +10,7 @@ import ./method { Action, State }
 import ./model { Model }
 import ./random_source { RandomSource }
 import ./recorder { Happening, Recorder, describe, tells }
+import ./summary { Period, Summary }
 
 pub type Step =
   | happened(Happening)
@@ -62,6 +63,7 @@ pub data Stopped {
   error: RunError,
   happenings: List<Happening> = [],
   snapshots: List<Snapshot> = [],
+  summaries: List<Summary> = [],
 }
 
 pub Stopped is Shown {
@@ -408,6 +410,46 @@ fn Simulation.take_snapshots(edit self, times: [F64], limit: Limit, edit taken: 
     prove shows(snapshot, @engine.journal.model, @engine.journal.state(@engine.journal.turns.size))
     taken.push(snapshot)
   }
+}
+
+// Runs through one period for each of the ends, and sums each one up. The first starts now, and
+// each takes in what happens at its very end. An end of infinity stands for the last happening. If
+// the call fails, which it does if it would pass its limit, the failure has the periods that were
+// completed.
+pub fn Simulation.summaries(edit self, ends: [F64], limit: Limit = Int.max_value()) -> List<Summary>
+    fails Stopped {
+  @check_ends(ends) catch error { fail Stopped { error } }
+
+  var summaries = List<Summary>(), steps = 0
+  summaries.reserve_exact(ends.size)
+  for end in ends {
+    summary = @sum_up(end, limit, edit steps) catch error { fail Stopped { error, summaries } }
+    summaries.push(summary)
+  }
+
+  summaries
+}
+
+fn Simulation.check_ends(self, ends: [F64]) fails RunError {
+  for at, end in ends {
+    @check_time(end)
+    if at > 0 and end < ends[at - 1] { fail :ends_out_of_order(ends[at - 1], end) }
+  }
+}
+
+// `steps` counts the happenings of the whole call. They're taken one at a time, since the engine's
+// quicker loops don't show the counts in between, and would be slower for everyone if they did.
+fn Simulation.sum_up(edit self, end: F64, limit: Limit, edit steps: Int) -> Summary fails RunError {
+  var period = Period.new(@engine.counts, @now)
+  while @is_due_by(end) {
+    if steps == limit { fail :reached_limit(limit) }
+    action = @advance()
+    steps += 1
+    period.note(@engine.model.value, action, @engine.counts, @now)
+  }
+
+  @pause_at(end)
+  period.finish(@engine.model.value, @now, @is_finished())
 }
 
 fn Simulation.check_time(self, time: F64) fails RunError {

@@ -1,4 +1,4 @@
-import nextevent { Cause, Event, Model, Numbers, Step }
+import nextevent { Cause, Event, Interruption, Model, Numbers, Step }
 
 // Random numbers that give these amounts of work, and so these waits at a rate of 1.
 pub fn waits(lengths: [F64]) -> Numbers { Numbers.new(lengths.map(it => 1.0 - (-it).exp())) }
@@ -17,4 +17,13 @@ pub fn model_of(counters: [(Str, Int)], events: [Event]) -> Model {
 // Each atom decays at a rate of 1.
 pub fn decay(atoms: Int) -> Model {
   model_of([("atoms", atoms)], [Event { name: "decay", rate: "atoms", consumes: [("atoms", 1)] }])
+}
+
+// `q` is 2 until time 1, then 6 until 3, then 0 until 6, and 6 from then on.
+pub fn yard() -> Model {
+  var model = model_of([("q", 2)], [])
+  model.add_interruption(Interruption { name: "rush", at: 1.0, changes: [:add("q", 4)] })
+  model.add_interruption(Interruption { name: "clear", at: 3.0, changes: [:remove_up_to("q", 10)] })
+  model.add_interruption(Interruption { name: "rush", at: 6.0, changes: [:add("q", 6)] })
+  model
 }

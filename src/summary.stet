@@ -1,0 +1,33 @@
+// What a run did in one period, in the user's terms.
+
+part period
+
+import ./counts { Count }
+import ./gauge { Figures }
+
+pub type Summary {
+  pub readonly start: F64,
+  pub readonly end: F64,
+
+  // Whether nothing will ever happen after `end`.
+  pub readonly is_finished: Bool,
+  counters: Named<Figures<Count>>,
+}
+
+pub Summary is Equal
+
+// Returns none if no counter has that name.
+pub fn Summary.counter(self, name: Str) -> Figures<Count>? { @counters.get(name) }
+
+// A value for each name, at the same position. The names are shared with the model, so that no
+// summary has to copy them.
+type Named<Value: Plain + Equal> { names: Frozen<Set<Text>>, values: List<Value> }
+
+Named<Value: Plain + Equal> is Equal {
+  // The order of the names says which value is whose, and a Set's own == ignores it.
+  fn equals(self, other: Self) -> Bool {
+    @names.size == other.names.size and @names.all(name => @get(name) == other.get(name))
+  }
+}
+
+fn Named.get(self, name: Str) -> Value? { @values[try @names.position(name)] }

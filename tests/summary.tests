@@ -1,0 +1,118 @@
+import nextevent { Count, Event, Figures, Interruption, Numbers, Simulation, Stopped, Summary }
+import random
+import ./helpers { decay, model_of, waits, yard }
+
+const forever = F64.infinity()
+
+fn figures(last: Count, mean: F64, lowest: Count, highest: Count, at: F64) -> Figures<Count> {
+  Figures { last, mean, lowest, highest, highest_at: at }
+}
+
+fn spans(summaries: [Summary]) -> List<(F64, F64)> { summaries.map(it => (it.start, it.end)) }
+
+test "each period starts where the last ended, and has five figures for each counter" {
+  var run = Simulation.new(yard(), random.new(1))
+  periods = run.summaries([4.0, 8.0])
+  expect spans(periods) == [(0.0, 4.0), (4.0, 8.0)] and run.now == 8.0
+  expect periods[0].counter("q") == figures(0, 3.5, 0, 6, 1.0)
+  expect periods[1].counter("q") == figures(6, 3.0, 0, 6, 6.0)
+  expect periods.map(it => it.is_finished) == [false, true]
+  expect periods[0].counter("p") is none
+}
+
+test "a period takes in what happens at its very end, and may have no length" {
+  var run = Simulation.new(yard(), random.new(1))
+  periods = run.summaries([1.0, 1.0, 3.0])
+  expect spans(periods) == [(0.0, 1.0), (1.0, 1.0), (1.0, 3.0)]
+  expect periods[0].counter("q") == figures(6, 2.0, 2, 6, 1.0)
+  expect periods[1].counter("q") == figures(6, 6.0, 6, 6, 1.0)
+  expect periods[2].counter("q") == figures(0, 6.0, 0, 6, 1.0)
+}
+
+test "after a warm-up, an end of infinity sums up the rest as far as the last happening" {
+  var run = Simulation.new(yard(), random.new(1))
+  _ = run.history(until: 2.0)
+  periods = run.summaries([forever])
+  expect spans(periods) == [(2.0, 6.0)] and periods[0].is_finished and run.now == 6.0
+  expect periods[0].counter("q") == figures(6, 1.5, 0, 6, 2.0)
+}
+
+test "a period to infinity in which nothing happens ends at its start" {
+  var run = Simulation.new(yard(), random.new(1))
+  expect spans(run.summaries([forever, forever])) == [(0.0, 6.0), (6.0, 6.0)]
+  expect spans(run.summaries([9.0, forever])) == [(6.0, 9.0), (9.0, 9.0)]
+}
+
+test "a highest that lasts no time counts, and is exact where a float wouldn't be" {
+  huge = 9007199254740993
+  var model = model_of([("q", 0)], [])
+  model.add_interruption(Interruption { name: "up", at: 1.0, changes: [:add("q", huge)] })
+  model.add_interruption(Interruption { name: "down", at: 1.0, changes: [:set("q", 0)] })
+  var run = Simulation.new(model, random.new(1))
+  expect run.summaries([2.0])[0].counter("q") == figures(0, 0.0, 0, huge, 1.0)
+}
+
+test "a count doesn't dip between what a firing consumes and what it produces" {
+  split = Event { name: "split", rate: "1", consumes: [("n", 1)], produces: [("n", 2)] }
+  var run = Simulation.new(model_of([("n", 1)], [split]), Numbers.new([0.0, 0.9]))
+  expect run.summaries([1.0])[0].counter("n") == figures(2, 2.0, 1, 2, 0.0)
+}
+
+test "the limit is for the whole call, and its failure has the periods that were completed" {
+  var enough = Simulation.new(yard(), random.new(1)), short = copy enough
+  periods = enough.summaries([2.0, 8.0], limit: 3)
+  expect spans(periods) == [(0.0, 2.0), (2.0, 8.0)]
+  expect periods[0].counter("q") == figures(6, 4.0, 2, 6, 1.0)
+  expect short.summaries([2.0, 8.0], limit: 2) fails Stopped {
+    error: :reached_limit(2),
+    summaries,
+    ..,
+  } and summaries == periods[..1]
+}
+
+test "ends that are out of order are refused before anything happens" {
+  var run = Simulation.new(yard(), random.new(1))
+  first = each(4.0, forever)
+  expect run.summaries([first, 2.0]) fails stopped
+    and stopped == Stopped { error: :ends_out_of_order(first, 2.0) }
+  expect run.now == 0.0 and run.count("q") == 2
+}
+
+test "an end that has passed or isn't a number is refused, and no ends give no summaries" {
+  var run = Simulation.new(yard(), random.new(1))
+  _ = run.step(until: 0.5)
+  bad = each(0.4, -forever, F64.nan())
+  expect run.summaries([bad]) fails Stopped { error: :invalid_time(_), .. }
+  expect run.summaries([5.0, bad]) fails Stopped { error: :invalid_time(_), summaries: [], .. }
+  expect run.summaries([]).is_empty()
+  expect run.now == 0.5 and run.count("q") == 2
+}
+
+test "a run that's out of numbers hands over its completed periods, and can carry on" {
+  var run = Simulation.new(decay(3), waits([3.0, 2.0]))
+  expect run.summaries([1.5, 9.0]) fails Stopped { error: :out_of_random_numbers, summaries, .. }
+    and spans(summaries) == [(0.0, 1.5)]
+
+  run.source.extend([0.5, 0.5])
+  expect spans(run.summaries([9.0])) == [(1.5, 9.0)] and run.count("atoms") == 0
+}
+
+test "a period whose last happening makes a rate invalid isn't completed" {
+  var model = yard()
+  model.add_event(Event { name: "rare", rate: "1e-9 / q" })
+  var run = Simulation.new(model, random.new(1))
+  expect run.summaries([2.0, 3.0]) fails Stopped { error: :invalid_rate("rare", _), summaries, .. }
+    and spans(summaries) == [(0.0, 2.0)]
+}
+
+fn first_summary(counters: [(Str, Int)]) -> Summary {
+  var run = Simulation.new(model_of(counters, []), random.new(1))
+  run.summaries([1.0])[0]
+}
+
+test "summaries are compared by name" {
+  herd = first_summary([("sick", 1), ("well", 99)])
+  expect herd == first_summary([("well", 99), ("sick", 1)])
+  expect herd != first_summary([("well", 1), ("sick", 99)])
+  expect herd != first_summary([("sick", 1), ("well", 99), ("sold", 0)])
+}
