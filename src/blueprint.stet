@@ -25,16 +25,20 @@ pub data Counter { initial: Count, watchers: List<Size> }
 pub type Blueprint {
   pub readonly counters: List<Counter> = [],
 
-  // Each name has the same position as its counter or rule. Snapshots share the counters' names,
-  // without keeping the rest alive.
+  // Each name has the same position as its counter or rule. Snapshots and summaries share the
+  // names, without keeping the rest alive.
   pub readonly counter_names: Frozen<Set<Text>> = Frozen.of(Set()),
-  pub readonly event_names: Set<Text> = Set(),
+  pub readonly event_names: Frozen<Set<Text>> = Frozen.of(Set()),
   pub readonly rules: List<Rule> = [],
 
   // Each rule has one. They're kept apart, so that an update reads as little memory as it can.
   pub readonly formulas: List<Formula> = [],
   pub readonly effects: List<Effect> = [],
   pub readonly fixtures: List<Fixture> = [],
+
+  // Several effects or fixtures can share a name, so these aren't at the same positions.
+  pub readonly effect_names: Frozen<Set<Text>> = Frozen.of(Set()),
+  pub readonly fixture_names: Frozen<Set<Text>> = Frozen.of(Set()),
 
   // This is enough scratch space for any of the formulas.
   pub readonly stack_size: Size = 0,
@@ -158,7 +162,11 @@ pub fn Blueprint.add_rule(
   @miniature = none
   watch(edit @counters, rate.counters(), @rules.size)
   @stack_size = max(@stack_size, rate.stack_size())
-  @event_names.add(name)
+  _ = @event_names.edit_value(names => names.add(name))
+  for effect in effects {
+    _ = @effect_names.edit_value(names => names.add(effect.name))
+  }
+
   span = Span { start: @effects.size, end: @effects.size + effects.size }
   @effects.append(effects)
   @formulas.push(rate)
@@ -169,6 +177,7 @@ pub fn Blueprint.add_rule(
 pub fn Blueprint.add_fixture(edit self, take fixture: Fixture) {
   proved require fixture.is_within(@counters.size)
 
+  _ = @fixture_names.edit_value(names => names.add(fixture.name))
   @fixtures.push(fixture)
 }
 

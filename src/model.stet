@@ -89,7 +89,7 @@ pub fn Model.add_event(edit self, event: Event) fails ModelError {
   claim if fails { identical(self, old self) }
   claim if succeeds {
     @blueprint.adds_to(old @blueprint.value, counters: 0, rules: 1, fixtures: 0)
-      and is_named(old @blueprint.rules.size, event.name, @blueprint.event_names)
+      and is_named(old @blueprint.rules.size, event.name, @blueprint.event_names.value)
       and is_rule_for(@blueprint.rules[old @blueprint.rules.size], event, @blueprint.value)
   }
 

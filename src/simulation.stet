@@ -440,7 +440,7 @@ fn Simulation.check_ends(self, ends: [F64]) fails RunError {
 // `steps` counts the happenings of the whole call. They're taken one at a time, since the engine's
 // quicker loops don't show the counts in between, and would be slower for everyone if they did.
 fn Simulation.sum_up(edit self, end: F64, limit: Limit, edit steps: Int) -> Summary fails RunError {
-  var period = Period.new(@engine.counts, @now)
+  var period = Period.new(@engine.model.value, @engine.counts, @now)
   while @is_due_by(end) {
     if steps == limit { fail :reached_limit(limit) }
     action = @advance()

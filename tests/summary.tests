@@ -1,4 +1,6 @@
-import nextevent { Count, Event, Figures, Interruption, Numbers, Simulation, Stopped, Summary }
+import nextevent {
+  Count, Delayed, Event, Figures, Interruption, Numbers, Simulation, Stopped, Summary,
+}
 import random
 import ./helpers { decay, model_of, waits, yard }
 
@@ -18,6 +20,9 @@ test "each period starts where the last ended, and has five figures for each cou
   expect periods[1].counter("q") == figures(6, 3.0, 0, 6, 6.0)
   expect periods.map(it => it.is_finished) == [false, true]
   expect periods[0].counter("p") is none
+  expect periods.map(it => it.interrupted("rush")) == [1, 1]
+  expect periods.map(it => it.interrupted("clear")) == [1, 0]
+  expect periods[1].interrupted("flood") is none
 }
 
 test "a period takes in what happens at its very end, and may have no length" {
@@ -27,6 +32,8 @@ test "a period takes in what happens at its very end, and may have no length" {
   expect periods[0].counter("q") == figures(6, 2.0, 2, 6, 1.0)
   expect periods[1].counter("q") == figures(6, 6.0, 6, 6, 1.0)
   expect periods[2].counter("q") == figures(0, 6.0, 0, 6, 1.0)
+  expect periods.map(it => it.interrupted("rush")) == [1, 0, 0]
+  expect periods.map(it => it.interrupted("clear")) == [0, 0, 1]
 }
 
 test "after a warm-up, an end of infinity sums up the rest as far as the last happening" {
@@ -35,12 +42,42 @@ test "after a warm-up, an end of infinity sums up the rest as far as the last ha
   periods = run.summaries([forever])
   expect spans(periods) == [(2.0, 6.0)] and periods[0].is_finished and run.now == 6.0
   expect periods[0].counter("q") == figures(6, 1.5, 0, 6, 2.0)
+  expect periods[0].interrupted("rush") == 1 and periods[0].interrupted("clear") == 1
 }
 
 test "a period to infinity in which nothing happens ends at its start" {
   var run = Simulation.new(yard(), random.new(1))
   expect spans(run.summaries([forever, forever])) == [(0.0, 6.0), (6.0, 6.0)]
   expect spans(run.summaries([9.0, forever])) == [(6.0, 9.0), (9.0, 9.0)]
+}
+
+test "firings, landings and interruptions are kept apart, even under one name" {
+  repair = Event {
+    name: "repair",
+    rate: "1",
+    consumes: [("broken", 1)],
+    delayed: [Delayed { name: "repair", after: 2.0, produces: [("working", 1)] }],
+  }
+
+  model = model_of([("broken", 2), ("working", 0)], [repair])
+  var run = Simulation.new(model, Numbers.new([0.0, 0.5, 0.5]))
+  period = run.summaries([2.5])[0]
+  expect period.fired("repair") == 2 and period.landed("repair") == 1
+  expect period.interrupted("repair") is none and not period.is_finished
+  expect period.counter("working") == figures(1, 0.2, 0, 1, 2.0)
+  expect period.counter("broken") is some(broken)
+    and broken == figures(0, broken.mean, 0, 2, 0.0)
+    and broken.mean.is_near(2.0.ln() / 2.5, 1e-15)
+}
+
+test "delayed effects that share a name are added up, and a name that never came up gives 0" {
+  echo = Delayed { name: "echo", after: 1.0 }
+  shout = Event { name: "shout", rate: "1", consumes: [("breath", 1)], delayed: [echo, echo] }
+  hum = Event { name: "hum", rate: "0", delayed: [Delayed { name: "buzz", after: 1.0 }, echo] }
+  var run = Simulation.new(model_of([("breath", 3)], [hum, shout]), random.new(1))
+  period = run.summaries([forever])[0]
+  expect ["shout", "hum", "echo"].map(name => period.fired(name)) == [3, 0, none]
+  expect ["echo", "buzz", "hum"].map(name => period.landed(name)) == [6, 0, none]
 }
 
 test "a highest that lasts no time counts, and is exact where a float wouldn't be" {
