@@ -5,6 +5,7 @@ import ./blueprint { Blueprint, Effect, Fixture, Rule }
 import ./counts { Adjustment, AdjustmentKind, Count, Exchange, Term }
 import ./formula
 import ./instant { Time }
+import ./measures { Measures }
 import ./parser
 
 // Counters by name, each with an amount. If a counter is listed twice, its amounts add up.
@@ -40,6 +41,8 @@ pub type ModelError =
   | invalid_delay(Text)
   | invalid_interruption_time(Text)
   | changed_twice(Text)
+  | duplicate_measure(Text)
+  | invalid_measure_formula(Text, scan.ParseError)
 
 pub ModelError is Shown {
   fn text(self) -> Text {
@@ -55,18 +58,23 @@ pub ModelError is Shown {
       :invalid_delay(name) => "the delay of {name} must be finite and at least 0"
       :invalid_interruption_time(name) => "the time of {name} must be finite and at least 0"
       :changed_twice(counter) => "one interruption changes {counter} twice"
+      :duplicate_measure(name) => "there's already a measure named {name}"
+      :invalid_measure_formula(name, error) => "in the measure {name}: {error}"
     }
   }
 }
 
-// A system's counters, events and interruptions. A declaration that's refused leaves the model as
-// it was.
+// A system's counters, events, interruptions and measures. A declaration that's refused leaves the
+// model as it was.
 pub type Model {
   // Runs share this. It's only copied if the model is added to while one of them is still alive.
   internal readonly blueprint: Frozen<Blueprint>,
+  internal readonly measures: Frozen<Measures>,
 }
 
-pub fn Model.new() -> Model { Model { blueprint: Frozen.of(Blueprint.new()) } }
+pub fn Model.new() -> Model {
+  Model { blueprint: Frozen.of(Blueprint.new()), measures: Frozen.of(Measures.new()) }
+}
 
 // A counter has to be added before anything that mentions it.
 pub fn Model.add_counter(edit self, name: Str, initial: Int) fails ModelError {
@@ -128,6 +136,16 @@ pub fn Model.add_interruption(edit self, interruption: Interruption) fails Model
   }
 
   @blueprint.edit_value(it => it.add_fixture(Fixture { name, time, adjustments }))
+}
+
+// A measure is a formula for summaries to follow. It's written as a rate is, but may be negative.
+pub fn Model.add_measure(edit self, name: Str, text: Str) fails ModelError {
+  if @measures.names.has(name) { fail :duplicate_measure(name) }
+  program = parser.parse(text, @blueprint.counter_names.value) catch e {
+    fail :invalid_measure_formula(name, e)
+  }
+
+  @measures.edit_value(it => it.add(name, formula.of(program, [])))
 }
 
 // The rule consumes, produces and books just what was declared.

@@ -72,6 +72,30 @@ test "an interruption that's refused leaves the model as it was" {
   expect model == with_counters()
 }
 
+test "a measure that's refused leaves the model as it was, and no formula can read one" {
+  var model = with_counters()
+  model.add_measure("gap", "a - b")
+  before = copy model
+
+  expect model.add_measure("gap", "c") fails :duplicate_measure("gap")
+  expect model.add_measure("m", each("", "a +", "d", "gap", "m")) fails :invalid_measure_formula(
+    "m",
+    _,
+  )
+  expect model.add_event(Event { name: "x", rate: "gap" }) fails :invalid_formula("x", _)
+  expect model.add_measure("m", "2 * d") fails error
+    and "{error}" == "in the measure m: no counter is named d, on line 1, column 5"
+  expect model == before
+}
+
+test "a measure is listed once under each counter that it reads" {
+  var model = with_counters()
+  model.add_measure("x", "b * b")
+  model.add_measure("y", "a - b")
+  expect model.measures.reading(0) == [1] and model.measures.reading(1) == [0, 1]
+  expect model.measures.reading(2).is_empty()
+}
+
 test "a delay or a time is accepted just when it's finite and at least 0" (time: F64) {
   var model = Model.new()
   model.add_interruption(Interruption { name: "x", at: time }) catch _ {}
