@@ -22,6 +22,8 @@ pub type RunError =
   | out_of_random_numbers
   | invalid_random_number(F64)
   | invalid_rate(Text, F64)
+  // A measure's name, and the time when it wasn't finite.
+  | invalid_measure(Text, F64)
   | too_fast(Text, Text)
   | count_overflow(Text)
   | time_overflow
@@ -36,6 +38,7 @@ pub RunError is Shown {
       :invalid_random_number(number) => "the random number {number} isn't at least 0 and below 1"
       :invalid_rate(event, rate) =>
         "the rate of {event} is {rate}, but must be finite and at least 0"
+      :invalid_measure(name, time) => "the measure {name} isn't finite at time {time}"
       :too_fast(one, other) =>
         "{one} and {other} are both too fast to tell which comes first, so lower their rates"
       :count_overflow(counter) => "the count of {counter} would be more than an Int holds"

@@ -6,6 +6,7 @@ import ./blueprint { Blueprint }
 import ./counts { Count }
 import ./engine { Engine, RunError, is_stuck, stops_a_start }
 import ./journal { Journal, is_always_sound, nothing_happens_sooner, time_never_runs_backward }
+import ./measures { Measures }
 import ./method { Action, State }
 import ./model { Model }
 import ./random_source { RandomSource }
@@ -76,6 +77,7 @@ pub type Limit = Int where it >= 0
 // One run of a model, which starts at time 0. A copy carries on independently.
 pub type Simulation<Source: RandomSource> {
   engine: Engine,
+  measures: Frozen<Measures>,
   pub source: Source,
 
   // The time that the run has reached.
@@ -104,7 +106,7 @@ pub fn Simulation.new(take model: Model, take source: Source) -> Simulation<Sour
   var rest = take source
   engine = Engine.new(model.blueprint, edit rest)
   proof is_always_sound(engine.journal, 0)
-  Simulation { engine, source: rest, now: 0.0 }
+  Simulation { engine, measures: model.measures, source: rest, now: 0.0 }
 }
 
 // Returns none if no counter has that name.
@@ -440,16 +442,16 @@ fn Simulation.check_ends(self, ends: [F64]) fails RunError {
 // `steps` counts the happenings of the whole call. They're taken one at a time, since the engine's
 // quicker loops don't show the counts in between, and would be slower for everyone if they did.
 fn Simulation.sum_up(edit self, end: F64, limit: Limit, edit steps: Int) -> Summary fails RunError {
-  var period = Period.new(@engine.model.value, @engine.counts, @now)
+  var period = Period.new(@engine.model.value, @measures.value, @engine.counts, @now)
   while @is_due_by(end) {
     if steps == limit { fail :reached_limit(limit) }
     action = @advance()
     steps += 1
-    period.note(@engine.model.value, action, @engine.counts, @now)
+    period.note(@engine.model.value, @measures.value, action, @engine.counts, @now)
   }
 
   @pause_at(end)
-  period.finish(@engine.model.value, @now, @is_finished())
+  period.finish(@engine.model.value, @measures.value, @now, @is_finished())
 }
 
 fn Simulation.check_time(self, time: F64) fails RunError {

@@ -12,6 +12,7 @@ pub type Summary {
   // Whether nothing will ever happen after `end`.
   pub readonly is_finished: Bool,
   counters: Named<Figures<Count>>,
+  measures: Named<Figures<F64>>,
   firings: Tally,
   landings: Tally,
   interruptions: Tally,
@@ -21,6 +22,9 @@ pub Summary is Equal
 
 // Returns none if no counter has that name.
 pub fn Summary.counter(self, name: Str) -> Figures<Count>? { @counters.get(name) }
+
+// Returns none if no measure has that name.
+pub fn Summary.measure(self, name: Str) -> Figures<F64>? { @measures.get(name) }
 
 // How often the event fired. Returns none if no event has that name.
 pub fn Summary.fired(self, name: Str) -> Count? { @firings.get(name) }
