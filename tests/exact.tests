@@ -3,8 +3,8 @@
 // many rates are worked out. This one searches whole lists, and shares no code with the package.
 
 import nextevent {
-  Amounts, Cause, Change, Delayed, Event, Happening, Interruption, Model, Numbers, RandomSource,
-  RunError, Simulation, Step,
+  Amounts, Cause, Change, Delayed, Event, Figures, Happening, Interruption, Model, Numbers,
+  RandomSource, RunError, Simulation, Step, Summary,
 }
 import random
 import sim
@@ -25,7 +25,13 @@ data Reaction {
 
 type Verb = add | remove_up_to | set
 data Visit { at: F64, changes: List<(Verb, Int, Int)> }
-data System { initial: List<Int>, reactions: List<Reaction>, visits: List<Visit> = [] }
+
+data System {
+  initial: List<Int>,
+  reactions: List<Reaction>,
+  visits: List<Visit> = [],
+  measures: List<Law> = [],
+}
 
 fn Law.formula(self) -> Text {
   match self {
@@ -72,6 +78,7 @@ fn total(portions: Portions, counter: Int) -> Int {
 fn System.model(self) -> Model {
   var model = Model.new()
   for counter, initial in @initial { model.add_counter("c{counter}", initial) }
+  for i, law in @measures { model.add_measure("m{i}", law.formula()) }
   for i, reaction in @reactions {
     model.add_event(Event {
       name: "e{i}",
@@ -241,6 +248,7 @@ fn compare<Source: RandomSource + Copy>(system: System, source: Source, steps: I
   compare_steps(system, source, steps)
   compare_history(system, source, steps)
   compare_mixed_calls(system, source, steps)
+  compare_summaries(system, source, steps)
 }
 
 // However a run is cut up by snapshots, pauses and limits, it takes the same random numbers, and
@@ -359,6 +367,136 @@ fn compare_steps<Source: RandomSource + Copy>(system: System, source: Source, st
   expect run.source.next_number() == plain.source.next_number()
 }
 
+// Summaries tell of the plain run's happenings and counts, and leave the rest of its history as it
+// is.
+fn compare_summaries<Source: RandomSource + Copy>(system: System, source: Source, limit: Int) {
+  var plain = PlainRun<Source>.new(system, source)
+  var expected = List<Happening>()
+  var states = [copy plain.counts].list()
+  if plain.failure is not none { return }
+  while expected.size < limit and plain.failure is none and plain.step() is some(happening) {
+    expected.push(happening)
+    states.push(plain.counts)
+  }
+
+  is_over = plain.failure is none and plain.candidates().is_empty()
+  ends = any_ends(expected, is_over)
+  var run = Simulation.new(system.model(), source), failure: RunError? = none
+  summaries = run.summaries(ends) catch stopped {
+    failure = stopped.error
+    stopped.summaries
+  }
+
+  var start = 0.0, done = 0, completed = 0, fault: RunError? = none
+  for end in ends {
+    due = expected.count(it => it.time <= end)
+    times = [start] + expected[done..due].map(it => it.time)
+    if system.first_fault(states[done..due + 1]) is some((at, measure)) {
+      fault = :invalid_measure("m{measure}", times[at])
+      start = times[at]
+      done += at
+      break
+    }
+
+    summary = summaries[completed]
+    expect summary.start == start
+      and summary.end == if end.is_finite() { end } else { times[due - done] }
+    expect summary.is_finished == (is_over and due == expected.size)
+    system.check_figures(summary, states[done..due + 1], times)
+    system.check_totals(summary, expected[done..due])
+    start = summary.end
+    done = due
+    completed += 1
+  }
+
+  expect failure == fault and summaries.size == completed and run.now == start
+  rest = run.history(limit: expected.size - done).happenings catch stopped {
+    expect plain.failure is some(reason) and "{stopped.error}" == "{reason}"
+    stopped.happenings
+  }
+
+  expect rest == expected[done..] and run.rate_updates() == plain.rate_updates
+}
+
+// Ends at, just before and well before some happenings. They stop short of the last time, unless
+// it's known that nothing comes after it.
+fn any_ends(happenings: [Happening], is_over: Bool) -> List<F64> {
+  times = [0.0] + happenings.map(it => it.time)
+  ends = List.filled_by(Sim.below(6), _ => {
+    time = sim.one_of(times)
+    sim.one_of([time, time, time.nextafter(0.0), 0.7 * time, 2.0 * time, F64.infinity()])
+  })
+
+  ends.filter(end => is_over or end < times[times.size - 1]).sorted_by(end => end)
+}
+
+// The first state in which a measure isn't finite, and the first such measure.
+fn System.first_fault(self, states: [List<Int>]) -> (Int, Int)? {
+  for at, counts in states {
+    if @measures.find_where(law => not law.value(counts).is_finite()) is some(i) { return (at, i) }
+  }
+
+  none
+}
+
+// Each state began at the time with the same position.
+fn System.check_figures(self, summary: Summary, states: [List<Int>], times: [F64]) {
+  for i in 0..@initial.size {
+    it = summary.counter("c{i}") else panic("each counter has figures")
+    as_floats = Figures {
+      last: F64(it.last),
+      mean: it.mean,
+      lowest: F64(it.lowest),
+      highest: F64(it.highest),
+      highest_at: it.highest_at,
+    }
+
+    check_series(as_floats, states.map(counts => F64(counts[i])), times, summary.end)
+  }
+
+  for i, law in @measures {
+    it = summary.measure("m{i}") else panic("each measure has figures")
+    check_series(it, states.map(counts => law.value(counts)), times, summary.end)
+  }
+}
+
+fn check_series(it: Figures<F64>, values: [F64], times: [F64], end: F64) {
+  expect it.last == values.last()
+  expect values.has(it.lowest) and values.all(value => it.lowest <= value <= it.highest)
+  expect values.find(it.highest) is some(at) and it.highest_at == times[at]
+
+  var area = 0.0
+  for i, value in values {
+    area += value * (((times.get(i + 1) else end) - times[i]) / (end - times[0]))
+  }
+
+  mean = if end == times[0] { it.last } else { area }
+
+  // The second term allows for values so small that each product loses most of its digits.
+  expect it.mean.is_near(mean, 1e-13 * max(-it.lowest, it.highest) + 1e-320)
+  expect it.lowest <= it.mean <= it.highest
+}
+
+fn System.check_totals(self, summary: Summary, happenings: [Happening]) {
+  var totals = Map<Text, Int>()
+  for happening in happenings {
+    match happening.cause {
+      :fired(name) | :landed(name, _) | :interrupted(name) => totals.increment(name)
+    }
+  }
+
+  for i, reaction in @reactions {
+    expect summary.fired("e{i}") == (totals.get("e{i}") else 0)
+    for j in 0..reaction.delayed.size {
+      expect summary.landed("d{i}.{j}") == (totals.get("d{i}.{j}") else 0)
+    }
+  }
+
+  for i in 0..@visits.size {
+    expect summary.interrupted("v{i}") == (totals.get("v{i}") else 0)
+  }
+}
+
 fn of(name: Str, a: Law, b: Law) -> Law { :call(name, [a, b]) }
 fn scaled(factor: F64, law: Law) -> Law { of("*", :number(factor), law) }
 
@@ -464,6 +602,7 @@ fn any_system() -> System {
         .filled_by(counters, i => (sim.one_of(Verb.all), i, Sim.below(4)))
         .filter(_ => Sim.below(2) == 0),
     }),
+    measures: List.filled_by(Sim.below(4), _ => any_law(counters, Sim.below(4), is_risky: true)),
   }
 }
 

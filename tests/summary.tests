@@ -2,6 +2,7 @@ import nextevent {
   Count, Delayed, Event, Figures, Interruption, Numbers, Simulation, Stopped, Summary,
 }
 import random
+import sim
 import ./helpers { decay, model_of, waits, yard }
 
 const forever = F64.infinity()
@@ -140,6 +141,28 @@ test "a period whose last happening makes a rate invalid isn't completed" {
   var run = Simulation.new(model, random.new(1))
   expect run.summaries([2.0, 3.0]) fails Stopped { error: :invalid_rate("rare", _), summaries, .. }
     and spans(summaries) == [(0.0, 2.0)]
+}
+
+test "cutting a period in two changes neither the totals nor the lowest and highest" (seed: Int) {
+  var model = yard()
+  back = Delayed { name: "back", after: 0.5, produces: [("q", 1)] }
+  model.add_event(Event { name: "go", rate: "q", consumes: [("q", 1)], delayed: [back] })
+  var run = Simulation.new(model, random.new(seed)), uncut = copy run, told = copy run
+  cut = sim.one_of([0.0, 2.5, 8.0] + told.history(until: 8.0).happenings.map(it => it.time))
+  whole = uncut.summaries([8.0])
+  parts = run.summaries([cut, 8.0])
+  expect overall(parts) == overall(whole)
+}
+
+fn overall(periods: [Summary]) -> List<Int?> {
+  qs = periods.filter_map(it => it.counter("q"))
+  [
+    periods.filter_map(it => it.fired("go")).sum(),
+    periods.filter_map(it => it.landed("back")).sum(),
+    periods.filter_map(it => it.interrupted("rush")).sum(),
+    qs.map(it => Int(it.lowest)).min(),
+    qs.map(it => Int(it.highest)).max(),
+  ]
 }
 
 fn first_summary(counters: [(Str, Int)]) -> Summary {
