@@ -53,9 +53,23 @@ fn print_chart(shop: Model, seed: Int) {
   }
 }
 
+fn print_days(shop: Model, seed: Int) {
+  Console.print("Each day of it, summed up:")
+  var run = Simulation.new(shop, random.new(seed))
+  for i, day in run.summaries([24.0, 48.0]) {
+    repairs = day.fired("repair") else panic("the shop has that event")
+    working = day.counter("working") else panic("the shop has that counter")
+    broken = day.counter("broken") else panic("the shop has that counter")
+    machines = "{working.mean.to_fixed(2)} working on average, at most {broken.highest} broken"
+    Console.print(" day {i + 1}  {repairs.with_noun("repair", "repairs")}, {machines}")
+  }
+}
+
 fn main() {
   shop = machine_shop()
   print_first_hours(shop, seed: 1)
   Console.print("")
   print_chart(shop, seed: 1)
+  Console.print("")
+  print_days(shop, seed: 1)
 }

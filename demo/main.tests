@@ -7,3 +7,10 @@ test "the demo shows a history, and the machines that pile up overnight" {
   expect stdout.out.contains("  5.49  restart, after the repair at 3.49\n")
   expect stdout.out.contains("    28  ####......  no mechanics\n")
 }
+
+test "the demo reports each day's repairs, mean working machines and most broken" {
+  var stdout = FakeStdout.new()
+  _ = with Console = edit stdout, Log = FakeLog.new() { main() }
+  expect stdout.out.contains(" day 1  5 repairs, 7.79 working on average, at most 4 broken\n")
+  expect stdout.out.contains(" day 2  13 repairs, 4.87 working on average, at most 9 broken\n")
+}
