@@ -29,13 +29,73 @@ pub type Gauge<Value: Level> {
   area: Area,
 }
 
+// A value that a counter or a measure had at a period's opening, or after a happening.
+pub spec data Reading<Value: Level> { value: Value, time: F64 }
+
+// All but the mean are right for these readings.
+pub spec fn describes<Value: Level>(figures: Figures<Value>, readings: [Reading<Value>]) -> Bool {
+  opaque
+
+  readings.size > 0
+    and figures.last == readings[readings.size - 1].value
+    and (every it in readings { figures.lowest <= it.value <= figures.highest })
+    and (any it in readings { it.value == figures.lowest })
+    and any at, it in readings {
+      it.value == figures.highest
+        and identical(it.time, figures.highest_at)
+        and every earlier in 0..at { readings[earlier].value < figures.highest }
+    }
+}
+
+pub spec fn has_mean_in_range<Value: Level>(figures: Figures<Value>) -> Bool {
+  figures.lowest.nearest_float() <= figures.mean <= figures.highest.nearest_float()
+}
+
+pub spec fn Gauge.has_seen(self, readings: [Reading<Value>]) -> Bool {
+  figures = Figures {
+    last: @last,
+    mean: 0.0,
+    lowest: @lowest,
+    highest: @highest,
+    highest_at: @highest_at,
+  }
+
+  describes(figures, readings)
+}
+
+// It's the earlier gauge, once that has seen one more reading.
+pub spec fn Gauge.adds(self, earlier: Gauge<Value>, value: Value, time: F64) -> Bool {
+  @last == value
+    and identical(@lowest, if value < earlier.lowest { value } else { earlier.lowest })
+    and identical(@highest, if value > earlier.highest { value } else { earlier.highest })
+    and identical(@highest_at, if value > earlier.highest { time } else { earlier.highest_at })
+}
+
+// A gauge needn't be told of a reading that's the same as its last.
+pub proof fn sees_one_more<Value: Level>(
+  before: Gauge<Value>,
+  after: Gauge<Value>,
+  readings: [Reading<Value>],
+  next: Reading<Value>,
+) {
+  require before.has_seen(readings)
+  require after.adds(before, next.value, next.time)
+    or (identical(after, before) and next.value == before.last)
+
+  claim after.has_seen(readings + [next])
+}
+
 pub fn Gauge.new(value: Value, start: F64) -> Gauge<Value> {
+  claim if value == value { result.has_seen([Reading { value, time: start }]) }
+
   area = Area { start, end: start }
   Gauge { last: value, lowest: value, highest: value, highest_at: start, area }
 }
 
 // The value must be finite, and the time no earlier than the last one.
 pub fn Gauge.set(edit self, value: Value, time: F64) {
+  claim if value == value { @adds(old self, value, time) }
+
   @area.extend(@last.nearest_float(), time)
   @last = value
   if value < @lowest { @lowest = value }
@@ -46,6 +106,12 @@ pub fn Gauge.set(edit self, value: Value, time: F64) {
 }
 
 pub fn Gauge.figures(self, end: F64) -> Figures<Value> {
+  claim identical(
+    (result.last, result.lowest, result.highest, result.highest_at),
+    (@last, @lowest, @highest, @highest_at),
+  )
+  claim has_mean_in_range(result) or not @lowest <= @highest
+
   mean = @area.mean(@last.nearest_float(), end)
   Figures {
     last: @last,
@@ -78,8 +144,11 @@ fn Area.extend(edit self, value: F64, end: F64) {
   @end = end
 }
 
+// That an area never becomes NaN is only tested, so it's checked here.
+type Number = F64 where not it.is_nan()
+
 // The mean up to `end`, if the last value lasts until then.
-fn Area.mean(self, last: F64, end: F64) -> F64 {
+fn Area.mean(self, last: F64, end: F64) -> Number {
   if end == @start { return last }
   var whole = copy self
   whole.extend(last, end)
