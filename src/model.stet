@@ -81,6 +81,7 @@ pub fn Model.add_counter(edit self, name: Str, initial: Int) fails ModelError {
   spec at = old @blueprint.counters.size
 
   claim if fails { identical(self, old self) }
+  claim identical(@measures, old @measures)
   claim if succeeds {
     @blueprint.adds_to(old @blueprint.value, counters: 1, rules: 0, fixtures: 0)
       and is_named(at, name, @blueprint.counter_names.value)
@@ -95,6 +96,7 @@ pub fn Model.add_counter(edit self, name: Str, initial: Int) fails ModelError {
 
 pub fn Model.add_event(edit self, event: Event) fails ModelError {
   claim if fails { identical(self, old self) }
+  claim identical(@measures, old @measures)
   claim if succeeds {
     @blueprint.adds_to(old @blueprint.value, counters: 0, rules: 1, fixtures: 0)
       and is_named(old @blueprint.rules.size, event.name, @blueprint.event_names.value)
@@ -116,6 +118,7 @@ pub fn Model.add_event(edit self, event: Event) fails ModelError {
 // added.
 pub fn Model.add_interruption(edit self, interruption: Interruption) fails ModelError {
   claim if fails { identical(self, old self) }
+  claim identical(@measures, old @measures)
   claim if succeeds {
     @blueprint.adds_to(old @blueprint.value, counters: 0, rules: 0, fixtures: 1)
       and is_fixture_for(
@@ -140,6 +143,12 @@ pub fn Model.add_interruption(edit self, interruption: Interruption) fails Model
 
 // A measure is a formula for summaries to follow. It's written as a rate is, but may be negative.
 pub fn Model.add_measure(edit self, name: Str, text: Str) fails ModelError {
+  claim if fails { identical(self, old self) } else { @measures.add_to(old @measures.value, name) }
+  claim if (old @measures).names.has(name) { fails }
+
+  // A run's history depends only on its blueprint and its random numbers.
+  claim identical(@blueprint, old @blueprint)
+
   if @measures.names.has(name) { fail :duplicate_measure(name) }
   program = parser.parse(text, @blueprint.counter_names.value) catch e {
     fail :invalid_measure_formula(name, e)

@@ -89,7 +89,9 @@ pub type Simulation<Source: RandomSource> {
   claim @engine.now.time <= @now and @engine.state().has_nothing_sooner(@now)
   claim @now >= 0.0
   claim every method {
-    @now >= old @now and @engine.journal.extends(old @engine.journal)
+    @now >= old @now
+      and @engine.journal.extends(old @engine.journal)
+      and identical(@measures, old @measures)
   }
 
 // Takes one random number for each event, in the order they were added. After that, each firing
@@ -97,6 +99,7 @@ pub type Simulation<Source: RandomSource> {
 pub fn Simulation.new(take model: Model, take source: Source) -> Simulation<Source> fails RunError {
   claim if succeeds {
     identical(result.engine.model, model.blueprint)
+      and identical(result.measures, model.measures)
       and result.engine.journal.turns.size == 0
       and result.now == 0.0
   }
