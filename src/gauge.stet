@@ -72,15 +72,17 @@ pub spec fn Gauge.adds(self, earlier: Gauge<Value>, value: Value, time: F64) -> 
 }
 
 // A gauge needn't be told of a reading that's the same as its last.
+pub spec fn Gauge.keeps_up(self, earlier: Gauge<Value>, value: Value, time: F64) -> Bool {
+  @adds(earlier, value, time) or (identical(self, earlier) and value == earlier.last)
+}
+
 pub proof fn sees_one_more<Value: Level>(
   before: Gauge<Value>,
   after: Gauge<Value>,
   readings: [Reading<Value>],
   next: Reading<Value>,
 ) {
-  require before.has_seen(readings)
-  require after.adds(before, next.value, next.time)
-    or (identical(after, before) and next.value == before.last)
+  require before.has_seen(readings), after.keeps_up(before, next.value, next.time)
 
   claim after.has_seen(readings + [next])
 }

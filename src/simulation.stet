@@ -445,8 +445,19 @@ fn Simulation.check_ends(self, ends: [F64]) fails RunError {
 // `steps` counts the happenings of the whole call. They're taken one at a time, since the engine's
 // quicker loops don't show the counts in between, and would be slower for everyone if they did.
 fn Simulation.sum_up(edit self, end: F64, limit: Limit, edit steps: Int) -> Summary fails RunError {
-  var period = Period.new(@engine.model.value, @measures.value, @engine.counts, @now)
+  claim if succeeds {
+    result.is_right(@engine.model.value, @measures.value) and result.passage.is_in(@engine.journal)
+  }
+
+  proof is_always_sound(@engine.journal, @engine.journal.turns.size)
+  var period =
+    Period.new(@engine.model.value, @measures.value, @engine.counts, @now, @engine.journal)
   while @is_due_by(end) {
+    invariant period.is_up_to_date(@engine.model.value, @measures.value)
+    invariant period.passage.is_in(@engine.journal)
+      and period.passage.last() == @engine.journal.turns.size
+    invariant period.passage.closing().counts == @engine.counts
+
     if steps == limit { fail :reached_limit(limit) }
     action = @advance()
     steps += 1
