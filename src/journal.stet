@@ -64,7 +64,7 @@ pub spec fn Journal.adds(self, earlier: Journal, action: Action, due: Instant) -
     and identical(@last().now, due)
 }
 
-proof fn turn_is_a_step(journal: Journal, n: Int) {
+pub proof fn turn_is_a_step(journal: Journal, n: Int) {
   require 0 <= n < journal.turns.size
 
   claim is_step(journal.model, journal.state(n), journal.turns[n])

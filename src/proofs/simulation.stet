@@ -1,4 +1,4 @@
-// Why a history is in order, and a snapshot stays true as its run goes on.
+// Why a history is in order, and a snapshot or a summary stays true as its run goes on.
 
 part of simulation
 
@@ -48,4 +48,18 @@ proof fn stay_true(snapshots: [Snapshot], before: Journal, after: Journal) {
   require are_from(snapshots, before), after.extends(before)
 
   claim are_from(snapshots, after)
+}
+
+proof fn periods_stay(
+  summaries: [Summary],
+  ends: [F64],
+  first: Int,
+  start: F64,
+  before: Journal,
+  after: Journal,
+  measures: Measures,
+) {
+  require are_periods(summaries, ends, first, start, before, measures), after.extends(before)
+
+  claim are_periods(summaries, ends, first, start, after, measures)
 }
