@@ -176,3 +176,19 @@ test "summaries are compared by name" {
   expect herd != first_summary([("well", 1), ("sick", 99)])
   expect herd != first_summary([("sick", 1), ("well", 99), ("sold", 0)])
 }
+
+// Each of the first eight bits changes one thing that can be read from the summary.
+fn summary_with(bits: Int) -> Summary {
+  bit = List.filled_by(8, k => (bits >> k) & 1)
+  delayed = [Delayed { name: "d{bit[0]}", after: 1.0 }].list()
+  var model = model_of([("n", bit[1])], [Event { name: "e{bit[2]}", rate: "0", delayed }])
+  model.add_measure("m", "{bit[3]}")
+  model.add_interruption(Interruption { name: "v{bit[4]}", at: F64(9 * bit[5]) })
+  var run = Simulation.new(model, random.new(1))
+  run.summaries([F64(bit[6]), F64(2 + bit[7])])[1]
+}
+
+test "summaries that differ in any one way aren't equal" {
+  expect summary_with(0) == summary_with(256)
+  expect summary_with(0) != summary_with(1 << each(0..8))
+}
