@@ -134,8 +134,4 @@ proof fn extremes_stay<Value: Level>(
   require every i, it in late { identical(it.value, whole[early.size - 1 + i].value) }
 
   claim have_same_extremes(whole, early, late)
-
-  prove every i in early.size..whole.size {
-    identical(whole[i].value, late[i - early.size + 1].value)
-  }
 }

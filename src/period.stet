@@ -76,11 +76,7 @@ pub fn Period.new(
   var stack = List.filled(measures.stack_size, 0.0), gauges = List<Gauge<F64>>()
   for at in 0..measures.formulas.size {
     invariant gauges.size == at
-    invariant every i, it in gauges { it.has_seen(opening.values_of(measures.formulas[i])) }
 
-    prove identical(opening.values_of(measures.formulas[at]), [
-      Reading<F64> { value: measures.formulas[at].value(counts), time: start },
-    ])
     gauges.push(Gauge<F64>.new(finite_value(measures, at, counts, start, edit stack), start))
   }
 
@@ -122,6 +118,8 @@ pub fn Period.note(
   @tally(model, action, proof_only(scene))
   list_counters(model, action, edit @changed)
   @changed.retain(counter => counts[counter] != @counters[counter].last)
+
+  // A counter that isn't listed still has the count that its gauge last saw.
   prove every at, it in @counters { it.last == counts[at] or @changed.has(Size(at)) }
   @update_counters(counts, time)
   list_readers(measures, @changed, edit @stale)
@@ -137,11 +135,7 @@ fn Period.update_counters(edit self, counts: [Count], time: F64) {
 
   claim have_read(old @counters, @counters, @changed, counts, time)
 
-  for i, at in @changed {
-    invariant have_read(old @counters, @counters, @changed[..i], counts, time)
-
-    @counters[at].set(counts[at], time)
-  }
+  for at in @changed { @counters[at].set(counts[at], time) }
 }
 
 // The gauges that are listed have each taken a new reading, and the rest are as they were.
@@ -170,9 +164,7 @@ fn Period.update_measures(edit self, measures: Measures, counts: [Count], time: 
   claim if succeeds { have_read(old @measures, @measures, @stale, values, time) }
   claim if fails error { is_bad_measure(error, measures, counts, time) }
 
-  for i, at in @stale {
-    invariant have_read(old @measures, @measures, @stale[..i], values, time)
-
+  for at in @stale {
     @measures[at].set(finite_value(measures, at, counts, time, edit @stack), time)
   }
 }

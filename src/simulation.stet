@@ -454,9 +454,10 @@ pub fn Simulation.summaries(edit self, ends: [F64], limit: Limit = Int.max_value
   summaries.reserve_exact(ends.size)
   for at, end in ends {
     invariant summaries.size == at and steps <= limit
+
+    // The periods so far follow one another, and reach the run's present turn and time.
     invariant are_periods(summaries, ends, first, old @now, @engine.journal, @measures.value)
     invariant turn_after(summaries, first) == @engine.journal.turns.size
-    invariant @engine.journal.turns.size == first + steps
     invariant time_after(summaries, old @now) == @now
     invariant at == 0 or @now <= ends[at - 1]
 

@@ -30,6 +30,7 @@ proof fn counters_keep_up(
 
   claim have_seen_counts(after, passage.after(action, next))
 
+  // The new scene is one more reading for each counter's gauge.
   prove every at, it in after { it.has_seen(passage.after(action, next).counts_of(at)) } by {
     reading = Reading<Count> { value: next.counts[at], time: next.time }
     prove identical(passage.after(action, next).counts_of(at), passage.counts_of(at) + [reading])
@@ -52,6 +53,7 @@ proof fn measures_keep_up(
 
   claim have_seen_measures(after, measures, passage.after(action, next))
 
+  // The new scene is one more reading for each measure's gauge.
   prove every at, formula in measures.formulas {
     after[at].has_seen(passage.after(action, next).values_of(formula))
   } by {
