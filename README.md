@@ -3,7 +3,8 @@
 A Stet package for simulating counts that are changed by competing random events, as in a queue, a
 herd or a machine shop. You declare the counters, and what each event consumes and produces and at
 what rate. It keeps a clock for every event, advances to the earliest by the next-reaction method, and
-updates only the rates that are affected. It gives you the history, or snapshots at times you choose.
+updates only the rates that are affected. It gives you the history, snapshots at times you choose, or a
+summary of each period.
 
 Add it with `stet add DIR sim/nextevent`, where DIR is this folder. It uses no ports.
 
@@ -42,6 +43,17 @@ fn main() {
 
   rest = run.history()
   Console.print("{rest.happenings.size} more things happened, and then: {rest.ending}")
+
+  // The same run again, summed up week by week.
+  herd.add_measure("outbreak", "sick > 20")
+  var again = Simulation.new(herd, random.new(1))
+  for week in again.summaries([7.0, 14.0, 21.0]) {
+    cases = week.fired("infect") else panic("infect is an event")
+    sick = week.counter("sick") else panic("sick is a counter")
+    outbreak = week.measure("outbreak") else panic("outbreak is a measure")
+    days = (7.0 * outbreak.mean).to_fixed(1)
+    Console.print("to day {week.end}: {cases} new cases, at most {sick.highest} sick, {days} bad days")
+  }
 }
 ```
 ```text
@@ -49,6 +61,9 @@ day 5: [72, 5, 0]
 day 10: [36, 31, 3]
 day 20: [2, 20, 29]
 72 more things happened, and then: nothing_left
+to day 7: 15 new cases, at most 11 sick, 0.0 bad days
+to day 14: 44 new cases, at most 33 sick, 5.3 bad days
+to day 21: 19 new cases, at most 31 sick, 5.5 bad days
 ```
 
 demo/main.stet is a longer example, which charts a machine shop over two days.
@@ -63,6 +78,7 @@ Add a counter before anything that names it. A declaration that makes no sense f
 | `add_counter(name, initial)` | A whole number that's never negative. Its name has letters, digits and `_`. |
 | `add_event(Event { … })` | Something that happens `rate` times per unit of time on average, while there's enough of all that it `consumes`. Each firing takes those, adds what it `produces`, and books each of its `delayed` effects to land a fixed time later. |
 | `add_interruption(Interruption { … })` | Changes at a fixed time, each of which is `:add`, `:remove_up_to` or `:set`. To switch a rate on and off, multiply it by a counter such as `is_open`, and set that. |
+| `add_measure(name, text)` | A formula for summaries to follow. It's written as a rate is, but may be negative, and no formula can read it. The mean of `min(broken, mechanics)` is how many mechanics were busy, and that of `waiting > 5` is the share of time with a long queue. |
 
 A rate is a formula of counters and numbers, with `+ - * / ^` and parentheses, and the functions
 `min(a, b)`, `max(a, b)`, `abs`, `floor`, `sqrt`, `exp`, `ln` and `if(condition, a, b)`. The comparisons
@@ -78,11 +94,27 @@ multiplied in for the inputs. It's only worked out while the event has its input
 | `step(until)` | Makes one thing happen, and returns `:happened(…)`, or else `:reached_time` or `:nothing_left`. |
 | `history(until, limit)` | Returns all that happens up to a time, and why it ended there. |
 | `snapshots(times, limit)` | Returns the counts at each time, including what happens at that very time. |
+| `summaries(ends, limit)` | Returns a `Summary` of the period up to each end, including what happens at that very end. |
 | `count(name)`, `now`, `is_finished()` | Read the present state. |
 | `rate_updates()` | Says how many rates have been worked out so far. |
 
 Each call carries on from the last. `until` and `limit` are optional, but give one of them if the
 system may never end, and give a `limit` on the number of happenings if it may explode.
+
+**Summaries.** The first period starts at `now`, so a warm-up can go before it, and each later one starts
+where the last ended. Ends may repeat, but can't go down. An end of infinity runs until nothing is left,
+and that period ends at its last happening, or at its start if it had none.
+
+| Of a `Summary` | What it gives |
+|-|-|
+| `start`, `end`, `is_finished` | The period, and whether nothing is left to happen after it. |
+| `counter(name)`, `measure(name)` | `Figures`: the `last` value, the `mean` weighted by time, the `lowest`, the `highest`, and `highest_at`, when it first had that. A counter's values are exact whole numbers. |
+| `fired(name)`, `landed(name)`, `interrupted(name)` | How often an event fired, a delayed effect landed or an interruption happened. Those of one kind that share a name are added up. |
+
+A name that wasn't declared gives none. Lowest and highest cover the opening value and the value after
+each whole happening, even one that lasts no time. A period of no length has its last value as its mean.
+If a measure isn't finite, at the opening or after a happening, the call fails there with
+`:invalid_measure(name, time)`. The other calls ignore measures, so they can carry the run on.
 
 **Random numbers** come from the source that you supply: a `random.Rng`, a list in `Numbers.new([…])`,
 or your own `RandomSource`. Each must be at least 0 and below 1. A run takes one for each event at the
@@ -97,7 +129,8 @@ two things that show the same time may not have tied, and a landing's time can d
 
 **A run fails** with a `RunError` if a rate is negative or isn't finite, the random numbers are bad or
 run out, a count or the time overflows, two events are too fast to tell apart, or it's asked for a time
-that has passed. `history` and `snapshots` wrap that in a `Stopped`, with what they had gathered.
+that has passed or for ends that go down. `history`, `snapshots` and `summaries` wrap that in a `Stopped`,
+with the happenings, snapshots or completed periods that they had gathered.
 
 **For "at once",** use a rate such as `1e12`. A run keeps its times to about 32 digits, so it may fail
 with `:too_fast` if two events race, and each one's rate times the time is over 1e26.
@@ -107,18 +140,23 @@ it changed. Runs share their model, so declare it once for a whole study. `histo
 quicker than a loop of `step`, and most of all for a model with up to 8 events, 8 delayed effects and 15
 counters. Your own `RandomSource` can speed a run up by providing `preview_numbers`.
 
+`summaries` goes at about the speed of `step`. Each period takes time and memory for every counter,
+measure and name, but a happening takes no memory, and only takes time for the counters that it names and
+the measures that read what it changed.
+
 | Load | Time | Memory |
 |-|-|-|
 | 10,000 herds with 30,000 events, for 100 daily snapshots (bench/studies.stet) | 0.25 s | 40 MB |
 | 100,000 runs of a machine shop for 720 hours, with all results kept (the same file) | 4.2 s | 850 MB |
 | A step in a ring of queues, with 10, 1,000 and 100,000 events (test/scale.stet) | 0.12, 0.17, 0.75 µs | |
+| Summing up a happening in a queue, beside 0 and 100,000 idle counters and measures (test/long_summary.stet) | 0.14, 0.16 µs | |
 
 Most of that memory holds the results.
 
 ## What's proved
 
-src/method.stet states the next-reaction method plainly. Everything that `step`, `history` and
-`snapshots` make happen is proved to be a step of that method, in the loops for small and large models
+src/method.stet states the next-reaction method plainly. Everything that `step`, `history`, `snapshots` and
+`summaries` make happen is proved to be a step of that method, in the loops for small and large models
 too, and src/journal.stet proves the rules from it. These hold for any model, any random numbers and
 any mix of calls, as long as the calls return.
 
@@ -144,14 +182,24 @@ any mix of calls, as long as the calls return.
 - **Snapshots** come back for just the times you gave. Each has the run's counts after all that's due by
   its time, and before anything later. The run reaches each finite time, and goes no further than the
   latest.
-- **Snapshots and pauses can't alter the history,** since two runs of a model that take the same random
-  numbers go through the same states, down to the last bit. That a run takes its source's numbers in
-  order, and skips none, is only tested, though a `step` that pauses is proved to take none.
+- **Summaries** come back for just the ends you gave. Each period starts where the last ended, and takes
+  in all that's due by its end and nothing later, so each happening of a call that succeeds is in exactly
+  one. Its totals by name, its `is_finished`, and each counter's and measure's `last`, `lowest`, `highest`
+  and `highest_at` are exactly those of that part of the run, as are those of any period that a failure
+  carries. Cutting a period in two changes neither the totals nor the overall lowest and highest. A bad
+  list of ends is refused, and changes nothing.
+- **A mean** is never below its lowest or above its highest, each taken as the nearest float, because
+  it's clamped to them to undo rounding. That it's the right mean is only tested.
+- **Snapshots, summaries, measures and pauses can't alter the history,** since two runs of a model that
+  take the same random numbers go through the same states, down to the last bit, whatever measures each
+  has. That a run takes its source's numbers in order, and skips none, is only tested, though a `step`
+  that pauses is proved to take none.
 - **Failures** of a run have a true reason: a time that has passed or is NaN, the named event's invalid
-  rate, the named count or a time that the next thing would overflow, two events that are too fast, the
-  limit of `snapshots`, or no good random number when one is needed. That the source really had none is
-  only tested, so the proofs alone would allow a run that always said so. A `step` that fails changes
-  nothing but its source.
+  rate, the named count or a time that the next thing would overflow, two events that are too fast, a bad
+  list of ends, the named measure not being finite at the time given, the limit of `snapshots` or
+  `summaries`, or no good random number when one is needed. That the source really had none is only
+  tested, so the proofs alone would allow a run that always said so. A `step` that fails changes nothing
+  but its source.
 
 The proofs share a few short functions with the code, so these are only tested: the float arithmetic
 that turns a random number, a rate or a delay into a time (`work_for`, `finish`, `Instant.after` and
@@ -161,16 +209,18 @@ from a formula's instructions, and not from its text.
 ## What's checked as it runs
 
 A bug in one of these would panic: that no count is negative, that each time the run moves to or books
-is exactly rounded, and internal indexes and arithmetic. It isn't proved that no call panics, or that
-each one ends.
+is exactly rounded, that no mean is NaN, and internal indexes, lookups and arithmetic. It isn't proved
+that no call panics, or that each one ends.
 
 ## What's only tested
 
 Generated systems are compared with two plain simulators, one of which has to agree down to the last
 bit, and long runs with results from probability theory. Besides what's named above, they cover:
 
-- That an event is given the right instructions for its formula's text.
+- That an event or a measure is given the right instructions for its formula's text.
 - That each event fires as often as its rate says.
 - That a step works out no more rates than it affects, and that `rate_updates()` counts them.
 - The other names and values inside a `RunError`, and which declarations are refused.
-- That two snapshots are equal just when all that they show is.
+- That two snapshots, or two summaries, are equal just when all that they show is.
+- That `landed` and `interrupted` give a total for just the names that were declared.
+- That summing up a happening takes no memory, and no time for what it leaves alone.

@@ -33,6 +33,7 @@ fn try_source<Source: nextevent.RandomSource>(take source: Source) {
   var run = Simulation.new(Model.new(), source)
   _ = run.step()
   _ = run.snapshots([1.0])
+  _ = run.summaries([2.0])
   _ = run.history()
 }
 END
