@@ -228,7 +228,9 @@ inline fn Engine.sprint_firing<n, Source: RandomSource>(
   book_small(edit @agenda, @model.value, state.small, event, now)
 
   spec turn = Turn { action: move.action, number, after: @state_in(state) }
-  proof unfold is_step(@model.value, before.last(), turn)
+
+  // An importing program proves this function again, and may reach its limit without this lemma.
+  proof firing_is_a_step(@model.value, before.last(), turn, event)
   @journal = proof_only(before.after(turn))
   log.note(@model.value, move, before, @journal)
   true

@@ -64,3 +64,28 @@ proof fn one_bit(bits: u32, position: Size) {
     has_bit32(bits & ~bit, k) == (has_bit32(bits, k) and k != position)
   }
 }
+
+// This is `is_step` for a firing, in parts that are each quick to prove.
+proof fn firing_is_a_step(model: Blueprint, before: State, turn: Turn, event: Size) {
+  spec after = turn.after
+
+  require turn.action is :fire(it) and it == event
+  require event < model.rules.size
+    and event < before.clocks.size
+    and after.clocks.size == before.clocks.size
+  require model.has_valid_rates(before.counts), after.now.is_reachable()
+  require before.is_next(turn.action, after.now), not before.is_unsure_of(turn.action)
+  require turns(model.rules[event].exchange.terms, before.counts, after.counts)
+  require books(before.ledger, model.effects, model.rules[event].effects, after.now, after.ledger)
+  require after.clocks[event].was_started(
+    work_for(turn.number),
+    model.rate(event, after.counts),
+    after.now,
+  )
+  require every other, clock in after.clocks {
+    other == event
+      or clock.follows(before.clocks[other], model.rate(other, after.counts), after.now)
+  }
+
+  claim is_step(model, before, turn)
+}
