@@ -223,4 +223,5 @@ bit, and long runs with results from probability theory. Besides what's named ab
 - The other names and values inside a `RunError`, and which declarations are refused.
 - That two snapshots, or two summaries, are equal just when all that they show is.
 - That `landed` and `interrupted` give a total for just the names that were declared.
+- That a measure that isn't finite stops `summaries` at once.
 - That summing up a happening takes no memory, and no time for what it leaves alone.
