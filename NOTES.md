@@ -1,7 +1,11 @@
 # Notes
 
 ## Open questions about the spec
-None.
+- What should a landing do if there's less than it consumes? Nothing is set aside at the firing, so an
+  event, an interruption or another landing can get there first, and the ticket doesn't say. Taking it
+  all would break rule 1, and waiting, dropping the landing or stopping the run would break rule 3. So for
+  now it lands on time, takes what's there of each counter, and still produces in full. The price is that
+  a total can grow unannounced: an animal that's sold while it's incubating still turns up as sick.
 
 ## Rules that must always hold
 1. No count is ever negative or fractional, and an event never fires without its inputs.
@@ -17,6 +21,9 @@ None.
 9. A mean is never below its period's lowest or above its highest, each taken as the nearest float.
 10. A summary's memory doesn't grow with the number of happenings, nor a happening's cost with the
     counters and measures that it leaves alone.
+11. What a landing consumes and produces is one happening. No rate, measure, snapshot or summary sees it
+    half done.
+12. Letting delayed effects consume changes neither the answers nor the speed of a model in which none does.
 
 ## Other rules that a user would notice
 - A run fails with `:too_fast` when two events are too fast to tell apart, even if their order wouldn't
@@ -24,7 +31,11 @@ None.
 - A delay is added to its firing's finer time, so a landing can be one float either side of
   `fired_at + after`. A snapshot or a period that ends at that sum may miss it, and it may come before
   an interruption that shows the same time.
-- A delayed effect only produces.
+- A delayed effect consumes at its landing, from any counter. Its event can fire without those amounts,
+  and until the landing they're still counted, and free for anything else to take.
+- A landing takes before it adds, so what it produces can't make up for what it lacks. One that consumes
+  5 and produces 1 of a counter that has 2 leaves 1.
+- A delayed effect's amounts are refused just as an event's own are, and its whole event with them.
 - An interruption is a change to the counts at a time that's declared beforehand. It changes a rate only
   through a counter, and never cancels a delayed effect.
 - An interruption that removes more than there is removes what's there.
