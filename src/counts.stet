@@ -20,6 +20,21 @@ pub spec fn Term.is_covered_by(self, counts: [Count]) -> Bool {
   @consumed == 0 or (@counter < counts.size and counts[@counter] >= @consumed)
 }
 
+pub inline fn Exchange.has_inputs(self, counts: [Count]) -> Bool {
+  claim result == @is_covered_by(counts)
+
+  @terms.all(it => it.consumed == 0 or it.consumed <= counts[it.counter])
+}
+
+// The same exchange, except that it consumes no more of each counter than there is.
+pub fn Exchange.limited_to(self, counts: [Count]) -> Exchange {
+  claim result.is_covered_by(counts)
+
+  Exchange {
+    terms: @terms.map(it => Term { ..it, consumed: min(it.consumed, counts[it.counter]) }),
+  }
+}
+
 pub spec fn Exchange.consumes_nothing(self) -> Bool {
   every term in @terms { term.consumed == 0 }
 }

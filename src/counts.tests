@@ -20,3 +20,15 @@ test "a count can reach the largest Int, but not pass it" {
   counts = [2, 0, Int.max_value() - 2]
   expect example().apply(edit counts) == 2 and counts == [2, 0, Int.max_value() - 2]
 }
+
+test "an exchange lacks an input even if it would give it back" {
+  expect example().has_inputs([2, 0, 1])
+  expect not example().has_inputs([1, 9, 9]) and not example().has_inputs([9, 9, 0])
+}
+
+test "an exchange that's limited to the counts takes what's there, and produces in full" {
+  expect example().limited_to([2, 0, 1]) == example()
+
+  var counts: List<Count> = [1, 7, 0]
+  expect example().limited_to(counts).apply(edit counts) is none and counts == [0, 7, 4]
+}
