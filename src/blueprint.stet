@@ -54,11 +54,10 @@ pub type Blueprint {
       not rate.reads(counter) or is_watched(@counters, counter, event)
     }
   }
-  // Its formula checks its inputs, and a delayed effect needs none.
+  // Its formula checks its inputs.
   claim every event, rule in @rules {
     every term in rule.exchange.terms { @formulas[event].waits_for(term) }
   }
-  claim every effect in @effects { effect.exchange.consumes_nothing() }
   claim every rule in @rules { rule.effects.start <= rule.effects.end <= @effects.size }
   claim every rule in @rules { rule.exchange.is_within(@counters.size) }
   claim every effect in @effects { effect.exchange.is_within(@counters.size) }
@@ -157,7 +156,6 @@ pub fn Blueprint.add_rule(
   proved require not @event_names.has(name) and exchange.is_within(@counters.size)
   proved require every effect in effects { effect.exchange.is_within(@counters.size) }
   proved require every term in exchange.terms { rate.waits_for(term) }
-  proved require every effect in effects { effect.exchange.consumes_nothing() }
 
   @miniature = none
   watch(edit @counters, rate.counters(), @rules.size)

@@ -51,6 +51,18 @@ pub spec fn turns(terms: [Term], before: [Count], after: [Count]) -> Bool {
     }
 }
 
+// It's like `turns`, except that a counter with too little gives all that it has.
+pub spec fn turns_up_to(terms: [Term], before: [Count], after: [Count]) -> Bool {
+  after.size == before.size
+    and (every term in terms {
+      term.counter < after.size
+        and after[term.counter] == max(before[term.counter] - term.consumed, 0) + term.produced
+    })
+    and every counter in 0..after.size {
+      after[counter] == before[counter] or any term in terms { term.counter == counter }
+    }
+}
+
 // It would take this counter past the largest Int.
 pub spec fn Exchange.overflows(self, counts: [Count], counter: Int) -> Bool {
   0 <= counter < counts.size and any term in @terms {

@@ -427,7 +427,7 @@ fn Engine.perform(edit self, job: Job, due: Instant) fails RunError {
   proof agenda.knows_its_first(@agenda, due, job)
   match job {
     :land(landing) => @land(landing, due)
-    :interrupt(fixture) => @interrupt(fixture, due)
+    :interrupt(_) => @adjust(job, due)
   }
 
   @agenda.remove_first()
@@ -479,6 +479,7 @@ inline fn Engine.land(edit self, landing: Landing, due: Instant) fails RunError 
 
   proof is_always_sound(@journal, @journal.turns.size)
   exchange = @model.effects[landing.effect].exchange
+  if not exchange.has_inputs(@counts) { return @adjust(:land(landing), due) }
   apply(exchange, edit @counts, @model.value)
   affected = @dependencies.of_landing(@model.value, landing.effect)
   proof others_stay(
@@ -493,18 +494,24 @@ inline fn Engine.land(edit self, landing: Landing, due: Instant) fails RunError 
   @clocks.update(@model.value, @counts, @dependencies.events[affected.start..affected.end], due)
 }
 
-fn Engine.interrupt(edit self, fixture: Size, due: Instant) fails RunError {
-  spec move = Move { due, action: :perform(:interrupt(fixture)) }
+// Does an interruption, or a landing that's short of an input. What those change depends on the
+// counts, so the events that they affect have to be found each time.
+fn Engine.adjust(edit self, job: Job, due: Instant) fails RunError {
+  spec move = Move { due, action: :perform(job) }
 
   proved require @is_ready_for(move.action, due)
 
-  claim if succeeds { @has_done(old self, :interrupt(fixture), due) }
+  claim if succeeds { @has_done(old self, job, due) }
   claim if fails error {
     identical(self, old self) and prevents(error, @model.value, @state(), move)
   }
 
   proof is_always_sound(@journal, @journal.turns.size)
-  exchange = @model.fixtures[fixture].exchange(@counts)
+  exchange = match job {
+    :land(landing) => @model.effects[landing.effect].exchange.limited_to(@counts)
+    :interrupt(fixture) => @model.fixtures[fixture].exchange(@counts)
+  }
+
   apply(exchange, edit @counts, @model.value)
   affected = @dependencies.search(@model.value, exchange.terms)
   proof others_stay(

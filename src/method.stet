@@ -6,7 +6,7 @@
 import ./blueprint { Blueprint }
 import ./clock { Clock }
 import ./clocks { Firing, have_moved_on, is_toss_up }
-import ./counts { Count, adjusts, turns }
+import ./counts { Count, adjusts, turns, turns_up_to }
 import ./instant { Instant }
 import ./ledger { Job, Ledger, books, is_clear, is_first, is_opening, strikes_off }
 import ./race { is_leader }
@@ -90,7 +90,7 @@ pub spec fn changes_counts(
     :fire(event) =>
       model.rules.get(event) is some(rule) and turns(rule.exchange.terms, before, after)
     :perform(:land(landing)) => model.effects.get(landing.effect) is some(effect)
-      and turns(effect.exchange.terms, before, after)
+      and turns_up_to(effect.exchange.terms, before, after)
     :perform(:interrupt(at)) =>
       model.fixtures.get(at) is some(fixture) and adjusts(fixture.adjustments, before, after)
   }

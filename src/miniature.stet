@@ -54,6 +54,9 @@ pub data Miniature {
   effects: [u32; max_events] = [0; max_events],
   delays: [F64; max_events] = [0.0; max_events],
 
+  // Whether each delayed effect consumes anything.
+  consumes: [Bool; max_events] = [false; max_events],
+
   // For each counter, a bit for each event that watches it.
   watchers: [u32; slots] = [0; slots],
 }
@@ -146,6 +149,7 @@ pub fn of(model: Blueprint) -> Miniature? {
 
     small.landings[at] = try small.shift(effect.exchange)
     small.delays[at] = effect.delay
+    small.consumes[at] = effect.exchange.terms.any(it => it.consumed > 0)
   }
 
   small
@@ -246,6 +250,18 @@ pub fn Shift.undo(self, edit counts: [Count; slots]) {
   claim @leads(counts, old counts)
 
   for k in 0..@changes.size { counts[@counters[k]] -= @changes[k] }
+}
+
+// Returns false, and changes nothing, if an input is short or a count would overflow.
+pub inline fn Miniature.land(
+  self,
+  model: Blueprint,
+  effect: Size,
+  edit counts: [Count; slots],
+) -> Bool {
+  // A shift only has net changes, which don't say how much is needed.
+  if @consumes[effect] and not model.effects[effect].exchange.has_inputs(counts) { return false }
+  @landings[effect].apply(edit counts)
 }
 
 // The reach has each event that watches a count which has changed.

@@ -21,8 +21,9 @@ pub data Event {
   delayed: List<Delayed> = [],
 }
 
-// What an event produces a fixed time after each firing. It can't consume, so nothing can stop it.
-pub data Delayed { name: Text, after: F64, produces: Amounts = [] }
+// What an event consumes and produces a fixed time after each firing. A shortage can't stop it: it
+// takes what's there, and still produces in full.
+pub data Delayed { name: Text, after: F64, consumes: Amounts = [], produces: Amounts = [] }
 
 // Changes that are made together, at a fixed time. Each counter can have only one of them.
 pub data Interruption { name: Text, at: F64, changes: List<Change> = [] }
@@ -171,7 +172,7 @@ spec fn is_rule_for(rule: Rule, event: Event, model: Blueprint) -> Bool {
 spec fn is_effect_for(effect: Effect, delayed: Delayed, names: Set<Text>) -> Bool {
   effect.name == delayed.name
     and effect.delay == delayed.after
-    and adds_up(effect.exchange.terms, [], delayed.produces, names)
+    and adds_up(effect.exchange.terms, delayed.consumes, delayed.produces, names)
 }
 
 // For each counter, the terms come to the same as the amounts that name it.
@@ -233,14 +234,14 @@ fn Model.adjustment(self, change: Change) -> Adjustment fails ModelError {
 }
 
 fn Model.effect(self, delayed: Delayed) -> Effect fails ModelError {
-  claim if succeeds { result.exchange.consumes_nothing() }
+  claim if succeeds and delayed.consumes.is_empty() { result.exchange.consumes_nothing() }
   claim if succeeds { result.exchange.is_within(@blueprint.counters.size) }
   claim if succeeds {
     is_effect_for(result, delayed, @blueprint.counter_names.value)
   }
 
   delay = finite_time(delayed.after) else fail :invalid_delay(delayed.name)
-  Effect { name: delayed.name, delay, exchange: @exchange([], delayed.produces) }
+  Effect { name: delayed.name, delay, exchange: @exchange(delayed.consumes, delayed.produces) }
 }
 
 fn finite_time(time: F64) -> Time? {

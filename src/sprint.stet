@@ -1,5 +1,5 @@
 // Runs a small model in local arrays, which takes about half the instructions. It does just what
-// `advance` would, and stops short of anything unusual, such as a tie or an overflow.
+// `advance` would, and stops short of anything unusual, such as a tie, a shortage or an overflow.
 
 part of engine
 
@@ -290,7 +290,7 @@ inline fn Engine.sprint_queued<n>(edit self, edit state: Sprint<n>, edit log: Re
   Booking { due, landing } = @agenda.first_queued()
   move = Move { due, action: :perform(:land(landing)) }
   prove before.last().is_next(move.action, due)
-  if not state.small.landings[landing.effect].apply(edit state.counts) { return false }
+  if not state.small.land(@model.value, landing.effect, edit state.counts) { return false }
   proof shift_is_exchange(
     @model.value,
     state.small,
@@ -335,7 +335,7 @@ inline fn Engine.sprint_job<n>(
   prove before.last().is_next(move.action, move.due)
   reach = match first.job {
     :land(landing) => {
-      if not state.small.landings[landing.effect].apply(edit state.counts) { return false }
+      if not state.small.land(@model.value, landing.effect, edit state.counts) { return false }
       proof shift_is_exchange(
         @model.value,
         state.small,

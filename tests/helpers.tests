@@ -1,10 +1,14 @@
-import nextevent { Cause, Event, Interruption, Model, Numbers, Step }
+import nextevent { Cause, Count, Event, Figures, Interruption, Model, Numbers, Step }
 
 // Random numbers that give these amounts of work, and so these waits at a rate of 1.
 pub fn waits(lengths: [F64]) -> Numbers { Numbers.new(lengths.map(it => 1.0 - (-it).exp())) }
 
 pub fn has_happened(step: Step, time: F64, cause: Cause) -> Bool {
   step is :happened(happening) and happening.cause == cause and happening.time.is_near(time, 1e-9)
+}
+
+pub fn figures(last: Count, mean: F64, lowest: Count, highest: Count, at: F64) -> Figures<Count> {
+  Figures { last, mean, lowest, highest, highest_at: at }
 }
 
 pub fn model_of(counters: [(Str, Int)], events: [Event]) -> Model {

@@ -3,13 +3,9 @@ import nextevent {
 }
 import random
 import sim
-import ./helpers { decay, model_of, waits, yard }
+import ./helpers { decay, figures, model_of, waits, yard }
 
 const forever = F64.infinity()
-
-fn figures(last: Count, mean: F64, lowest: Count, highest: Count, at: F64) -> Figures<Count> {
-  Figures { last, mean, lowest, highest, highest_at: at }
-}
 
 fn spans(summaries: [Summary]) -> List<(F64, F64)> { summaries.map(it => (it.start, it.end)) }
 
