@@ -30,6 +30,7 @@ fn any_model() -> Model {
       delayed: List.filled_by(Sim.below(3), j => Delayed {
         name: "d{i}.{j}",
         after: any_time(),
+        consumes: any_amounts(),
         produces: any_amounts(),
       }),
     })

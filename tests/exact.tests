@@ -14,7 +14,7 @@ type Law = number(F64) | count(Int) | call(Text, List<Law>)
 // A counter's position, and an amount.
 type Portions = List<(Int, Int)>
 
-data Later { after: F64, produces: Portions }
+data Later { after: F64, consumes: Portions = [], produces: Portions }
 
 data Reaction {
   law: Law,
@@ -88,6 +88,7 @@ fn System.model(self) -> Model {
       delayed: List.filled_by(reaction.delayed.size, j => Delayed {
         name: "d{i}.{j}",
         after: reaction.delayed[j].after,
+        consumes: amounts(reaction.delayed[j].consumes),
         produces: amounts(reaction.delayed[j].produces),
       }),
     })
@@ -223,10 +224,9 @@ fn PlainRun.perform(edit self, task: Task) -> Cause {
       :fired("e{i}")
     }
     :land(i, j, fired_at) => {
-      for (counter, amount) in @system.reactions[i].delayed[j].produces {
-        @counts[counter] += amount
-      }
-
+      effect = @system.reactions[i].delayed[j]
+      for (counter, amount) in effect.consumes { @counts[counter] -= min(amount, @counts[counter]) }
+      for (counter, amount) in effect.produces { @counts[counter] += amount }
       :landed("d{i}.{j}", fired_at)
     }
     :visit(i) => {
@@ -551,6 +551,28 @@ test "a region of herds runs just as it does in the plain simulator" {
   compare(region, rng, steps: 3000)
 }
 
+// The idle events decide which loop runs it, and a second delay puts the landings out of order.
+test "a herd that loses incubating animals runs just as it does in the plain simulator" (
+  seed: Int,
+) {
+  (healthy, incubating, sick) = (0, 1, 2)
+  onset = Later { after: 3.0, consumes: [(incubating, 1)], produces: [(sick, 1)] }
+  checkup = Later { after: 1.0, consumes: [(sick, 2)], produces: [(sick, sim.one_of([1, 2]))] }
+  reactions: List<Reaction> = [
+    Reaction {
+      law: scaled(0.5, :count(healthy)),
+      consumes: [(healthy, 1)],
+      produces: [(incubating, 1)],
+      delayed: if Sim.below(2) == 0 { [onset] } else { [onset, checkup] },
+    },
+    Reaction { law: scaled(0.3, :count(incubating)), consumes: [(incubating, 1)] },
+    Reaction { law: scaled(0.4, :count(sick)), consumes: [(sick, 1)], produces: [(healthy, 1)] },
+  ]
+
+  idle = List.filled(sim.one_of([0, 3, 9]), Reaction { law: :number(0.0) })
+  compare(System { initial: [10, 0, 0], reactions: reactions + idle }, random.new(seed), steps: 100)
+}
+
 // Some rates are too fast to move a late time, and some too slow for their wait to fit in a float.
 fn any_number() -> Law {
   :number(sim.one_of([0.0, 0.1, 0.5, 1.0, 1.0, 2.0, 3.7, 1e12, 1e30, 1e-320]))
@@ -585,6 +607,7 @@ fn any_time() -> F64 { sim.one_of([0.0, 0.1, 1.0, 1.0, 2.0, 3.0, 1e9]) }
 fn any_system() -> System {
   counters = sim.one_of([1, 2, 3, 6, 20])
   is_risky = Sim.below(4) == 0
+  landings_consume = Sim.below(2) == 0
   System {
     initial: List.filled_by(counters, _ => sim.one_of([0, 1, 2, 5, 30])),
     reactions: List.filled_by(sim.one_of([0, 1, 2, 3, 4, 5, 9, 17, 40]), _ => Reaction {
@@ -593,6 +616,7 @@ fn any_system() -> System {
       produces: any_portions(counters),
       delayed: List.filled_by(Sim.below(3), _ => Later {
         after: any_time(),
+        consumes: if landings_consume { any_portions(counters) } else { [] },
         produces: any_portions(counters),
       }),
     }),

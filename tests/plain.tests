@@ -20,7 +20,7 @@ type Law =
 
 data Portion { counter: Counter, amount: Small }
 type Portions = List<Portion> where it.size <= 3
-data Later { after: Small, produces: Portions }
+data Later { after: Small, consumes: Portions, produces: Portions }
 
 data Reaction { law: Law, consumes: Portions, produces: Portions, delayed: List<Later> }
   where delayed.size <= 2
@@ -64,6 +64,7 @@ fn System.model(self) -> Model {
       delayed.push(Delayed {
         name: "{i}.{j}",
         after: F64(later.after),
+        consumes: amounts(later.consumes),
         produces: amounts(later.produces),
       })
     }
@@ -152,7 +153,10 @@ fn PlainRun.perform(edit self, task: Task) -> Cause {
       :fired("{i}")
     }
     :land(i, j, fired_at) => {
-      add(edit @counts, @system.reactions[i].delayed[j].produces, 1)
+      later = @system.reactions[i].delayed[j]
+      add(edit @counts, later.consumes, -1)
+      for edit count in @counts { count = max(count, 0) }
+      add(edit @counts, later.produces, 1)
       :landed("{i}.{j}", fired_at)
     }
     :visit(i) => {
