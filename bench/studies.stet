@@ -52,7 +52,7 @@ fn region(herds: Int) -> Model {
   model
 }
 
-// The demo's shop, whose mechanics are away for the last 8 hours of each day.
+// A shop like the demo's, whose mechanics are away for the last 8 hours of each day.
 fn machine_shop(days: Int) -> Model {
   var shop = Model.new()
   shop.add_counter("working", 10)

@@ -8,6 +8,7 @@ fn machine_shop() -> Model {
   var shop = Model.new()
   shop.add_counter("working", 10)
   shop.add_counter("broken", 0)
+  shop.add_counter("restarting", 0)
   shop.add_counter("mechanics", 2)
 
   shop.add_event(Event {
@@ -21,7 +22,15 @@ fn machine_shop() -> Model {
     name: "repair",
     rate: "0.5 * min(broken, mechanics)",
     consumes: [("broken", 1)],
-    delayed: [Delayed { name: "restart", after: 2.0, produces: [("working", 1)] }],
+    produces: [("restarting", 1)],
+    delayed: [
+      Delayed {
+        name: "restart",
+        after: 2.0,
+        consumes: [("restarting", 1)],
+        produces: [("working", 1)],
+      },
+    ],
   })
 
   shop.add_interruption(Interruption { name: "night", at: 16.0, changes: [:set("mechanics", 0)] })
@@ -46,8 +55,9 @@ fn print_chart(shop: Model, seed: Int) {
   Console.print("The same run over two days (# working, + restarting, . broken):")
   var run = Simulation.new(shop, random.new(seed))
   for snapshot in run.snapshots(List.filled_by(13, i => F64(4 * i))) {
-    [working, broken, mechanics] = snapshot.counts else panic("the shop has three counters")
-    bar = "#".repeat(working) + "+".repeat(10 - working - broken) + ".".repeat(broken)
+    [working, broken, restarting, mechanics] =
+      snapshot.counts else panic("the shop has four counters")
+    bar = "#".repeat(working) + "+".repeat(restarting) + ".".repeat(broken)
     note = if mechanics == 0 { "  no mechanics" } else { "" }
     Console.print("{snapshot.time.to_fixed(0).pad_start(6)}  {bar}{note}")
   }
