@@ -7,7 +7,7 @@ part sprint, proofs/engine
 import ./agenda { Agenda, Booking }
 import ./blueprint { Blueprint, Span, unaffected_rates_stay }
 import ./clocks { Clocks, Entry, Firing, InvalidRate, is_verdict }
-import ./counts { Count, Exchange, Term, turns, undo }
+import ./counts { Count, Exchange, Term, turns, turns_up_to, undo }
 import ./dependencies { Dependencies, lists }
 import ./instant { Instant, earlier, end_of_time }
 import ./journal { Journal, is_always_sound }

@@ -4,6 +4,7 @@
 // state of its own, whichever calls and loops brought it there.
 
 import ./blueprint { Blueprint, a_rate_needs_inputs }
+import ./counts { turns }
 import ./instant { Instant }
 import ./ledger { Appointment, holds }
 import ./method { Action, State, Turn, is_start, is_step }
@@ -101,6 +102,26 @@ pub proof fn firings_have_their_inputs(journal: Journal, n: Int) {
   is_always_sound(journal, n)
   turn_is_a_step(journal, n)
   if journal.turns[n].action is :fire(event) { a_rate_needs_inputs(journal.model, event, counts) }
+}
+
+// A landing that has its inputs changes the counts by just its amounts. Even one that doesn't takes
+// no more than it lists, and delivers all that it produces.
+pub proof fn landings_keep_to_their_amounts(journal: Journal, n: Int) {
+  require 0 <= n < journal.turns.size
+
+  spec before = journal.state(n).counts
+  spec after = journal.state(n + 1).counts
+
+  claim if journal.turns[n].action is :perform(:land(landing)) {
+    journal.model.effects.get(landing.effect) is some(effect)
+      and (turns(effect.exchange.terms, before, after) or not effect.exchange.is_covered_by(before))
+      and every it in effect.exchange.terms {
+        left = after[it.counter] - it.produced
+        0 <= left <= before[it.counter] <= left + it.consumed
+      }
+  }
+
+  turn_is_a_step(journal, n)
 }
 
 pub proof fn time_never_runs_backward(journal: Journal, n: Int, later: Int) {

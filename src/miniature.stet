@@ -77,7 +77,9 @@ pub spec fn Miniature.stands_for(
         and are_bits_of(@effects[event], rule.effects)
     })
     and every at, effect in effects {
-      @landings[at].stands_for(effect.exchange, @watchers) and identical(@delays[at], effect.delay)
+      @landings[at].stands_for(effect.exchange, @watchers)
+        and identical(@delays[at], effect.delay)
+        and (@consumes[at] or effect.exchange.consumes_nothing())
     }
 }
 
@@ -145,6 +147,7 @@ pub fn of(model: Blueprint) -> Miniature? {
     invariant every done in 0..at {
       small.landings[done].stands_for(model.effects[done].exchange, small.watchers)
         and identical(small.delays[done], model.effects[done].delay)
+        and (small.consumes[done] or model.effects[done].exchange.consumes_nothing())
     }
 
     small.landings[at] = try small.shift(effect.exchange)
@@ -259,6 +262,15 @@ pub inline fn Miniature.land(
   effect: Size,
   edit counts: [Count; slots],
 ) -> Bool {
+  proved require identical(model.miniature, some(self)) and effect < model.effects.size
+
+  claim if result {
+    model.effects[effect].exchange.is_covered_by(old counts)
+      and @landings[effect].leads(old counts, counts)
+  } else {
+    counts == old counts
+  }
+
   // A shift only has net changes, which don't say how much is needed.
   if @consumes[effect] and not model.effects[effect].exchange.has_inputs(counts) { return false }
   @landings[effect].apply(edit counts)

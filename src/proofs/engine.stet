@@ -33,6 +33,10 @@ proof fn shift_is_exchange(
   require shift.stands_for(exchange, small.watchers), shift.leads(before, after)
 
   claim turns(exchange.terms, used(before, model), used(after, model))
+  claim if exchange.is_covered_by(before) {
+    turns_up_to(exchange.terms, used(before, model), used(after, model))
+  }
+
   claim every slot in model.counters.size..slots { after[slot] == before[slot] }
   claim small.reaches(shift.reach, before, after)
 }
