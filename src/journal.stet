@@ -120,8 +120,6 @@ pub proof fn landings_keep_to_their_amounts(journal: Journal, n: Int) {
         0 <= left <= before[it.counter] <= left + it.consumed
       }
   }
-
-  turn_is_a_step(journal, n)
 }
 
 pub proof fn time_never_runs_backward(journal: Journal, n: Int, later: Int) {
