@@ -80,6 +80,14 @@ Add a counter before anything that names it. A declaration that makes no sense f
 | `add_interruption(Interruption { … })` | Changes at a fixed time, each of which is `:add`, `:remove_up_to` or `:set`. To switch a rate on and off, multiply it by a counter such as `is_open`, and set that. |
 | `add_measure(name, text)` | A formula for summaries to follow. It's written as a rate is, but may be negative, and no formula can read it. The mean of `min(broken, mechanics)` is how many mechanics were busy, and that of `waiting > 5` is the share of time with a long queue. |
 
+A delayed effect can list what it `consumes` and `produces`, of any counters, and does both at once when it
+lands. So to count animals while they incubate, have the event produce one `incubating`, and give it
+`Delayed { name: "onset", after: 3.0, consumes: [("incubating", 1)], produces: [("sick", 1)] }`.
+
+**Nothing is set aside for a landing.** If a counter has too little by then, the landing takes what's
+there, and still produces in full. So an animal that something else removes from `incubating` still turns
+up as `sick`.
+
 A rate is a formula of counters and numbers, with `+ - * / ^` and parentheses, and the functions
 `min(a, b)`, `max(a, b)`, `abs`, `floor`, `sqrt`, `exp`, `ln` and `if(condition, a, b)`. The comparisons
 `< <= > >= == !=` give 1 or 0, so `2 * (waiting < 10)` is a queue with room for ten. Put your own
@@ -138,7 +146,8 @@ with `:too_fast` if two events race, and each one's rate times the time is over 
 **Speed.** A step costs at most about log(events) for each event that reads or consumes a counter that
 it changed. Runs share their model, so declare it once for a whole study. `history` and `snapshots` are
 quicker than a loop of `step`, and most of all for a model with up to 8 events, 8 delayed effects and 15
-counters. Your own `RandomSource` can speed a run up by providing `preview_numbers`.
+counters. Your own `RandomSource` can speed a run up by providing `preview_numbers`. A run whose landings
+all find too little takes up to about 2.5 times as long as one whose landings never do.
 
 `summaries` goes at about the speed of `step`. Each period takes time and memory for every counter,
 measure and name, but a happening takes no memory, and only takes time for the counters that it names and
@@ -160,9 +169,11 @@ src/method.stet states the next-reaction method plainly. Everything that `step`,
 too, and src/journal.stet proves the rules from it. These hold for any model, any random numbers and
 any mix of calls, as long as the calls return.
 
-- **Counts.** An event only fires when it has its inputs and its rate is above 0. A firing or a landing
-  changes the counts by just its amounts, and an interruption by just its `:add`, `:remove_up_to` and
-  `:set`. `count(name)` gives the count of the counter with that name.
+- **Counts.** An event only fires when it has its inputs and its rate is above 0. A firing changes the
+  counts by just its amounts, and an interruption by just its `:add`, `:remove_up_to` and `:set`.
+  `count(name)` gives the count of the counter with that name.
+- **A landing** takes just what it consumes, or all of a counter that has less, and adds all that it
+  produces. That's one step, so no rate, measure, snapshot or summary sees it half done.
 - **Declarations** store the names, counts, amounts, delays, times and changes that you give. They leave
   earlier ones alone, and change nothing if they fail.
 - **Rates.** An event hears of each change to a counter that its formula depends on, so its clock always
