@@ -164,10 +164,9 @@ Most of that memory holds the results.
 
 ## What's proved
 
-src/method.stet states the next-reaction method plainly. Everything that `step`, `history`, `snapshots` and
-`summaries` make happen is proved to be a step of that method, in the loops for small and large models
-too, and src/journal.stet proves the rules from it. These hold for any model, any random numbers and
-any mix of calls, as long as the calls return.
+Everything that `step`, `history`, `snapshots` and `summaries` make happen is proved to be a step of the
+next-reaction method, which src/method.stet states plainly. These rules hold for any model, any random
+numbers and any mix of calls, as long as the calls return.
 
 - **Counts.** An event only fires when it has its inputs and its rate is above 0. A firing changes the
   counts by just its amounts, and an interruption by just its `:add`, `:remove_up_to` and `:set`.
@@ -176,46 +175,52 @@ any mix of calls, as long as the calls return.
   produces. That's one step, so no rate, measure, snapshot or summary sees it half done.
 - **Declarations** store the names, counts, amounts, delays, times and changes that you give. They leave
   earlier ones alone, and change nothing if they fail.
-- **Rates.** An event hears of each change to a counter that its formula depends on, so its clock always
-  runs at the formula's value for the present counts, or at 0 while it lacks an input. If that value is
-  invalid, nothing more happens.
+- **Rates** are never out of date. An event's rate is its formula's value for the present counts, or 0
+  while it lacks an input. Once a rate is negative or isn't finite, nothing more happens, and `step` fails.
+  That the other calls fail too is only tested.
 - **Order.** What happens next is whatever is due first, with ties as described above. Nothing that's
-  due is passed over, and time never runs backward. No event fires while the first two are both too fast
-  to time.
-- **Bookings.** Each interruption is booked once, and so is each delayed effect of each firing. A
-  booking is only removed by being carried out, at its time, and never comes back.
-- **The end.** `is_finished()` is true exactly when nothing is booked and every event's rate is 0, which
-  is when no clock is running and no rate is invalid. A step, a snapshot and a history say that nothing
-  is left exactly then, unless the history was cut off by its limit.
+  due is passed over, and time never runs backward. If the next two events are too fast to tell apart,
+  neither fires.
+- **Delayed effects and interruptions happen once.** Each interruption is booked once, and so is each
+  delayed effect of each firing. It stays booked until it happens, at its time, and never happens again.
+- **The end.** `is_finished()` is true exactly when nothing is booked and every event's rate is 0. A step,
+  a snapshot and a history say that nothing is left exactly then.
 - **Histories** list all that happened in the call and nothing else, even if it fails. One that succeeds
   is in order of time, and stops only at its limit or when nothing more is due by `until`. In the second
   case `now` moves to `until`, if that's finite.
 - **Snapshots** come back for just the times you gave. Each has the run's counts after all that's due by
   its time, and before anything later. The run reaches each finite time, and goes no further than the
   latest.
-- **Summaries** come back for just the ends you gave. Each period starts where the last ended, and takes
-  in all that's due by its end and nothing later, so each happening of a call that succeeds is in exactly
-  one. Its totals by name, its `is_finished`, and each counter's and measure's `last`, `lowest`, `highest`
-  and `highest_at` are exactly those of that part of the run, as are those of any period that a failure
-  carries. Cutting a period in two changes neither the totals nor the overall lowest and highest. A bad
-  list of ends is refused, and changes nothing.
+- **Summaries** come back for just the ends you gave, and a bad list of ends is refused and changes
+  nothing. Each period starts where the last ended, and takes in all that's due by its end and nothing
+  later. So if the call succeeds, each of its happenings is in exactly one period.
+- **A summary's figures** are exact, apart from the means: its totals by name, its `is_finished`, and each
+  `last`, `lowest`, `highest` and `highest_at`. That goes for the completed periods in a `Stopped` too.
+  Cutting a period in two changes neither the totals nor the overall lowest and highest.
 - **A mean** is never below its lowest or above its highest, each taken as the nearest float, because
   it's clamped to them to undo rounding. That it's the right mean is only tested.
-- **Snapshots, summaries, measures and pauses can't alter the history,** since two runs of a model that
-  take the same random numbers go through the same states, down to the last bit, whatever measures each
-  has. That a run takes its source's numbers in order, and skips none, is only tested, though a `step`
-  that pauses is proved to take none.
-- **Failures** of a run have a true reason: a time that has passed or is NaN, the named event's invalid
-  rate, the named count or a time that the next thing would overflow, two events that are too fast, a bad
-  list of ends, the named measure not being finite at the time given, the limit of `snapshots` or
-  `summaries`, or no good random number when one is needed. That the source really had none is only
-  tested, so the proofs alone would allow a run that always said so. A `step` that fails changes nothing
-  but its source.
+- **The same random numbers give the same history,** down to the last bit. Two runs of a model that take
+  the same numbers agree, whatever snapshots, summaries, measures and pauses each has.
+- **A run only fails for a true reason,** which is one of these:
+  - A time has passed or is NaN, or a list of ends is bad.
+  - The named event's rate is invalid, or the named measure isn't finite at the time given.
+  - The next happening would overflow the named count, or the time.
+  - Two events are too fast to tell apart.
+  - `snapshots` or `summaries` has reached its limit.
+  - A firing or a run's start needs a random number, and didn't get a good one.
+- **A `step` that fails** changes nothing but its source of random numbers.
 
-The proofs share a few short functions with the code, so these are only tested: the float arithmetic
-that turns a random number, a rate or a delay into a time (`work_for`, `finish`, `Instant.after` and
-`Instant.since`), how fast is too fast (`Clock.is_blurred`), and a formula's operators. They also start
-from a formula's instructions, and not from its text.
+Those rules rest on three things that are only tested:
+
+- **Taking random numbers.** A run takes its source's numbers in order, skips none, and only says that
+  they're bad or have run out when that's so. The promise that snapshots and summaries never alter the
+  history depends on this. A `step` that only pauses is proved to take no number.
+- **Formulas.** An event's or a measure's text is read correctly, and each operator and function gives the
+  right value.
+- **The arithmetic of time.** A random number, a rate or a delay is turned into the right time, two times
+  that show as the same float are put in the right order, and "too fast" starts at the right speed. The
+  proofs share this code with the package: `work_for`, `finish`, `Instant.after`, `Instant.since`,
+  `Instant.is_before` and `Clock.is_blurred`.
 
 ## What's checked as it runs
 
@@ -228,7 +233,6 @@ that no call panics, or that each one ends.
 Generated systems are compared with two plain simulators, one of which has to agree down to the last
 bit, and long runs with results from probability theory. Besides what's named above, they cover:
 
-- That an event or a measure is given the right instructions for its formula's text.
 - That each event fires as often as its rate says.
 - That a step works out no more rates than it affects, and that `rate_updates()` counts them.
 - The other names and values inside a `RunError`, and which declarations are refused.
