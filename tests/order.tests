@@ -1,7 +1,9 @@
 // Things that are due very close together, after delays that are much longer than that gap.
 
+import math
 import nextevent { Delayed, Event, Happening, Interruption, Model, Numbers, Simulation }
 import random
+import sim
 import ./helpers { model_of }
 
 const forever = F64.infinity()
@@ -61,4 +63,46 @@ test "an event that's due just before a long delay ends fires first" {
   model.add_interruption(Interruption { name: "call", at: 2.0 * day, changes: [:add("van", 1)] })
   var run = Simulation.new(model, Numbers.new([0.9, 0.1, 0.5, 0.5]))
   expect names(run.history().happenings) == ["deliver", "start", "call", "leave", "pack"]
+}
+
+// Each relay is a chain of events that fire once, joined by delays. So each happening is due at a
+// sum of waits and delays, which this adds up with no rounding at all.
+test "relays of any waits and delays keep the order of their exact times" (seed: Int) {
+  unit = sim.one_of([1e-9, 0.1, 1.0, day, 1e15, 1e200])
+  var model = Model.new(), rng = random.new(seed), numbers = List<F64>()
+  var terms_of = Map<Text, List<F64>>()
+  for relay in 0..sim.one_of([2, 2, 3, 8]) {
+    var terms = List<F64>()
+    model.add_counter("at_{relay}_0", 1)
+    for leg in 0..sim.one_of([1, 2, 3, 4]) {
+      rate = sim.one_of([1.0, 1e15, 1e17, 1e21, 1e24]) / unit
+      after = sim.one_of([0.0, 1.0, 1.0, 2.0]) * unit
+      number = sim.one_of([0.0, 0.5, 0.50001, rng.float()])
+      next = "at_{relay}_{leg + 1}"
+      model.add_counter(next, 0)
+      model.add_event(Event {
+        name: "leave {relay}.{leg}",
+        rate: "{rate}",
+        consumes: [("at_{relay}_{leg}", 1)],
+        delayed: [Delayed { name: "arrive {relay}.{leg}", after, produces: [(next, 1)] }],
+      })
+
+      numbers.push(number)
+      terms.push(-(-number).log1p() / rate)
+      terms_of["leave {relay}.{leg}"] = terms
+      terms.push(after)
+      terms_of["arrive {relay}.{leg}"] = terms
+    }
+  }
+
+  var run = Simulation.new(model, Numbers.new(numbers + numbers)), stepped = copy run
+  happenings = run.history().happenings
+  for happening in happenings { expect stepped.step() == :happened(happening) }
+  order = names(happenings)
+  expect order.sorted() == terms_of.keys().sorted()
+  for i in 1..order.size {
+    // README.md allows this much rounding for each term.
+    gap = terms_of[order[i]] + terms_of[order[i - 1]].map(term => -term)
+    expect math.exact_sum(gap) >= -3e-32 * F64(gap.size) * happenings[i].time
+  }
 }
