@@ -13,8 +13,9 @@
 3. Every delayed effect lands exactly once, and on time. So does every interruption.
 4. Snapshots, summaries, measures and pauses never change the history.
 5. A system says that nothing is left to happen exactly when that's so.
-6. What happens next is whatever is due first, and each event fires as often as its formula says for
-   the counts as they are now. A run stops rather than let rounding choose between two fast events.
+6. What happens next is whatever is due first, to the digits that README.md gives, however long the
+   delays before it. Each event fires as often as its formula says for the counts as they are now. A run
+   stops rather than let rounding choose between two fast events.
 7. A step only works out the rates that it may have changed.
 8. Each happening that's summed up is counted in exactly one period, so cutting a period in two changes
    neither the totals nor the overall lowest and highest.

@@ -143,6 +143,17 @@ with the happenings, snapshots or completed periods that they had gathered.
 **For "at once",** use a rate such as `1e12`. A run keeps its times to about 32 digits, so it may fail
 with `:too_fast` if two events race, and each one's rate times the time is over 1e26.
 
+**Too close to put in order.** Adding a delay or a wait, however long, rounds the new time by at most
+3e-32 of itself. So two things keep their order if the gap between them is over 3e-32 of the time for each
+delay and wait that led up to either. With ten of those, at two days in seconds, that's 5e-26 s. Closer
+things, even two that tie on paper by different sums, may go either way round with no error. Two more
+limits come from using floats:
+
+- A delay or an interruption's time is just the float that you gave, so delays of 0.1 and 0.2 end after
+  one of 0.3.
+- An event's wait is worked out to about 16 digits of its own length, and rounded again at each change of
+  its rate.
+
 **Speed.** A step costs at most about log(events) for each event that reads or consumes a counter that
 it changed. Runs share their model, so declare it once for a whole study. `history` and `snapshots` are
 quicker than a loop of `step`, and most of all for a model with up to 8 events, 8 delayed effects and 15
@@ -178,9 +189,9 @@ numbers and any mix of calls, as long as the calls return.
 - **Rates** are never out of date. An event's rate is its formula's value for the present counts, or 0
   while it lacks an input. Once a rate is negative or isn't finite, nothing more happens, and `step` fails.
   That the other calls fail too is only tested.
-- **Order.** What happens next is whatever is due first, with ties as described above. Nothing that's
-  due is passed over, and time never runs backward. If the next two events are too fast to tell apart,
-  neither fires.
+- **Order.** What happens next is whatever is due first, by the times that the run has worked out, with
+  ties as described above. Nothing that's due is passed over, and time never runs backward. If the next
+  two events are too fast to tell apart, neither fires.
 - **Delayed effects and interruptions happen once.** Each interruption is booked once, and so is each
   delayed effect of each firing. It stays booked until it happens, at its time, and never happens again.
 - **The end.** `is_finished()` is true exactly when nothing is booked and every event's rate is 0. A step,
@@ -220,7 +231,8 @@ Those rules rest on three things that are only tested:
 - **The arithmetic of time.** A random number, a rate or a delay is turned into the right time, two times
   that show as the same float are put in the right order, and "too fast" starts at the right speed. The
   proofs share this code with the package: `work_for`, `finish`, `Instant.after`, `Instant.since`,
-  `Instant.is_before` and `Clock.is_blurred`.
+  `Instant.is_before` and `Clock.is_blurred`. The 32 digits, and the order after chains of long delays and
+  short waits, are tested against exact sums.
 
 ## What's checked as it runs
 

@@ -49,12 +49,26 @@ pub inline fn Instant.after(self, wait: F64) -> Instant {
   // The prover can't follow an exact rounding, so a run checks this of each instant it moves to.
   tested claim if @is_reachable() and wait >= 0.0 { result.is_rounded() }
 
-  step = @rest + wait
-  time = @time + step
+  // The sum nearly always has the nearest time already, and it's quicker to test for that than to
+  // round it again. It does if it's infinite, which makes `drift` NaN, or there was no rest to add.
+  sum = @plus(wait)
+  drift = (sum.time + sum.rest) - sum.time
+  if not drift.abs() > 0.0 or @rest == 0.0 { return sum }
 
-  // This is Knuth's two-sum, which finds the addition's rounding error exactly.
-  step_taken = time - @time
-  Instant { time, rest: (@time - (time - step_taken)) + (step - step_taken) }
+  // No wait is known to be rounded back past its start, but the prover can't rule that out.
+  rounded = Instant { time: sum.time }.plus(sum.rest)
+  if rounded.is_before(self) { self } else { rounded }
+}
+
+// The result's two parts add up to the sum, to 32 digits. But its time is rounded twice, so that
+// may be one float from the nearest.
+inline fn Instant.plus(self, wait: F64) -> Instant {
+  time = @time + (@rest + wait)
+
+  // As in Knuth's two-sum, this finds what `time` has left out of each term. The old rest is a term
+  // of its own, since a long wait would round it away.
+  taken = time - @time
+  Instant { time, rest: (@time - (time - taken)) + (wait - taken) + @rest }
 }
 
 pub fn Instant.since(self, earlier: Instant) -> F64 {

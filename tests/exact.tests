@@ -113,10 +113,11 @@ type When = (F64, F64)
 const unreachable: When = (F64.infinity(), 0.0)
 
 fn later(start: When, wait: F64) -> When {
-  step = start.1 + wait
-  time = start.0 + step
-  taken = time - start.0
-  rest = (start.0 - (time - taken)) + (step - taken)
+  guess = start.0 + (start.1 + wait)
+  taken = guess - start.0
+  lost = (start.0 - (guess - taken)) + (wait - taken) + start.1
+  time = guess + lost
+  rest = lost - (time - guess)
   if rest.is_finite() { (time, rest) } else { unreachable }
 }
 
