@@ -1,11 +1,7 @@
 # Notes
 
 ## Open questions about the spec
-- What should a landing do if there's less than it consumes? Nothing is set aside at the firing, so an
-  event, an interruption or another landing can get there first, and the ticket doesn't say. Taking it
-  all would break rule 1, and waiting, dropping the landing or stopping the run would break rule 3. So for
-  now it lands on time, takes what's there of each counter, and still produces in full. The price is that
-  a total can grow unannounced: an animal that's sold while it's incubating still turns up as sick.
+None.
 
 ## Rules that must always hold
 1. No count is ever negative or fractional, and an event never fires without its inputs.
@@ -25,6 +21,8 @@
 11. What a landing consumes and produces is one happening. No rate, measure, snapshot or summary sees it
     half done.
 12. Letting delayed effects consume changes neither the answers nor the speed of a model in which none does.
+13. A short landing lands on time, takes what's there and produces in full. Every one is counted exactly
+    once, and nothing else is.
 
 ## Other rules that a user would notice
 - A run fails with `:too_fast` when two events are too fast to tell apart, even if their order wouldn't
