@@ -86,7 +86,7 @@ lands. So to count animals while they incubate, have the event produce one `incu
 
 **Nothing is set aside for a landing.** If a counter has too little by then, the landing takes what's
 there, and still produces in full. So an animal that something else removes from `incubating` still turns
-up as `sick`.
+up as `sick`. To find out whether that has happened in a run, check its `short_landings()`.
 
 A rate is a formula of counters and numbers, with `+ - * / ^` and parentheses, and the functions
 `min(a, b)`, `max(a, b)`, `abs`, `floor`, `sqrt`, `exp`, `ln` and `if(condition, a, b)`. The comparisons
@@ -104,6 +104,7 @@ multiplied in for the inputs. It's only worked out while the event has its input
 | `snapshots(times, limit)` | Returns the counts at each time, including what happens at that very time. |
 | `summaries(ends, limit)` | Returns a `Summary` of the period up to each end, including what happens at that very end. |
 | `count(name)`, `now`, `is_finished()` | Read the present state. |
+| `short_landings()` | Says how many landings so far have found less of some counter than they consume, before producing anything. Each counts once, however much it lacked. Interruptions never count, nor does a landing that fails. |
 | `rate_updates()` | Says how many rates have been worked out so far. |
 
 Each call carries on from the last. `until` and `limit` are optional, but give one of them if the
@@ -184,6 +185,8 @@ numbers and any mix of calls, as long as the calls return.
   `count(name)` gives the count of the counter with that name.
 - **A landing** takes just what it consumes, or all of a counter that has less, and adds all that it
   produces. That's one step, so no rate, measure, snapshot or summary sees it half done.
+- **`short_landings()`** counts each of the run's short landings once, and nothing else. So it goes up just
+  when a landing leaves more of a counter than its amounts account for.
 - **Declarations** store the names, counts, amounts, delays, times and changes that you give. They leave
   earlier ones alone, and change nothing if they fail.
 - **Rates** are never out of date. An event's rate is its formula's value for the present counts, or 0

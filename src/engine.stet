@@ -12,7 +12,7 @@ import ./dependencies { Dependencies, lists }
 import ./instant { Instant, earlier, end_of_time }
 import ./journal { Journal, is_always_sound }
 import ./ledger { Appointment, Job, Landing, books, is_clear, is_first }
-import ./method { Action, Move, State, Turn, is_start, is_step }
+import ./method { Action, Move, State, Turn, is_short, is_start, is_step }
 import ./prefetch { Prefetcher }
 import ./random_source { RandomSource }
 import ./recorder { Recorder }
@@ -59,6 +59,7 @@ pub type Engine {
   pub readonly now: Instant,
   pub readonly clocks: Clocks,
   pub readonly agenda: Agenda,
+  pub readonly short_landings: Count = 0,
   dependencies: Dependencies,
   lookahead: Lookahead,
   pub readonly journal: ProofOnly<Journal>,
@@ -68,7 +69,13 @@ pub type Engine {
   }
 
 pub spec fn Engine.state(self) -> State {
-  State { counts: @counts, now: @now, clocks: @clocks.clocks, ledger: @agenda.ledger }
+  State {
+    counts: @counts,
+    now: @now,
+    clocks: @clocks.clocks,
+    ledger: @agenda.ledger,
+    short_landings: @short_landings,
+  }
 }
 
 // It's in the state that its journal has reached, and what it has noted is right. This doesn't hold
@@ -120,7 +127,14 @@ pub fn Engine.new<Source: RandomSource>(
   agenda = Agenda.new(model.fixtures)
   dependencies = Dependencies.new(model.value)
   now = Instant { time: 0.0 }
-  spec start = State { counts, now, clocks: clocks.clocks, ledger: agenda.ledger }
+  spec start = State {
+    counts,
+    now,
+    clocks: clocks.clocks,
+    ledger: agenda.ledger,
+    short_landings: 0,
+  }
+
   proof unfold is_start(model.value, numbers, start)
   engine = Engine {
     journal: proof_only(Journal.new(model.value, numbers, start)),
@@ -462,6 +476,8 @@ spec fn Engine.has_done(self, before: Engine, job: Job, due: Instant) -> Bool {
   identical(@now, due)
     and due.is_reachable()
     and method.changes_counts(@model.value, :perform(job), before.counts, @counts)
+    and @short_landings
+      == before.short_landings + Int(is_short(@model.value, :perform(job), before.counts))
     and clocks.have_moved_on(before.clocks.clocks, @clocks.clocks, @model.value, @counts, due, none)
     and is_verdict(@clocks.invalid_rate, @model.value, @counts)
     and @dependencies.is_for(@model.value)
@@ -500,6 +516,7 @@ fn Engine.adjust(edit self, job: Job, due: Instant) fails RunError {
   spec move = Move { due, action: :perform(job) }
 
   proved require @is_ready_for(move.action, due)
+  proved require job is :interrupt(_) or is_short(@model.value, move.action, @counts)
 
   claim if succeeds { @has_done(old self, job, due) }
   claim if fails error {
@@ -524,6 +541,7 @@ fn Engine.adjust(edit self, job: Job, due: Instant) fails RunError {
   )
   @now = due
   @clocks.update(@model.value, @counts, @dependencies.events[affected.start..affected.end], due)
+  if job is :land(_) { @short_landings += 1 }
 }
 
 inline fn apply(exchange: Exchange, edit counts: [Count], model: Blueprint) fails RunError {

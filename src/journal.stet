@@ -7,7 +7,7 @@ import ./blueprint { Blueprint, a_rate_needs_inputs }
 import ./counts { turns }
 import ./instant { Instant }
 import ./ledger { Appointment, holds }
-import ./method { Action, State, Turn, is_start, is_step }
+import ./method { Action, State, Turn, is_short, is_start, is_step }
 
 pub spec type Journal {
   pub readonly model: Blueprint,
@@ -120,6 +120,37 @@ pub proof fn landings_keep_to_their_amounts(journal: Journal, n: Int) {
         0 <= left <= before[it.counter] <= left + it.consumed
       }
   }
+}
+
+// The number of short landings goes up by one when a landing makes something from nothing, by
+// leaving more of a counter than its amounts account for. No other turn changes it.
+pub proof fn no_gain_goes_uncounted(journal: Journal, n: Int) {
+  require 0 <= n < journal.turns.size
+
+  spec before = journal.state(n)
+  spec after = journal.state(n + 1)
+  spec has_gained = journal.turns[n].action is :perform(:land(landing))
+    and journal.model.effects.get(landing.effect) is some(effect)
+    and any it in effect.exchange.terms {
+      after.counts[it.counter] > before.counts[it.counter] - it.consumed + it.produced
+    }
+
+  claim after.short_landings == before.short_landings + Int(has_gained)
+}
+
+// How many of the first n turns were short landings.
+pub spec fn Journal.short_turns(self, n: Int) -> Int {
+  range_list(0, n)
+    .count(k => @turns.get(k) is some(turn) and is_short(@model, turn.action, @state(k).counts))
+}
+
+pub proof fn short_landings_count_once(journal: Journal, n: Int) {
+  require 0 <= n <= journal.turns.size
+  decreases n
+
+  claim journal.state(n).short_landings == journal.short_turns(n)
+
+  if n > 0 { short_landings_count_once(journal, n - 1) }
 }
 
 pub proof fn time_never_runs_backward(journal: Journal, n: Int, later: Int) {

@@ -18,9 +18,15 @@ pub type Action = fire(Size) | perform(Job)
 
 pub data Move { due: Instant, action: Action }
 
-// All that the rest of a run depends on, besides its model and its random numbers. `now` is when
-// the last thing happened.
-pub spec data State { counts: List<Count>, now: Instant, clocks: List<Clock>, ledger: Ledger }
+// All that the rest of a run depends on, besides its model and its random numbers, and how many of
+// its landings were short. `now` is when the last thing happened.
+pub spec data State {
+  counts: List<Count>,
+  now: Instant,
+  clocks: List<Clock>,
+  ledger: Ledger,
+  short_landings: Int,
+}
 
 // A step, with the random number that it took if it's a firing, and the state that it led to.
 pub spec data Turn { action: Action, number: F64 = 0.0, after: State }
@@ -32,6 +38,7 @@ pub spec fn is_start(model: Blueprint, numbers: [F64], state: State) -> Bool {
   identical(state.now, Instant { time: 0.0 })
     and state.counts == model.counters.map(counter => counter.initial)
     and is_opening(state.ledger, model.fixtures)
+    and state.short_landings == 0
     and numbers.size == model.rules.size
     and state.clocks.size == numbers.size
     and every event, clock in state.clocks {
@@ -50,6 +57,7 @@ pub spec fn is_step(model: Blueprint, before: State, turn: Turn) -> Bool {
     and after.now.is_reachable()
     and changes_counts(model, action, before.counts, after.counts)
     and changes_ledger(model, action, after.now, before.ledger, after.ledger)
+    and after.short_landings == before.short_landings + Int(is_short(model, action, before.counts))
     and have_moved_on(
       before.clocks,
       after.clocks,
@@ -94,6 +102,13 @@ pub spec fn changes_counts(
     :perform(:interrupt(at)) =>
       model.fixtures.get(at) is some(fixture) and adjusts(fixture.adjustments, before, after)
   }
+}
+
+// The action is a landing, and some counter has less than it consumes.
+pub spec fn is_short(model: Blueprint, action: Action, counts: [Count]) -> Bool {
+  action is :perform(:land(landing))
+    and model.effects.get(landing.effect) is some(effect)
+    and not effect.exchange.is_covered_by(counts)
 }
 
 // The action would take this counter past the largest Int.

@@ -22,7 +22,7 @@ pub data Event {
 }
 
 // What an event consumes and produces a fixed time after each firing. A shortage can't stop it: it
-// takes what's there, and still produces in full.
+// takes what's there, and still produces in full. A run's `short_landings` says how often that was.
 pub data Delayed { name: Text, after: F64, consumes: Amounts = [], produces: Amounts = [] }
 
 // Changes that are made together, at a fixed time. Each counter can have only one of them.

@@ -6,7 +6,8 @@ import ./blueprint { Blueprint }
 import ./counts { Count }
 import ./engine { Engine, RunError, is_stuck, stops_a_start }
 import ./journal {
-  Journal, is_always_sound, nothing_happens_sooner, time_never_runs_backward, turn_is_a_step,
+  Journal, is_always_sound, nothing_happens_sooner, short_landings_count_once,
+  time_never_runs_backward, turn_is_a_step,
 }
 import ./measures { Measures }
 import ./method { Action, State }
@@ -126,6 +127,15 @@ pub fn Simulation.is_finished(self) -> Bool {
   claim result == @engine.state().is_finished(@engine.model.value)
 
   @engine.is_finished()
+}
+
+// How many landings so far have found less of some counter than they consume. Each counts once,
+// however much it lacked.
+pub fn Simulation.short_landings(self) -> Count {
+  claim result == @engine.journal.short_turns(@engine.journal.turns.size)
+
+  proof short_landings_count_once(@engine.journal, @engine.journal.turns.size)
+  @engine.short_landings
 }
 
 // How many times a rate has been worked out, which is most of what a run costs.

@@ -38,6 +38,7 @@ spec fn Engine.state_in<n>(self, state: Sprint<n>) -> State {
     now: state.now,
     clocks: state.clocks[..min(@model.rules.size, n)],
     ledger: @agenda.ledger,
+    short_landings: @short_landings,
   }
 }
 

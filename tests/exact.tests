@@ -132,6 +132,7 @@ type PlainRun<Source: RandomSource> {
   timers: List<Timer> = [],
   pending: List<(When, Task)> = [],
   rate_updates: Int = 0,
+  short_landings: Int = 0,
   failure: RunError? = none,
 }
 
@@ -226,6 +227,10 @@ fn PlainRun.perform(edit self, task: Task) -> Cause {
     }
     :land(i, j, fired_at) => {
       effect = @system.reactions[i].delayed[j]
+      if effect.consumes.any(it => @counts[it.0] < total(effect.consumes, it.0)) {
+        @short_landings += 1
+      }
+
       for (counter, amount) in effect.consumes { @counts[counter] -= min(amount, @counts[counter]) }
       for (counter, amount) in effect.produces { @counts[counter] += amount }
       :landed("d{i}.{j}", fired_at)
@@ -304,6 +309,7 @@ fn compare_mixed_calls<Source: RandomSource + Copy>(system: System, source: Sour
   }
 
   expect rest == expected[done..] and run.rate_updates() == plain.rate_updates
+  expect run.short_landings() == plain.short_landings
 }
 
 fn coming_number<Source: RandomSource + Copy>(source: Source) -> F64? {
@@ -330,6 +336,7 @@ fn compare_history<Source: RandomSource + Copy>(system: System, source: Source, 
 
   expect happenings == expected and run.rate_updates() == plain.rate_updates
   expect run.now == (expected.last()?.time else 0.0)
+  expect run.short_landings() == plain.short_landings
 
   // More may be due at the last time, so that one is left out.
   times = expected.map(it => it.time).filter(time => time < run.now and Sim.below(8) == 0)
@@ -347,7 +354,7 @@ fn compare_steps<Source: RandomSource + Copy>(system: System, source: Source, st
   }
 
   for _ in 0..steps {
-    expect run.rate_updates() == plain.rate_updates
+    expect run.rate_updates() == plain.rate_updates and run.short_landings() == plain.short_landings
     expect run.is_finished() == (plain.failure is none and plain.candidates().is_empty())
     expected = if plain.failure is none { plain.step() } else { none }
     step = run.step() catch error {
@@ -417,6 +424,7 @@ fn compare_summaries<Source: RandomSource + Copy>(system: System, source: Source
   }
 
   expect rest == expected[done..] and run.rate_updates() == plain.rate_updates
+  expect run.short_landings() == plain.short_landings
 }
 
 // Ends at, just before and well before some happenings. They stop short of the last time, unless

@@ -39,7 +39,7 @@ fn factory(order_rate: Str = "0.0001", start_rate: Str = "1e12", stage: F64 = da
 test "a truck that calls just before an order is packed leaves it on the dock" {
   var run = Simulation.new(factory(), Numbers.new([0.25, 0.5, 0.5, 0.5]))
   expect names(run.history().happenings) == ["order", "make", "start", "truck", "pack"]
-  expect run.count("dock") == 1
+  expect run.count("dock") == 1 and run.short_landings() == 1
 }
 
 test "the truck is too early with any seed, in every call and size of model" {

@@ -99,6 +99,7 @@ type PlainRun {
   rng: random.Rng,
   counts: List<Int>,
   now: F64 = 0.0,
+  short_landings: Int = 0,
 
   // A reaction fires when the integral of its rate over time has used this up.
   work: List<F64> = [],
@@ -155,6 +156,7 @@ fn PlainRun.perform(edit self, task: Task) -> Cause {
     :land(i, j, fired_at) => {
       later = @system.reactions[i].delayed[j]
       add(edit @counts, later.consumes, -1)
+      if @counts.any(it => it < 0) { @short_landings += 1 }
       for edit count in @counts { count = max(count, 0) }
       add(edit @counts, later.produces, 1)
       :landed("{i}.{j}", fired_at)
@@ -194,7 +196,7 @@ test "any system runs as it does in the plain simulator" (system: System, seed: 
 
     expect not run.is_finished()
     expect run.step() is :happened(happening) and agree(happening, expected)
-    expect run.now >= before
+    expect run.now >= before and run.short_landings() == plain.short_landings
     expect Counter.all.all(it => run.count(it.name) == plain.counts[Int(it)])
   }
 }

@@ -81,6 +81,7 @@ proof fn firing_is_a_step(model: Blueprint, before: State, turn: Turn, event: Si
   require before.is_next(turn.action, after.now), not before.is_unsure_of(turn.action)
   require turns(model.rules[event].exchange.terms, before.counts, after.counts)
   require books(before.ledger, model.effects, model.rules[event].effects, after.now, after.ledger)
+  require after.short_landings == before.short_landings
   require after.clocks[event].was_started(
     work_for(turn.number),
     model.rate(event, after.counts),
