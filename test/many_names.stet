@@ -34,4 +34,28 @@ fn check_three_years() {
   if peak_memory() >= 100_000_000 { panic("three years by the hour took 100 MB or more") }
 }
 
-fn main() { check_three_years() }
+// Times periods that have none, one or several interruptions, with this many others before them and
+// as many after. It's the best of five tries, since the machine may be busy.
+fn time_periods(others: Size) -> Duration {
+  var run = Simulation.new(hourly(others + 2000 + others), random.new(1))
+  _ = run.snapshots([F64(others)])
+  ends = List.filled_by(1500, i => run.now + F64(4 * (i / 3)) + [0.5, 1.0, 4.0][i % 3])
+  var best = 1h
+  for _ in 0..5 {
+    var trial = copy run
+    start = Clock.monotonic()
+    _ = trial.summaries(ends)
+    best = min(best, Clock.monotonic() - start)
+  }
+
+  Console.print("beside {2 * others} other names: {best.micros() * 1000 / ends.size} ns a period")
+  best
+}
+
+fn main() {
+  if time_periods(others: 50_000) > time_periods(others: 0) * 10 {
+    panic("other names slowed the periods")
+  }
+
+  check_three_years()
+}
