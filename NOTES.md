@@ -17,7 +17,8 @@ None.
    neither the totals nor the overall lowest and highest.
 9. A mean is never below its period's lowest or above its highest, each taken as the nearest float.
 10. A summary's memory doesn't grow with the number of happenings, nor a happening's cost with the
-    counters and measures that it leaves alone.
+    counters and measures that it leaves alone. A period takes no time or memory for the names of
+    interruptions that didn't happen in it.
 11. What a landing consumes and produces is one happening. No rate, measure, snapshot or summary sees it
     half done.
 12. Letting delayed effects consume changes neither the answers nor the speed of a model in which none does.

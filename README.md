@@ -162,8 +162,9 @@ counters. Your own `RandomSource` can speed a run up by providing `preview_numbe
 all find too little takes up to about 2.5 times as long as one whose landings never do.
 
 `summaries` goes at about the speed of `step`. Each period takes time and memory for every counter,
-measure and name, but a happening takes no memory, and only takes time for the counters that it names and
-the measures that read what it changed.
+measure, event and name of a delayed effect. Of the interruptions' names, it only pays for those that
+happened in it, though `==` on two summaries looks at them all. Beyond that, a happening takes no memory,
+and only takes time for the counters that it names and the measures that read what it changed.
 
 | Load | Time | Memory |
 |-|-|-|
@@ -254,4 +255,5 @@ bit, and long runs with results from probability theory. Besides what's named ab
 - That two snapshots, or two summaries, are equal just when all that they show is.
 - That `landed` and `interrupted` give a total for just the names that were declared.
 - That a measure that isn't finite stops `summaries` at once.
-- That summing up a happening takes no memory, and no time for what it leaves alone.
+- That a summary's memory doesn't grow with its happenings, and each takes no time for what it leaves alone.
+- That a period takes no time or memory for the names of interruptions that didn't happen in it.

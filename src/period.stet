@@ -15,7 +15,7 @@ pub type Period {
   measures: List<Gauge<F64>>,
   firings: Tally,
   landings: Tally,
-  interruptions: Tally,
+  interruptions: SparseTally,
   pub readonly passage: ProofOnly<Passage>,
 
   // These are scratch space, so that a happening needn't allocate.
@@ -49,7 +49,7 @@ spec fn have_seen_measures(gauges: [Gauge<F64>], measures: Measures, passage: Pa
 spec fn Period.has_tallied(self, model: Blueprint, passage: Passage) -> Bool {
   adds_up(@firings, model.event_names, :firing, model, passage)
     and adds_up(@landings, model.effect_names, :landing, model, passage)
-    and adds_up(@interruptions, model.fixture_names, :interruption, model, passage)
+    and @interruptions.adds_up(model.fixture_names, :interruption, model, passage)
 }
 
 pub fn Period.new(
@@ -86,7 +86,7 @@ pub fn Period.new(
     measures: gauges,
     firings: empty_tally(model.event_names),
     landings: empty_tally(model.effect_names),
-    interruptions: empty_tally(model.fixture_names),
+    interruptions: SparseTally { names: model.fixture_names },
     passage: proof_only(opening),
     stack,
   }
@@ -178,7 +178,7 @@ fn Period.tally(edit self, model: Blueprint, action: Action, _scene: ProofOnly<S
   match action {
     :fire(event) => @firings.values[event] += 1
     :perform(:land(landing)) => add_one(edit @landings, model.effects[landing.effect].name)
-    :perform(:interrupt(at)) => add_one(edit @interruptions, model.fixtures[at].name)
+    :perform(:interrupt(at)) => @interruptions.add_one(model.fixtures[at].name)
   }
 }
 

@@ -16,7 +16,7 @@ pub type Summary {
   measures: Named<Figures<F64>>,
   firings: Tally,
   landings: Tally,
-  interruptions: Tally,
+  interruptions: SparseTally,
   internal readonly passage: ProofOnly<Passage>,
 }
 
@@ -45,7 +45,7 @@ internal spec fn Summary.is_right(self, model: Blueprint, measures: Measures) ->
     })
     and adds_up(@firings, model.event_names, :firing, model, @passage)
     and adds_up(@landings, model.effect_names, :landing, model, @passage)
-    and adds_up(@interruptions, model.fixture_names, :interruption, model, @passage)
+    and @interruptions.adds_up(model.fixture_names, :interruption, model, @passage)
 }
 
 // Returns none if no counter has that name.
@@ -127,4 +127,42 @@ fn empty_tally(take names: Frozen<Set<Text>>) -> Tally {
 fn add_one(edit tally: Tally, name: Str) {
   at = tally.names.position(name) else panic("a model lists all of its names")
   tally.values[at] += 1
+}
+
+// It's like a Tally, but only has totals for the names that have come up, by their positions. An
+// interruption happens just once, so a model may have far more of their names than any period sees.
+type SparseTally { names: Frozen<Set<Text>>, totals: Map<Int, Count> = Map() }
+
+SparseTally is Equal {
+  fn equals(self, other: Self) -> Bool {
+    @totals.size == other.totals.size
+      and @totals.all((at, total) => other.get(@names.key_at(at)) == total)
+      and @names == other.names
+  }
+}
+
+fn SparseTally.get(self, name: Str) -> Count? { @total_at(try @names.position(name)) }
+
+fn SparseTally.total_at(self, at: Int) -> Count { @totals.get(at) else 0 }
+
+spec fn SparseTally.gives(self, name: Str, total: Count?) -> Bool {
+  (total is not none) == @names.has(name)
+    and every at in 0..@names.size { @names.key_at(at) != name or total == @total_at(at) }
+}
+
+spec fn SparseTally.adds_up(
+  self,
+  names: Frozen<Set<Text>>,
+  kind: Kind,
+  model: Blueprint,
+  passage: Passage,
+) -> Bool {
+  identical(@names, names) and every at in 0..names.size {
+    @total_at(at) == passage.total(model, kind, names.key_at(at))
+  }
+}
+
+fn SparseTally.add_one(edit self, name: Str) {
+  at = @names.position(name) else panic("a model lists all of its names")
+  @totals.get_or_insert(at, 0) += 1
 }

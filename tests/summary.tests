@@ -188,3 +188,24 @@ test "summaries that differ in any one way aren't equal" {
   expect summary_with(0) == summary_with(256)
   expect summary_with(0) != summary_with(1 << each(0..8))
 }
+
+fn first_summary_of(interruptions: [(Str, F64)]) -> Summary {
+  var model = model_of([], [])
+  for (name, at) in interruptions { model.add_interruption(Interruption { name, at }) }
+  var run = Simulation.new(model, random.new(1))
+  run.summaries([1.0])[0]
+}
+
+test "interruptions are compared by name, whether or not they happened in the period" {
+  period = first_summary_of([("a", 1.0), ("b", 9.0)])
+  expect period == first_summary_of([("b", 8.0), ("a", 0.5), ("a", 7.0)])
+  other = each(
+    first_summary_of([("a", 9.0), ("b", 9.0)]),
+    first_summary_of([("b", 1.0), ("a", 9.0)]),
+    first_summary_of([("a", 1.0), ("a", 1.0), ("b", 9.0)]),
+    first_summary_of([("a", 1.0), ("b", 1.0), ("b", 9.0)]),
+    first_summary_of([("a", 1.0), ("c", 9.0)]),
+  )
+
+  expect period != other and other != period
+}
