@@ -131,6 +131,11 @@ start, in the order they were added, and one at each firing. With a number u and
 wait is −ln(1 − u) / r. The run keeps its own copy of the source, so give each of several runs a
 different one, such as `random.stream(seed, i)`.
 
+**Copies of a run aren't independent,** even if you set each one's `source`. A new source only supplies the
+numbers that haven't been taken yet, and every event has already taken the one for its next firing. So all
+the copies fire the same event next, at the same time, and a study that branches from one warm-up sees too
+little spread. Independent runs each need their own start, by `Simulation.new`, and their own warm-up.
+
 **Ties** go to interruptions in the order they were added, then to delayed effects in the order they
 were booked, and then to events in the order they were added. A run keeps more digits than it shows, so
 two things that show the same time may not have tied, and a landing's time can differ from

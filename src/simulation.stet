@@ -77,10 +77,16 @@ pub Stopped is Shown {
 // How many things one call may make happen. It's a way out of a system that explodes or never ends.
 pub type Limit = Int where it >= 0
 
-// One run of a model, which starts at time 0. A copy carries on independently.
+// One run of a model, which starts at time 0.
+//
+// A copy can be run without affecting the original, but it isn't statistically independent of it,
+// even with a new source. Independent runs each need their own start and warm-up.
 pub type Simulation<Source: RandomSource> {
   engine: Engine,
   measures: Frozen<Measures>,
+
+  // A new source only supplies the numbers that haven't been taken yet. Each event has already
+  // taken the one for its next firing.
   pub source: Source,
 
   // The time that the run has reached.

@@ -50,6 +50,17 @@ test "a copy of a run carries on by itself, in the same way" (seed: Int) {
   expect fork.history() == run.history()
 }
 
+test "a copy's new source only supplies the numbers that haven't been taken yet" {
+  rivals = ["first", "second"].map(name => Event { name, rate: "1", consumes: [("item", 1)] })
+  var run = Simulation.new(model_of([("item", 1)], rivals), Numbers.new([0.75, 0.5]))
+  var fork = copy run
+  fork.source = Numbers.new([0.1, 0.9, 0.5])
+  expect fork.history().happenings is [only]
+    and only.cause == :fired("second")
+    and only.time.is_near(2.0.ln(), 1e-15)
+  expect fork.source.next_number() == 0.9 and run.source.next_number() is none
+}
+
 // Small models take a path of their own, so each of these is also tried with many counters.
 fn padded(take model: Model) -> Model {
   var wide = take model
