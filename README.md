@@ -90,9 +90,12 @@ up as `sick`. To find out whether that has happened in a run, check its `short_l
 
 A rate is a formula of counters and numbers, with `+ - * / ^` and parentheses, and the functions
 `min(a, b)`, `max(a, b)`, `abs`, `floor`, `sqrt`, `exp`, `ln` and `if(condition, a, b)`. The comparisons
-`< <= > >= == !=` give 1 or 0, so `2 * (waiting < 10)` is a queue with room for ten. Put your own
-parameters in the text, as in `"{birth_rate} * cows"`. The formula is the whole rate: nothing is
-multiplied in for the inputs. It's only worked out while the event has its inputs.
+`< <= > >= == !=` give 1 or 0, so `2 * (waiting < 10)` is a queue with room for ten. The formula is the
+whole rate: nothing is multiplied in for the inputs. It's only worked out while the event has its inputs.
+
+**Put each of your own parameters in parentheses** in the text, as in `"({birth_rate}) * cows"` or
+`"({offset})^2"`. A negative one is written with a minus sign, and `^` is worked out before that. So for
+an offset of -3, `(-3)^2` is 9, but `-3^2` is -9.
 
 ## Running it
 

@@ -89,3 +89,20 @@ test "a run doesn't see a measure that's added after it has started" {
   model.add_measure("share", "1 / q")
   expect run.summaries([8.0])[0].measure("share") is none
 }
+
+fn measured(formula: Str) -> F64? {
+  var model = model_of([], [])
+  model.add_measure("m", formula)
+  var run = Simulation.new(model, random.new(1))
+  run.summaries([1.0])[0].measure("m")?.last
+}
+
+test "a negative parameter needs parentheses to be squared" {
+  offset = -3.0
+  expect measured("({offset})^2") == 9.0 and measured("-3^2") == -9.0
+}
+
+test "any finite parameter in parentheses stands for its own value" (parameter: F64) {
+  if not parameter.is_finite() { return }
+  expect measured("({parameter})") == parameter and measured("({parameter})^0") == 1.0
+}
