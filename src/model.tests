@@ -12,6 +12,12 @@ test "a counter needs a new name that a formula can use, and can't start below z
   expect model == with_counters()
 }
 
+test "a counter's name can have an accented letter, but not a combining mark" {
+  var model = Model.new()
+  expect model.add_counter("caf\u{e9}", 1) succeeds
+  expect model.add_counter("cafe\u{301}", 1) fails :invalid_counter_name("cafe\u{301}")
+}
+
 test "an event's amounts are added up for each counter" {
   var model = with_counters()
   consumes: Amounts = [("c", 1), ("a", 1), ("c", 2)]

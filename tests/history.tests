@@ -3,7 +3,7 @@ import nextevent {
 }
 import random
 import tasks
-import ./helpers { decay, model_of, waits }
+import ./helpers { decay, has_happened, model_of, waits }
 import ../src/random_source { RandomSource }
 
 test "a history has everything up to its time, and the next one carries on from there" {
@@ -198,4 +198,33 @@ test "runs that share a model at the same time don't affect each other" {
   seeds = [1, 2, 3, 4, 5]
   expect tasks.map(seeds, seed => history_with_glow(model, seed))
     == seeds.map(seed => history_with_glow(decay(20), seed))
+}
+
+fn growth(rate: Str) -> Simulation<Numbers> {
+  grow = Event { name: "grow", rate, produces: [("n", 1)] }
+  Simulation.new(model_of([("n", 1)], [grow]), Numbers.new([0.5, 0.5, 0.5]))
+}
+
+test "a rate that's 0 on paper can be just below 0 in floats" {
+  var run = growth("0.3 - 0.1 * n")
+  expect run.history() fails stopped
+    and stopped.happenings.map(it => it.cause) == [:fired("grow"), :fired("grow")]
+    and stopped.error is :invalid_rate("grow", rate)
+    and -1e-16 < rate < 0.0
+}
+
+test "a rate that subtracts whole numbers before it multiplies reaches exactly 0" {
+  var run = growth("0.1 * (3 - n)")
+  history = run.history()
+  expect history.happenings is [first, second]
+    and has_happened(:happened(first), 5.0 * 2.0.ln(), :fired("grow"))
+    and has_happened(:happened(second), 15.0 * 2.0.ln(), :fired("grow"))
+  expect history.ending == :nothing_left and run.count("n") == 3
+}
+
+test "a rate that's too small for a float is 0, even for an event with no wait" {
+  model = model_of([], [Event { name: "rare", rate: "1e-999" }])
+  var run = Simulation.new(model, Numbers.new([0.0]))
+  expect run.is_finished()
+  expect run.history() == History { happenings: [], ending: :nothing_left }
 }

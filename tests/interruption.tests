@@ -56,3 +56,30 @@ test "at one instant, interruptions come in the order they were added, and then 
   expect has_happened(run.step(), 4.0, :interrupted("a"))
   expect has_happened(run.step(), 4.0, :landed("arrive", 0.0)) and run.count("stock") == 1
 }
+
+fn full_room(interruptions: [Interruption]) -> Simulation<random.Rng> {
+  arrive = Event { name: "arrive", rate: "cap - n", produces: [("n", 1)] }
+  var model = model_of([("cap", 5), ("n", 5)], [arrive])
+  for interruption in interruptions { model.add_interruption(interruption) }
+  Simulation.new(model, random.new(1))
+}
+
+test "a rate that's invalid between two interruptions at one time stops the run" {
+  var run = full_room([
+    Interruption { name: "shrink", at: 1.0, changes: [:set("cap", 2)] },
+    Interruption { name: "clear", at: 1.0, changes: [:set("n", 2)] },
+  ])
+
+  expect run.history() fails stopped
+    and stopped.error == :invalid_rate("arrive", -3.0)
+    and stopped.happenings.map(it => it.cause) == [:interrupted("shrink")]
+  expect run.count("n") == 5
+}
+
+test "no rate is checked between the changes of one interruption" {
+  shrink = Interruption { name: "shrink", at: 1.0, changes: [:set("cap", 2), :set("n", 2)] }
+  var run = full_room([shrink])
+  history = run.history()
+  expect history.happenings.map(it => it.cause) == [:interrupted("shrink")]
+  expect history.ending == :nothing_left
+}

@@ -106,3 +106,21 @@ test "any finite parameter in parentheses stands for its own value" (parameter: 
   if not parameter.is_finite() { return }
   expect measured("({parameter})") == parameter and measured("({parameter})^0") == 1.0
 }
+
+// A herd with 3 of its 4 animals sick is sold at time 2.
+fn sold_herd(share: Str) -> Simulation<random.Rng> {
+  var model = model_of([("healthy", 1), ("sick", 3)], [])
+  sale = Interruption { name: "sale", at: 2.0, changes: [:set("healthy", 0), :set("sick", 0)] }
+  model.add_interruption(sale)
+  model.add_measure("share", share)
+  Simulation.new(model, random.new(1))
+}
+
+test "a share stops summaries once its total is 0, unless it's divided by at least 1" {
+  var plain = sold_herd("sick / (healthy + sick)")
+  expect plain.summaries([4.0]) fails stopped
+    and stopped == Stopped { error: :invalid_measure("share", 2.0) }
+
+  var careful = sold_herd("sick / max(1, healthy + sick)")
+  expect careful.summaries([4.0])[0].measure("share") == figures(0.0, 0.375, 0.0, 0.75, 0.0)
+}

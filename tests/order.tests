@@ -106,3 +106,19 @@ test "relays of any waits and delays keep the order of their exact times" (seed:
     expect math.exact_sum(gap) >= -3e-32 * F64(gap.size) * happenings[i].time
   }
 }
+
+test "delays of 0.1 and 0.2 end after one of 0.3" {
+  near = Delayed { name: "near", after: 0.1, produces: [("b", 1)] }
+  far = Delayed { name: "far", after: 0.3 }
+  onward = Delayed { name: "onward", after: 0.2 }
+  first = Event { name: "first", rate: "1", consumes: [("a", 1)], delayed: [near, far] }
+  second = Event { name: "second", rate: "1", consumes: [("b", 1)], delayed: [onward] }
+  model = model_of([("a", 1), ("b", 0)], [first, second])
+
+  var run = Simulation.new(model, Numbers.new([0.0, 0.0, 0.5, 0.5]))
+  history = run.history(until: 0.3)
+  expect names(history.happenings) == ["first", "near", "second", "far"]
+  expect history.ending == :reached_time
+  expect run.step()
+    == :happened(Happening { time: 0.30000000000000004, cause: :landed("onward", 0.1) })
+}

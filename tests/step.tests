@@ -1,4 +1,4 @@
-import nextevent { Event, Model, Numbers, RandomSource, Simulation }
+import nextevent { Event, Interruption, Model, Numbers, RandomSource, Simulation }
 import random
 import ./helpers { decay, has_happened, model_of, waits }
 
@@ -128,4 +128,20 @@ test "a run doesn't see what's added to its model later" {
 test "a formula that would overflow isn't worked out without its inputs" {
   meet = Event { name: "meet", rate: "1e300 * a * b", consumes: [("b", 1)] }
   expect Simulation.new(model_of([("a", 1 << 60), ("b", 0)], [meet]), random.new(1)).is_finished()
+}
+
+test "each call that's refused says why, and leaves the run at its time" {
+  var model = model_of([("n", Int.max_value())], [])
+  model.add_interruption(Interruption { name: "gift", at: 5.0, changes: [:add("n", 1)] })
+  var run = Simulation.new(model, random.new(1))
+  _ = run.history(until: 1.0)
+
+  expect run.step(until: 0.5) fails error
+    and "{error}" == "can't run to 0.5, which isn't the present or a later time"
+  expect run.summaries([4.0, 2.0]) fails error
+    and "{error}" == "a period can't end at 2, after one that ends at 4"
+  expect run.snapshots([6.0], limit: 0) fails error
+    and "{error}" == "more is due than the limit of 0 allows"
+  expect run.step() fails error and "{error}" == "the count of n would be more than an Int holds"
+  expect run.now == 1.0
 }

@@ -209,3 +209,11 @@ test "interruptions are compared by name, whether or not they happened in the pe
 
   expect period != other and other != period
 }
+
+test "a value between two happenings that show the same time has no weight in the mean" {
+  var model = model_of([("n", 0)], [Event { name: "go", rate: "1e12", consumes: [("n", 1)] }])
+  model.add_interruption(Interruption { name: "come", at: 1e9, changes: [:add("n", 1)] })
+  var run = Simulation.new(model, Numbers.new([0.5, 0.5]))
+  period = run.summaries([2e9])[0]
+  expect period.fired("go") == 1 and period.counter("n") == figures(0, 0.0, 0, 1, 1e9)
+}
