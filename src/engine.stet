@@ -80,7 +80,7 @@ pub spec fn Engine.state(self) -> State {
 
 // It's in the state that its journal has reached, and what it has noted is right. This doesn't hold
 // partway through a step or a sprint, so it's Simulation that has it as a claim.
-pub spec fn Engine.is_in_order(self) -> Bool {
+pub spec fn Engine.is_consistent(self) -> Bool {
   identical(@journal.model, @model.value)
     and identical(@journal.last(), @state())
     and is_verdict(@clocks.invalid_rate, @model.value, @counts)
@@ -89,7 +89,7 @@ pub spec fn Engine.is_in_order(self) -> Bool {
 
 // The rates are valid, and the action is what's next.
 spec fn Engine.is_ready_for(self, action: Action, due: Instant) -> Bool {
-  @is_in_order() and @clocks.invalid_rate is none and @state().is_next(action, due)
+  @is_consistent() and @clocks.invalid_rate is none and @state().is_next(action, due)
 }
 
 pub fn Engine.new<Source: RandomSource>(
@@ -97,7 +97,7 @@ pub fn Engine.new<Source: RandomSource>(
   edit source: Source,
 ) -> Engine fails RunError {
   claim if succeeds {
-    result.is_in_order()
+    result.is_consistent()
       and result.now.time == 0.0
       and identical(result.model, old model)
       and result.journal.turns.size == 0
@@ -152,7 +152,7 @@ pub fn Engine.new<Source: RandomSource>(
 }
 
 pub fn Engine.is_finished(self) -> Bool {
-  proved require @is_in_order()
+  proved require @is_consistent()
 
   claim result
     == (is_clear(@agenda.ledger)
@@ -166,7 +166,7 @@ pub fn Engine.is_finished(self) -> Bool {
 
 // When the next thing will happen, provided that the rates are valid.
 pub fn Engine.next_due(self) -> Instant {
-  proved require @is_in_order()
+  proved require @is_consistent()
 
   claim @state().has_nothing_before(result) and not result.is_before(@now)
   claim if @is_finished() { result == end_of_time }
@@ -203,9 +203,9 @@ pub fn Engine.check_rates(self) fails RunError {
 // Makes the next thing happen. A call that fails leaves the engine as it was.
 pub fn Engine.advance<Source: RandomSource>(edit self, edit source: Source) -> Action
     fails RunError {
-  proved require @is_in_order()
+  proved require @is_consistent()
 
-  claim @is_in_order()
+  claim @is_consistent()
   claim if fails { identical(self, old self) } else { identical(@now, (old self).next_due()) }
   claim if succeeds { @journal.adds(old @journal, result, @now) }
   claim if fails error { is_stuck(@model.value, @state(), error) }
@@ -225,9 +225,9 @@ pub fn Engine.run<Source: RandomSource>(
   limit: Int,
   edit log: Recorder,
 ) -> Int fails RunError {
-  proved require @is_in_order() and log.follows(@journal) and @now.time <= until
+  proved require @is_consistent() and log.follows(@journal) and @now.time <= until
 
-  claim @is_in_order() and log.follows(@journal) and @now.time <= until
+  claim @is_consistent() and log.follows(@journal) and @now.time <= until
   claim if succeeds {
     @journal.turns.size == old @journal.turns.size + result and result <= max(limit, 0)
   }
@@ -239,7 +239,7 @@ pub fn Engine.run<Source: RandomSource>(
 
   var steps = 0, hurry_from = 0
   while steps < limit and @clocks.invalid_rate is none {
-    invariant @is_in_order() and log.follows(@journal) and @now.time <= until
+    invariant @is_consistent() and log.follows(@journal) and @now.time <= until
     invariant @journal.extends(old @journal)
     invariant @journal.turns.size == old @journal.turns.size + steps and steps <= max(limit, 0)
 
@@ -272,9 +272,9 @@ inline fn Engine.hurry<Source: RandomSource>(
   limit: Int,
   edit log: Recorder,
 ) -> Int fails RunError {
-  proved require @is_in_order() and log.follows(@journal) and @now.time <= until
+  proved require @is_consistent() and log.follows(@journal) and @now.time <= until
 
-  claim @is_in_order() and log.follows(@journal) and @now.time <= until
+  claim @is_consistent() and log.follows(@journal) and @now.time <= until
   claim if succeeds {
     @journal.turns.size == old @journal.turns.size + result and result <= max(limit, 0)
   }
@@ -300,9 +300,9 @@ simd fn Engine.stride<Source: RandomSource>(
   limit: Int,
   edit log: Recorder,
 ) -> Int fails RunError {
-  proved require @is_in_order() and log.follows(@journal) and @now.time <= until
+  proved require @is_consistent() and log.follows(@journal) and @now.time <= until
 
-  claim @is_in_order() and log.follows(@journal) and @now.time <= until
+  claim @is_consistent() and log.follows(@journal) and @now.time <= until
   claim if succeeds {
     @journal.turns.size == old @journal.turns.size + result and result <= max(limit, 0)
   }
@@ -311,7 +311,7 @@ simd fn Engine.stride<Source: RandomSource>(
 
   var steps = 0, prefetcher = Prefetcher.new()
   while steps < limit and @clocks.invalid_rate is none {
-    invariant @is_in_order() and log.follows(@journal) and @now.time <= until
+    invariant @is_consistent() and log.follows(@journal) and @now.time <= until
 
     before = @journal
     proof agenda.nothing_is_earlier(@agenda)
@@ -349,7 +349,7 @@ simd fn Engine.stride<Source: RandomSource>(
 fn Engine.make<Source: RandomSource>(edit self, move: Move, edit source: Source) fails RunError {
   proved require @is_ready_for(move.action, move.due) and move.due.is_comparable()
 
-  claim @is_in_order()
+  claim @is_consistent()
   claim if succeeds { @journal.adds(old @journal, move.action, move.due) }
   claim if fails error {
     identical(self, old self) and prevents(error, @model.value, @state(), move)
@@ -373,7 +373,7 @@ inline fn Engine.fire<Source: RandomSource>(
 
   proved require @is_ready_for(move.action, due)
 
-  claim @is_in_order()
+  claim @is_consistent()
   claim if succeeds { @journal.adds(old @journal, move.action, due) }
   claim if fails error {
     identical(self, old self) and prevents(error, @model.value, @state(), move)
@@ -432,7 +432,7 @@ fn Engine.perform(edit self, job: Job, due: Instant) fails RunError {
 
   proved require @is_ready_for(move.action, due)
 
-  claim @is_in_order()
+  claim @is_consistent()
   claim if succeeds { @journal.adds(old @journal, move.action, due) }
   claim if fails error {
     identical(self, old self) and prevents(error, @model.value, @state(), move)
@@ -451,11 +451,11 @@ fn Engine.perform(edit self, job: Job, due: Instant) fails RunError {
 
 // This is a quicker `perform`, for when the queue's first landing is plainly next.
 inline fn Engine.land_queued(edit self) -> Move fails RunError {
-  proved require @is_in_order() and @clocks.invalid_rate is none
+  proved require @is_consistent() and @clocks.invalid_rate is none
   proved require @agenda.queued_time() < @agenda.other_time
   proved require every clock in @clocks.clocks { @agenda.queued_time() < clock.due.time }
 
-  claim @is_in_order()
+  claim @is_consistent()
   claim if succeeds { @journal.adds(old @journal, result.action, result.due) }
   claim if succeeds { result.due.time == (old @agenda).queued_time() }
   claim if fails error {

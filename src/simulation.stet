@@ -93,7 +93,7 @@ pub type Simulation<Source: RandomSource> {
   pub readonly now: F64,
 }
   // All that it has done is a run of the plain method, so the theorems in journal.stet apply.
-  claim @engine.is_in_order()
+  claim @engine.is_consistent()
   // The run never passes over something that's due, and never goes back.
   claim @engine.now.time <= @now and @engine.state().has_nothing_sooner(@now)
   claim @now >= 0.0
@@ -222,7 +222,7 @@ pub fn Simulation.history(
   }
 
   claim if succeeds {
-    is_in_order(old @now, result.happenings, @now) and @now <= until
+    are_sorted_by_time(old @now, result.happenings, @now) and @now <= until
   }
 
   claim if succeeds and result.ending != :reached_limit {
@@ -230,7 +230,7 @@ pub fn Simulation.history(
   }
 
   var log = Recorder.new(is_on: true, opening: @engine.journal)
-  ending = @run_to(until, limit, edit log) catch error {
+  ending = @record_history(until, limit, edit log) catch error {
     fail Stopped { error, happenings: log.finish() }
   }
 
@@ -238,7 +238,7 @@ pub fn Simulation.history(
   History { happenings: log.finish(), ending }
 }
 
-fn Simulation.run_to(edit self, until: F64, limit: Limit, edit log: Recorder) -> Ending
+fn Simulation.record_history(edit self, until: F64, limit: Limit, edit log: Recorder) -> Ending
     fails RunError {
   proved require log.follows(@engine.journal)
 
@@ -256,7 +256,7 @@ fn Simulation.run_to(edit self, until: F64, limit: Limit, edit log: Recorder) ->
       }
   }
 
-  _ = @run(until, limit, edit log)
+  _ = @advance_while_due(until, limit, edit log)
   if @is_due_by(until) { return :reached_limit }
   @pause_at(until)
   if @is_finished() { :nothing_left } else { :reached_time }
@@ -264,7 +264,7 @@ fn Simulation.run_to(edit self, until: F64, limit: Limit, edit log: Recorder) ->
 
 spec fn Simulation.has_reached(self, time: F64) -> Bool { time <= @now or time == F64.infinity() }
 
-spec fn is_in_order(start: F64, happenings: [Happening], end: F64) -> Bool {
+spec fn are_sorted_by_time(start: F64, happenings: [Happening], end: F64) -> Bool {
   start <= end
     and (every happening in happenings { start <= happening.time <= end })
     and every i in 1..happenings.size { happenings[i - 1].time <= happenings[i].time }
@@ -419,7 +419,7 @@ fn Simulation.take_snapshots(edit self, times: [F64], limit: Limit, edit taken: 
     // The times are in order, so the run hasn't yet passed this one.
     invariant if at == 0 { identical(self, old self) } else { @now <= times[at - 1] }
 
-    steps += @run(time, limit - steps, edit log)
+    steps += @advance_while_due(time, limit - steps, edit log)
     @engine.check_rates()
     if steps == limit and @is_due_by(time) { fail :reached_limit(limit) }
     @pause_at(time)
@@ -626,7 +626,8 @@ fn Simulation.advance(edit self) -> Action fails RunError {
 }
 
 // Makes things happen until one isn't due, a rate is invalid or the limit is reached.
-fn Simulation.run(edit self, until: F64, limit: Int, edit log: Recorder) -> Int fails RunError {
+fn Simulation.advance_while_due(edit self, until: F64, limit: Int, edit log: Recorder) -> Int
+    fails RunError {
   proved require log.follows(@engine.journal)
 
   claim log.follows(@engine.journal)

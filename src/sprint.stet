@@ -42,7 +42,7 @@ spec fn Engine.state_in<n>(self, state: Sprint<n>) -> State {
   }
 }
 
-// This takes the place of `is_in_order`.
+// This takes the place of `is_consistent`.
 spec fn Engine.is_sprinting<n>(self, state: Sprint<n>) -> Bool {
   state.fits(@model.value)
     and identical(@journal.model, @model.value)
@@ -61,9 +61,9 @@ simd fn Engine.sprint<n, Source: RandomSource>(
 ) -> Int fails RunError {
   proved require max(@model.rules.size, 2) <= n <= miniature.max_events
   proved require every clock in idle { clock.rate == 0.0 }
-  proved require @is_in_order() and log.follows(@journal) and @now.time <= until
+  proved require @is_consistent() and log.follows(@journal) and @now.time <= until
 
-  claim @is_in_order() and log.follows(@journal) and @now.time <= until
+  claim @is_consistent() and log.follows(@journal) and @now.time <= until
   claim if succeeds {
     @journal.turns.size == old @journal.turns.size + result and result <= max(limit, 0)
   }
@@ -118,7 +118,7 @@ simd fn Engine.sprint<n, Source: RandomSource>(
 }
 
 inline fn Engine.start_sprint<n>(self, idle: [Clock; n]) -> Sprint<n> {
-  proved require @is_in_order() and max(@model.rules.size, 2) <= n <= miniature.max_events
+  proved require @is_consistent() and max(@model.rules.size, 2) <= n <= miniature.max_events
   proved require every clock in idle { clock.rate == 0.0 }
 
   claim @is_sprinting(result) and result.failure is none
@@ -135,7 +135,7 @@ inline fn Engine.end_sprint<n>(edit self, state: Sprint<n>) {
   proved require @is_sprinting(state) and @dependencies.is_for(@model.value)
   proved require @counts.size == @model.counters.size
 
-  claim @is_in_order()
+  claim @is_consistent()
 
   @now = state.now
   for counter, edit count in @counts { count = state.counts[counter] }

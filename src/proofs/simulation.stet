@@ -30,7 +30,7 @@ proof fn told_in_order(
   require after.extends(before), tells(happenings, before, after)
   require before.last().has_nothing_sooner(start), after.last().now.time <= end, start <= end
 
-  claim is_in_order(start, happenings, end)
+  claim are_sorted_by_time(start, happenings, end)
 
   first = before.turns.size
   prove every i in 0..happenings.size {
