@@ -12,6 +12,7 @@ import ./src/model
 import ./src/random_source
 import ./src/recorder
 import ./src/simulation
+import ./src/snapshot
 import ./src/summary
 
 // Declaring a system.
@@ -35,7 +36,7 @@ pub type Happening = recorder.Happening
 pub type Cause = recorder.Cause
 pub type History = simulation.History
 pub type Ending = simulation.Ending
-pub type Snapshot = simulation.Snapshot
+pub type Snapshot = snapshot.Snapshot
 pub type Summary = summary.Summary
 pub type Figures<Value: gauge.Level> = gauge.Figures<Value>
 pub type Limit = simulation.Limit

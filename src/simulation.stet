@@ -2,7 +2,6 @@
 
 part proofs/simulation
 
-import ./blueprint { Blueprint }
 import ./counts { Count }
 import ./engine { Engine, RunError, is_stuck, stops_a_start }
 import ./journal {
@@ -10,10 +9,12 @@ import ./journal {
   time_never_runs_backward, turn_is_a_step,
 }
 import ./measures { Measures }
-import ./method { Action, State }
+import ./method { Action }
 import ./model { Model }
 import ./random_source { RandomSource }
 import ./recorder { Happening, Recorder, describe, tells }
+import ./reorder { is_rising, rearranged }
+import ./snapshot { Snapshot, are_at, are_from, is_count_of, shows }
 import ./summary { Period, Summary, is_bad_measure }
 
 pub type Step =
@@ -27,40 +28,6 @@ pub data History { happenings: List<Happening>, ending: Ending }
 
 // The first two are as in a Step. `reached_limit` means that more was due by the time asked for.
 pub type Ending = reached_time | nothing_left | reached_limit
-
-// The state after everything that's due at or before a time.
-pub type Snapshot {
-  pub readonly time: F64,
-
-  // In the order that the counters were added.
-  pub readonly counts: List<Count>,
-
-  // Whether nothing will ever happen again.
-  pub readonly is_finished: Bool,
-  names: Frozen<Set<Text>>,
-}
-
-pub Snapshot is Equal {
-  // The order of the names says which count is whose, and a Set's own == ignores it.
-  fn equals(self, other: Self) -> Bool {
-    @time == other.time
-      and @counts == other.counts
-      and @is_finished == other.is_finished
-      and @names.all(name => @count(name) == other.count(name))
-  }
-}
-
-// Returns none if no counter has that name.
-pub fn Snapshot.count(self, counter: Str) -> Count? {
-  claim is_count_of(counter, result, @names.value, @counts)
-
-  @counts[try @names.position(counter)]
-}
-
-spec fn is_count_of(name: Str, count: Count?, names: Set<Text>, counts: [Count]) -> Bool {
-  (count is not none) == names.has(name)
-    and every at in 0..names.size { names.key_at(at) != name or count == counts.get(at) }
-}
 
 // A run that went wrong can't be rewound, so the failure has what the call had gathered.
 pub data Stopped {
@@ -291,30 +258,6 @@ pub fn Simulation.snapshots(
   rearranged(@snapshots_in_order(order.map(i => times[i]), limit), order)
 }
 
-spec fn are_at(snapshots: [Snapshot], times: [F64]) -> Bool {
-  snapshots.size == times.size and every i, it in snapshots { identical(it.time, times[i]) }
-}
-
-spec fn are_from(snapshots: [Snapshot], journal: Journal) -> Bool {
-  every it in snapshots { is_from(it, journal) }
-}
-
-// It shows a state of the run that was reached by its time, and in which nothing more was due by
-// then.
-spec fn is_from(snapshot: Snapshot, journal: Journal) -> Bool {
-  opaque
-
-  any n in 0..=journal.turns.size { shows(snapshot, journal.model, journal.state(n)) }
-}
-
-spec fn shows(snapshot: Snapshot, model: Blueprint, state: State) -> Bool {
-  state.now.time <= snapshot.time
-    and not state.has_due_by(snapshot.time)
-    and snapshot.counts == state.counts
-    and snapshot.is_finished == state.is_finished(model)
-    and identical(snapshot.names, model.counter_names)
-}
-
 // The run has gone to the latest of the times and no further, within its limit.
 spec fn ends_at_latest<Source: RandomSource>(
   before: Simulation<Source>,
@@ -341,16 +284,6 @@ spec fn stops_snapshots(
   is_reason(error, engine, now, times)
 }
 
-fn is_rising(times: [F64]) -> Bool {
-  claim result == every i in 1..times.size { times[i - 1] <= times[i] }
-
-  for i in 1..times.size {
-    if not times[i - 1] <= times[i] { return false }
-  }
-
-  true
-}
-
 fn Simulation.snapshots_in_order(edit self, times: [F64], limit: Limit) -> List<Snapshot>
     fails Stopped {
   proved require is_rising(times) or any time in times { time.is_nan() }
@@ -366,36 +299,6 @@ fn Simulation.snapshots_in_order(edit self, times: [F64], limit: Limit) -> List<
   taken.reserve_exact(times.size)
   @take_snapshots(times, limit, edit taken) catch error { fail Stopped { error, snapshots: taken } }
   taken
-}
-
-// Moves each snapshot to its place, without copying its counts.
-fn rearranged(take snapshots: List<Snapshot>, places: [Int]) -> List<Snapshot> {
-  claim result.size == places.size
-  claim every place, it in result { has_moved(it, place, snapshots, places) }
-
-  var slots = List<Snapshot?>.filled(places.size, none)
-  for i, snapshot in take snapshots {
-    invariant every place, slot in slots {
-      slot is not some(it) or has_moved(it, place, old snapshots, places)
-    }
-
-    slots[places[i]] = snapshot
-  }
-
-  var arranged = List<Snapshot>()
-  for at, slot in take slots {
-    invariant arranged.size == at
-
-    arranged.push(slot else panic("each place is given once"))
-  }
-
-  arranged
-}
-
-spec fn has_moved(it: Snapshot, place: Int, snapshots: [Snapshot], places: [Int]) -> Bool {
-  any i, snapshot in snapshots {
-    i < places.size and places[i] == place and identical(it, snapshot)
-  }
 }
 
 fn Simulation.take_snapshots(edit self, times: [F64], limit: Limit, edit taken: List<Snapshot>)
@@ -423,13 +326,7 @@ fn Simulation.take_snapshots(edit self, times: [F64], limit: Limit, edit taken: 
     @engine.check_rates()
     if steps == limit and @is_due_by(time) { fail :reached_limit(limit) }
     @pause_at(time)
-    snapshot = Snapshot {
-      time,
-      counts: @engine.counts,
-      is_finished: @is_finished(),
-      names: @engine.model.counter_names,
-    }
-
+    snapshot = Snapshot.new(time, @engine.counts, @is_finished(), @engine.model.counter_names)
     prove shows(snapshot, @engine.journal.model, @engine.journal.state(@engine.journal.turns.size))
     taken.push(snapshot)
   }

@@ -1,4 +1,4 @@
-// Why a history is in order, and a snapshot or a summary stays true as its run goes on.
+// Why a history is in order, and a summary stays true as its run goes on.
 
 part of simulation
 
@@ -40,14 +40,6 @@ proof fn told_in_order(
     time_never_runs_backward(after, first + i, first + i + 1)
     time_never_runs_backward(after, first + i + 1, after.turns.size)
   }
-}
-
-proof fn stay_true(snapshots: [Snapshot], before: Journal, after: Journal) {
-  about are_from(snapshots, before), are_from(snapshots, after)
-
-  require are_from(snapshots, before), after.extends(before)
-
-  claim are_from(snapshots, after)
 }
 
 proof fn periods_stay(
