@@ -1,6 +1,9 @@
 // Running a model, in the user's terms.
+//
+// This file has the run, its single step, and the helpers that every call moves it by. Each call
+// that takes many steps has a part of its own.
 
-part proofs/simulation
+part simulation/history, simulation/snapshots, simulation/summaries, proofs/simulation
 
 import ./counts { Count }
 import ./engine { Engine, RunError, is_stuck, stops_a_start }
@@ -13,9 +16,8 @@ import ./method { Action }
 import ./model { Model }
 import ./random_source { RandomSource }
 import ./recorder { Happening, Recorder, describe, tells }
-import ./reorder { is_rising, rearranged }
-import ./snapshot { Snapshot, are_at, are_from, is_count_of, shows }
-import ./summary { Period, Summary, is_bad_measure }
+import ./snapshot { Snapshot, is_count_of }
+import ./summary { Summary }
 
 pub type Step =
   | happened(Happening)
@@ -23,11 +25,6 @@ pub type Step =
   | reached_time
   // Nothing will ever happen again.
   | nothing_left
-
-pub data History { happenings: List<Happening>, ending: Ending }
-
-// The first two are as in a Step. `reached_limit` means that more was due by the time asked for.
-pub type Ending = reached_time | nothing_left | reached_limit
 
 // A run that went wrong can't be rewound, so the failure has what the call had gathered.
 pub data Stopped {
@@ -149,346 +146,6 @@ pub fn Simulation.step(edit self, until: F64 = F64.infinity()) -> Step fails Run
   if @is_finished() { :nothing_left } else { :reached_time }
 }
 
-// The error is a true reason why a run that was at `now` can't reach all of these times.
-spec fn is_reason(error: RunError, engine: Engine, now: F64, times: [F64]) -> Bool {
-  match error {
-    :invalid_time(_) => any time in times { not time >= now }
-    else => is_stuck(engine.model.value, engine.state(), error)
-  }
-}
-
-// The call has made just `limit` things happen, and more is due by one of the times.
-spec fn is_at_limit(before: Journal, after: Journal, limit: Int, times: [F64]) -> Bool {
-  after.turns.size == before.turns.size + limit
-    and any time in times { after.last().has_due_by(time) }
-}
-
-// Runs to a time, or else until nothing is left, and returns what happened in this call.
-pub fn Simulation.history(
-  edit self,
-  until: F64 = F64.infinity(),
-  limit: Limit = Int.max_value(),
-) -> History fails Stopped {
-  // It tells of all that happened and nothing else, even if it fails.
-  claim if succeeds {
-    tells(result.happenings, old @engine.journal, @engine.journal)
-  }
-
-  claim if fails stopped {
-    tells(stopped.happenings, old @engine.journal, @engine.journal)
-      and is_reason(stopped.error, @engine, old @now, [until])
-  }
-
-  claim if succeeds {
-    result.happenings.size <= limit
-      and if result.ending == :reached_limit {
-        is_at_limit(old @engine.journal, @engine.journal, limit, [until])
-      } else {
-        not @engine.state().has_due_by(until)
-      }
-  }
-
-  claim if succeeds {
-    are_sorted_by_time(old @now, result.happenings, @now) and @now <= until
-  }
-
-  claim if succeeds and result.ending != :reached_limit {
-    (result.ending == :nothing_left) == @engine.is_finished() and @has_reached(until)
-  }
-
-  var log = Recorder.new(is_on: true, opening: @engine.journal)
-  ending = @record_history(until, limit, edit log) catch error {
-    fail Stopped { error, happenings: log.finish() }
-  }
-
-  proof told_in_order(log.happenings, old @engine.journal, @engine.journal, old @now, @now)
-  History { happenings: log.finish(), ending }
-}
-
-fn Simulation.record_history(edit self, until: F64, limit: Limit, edit log: Recorder) -> Ending
-    fails RunError {
-  proved require log.follows(@engine.journal)
-
-  claim log.follows(@engine.journal)
-  claim if fails error { is_reason(error, @engine, old @now, [until]) }
-  claim if succeeds {
-    @now <= until
-      and @engine.journal.turns.size <= old @engine.journal.turns.size + limit
-      and if result == :reached_limit {
-        is_at_limit(old @engine.journal, @engine.journal, limit, [until])
-      } else {
-        not @engine.state().has_due_by(until)
-          and (result == :nothing_left) == @engine.is_finished()
-          and @has_reached(until)
-      }
-  }
-
-  _ = @advance_while_due(until, limit, edit log)
-  if @is_due_by(until) { return :reached_limit }
-  @pause_at(until)
-  if @is_finished() { :nothing_left } else { :reached_time }
-}
-
-spec fn Simulation.has_reached(self, time: F64) -> Bool { time <= @now or time == F64.infinity() }
-
-spec fn are_sorted_by_time(start: F64, happenings: [Happening], end: F64) -> Bool {
-  start <= end
-    and (every happening in happenings { start <= happening.time <= end })
-    and every i in 1..happenings.size { happenings[i - 1].time <= happenings[i].time }
-}
-
-// Runs to the latest of the times, and returns a snapshot for each, in the order that they're
-// given. A time of infinity stands for the state once nothing is left. If the call fails, which it
-// does if it would pass its limit, the failure has the snapshots that were taken, from the earliest
-// on.
-pub fn Simulation.snapshots(
-  edit self,
-  times: [F64],
-  limit: Limit = Int.max_value(),
-) -> List<Snapshot> fails Stopped {
-  claim if succeeds { are_at(result, times) and are_from(result, @engine.journal) }
-  claim if succeeds { ends_at_latest(old self, self, times, limit) }
-  claim if fails stopped {
-    are_from(stopped.snapshots, @engine.journal)
-      and stops_snapshots(stopped.error, old @engine.journal, @engine, old @now, times, limit)
-  }
-
-  if is_rising(times) { return @snapshots_in_order(times, limit) }
-  order = List.filled_by(times.size, i => i).sorted_by(i => times[i])
-  rearranged(@snapshots_in_order(order.map(i => times[i]), limit), order)
-}
-
-// The run has gone to the latest of the times and no further, within its limit.
-spec fn ends_at_latest<Source: RandomSource>(
-  before: Simulation<Source>,
-  after: Simulation<Source>,
-  times: [F64],
-  limit: Int,
-) -> Bool {
-  if times.is_empty() { return identical(after, before) }
-  after.engine.journal.turns.size <= before.engine.journal.turns.size + limit
-    and (every time in times { after.has_reached(time) })
-    and any time in times { after.now <= time }
-}
-
-// Unlike a history, snapshots fail if they reach their limit.
-spec fn stops_snapshots(
-  error: RunError,
-  before: Journal,
-  engine: Engine,
-  now: F64,
-  times: [F64],
-  limit: Int,
-) -> Bool {
-  if error is :reached_limit(_) { return is_at_limit(before, engine.journal, limit, times) }
-  is_reason(error, engine, now, times)
-}
-
-fn Simulation.snapshots_in_order(edit self, times: [F64], limit: Limit) -> List<Snapshot>
-    fails Stopped {
-  proved require is_rising(times) or any time in times { time.is_nan() }
-
-  claim if succeeds { are_at(result, times) and are_from(result, @engine.journal) }
-  claim if succeeds { ends_at_latest(old self, self, times, limit) }
-  claim if fails stopped {
-    are_from(stopped.snapshots, @engine.journal)
-      and stops_snapshots(stopped.error, old @engine.journal, @engine, old @now, times, limit)
-  }
-
-  var taken = List<Snapshot>()
-  taken.reserve_exact(times.size)
-  @take_snapshots(times, limit, edit taken) catch error { fail Stopped { error, snapshots: taken } }
-  taken
-}
-
-fn Simulation.take_snapshots(edit self, times: [F64], limit: Limit, edit taken: List<Snapshot>)
-    fails RunError {
-  proved require taken.is_empty() and (is_rising(times) or any time in times { time.is_nan() })
-
-  claim are_from(taken, @engine.journal)
-  claim if succeeds { are_at(taken, times) }
-  claim if succeeds { ends_at_latest(old self, self, times, limit) }
-  claim if fails error {
-    stops_snapshots(error, old @engine.journal, @engine, old @now, times, limit)
-  }
-
-  for time in times { @check_time(time) }
-
-  var steps = 0, log = Recorder.new(is_on: false, opening: @engine.journal)
-  for at, time in times {
-    invariant are_at(taken, times[..at]) and are_from(taken, @engine.journal)
-    invariant @engine.journal.turns.size == old @engine.journal.turns.size + steps
-
-    // The times are in order, so the run hasn't yet passed this one.
-    invariant if at == 0 { identical(self, old self) } else { @now <= times[at - 1] }
-
-    steps += @advance_while_due(time, limit - steps, edit log)
-    @engine.check_rates()
-    if steps == limit and @is_due_by(time) { fail :reached_limit(limit) }
-    @pause_at(time)
-    snapshot = Snapshot.new(time, @engine.counts, @is_finished(), @engine.model.counter_names)
-    prove shows(snapshot, @engine.journal.model, @engine.journal.state(@engine.journal.turns.size))
-    taken.push(snapshot)
-  }
-}
-
-// Runs through one period for each of the ends, and sums each one up. The first starts now, and
-// each takes in what happens at its very end. An end of infinity stands for the last happening. If
-// the call fails, which it does if it would pass its limit, the failure has the periods that were
-// completed.
-pub fn Simulation.summaries(edit self, ends: [F64], limit: Limit = Int.max_value()) -> List<Summary>
-    fails Stopped {
-  spec first = old @engine.journal.turns.size
-
-  claim if not are_ends(ends, old @now) { fails and identical(self, old self) }
-
-  // The periods follow one another, and between them cover all that happened in the call.
-  claim if succeeds {
-    result.size == ends.size
-      and are_periods(result, ends, first, old @now, @engine.journal, @measures.value)
-      and turn_after(result, first) == @engine.journal.turns.size
-      and time_after(result, old @now) == @now
-      and @engine.journal.turns.size <= first + limit
-  }
-
-  claim if fails stopped {
-    are_periods(stopped.summaries, ends, first, old @now, @engine.journal, @measures.value)
-      and stopped.summaries.size < ends.size
-      and if are_ends(ends, old @now) {
-        @stops_period(stopped.error, ends[stopped.summaries.size], first + limit)
-      } else {
-        stopped.error is :invalid_time(_) | :ends_out_of_order(_, _)
-      }
-  }
-
-  @check_ends(ends) catch error { fail Stopped { error } }
-
-  var summaries = List<Summary>(), steps = 0
-  summaries.reserve_exact(ends.size)
-  for at, end in ends {
-    invariant summaries.size == at and steps <= limit
-
-    // The periods so far follow one another, and reach the run's present turn and time.
-    invariant are_periods(summaries, ends, first, old @now, @engine.journal, @measures.value)
-    invariant turn_after(summaries, first) == @engine.journal.turns.size
-    invariant time_after(summaries, old @now) == @now
-    invariant at == 0 or @now <= ends[at - 1]
-
-    spec before = @engine.journal
-    summary = @sum_up(end, limit, edit steps) catch error {
-      proof periods_stay(summaries, ends, first, old @now, before, @engine.journal, @measures.value)
-      fail Stopped { error, summaries }
-    }
-
-    proof periods_stay(summaries, ends, first, old @now, before, @engine.journal, @measures.value)
-    summaries.push(summary)
-  }
-
-  summaries
-}
-
-spec fn are_ends(ends: [F64], now: F64) -> Bool {
-  every at, end in ends { end >= now and (at == 0 or end >= ends[at - 1]) }
-}
-
-// Each starts at the turn and the time where the last ended, so a turn is in just one of them.
-spec fn are_periods(
-  summaries: [Summary],
-  ends: [F64],
-  first: Int,
-  start: F64,
-  journal: Journal,
-  measures: Measures,
-) -> Bool {
-  summaries.size <= ends.size and every at, it in summaries {
-    it.passage.first == turn_after(summaries[..at], first)
-      and it.start == time_after(summaries[..at], start)
-      and sums_up(it, ends[at], journal, measures)
-  }
-}
-
-spec fn turn_after(summaries: [Summary], first: Int) -> Int {
-  if summaries.last() is some(it) { it.passage.last() } else { first }
-}
-
-spec fn time_after(summaries: [Summary], start: F64) -> F64 { summaries.last()?.end else start }
-
-// It's right about a part of the run, which goes as far as what's due by `end`, and no further.
-spec fn sums_up(summary: Summary, end: F64, journal: Journal, measures: Measures) -> Bool {
-  opaque
-
-  state = journal.state(summary.passage.last())
-  summary.is_right(journal.model, measures)
-    and summary.passage.is_in(journal)
-    and summary.start == summary.passage.scenes[0].time
-    and summary.end == (if end.is_finite() { end } else { summary.passage.closing().time })
-    and state.now.time <= end
-    and not state.has_due_by(end)
-    and summary.is_finished == state.is_finished(journal.model)
-}
-
-// The error is a true reason why the run can't complete a period within that many turns in all.
-spec fn Simulation.stops_period(self, error: RunError, end: F64, most_turns: Int) -> Bool {
-  @now <= end and match error {
-    :invalid_measure(_, _) => is_bad_measure(error, @measures.value, @engine.counts, @now)
-    :reached_limit(_) =>
-      @engine.journal.turns.size == most_turns and @engine.state().has_due_by(end)
-    else => is_stuck(@engine.model.value, @engine.state(), error)
-  }
-}
-
-fn Simulation.check_ends(self, ends: [F64]) fails RunError {
-  claim succeeds == are_ends(ends, @now)
-  claim if fails error { error is :invalid_time(_) | :ends_out_of_order(_, _) }
-
-  for at, end in ends {
-    @check_time(end)
-    if at > 0 and end < ends[at - 1] { fail :ends_out_of_order(ends[at - 1], end) }
-  }
-}
-
-// `steps` counts the happenings of the whole call. They're taken one at a time, since the engine's
-// quicker loops don't show the counts in between, and would be slower for everyone if they did.
-fn Simulation.sum_up(edit self, end: F64, limit: Limit, edit steps: Int) -> Summary fails RunError {
-  spec first = old @engine.journal.turns.size
-
-  proved require @now <= end and steps <= limit
-
-  claim @engine.journal.turns.size - first == steps - old steps and steps <= limit
-  claim if succeeds {
-    sums_up(result, end, @engine.journal, @measures.value)
-      and result.passage.first == first
-      and result.passage.last() == @engine.journal.turns.size
-      and result.start == old @now
-      and result.end == @now
-      and @now <= end
-  }
-
-  claim if fails error { @stops_period(error, end, first - old steps + limit) }
-
-  proof is_always_sound(@engine.journal, first)
-  var period =
-    Period.new(@engine.model.value, @measures.value, @engine.counts, @now, @engine.journal)
-  while @is_due_by(end) {
-    invariant period.is_up_to_date(@engine.model.value, @measures.value)
-    invariant period.passage.is_in(@engine.journal)
-    invariant period.passage.first == first and period.passage.last() == @engine.journal.turns.size
-    invariant period.passage.scenes[0].time == old @now
-    invariant period.passage.closing().counts == @engine.counts
-    invariant period.passage.closing().time == @now and @now <= end
-    invariant @engine.journal.turns.size - first == steps - old steps and steps <= limit
-
-    if steps == limit { fail :reached_limit(limit) }
-    action = @advance()
-    steps += 1
-    proof turn_is_a_step(@engine.journal, period.passage.last())
-    period.note(@engine.model.value, @measures.value, action, @engine.counts, @now)
-  }
-
-  @pause_at(end)
-  period.finish(@engine.model.value, @measures.value, @now, @is_finished())
-}
-
 fn Simulation.check_time(self, time: F64) fails RunError {
   if time.is_nan() or time < @now { fail :invalid_time(time) }
 }
@@ -556,4 +213,20 @@ fn Simulation.pause_at(edit self, time: F64) {
   claim @now == if time.is_finite() { time } else { old @now }
 
   if time.is_finite() { @now = time }
+}
+
+spec fn Simulation.has_reached(self, time: F64) -> Bool { time <= @now or time == F64.infinity() }
+
+// The error is a true reason why a run that was at `now` can't reach all of these times.
+spec fn is_reason(error: RunError, engine: Engine, now: F64, times: [F64]) -> Bool {
+  match error {
+    :invalid_time(_) => any time in times { not time >= now }
+    else => is_stuck(engine.model.value, engine.state(), error)
+  }
+}
+
+// The call has made just `limit` things happen, and more is due by one of the times.
+spec fn is_at_limit(before: Journal, after: Journal, limit: Int, times: [F64]) -> Bool {
+  after.turns.size == before.turns.size + limit
+    and any time in times { after.last().has_due_by(time) }
 }
