@@ -13,9 +13,7 @@ pub type Period {
   start: F64,
   counters: List<Gauge<Count>>,
   measures: List<Gauge<F64>>,
-  firings: Tally,
-  landings: Tally,
-  interruptions: SparseTally,
+  tally: Tally,
   pub readonly passage: ProofOnly<Passage>,
 
   // These are scratch space, so that a happening needn't allocate.
@@ -33,7 +31,7 @@ pub spec fn Period.is_up_to_date(self, model: Blueprint, measures: Measures) -> 
     and @passage.closing().counts.size == model.counters.size
     and have_seen_counts(@counters, @passage)
     and have_seen_measures(@measures, measures, @passage)
-    and @has_tallied(model, @passage)
+    and @tally.is_of(@passage, model)
 }
 
 spec fn have_seen_counts(gauges: [Gauge<Count>], passage: Passage) -> Bool {
@@ -44,12 +42,6 @@ spec fn have_seen_counts(gauges: [Gauge<Count>], passage: Passage) -> Bool {
 spec fn have_seen_measures(gauges: [Gauge<F64>], measures: Measures, passage: Passage) -> Bool {
   gauges.size == measures.formulas.size
     and every at, it in gauges { it.has_seen(passage.values_of(measures.formulas[at])) }
-}
-
-spec fn Period.has_tallied(self, model: Blueprint, passage: Passage) -> Bool {
-  adds_up(@firings, model.event_names, :firing, model, passage)
-    and adds_up(@landings, model.effect_names, :landing, model, passage)
-    and @interruptions.adds_up(model.fixture_names, :interruption, model, passage)
 }
 
 pub fn Period.new(
@@ -84,9 +76,7 @@ pub fn Period.new(
     start,
     counters: counts.map(count => Gauge<Count>.new(count, start)),
     measures: gauges,
-    firings: empty_tally(model.event_names),
-    landings: empty_tally(model.effect_names),
-    interruptions: SparseTally { names: model.fixture_names },
+    tally: Tally.new(model),
     passage: proof_only(opening),
     stack,
   }
@@ -115,7 +105,7 @@ pub fn Period.note(
   proof last_counts(@counters, @passage)
   proof last_values(@measures, measures, @passage)
   proof unread_measures_stay(measures, @passage.closing().counts, counts)
-  @tally(model, action, proof_only(scene))
+  @tally.note(model, action, @passage, proof_only(scene))
   list_counters(model, action, edit @changed)
   @changed.retain(counter => counts[counter] != @counters[counter].last)
 
@@ -166,19 +156,6 @@ fn Period.update_measures(edit self, measures: Measures, counts: [Count], time: 
 
   for at in @stale {
     @measures[at].set(finite_value(measures, at, counts, time, edit @stack), time)
-  }
-}
-
-fn Period.tally(edit self, model: Blueprint, action: Action, _scene: ProofOnly<Scene>) {
-  proved require @has_tallied(model, @passage)
-
-  claim @has_tallied(model, @passage.after(action, _scene))
-
-  proof names_differ(model.event_names.value)
-  match action {
-    :fire(event) => @firings.values[event] += 1
-    :perform(:land(landing)) => add_one(edit @landings, model.effects[landing.effect].name)
-    :perform(:interrupt(at)) => @interruptions.add_one(model.fixtures[at].name)
   }
 }
 
@@ -271,11 +248,9 @@ pub fn Period.finish(
     start: @start,
     end,
     is_finished,
-    counters: Named { names: model.counter_names, values: @counters.map(it => it.figures(end)) },
-    measures: Named { names: measures.names, values: @measures.map(it => it.figures(end)) },
-    firings: @firings,
-    landings: @landings,
-    interruptions: @interruptions,
+    counters: Named.new(model.counter_names, @counters.map(it => it.figures(end))),
+    measures: Named.new(measures.names, @measures.map(it => it.figures(end))),
+    tally: @tally,
     passage: @passage,
   }
 }

@@ -65,9 +65,3 @@ proof fn measures_keep_up(
     sees_one_more(before[at], after[at], passage.values_of(formula), reading)
   }
 }
-
-proof fn names_differ(names: Set<Text>) {
-  claim every j in 0..names.size {
-    every i in 0..names.size { i == j or names.key_at(i) != names.key_at(j) }
-  }
-}
