@@ -6,11 +6,11 @@
 pub module
 
 import ./src/counts
-import ./src/engine
 import ./src/gauge
 import ./src/model
 import ./src/random_source
 import ./src/recorder
+import ./src/run_error
 import ./src/simulation
 import ./src/snapshot
 import ./src/summary
@@ -41,4 +41,4 @@ pub type Summary = summary.Summary
 pub type Figures<Value: gauge.Level> = gauge.Figures<Value>
 pub type Limit = simulation.Limit
 pub type Stopped = simulation.Stopped
-pub type RunError = engine.RunError
+pub type RunError = run_error.RunError

@@ -3,11 +3,11 @@
 part of summary
 
 import ./blueprint { Blueprint }
-import ./engine { RunError }
 import ./gauge { Gauge, Reading, sees_one_more }
 import ./journal { Journal }
 import ./measures { Measures, unread_measures_stay }
 import ./method { Action, changes_counts }
+import ./run_error { RunError }
 
 pub type Period {
   start: F64,

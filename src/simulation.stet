@@ -6,7 +6,7 @@
 part simulation/history, simulation/snapshots, simulation/summaries, proofs/simulation
 
 import ./counts { Count }
-import ./engine { Engine, RunError, is_stuck, stops_a_start }
+import ./engine { Engine }
 import ./journal {
   Journal, is_always_sound, nothing_happens_sooner, short_landings_count_once,
   time_never_runs_backward, turn_is_a_step,
@@ -16,6 +16,7 @@ import ./method { Action }
 import ./model { Model }
 import ./random_source { RandomSource }
 import ./recorder { Happening, Recorder, describe, tells }
+import ./run_error { RunError, is_stuck, stops_a_start }
 import ./snapshot { Snapshot, is_count_of }
 import ./summary { Summary }
 
