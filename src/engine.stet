@@ -352,34 +352,18 @@ inline fn Engine.fire<Source: RandomSource>(
     fail :too_fast(@model.event_names.key_at(event), @model.event_names.key_at(other))
   }
 
-  rule = @model.rules[event]
-  apply(rule.exchange, edit @counts, @model.value)
+  exchange = @model.rules[event].exchange
+  apply(exchange, edit @counts, @model.value)
   number = draw(edit source) catch error {
-    undo(rule.exchange.terms, edit @counts)
+    undo(exchange.terms, edit @counts)
     prove @counts == old @counts
     fail error
   }
 
   firing = Firing { event, work: @lookahead.work(number, source) }
   affected = @dependencies.of_firing(@model.value, event)
-  proof others_stay(
-    @model.value,
-    (old self).state(),
-    rule.exchange.terms,
-    @counts,
-    @dependencies.events,
-    affected,
-  )
-  @now = due
-  @clocks.update(
-    @model.value,
-    @counts,
-    @dependencies.events[affected.start..affected.end],
-    due,
-    firing,
-  )
-
-  book(edit @agenda, @model.value, rule.effects, due)
+  @move_on(due, proof_only(exchange), affected, firing)
+  book(edit @agenda, @model.value, @model.rules[event].effects, due)
   spec turn = Turn { action: move.action, number, after: @state() }
   @journal = proof_only(@journal.after(turn))
 }
@@ -409,7 +393,7 @@ fn Engine.perform(edit self, job: Job, due: Instant) fails RunError {
   proof agenda.knows_its_first(@agenda, due, job)
   match job {
     :land(landing) => @land(landing, due)
-    :interrupt(_) => @adjust(job, due)
+    :interrupt(fixture) => @interrupt(fixture, due)
   }
 
   @agenda.remove_first()
@@ -463,53 +447,74 @@ inline fn Engine.land(edit self, landing: Landing, due: Instant) fails RunError 
 
   proof is_always_sound(@journal, @journal.turns.size)
   exchange = @model.effects[landing.effect].exchange
-  if not exchange.has_inputs(@counts) { return @adjust(:land(landing), due) }
+  if not exchange.has_inputs(@counts) { return @land_short(landing, due) }
   apply(exchange, edit @counts, @model.value)
   affected = @dependencies.of_landing(@model.value, landing.effect)
-  proof others_stay(
-    @model.value,
-    (old self).state(),
-    exchange.terms,
-    @counts,
-    @dependencies.events,
-    affected,
-  )
-  @now = due
-  @clocks.update(@model.value, @counts, @dependencies.events[affected.start..affected.end], due)
+  @move_on(due, proof_only(exchange), affected)
 }
 
-// Does an interruption, or a landing that's short of an input. What those change depends on the
-// counts, so the events that they affect have to be found each time.
-fn Engine.adjust(edit self, job: Job, due: Instant) fails RunError {
-  spec move = Move { due, action: :perform(job) }
+// The landing lacks an input, so it takes what's there, and is counted.
+fn Engine.land_short(edit self, landing: Landing, due: Instant) fails RunError {
+  spec move = Move { due, action: :perform(:land(landing)) }
 
-  proved require @is_ready_for(move.action, due)
-  proved require job is :interrupt(_) or is_short(@model.value, move.action, @counts)
+  proved require @is_ready_for(move.action, due) and is_short(@model.value, move.action, @counts)
 
-  claim if succeeds { @has_done(old self, job, due) }
+  claim if succeeds { @has_done(old self, :land(landing), due) }
   claim if fails error {
     identical(self, old self) and prevents(error, @model.value, @state(), move)
   }
 
-  proof is_always_sound(@journal, @journal.turns.size)
-  exchange = match job {
-    :land(landing) => @model.effects[landing.effect].exchange.limited_to(@counts)
-    :interrupt(fixture) => @model.fixtures[fixture].exchange(@counts)
+  @apply_one_off(@model.effects[landing.effect].exchange.limited_to(@counts), due)
+  @short_landings += 1
+}
+
+fn Engine.interrupt(edit self, fixture: Size, due: Instant) fails RunError {
+  spec move = Move { due, action: :perform(:interrupt(fixture)) }
+
+  proved require @is_ready_for(move.action, due)
+
+  claim if succeeds { @has_done(old self, :interrupt(fixture), due) }
+  claim if fails error {
+    identical(self, old self) and prevents(error, @model.value, @state(), move)
   }
 
+  @apply_one_off(@model.fixtures[fixture].exchange(@counts), due)
+}
+
+// The exchange was made for the present counts, so the events that it affects can't be remembered
+// from an earlier one, and have to be searched for.
+inline fn Engine.apply_one_off(edit self, exchange: Exchange, due: Instant) fails RunError {
+  proved require @is_consistent() and @clocks.invalid_rate is none
+
+  proof is_always_sound(@journal, @journal.turns.size)
   apply(exchange, edit @counts, @model.value)
   affected = @dependencies.search(@model.value, exchange.terms)
-  proof others_stay(
-    @model.value,
-    (old self).state(),
-    exchange.terms,
-    @counts,
-    @dependencies.events,
-    affected,
-  )
+  @move_on(due, proof_only(exchange), affected)
+}
+
+// Moves to the time of an exchange that has just been applied, and updates the clocks it affects.
+inline fn Engine.move_on(
+  edit self,
+  due: Instant,
+  _exchange: ProofOnly<Exchange>,
+  affected: Span,
+  fired: Firing? = none,
+) {
+  spec before = old @journal.last()
+
+  proved require before.is_sound(@model.value) and @model.has_valid_rates(before.counts)
+  proved require turns(_exchange.terms, before.counts, @counts)
+  proved require lists(@dependencies.events, affected, @model.value, _exchange.terms)
+
+  proof others_stay(@model.value, before, _exchange.terms, @counts, @dependencies.events, affected)
   @now = due
-  @clocks.update(@model.value, @counts, @dependencies.events[affected.start..affected.end], due)
-  if job is :land(_) { @short_landings += 1 }
+  @clocks.update(
+    @model.value,
+    @counts,
+    @dependencies.events[affected.start..affected.end],
+    due,
+    fired,
+  )
 }
 
 inline fn apply(exchange: Exchange, edit counts: [Count], model: Blueprint) fails RunError {
