@@ -5,6 +5,7 @@ import ./counts { Adjustment, Count, Exchange, adjusts, turns }
 import ./formula { Formula }
 import ./instant { Time }
 import ./miniature { Miniature }
+import ./readers { Readers }
 
 // An Event, once it has been checked.
 pub data Rule { exchange: Exchange, effects: Span }
@@ -19,8 +20,7 @@ pub data Effect { name: Text, delay: Time, exchange: Exchange }
 pub data Fixture { name: Text, time: Time, adjustments: List<Adjustment> }
   where every i in 1..adjustments.size { adjustments[i - 1].counter < adjustments[i].counter }
 
-// `watchers` has the position of each rule that consumes the counter or reads it in its formula.
-pub data Counter { initial: Count, watchers: List<Size> }
+pub data Counter { initial: Count }
 
 pub type Blueprint {
   pub readonly counters: List<Counter> = [],
@@ -36,6 +36,9 @@ pub type Blueprint {
   pub readonly effects: List<Effect> = [],
   pub readonly fixtures: List<Fixture> = [],
 
+  // An event watches each counter that it consumes, or reads in its formula.
+  pub readonly watchers: Readers = Readers.new(),
+
   // Several effects or fixtures can share a name, so these aren't at the same positions.
   pub readonly effect_names: Frozen<Set<Text>> = Frozen.of(Set()),
   pub readonly fixture_names: Frozen<Set<Text>> = Frozen.of(Set()),
@@ -50,9 +53,7 @@ pub type Blueprint {
   claim @counter_names.size == @counters.size
   // An event hears of every change to a counter that its formula reads.
   claim every event, rate in @formulas {
-    every counter: Size {
-      not rate.reads(counter) or is_watched(@counters, counter, event)
-    }
+    every counter: Size { not rate.reads(counter) or @watchers.has(counter, event) }
   }
   // Its formula checks its inputs.
   claim every event, rule in @rules {
@@ -63,7 +64,9 @@ pub type Blueprint {
   claim every effect in @effects { effect.exchange.is_within(@counters.size) }
   claim every fixture in @fixtures { fixture.is_within(@counters.size) }
   // A miniature is the same model.
-  claim if @miniature is some(small) { small.stands_for(@counters, @rules, @formulas, @effects) }
+  claim if @miniature is some(small) {
+    small.stands_for(@counters, @watchers, @rules, @formulas, @effects)
+  }
 
 // It's the earlier model, unchanged, with just this many more things of each kind.
 pub spec fn Blueprint.adds_to(
@@ -106,9 +109,7 @@ pub spec fn Blueprint.has_valid_rates(self, counts: [Count]) -> Bool {
 
 // The event watches a counter whose count has changed.
 pub spec fn Blueprint.is_affected(self, event: Int, before: [Count], after: [Count]) -> Bool {
-  any at in 0..min(before.size, after.size) {
-    before[at] != after[at] and is_watched(@counters, at, event)
-  }
+  any at in 0..min(before.size, after.size) { before[at] != after[at] and @watchers.has(at, event) }
 }
 
 pub proof fn unaffected_rates_stay(model: Blueprint, before: [Count], after: [Count]) {
@@ -132,17 +133,13 @@ pub proof fn a_rate_needs_inputs(model: Blueprint, event: Int, counts: [Count]) 
   }
 }
 
-pub spec fn is_watched(counters: [Counter], counter: Int, event: Int) -> Bool {
-  0 <= counter < counters.size and any watcher in counters[counter].watchers { watcher == event }
-}
-
 pub fn Blueprint.new() -> Blueprint { Blueprint {} }
 
 pub fn Blueprint.add_counter(edit self, name: Str, initial: Count) {
   proved require not @counter_names.has(name)
 
   _ = @counter_names.edit_value(names => names.add(name))
-  @counters.push(Counter { initial, watchers: [] })
+  @counters.push(Counter { initial })
   if @counters.size > miniature.max_counters { @miniature = none }
 }
 
@@ -158,7 +155,7 @@ pub fn Blueprint.add_rule(
   proved require every term in exchange.terms { rate.waits_for(term) }
 
   @miniature = none
-  watch(edit @counters, rate.counters(), @rules.size)
+  @watchers.add(@rules.size, rate.counters())
   @stack_size = max(@stack_size, rate.stack_size())
   _ = @event_names.edit_value(names => names.add(name))
   for effect in effects {
@@ -201,22 +198,5 @@ pub fn Fixture.exchange(self, counts: [Count]) -> Exchange {
 pub spec fn Fixture.overflows(self, counts: [Count], counter: Int) -> Bool {
   0 <= counter < counts.size and any it in @adjustments {
     it.counter == counter and it.outcome(counts[counter]) > Int.max_value()
-  }
-}
-
-fn watch(edit counters: List<Counter>, watched: [Size], event: Size) {
-  claim keeps_watchers(old counters, counters)
-  claim every counter in watched { is_watched(counters, counter, event) }
-
-  for counter in watched {
-    // Events are added one at a time, so a repeat can only be at the end of the list.
-    edit watchers = counters[counter].watchers
-    if watchers.last() != event { watchers.push(event) }
-  }
-}
-
-spec fn keeps_watchers(before: [Counter], after: [Counter]) -> Bool {
-  every position, counter in before {
-    every event in counter.watchers { is_watched(after, position, event) }
   }
 }

@@ -2,7 +2,7 @@
 //
 // A run only works that out for the exchanges that it meets, and then remembers it.
 
-import ./blueprint { Blueprint, Span, is_watched }
+import ./blueprint { Blueprint, Span }
 import ./counts { Term }
 
 // Long lists aren't kept. If every event changed a counter that every event reads, they would take
@@ -46,7 +46,7 @@ pub spec fn lists(events: [Size], span: Span, model: Blueprint, terms: [Term]) -
 
 pub spec fn is_told(model: Blueprint, terms: [Term], event: Int) -> Bool {
   any term in terms {
-    term.consumed != term.produced and is_watched(model.counters, term.counter, event)
+    term.consumed != term.produced and model.watchers.has(term.counter, event)
   }
 }
 
@@ -109,7 +109,7 @@ pub fn Dependencies.search(edit self, model: Blueprint, terms: [Term]) -> Span {
     invariant marks(@is_listed, @events[@kept..])
 
     if term.consumed == term.produced { continue }
-    for event in model.counters[term.counter].watchers {
+    for event in model.watchers.of(term.counter) {
       if not replace(edit @is_listed[event], true) { @events.push(event) }
     }
   }

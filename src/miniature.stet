@@ -4,6 +4,7 @@
 import ./blueprint { Blueprint, Counter, Effect, Fixture, Rule, Span }
 import ./counts { Count, Exchange, Term, adjusts }
 import ./formula { Factor, Formula }
+import ./readers { Readers }
 
 // The most events that fit, and the most delayed effects.
 pub const max_events = 8
@@ -64,13 +65,14 @@ pub data Miniature {
 pub spec fn Miniature.stands_for(
   self,
   counters: [Counter],
+  watchers: Readers,
   rules: [Rule],
   formulas: [Formula],
   effects: [Effect],
 ) -> Bool {
   counters.size <= max_counters
     and max(rules.size, effects.size) <= max_events
-    and has_watchers(@watchers, counters)
+    and has_watchers(@watchers, watchers)
     and (every event, law in @laws { law is not some(it) or it.stands_for(formulas, event) })
     and (every event, rule in rules {
       @firings[event].stands_for(rule.exchange, @watchers)
@@ -83,9 +85,9 @@ pub spec fn Miniature.stands_for(
     }
 }
 
-spec fn has_watchers(bits: [u32; slots], counters: [Counter]) -> Bool {
-  every at in 0..min(counters.size, slots) {
-    every event in counters[at].watchers { has_bit32(bits[at], event) }
+spec fn has_watchers(bits: [u32; slots], watchers: Readers) -> Bool {
+  every at in 0..slots {
+    every event: Size { not watchers.has(at, event) or has_bit32(bits[at], event) }
   }
 }
 
@@ -115,7 +117,7 @@ pub spec fn Reach.covers(self, events: u32) -> Bool { @events & events == events
 // Returns none if the model doesn't fit.
 pub fn of(model: Blueprint) -> Miniature? {
   claim if result is some(small) {
-    small.stands_for(model.counters, model.rules, model.formulas, model.effects)
+    small.stands_for(model.counters, model.watchers, model.rules, model.formulas, model.effects)
   }
 
   if model.counters.size > max_counters or max(model.rules.size, model.effects.size) > max_events {
@@ -123,10 +125,8 @@ pub fn of(model: Blueprint) -> Miniature? {
   }
 
   var small = Miniature {}
-  for at, counter in model.counters {
-    invariant has_watchers(small.watchers, model.counters[..at])
-
-    small.watchers[at] = bits_of_events(counter.watchers)
+  for counter in 0..slots {
+    small.watchers[counter] = bits_of_events(model.watchers.of(counter))
   }
 
   for event, rule in model.rules {

@@ -144,7 +144,7 @@ pub fn Model.add_interruption(edit self, interruption: Interruption) fails Model
 
 // A measure is a formula for summaries to follow. It's written as a rate is, but may be negative.
 pub fn Model.add_measure(edit self, name: Str, text: Str) fails ModelError {
-  claim if fails { identical(self, old self) } else { @measures.add_to(old @measures.value, name) }
+  claim if fails { identical(self, old self) } else { @measures.adds_to(old @measures.value, name) }
   claim if (old @measures).names.has(name) { fails }
 
   // A run's history depends only on its blueprint and its random numbers.

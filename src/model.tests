@@ -33,7 +33,8 @@ test "an event watches what it reads or consumes, once, and not what it only pro
   var model = with_counters()
   model.add_event(Event { name: "x", rate: "a * a", consumes: [("a", 1)], produces: [("c", 1)] })
   model.add_event(Event { name: "y", rate: "a", consumes: [("b", 1)] })
-  expect model.blueprint.counters.map(counter => counter.watchers) == [[0, 1], [1], []]
+  expect List.filled_by(3, counter => copy model.blueprint.watchers.of(counter))
+    == [[0, 1], [1], []]
 }
 
 test "an event that's refused leaves the model as it was" {
@@ -98,8 +99,8 @@ test "a measure is listed once under each counter that it reads" {
   var model = with_counters()
   model.add_measure("x", "b * b")
   model.add_measure("y", "a - b")
-  expect model.measures.reading(0) == [1] and model.measures.reading(1) == [0, 1]
-  expect model.measures.reading(2).is_empty()
+  expect model.measures.readers.of(0) == [1] and model.measures.readers.of(1) == [0, 1]
+  expect model.measures.readers.of(2).is_empty()
 }
 
 test "a delay or a time is accepted just when it's finite and at least 0" (time: F64) {

@@ -191,11 +191,11 @@ spec fn names_counter(model: Blueprint, action: Action, counter: Int) -> Bool {
 // Lists each measure that reads any of the counters once, in the order that they were declared.
 fn list_readers(measures: Measures, counters: [Size], edit readers: List<Size>) {
   claim every counter in counters {
-    every at: Size { not measures.is_reader(counter, at) or readers.has(at) }
+    every at: Size { not measures.readers.has(counter, at) or readers.has(at) }
   }
 
   readers.clear()
-  for counter in counters { readers.extend(measures.reading(counter)) }
+  for counter in counters { readers.extend(measures.readers.of(counter)) }
   readers.sort()
   readers.dedup()
 }

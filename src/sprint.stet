@@ -465,7 +465,7 @@ fn Engine.checked_rate(edit self, all: [Count; slots], event: Size, reach: Reach
       identical(@clocks.invalid_rate, old @clocks.invalid_rate)
     }
 
-    for watcher in @model.counters[take_lowest(edit changed)].watchers {
+    for watcher in @model.watchers.of(take_lowest(edit changed)) {
       _ = @clocks.rate(@model.value, counts, watcher)
     }
   }
