@@ -4,7 +4,7 @@
 
 import nextevent {
   Amounts, Cause, Change, Delayed, Event, Figures, Happening, Interruption, Model, Numbers,
-  RandomSource, RunError, Simulation, Step, Summary,
+  RandomSource, RunError, Simulation, Snapshot, Step, Summary,
 }
 import random
 import sim
@@ -175,6 +175,8 @@ fn PlainRun.candidates(self) -> List<(When, Task)> {
   all
 }
 
+fn PlainRun.is_finished(self) -> Bool { @failure is none and @candidates().is_empty() }
+
 fn PlainRun.step(edit self) -> Happening? {
   candidates = @candidates()
   first = try candidates.find_min_by(it => it.0)
@@ -257,18 +259,57 @@ fn compare<Source: RandomSource + Copy>(system: System, source: Source, steps: I
   compare_summaries(system, source, steps)
 }
 
-// However a run is cut up by snapshots, pauses and limits, it takes the same random numbers, and
-// has the same history.
-fn compare_mixed_calls<Source: RandomSource + Copy>(system: System, source: Source, limit: Int) {
-  var plain = PlainRun<Source>.new(system, source)
-  var expected = List<Happening>()
+// A plain run, and what it has done. `states` and `sources` have an item for its start, and then
+// one for each happening.
+data Recording<Source: RandomSource> {
+  plain: PlainRun<Source>,
+  happenings: List<Happening>,
+  states: List<List<Int>>,
+  sources: List<Source>,
+}
+
+// Returns none if the system can't start.
+fn record<Source: RandomSource + Copy>(
+  system: System,
+  source: Source,
+  limit: Int,
+) -> Recording<Source>? {
+  var plain = PlainRun<Source>.new(system, source), happenings = List<Happening>()
+  if plain.failure is not none { return none }
+
   var states = [copy plain.counts].list(), sources = [copy plain.source].list()
-  if plain.failure is not none { return }
-  while expected.size < limit and plain.failure is none and plain.step() is some(happening) {
-    expected.push(happening)
+  while happenings.size < limit and plain.failure is none and plain.step() is some(happening) {
+    happenings.push(happening)
     states.push(plain.counts)
     sources.push(plain.source)
   }
+
+  Recording { plain, happenings, states, sources }
+}
+
+// The run has had the first `done` happenings. Its history has the rest, and ends in the same way.
+fn Recording.check_rest(self, edit run: Simulation<Source>, done: Int, limit: Int) {
+  rest = run.history(limit: limit).happenings catch stopped {
+    expect @plain.failure is some(failure) and "{stopped.error}" == "{failure}"
+    stopped.happenings
+  }
+
+  expect rest == @happenings[done..] and run.rate_updates() == @plain.rate_updates
+  expect run.short_landings() == @plain.short_landings
+}
+
+fn Recording.check_snapshots(self, snapshots: [Snapshot]) {
+  for snapshot in snapshots {
+    due = @happenings.count(it => it.time <= snapshot.time)
+    expect snapshot.counts.map(it => Int(it)) == @states[due]
+  }
+}
+
+// However a run is cut up by snapshots, pauses and limits, it takes the same random numbers, and
+// has the same history.
+fn compare_mixed_calls<Source: RandomSource + Copy>(system: System, source: Source, limit: Int) {
+  recording = record(system, source, limit) else return
+  expected = recording.happenings
 
   // More may be due at the last time, or the run may fail there, so the calls stop short of it.
   end = expected.last()?.time else return
@@ -280,11 +321,7 @@ fn compare_mixed_calls<Source: RandomSource + Copy>(system: System, source: Sour
     due = expected.count(it => it.time <= time)
     match Sim.below(3) {
       0 => {
-        for snapshot in run.snapshots([time, run.now]) {
-          expect snapshot.counts.map(it => Int(it))
-            == states[expected.count(it => it.time <= snapshot.time)]
-        }
-
+        recording.check_snapshots(run.snapshots([time, run.now]))
         done = due
       }
       1 => {
@@ -300,16 +337,10 @@ fn compare_mixed_calls<Source: RandomSource + Copy>(system: System, source: Sour
       }
     }
 
-    expect coming_number(run.source) == coming_number(sources[done])
+    expect coming_number(run.source) == coming_number(recording.sources[done])
   }
 
-  rest = run.history(limit: expected.size - done).happenings catch stopped {
-    expect plain.failure is some(failure) and "{stopped.error}" == "{failure}"
-    stopped.happenings
-  }
-
-  expect rest == expected[done..] and run.rate_updates() == plain.rate_updates
-  expect run.short_landings() == plain.short_landings
+  recording.check_rest(edit run, done, limit: expected.size - done)
 }
 
 fn coming_number<Source: RandomSource + Copy>(source: Source) -> F64? {
@@ -319,31 +350,15 @@ fn coming_number<Source: RandomSource + Copy>(source: Source) -> F64? {
 
 // Histories and snapshots take a quicker path than single steps do.
 fn compare_history<Source: RandomSource + Copy>(system: System, source: Source, limit: Int) {
-  var plain = PlainRun<Source>.new(system, source)
-  var expected = List<Happening>()
-  var states = [copy plain.counts].list()
-  if plain.failure is not none { return }
-  while expected.size < limit and plain.failure is none and plain.step() is some(happening) {
-    expected.push(happening)
-    states.push(plain.counts)
-  }
-
+  recording = record(system, source, limit) else return
+  expected = recording.happenings
   var run = Simulation.new(system.model(), source), watched = copy run
-  happenings = run.history(limit: limit).happenings catch stopped {
-    expect plain.failure is some(failure) and "{stopped.error}" == "{failure}"
-    stopped.happenings
-  }
-
-  expect happenings == expected and run.rate_updates() == plain.rate_updates
+  recording.check_rest(edit run, done: 0, limit: limit)
   expect run.now == (expected.last()?.time else 0.0)
-  expect run.short_landings() == plain.short_landings
 
   // More may be due at the last time, so that one is left out.
   times = expected.map(it => it.time).filter(time => time < run.now and Sim.below(8) == 0)
-  for snapshot in watched.snapshots(times) {
-    expect snapshot.counts.map(it => Int(it))
-      == states[expected.count(it => it.time <= snapshot.time)]
-  }
+  recording.check_snapshots(watched.snapshots(times))
 }
 
 fn compare_steps<Source: RandomSource + Copy>(system: System, source: Source, steps: Int) {
@@ -355,7 +370,7 @@ fn compare_steps<Source: RandomSource + Copy>(system: System, source: Source, st
 
   for _ in 0..steps {
     expect run.rate_updates() == plain.rate_updates and run.short_landings() == plain.short_landings
-    expect run.is_finished() == (plain.failure is none and plain.candidates().is_empty())
+    expect run.is_finished() == plain.is_finished()
     expected = if plain.failure is none { plain.step() } else { none }
     step = run.step() catch error {
       expect expected is none and plain.failure is some(failure) and "{error}" == "{failure}"
@@ -378,16 +393,9 @@ fn compare_steps<Source: RandomSource + Copy>(system: System, source: Source, st
 // Summaries tell of the plain run's happenings and counts, and leave the rest of its history as it
 // is.
 fn compare_summaries<Source: RandomSource + Copy>(system: System, source: Source, limit: Int) {
-  var plain = PlainRun<Source>.new(system, source)
-  var expected = List<Happening>()
-  var states = [copy plain.counts].list()
-  if plain.failure is not none { return }
-  while expected.size < limit and plain.failure is none and plain.step() is some(happening) {
-    expected.push(happening)
-    states.push(plain.counts)
-  }
-
-  is_over = plain.failure is none and plain.candidates().is_empty()
+  recording = record(system, source, limit) else return
+  expected = recording.happenings
+  is_over = recording.plain.is_finished()
   ends = any_ends(expected, is_over)
   var run = Simulation.new(system.model(), source), failure: RunError? = none
   summaries = run.summaries(ends) catch stopped {
@@ -399,7 +407,8 @@ fn compare_summaries<Source: RandomSource + Copy>(system: System, source: Source
   for end in ends {
     due = expected.count(it => it.time <= end)
     times = [start] + expected[done..due].map(it => it.time)
-    if system.first_fault(states[done..due + 1]) is some((at, measure)) {
+    states = recording.states[done..due + 1]
+    if system.first_fault(states) is some((at, measure)) {
       fault = :invalid_measure("m{measure}", times[at])
       start = times[at]
       done += at
@@ -410,7 +419,7 @@ fn compare_summaries<Source: RandomSource + Copy>(system: System, source: Source
     expect summary.start == start
       and summary.end == if end.is_finite() { end } else { times[due - done] }
     expect summary.is_finished == (is_over and due == expected.size)
-    system.check_figures(summary, states[done..due + 1], times)
+    system.check_figures(summary, states, times)
     system.check_totals(summary, expected[done..due])
     start = summary.end
     done = due
@@ -418,13 +427,7 @@ fn compare_summaries<Source: RandomSource + Copy>(system: System, source: Source
   }
 
   expect failure == fault and summaries.size == completed and run.now == start
-  rest = run.history(limit: expected.size - done).happenings catch stopped {
-    expect plain.failure is some(reason) and "{stopped.error}" == "{reason}"
-    stopped.happenings
-  }
-
-  expect rest == expected[done..] and run.rate_updates() == plain.rate_updates
-  expect run.short_landings() == plain.short_landings
+  recording.check_rest(edit run, done, limit: expected.size - done)
 }
 
 // Ends at, just before and well before some happenings. They stop short of the last time, unless
