@@ -1,20 +1,5 @@
+import ./helpers { ring }
 import ./model { Event, Model }
-
-// A ring of stations, each of which passes its items on to the next.
-fn ring(stations: Size) -> Model {
-  var ring = Model.new()
-  for i in 0..stations { ring.add_counter("s{i}", 0) }
-  for i in 0..stations {
-    ring.add_event(Event {
-      name: "pass {i}",
-      rate: "s{i}",
-      consumes: [("s{i}", 1)],
-      produces: [("s{(i + 1) % stations}", 1)],
-    })
-  }
-
-  ring
-}
 
 fn started(model: Model, counts: [Count]) -> Clocks {
   Clocks.new(model.blueprint.value, counts, List.filled(model.blueprint.rules.size, 1.0))

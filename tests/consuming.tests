@@ -3,10 +3,11 @@
 import nextevent {
   Amounts, Delayed, Event, Figures, Interruption, Model, Numbers, RandomSource, Simulation,
 }
-import ./helpers { figures, has_happened, model_of }
+import ./helpers { figures, has_happened, model_of, one_order }
 
 const ln2 = 2.0.ln()
 
+// The model's first event fires at time 0.
 fn run_of(model: Model) -> Simulation<Numbers> {
   Simulation.new(model, Numbers.new([0.0] + List.filled(20, 0.5)))
 }
@@ -80,25 +81,18 @@ test "a bad amount is refused as it is in an event's own list, and leaves the mo
   expect_both_to_fall_sick(model)
 }
 
-// The one order comes at time 0. At 2 it takes 5 of `stock`, which its event doesn't name.
-fn depot(stock: Int, produces: Amounts) -> Model {
-  ship = Delayed { name: "ship", after: 2.0, consumes: [("stock", 3), ("stock", 2)], produces }
-  order = Event { name: "order", rate: "1", consumes: [("orders", 1)], delayed: [ship] }
-  model_of([("orders", 1), ("stock", stock)], [order])
-}
-
 test "a landing takes the sum for a counter that's listed twice, and may produce it too" {
-  var run = run_of(depot(10, produces: [("stock", 1)]))
+  var run = run_of(one_order(10, produces: [("stock", 1)]))
   expect run.summaries([4.0])[0].counter("stock") == figures(6, 8.0, 6, 10, 0.0)
 }
 
 test "a landing may consume without producing" {
-  var run = run_of(depot(10, produces: []))
+  var run = run_of(one_order(10, produces: []))
   expect run.summaries([4.0])[0].counter("stock") == figures(5, 7.5, 5, 10, 0.0)
 }
 
 test "a landing that's short takes what's there before it adds anything" {
-  var stepped = run_of(depot(each(0..=5), produces: [("stock", 1)])), hurried = copy stepped
+  var stepped = run_of(one_order(each(0..=5), produces: [("stock", 1)])), hurried = copy stepped
   expect has_happened(stepped.step(), 0.0, :fired("order"))
   expect has_happened(stepped.step(), 2.0, :landed("ship", 0.0))
   expect stepped.step() == :nothing_left and stepped.count("stock") == 1
@@ -106,12 +100,12 @@ test "a landing that's short takes what's there before it adds anything" {
 }
 
 test "a summary never sees a short landing half done" {
-  var run = run_of(depot(2, produces: [("stock", 1)]))
+  var run = run_of(one_order(2, produces: [("stock", 1)]))
   expect run.summaries([4.0])[0].counter("stock") == figures(1, 1.5, 1, 2, 0.0)
 }
 
 test "a rate hears of a landing that only changes a count because it's short" {
-  var model = depot(0, produces: [("stock", 5)])
+  var model = one_order(0, produces: [("stock", 5)])
   model.add_event(Event { name: "audit", rate: "stock" })
   var run = run_of(model)
   happenings = run.history(limit: each(3, 10)).happenings

@@ -2,10 +2,6 @@ import nextevent { Event, Figures, Interruption, Simulation, Stopped }
 import random
 import ./helpers { model_of, yard }
 
-fn figures(last: F64, mean: F64, lowest: F64, highest: F64, at: F64) -> Figures<F64> {
-  Figures { last, mean, lowest, highest, highest_at: at }
-}
-
 fn yard_run(measures: [(Str, Str)]) -> Simulation<random.Rng> {
   var model = yard()
   for (name, formula) in measures { model.add_measure(name, formula) }
@@ -15,10 +11,14 @@ fn yard_run(measures: [(Str, Str)]) -> Simulation<random.Rng> {
 test "a measure has the same five figures as a counter, and may be negative" {
   var run = yard_run([("long", "q > 4"), ("gap", "q - 3")])
   periods = run.summaries([4.0, 8.0])
-  expect periods[0].measure("long") == figures(0.0, 0.5, 0.0, 1.0, 1.0)
-  expect periods[0].measure("gap") == figures(-3.0, 0.5, -3.0, 3.0, 1.0)
-  expect periods[1].measure("long") == figures(1.0, 0.5, 0.0, 1.0, 6.0)
-  expect periods[1].measure("gap") == figures(3.0, 0.0, -3.0, 3.0, 6.0)
+  expect periods[0].measure("long")
+    == Figures { last: 0.0, mean: 0.5, lowest: 0.0, highest: 1.0, highest_at: 1.0 }
+  expect periods[0].measure("gap")
+    == Figures { last: -3.0, mean: 0.5, lowest: -3.0, highest: 3.0, highest_at: 1.0 }
+  expect periods[1].measure("long")
+    == Figures { last: 1.0, mean: 0.5, lowest: 0.0, highest: 1.0, highest_at: 6.0 }
+  expect periods[1].measure("gap")
+    == Figures { last: 3.0, mean: 0.0, lowest: -3.0, highest: 3.0, highest_at: 6.0 }
   expect periods[1].measure("q") is none and periods[1].counter("gap") is none
 }
 
@@ -39,7 +39,8 @@ test "a measure never sees half of a happening" {
   })
 
   var run = Simulation.new(model, random.new(1))
-  expect run.summaries([2.0])[0].measure("share") == figures(1.0, 1.0, 1.0, 1.0, 0.0)
+  expect run.summaries([2.0])[0].measure("share")
+    == Figures { last: 1.0, mean: 1.0, lowest: 1.0, highest: 1.0, highest_at: 0.0 }
 }
 
 test "a measure that isn't finite stops the call after that happening, and a history carries on" {
@@ -49,7 +50,13 @@ test "a measure that isn't finite stops the call after that happening, and a his
     and "{stopped}" == "the measure share isn't finite at time 3"
     and stopped.summaries is [first]
     and (first.start, first.end) == (0.0, 2.0)
-    and first.measure("share") == figures(1.0 / 6.0, 1.0 / 3.0, 1.0 / 6.0, 0.5, 0.0)
+    and first.measure("share") == Figures {
+      last: 1.0 / 6.0,
+      mean: 1.0 / 3.0,
+      lowest: 1.0 / 6.0,
+      highest: 0.5,
+      highest_at: 0.0,
+    }
 
   expect run.now == 3.0 and run.count("q") == 0
   rest = run.history()
@@ -122,5 +129,6 @@ test "a share stops summaries once its total is 0, unless it's divided by at lea
     and stopped == Stopped { error: :invalid_measure("share", 2.0) }
 
   var careful = sold_herd("sick / max(1, healthy + sick)")
-  expect careful.summaries([4.0])[0].measure("share") == figures(0.0, 0.375, 0.0, 0.75, 0.0)
+  expect careful.summaries([4.0])[0].measure("share")
+    == Figures { last: 0.0, mean: 0.375, lowest: 0.0, highest: 0.75, highest_at: 0.0 }
 }

@@ -4,9 +4,8 @@ import math
 import nextevent { Delayed, Event, Happening, Interruption, Model, Numbers, Simulation }
 import random
 import sim
-import ./helpers { model_of }
+import ./helpers { forever, model_of, run_by_each_call, with_idle_events }
 
-const forever = F64.infinity()
 const day = 86_400.0
 
 fn names(happenings: [Happening]) -> List<Text> {
@@ -43,16 +42,13 @@ test "a truck that calls just before an order is packed leaves it on the dock" {
 }
 
 test "the truck is too early with any seed, in every call and size of model" {
-  var model = each(factory(), factory(order_rate: "1", start_rate: "1e18", stage: 1.0))
-  for i in 0..each(0, 20) { model.add_event(Event { name: "idle {i}", rate: "0" }) }
+  quick_factory = factory(order_rate: "1", start_rate: "1e18", stage: 1.0)
+  model = with_idle_events(each(factory(), quick_factory))
   for seed in 0..10_000 {
-    var stepped = Simulation.new(model, random.new(seed))
-    var told = copy stepped, watched = copy stepped, summed = copy stepped
-    while stepped.step() is :happened(_) {}
-    _ = told.history()
-    expect stepped.count("dock") == 1 and told.count("dock") == 1
-    expect watched.snapshots([forever])[0].count("dock") == 1
-    expect summed.summaries([forever])[0].counter("dock")?.last == 1
+    ended = run_by_each_call(model, seed, times: [forever])
+    expect ended.runs.all(run => run.count("dock") == 1)
+    expect ended.snapshots[0].count("dock") == 1
+    expect ended.summaries[0].counter("dock")?.last == 1
   }
 }
 

@@ -2,9 +2,7 @@
 
 import nextevent { Amounts, Delayed, Event, Interruption, Model, Numbers, Simulation, Stopped }
 import random
-import ./helpers { model_of }
-
-const forever = F64.infinity()
+import ./helpers { depot, forever, model_of, one_order, run_by_each_call, with_idle_events }
 
 // An animal that dies while it's incubating still falls sick.
 fn herd() -> Model {
@@ -28,15 +26,8 @@ fn herd() -> Model {
 }
 
 test "a herd grows by just its short landings, in every call and size of model" {
-  var model = herd()
-  for i in 0..each(0, 20) { model.add_event(Event { name: "idle {i}", rate: "0" }) }
-  var stepped = Simulation.new(model, random.new(each(0..5)))
-  var told = copy stepped, watched = copy stepped, summed = copy stepped
-  while stepped.step() is :happened(_) {}
-  _ = told.history()
-  _ = watched.snapshots([3.5, forever])
-  _ = summed.summaries([3.5, forever])
-  for run in [stepped, told, watched, summed] {
+  model = with_idle_events(herd())
+  for run in run_by_each_call(model, seed: each(0..5), times: [3.5, forever]).runs {
     expect run.count("sick") == 1000 and run.count("dead") == run.short_landings()
   }
 }
@@ -50,14 +41,6 @@ test "a copy of a run starts with its number of short landings, and then keeps i
   expect 0 < so_far < 219 and fork.short_landings() == so_far
   _ = fork.history()
   expect fork.short_landings() == 219 and run.short_landings() == so_far
-}
-
-// Each order is shipped 2 after it comes.
-fn depot(counters: [(Str, Int)], consumes: Amounts, produces: Amounts) -> Model {
-  ship = Delayed { name: "ship", after: 2.0, consumes, produces }
-  model_of(counters, [
-    Event { name: "order", rate: "1", consumes: [("orders", 1)], delayed: [ship] },
-  ])
 }
 
 test "a landing counts once however much it lacks, and an interruption never does" {
@@ -82,12 +65,7 @@ test "a landing counts once however much it lacks, and an interruption never doe
 
 test "a landing is short even if it produces all that it lacked" {
   stock = each(0..=6)
-  model = depot(
-    [("orders", 1), ("stock", stock)],
-    consumes: [("stock", 3), ("stock", 2)],
-    produces: [("stock", 5)],
-  )
-  var run = Simulation.new(model, random.new(1))
+  var run = Simulation.new(one_order(stock, produces: [("stock", 5)]), random.new(1))
   _ = run.history()
   expect run.short_landings() == Int(stock < 5)
 }

@@ -3,9 +3,7 @@ import nextevent {
 }
 import random
 import sim
-import ./helpers { decay, figures, model_of, waits, yard }
-
-const forever = F64.infinity()
+import ./helpers { decay, figures, forever, model_of, waits, yard }
 
 fn spans(summaries: [Summary]) -> List<(F64, F64)> { summaries.map(it => (it.start, it.end)) }
 
