@@ -189,8 +189,6 @@ pub inline fn Clocks.prefetch(self, event: Size) {
 
 pub inline fn Clocks.successor(self, event: Size) -> Size { @race.successor(event) }
 
-pub inline fn Clocks.clock(self, event: Size) -> Clock { @clocks[event] }
-
 // Takes back clocks that were run elsewhere, where this many rates were worked out.
 pub inline fn Clocks.replace_all(edit self, clocks: [Clock], rate_updates: Int) {
   claim identical(@clocks, clocks) and identical(@invalid_rate, old @invalid_rate)

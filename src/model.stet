@@ -234,7 +234,6 @@ fn Model.adjustment(self, change: Change) -> Adjustment fails ModelError {
 }
 
 fn Model.effect(self, delayed: Delayed) -> Effect fails ModelError {
-  claim if succeeds and delayed.consumes.is_empty() { result.exchange.consumes_nothing() }
   claim if succeeds { result.exchange.is_within(@blueprint.counters.size) }
   claim if succeeds {
     is_effect_for(result, delayed, @blueprint.counter_names.value)
@@ -250,7 +249,6 @@ fn finite_time(time: F64) -> Time? {
 
 fn Model.exchange(self, consumes: Amounts, produces: Amounts) -> Exchange fails ModelError {
   claim if succeeds { result.is_within(@blueprint.counters.size) }
-  claim if succeeds and consumes.is_empty() { result.consumes_nothing() }
   claim if succeeds {
     adds_up(result.terms, consumes, produces, @blueprint.counter_names.value)
   }

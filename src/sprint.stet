@@ -127,7 +127,7 @@ inline fn Engine.start_sprint<n>(self, idle: [Clock; n]) -> Sprint<n> {
   small = @model.miniature else panic("only a small model can sprint")
   var state = Sprint { small, clocks: idle, now: @now }
   for counter, count in @counts { state.counts[counter] = count }
-  for event in 0..@model.rules.size { state.clocks[event] = @clocks.clock(event) }
+  for event in 0..@model.rules.size { state.clocks[event] = @clocks.clocks[event] }
   state
 }
 

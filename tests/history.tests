@@ -1,10 +1,10 @@
 import nextevent {
-  Amounts, Change, Delayed, Event, History, Interruption, Model, Numbers, Simulation, Stopped,
+  Amounts, Change, Delayed, Event, History, Interruption, Model, Numbers, RandomSource, Simulation,
+  Stopped,
 }
 import random
 import tasks
 import ./helpers { decay, has_happened, model_of, waits }
-import ../src/random_source { RandomSource }
 
 test "a history has everything up to its time, and the next one carries on from there" {
   var run = Simulation.new(decay(3), waits([3.0, 2.0, 1.0, 1.0]))
