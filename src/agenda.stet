@@ -197,10 +197,16 @@ pub inline fn Agenda.remove_queued(edit self) {
   @queued_tickets = proof_only(@queued_tickets[1..])
 }
 
+// A Prefetcher takes four steps to ask for all that an effect needs, so it's told of a landing a
+// little sooner than that. Reading that landing's booking could miss the cache too, so bookings are
+// fetched from further ahead still. Neither number has to be exact, and they only affect speed.
+const effects_ahead = 6
+const bookings_ahead = 16
+
 // Guesses at the effect of a landing that's a few places down the queue, for prefetching.
 pub inline fn Agenda.coming_effect(self) -> Size {
-  @queue.prefetch(16)
-  @queue.get(6).landing.effect
+  @queue.prefetch(bookings_ahead)
+  @queue.get(effects_ahead).landing.effect
 }
 
 pub fn Agenda.size(self) -> Size {

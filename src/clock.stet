@@ -74,5 +74,7 @@ pub inline fn Clock.is_blurred(self) -> Bool { @rate * @due.rest.abs() > 2e10 }
 // When the work will be done.
 inline fn finish(work: F64, rate: F64, now: Instant) -> Instant {
   // If the rate changed just as the event was due, rounding may have left the work below zero.
+  // A stopped clock needs no branch, since dividing by 0 gives an infinite wait. But a formula can
+  // give -0, and without `abs` that would make the wait minus infinity.
   if work > 0.0 { now.after(work / rate.abs()) } else if rate > 0.0 { now } else { end_of_time }
 }

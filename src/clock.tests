@@ -33,6 +33,8 @@ test "a stopped clock is never due, and carries on where it left off" {
   expect clock.due.time.is_near(100.5, 1e-12)
 }
 
+test "a rate of -0 stops a clock, as 0 does" { expect example(-0.0).due.time == F64.infinity() }
+
 test "a stopped clock isn't due even if it has no work left" {
   expect started(0.0, 0.0, at(0.0)).due == end_of_time
 }

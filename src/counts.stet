@@ -1,4 +1,6 @@
-// The one way that counts change: an exchange, which consumes and produces all at once.
+// Counts, and the exchanges that change them by consuming and producing all at once.
+//
+// A sprint makes the same changes in quicker ways of its own, which are in miniature.stet.
 
 pub type Count = Int where it >= 0
 

@@ -1,4 +1,4 @@
-// Rate formulas, such as "0.3 * healthy * sick / (healthy + sick)", in the form that runs.
+// The formula of a rate or a measure, such as "0.3 * healthy * sick", in the form that runs.
 //
 // Nothing here regroups a sum or a product, so each value is rounded just as its text says.
 
@@ -9,8 +9,8 @@ import ./counts { Count, Term }
 // Multiplying this by two counts can't overflow. A law with a larger factor runs as a program.
 pub type Factor = F64 where 0.0 <= it <= 1e20
 
-// A formula's value is 0 while its event lacks its inputs. The usual laws have cases of their own,
-// which are quicker than any program. Each is a number and the positions of counters.
+// An event's formula gives 0 while the event lacks its inputs. The usual laws have cases of their
+// own, which are quicker than any program. Each is a number and the positions of counters.
 pub type Formula =
   | constant(F64)
   // k * min(a, b), which is k * a if they're the same counter.
@@ -58,7 +58,7 @@ pub type Unary = negate | abs | floor | sqrt | exp | ln
 pub type Binary = add | subtract | multiply | divide | power | min | max | compare(Comparison)
 pub type Comparison = at_most | at_least | less | greater | equal | unequal
 
-// The formula that runs a program, for an event with these terms.
+// The formula that runs a program, for an event with these terms. A measure has no terms.
 pub fn of(program: [Instruction], terms: [Term]) -> Formula {
   claim every term in terms { result.waits_for(term) }
 
@@ -393,7 +393,7 @@ fn Unary.apply(self, x: F64) -> F64 {
   }
 }
 
-// A NaN always gets through, so that a mistake such as 0 / 0 can't turn into a plausible rate.
+// A NaN always gets through, so that a mistake such as 0 / 0 can't turn into a plausible value.
 fn Binary.apply(self, a: F64, b: F64) -> F64 {
   match self {
     :add => a + b

@@ -1,7 +1,7 @@
-// Reads the text of a rate formula.
+// Reads the text of a rate's or a measure's formula.
 //
 // A formula is text and not a function so that the package can see which counters it reads. Nobody
-// has to list those by hand, where a forgotten one would silently leave a rate out of date.
+// has to list those by hand, where a forgotten one would silently leave a value out of date.
 
 import scan { Scanner }
 import unicode

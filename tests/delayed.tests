@@ -67,7 +67,7 @@ test "an effect that would overflow a count stops the run, and isn't dropped" {
   for _ in 0..2 { expect run.step() fails :count_overflow("n") }
 }
 
-// NOTES.md asks whether it should be that very sum.
+// It needn't be that very sum, since the delay is added to a finer time than the firing shows.
 test "a landing is within one float of its firing's time plus its delay" (seed: Int) {
   after = each(1e-12, 0.7, 7.0)
   ring = Event { name: "ring", rate: "1", delayed: [Delayed { name: "echo", after }] }
