@@ -1,12 +1,17 @@
 # nextevent
 
-A Stet package for simulating counts that are changed by competing random events, as in a queue, a
-herd or a machine shop. You declare the counters, and what each event consumes and produces and at
-what rate. It keeps a clock for every event, advances to the earliest by the next-reaction method, and
-updates only the rates that are affected. It gives you the history, snapshots at times you choose, or a
-summary of each period.
+nextevent is a Stet package for simulating counts that are changed by competing random events, as in a
+queue, a herd or a machine shop. You declare the counters, and what each event consumes and produces and
+at what rate. You can also have effects that land after a delay, and interruptions at fixed times. A run
+then gives you its history, snapshots at times that you choose, or a summary of each period.
 
-Add it with `stet add DIR sim/nextevent`, where DIR is this folder. It uses no ports.
+The package keeps a clock for every event, and advances to the earliest by the next-reaction method. Each
+step only updates the rates that it affects, so a model can have many thousands of events.
+
+## An example
+
+Add the package to your program with `stet add DIR sim/nextevent`, where DIR is this folder. It uses no
+ports. This program follows a disease through a herd, and prints the lines below it.
 
 ```stet
 import random
@@ -70,63 +75,48 @@ demo/main.stet is a longer example, which charts a machine shop over two days.
 
 ## Declaring a model
 
-Add a counter before anything that names it. A declaration that makes no sense fails with a
-`ModelError`, and leaves the model as it was.
+Start with `Model.new()`, and add each counter before anything that names it. A declaration that makes no
+sense fails with a `ModelError`, and leaves the model as it was.
 
-| Call | What it declares |
-|-|-|
-| `add_counter(name, initial)` | A whole number that's never negative. Its name has letters, digits and `_`. |
-| `add_event(Event { … })` | Something that happens `rate` times per unit of time on average, while there's enough of all that it `consumes`. Each firing takes those, adds what it `produces`, and books each of its `delayed` effects to land a fixed time later. |
-| `add_interruption(Interruption { … })` | Changes at a fixed time, each of which is `:add`, `:remove_up_to` or `:set`. To switch a rate on and off, multiply it by a counter such as `is_open`, and set that. |
-| `add_measure(name, text)` | A formula for summaries to follow. It's written as a rate is, but may be negative, and no formula can read it. The mean of `min(broken, mechanics)` is how many mechanics were busy, and that of `waiting > 5` is the share of time with a long queue. |
-
-A delayed effect can list what it `consumes` and `produces`, of any counters, and does both at once when it
-lands. So to count animals while they incubate, have the event produce one `incubating`, and give it
-`Delayed { name: "onset", after: 3.0, consumes: [("incubating", 1)], produces: [("sick", 1)] }`.
-
-**Nothing is set aside for a landing.** If a counter has too little by then, the landing takes what's
-there, and still produces in full. So an animal that something else removes from `incubating` still turns
-up as `sick`. To find out whether that has happened in a run, check its `short_landings()`.
+- **`add_counter(name, initial)`** declares a whole number that's never negative. Its name can have
+  letters, digits and `_`.
+- **`add_event(Event { … })`** declares something that happens `rate` times per unit of time on average,
+  while there's enough of all that it `consumes`. Each firing takes those amounts, adds what it `produces`,
+  and books each of its `delayed` effects to land a fixed time later.
+- **`add_interruption(Interruption { … })`** declares changes at a fixed time. Each is `:add`, `:set` or
+  `:remove_up_to`, which takes what's there if that's less. To switch a rate on and off, multiply it by a
+  counter such as `is_open`, and set that.
+- **`add_measure(name, text)`** declares a formula for summaries to follow. It's written as a rate is, but
+  may be negative, and no formula can read it. The mean of `min(broken, mechanics)` is how many mechanics
+  were busy, and that of `waiting > 5` is the share of time with a long queue.
 
 A rate is a formula of counters and numbers, with `+ - * / ^` and parentheses, and the functions
 `min(a, b)`, `max(a, b)`, `abs`, `floor`, `sqrt`, `exp`, `ln` and `if(condition, a, b)`. The comparisons
 `< <= > >= == !=` give 1 or 0, so `2 * (waiting < 10)` is a queue with room for ten. The formula is the
 whole rate: nothing is multiplied in for the inputs. It's only worked out while the event has its inputs.
 
-**Put each of your own parameters in parentheses** in the text, as in `"({birth_rate}) * cows"` or
-`"({offset})^2"`. A negative one is written with a minus sign, and `^` is worked out before that. So for
-an offset of -3, `(-3)^2` is 9, but `-3^2` is -9.
+A delayed effect can list what it `consumes` and `produces`, of any counters, and does both at once when it
+lands. So to count animals while they incubate, have the event produce one `incubating`, and give it
+`Delayed { name: "onset", after: 3.0, consumes: [("incubating", 1)], produces: [("sick", 1)] }`.
 
 ## Running it
 
-| Call | What it does |
-|-|-|
-| `Simulation.new(model, source)` | Starts a run at time 0. |
-| `step(until)` | Makes one thing happen, and returns `:happened(…)`, or else `:reached_time` or `:nothing_left`. |
-| `history(until, limit)` | Returns all that happens up to a time, and why it ended there. |
-| `snapshots(times, limit)` | Returns the counts at each time, including what happens at that very time. |
-| `summaries(ends, limit)` | Returns a `Summary` of the period up to each end, including what happens at that very end. |
-| `count(name)`, `now`, `is_finished()` | Read the present state. |
-| `short_landings()` | Says how many landings so far have found less of some counter than they consume, before producing anything. Each counts once, however much it lacked. Interruptions never count, nor does a landing that fails. |
-| `rate_updates()` | Says how many rates have been worked out so far. |
+`Simulation.new(model, source)` starts a run at time 0. Four calls move it on, each from where the last
+one stopped. A *happening* is an event's firing, a delayed effect's landing or an interruption.
 
-Each call carries on from the last. `until` and `limit` are optional, but give one of them if the
-system may never end, and give a `limit` on the number of happenings if it may explode.
+- **`step(until)`** makes one thing happen and returns `:happened(…)`. If nothing is due by then, it
+  returns `:reached_time` or `:nothing_left`.
+- **`history(until, limit)`** returns all that happens up to a time, and why it ended there.
+- **`snapshots(times, limit)`** returns the counts at each time, including what happens at that very time.
+- **`summaries(ends, limit)`** returns a `Summary` of the period up to each end, including what happens at
+  that very end.
 
-**Summaries.** The first period starts at `now`, so a warm-up can go before it, and each later one starts
-where the last ended. Ends may repeat, but can't go down. An end of infinity runs until nothing is left,
-and that period ends at its last happening, or at its start if it had none.
+`until` and `limit` are optional, but give one of them if the system may never end, and give a `limit` on
+the number of happenings if it may explode. Reaching the limit ends a history, but it's a failure for
+`snapshots` and `summaries`, which would otherwise come back short.
 
-| Of a `Summary` | What it gives |
-|-|-|
-| `start`, `end`, `is_finished` | The period, and whether nothing is left to happen after it. |
-| `counter(name)`, `measure(name)` | `Figures`: the `last` value, the `mean` weighted by time, the `lowest`, the `highest`, and `highest_at`, when it first had that. A counter's values are exact whole numbers. |
-| `fired(name)`, `landed(name)`, `interrupted(name)` | How often an event fired, a delayed effect landed or an interruption happened. Those of one kind that share a name are added up. |
-
-A name that wasn't declared gives none. Lowest and highest cover the opening value and the value after
-each whole happening, even one that lasts no time. A period of no length has its last value as its mean.
-If a measure isn't finite, at the opening or after a happening, the call fails there with
-`:invalid_measure(name, time)`. The other calls ignore measures, so they can carry the run on.
+Between calls, `count(name)`, `now` and `is_finished()` read the present state, and `rate_updates()` says
+how many rates have been worked out so far.
 
 **Random numbers** come from the source that you supply: a `random.Rng`, a list in `Numbers.new([…])`,
 or your own `RandomSource`. Each must be at least 0 and below 1. A run takes one for each event at the
@@ -134,60 +124,70 @@ start, in the order they were added, and one at each firing. With a number u and
 wait is −ln(1 − u) / r. The run keeps its own copy of the source, so give each of several runs a
 different one, such as `random.stream(seed, i)`.
 
-**Copies of a run aren't independent,** even if you set each one's `source`. A new source only supplies the
-numbers that haven't been taken yet, and every event has already taken the one for its next firing. So all
-the copies fire the same event next, at the same time, and a study that branches from one warm-up sees too
-little spread. Independent runs each need their own start, by `Simulation.new`, and their own warm-up.
-
 **Ties** go to interruptions in the order they were added, then to delayed effects in the order they
-were booked, and then to events in the order they were added. A run keeps more digits than it shows, so
-two things that show the same time may not have tied, and a landing's time can differ from
-`fired_at + after` in its last bit.
+were booked, and then to events in the order they were added.
 
 **A run fails** with a `RunError` if a rate is negative or isn't finite, the random numbers are bad or
 run out, a count or the time overflows, two events are too fast to tell apart, or it's asked for a time
 that has passed or for ends that go down. `history`, `snapshots` and `summaries` wrap that in a `Stopped`,
 with the happenings, snapshots or completed periods that they had gathered.
 
-**For "at once",** use a rate such as `1e12`. A run keeps its times to about 32 digits, so it may fail
-with `:too_fast` if two events race, and each one's rate times the time is over 1e26.
+### Summaries
 
-**Too close to put in order.** Adding a delay or a wait, however long, rounds the new time by at most
-3e-32 of itself. So two things keep their order if the gap between them is over 3e-32 of the time for each
-delay and wait that led up to either. With ten of those, at two days in seconds, that's 5e-26 s. Closer
-things, even two that tie on paper by different sums, may go either way round with no error. Two more
-limits come from using floats:
+The first period starts at `now`, so a warm-up can go before it, and each later one starts where the last
+ended. Ends may repeat, but can't go down. An end of infinity runs until nothing is left, and that period
+ends at its last happening, or at its start if it had none.
 
-- A delay or an interruption's time is just the float that you gave, so delays of 0.1 and 0.2 end after
-  one of 0.3.
-- An event's wait is worked out to about 16 digits of its own length, and rounded again at each change of
-  its rate.
+- **`start` and `end`** give the period, and **`is_finished`** says whether nothing is left to happen
+  after it.
+- **`counter(name)` and `measure(name)`** give `Figures`. Those are the `last` value, the `mean` weighted
+  by time, the `lowest`, the `highest`, and `highest_at`, which is when it first had that. A counter's
+  values are exact whole numbers.
+- **`fired(name)`, `landed(name)` and `interrupted(name)`** say how often an event fired, a delayed effect
+  landed or an interruption happened. Those of one kind that share a name are added up.
 
-**Speed.** A step costs at most about log(events) for each event that reads or consumes a counter that
-it changed. Runs share their model, so declare it once for a whole study. `history` and `snapshots` are
-quicker than a loop of `step`, and most of all for a model with up to 8 events, 8 delayed effects and 15
-counters. Your own `RandomSource` can speed a run up by providing `preview_numbers`. A run whose landings
-all find too little takes up to about 2.5 times as long as one whose landings never do.
+A name that wasn't declared gives none. Lowest and highest cover the opening value and the value after
+each whole happening, even one that lasts no time. A period of no length has its last value as its mean.
+If a measure isn't finite, at the opening or after a happening, the call fails there with
+`:invalid_measure(name, time)`. The other calls ignore measures, so they can carry the run on.
 
-`summaries` goes at about the speed of `step`. Each period takes time and memory for every counter,
-measure, event and name of a delayed effect. Of the interruptions' names, it only pays for those that
-happened in it, though `==` on two summaries looks at them all. Beyond that, a happening takes no memory,
-and only takes time for the counters that it names and the measures that read what it changed.
+## Traps, and the way round them
 
-| Load | Time | Memory |
-|-|-|-|
-| 10,000 herds with 30,000 events, for 100 daily snapshots (bench/studies.stet) | 0.25 s | 40 MB |
-| 100,000 runs of a machine shop for 720 hours, with all results kept (the same file) | 4.2 s | 850 MB |
-| A step in a ring of queues, with 10, 1,000 and 100,000 events (test/scale.stet) | 0.12, 0.17, 0.75 µs | |
-| Summing up a happening in a queue, beside 0 and 100,000 idle counters and measures (test/long_summary.stet) | 0.14, 0.16 µs | |
+**Nothing is set aside for a landing.** Its event can fire without the amounts that it will consume, and
+anything else can take them meanwhile. If a counter has too little by then, the landing takes what's
+there, and still produces in full. So an animal that something else removes from `incubating` still turns
+up as `sick`. To find out whether that has happened, check the run's `short_landings()`. It says how many
+landings so far have found less of some counter than they consume, before producing anything. Each counts
+once, however much it lacked. Interruptions never count, nor does a landing that fails.
 
-Most of that memory holds the results.
+**A share stops `summaries` once its total is 0.** The measure `sick / (healthy + sick)` isn't finite when
+the herd is gone, so the call fails and that period is lost. Divide by `max(1, total)`, as in
+`sick / max(1, healthy + sick)`. The share then counts as 0 while there's no herd.
+
+**Two interruptions at one time can stop a run between them,** because rates are checked after each. Say
+that `cap` and `n` are both 5, and a rate is `cap - n`. If one interruption sets `cap` to 2, the run fails
+on a rate of -3 before the next can set `n` to 2. Make both changes in one interruption, as in
+`changes: [:set("cap", 2), :set("n", 2)]`.
+
+**A rate that's 0 on paper may not be 0 in floats.** When `n` is 3, `0.3 - 0.1 * n` is just below 0, so
+the run fails, and `0.9 - 0.3 * n` is just above 0, so its event can still fire. Subtract whole numbers
+first, and then multiply, as in `0.1 * (3 - n)`.
+
+**A negative parameter loses to `^`.** In a formula's text it's written with a minus sign, and `^` is
+worked out before that. So for an offset of -3, `(-3)^2` is 9, but `-3^2` is -9. Put each of your own
+parameters in parentheses, as in `"({birth_rate}) * cows"` or `"({offset})^2"`.
+
+**Copies of a run aren't independent,** even if you set each one's `source`. A new source only supplies the
+numbers that haven't been taken yet, and every event has already taken the one for its next firing. So all
+the copies fire the same event next, at the same time, and a study that branches from one warm-up sees too
+little spread. Independent runs each need their own start, by `Simulation.new`, and their own warm-up.
 
 ## What's proved
 
 Everything that `step`, `history`, `snapshots` and `summaries` make happen is proved to be a step of the
 next-reaction method, which src/method.stet states plainly. These rules hold for any model, any random
-numbers and any mix of calls, as long as the calls return.
+numbers and any mix of calls, as long as the calls return. They rest on the first three things in the next
+section.
 
 - **Counts.** An event only fires when it has its inputs and its rate is above 0. A firing changes the
   counts by just its amounts, and an interruption by just its `:add`, `:remove_up_to` and `:set`.
@@ -200,7 +200,6 @@ numbers and any mix of calls, as long as the calls return.
   earlier ones alone, and change nothing if they fail.
 - **Rates** are never out of date. An event's rate is its formula's value for the present counts, or 0
   while it lacks an input. Once a rate is negative or isn't finite, nothing more happens, and `step` fails.
-  That the other calls fail too is only tested.
 - **Order.** What happens next is whatever is due first, by the times that the run has worked out, with
   ties as described above. Nothing that's due is passed over, and time never runs backward. If the next
   two events are too fast to tell apart, neither fires.
@@ -221,7 +220,7 @@ numbers and any mix of calls, as long as the calls return.
   `last`, `lowest`, `highest` and `highest_at`. That goes for the completed periods in a `Stopped` too.
   Cutting a period in two changes neither the totals nor the overall lowest and highest.
 - **A mean** is never below its lowest or above its highest, each taken as the nearest float, because
-  it's clamped to them to undo rounding. That it's the right mean is only tested.
+  it's clamped to them to undo rounding.
 - **The same random numbers give the same history,** down to the last bit. Two runs of a model that take
   the same numbers agree, whatever snapshots, summaries, measures and pauses each has.
 - **A run only fails for a true reason,** which is one of these:
@@ -233,7 +232,11 @@ numbers and any mix of calls, as long as the calls return.
   - A firing or a run's start needs a random number, and didn't get a good one.
 - **A `step` that fails** changes nothing but its source of random numbers.
 
-Those rules rest on three things that are only tested:
+## What's only tested
+
+Generated systems are compared with two plain simulators, one of which has to agree down to the last
+bit, and long runs are compared with results from probability theory. The proofs rest on three things
+that only the tests cover:
 
 - **Taking random numbers.** A run takes its source's numbers in order, skips none, and only says that
   they're bad or have run out when that's so. The promise that snapshots and summaries never alter the
@@ -246,22 +249,60 @@ Those rules rest on three things that are only tested:
   `Instant.is_before` and `Clock.is_blurred`. The 32 digits, and the order after chains of long delays and
   short waits, are tested against exact sums.
 
-## What's checked as it runs
+The following are also only tested:
 
-A bug in one of these would panic: that no count is negative, that each time the run moves to or books
-is exactly rounded, that no mean is NaN, and internal indexes, lookups and arithmetic. It isn't proved
-that no call panics, or that each one ends.
+- Each event fires as often as its rate says.
+- A summary's means are the right means.
+- A step works out no more rates than it affects, and `rate_updates()` counts them.
+- An invalid rate makes `history`, `snapshots` and `summaries` fail, as it does `step`.
+- A measure that isn't finite stops `summaries` at once.
+- The right declarations are refused, and a `RunError` has the right names and values beyond those above.
+- Two snapshots, or two summaries, are equal just when all that they show is.
+- `landed` and `interrupted` give a total for just the names that were declared.
+- A summary's memory doesn't grow with its happenings, and each takes no time for what it leaves alone.
+- A period takes no time or memory for the names of interruptions that didn't happen in it.
 
-## What's only tested
+It isn't proved that no call panics, or that each one ends. As it runs, the package checks that no count
+is negative, that each time it moves to or books is exactly rounded, and that no mean is NaN. It checks
+its own indexes, lookups and arithmetic too. A bug in any of those would panic.
 
-Generated systems are compared with two plain simulators, one of which has to agree down to the last
-bit, and long runs with results from probability theory. Besides what's named above, they cover:
+## Limits of precision
 
-- That each event fires as often as its rate says.
-- That a step works out no more rates than it affects, and that `rate_updates()` counts them.
-- The other names and values inside a `RunError`, and which declarations are refused.
-- That two snapshots, or two summaries, are equal just when all that they show is.
-- That `landed` and `interrupted` give a total for just the names that were declared.
-- That a measure that isn't finite stops `summaries` at once.
-- That a summary's memory doesn't grow with its happenings, and each takes no time for what it leaves alone.
-- That a period takes no time or memory for the names of interruptions that didn't happen in it.
+**A run keeps its times to about 32 digits,** which is more than it shows. So two things that show the
+same time may not have tied, and a landing's time can differ from `fired_at + after` in its last bit.
+
+**For "at once", use a rate such as `1e12`.** A run may fail with `:too_fast` if two events race, and each
+one's rate times the time is over 1e26, even if their order wouldn't change any count.
+
+**Some things are too close to put in order.** Adding a delay or a wait, however long, rounds the new time
+by at most 3e-32 of itself. So two things keep their order if the gap between them is over 3e-32 of the
+time for each delay and wait that led up to either. With ten of those, at two days in seconds, that's
+5e-26 s. Closer things, even two that tie on paper by different sums, may go either way round with no
+error. Two more limits come from using floats:
+
+- A delay or an interruption's time is just the float that you gave, so delays of 0.1 and 0.2 end after
+  one of 0.3.
+- An event's wait is worked out to about 16 digits of its own length, and rounded again at each change of
+  its rate.
+
+## Speed and memory
+
+A step costs at most about log(events) for each event that reads or consumes a counter that it changed.
+Runs share their model, so declare it once for a whole study. `history` and `snapshots` are quicker than a
+loop of `step`, and most of all for a model with up to 8 events, 8 delayed effects and 15 counters. Your
+own `RandomSource` can speed a run up by providing `preview_numbers`. A run whose landings all find too
+little takes up to about 2.5 times as long as one whose landings never do.
+
+`summaries` goes at about the speed of `step`. Each period takes time and memory for every counter,
+measure, event and name of a delayed effect. Of the interruptions' names, it only pays for those that
+happened in it, though `==` on two summaries looks at them all. Beyond that, a happening takes no memory,
+and only takes time for the counters that it names and the measures that read what it changed.
+
+| Load | Time | Memory |
+|-|-|-|
+| 10,000 herds with 30,000 events, for 100 daily snapshots (bench/studies.stet) | 0.25 s | 40 MB |
+| 100,000 runs of a machine shop for 720 hours, with all results kept (the same file) | 4.2 s | 850 MB |
+| A step in a ring of queues, with 10, 1,000 and 100,000 events (test/scale.stet) | 0.12, 0.17, 0.75 µs | |
+| Summing up a happening in a queue, beside 0 and 100,000 idle counters and measures (test/long_summary.stet) | 0.14, 0.16 µs | |
+
+Most of that memory holds the results.
