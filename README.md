@@ -104,7 +104,7 @@ lands. So to count animals while they incubate, have the event produce one `incu
 `Simulation.new(model, source)` starts a run at time 0. Four calls move it on, each from where the last
 one stopped. A *happening* is an event's firing, a delayed effect's landing or an interruption.
 
-- **`step(until)`** makes one thing happen and returns `:happened(…)`. If nothing is due by then, it
+- **`step(until)`** makes one thing happen and returns `:happened(…)`. If nothing is due by `until`, it
   returns `:reached_time` or `:nothing_left`.
 - **`history(until, limit)`** returns all that happens up to a time, and why it ended there.
 - **`snapshots(times, limit)`** returns the counts at each time, including what happens at that very time.
