@@ -196,6 +196,9 @@ fn list_readers(measures: Measures, counters: [Size], edit readers: List<Size>) 
 
   readers.clear()
   for counter in counters { readers.extend(measures.readers.of(counter)) }
+
+  // One counter's readers are already in order, and have no repeats.
+  if counters.size <= 1 { return }
   readers.sort()
   readers.dedup()
 }
