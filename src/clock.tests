@@ -49,3 +49,9 @@ test "a change of rate just as a clock is due can't make it overdue" (
   clock.set_rate(b, now)
   expect not clock.due.is_before(now)
 }
+
+test "a clock that starts between two floats is due at a rounded time" (u: Uniform, rate: Rate) {
+  now = at(each(0.1, 1.0, 1e9)).after(0.2)
+  due = started(u, rate, now).due
+  expect now.rest != 0.0 and due.is_rounded() and not due.is_before(now)
+}
